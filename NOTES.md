@@ -1,0 +1,35 @@
+# Notes
+
+## Open questions
+The brief is silent on these. Each says what the app does today.
+
+- **Is "newest" the change that was made last, or logged last?** Logged last. The server numbers each setting's changes, so there are no ties and nobody's clock matters. A change can't be backdated.
+- **What if a change was logged by mistake?** Its author or a supervisor can withdraw it while its incident is open. It stays on record, but no longer counts towards the proper value.
+- **What if an incident was ended too soon?** It can be reopened. Its changes then count again, in their original order.
+- **May an engineer log a change to a setting that isn't listed?** No, since it would have no normal value to go back to. A supervisor has to add it first, so there can be several supervisors.
+
+## Rules that always hold
+
+### Who may do what
+| | Viewer | Engineer | Supervisor |
+|-|-|-|-|
+| See every setting, incident and log entry | yes | yes | yes |
+| Open, edit, end and reopen incidents | | yes | yes |
+| Log changes and confirm restorations | | yes | yes |
+| Withdraw a change | | their own | anyone's |
+| Add and edit settings, and their normal values | | | yes |
+| Invite people, give roles, disable accounts, see email addresses | | | yes |
+
+Nobody else sees anything. People get an account only by being invited.
+
+### Values
+1. A setting's proper value is its newest change from a still-open incident, or its normal value if there is none.
+2. Only a supervisor adds a setting or edits its normal value.
+3. Confirming a restoration is refused if the proper value has changed since the screen was loaded, even if it has changed back.
+4. Nobody is told to undo a change that an open incident still needs: a setting is only ever recorded as set to its proper value.
+5. No leftover is forgotten. A setting is listed for as long as it isn't at its proper value.
+
+### The record
+6. A change is logged only against an open incident, and in the name of whoever logged it.
+7. A logged change is never rewritten or removed. It can only be marked as withdrawn.
+8. Every new value of a setting, normal or actual, is in the log, and the log is never rewritten.
