@@ -18,3 +18,9 @@ fieldset[name=code] { display: contents }
 .me { flex-wrap: nowrap; justify-content: space-between }
 .me > a { display: flex; align-items: center; gap: .5rem; min-width: 0; color: inherit; text-decoration: none; line-height: 1.25 }
 .me small { display: block; color: var(--muted-foreground); text-transform: capitalize }
+
+.form-dialog { width: 32rem }
+.form-dialog > h2 { margin-bottom: 1rem }
+.pair { display: grid; grid-template-columns: 1fr 1fr; gap: 1rem; align-items: start }
+.note { white-space: pre-line; overflow-wrap: anywhere }
+.value { font-weight: 600; overflow-wrap: anywhere }

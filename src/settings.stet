@@ -1,8 +1,83 @@
 // The list of settings and their normal values, which supervisors keep.
-import server/backend { User }
+import calls { Edit }
+import unicode
+import server/backend { Staff, Tx, User }
 import ./standing { Standing }
-import ./state { State }
+import ./state { Label, Name, Note, Setting, State }
+import ./values { read_value }
+
+pub type Value = state.Value
+
+// What a supervisor says about a setting, apart from its normal value.
+pub data Details {
+  name: Name,
+  system: Name,
+  unit: Label = "",
+  instructions: Note = "",
+  is_retired: Bool = false,
+}
+
+pub data SettingPage { standing: Standing, details: Details }
 
 export query list(_: User, db: State) -> List<Standing> {
   db.settings.all_by(it => it.name).map(row => standing.of(row.key(), row.value()))
+}
+
+export query one(_: User, db: State, id: Text) -> SettingPage {
+  setting = db.setting(id)
+  SettingPage { standing: standing.of(id, setting), details: details_of(setting) }
+}
+
+// A new setting is taken to be at its normal value.
+export mutation add(
+  _: Staff,
+  edit db: State,
+  edit tx: Tx,
+  details: Details,
+  normal: Value,
+) -> Text {
+  Details { name, system, unit, instructions, is_retired } = tidy(details)
+  value = read_value(normal, unit, field: "normal")
+  setting = Setting { name, system, unit, instructions, is_retired, normal: value, actual: value }
+  id = tx.new_id()
+  check_name_is_free(db, id, setting)
+  db.settings.insert(id, setting)
+  id
+}
+
+export mutation update(_: Staff, edit db: State, id: Text, change: Edit<Details>) -> Details {
+  saved = db.setting(id)
+  Details { name, system, unit, instructions, is_retired } = tidy(change.over(details_of(saved)))
+  setting = Setting { ..saved, name, system, unit, instructions, is_retired }
+  check_name_is_free(db, id, setting)
+  db.settings.put(id, setting)
+  details_of(setting)
+}
+
+export mutation set_normal(_: Staff, edit db: State, id: Text, change: Edit<Value>) -> Value {
+  saved = db.setting(id)
+  normal = read_value(change.over(saved.normal), saved.unit)
+  db.settings.put(id, Setting { ..saved, normal })
+  normal
+}
+
+fn details_of(setting: Setting) -> Details {
+  Setting { name, system, unit, instructions, is_retired, .. } = setting
+  Details { name, system, unit, instructions, is_retired }
+}
+
+fn tidy(details: Details) -> Details {
+  Details {
+    ..details,
+    name: values.read_name(details.name, field: "name"),
+    system: values.read_name(details.system, field: "system"),
+    unit: Label.of(Text(unicode.trim(details.unit))) else details.unit,
+  }
+}
+
+fn check_name_is_free(db: State, id: Str, setting: Setting) {
+  (other_id, other) = db.settings.find(it => it.name, setting.name_key()) else return
+  if other_id != id {
+    fail calls.invalid("{other.system} already has a setting called “{other.name}”.", field: "name")
+  }
 }

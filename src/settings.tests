@@ -1,12 +1,85 @@
 import test_tabs { css, open_tab }
 import server/scenarios { anonymous }
-import ./account { joined }
+import ./account { joined, signed_in }
 import ./main { play }
+import ./people { invited }
 
 test "only someone who has signed in sees the settings" with scenarios, test_tabs {
   play(() => {
     expect anonymous().send(Server.settings.list()) fails e and e.kind is :signed_out
     expect open_tab("/settings").is_visible("Sign in")
     expect joined("vi").open_tab("/settings").has_text(css("main"), "No settings are listed yet.")
+  })
+}
+
+// Has the first supervisor add a setting to SCADA, and returns its id.
+pub fn add_setting(name: Str, normal: Str, unit: Str = "s") -> Text {
+  signed_in("admin").send(Server.settings.add(Details { name, system: "SCADA", unit }, normal))
+}
+
+test "a supervisor adds a setting, edits it and changes its normal value"
+    with scenarios, test_tabs {
+  play(() => {
+    tab = signed_in("admin").open_tab("/settings")
+    tab.click("Add a setting")
+    tab.type("Name", " Display refresh ")
+    tab.type(css("input[name=system]"), "SCADA")
+    tab.type("Normal value", "10.0")
+    tab.type("Unit", "s")
+    tab.click("Add")
+    expect tab.texts(css("tbody td")) == ["Display refresh", "SCADA", "10 s", "10 s"]
+
+    tab.click("Display refresh")
+    tab.click("Edit")
+    tab.type("Where to change it", "Console > Displays")
+    tab.click("Save")
+    expect tab.is_visible("Console > Displays")
+
+    tab.click("Change normal value")
+    tab.type("Normal value", "15")
+    tab.click("Save")
+    expect tab.texts(css(".stats dd")) == ["10 s", "15 s"]
+  })
+}
+
+test "a system can't have the same setting twice, however it's spelled" with scenarios {
+  play(() => {
+    (admin, _, horn) = (signed_in("admin"), add_setting("Refresh", "10"), add_setting("Horn", "On"))
+    twin = Details { name: " REFRESH", system: "scada" }
+    refusal = "SCADA already has a setting called “Refresh”."
+    expect admin.send(Server.settings.add(twin, "5")) fails e and e.message == refusal
+
+    renaming = Edit.of(admin.send(Server.settings.one(horn)).details, twin)
+    expect admin.send(Server.settings.update(horn, renaming)) fails e and e.message == refusal
+    _ = admin.send(Server.settings.add(Details { name: "Refresh", system: "Outage map" }, "5"))
+  })
+}
+
+test "only a supervisor is offered, or allowed, a change to the settings"
+    with scenarios, test_tabs {
+  play(() => {
+    (id, (ann, _)) = (add_setting("Refresh", "10"), invited("ann", each(:viewer, :engineer)))
+    tab = ann.open_tab("/settings")
+    expect not tab.is_visible("Add a setting")
+    tab.click("Refresh")
+    expect not tab.is_visible("Change normal value") and not tab.is_visible("Edit")
+
+    details = ann.send(Server.settings.one(id)).details
+    expect ann.send(Server.settings.set_normal(id, Edit.of("10 s", "1"))) fails e
+      and e.kind is :forbidden
+    expect ann.send(Server.settings.update(id, Edit.of(details, details))) fails e
+      and e.kind is :forbidden
+    expect ann.send(Server.settings.add(Details { name: "Horn", system: "SCADA" }, "On")) fails e
+      and e.kind is :forbidden
+  })
+}
+
+test "a supervisor doesn't overwrite a normal value that another has just saved" with scenarios {
+  play(() => {
+    (id, (sue, _)) = (add_setting("Refresh", "10"), invited("sue", :supervisor))
+    _ = signed_in("admin").send(Server.settings.set_normal(id, Edit.of("10 s", "15")))
+    expect sue.send(Server.settings.set_normal(id, Edit.of("10 s", "20"))) fails e
+      and e.code == "changed_elsewhere"
+    expect sue.send(Server.settings.one(id)).standing.normal == "15 s"
   })
 }

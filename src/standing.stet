@@ -1,8 +1,8 @@
 // Where a setting stands, as the page shows it.
 import fields
-import ./state { Setting }
+import ./state { Setting, Value }
 
-pub data Standing { key id: Text, name: Text, system: Text, normal: Text, actual: Text }
+pub data Standing { key id: Text, name: Text, system: Text, normal: Value, actual: Text }
 
 pub Standing is fields.Fields
 

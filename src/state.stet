@@ -1,5 +1,6 @@
 // What the server saves. Rows are held in memory, and each change is synced to disk before the
 // reply is sent.
+import calls
 import unicode
 import server/members
 import server/saved_state
@@ -47,6 +48,10 @@ pub type State {
 }
 
 pub State is store.Tables
+
+pub fn State.setting(self, id: Str) -> Setting {
+  @settings.get(id) else fail calls.not_found("There's no such setting.")
+}
 
 pub const database = saved_state.Database<State>.new()
 

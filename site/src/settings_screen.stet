@@ -1,9 +1,14 @@
 // Every setting, and where it stands.
+import icons { Icon }
 import extra/data_table { DataTable }
+import ../../src/account
 import ../../src/settings
 import ./layout { Shell }
+import ./parts { Value }
+import ./setting_forms { NewSettingDialog }
 
 view SettingsScreen() at "/settings" in Shell {
+  live me = await Server.account.me()
   live all = await Server.settings.list()
   live columns = [
     data_table.column("name", "Setting"),
@@ -12,8 +17,28 @@ view SettingsScreen() at "/settings" in Shell {
     data_table.column("normal", "Normal"),
   ]
   live table = data_table.table(@all, setting => setting.id, @columns)
+  live systems = Set.of(@all.map(setting => setting.system)).into_list()
+  var is_adding = false
 
   <title>"Settings"</title>
-  <header><h1>"Settings"</h1></header>
-  <DataTable table={@table} label="Settings" empty="No settings are listed yet."/>
+  <header>
+    <hgroup><h1>"Settings"</h1><p>"Supervisors keep this list, and each normal value."</p></hgroup>
+    if @me.may_supervise {
+      <button class="primary" on.click={@is_adding = true}>
+        <Icon name={icons.plus}/>"Add a setting"
+      </button>
+    }
+  </header>
+  <DataTable table={@table} label="Settings" empty="No settings are listed yet.">
+    view cell(setting, field) {
+      match field {
+        "name" => <a class="row-link" href="/settings/{setting.id}">{setting.name}</a>
+        "system" => "{setting.system}"
+        else => <Value of={@table.cell_text(setting, field)}/>
+      }
+    }
+  </DataTable>
+  if @is_adding {
+    <NewSettingDialog systems={@systems} on.close={@is_adding = false}/>
+  }
 }

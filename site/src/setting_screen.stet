@@ -1,0 +1,46 @@
+// One setting: where it stands, and why.
+import icons { Icon }
+import ../../src/account
+import ../../src/settings
+import ./layout { Shell }
+import ./setting_forms { NormalEditor, SettingEditor }
+
+type Editor = details | normal
+
+view SettingScreen(id: Text) at "/settings/{id}" in Shell {
+  live me = await Server.account.me()
+  live page = await Server.settings.one(id)
+  live setting = @page.standing
+  var editor: Editor? = none
+
+  <title>{@setting.name}</title>
+  <header>
+    <hgroup>
+      <h1>{@setting.name}</h1>
+      <p>
+        {@setting.system}
+        if @page.details.is_retired { " · Retired" }
+      </p>
+    </hgroup>
+    if @me.may_supervise {
+      <button class="ghost" on.click={@editor = :details}><Icon name={icons.pencil}/>"Edit"</button>
+      <button on.click={@editor = :normal}>"Change normal value"</button>
+    }
+  </header>
+  <dl class="stats">
+    <div><dt>"Set to"</dt><dd>{@setting.actual}</dd></div>
+    <div><dt>"Normal value"</dt><dd>{@setting.normal}</dd></div>
+  </dl>
+  if not @page.details.instructions.is_blank() {
+    <section>
+      <h2>"Where to change it"</h2>
+      <p class="note">{@page.details.instructions}</p>
+    </section>
+  }
+
+  if @editor is some(:details) {
+    <SettingEditor id={id} details={@page.details} on.close={@editor = none}/>
+  } else if @editor is some(:normal) {
+    <NormalEditor setting={@setting} on.close={@editor = none}/>
+  }
+}

@@ -1,0 +1,42 @@
+// Tidies what people type. Values are compared as text, so a number is always saved in one way.
+// Otherwise "5", "5.0" and "5s" would be three values, and someone would be sent to change one into
+// another.
+import calls
+import unicode
+import ./state { Name, Value }
+
+pub fn read_name(typed: Str, field: Str) -> Name {
+  Name.of(Text(unicode.trim(typed))) else fail calls.invalid("Enter a name.", field: field)
+}
+
+// Reads what was typed in `field`, for a setting that's measured in `unit`, which may be "".
+pub fn read_value(typed: Str, unit: Str, field: Str? = none) -> Value {
+  Value.of(tidy(typed, unit))
+    else fail calls.invalid("Enter a value of up to 200 characters.", field: field)
+}
+
+// Without a unit, digits may be a version or a code, in which every zero matters.
+fn tidy(typed: Str, unit: Str) -> Text {
+  text = unicode.trim(typed)
+  if unit.is_empty() { return text }
+
+  number = plain_number(unicode.trim(text.strip_suffix(unit) else text)) else return text
+  if unit == "%" { "{number}%" } else { "{number} {unit}" }
+}
+
+// Drops the zeros that make no difference. It works on the digits, so nothing is ever rounded.
+fn plain_number(text: Str) -> Text? {
+  unsigned = text.strip_prefix("-") else text
+  (before_point, after_point) = unsigned.cut('.')
+  var whole = before_point, fraction = after_point else ""
+  digits = "{whole}{fraction}"
+  if digits.is_empty() or not digits.bytes.all(byte => byte.is_digit()) { return none }
+
+  while whole.strip_prefix("0") is some(rest) { whole = rest }
+  while fraction.strip_suffix("0") is some(rest) { fraction = rest }
+  if whole.is_empty() and fraction.is_empty() { return "0" }
+
+  sign = if text.starts_with("-") { "-" } else { "" }
+  point = if fraction.is_empty() { "" } else { "." }
+  "{sign}{whole.pad_start(1, '0')}{point}{fraction}"
+}
