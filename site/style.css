@@ -24,3 +24,4 @@ fieldset[name=code] { display: contents }
 .pair { display: grid; grid-template-columns: 1fr 1fr; gap: 1rem; align-items: start }
 .note { white-space: pre-line; overflow-wrap: anywhere }
 .value { font-weight: 600; overflow-wrap: anywhere }
+h1 > .badge { vertical-align: middle }

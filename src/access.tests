@@ -3,7 +3,7 @@ import server/scenarios { anonymous }
 import server/two_worlds
 import ./account { joined, signed_in }
 import ./main { play }
-import ./people { invited }
+import ./people { engineer, invited }
 
 // This fails if someone can use what isn't for their role, or can still get in after they've left.
 // It finds each export by itself. The whole team works on the same records, so those are shared.
@@ -12,6 +12,7 @@ test "each route keeps users apart" with scenarios {
   access_test.run(play, set_up_users, [
     :shared("/_calls/account/join"),
     :shared("/_calls/reset/*"),
+    :shared("/_calls/incidents/*"),
     :shared("/_calls/settings/list"),
     :shared("/_calls/settings/one"),
   ])
@@ -33,10 +34,14 @@ test "only a supervisor can tell what a member's email address is" with scenario
   })
 }
 
+// What a viewer may use comes after `except`, so that a route that's added later is refused too.
+const not_for_viewers = "/_calls/incidents/* except /_calls/incidents/list /_calls/incidents/one"
+
 // This is called for each of two users, on one server. If the test can't make an export work, it
 // prints a line to add here, and a release waits for that.
 fn set_up_users(name: Str) -> Customer {
-  (user, signed_out, admin) = (joined(name), joined("old-{name}"), signed_in("admin"))
+  (user, viewer) = (engineer(name), joined("viewer-{name}"))
+  (signed_out, admin) = (joined("old-{name}"), signed_in("admin"))
   expect signed_out.post("/_calls/sign_out", "").status() == 204
   (leaver, leaver_id) = invited("left-{name}", :supervisor)
   Customer {
@@ -46,7 +51,7 @@ fn set_up_users(name: Str) -> Customer {
       "/_calls/people/*",
       "/_calls/settings/* except /_calls/settings/list /_calls/settings/one",
     ],
-    refused: [(signed_out, "/_calls/account/me")],
+    refused: [(signed_out, "/_calls/account/me"), (viewer, not_for_viewers)],
     leavers: [(leaver, admin.new_call(Server.people.set_disabled(leaver_id, true)))],
   }
 }

@@ -1,23 +1,34 @@
 // Joining, signing in, and a user's own account.
 import calls
+import fields
 import server/backend { Password, Session, User }
 import ../share/joining { anyone_may_join }
 import ./access
 import ./account_mail
 import ./roles { Role }
-import ./state { database, State }
+import ./state { database, Stamp, State }
 
 pub type UserName = state.Name
 
 pub fn name_of(db: State, user_id: Str) -> Text { db.names.get(user_id) else "" }
 
+// A Stamp as the page shows it, with the person's name in place of their id.
+pub data Signature { at: Moment, by: Text }
+
+pub Signature is fields.Fields
+
+pub fn signature(db: State, stamp: Stamp) -> Signature {
+  Signature { at: stamp.at, by: name_of(db, stamp.by) }
+}
+
 // The page offers only the buttons that the server would accept.
-pub data Me { name: Text, role: Role, may_supervise: Bool }
+pub data Me { name: Text, role: Role, may_work: Bool, may_supervise: Bool }
 
 export query me(user: User, db: State) -> Me {
   Me {
     name: name_of(db, user.id),
     role: roles.with_rank(user.role),
+    may_work: access.may_work(user.role),
     may_supervise: access.may_supervise(user.role),
   }
 }

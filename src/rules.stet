@@ -15,4 +15,10 @@ pub fn keep_roles(before: State, after: State, edit tx: Tx) {
   kept_normals =
     tx.keeps_rule("only a supervisor sets normal values", is_supervisor or same_normals)
   proved require kept_normals
+
+  is_untouched = after.settings.all_changes(before.settings, (_, _, _) => false)
+    and after.incidents.all_changes(before.incidents, (_, _, _) => false)
+  kept_viewers =
+    tx.keeps_rule("a viewer changes nothing", tx.role >= Role.engineer.rank() or is_untouched)
+  proved require kept_viewers
 }

@@ -1,7 +1,9 @@
 // These tests break each rule on purpose. The mutations never do, so nothing else would notice if a
 // rule were weakened or removed.
 import server/saved_state
-import ./state { Setting }
+import ./state { Incident, Setting, Stamp }
+
+const by_ann = Stamp { at: Moment.epoch(), by: "ann" }
 
 fn sample_state() -> State {
   var sample = State {}
@@ -43,4 +45,13 @@ test "only a supervisor sets normal values" {
 
   added = Setting { name: "Horn", system: "EMS", normal: "On", actual: "On" }
   expect broken_rule(role, db => db.settings.insert("horn", added)) == expected
+}
+
+test "a viewer changes nothing" {
+  refusal = "a viewer changes nothing"
+  fire = Incident { title: "Fire", opened: by_ann }
+  expect broken_rule(:engineer, db => db.incidents.insert(9, fire)) is none
+  expect broken_rule(:viewer, db => db.incidents.insert(9, fire)) == refusal
+  expect broken_rule(:viewer, db => edit_refresh(edit db, setting => { setting.unit = "m" }))
+    == refusal
 }

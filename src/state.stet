@@ -18,6 +18,11 @@ pub type Value = Text
 pub type Label = Text where it.char_count() <= 30, "Keep this to 30 characters."
 pub type Note = Text where it.char_count() <= 2_000, "Keep this to 2,000 characters."
 
+// When something was done, and the id of whoever did it.
+pub data Stamp { at: Moment, by: Text }
+
+pub fn stamp(tx: saved_state.Tx) -> Stamp { Stamp { at: tx.now, by: tx.user_id } }
+
 // A setting in one of the control room's systems. This app never touches the real thing, so
 // `actual` is what someone last said that they had set it to.
 pub data Setting {
@@ -41,16 +46,30 @@ pub fn Setting.name_key(self) -> (Text, Text) {
   (unicode.name_key(@system), unicode.name_key(@name))
 }
 
+// `revision` goes up whenever it ends or reopens.
+pub data Incident {
+  title: Name,
+  notes: Note = "",
+  opened: Stamp,
+  ended: Stamp? = none,
+  revision: Int = 1,
+}
+
 pub type State {
   // By user id. Show these to others, and not email addresses.
   pub names: store.Table<Text, Name> = store.Table(),
   pub settings: store.Table<Text, Setting, store.InMemory, SettingIndexes> = store.Table(),
+  pub incidents: store.Table<Int, Incident> = store.Table(),  // numbered from 1
 }
 
 pub State is store.Tables
 
 pub fn State.setting(self, id: Str) -> Setting {
   @settings.get(id) else fail calls.not_found("There's no such setting.")
+}
+
+pub fn State.incident(self, id: Int) -> Incident {
+  @incidents.get(id) else fail calls.not_found("There's no such incident.")
 }
 
 pub const database = saved_state.Database<State>.new()
@@ -73,7 +92,7 @@ pub State is saved_state.Stored {
   // saved.
   fn rules(before: State, after: State, edit tx: saved_state.Tx) {
     // A new table won't compile until it's listed here, as a reminder to give it a rule.
-    State { names: _, settings: _ } = after
+    State { names: _, settings: _, incidents: _ } = after
 
     rules.keep_roles(before, after, edit tx)
   }

@@ -4,6 +4,8 @@ import calls { CallError }
 import site
 import ./layout { Layout }
 import ./account_screen
+import ./incident_screen
+import ./incidents_screen
 import ./overview_screen
 import ./people_screen
 import ./reset_screens

@@ -35,6 +35,9 @@ pub view Shell(children: view()) in Layout {
     <header>
       <a class="brand" href="/"><Icon name={icons.undo_2}/>"Put It Back"</a>
       <nav>
+        <a href="/incidents" aria-current={current_if("incidents")}>
+          <Icon name={icons.cloud_lightning}/>"Incidents"
+        </a>
         <a href="/settings" aria-current={current_if("settings")}>
           <Icon name={icons.sliders_horizontal}/>"Settings"
         </a>

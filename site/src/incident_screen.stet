@@ -1,0 +1,64 @@
+// One incident: what it has changed while it's open, and what to put back once it has ended.
+import calls
+import icons { Icon }
+import widgets/dialog
+import ../../src/account
+import ../../src/incidents { IncidentPage }
+import ./incident_forms { IncidentEditor }
+import ./incidents_screen { IncidentBadge }
+import ./layout { Shell }
+import ./parts { When }
+
+view IncidentScreen(id: Int) at "/incidents/{id}" in Shell {
+  live me = await Server.account.me()
+  live page = await Server.incidents.one(id)
+  live incident = @page.summary
+
+  <title>{@incident.title}</title>
+  <header>
+    <hgroup>
+      <h1>"{@incident.title} " <IncidentBadge incident={@incident}/></h1>
+      <p>
+        "#{id} · Opened by {@incident.opened.by}, " <When at={@incident.opened.at}/>
+        if @incident.ended is some(ended) { " · Ended by {ended.by}, " <When at={ended.at}/> }
+      </p>
+    </hgroup>
+    if @me.may_work { <IncidentButtons page={@page}/> }
+  </header>
+  if not @page.details.notes.is_blank() { <p class="note">{@page.details.notes}</p> }
+}
+
+view IncidentButtons(page: IncidentPage) {
+  live decision = calls.deciding_on(page.version)
+  var is_editing = false
+
+  action end() {
+    skip if running
+
+    if await dialog.confirm("End {page.summary.title}?", accept: "End it") {
+      await Server.incidents.end(@decision.seen)
+    }
+  }
+
+  action reopen() {
+    skip if running
+
+    detail =
+      "Its changes will count again. Any that were put back will be listed, to be made again."
+    if await dialog.confirm("Reopen {page.summary.title}?", detail: detail, accept: "Reopen it") {
+      await Server.incidents.reopen(@decision.seen)
+    }
+  }
+
+  <div class="row">
+    <button class="ghost" on.click={@is_editing = true}><Icon name={icons.pencil}/>"Edit"</button>
+    if page.summary.ended is none {
+      <button on.click={end()}><Icon name={icons.flag}/>"End incident"</button>
+    } else {
+      <button on.click={reopen()}>"Reopen"</button>
+    }
+  </div>
+  if @is_editing {
+    <IncidentEditor id={page.summary.id} details={page.details} on.close={@is_editing = false}/>
+  }
+}

@@ -1,0 +1,99 @@
+// Opening, ending and reopening the incidents that changes are logged against.
+import calls { Edit, Seen }
+import fields
+import unicode
+import server/backend { Tx, User }
+import ./access
+import ./account { Signature }
+import ./state { Incident, Name, Note, State }
+import ./values
+
+pub data Details { title: Name, notes: Note = "" }
+
+// What someone was looking at when they chose to end or reopen an incident.
+pub data Version { id: Int, revision: Int }
+
+pub data Summary { key id: Int, title: Text, opened: Signature, ended: Signature? }
+
+pub Summary is fields.Fields
+
+pub data IncidentPage { summary: Summary, details: Details, version: Version }
+
+// Gives the newest first.
+export query list(_: User, db: State) -> List<Summary> {
+  db.incidents.all().reversed().map(row => summarize(db, row.key(), row.value()))
+}
+
+export query one(_: User, db: State, id: Int) -> IncidentPage {
+  incident = db.incident(id)
+  IncidentPage {
+    summary: summarize(db, id, incident),
+    details: Details { title: incident.title, notes: incident.notes },
+    version: Version { id, revision: incident.revision },
+  }
+}
+
+export mutation open(edit db: State, edit tx: Tx, details: Details) -> Int {
+  access.check_may_work(tx.role)
+  id = db.incidents.size() + 1
+  title = free_title(db, id, details.title)
+  db.incidents.insert(id, Incident { title, notes: details.notes, opened: state.stamp(tx) })
+  id
+}
+
+export mutation update(edit db: State, edit tx: Tx, id: Int, change: Edit<Details>) -> Details {
+  access.check_may_work(tx.role)
+  saved = db.incident(id)
+  Details { title: typed, notes } = change.over(Details { title: saved.title, notes: saved.notes })
+  title = if typed == saved.title { typed } else { free_title(db, id, typed) }
+  db.incidents.put(id, Incident { ..saved, title, notes })
+  Details { title, notes }
+}
+
+export mutation end(edit db: State, edit tx: Tx, seen: Seen<Version>) {
+  access.check_may_work(tx.role)
+  id = seen.value.id
+  saved = db.incident(id)
+  if saved.ended is some(ended) {
+    fail calls.invalid("{account.name_of(db, ended.by)} has already ended this incident.")
+  }
+
+  seen.check_unchanged(Version { id, revision: saved.revision }, message: changed_meanwhile)
+  db.incidents.put(id, Incident { ..saved, ended: state.stamp(tx), revision: saved.revision + 1 })
+}
+
+export mutation reopen(edit db: State, edit tx: Tx, seen: Seen<Version>) {
+  access.check_may_work(tx.role)
+  id = seen.value.id
+  saved = db.incident(id)
+  if saved.ended is none { fail calls.invalid("This incident is already open.") }
+
+  seen.check_unchanged(Version { id, revision: saved.revision }, message: changed_meanwhile)
+  db.incidents.put(id, Incident { ..saved, ended: none, revision: saved.revision + 1 })
+}
+
+const changed_meanwhile =
+  "Someone has worked on this incident since you saw it. Look it over, and try again."
+
+pub fn summarize(db: State, id: Int, incident: Incident) -> Summary {
+  Summary {
+    id,
+    title: incident.title,
+    opened: account.signature(db, incident.opened),
+    ended: incident.ended.map(stamp => account.signature(db, stamp)),
+  }
+}
+
+// When a storm hits, two engineers may each reach for a new incident.
+fn free_title(db: State, id: Int, typed: Str) -> Name {
+  title = values.read_name(typed, field: "title")
+  for row in db.incidents.all() {
+    other = row.value()
+    is_same = unicode.name_key(other.title) == unicode.name_key(title)
+    if is_same and other.ended is none and row.key() != id {
+      fail calls.invalid("“{other.title}” is already open, as #{row.key()}.", field: "title")
+    }
+  }
+
+  title
+}
