@@ -1,24 +1,60 @@
-// The rules that every change to the saved data has to follow. Each is tested before anything is
-// saved, and `proved require` also has `stet prove` show that no mutation could break it.
+// The rules that every change to the saved data has to follow. `State.rules` applies them, to the
+// State as it was `before` the change and as it would be `after`.
 import server/saved_state { Tx }
+import ./proper
 import ./roles { Role }
 import ./state { State }
 
-pub fn keep_roles(before: State, after: State, edit tx: Tx) {
-  is_supervisor = tx.role >= Role.supervisor.rank()
+// ## Who may do what
 
-  only_own_name = after.names.all_changes(before.names, (id, _, _) => id == tx.user_id)
-  tx.guard_rule("only a supervisor names someone else", is_supervisor or only_own_name)
+fn is_supervisor(tx: Tx) -> Bool { tx.role >= Role.supervisor.rank() }
 
-  same_normals =
-    after.settings.all_changes(before.settings, (_, was, now) => { was?.normal == now?.normal })
-  kept_normals =
-    tx.keeps_rule("only a supervisor sets normal values", is_supervisor or same_normals)
-  proved require kept_normals
+pub fn only_supervisors_name_others(before: State, after: State, tx: Tx) -> Bool {
+  is_supervisor(tx) or after.names.all_changes(before.names, (id, _, _) => id == tx.user_id)
+}
 
-  is_untouched = after.settings.all_changes(before.settings, (_, _, _) => false)
+// A setting that's being added has no old row, so this covers that too.
+pub fn only_supervisors_set_normals(before: State, after: State, tx: Tx) -> Bool {
+  is_supervisor(tx)
+    or after.settings.all_changes(before.settings, (_, was, now) => was?.normal == now?.normal)
+}
+
+pub fn viewers_change_nothing(before: State, after: State, tx: Tx) -> Bool {
+  if tx.role >= Role.engineer.rank() { return true }
+
+  after.settings.all_changes(before.settings, (_, _, _) => false)
     and after.incidents.all_changes(before.incidents, (_, _, _) => false)
-  kept_viewers =
-    tx.keeps_rule("a viewer changes nothing", tx.role >= Role.engineer.rank() or is_untouched)
-  proved require kept_viewers
+    and after.changes.all_changes(before.changes, (_, _, _) => false)
+}
+
+// ## Values
+
+pub fn only_proper_values_are_set(before: State, after: State) -> Bool {
+  after.settings.all_changes(before.settings, (id, was, now) => {
+    setting = now else return true
+    was?.actual == setting.actual or setting.actual == proper.of(after, id, setting).value
+  })
+}
+
+// ## The record
+
+pub fn new_changes_are_honest(before: State, after: State, tx: Tx) -> Bool {
+  after.changes.all_changes(before.changes, (key, was, now) => {
+    (none, some(change)) = (was, now) else return true
+    after.is_open(change.incident_id)
+      and change.logged.by == tx.user_id
+      and after.settings.get(key.0)?.change_count == key.1
+  })
+}
+
+pub fn changes_are_never_rewritten(before: State, after: State) -> Bool {
+  after.changes.all_old_rows(before.changes, _ => false)
+}
+
+// Otherwise a change could be lost by cutting it off from its setting or its incident.
+pub fn nothing_is_dropped(before: State, after: State) -> Bool {
+  after.incidents.all_changes(before.incidents, (_, _, now) => now is not none)
+    and after.settings.all_changes(before.settings, (_, was, now) => {
+      now is some(setting) and setting.change_count >= (was?.change_count else 0)
+    })
 }

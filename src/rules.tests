@@ -1,20 +1,27 @@
 // These tests break each rule on purpose. The mutations never do, so nothing else would notice if a
 // rule were weakened or removed.
 import server/saved_state
-import ./state { Incident, Setting, Stamp }
+import ./state { Change, Incident, Setting, Stamp, Value }
 
 const by_ann = Stamp { at: Moment.epoch(), by: "ann" }
 
+const storm = 1
+const flood = 2
+
+// The storm is open, and needs the refresh at 2. The flood, which has ended, left it at 5.
 fn sample_state() -> State {
   var sample = State {}
-  sample.settings.insert("refresh", Setting {
-    name: "Refresh",
-    system: "EMS",
-    normal: "10",
-    actual: "10",
-  })
-
+  refresh = Setting { name: "Refresh", system: "EMS", normal: "10", actual: "5", change_count: 2 }
+  sample.settings.insert("refresh", refresh)
+  sample.incidents.insert(storm, Incident { title: "Storm", opened: by_ann })
+  sample.incidents.insert(flood, Incident { title: "Flood", opened: by_ann, ended: by_ann })
+  sample.changes.insert(("refresh", 1), change_to("2", storm))
+  sample.changes.insert(("refresh", 2), change_to("5", flood))
   sample
+}
+
+fn change_to(value: Value, incident_id: Int, by: Str = "ann") -> Change {
+  Change { incident_id, value, replaced: "10", logged: Stamp { at: Moment.epoch(), by } }
 }
 
 // Returns the name of the rule that stops Ann from making this edit in this role, if any does.
@@ -54,4 +61,44 @@ test "a viewer changes nothing" {
   expect broken_rule(:viewer, db => db.incidents.insert(9, fire)) == refusal
   expect broken_rule(:viewer, db => edit_refresh(edit db, setting => { setting.unit = "m" }))
     == refusal
+}
+
+fn set_refresh(edit db: State, actual: Value) {
+  edit_refresh(edit db, setting => { setting.actual = actual })
+}
+
+test "a setting is only ever set to its proper value" {
+  expect broken_rule(:engineer, db => set_refresh(edit db, "2")) is none
+  expect broken_rule(:supervisor, db => set_refresh(edit db, each("10", "7")))
+    == "a setting is only ever set to its proper value"
+}
+
+fn add_change(edit db: State, number: Int, change: Change) {
+  db.changes.insert(("refresh", number), change)
+  edit_refresh(edit db, setting => { setting.change_count += 1 })
+}
+
+test "a new change is the newest, for an open incident, in its author's name" {
+  refusal = "a new change is the newest, for an open incident, in its author's name"
+  expect broken_rule(:engineer, db => add_change(edit db, 3, change_to("2", storm))) is none
+  expect broken_rule(:engineer, db => add_change(edit db, 0, change_to("2", storm))) == refusal
+  expect broken_rule(:engineer, db => add_change(edit db, 3, change_to("2", flood))) == refusal
+  expect broken_rule(:engineer, db => add_change(edit db, 3, change_to("2", storm, by: "bo")))
+    == refusal
+}
+
+test "a change is never rewritten" {
+  refusal = "a change is never rewritten"
+  expect broken_rule(:supervisor, db => db.changes.put(("refresh", 2), change_to("6", flood)))
+    == refusal
+  expect broken_rule(:supervisor, db => db.changes.remove(("refresh", 2))) == refusal
+}
+
+test "no setting, incident or change is dropped" {
+  refusal = "no setting, incident or change is dropped"
+  expect broken_rule(:supervisor, db => db.settings.remove("refresh")) == refusal
+  expect broken_rule(:supervisor, db => db.incidents.remove(flood)) == refusal
+  expect broken_rule(:supervisor, db => edit_refresh(edit db, setting => {
+    setting.change_count = 1
+  })) == refusal
 }

@@ -20,12 +20,12 @@ pub data Details {
 pub data SettingPage { standing: Standing, details: Details }
 
 export query list(_: User, db: State) -> List<Standing> {
-  db.settings.all_by(it => it.name).map(row => standing.of(row.key(), row.value()))
+  db.settings.all_by(it => it.name).map(row => standing.of(db, row.key(), row.value()))
 }
 
 export query one(_: User, db: State, id: Text) -> SettingPage {
   setting = db.setting(id)
-  SettingPage { standing: standing.of(id, setting), details: details_of(setting) }
+  SettingPage { standing: standing.of(db, id, setting), details: details_of(setting) }
 }
 
 // A new setting is taken to be at its normal value.

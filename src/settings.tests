@@ -1,5 +1,5 @@
 import test_tabs { css, open_tab }
-import server/scenarios { anonymous }
+import server/scenarios { TestClient, anonymous }
 import ./account { joined, signed_in }
 import ./main { play }
 import ./people { invited }
@@ -15,6 +15,15 @@ test "only someone who has signed in sees the settings" with scenarios, test_tab
 // Has the first supervisor add a setting to SCADA, and returns its id.
 pub fn add_setting(name: Str, normal: Str, unit: Str = "s") -> Text {
   signed_in("admin").send(Server.settings.add(Details { name, system: "SCADA", unit }, normal))
+}
+
+pub fn standing_of(client: TestClient, id: Str) -> Standing {
+  client.send(Server.settings.one(id)).standing
+}
+
+pub fn set_normal_to(id: Str, normal: Str) {
+  admin = signed_in("admin")
+  _ = admin.send(Server.settings.set_normal(id, Edit.of(standing_of(admin, id).normal, normal)))
 }
 
 test "a supervisor adds a setting, edits it and changes its normal value"

@@ -33,6 +33,7 @@ pub data Setting {
   is_retired: Bool = false,
   normal: Value,
   actual: Value,
+  change_count: Size = 0,
 }
 
 pub data SettingIndexes { name: store.Index<(Text, Text)> }
@@ -46,7 +47,7 @@ pub fn Setting.name_key(self) -> (Text, Text) {
   (unicode.name_key(@system), unicode.name_key(@name))
 }
 
-// `revision` goes up whenever it ends or reopens.
+// `revision` goes up whenever it ends or reopens, and with each of its changes.
 pub data Incident {
   title: Name,
   notes: Note = "",
@@ -55,11 +56,28 @@ pub data Incident {
   revision: Int = 1,
 }
 
+// A temporary change. Its key is its setting's id and a number, which counts that setting's changes
+// from 1, so the highest is the newest.
+pub data Change {
+  incident_id: Int,
+  value: Value,
+  replaced: Value,
+  reason: Note = "",
+  logged: Stamp,
+}
+
+pub data ChangeIndexes { incident: store.Index<Int> }
+
+pub ChangeIndexes is store.Indexes<(Text, Int), Change> {
+  fn add_keys(edit self, _key: (Text, Int), change: Change) { @incident.add(change.incident_id) }
+}
+
 pub type State {
   // By user id. Show these to others, and not email addresses.
   pub names: store.Table<Text, Name> = store.Table(),
   pub settings: store.Table<Text, Setting, store.InMemory, SettingIndexes> = store.Table(),
   pub incidents: store.Table<Int, Incident> = store.Table(),  // numbered from 1
+  pub changes: store.Table<(Text, Int), Change, store.InMemory, ChangeIndexes> = store.Table(),
 }
 
 pub State is store.Tables
@@ -70,6 +88,10 @@ pub fn State.setting(self, id: Str) -> Setting {
 
 pub fn State.incident(self, id: Int) -> Incident {
   @incidents.get(id) else fail calls.not_found("There's no such incident.")
+}
+
+pub fn State.is_open(self, incident_id: Int) -> Bool {
+  @incidents.get(incident_id) is some(incident) and incident.ended is none
 }
 
 pub const database = saved_state.Database<State>.new()
@@ -89,11 +111,46 @@ pub State is saved_state.Stored {
   staff_role = Role.supervisor.rank()
 
   // This runs after every change, whichever mutation made it. If a rule is broken, nothing is
-  // saved.
+  // saved. `proved require` also has `stet prove` show that no mutation could break it.
   fn rules(before: State, after: State, edit tx: saved_state.Tx) {
     // A new table won't compile until it's listed here, as a reminder to give it a rule.
-    State { names: _, settings: _, incidents: _ } = after
+    State { names: _, settings: _, incidents: _, changes: _ } = after
 
-    rules.keep_roles(before, after, edit tx)
+    tx.guard_rule(
+      "only a supervisor names someone else",
+      rules.only_supervisors_name_others(before, after, tx),
+    )
+
+    kept_normals = tx.keeps_rule(
+      "only a supervisor sets normal values",
+      rules.only_supervisors_set_normals(before, after, tx),
+    )
+    proved require kept_normals
+
+    kept_viewers =
+      tx.keeps_rule("a viewer changes nothing", rules.viewers_change_nothing(before, after, tx))
+    proved require kept_viewers
+
+    kept_proper = tx.keeps_rule(
+      "a setting is only ever set to its proper value",
+      rules.only_proper_values_are_set(before, after),
+    )
+    proved require kept_proper
+
+    kept_logging = tx.keeps_rule(
+      "a new change is the newest, for an open incident, in its author's name",
+      rules.new_changes_are_honest(before, after, tx),
+    )
+    proved require kept_logging
+
+    kept_changes =
+      tx.keeps_rule("a change is never rewritten", rules.changes_are_never_rewritten(before, after))
+    proved require kept_changes
+
+    kept_rows = tx.keeps_rule(
+      "no setting, incident or change is dropped",
+      rules.nothing_is_dropped(before, after),
+    )
+    proved require kept_rows
   }
 }

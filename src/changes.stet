@@ -1,0 +1,45 @@
+// Logging the temporary changes that engineers make.
+import calls
+import server/backend { Tx }
+import ./access
+import ./state { Change, Incident, Note, Setting, State, Value }
+import ./values { read_value }
+
+// This records something that has already been done, so it's accepted whatever the setting was at.
+export mutation log(
+  edit db: State,
+  edit tx: Tx,
+  incident_id: Int,
+  setting_id: Text,
+  value: Value,
+  reason: Note = "",
+) {
+  access.check_may_work(tx.role)
+  (incident, setting) = (db.incident(incident_id), db.setting(setting_id))
+  if incident.ended is not none {
+    fail calls.invalid(
+      "{incident.title} has ended, so this wasn't logged. Reopen it, or log this against another incident."
+    )
+  }
+
+  if setting.is_retired {
+    fail calls.invalid(
+      "{setting.name} has been retired. Ask a supervisor to bring it back.",
+      field: "setting_id",
+    )
+  }
+
+  actual = read_value(value, setting.unit, field: "value")
+  number = setting.change_count + 1
+  change = Change {
+    incident_id,
+    value: actual,
+    replaced: setting.actual,
+    reason,
+    logged: state.stamp(tx),
+  }
+
+  db.changes.insert((setting_id, number), change)
+  db.settings.put(setting_id, Setting { ..setting, actual, change_count: number })
+  db.incidents.put(incident_id, Incident { ..incident, revision: incident.revision + 1 })
+}
