@@ -25,3 +25,14 @@ fieldset[name=code] { display: contents }
 .note { white-space: pre-line; overflow-wrap: anywhere }
 .value { font-weight: 600; overflow-wrap: anywhere }
 h1 > .badge { vertical-align: middle }
+
+.value.old { font-weight: 400; color: var(--muted-foreground) }
+.transition { display: inline-flex; flex-wrap: wrap; align-items: center; gap: .375rem }
+.transition > svg { color: var(--muted-foreground) }
+
+.layers { display: grid; gap: .375rem; margin: 0; padding: 0; list-style: none }
+.layers > li { display: flex; align-items: center; gap: 1rem; padding: .625rem 1rem; border: 1px solid var(--border); border-radius: var(--radius) }
+.layers > li:first-child { border-color: var(--primary); background: color-mix(in oklab, var(--primary) 7%, transparent) }
+.layers > li > .value { min-width: 4.5rem; text-align: center }
+.layers > li > div { flex: 1 }
+.layers small { display: block; color: var(--muted-foreground) }

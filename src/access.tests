@@ -36,8 +36,7 @@ test "only a supervisor can tell what a member's email address is" with scenario
 }
 
 // What a viewer may use comes after `except`, so that a route that's added later is refused too.
-const not_for_viewers =
-  "/_calls/changes/* /_calls/incidents/* except /_calls/incidents/list /_calls/incidents/one"
+const not_for_viewers = "/_calls/changes/* /_calls/incidents/* except /_calls/changes/choices /_calls/incidents/list /_calls/incidents/one"
 
 // This is called for each of two users, on one server. If the test can't make an export work, it
 // prints a line to add here, and a release waits for that.

@@ -1,9 +1,24 @@
 // Logging the temporary changes that engineers make.
 import calls
-import server/backend { Tx }
+import server/backend { Tx, User }
 import ./access
+import ./standing { IncidentName, Standing }
 import ./state { Change, Incident, Note, Setting, State, Value }
 import ./values { read_value }
+
+// What a change can be logged against.
+pub data Choices { incidents: List<IncidentName>, settings: List<Standing> }
+
+export query choices(_: User, db: State) -> Choices {
+  Choices {
+    incidents: db.incidents.all()
+      .reversed()
+      .keys()
+      .filter(id => db.is_open(id))
+      .map(id => standing.incident_name(db, id)),
+    settings: standing.all(db).filter(setting => not setting.is_retired),
+  }
+}
 
 // This records something that has already been done, so it's accepted whatever the setting was at.
 export mutation log(

@@ -1,5 +1,6 @@
 import calls { Edit }
-import server/scenarios { TestClient, kill, start }
+import test_tabs { css }
+import server/scenarios { TestClient, kill, start, wait }
 import ./account { signed_in }
 import ./settings
 import ./incidents { end_incident, open_incident, reopen_incident, seen_now }
@@ -79,5 +80,88 @@ test "a change that's sent again after a crash doesn't jump ahead of a newer one
     log_change(bo, flood, refresh, "5")
     log_change(same_call, storm, refresh, "2")
     expect standing_of(ann, refresh).proper == "5 s"
+  })
+}
+
+// ## Through the page
+
+test "an engineer logs a change, and is told whose it will override" with scenarios, test_tabs {
+  play(() => {
+    (ann, refresh) = (engineer("ann"), add_setting("Refresh", "10"))
+    (storm, flood) = (open_incident(ann, "Storm"), open_incident(ann, "Flood"))
+    log_change(ann, storm, refresh, "2")
+
+    tab = ann.open_tab("/incidents/{flood}")
+    expect tab.is_visible("No changes have been logged.")
+    tab.click("Log a change")
+    tab.type("Setting", "scada ref")
+    tab.click("Refresh (SCADA)")
+    expect tab.is_visible(
+      "It's at 2 s, and normal is 10 s. Storm needs 2 s, which your change will override."
+    )
+    tab.type("What you set it to", "5")
+    tab.type("Why", "The link is slow.")
+    tab.click("Log it")
+    expect tab.texts(css(".changes .value")) == ["2 s", "5 s"]
+      and tab.is_visible("The link is slow.")
+    expect tab.texts(css(".changes .badge")) == ["In force"]
+  })
+}
+
+test "the screens show which of several overlapping changes wins" with scenarios, test_tabs {
+  play(() => {
+    (ann, refresh) = (engineer("ann"), add_setting("Refresh", "10"))
+    (_, horn) = (add_setting("Deadband", "1"), add_setting("Horn", "On", unit: ""))
+    [storm, flood, fire] = ["Storm", "Flood", "Fire"].map(it => open_incident(ann, it)) else never
+    log_change(ann, storm, refresh, "3")
+    log_change(ann, storm, refresh, "2")
+    log_change(ann, flood, refresh, "5")
+    log_change(ann, fire, horn, "Off")
+    end_incident(ann, fire)
+
+    tab = ann.open_tab("/settings")
+    expect tab.texts(css("tbody .status")) == ["Normal", "To restore", "Changed"]
+    expect tab.texts(css("tbody .value"))
+      == ["1 s", "1 s", "1 s", "Off", "On", "On", "5 s", "5 s", "10 s"]
+
+    tab.click("Refresh")
+    expect tab.texts(css(".stats dd")) == ["5 s", "5 s", "10 s"]
+    expect tab.texts(css(".layers .value")) == ["5 s", "2 s", "10 s"]
+    expect tab.count(css(".layers .badge")) == 1
+      and tab.has_text(css(".layers li:first-child"), "Proper value")
+
+    tab.visit("/incidents/{storm}")
+    expect tab.texts(css(".changes .badge")) == ["Overridden by #2", "Replaced"]
+  })
+}
+
+test "a change is logged once, whatever the network does" with scenarios, test_tabs {
+  play(() => {
+    (ann, _) = (engineer("ann"), add_setting("Refresh", "10"))
+    tab = ann.open_tab("/incidents/{open_incident(ann, "Storm")}")
+    tab.click("Log a change")
+    tab.type("Setting", "Refresh (SCADA)")
+    tab.type("What you set it to", "2")
+    tab.set_network(each(:lost_request(1), :lost_reply(1), :repeat(5s)))
+    tab.click("Log it")
+    wait(45s)
+    expect tab.count(css(".changes li")) == 1
+  })
+}
+
+test "if the incident ends while a change is being typed, the engineer is told, and keeps it"
+    with scenarios, test_tabs {
+  play(() => {
+    (ann, bo, _) = (engineer("ann"), engineer("bo"), add_setting("Refresh", "10"))
+    storm = open_incident(ann, "Storm")
+    tab = ann.open_tab("/incidents/{storm}")
+    tab.click("Log a change")
+    tab.type("Setting", "Refresh (SCADA)")
+    tab.type("What you set it to", "2")
+    end_incident(bo, storm)
+    wait(15s)
+    tab.click("Log it")
+    expect tab.has_text(css("dialog"), "Storm has ended, so this wasn't logged.")
+    expect tab.value("What you set it to") == "2"
   })
 }

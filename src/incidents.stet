@@ -5,6 +5,7 @@ import unicode
 import server/backend { Tx, User }
 import ./access
 import ./account { Signature }
+import ./change_rows { ChangeRow }
 import ./state { Incident, Name, Note, State }
 import ./values
 
@@ -17,7 +18,12 @@ pub data Summary { key id: Int, title: Text, opened: Signature, ended: Signature
 
 pub Summary is fields.Fields
 
-pub data IncidentPage { summary: Summary, details: Details, version: Version }
+pub data IncidentPage {
+  summary: Summary,
+  details: Details,
+  version: Version,
+  changes: List<ChangeRow>,
+}
 
 // Gives the newest first.
 export query list(_: User, db: State) -> List<Summary> {
@@ -30,6 +36,7 @@ export query one(_: User, db: State, id: Int) -> IncidentPage {
     summary: summarize(db, id, incident),
     details: Details { title: incident.title, notes: incident.notes },
     version: Version { id, revision: incident.revision },
+    changes: change_rows.of_incident(db, id),
   }
 }
 

@@ -2,6 +2,7 @@
 import calls { Edit }
 import unicode
 import server/backend { Staff, Tx, User }
+import ./change_rows { ChangeRow }
 import ./standing { Standing }
 import ./state { Label, Name, Note, Setting, State }
 import ./values { read_value }
@@ -17,15 +18,17 @@ pub data Details {
   is_retired: Bool = false,
 }
 
-pub data SettingPage { standing: Standing, details: Details }
+pub data SettingPage { standing: Standing, details: Details, layers: List<ChangeRow> }
 
-export query list(_: User, db: State) -> List<Standing> {
-  db.settings.all_by(it => it.name).map(row => standing.of(db, row.key(), row.value()))
-}
+export query list(_: User, db: State) -> List<Standing> { standing.all(db) }
 
 export query one(_: User, db: State, id: Text) -> SettingPage {
   setting = db.setting(id)
-  SettingPage { standing: standing.of(db, id, setting), details: details_of(setting) }
+  SettingPage {
+    standing: standing.of(db, id, setting),
+    details: details_of(setting),
+    layers: change_rows.still_needed(db, id),
+  }
 }
 
 // A new setting is taken to be at its normal value.

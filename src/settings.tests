@@ -36,7 +36,8 @@ test "a supervisor adds a setting, edits it and changes its normal value"
     tab.type("Normal value", "10.0")
     tab.type("Unit", "s")
     tab.click("Add")
-    expect tab.texts(css("tbody td")) == ["Display refresh", "SCADA", "10 s", "10 s"]
+    expect tab.texts(css("tbody td"))
+      == ["Display refresh", "SCADA", "Normal", "10 s", "10 s", "10 s", ""]
 
     tab.click("Display refresh")
     tab.click("Edit")
@@ -47,7 +48,7 @@ test "a supervisor adds a setting, edits it and changes its normal value"
     tab.click("Change normal value")
     tab.type("Normal value", "15")
     tab.click("Save")
-    expect tab.texts(css(".stats dd")) == ["10 s", "15 s"]
+    expect tab.texts(css(".stats dd")) == ["10 s", "15 s", "15 s"]
   })
 }
 

@@ -25,6 +25,11 @@ pub data Standing {
 
 pub Standing is fields.Fields
 
+// Gives them by system, and then by name.
+pub fn all(db: State) -> List<Standing> {
+  db.settings.all_by(it => it.name).map(row => of(db, row.key(), row.value()))
+}
+
 pub fn of(db: State, id: Str, setting: Setting) -> Standing {
   wanted = proper.of(db, id, setting)
   Standing {

@@ -4,6 +4,8 @@ import icons { Icon }
 import widgets/dialog
 import ../../src/account
 import ../../src/incidents { IncidentPage }
+import ./change_form { LogChangeButton }
+import ./change_lists { IncidentChanges }
 import ./incident_forms { IncidentEditor }
 import ./incidents_screen { IncidentBadge }
 import ./layout { Shell }
@@ -26,6 +28,10 @@ view IncidentScreen(id: Int) at "/incidents/{id}" in Shell {
     if @me.may_work { <IncidentButtons page={@page}/> }
   </header>
   if not @page.details.notes.is_blank() { <p class="note">{@page.details.notes}</p> }
+  <section>
+    <h2>"Changes"</h2>
+    <IncidentChanges changes={@page.changes}/>
+  </section>
 }
 
 view IncidentButtons(page: IncidentPage) {
@@ -57,6 +63,7 @@ view IncidentButtons(page: IncidentPage) {
     } else {
       <button on.click={reopen()}>"Reopen"</button>
     }
+    <LogChangeButton incident_id={page.summary.id} hidden={page.summary.ended is not none}/>
   </div>
   if @is_editing {
     <IncidentEditor id={page.summary.id} details={page.details} on.close={@is_editing = false}/>

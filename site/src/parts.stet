@@ -1,9 +1,40 @@
 // Small pieces that several screens draw.
+import icons { Icon }
 import locale
 import widgets/dialog
+import ../../src/standing { IncidentName, Status }
 
 // A setting's value, which looks the same wherever it appears.
 pub view Value(of: Str, ...code) {<code class="value" ...>{of}</code>}
+
+pub view Transition(from: Str, to: Str) {
+  <span class="transition">
+    <Value of={from} class="old"/>
+    <Icon name={icons.arrow_right}/><span class="sr-only">" to "</span>
+    <Value of={to}/>
+  </span>
+}
+
+pub table status_label(status: Status) -> Str {
+  :due    => "To restore"
+  :held   => "Changed"
+  :normal => "Normal"
+}
+
+pub view StatusDot(status: Status) {
+  <span
+    class="status"
+    class.warning={status is :due}
+    class.primary={status is :held}
+    class.success={status is :normal}
+  >
+    {status_label(status)}
+  </span>
+}
+
+pub view IncidentLink(incident: IncidentName) {
+  <a href="/incidents/{incident.id}">{incident.title}</a>
+}
 
 pub view When(at: Moment) { <time datetime="{at}">{locale.date_time(at)}</time> }
 

@@ -2,6 +2,8 @@
 import icons { Icon }
 import ../../src/account
 import ../../src/settings
+import ./change_form { LogChangeButton }
+import ./change_lists { Layers }
 import ./layout { Shell }
 import ./setting_forms { NormalEditor, SettingEditor }
 
@@ -26,11 +28,17 @@ view SettingScreen(id: Text) at "/settings/{id}" in Shell {
       <button class="ghost" on.click={@editor = :details}><Icon name={icons.pencil}/>"Edit"</button>
       <button on.click={@editor = :normal}>"Change normal value"</button>
     }
+    if @me.may_work and not @setting.is_retired { <LogChangeButton setting_id={id}/> }
   </header>
   <dl class="stats">
     <div><dt>"Set to"</dt><dd>{@setting.actual}</dd></div>
+    <div><dt>"Proper value"</dt><dd>{@setting.proper}</dd></div>
     <div><dt>"Normal value"</dt><dd>{@setting.normal}</dd></div>
   </dl>
+  <section>
+    <h2>"Why that's the proper value"</h2>
+    <Layers changes={@page.layers} normal={@setting.normal}/>
+  </section>
   if not @page.details.instructions.is_blank() {
     <section>
       <h2>"Where to change it"</h2>
