@@ -2,7 +2,9 @@ import server/access_test { Customer }
 import server/scenarios { anonymous }
 import server/two_worlds
 import ./account { joined, signed_in }
+import ./incidents { reopen_incident }
 import ./main { play }
+import ./restoring { leftover_refresh, put_back }
 import ./people { engineer, invited }
 
 // This fails if someone can use what isn't for their role, or can still get in after they've left.
@@ -14,6 +16,7 @@ test "each route keeps users apart" with scenarios {
     :shared("/_calls/reset/*"),
     :shared("/_calls/changes/*"),
     :shared("/_calls/incidents/*"),
+    :shared("/_calls/restoring/*"),
     :shared("/_calls/settings/list"),
     :shared("/_calls/settings/one"),
   ])
@@ -25,18 +28,21 @@ test "each route keeps users apart" with scenarios {
 test "only a supervisor can tell what a member's email address is" with scenarios {
   set_time_limit(5m)
   two_worlds.run(play, worlds => {
-    (admin, (bo, _)) = (signed_in("admin"), invited("bo"))
+    (admin, bo) = (signed_in("admin"), engineer("bo"))
+    refresh = leftover_refresh(bo)
     _ = worlds.secretly_either(
       owner: admin,
       outsiders: [bo, anonymous()],
       () => admin.post_call(Server.people.invite("Ann", "ann@example.com", :viewer)),
       () => admin.post_call(Server.people.invite("Ann", "amy@example.com", :viewer)),
     )
+    put_back(bo, refresh)
+    reopen_incident(bo, 1)
   })
 }
 
 // What a viewer may use comes after `except`, so that a route that's added later is refused too.
-const not_for_viewers = "/_calls/changes/* /_calls/incidents/* except /_calls/changes/choices /_calls/incidents/list /_calls/incidents/one"
+const not_for_viewers = "/_calls/changes/* /_calls/incidents/* /_calls/restoring/* except /_calls/changes/choices /_calls/incidents/list /_calls/incidents/one"
 
 // This is called for each of two users, on one server. If the test can't make an export work, it
 // prints a line to add here, and a release waits for that.

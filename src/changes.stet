@@ -55,6 +55,14 @@ export mutation log(
   }
 
   db.changes.insert((setting_id, number), change)
-  db.settings.put(setting_id, Setting { ..setting, actual, change_count: number })
+  changed = Setting {
+    ..setting,
+    actual,
+    stands_for: number,
+    change_count: number,
+    revision: setting.revision + 1,
+  }
+
+  db.settings.put(setting_id, changed)
   db.incidents.put(incident_id, Incident { ..incident, revision: incident.revision + 1 })
 }

@@ -7,6 +7,7 @@ import ./changes
 import ./incidents
 import ./people
 import ./reset
+import ./restoring
 import ./settings
 import ./state { database }
 
@@ -24,6 +25,7 @@ pub fn add(edit router: backend.Router) {
   incidents.add_routes(edit router)
   people.add_routes(edit router)
   reset.add_routes(edit router)
+  restoring.add_routes(edit router)
   settings.add_routes(edit router)
   backend.add_sign_out(edit router, database)
   router.background(() => account_mail.send_codes(database))

@@ -36,6 +36,15 @@ pub fn only_proper_values_are_set(before: State, after: State) -> Bool {
   })
 }
 
+pub fn revisions_follow_values(before: State, after: State) -> Bool {
+  before.settings.all().keys().all(id => {
+    (some(was), some(now)) = (before.settings.get(id), after.settings.get(id)) else return true
+    is_same = now.actual == was.actual
+      and proper.of(after, id, now).value == proper.of(before, id, was).value
+    now.revision > was.revision or (is_same and now.revision == was.revision)
+  })
+}
+
 // ## The record
 
 pub fn new_changes_are_honest(before: State, after: State, tx: Tx) -> Bool {

@@ -1,6 +1,7 @@
 // These tests break each rule on purpose. The mutations never do, so nothing else would notice if a
 // rule were weakened or removed.
 import server/saved_state
+import ./revisions
 import ./state { Change, Incident, Setting, Stamp, Value }
 
 const by_ann = Stamp { at: Moment.epoch(), by: "ann" }
@@ -64,13 +65,33 @@ test "a viewer changes nothing" {
 }
 
 fn set_refresh(edit db: State, actual: Value) {
-  edit_refresh(edit db, setting => { setting.actual = actual })
+  edit_refresh(edit db, setting => {
+    setting.actual = actual
+    setting.revision += 1
+  })
 }
 
 test "a setting is only ever set to its proper value" {
   expect broken_rule(:engineer, db => set_refresh(edit db, "2")) is none
   expect broken_rule(:supervisor, db => set_refresh(edit db, each("10", "7")))
     == "a setting is only ever set to its proper value"
+}
+
+test "a new value puts every earlier screen out of date" {
+  refusal = "a new value puts every earlier screen out of date"
+  expect broken_rule(:engineer, db => edit_refresh(edit db, setting => { setting.actual = "2" }))
+    == refusal
+  expect broken_rule(:engineer, db => edit_refresh(edit db, setting => { setting.revision = 0 }))
+    == refusal
+}
+
+// `broken_rule` would follow the new proper value, as every change does, so this asks the rule.
+test "so does a new proper value" {
+  var after = sample_state()
+  after.incidents.put(flood, Incident { title: "Flood", opened: by_ann })
+  expect not revisions_follow_values(sample_state(), after)
+  revisions.follow_proper_values(sample_state(), edit after)
+  expect revisions_follow_values(sample_state(), after)
 }
 
 fn add_change(edit db: State, number: Int, change: Change) {

@@ -1,6 +1,7 @@
 // Where a setting stands, as the page shows it.
 import fields
 import ./proper
+import ./restoring { Step }
 import ./state { Setting, State, Value }
 
 // A setting is `held` while it's at the value that an open incident needs, and `due` while it isn't
@@ -21,6 +22,7 @@ pub data Standing {
   actual: Text,
   proper: Text,
   needed_by: IncidentName?,  // none if the proper value is the normal one
+  step: Step,
 }
 
 pub Standing is fields.Fields
@@ -44,6 +46,7 @@ pub fn of(db: State, id: Str, setting: Setting) -> Standing {
     normal: setting.normal,
     actual: setting.actual,
     proper: wanted.value,
+    step: Step { setting_id: id, value: wanted.value, revision: setting.revision },
     needed_by: wanted.change.map(number => incident_of(db, id, number)),
   }
 }

@@ -5,6 +5,7 @@ import unicode
 import server/members
 import server/saved_state
 import server/store
+import ./revisions
 import ./roles { Role }
 import ./rules
 
@@ -33,7 +34,9 @@ pub data Setting {
   is_retired: Bool = false,
   normal: Value,
   actual: Value,
+  stands_for: Int? = none,  // The number of the change that `actual` is there for, if any.
   change_count: Size = 0,
+  revision: Int = 1,  // This goes up whenever its actual or its proper value changes.
 }
 
 pub data SettingIndexes { name: store.Index<(Text, Text)> }
@@ -110,6 +113,10 @@ pub State is saved_state.Stored {
   keeps_jobs = true
   staff_role = Role.supervisor.rank()
 
+  fn add_to_change(before: State, edit after: State, edit _tx: saved_state.Tx) {
+    revisions.follow_proper_values(before, edit after)
+  }
+
   // This runs after every change, whichever mutation made it. If a rule is broken, nothing is
   // saved. `proved require` also has `stet prove` show that no mutation could break it.
   fn rules(before: State, after: State, edit tx: saved_state.Tx) {
@@ -136,6 +143,12 @@ pub State is saved_state.Stored {
       rules.only_proper_values_are_set(before, after),
     )
     proved require kept_proper
+
+    kept_revisions = tx.keeps_rule(
+      "a new value puts every earlier screen out of date",
+      rules.revisions_follow_values(before, after),
+    )
+    proved require kept_revisions
 
     kept_logging = tx.keeps_rule(
       "a new change is the newest, for an open incident, in its author's name",

@@ -47,6 +47,7 @@ view ChangeForm(choices: Choices, incident_id: Int?, setting_id: Text?, on.close
   live offered = choices.settings.map(it => option_for(it)).filter(it => matches(it.label, @typed))
   live picked = choices.settings.first_where(it => option_for(it).label == @typed)
 
+  // allow(unchecked-edit): The form adds a change. Its defaults only say where it was opened from.
   <form
     on.submit={
       await Server.changes.log(form)

@@ -1,0 +1,52 @@
+// A screen is out of date if a setting's revision has gone up since it was loaded. Comparing values
+// wouldn't do, since one can change and then change back while someone is at the console.
+import ./proper
+import ./state { Setting, State }
+
+// This is part of every change to the saved data, so no mutation has to remember it.
+pub fn follow_proper_values(before: State, edit after: State) {
+  claim identical(after, State { ..old after, settings: after.settings })
+  claim every id: Text { is_followed(before, old after, id, after.settings.row(id)) }
+
+  edited = copy after
+  ids = before.settings.all().keys()
+  for done, id in ids {
+    invariant identical(after, State { ..edited, settings: after.settings })
+    invariant every other: Text {
+      row = after.settings.row(other)
+      if ids[..done].has(other) {
+        is_followed(before, edited, other, row)
+      } else {
+        identical(row, edited.settings.row(other))
+      }
+    }
+
+    earlier = before.settings.get(id) else continue
+    var setting = edited.settings.get(id) else continue
+    (was, now) = (proper.of(before, id, earlier), proper.of(edited, id, setting))
+    if now == was { continue }
+
+    if now.value != was.value { setting.revision += 1 }
+
+    // If the setting is already at its new proper value, it's no longer there for the old reason.
+    if setting.actual == now.value { setting.stands_for = now.change }
+    after.settings.put(id, setting)
+  }
+}
+
+// Whether `row` is the setting as it was `edited`, but with a new revision if it needs one.
+spec fn is_followed(before: State, edited: State, id: Str, row: Setting?) -> Bool {
+  (some(earlier), some(setting), some(followed)) = (
+    before.settings.row(id),
+    edited.settings.row(id),
+    row,
+  ) else return identical(row, edited.settings.row(id))
+  (was, now) = (proper.of(before, id, earlier), proper.of(edited, id, setting))
+  if now == was { return identical(followed, setting) }
+
+  identical(followed, Setting {
+    ..setting,
+    revision: followed.revision,
+    stands_for: followed.stands_for,
+  }) and followed.revision == setting.revision + (if now.value == was.value { 0 } else { 1 })
+}
