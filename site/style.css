@@ -36,3 +36,17 @@ h1 > .badge { vertical-align: middle }
 .layers > li > .value { min-width: 4.5rem; text-align: center }
 .layers > li > div { flex: 1 }
 .layers small { display: block; color: var(--muted-foreground) }
+
+.steps { display: grid; gap: .5rem; margin: 0; padding: 0; list-style: none }
+.steps:empty { display: none }
+.steps > li { --tone: var(--warning); display: flex; flex-wrap: wrap; align-items: center; gap: .5rem 1.25rem; min-height: 4.25rem; padding: .75rem 1rem; border: 1px solid var(--border); border-inline-start: 4px solid var(--tone); border-radius: var(--radius); background: var(--card) }
+.steps > li > :first-child { flex: 1 1 14rem; min-width: 0 }
+.steps > .done { --tone: var(--success) }
+.steps > .overtaken { --tone: var(--destructive); background: color-mix(in oklab, var(--tone) 8%, var(--card)) }
+.steps small { display: block; color: var(--muted-foreground) }
+.steps small a { color: inherit }
+.step-title > a { font-weight: 600; color: inherit; text-decoration: none }
+.step-title > a:hover { text-decoration: underline }
+.target { text-align: end }
+.all-clear { display: flex; align-items: center; gap: .5rem; padding: 1rem; border-radius: var(--radius); background: color-mix(in oklab, var(--success) 10%, transparent) }
+.all-clear > svg { color: var(--success) }

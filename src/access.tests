@@ -16,6 +16,7 @@ test "each route keeps users apart" with scenarios {
     :shared("/_calls/reset/*"),
     :shared("/_calls/changes/*"),
     :shared("/_calls/incidents/*"),
+    :shared("/_calls/overview/get"),
     :shared("/_calls/restoring/*"),
     :shared("/_calls/settings/list"),
     :shared("/_calls/settings/one"),

@@ -5,6 +5,7 @@ import ./account
 import ./account_mail
 import ./changes
 import ./incidents
+import ./overview
 import ./people
 import ./reset
 import ./restoring
@@ -23,6 +24,7 @@ pub fn add(edit router: backend.Router) {
   account.add_routes(edit router)
   changes.add_routes(edit router)
   incidents.add_routes(edit router)
+  overview.add_routes(edit router)
   people.add_routes(edit router)
   reset.add_routes(edit router)
   restoring.add_routes(edit router)

@@ -1,8 +1,8 @@
 // Where a setting stands, as the page shows it.
 import fields
-import ./proper
+import ./proper { Proper }
 import ./restoring { Step }
-import ./state { Setting, State, Value }
+import ./state { Change, Setting, State, Value }
 
 // A setting is `held` while it's at the value that an open incident needs, and `due` while it isn't
 // at its proper value.
@@ -12,24 +12,44 @@ pub data IncidentName { id: Int, title: Text }
 
 pub IncidentName is fields.Fields
 
+// A value that has outlived its incident, which ended at `since`.
+pub data Leftover { incident: IncidentName, since: Moment }
+
+pub Leftover is fields.Fields
+
+// Why a setting is due.
+pub type Cause = leftover(Leftover) | reopened | new_normal
+
+pub Cause is fields.Fields
+
 pub data Standing {
   key id: Text,
   name: Text,
   system: Text,
+  instructions: Text,
   is_retired: Bool,
   status: Status,
   normal: Value,
   actual: Text,
   proper: Text,
   needed_by: IncidentName?,  // none if the proper value is the normal one
+  cause: Cause?,
   step: Step,
 }
 
 pub Standing is fields.Fields
 
-// Gives them by system, and then by name.
 pub fn all(db: State) -> List<Standing> {
   db.settings.all_by(it => it.name).map(row => of(db, row.key(), row.value()))
+}
+
+// Gives every setting that isn't at its proper value, starting with the oldest leftover.
+pub fn due(db: State) -> List<Standing> {
+  all(db).filter(setting => setting.status is :due).sorted_by(setting => urgency(setting))
+}
+
+fn urgency(setting: Standing) -> Int {
+  if setting.cause is some(:leftover(leftover)) { leftover.since.ms() } else { Int.max_value() }
 }
 
 pub fn of(db: State, id: Str, setting: Setting) -> Standing {
@@ -38,6 +58,7 @@ pub fn of(db: State, id: Str, setting: Setting) -> Standing {
     id,
     name: setting.name,
     system: setting.system,
+    instructions: setting.instructions,
     is_retired: setting.is_retired,
     status: status_of(
       is_proper: setting.actual == wanted.value,
@@ -46,8 +67,11 @@ pub fn of(db: State, id: Str, setting: Setting) -> Standing {
     normal: setting.normal,
     actual: setting.actual,
     proper: wanted.value,
+    cause: cause_of(db, id, setting, wanted),
     step: Step { setting_id: id, value: wanted.value, revision: setting.revision },
-    needed_by: wanted.change.map(number => incident_of(db, id, number)),
+    needed_by: wanted.change.map(
+      number => incident_name(db, change_of(db, id, number).incident_id)
+    ),
   }
 }
 
@@ -57,9 +81,21 @@ table status_of(is_proper: Bool, is_needed: Bool) -> Status {
   true  | false => :normal
 }
 
-fn incident_of(db: State, setting_id: Str, number: Int) -> IncidentName {
-  change = db.changes.get((setting_id, number)) else panic("changes are never removed")
-  incident_name(db, change.incident_id)
+fn cause_of(db: State, id: Str, setting: Setting, wanted: Proper) -> Cause? {
+  if setting.actual == wanted.value { return none }
+
+  if setting.stands_for is some(number) {
+    incident_id = change_of(db, id, number).incident_id
+    if db.incidents.get(incident_id)?.ended is some(ended) {
+      return :leftover(Leftover { incident: incident_name(db, incident_id), since: ended.at })
+    }
+  }
+
+  if wanted.change is none { :new_normal } else { :reopened }
+}
+
+fn change_of(db: State, setting_id: Str, number: Int) -> Change {
+  db.changes.get((setting_id, number)) else panic("changes are never removed")
 }
 
 pub fn incident_name(db: State, id: Int) -> IncidentName {

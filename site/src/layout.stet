@@ -35,6 +35,7 @@ pub view Shell(children: view()) in Layout {
     <header>
       <a class="brand" href="/"><Icon name={icons.undo_2}/>"Put It Back"</a>
       <nav>
+        <a href="/" aria-current={current_if("")}><Icon name={icons.gauge}/>"Overview"</a>
         <a href="/incidents" aria-current={current_if("incidents")}>
           <Icon name={icons.cloud_lightning}/>"Incidents"
         </a>

@@ -4,6 +4,7 @@ import ../../src/account
 import ../../src/settings
 import ./change_form { LogChangeButton }
 import ./change_lists { Layers }
+import ./checklist { Checklist }
 import ./layout { Shell }
 import ./setting_forms { NormalEditor, SettingEditor }
 
@@ -35,6 +36,11 @@ view SettingScreen(id: Text) at "/settings/{id}" in Shell {
     <div><dt>"Proper value"</dt><dd>{@setting.proper}</dd></div>
     <div><dt>"Normal value"</dt><dd>{@setting.normal}</dd></div>
   </dl>
+  <Checklist
+    heading="To restore"
+    due={if @setting.status is :due { [@setting] } else { [] }}
+    may_work={@me.may_work}
+  />
   <section>
     <h2>"Why that's the proper value"</h2>
     <Layers changes={@page.layers} normal={@setting.normal}/>

@@ -1,0 +1,148 @@
+// The settings that need putting back, each with a button to confirm it.
+//
+// An engineer reads a step, walks to a console, and comes back later. So although the page follows
+// the server, a step is never changed or taken away unannounced. It stays as it was first drawn,
+// which is what gets confirmed, and if it has been overtaken they're told what to do about that.
+import icons { Icon }
+import ../../src/restoring
+import ../../src/settings
+import ../../src/standing { Standing }
+import ./parts { Value }
+import ./steps { Instruction, StepTitle }
+
+data Item { key number: Int, shown: Standing, is_done: Bool = false }
+
+// With nothing to list, this draws `empty`, or nothing at all if that's "".
+pub view Checklist(heading: Str, due: List<Standing>, may_work: Bool, empty: Str = "") {
+  var items = List.filled_by(due.size, i => Item { number: i, shown: due[i] })
+  var count = due.size
+  live unlisted = due.filter(setting => not @items.any(item => covers(item, setting)))
+  live is_empty = if may_work { @items.is_empty() } else { due.is_empty() }
+
+  // New steps go at the end, so that no button moves from under the pointer.
+  task list_new_steps {
+    restart on @unlisted
+
+    for setting in copy @unlisted {
+      @items.push(Item { number: @count, shown: setting })
+      @count += 1
+    }
+  }
+
+  fn tick(number: Int) {
+    for edit item in @items {
+      if item.number == number { item.is_done = true }
+    }
+  }
+
+  fn catch_up(number: Int, now: Standing) {
+    position = @items.find_where(item => item.number == number) else return
+    if now.status is :due { @items[position].shown = now } else { _ = @items.remove(position) }
+  }
+
+  if not @is_empty or not empty.is_empty() {
+    <section aria-label={heading}>
+      <h2>{heading}</h2>
+      if @is_empty {
+        <p class="all-clear"><Icon name={icons.circle_check}/>{empty}</p>
+      }
+      <ul class="steps" tabindex="-1">
+        if may_work {
+          for item in @items {
+            <Row
+              item={item}
+              listed={due.first_where(it => it.id == item.shown.id)}
+              on.done={tick(item.number)}
+              on.catch_up={catch_up(item.number, value)}
+            />
+          }
+        } else {
+          for setting in due { <li><Instruction setting={setting}/></li> }
+        }
+      </ul>
+    </section>
+  }
+}
+
+// A setting that has been ticked off gets a new item if it has to be put back again.
+fn covers(item: Item, setting: Standing) -> Bool {
+  item.shown.id == setting.id and (not item.is_done or item.shown.step == setting.step)
+}
+
+view Row(item: Item, listed: Standing?, on.done, on.catch_up: Standing) {
+  // Once the setting has left the list, only the server knows what became of it.
+  var fetched: Standing? = none
+  live now = listed else @fetched else item.shown
+  live is_done = @now.status is not :due and @now.actual == item.shown.proper
+  live is_overtaken = @now.step != item.shown.step
+
+  task forget_when_listed {
+    run while listed is not none
+
+    @fetched = none
+  }
+
+  task tick_when_done {
+    run while @is_done
+
+    on.done()
+  }
+
+  if item.is_done or @is_done {
+    <li class="done" tabindex="-1">
+      <StepTitle setting={item.shown}/>
+      <p class="success"><Icon name={icons.check}/>" Set to " <Value of={item.shown.proper}/></p>
+    </li>
+  } else if @is_overtaken {
+    <li class="overtaken" tabindex="-1">
+      <Overtaken shown={item.shown} now={@now}/>
+      <button aria-label="Got it, for {@now.name}" on.click={on.catch_up(@now)}>"Got it"</button>
+    </li>
+  } else {
+    <li tabindex="-1">
+      <Instruction setting={@now}/>
+      <button
+        aria-label="Confirm that {@now.name} is set to {item.shown.proper}"
+        on.click={
+          await Server.restoring.confirm(item.shown.step)
+          await on.done()
+        }
+      >
+        <Icon name={icons.check}/>"Confirm"
+      </button>
+    </li>
+  }
+  if listed is none and not item.is_done {
+    <Watch id={item.shown.id} on.change={@fetched = value}/>
+  }
+}
+
+view Watch(id: Text, on.change: Standing) {
+  live page = Server.settings.one(id)
+
+  task report {
+    restart on @page
+
+    if @page is some(loaded) { on.change(loaded.standing) }
+  }
+}
+
+view Overtaken(shown: Standing, now: Standing) {
+  <div role="alert">
+    <strong>"{now.name} has changed since this screen was loaded."</strong>
+    <p>
+      if now.proper == shown.proper {
+        "It should still be "
+        <Value of={now.proper}/>
+        ", but check that it really is before you confirm."
+      } else {
+        "It should now be " <Value of={now.proper}/>
+        if now.needed_by is some(incident) { " for {incident.title}" }
+        ", and not "
+        <Value of={shown.proper}/>
+        ". If you've already changed it, set it to "
+        <Value of={now.proper}/> "."
+      }
+    </p>
+  </div>
+}

@@ -1,0 +1,46 @@
+// Says what a setting should be put back to, and why.
+import widgets/relative_time { RelativeTime }
+import ../../src/standing { Cause, Standing }
+import ./parts { IncidentLink, Transition }
+
+pub view StepTitle(setting: Standing, children: view()) {
+  <div class="step-title">
+    <a href="/settings/{setting.id}">{setting.name}</a> " "
+    <span class="muted">{setting.system}</span>
+    children()
+  </div>
+}
+
+pub view Instruction(setting: Standing) {
+  <StepTitle setting={setting}>
+    if setting.cause is some(cause) { <small><WhyDue cause={cause}/></small> }
+    if not setting.instructions.is_blank() {
+      <small class="note where">{setting.instructions}</small>
+    }
+  </StepTitle>
+  <Target setting={setting}/>
+}
+
+pub view Target(setting: Standing) {
+  <div class="target">
+    <Transition from={setting.actual} to={setting.proper}/>
+    <small>
+      if setting.needed_by is some(incident) {
+        "for " <IncidentLink incident={incident}/>
+      } else {
+        "its normal value"
+      }
+    </small>
+  </div>
+}
+
+view WhyDue(cause: Cause) {
+  match cause {
+    :leftover(leftover) => {
+      "Left over from " <IncidentLink incident={leftover.incident}/> ", which ended "
+      <RelativeTime at={leftover.since} is_past={true}/>
+    }
+    :reopened => "An incident that needs it was reopened"
+    :new_normal => "Its normal value was changed"
+  }
+}

@@ -1,0 +1,112 @@
+import test_tabs { css }
+import server/scenarios { becomes_true, wait }
+import ./changes { log_change }
+import ./incidents { end_incident, open_incident, reopen_incident }
+import ./main { play }
+import ./people { engineer, invited }
+import ./restoring { leftover_refresh, put_back }
+import ./settings { add_setting, set_normal_to, standing_of }
+
+const confirm_refresh = "Confirm that Refresh is set to 10 s"
+
+test "each setting that's out of place is listed with why, oldest leftover first"
+    with scenarios, test_tabs {
+  play(() => {
+    ann = engineer("ann")
+    (alarm, horn, _) =
+      (add_setting("Alarm delay", "3"), add_setting("Horn", "On"), add_setting("Zoom", "1"))
+    _ = leftover_refresh(ann)
+    wait(2h)
+    flood = open_incident(ann, "Flood")
+    log_change(ann, flood, horn, "Off")
+    end_incident(ann, flood)
+    set_normal_to(alarm, "4")
+    wait(1h)
+
+    tab = ann.open_tab("/")
+    expect tab.texts(css(".step-title > a")) == ["Refresh", "Horn", "Alarm delay"]
+    expect tab.texts(css(".steps .value")) == ["2 s", "10 s", "Off", "On", "3 s", "4 s"]
+    expect tab.texts(css(".step-title small")) == [
+      "Left over from Storm, which ended 3 hours ago",
+      "Left over from Flood, which ended 1 hour ago",
+      "Its normal value was changed",
+    ]
+  })
+}
+
+test "an engineer ticks a step off, and a viewer only watches" with scenarios, test_tabs {
+  play(() => {
+    ann = engineer("ann")
+    refresh = leftover_refresh(ann)
+    (tab, wall) = (ann.open_tab("/"), invited("vi", :viewer).0.open_tab("/"))
+    expect wall.count(css(".steps li")) == 1 and wall.count(css(".steps button")) == 0
+
+    tab.set_network(each(:ok, :lost_reply(1)))
+    tab.click(confirm_refresh)
+    expect becomes_true(45s, () => tab.is_visible("Set to 10 s"))
+    expect standing_of(ann, refresh).status is :normal
+    expect becomes_true(15s, () => wall.is_visible("Every setting is at its proper value."))
+  })
+}
+
+test "a step that someone else does is ticked off, and comes back if it's due again"
+    with scenarios, test_tabs {
+  play(() => {
+    (ann, bo) = (engineer("ann"), engineer("bo"))
+    refresh = leftover_refresh(ann)
+    tab = ann.open_tab("/")
+    put_back(bo, refresh)
+    expect becomes_true(15s, () => tab.is_visible("Set to 10 s"))
+
+    reopen_incident(bo, 1)
+    expect becomes_true(15s, () => tab.is_visible("An incident that needs it was reopened"))
+    tab.click("Confirm that Refresh is set to 2 s")
+    expect tab.texts(css(".done .value")) == ["10 s", "2 s"]
+  })
+}
+
+test "someone who comes back from the console is warned that their step was overtaken"
+    with scenarios, test_tabs {
+  play(() => {
+    (ann, bo) = (engineer("ann"), engineer("bo"))
+    refresh = leftover_refresh(ann)
+    tab = ann.open_tab(each("/", "/settings/{refresh}"))
+    log_change(bo, open_incident(bo, "Flood"), refresh, "1")
+    wait(20m)
+    expect tab.is_visible(
+      "It should now be 1 s for Flood, and not 10 s. If you've already changed it, set it to 1 s."
+    )
+    expect not tab.is_visible(confirm_refresh)
+    tab.click("Got it, for Refresh")
+    expect tab.count(css(".steps li")) == 0
+  })
+}
+
+test "a new value to restore can't be confirmed until it has been read" with scenarios, test_tabs {
+  play(() => {
+    ann = engineer("ann")
+    refresh = leftover_refresh(ann)
+    tab = ann.open_tab("/")
+    set_normal_to(refresh, "15")
+    wait(20m)
+    expect tab.texts(css(".steps button")) == ["Got it"]
+    tab.click("Got it, for Refresh")
+    tab.click("Confirm that Refresh is set to 15 s")
+    expect standing_of(ann, refresh).actual == "15 s"
+  })
+}
+
+test "a confirmation that's overtaken on its way is refused, and the page says why"
+    with scenarios, test_tabs {
+  play(() => {
+    (ann, bo) = (engineer("ann"), engineer("bo"))
+    (refresh, flood) = (leftover_refresh(ann), open_incident(bo, "Flood"))
+    tab = ann.open_tab("/")
+    tab.set_network(:late_request(1s))
+    tab.click(confirm_refresh)
+    log_change(bo, flood, refresh, "1")
+    wait(15s)
+    expect tab.has_text(css("body"), "That wasn't confirmed. Refresh should now be 1 s")
+    expect standing_of(ann, refresh).actual == "1 s" and tab.count(css(".done")) == 0
+  })
+}
