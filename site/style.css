@@ -50,3 +50,5 @@ h1 > .badge { vertical-align: middle }
 .target { text-align: end }
 .all-clear { display: flex; align-items: center; gap: .5rem; padding: 1rem; border-radius: var(--radius); background: color-mix(in oklab, var(--success) 10%, transparent) }
 .all-clear > svg { color: var(--success) }
+.steps > .leave { --tone: var(--primary) }
+.target small { display: block; color: var(--muted-foreground) }

@@ -2,10 +2,11 @@
 import calls { Edit, Seen }
 import fields
 import unicode
-import server/backend { Tx, User }
+import server/backend { Now, Tx, User }
 import ./access
 import ./account { Signature }
 import ./change_rows { ChangeRow }
+import ./plan { Plan }
 import ./state { Incident, Name, Note, State }
 import ./values
 
@@ -23,6 +24,8 @@ pub data IncidentPage {
   details: Details,
   version: Version,
   changes: List<ChangeRow>,
+  plan: Plan,
+  preview: Plan?,  // none once it has ended
 }
 
 // Gives the newest first.
@@ -30,13 +33,15 @@ export query list(_: User, db: State) -> List<Summary> {
   db.incidents.all().reversed().map(row => summarize(db, row.key(), row.value()))
 }
 
-export query one(_: User, db: State, id: Int) -> IncidentPage {
+export query one(_: User, db: State, now: Now, id: Int) -> IncidentPage {
   incident = db.incident(id)
   IncidentPage {
     summary: summarize(db, id, incident),
     details: Details { title: incident.title, notes: incident.notes },
     version: Version { id, revision: incident.revision },
     changes: change_rows.of_incident(db, id),
+    plan: plan.of(db, id),
+    preview: if incident.ended is none { plan.preview(db, id, now) } else { none },
   }
 }
 

@@ -39,6 +39,8 @@ pub data Standing {
 
 pub Standing is fields.Fields
 
+pub fn Standing.is_leftover(self) -> Bool { @cause is some(:leftover(_)) }
+
 pub fn all(db: State) -> List<Standing> {
   db.settings.all_by(it => it.name).map(row => of(db, row.key(), row.value()))
 }

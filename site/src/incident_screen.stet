@@ -6,10 +6,12 @@ import ../../src/account
 import ../../src/incidents { IncidentPage }
 import ./change_form { LogChangeButton }
 import ./change_lists { IncidentChanges }
+import ./checklist { Checklist }
 import ./incident_forms { IncidentEditor }
 import ./incidents_screen { IncidentBadge }
 import ./layout { Shell }
 import ./parts { When }
+import ./plan_lists { NothingToDo, Preview }
 
 view IncidentScreen(id: Int) at "/incidents/{id}" in Shell {
   live me = await Server.account.me()
@@ -28,10 +30,33 @@ view IncidentScreen(id: Int) at "/incidents/{id}" in Shell {
     if @me.may_work { <IncidentButtons page={@page}/> }
   </header>
   if not @page.details.notes.is_blank() { <p class="note">{@page.details.notes}</p> }
-  <section>
-    <h2>"Changes"</h2>
-    <IncidentChanges changes={@page.changes}/>
-  </section>
+  <Checklist
+    heading="To restore"
+    due={@page.plan.restore}
+    may_work={@me.may_work}
+    empty={
+      if @incident.ended is none {
+        ""
+      } else {
+        "There's nothing left to restore for this incident."
+      }
+    }
+  />
+  if @incident.ended is not none {
+    <NothingToDo plan={@page.plan}/>
+    <Checklist
+      heading="Leftovers from other incidents"
+      due={@page.plan.leftovers}
+      may_work={@me.may_work}
+    />
+  }
+  <div class="columns">
+    <section class="wide">
+      <h2>"Changes"</h2>
+      <IncidentChanges changes={@page.changes}/>
+    </section>
+    if @page.preview is some(preview) { <Preview plan={preview}/> }
+  </div>
 }
 
 view IncidentButtons(page: IncidentPage) {
@@ -41,7 +66,9 @@ view IncidentButtons(page: IncidentPage) {
   action end() {
     skip if running
 
-    if await dialog.confirm("End {page.summary.title}?", accept: "End it") {
+    count = page.preview?.restore.size else 0
+    detail = "That leaves {count.with_noun("setting", "settings")} to restore."
+    if await dialog.confirm("End {page.summary.title}?", detail: detail, accept: "End it") {
       await Server.incidents.end(@decision.seen)
     }
   }

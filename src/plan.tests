@@ -1,0 +1,103 @@
+import test_tabs { BrowserTab, css }
+import server/scenarios { TestClient, becomes_true, wait }
+import ./changes { log_change }
+import ./incidents { end_incident, open_incident, reopen_incident }
+import ./main { play }
+import ./people { engineer }
+import ./restoring { leftover_refresh, put_back }
+import ./settings { add_setting, set_normal_to, standing_of }
+
+// Sets up every kind of overlap for an incident called Ice, which is still open, and returns its
+// id.
+fn overlapping_ice(ann: TestClient) -> Int {
+  _ = leftover_refresh(ann)
+  (flood, ice) = (open_incident(ann, "Flood"), open_incident(ann, "Ice"))
+  overlaps: [(Str, List<(Int, Text)>)] = [
+    ("Alone", [(ice, "1")]),
+    ("Beneath", [(ice, "2"), (flood, "3")]),
+    ("On top", [(flood, "4"), (ice, "5")]),
+    ("Same", [(flood, "6"), (ice, "6")]),
+    ("Undone", [(ice, "7"), (ice, "10")]),
+    ("Untouched", [(flood, "8")]),
+  ]
+  for (name, changes) in overlaps {
+    setting = add_setting(name, "10")
+    for (incident, value) in changes { log_change(ann, incident, setting, value) }
+  }
+
+  ice
+}
+
+fn names_and_values(tab: BrowserTab, section: Str) -> Text {
+  within = "section[aria-label='{section}']"
+  tab.texts(css("{within} .step-title > a, {within} .value")).join(", ")
+}
+
+test "ending an incident lists what to restore, what to leave and what others left"
+    with scenarios, test_tabs {
+  play(() => {
+    ann = engineer("ann")
+    tab = ann.open_tab("/incidents/{overlapping_ice(ann)}")
+    expect names_and_values(tab, "If it ended now")
+      == "Alone, 1 s, 10 s, On top, 5 s, 4 s, Beneath, 3 s, Same, 6 s"
+    expect not tab.is_visible("To restore")
+
+    tab.click("End incident")
+    expect tab.is_visible("That leaves 2 settings to restore.")
+    tab.click("End it")
+    expect names_and_values(tab, "To restore") == "Alone, 1 s, 10 s, On top, 5 s, 4 s"
+    expect names_and_values(tab, "Leave as they are") == "Beneath, 3 s, Same, 6 s"
+    expect names_and_values(tab, "Back to normal") == "Undone, 10 s"
+    expect names_and_values(tab, "Leftovers from other incidents") == "Refresh, 2 s, 10 s"
+    expect tab.texts(css(".target small")) == [
+      "its normal value",
+      "for Flood",
+      "Flood still needs it",
+      "Flood still needs it",
+      "its normal value",
+    ]
+
+    tab.click("Confirm that Alone is set to 10 s")
+    tab.click("Confirm that On top is set to 4 s")
+    tab.reload()
+    expect tab.is_visible("There's nothing left to restore for this incident.")
+    expect names_and_values(tab, "Leave as they are") == "Beneath, 3 s, On top, 4 s, Same, 6 s"
+  })
+}
+
+test "someone who is restoring is warned if the incident is reopened" with scenarios, test_tabs {
+  play(() => {
+    (ann, bo) = (engineer("ann"), engineer("bo"))
+    _ = leftover_refresh(ann)
+    tab = ann.open_tab("/incidents/1")
+    reopen_incident(bo, 1)
+    expect becomes_true(15s, () => tab.has_text(css("main"), "It should now be 2 s for Storm"))
+  })
+}
+
+test "a value that two incidents shared is left over from the one that ended last" with scenarios {
+  play(() => {
+    (ann, refresh) = (engineer("ann"), add_setting("Refresh", "10"))
+    (storm, flood) = (open_incident(ann, "Storm"), open_incident(ann, "Flood"))
+    for incident in [storm, flood] { log_change(ann, incident, refresh, "2") }
+    for incident in [flood, storm] { end_incident(ann, incident) }
+    expect standing_of(ann, refresh).cause is some(:leftover(it)) and it.incident.id == storm
+  })
+}
+
+test "a leftover stays its incident's until it's put back, and no longer" with scenarios {
+  play(() => {
+    (ann, refresh) = (engineer("ann"), add_setting("Refresh", "10"))
+    (storm, flood) = (open_incident(ann, "Storm"), open_incident(ann, "Flood"))
+    log_change(ann, storm, refresh, "2")
+    log_change(ann, flood, refresh, "5")
+    for incident in [flood, storm] { end_incident(ann, incident) }
+    expect standing_of(ann, refresh).cause is some(:leftover(it)) and it.incident.id == flood
+
+    // The supervisor decides that the flood's value was better all along, and then thinks again.
+    set_normal_to(refresh, "5")
+    expect standing_of(ann, refresh).status is :normal
+    set_normal_to(refresh, "10")
+    expect standing_of(ann, refresh).cause is some(:new_normal)
+  })
+}
