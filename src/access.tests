@@ -2,7 +2,9 @@ import server/access_test { Customer }
 import server/scenarios { anonymous }
 import server/two_worlds
 import ./account { joined, signed_in }
-import ./incidents { reopen_incident }
+import ./catalog { add_setting }
+import ./changes { log_change }
+import ./incidents { end_incident, open_incident, reopen_incident }
 import ./main { play }
 import ./restoring { leftover_refresh, put_back }
 import ./people { engineer, invited }
@@ -18,14 +20,13 @@ test "each route keeps users apart" with scenarios {
     :shared("/_calls/incidents/*"),
     :shared("/_calls/overview/get"),
     :shared("/_calls/restoring/*"),
-    :shared("/_calls/settings/list"),
-    :shared("/_calls/settings/one"),
+    :shared("/_calls/catalog/list"),
+    :shared("/_calls/catalog/one"),
   ])
 }
 
 // The test above lets a `:shared` route send anything. This one plays a scene twice, changing only
-// a secret, and fails if any route then sends an outsider something different. Copy it for each
-// thing that your app hides, such as a private title or a bid.
+// a secret, and fails if any route then sends an outsider something different.
 test "only a supervisor can tell what a member's email address is" with scenarios {
   set_time_limit(5m)
   two_worlds.run(play, worlds => {
@@ -43,7 +44,11 @@ test "only a supervisor can tell what a member's email address is" with scenario
 }
 
 // What a viewer may use comes after `except`, so that a route that's added later is refused too.
-const not_for_viewers = "/_calls/changes/* /_calls/incidents/* /_calls/restoring/* except /_calls/changes/choices /_calls/incidents/list /_calls/incidents/one"
+const not_for_viewers = """
+  /_calls/* except /_calls/account/* /_calls/reset/* /_calls/catalog/list /_calls/catalog/one
+  /_calls/changes/choices /_calls/incidents/list /_calls/incidents/one /_calls/overview/get
+  /_calls/session /_calls/sign_out /_calls/live
+  """
 
 // This is called for each of two users, on one server. If the test can't make an export work, it
 // prints a line to add here, and a release waits for that.
@@ -52,12 +57,21 @@ fn set_up_users(name: Str) -> Customer {
   (signed_out, admin) = (joined("old-{name}"), signed_in("admin"))
   expect signed_out.post("/_calls/sign_out", "").status() == 204
   (leaver, leaver_id) = invited("left-{name}", :supervisor)
+
+  // The test can't make up a change or a restoration that would be accepted, so it copies these.
+  (setting, storm) = (add_setting("Refresh {name}", "10"), open_incident(user, "Storm {name}"))
+  log_change(user, storm, setting, "2")
+  flood = open_incident(user, "Flood {name}")
+  log_change(user, flood, setting, "5")
+  end_incident(user, flood)
+  put_back(user, setting)
+
   Customer {
     people: [user],
     staff: [copy admin],  // They may see every user's data.
     staff_only: [
       "/_calls/people/*",
-      "/_calls/settings/* except /_calls/settings/list /_calls/settings/one",
+      "/_calls/catalog/* except /_calls/catalog/list /_calls/catalog/one",
     ],
     refused: [(signed_out, "/_calls/account/me"), (viewer, not_for_viewers)],
     leavers: [(leaver, admin.new_call(Server.people.set_disabled(leaver_id, true)))],

@@ -2,11 +2,11 @@ import calls { Edit }
 import test_tabs { css }
 import server/scenarios { TestClient, kill, start, wait }
 import ./account { signed_in }
-import ./settings
+import ./catalog
 import ./incidents { end_incident, open_incident, reopen_incident, seen_now }
 import ./main { play }
 import ./people { engineer, invited }
-import ./settings { add_setting, set_normal_to, standing_of }
+import ./catalog { add_setting, set_normal_to, standing_of }
 
 pub fn log_change(client: TestClient, incident_id: Int, setting_id: Str, value: Str) {
   client.send(Server.changes.log(incident_id, setting_id, value))
@@ -48,9 +48,9 @@ test "a change isn't logged by a viewer, or against anything that's gone" with s
     expect log_change(ann, 7, refresh, "2") fails e and e.message == "There's no such incident."
     expect log_change(ann, storm, "x", "2") fails e and e.message == "There's no such setting."
 
-    details = ann.send(Server.settings.one(refresh)).details
-    retiring = Edit.of(details, settings.Details { ..details, is_retired: true })
-    _ = signed_in("admin").send(Server.settings.update(refresh, retiring))
+    details = ann.send(Server.catalog.one(refresh)).details
+    retiring = Edit.of(details, catalog.Details { ..details, is_retired: true })
+    _ = signed_in("admin").send(Server.catalog.update(refresh, retiring))
     expect log_change(ann, storm, refresh, "2") fails e and e.message.contains("has been retired")
 
     end_incident(ann, storm)

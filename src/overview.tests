@@ -5,7 +5,7 @@ import ./incidents { end_incident, open_incident, reopen_incident }
 import ./main { play }
 import ./people { engineer, invited }
 import ./restoring { leftover_refresh, put_back }
-import ./settings { add_setting, set_normal_to, standing_of }
+import ./catalog { add_setting, set_normal_to, standing_of }
 
 const confirm_refresh = "Confirm that Refresh is set to 10 s"
 

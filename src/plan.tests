@@ -5,7 +5,7 @@ import ./incidents { end_incident, open_incident, reopen_incident }
 import ./main { play }
 import ./people { engineer }
 import ./restoring { leftover_refresh, put_back }
-import ./settings { add_setting, set_normal_to, standing_of }
+import ./catalog { add_setting, set_normal_to, standing_of }
 
 // Sets up every kind of overlap for an incident called Ice, which is still open, and returns its
 // id.

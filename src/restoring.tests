@@ -5,7 +5,7 @@ import ./incidents { end_incident, open_incident, reopen_incident }
 import ./main { play }
 import ./standing { Standing }
 import ./people { engineer, invited }
-import ./settings { add_setting, set_normal_to, standing_of }
+import ./catalog { add_setting, set_normal_to, standing_of }
 
 pub fn step_for(client: TestClient, setting_id: Str) -> Step {
   standing_of(client, setting_id).step

@@ -5,7 +5,7 @@
 // which is what gets confirmed, and if it has been overtaken they're told what to do about that.
 import icons { Icon }
 import ../../src/restoring
-import ../../src/settings
+import ../../src/catalog
 import ../../src/standing { Standing }
 import ./parts { Value }
 import ./steps { Instruction, StepTitle }
@@ -118,7 +118,7 @@ view Row(item: Item, listed: Standing?, on.done, on.catch_up: Standing) {
 }
 
 view Watch(id: Text, on.change: Standing) {
-  live page = Server.settings.one(id)
+  live page = Server.catalog.one(id)
 
   task report {
     restart on @page

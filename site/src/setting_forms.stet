@@ -1,7 +1,7 @@
 // The supervisors' forms, which add a setting, edit one and change its normal value.
 import editing { Draft }
 import widgets/toasts
-import ../../src/settings { Details }
+import ../../src/catalog { Details }
 import ../../src/standing { Standing }
 import ./layout { Field }
 import ./parts { FormButtons, FormDialog }
@@ -13,7 +13,7 @@ pub view NewSettingDialog(systems: List<Text>, on.close) {
   <FormDialog title="Add a setting" on.close={on.close()}>
     <form
       on.submit={
-        _ = await Server.settings.add(form)
+        _ = await Server.catalog.add(form)
         form.reset()
         toasts.show("The setting was added.", kind: :success)
         await on.close()
@@ -62,7 +62,7 @@ pub view SettingEditor(id: Text, details: Details, on.close) {
       edits={edit @draft}
       key={id}
       on.submit={
-        await Server.settings.update(id, form)
+        await Server.catalog.update(id, form)
         await on.close()
       }
     >
@@ -89,7 +89,7 @@ pub view NormalEditor(setting: Standing, on.close) {
       edits={edit @draft}
       key={setting.id}
       on.submit={
-        await Server.settings.set_normal(setting.id, form)
+        await Server.catalog.set_normal(setting.id, form)
         await on.close()
       }
     >

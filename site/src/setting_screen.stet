@@ -1,7 +1,7 @@
 // One setting: where it stands, and why.
 import icons { Icon }
 import ../../src/account
-import ../../src/settings
+import ../../src/catalog
 import ./change_form { LogChangeButton }
 import ./change_lists { Layers }
 import ./checklist { Checklist }
@@ -12,7 +12,7 @@ type Editor = details | normal
 
 view SettingScreen(id: Text) at "/settings/{id}" in Shell {
   live me = await Server.account.me()
-  live page = await Server.settings.one(id)
+  live page = await Server.catalog.one(id)
   live setting = @page.standing
   var editor: Editor? = none
 

@@ -2,7 +2,7 @@
 import icons { Icon }
 import extra/data_table { DataTable }
 import ../../src/account
-import ../../src/settings
+import ../../src/catalog
 import ../../src/standing { Status }
 import ./layout { Shell }
 import ./parts { StatusDot, Value }
@@ -10,7 +10,7 @@ import ./setting_forms { NewSettingDialog }
 
 view SettingsScreen() at "/settings" in Shell {
   live me = await Server.account.me()
-  live all = await Server.settings.list()
+  live all = await Server.catalog.list()
   live columns = [
     data_table.column("name", "Setting", cell_class: "wrap"),
     data_table.column("system", "System", filter: true),

@@ -6,7 +6,7 @@ import ./people { invited }
 
 test "only someone who has signed in sees the settings" with scenarios, test_tabs {
   play(() => {
-    expect anonymous().send(Server.settings.list()) fails e and e.kind is :signed_out
+    expect anonymous().send(Server.catalog.list()) fails e and e.kind is :signed_out
     expect open_tab("/settings").is_visible("Sign in")
     expect joined("vi").open_tab("/settings").has_text(css("main"), "No settings are listed yet.")
   })
@@ -14,16 +14,16 @@ test "only someone who has signed in sees the settings" with scenarios, test_tab
 
 // Has the first supervisor add a setting to SCADA, and returns its id.
 pub fn add_setting(name: Str, normal: Str, unit: Str = "s") -> Text {
-  signed_in("admin").send(Server.settings.add(Details { name, system: "SCADA", unit }, normal))
+  signed_in("admin").send(Server.catalog.add(Details { name, system: "SCADA", unit }, normal))
 }
 
 pub fn standing_of(client: TestClient, id: Str) -> Standing {
-  client.send(Server.settings.one(id)).standing
+  client.send(Server.catalog.one(id)).standing
 }
 
 pub fn set_normal_to(id: Str, normal: Str) {
   admin = signed_in("admin")
-  _ = admin.send(Server.settings.set_normal(id, Edit.of(standing_of(admin, id).normal, normal)))
+  _ = admin.send(Server.catalog.set_normal(id, Edit.of(standing_of(admin, id).normal, normal)))
 }
 
 test "a supervisor adds a setting, edits it and changes its normal value"
@@ -57,11 +57,11 @@ test "a system can't have the same setting twice, however it's spelled" with sce
     (admin, _, horn) = (signed_in("admin"), add_setting("Refresh", "10"), add_setting("Horn", "On"))
     twin = Details { name: " REFRESH", system: "scada" }
     refusal = "SCADA already has a setting called “Refresh”."
-    expect admin.send(Server.settings.add(twin, "5")) fails e and e.message == refusal
+    expect admin.send(Server.catalog.add(twin, "5")) fails e and e.message == refusal
 
-    renaming = Edit.of(admin.send(Server.settings.one(horn)).details, twin)
-    expect admin.send(Server.settings.update(horn, renaming)) fails e and e.message == refusal
-    _ = admin.send(Server.settings.add(Details { name: "Refresh", system: "Outage map" }, "5"))
+    renaming = Edit.of(admin.send(Server.catalog.one(horn)).details, twin)
+    expect admin.send(Server.catalog.update(horn, renaming)) fails e and e.message == refusal
+    _ = admin.send(Server.catalog.add(Details { name: "Refresh", system: "Outage map" }, "5"))
   })
 }
 
@@ -74,12 +74,12 @@ test "only a supervisor is offered, or allowed, a change to the settings"
     tab.click("Refresh")
     expect not tab.is_visible("Change normal value") and not tab.is_visible("Edit")
 
-    details = ann.send(Server.settings.one(id)).details
-    expect ann.send(Server.settings.set_normal(id, Edit.of("10 s", "1"))) fails e
+    details = ann.send(Server.catalog.one(id)).details
+    expect ann.send(Server.catalog.set_normal(id, Edit.of("10 s", "1"))) fails e
       and e.kind is :forbidden
-    expect ann.send(Server.settings.update(id, Edit.of(details, details))) fails e
+    expect ann.send(Server.catalog.update(id, Edit.of(details, details))) fails e
       and e.kind is :forbidden
-    expect ann.send(Server.settings.add(Details { name: "Horn", system: "SCADA" }, "On")) fails e
+    expect ann.send(Server.catalog.add(Details { name: "Horn", system: "SCADA" }, "On")) fails e
       and e.kind is :forbidden
   })
 }
@@ -87,9 +87,9 @@ test "only a supervisor is offered, or allowed, a change to the settings"
 test "a supervisor doesn't overwrite a normal value that another has just saved" with scenarios {
   play(() => {
     (id, (sue, _)) = (add_setting("Refresh", "10"), invited("sue", :supervisor))
-    _ = signed_in("admin").send(Server.settings.set_normal(id, Edit.of("10 s", "15")))
-    expect sue.send(Server.settings.set_normal(id, Edit.of("10 s", "20"))) fails e
+    _ = signed_in("admin").send(Server.catalog.set_normal(id, Edit.of("10 s", "15")))
+    expect sue.send(Server.catalog.set_normal(id, Edit.of("10 s", "20"))) fails e
       and e.code == "changed_elsewhere"
-    expect sue.send(Server.settings.one(id)).standing.normal == "15 s"
+    expect sue.send(Server.catalog.one(id)).standing.normal == "15 s"
   })
 }
