@@ -52,3 +52,4 @@ h1 > .badge { vertical-align: middle }
 .all-clear > svg { color: var(--success) }
 .steps > .leave { --tone: var(--primary) }
 .target small { display: block; color: var(--muted-foreground) }
+.withdrawn .value:not(.old) { text-decoration: line-through }

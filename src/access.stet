@@ -2,6 +2,7 @@
 // them. `State.rules` stops a mutation that forgets to ask.
 import calls
 import ./roles { Role }
+import ./state { Change }
 
 pub fn may_supervise(rank: Int) -> Bool { rank >= Role.supervisor.rank() }
 
@@ -12,4 +13,8 @@ pub fn check_may_work(rank: Int) {
   if not may_work(rank) {
     fail calls.forbidden("Your account can only view. Ask a supervisor to make you an engineer.")
   }
+}
+
+pub fn may_withdraw(user_id: Str, rank: Int, change: Change) -> Bool {
+  may_supervise(rank) or (may_work(rank) and change.logged.by == user_id)
 }

@@ -2,6 +2,7 @@ import server/access_test { Customer }
 import server/scenarios { anonymous }
 import server/two_worlds
 import ./account { joined, signed_in }
+import ./changes
 import ./catalog { add_setting }
 import ./changes { log_change }
 import ./incidents { end_incident, open_incident, reopen_incident }
@@ -61,6 +62,8 @@ fn set_up_users(name: Str) -> Customer {
   // The test can't make up a change or a restoration that would be accepted, so it copies these.
   (setting, storm) = (add_setting("Refresh {name}", "10"), open_incident(user, "Storm {name}"))
   log_change(user, storm, setting, "2")
+  log_change(user, storm, setting, "3")
+  user.send(Server.changes.withdraw(setting, 2))
   flood = open_incident(user, "Flood {name}")
   log_change(user, flood, setting, "5")
   end_incident(user, flood)

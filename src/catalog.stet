@@ -22,12 +22,12 @@ pub data SettingPage { standing: Standing, details: Details, layers: List<Change
 
 export query list(_: User, db: State) -> List<Standing> { standing.all(db) }
 
-export query one(_: User, db: State, id: Text) -> SettingPage {
+export query one(user: User, db: State, id: Text) -> SettingPage {
   setting = db.setting(id)
   SettingPage {
     standing: standing.of(db, id, setting),
     details: details_of(setting),
-    layers: change_rows.still_needed(db, id),
+    layers: change_rows.still_needed(db, user, id),
   }
 }
 

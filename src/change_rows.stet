@@ -1,4 +1,6 @@
 // Logged changes as the page lists them, each with what has become of it.
+import server/backend { User }
+import ./access
 import ./account { Signature }
 import ./proper
 import ./standing { IncidentName }
@@ -6,7 +8,7 @@ import ./state { Change, State }
 
 // A change is `overridden` by a newer one from another incident, and counts again if that ends
 // first. One that's `replaced`, by its own incident, doesn't.
-pub type Fate = in_force | overridden(by: IncidentName) | replaced | ended
+pub type Fate = in_force | overridden(by: IncidentName) | replaced | withdrawn | ended
 
 pub data ChangeRow {
   setting_id: Text,
@@ -19,33 +21,34 @@ pub data ChangeRow {
   reason: Text,
   logged: Signature,
   fate: Fate,
+  may_withdraw: Bool,
 }
 
 // Gives an incident's changes, newest first.
-pub fn of_incident(db: State, incident_id: Int) -> List<ChangeRow> {
+pub fn of_incident(db: State, user: User, incident_id: Int) -> List<ChangeRow> {
   var rows = List<ChangeRow>()
   for row in db.changes.all_with_key(it => it.incident, incident_id) {
-    rows.push(describe(db, row.key().0, row.key().1, row.value()))
+    rows.push(describe(db, user, row.key().0, row.key().1, row.value()))
   }
 
   rows.sorted_by(row => row.logged.at).reversed()
 }
 
 // Gives the changes that a setting could still go back to, newest first.
-pub fn still_needed(db: State, setting_id: Str) -> List<ChangeRow> {
+pub fn still_needed(db: State, user: User, setting_id: Str) -> List<ChangeRow> {
   var rows = List<ChangeRow>()
   for row in db.changes.all().under(setting_id).reversed() {
     change = row.value()
     if proper.counts(db, change)
         and not rows.any(newer => newer.incident.id == change.incident_id) {
-      rows.push(describe(db, setting_id, row.key().1, change))
+      rows.push(describe(db, user, setting_id, row.key().1, change))
     }
   }
 
   rows
 }
 
-fn describe(db: State, setting_id: Str, number: Int, change: Change) -> ChangeRow {
+fn describe(db: State, user: User, setting_id: Str, number: Int, change: Change) -> ChangeRow {
   setting = db.setting(setting_id)
   ChangeRow {
     setting_id,
@@ -58,10 +61,12 @@ fn describe(db: State, setting_id: Str, number: Int, change: Change) -> ChangeRo
     reason: change.reason,
     logged: account.signature(db, change.logged),
     fate: fate_of(db, setting_id, number, change),
+    may_withdraw: proper.counts(db, change) and access.may_withdraw(user.id, user.role, change),
   }
 }
 
 fn fate_of(db: State, setting_id: Str, number: Int, change: Change) -> Fate {
+  if change.withdrawn is not none { return :withdrawn }
   if not db.is_open(change.incident_id) { return :ended }
 
   later = db.changes.all().under(setting_id).after((setting_id, number)).values()

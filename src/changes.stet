@@ -66,3 +66,24 @@ export mutation log(
   db.settings.put(setting_id, changed)
   db.incidents.put(incident_id, Incident { ..incident, revision: incident.revision + 1 })
 }
+
+// Nothing is assumed about the real setting. If it was at this value, it's listed to be put back.
+export mutation withdraw(edit db: State, edit tx: Tx, setting_id: Text, number: Int) {
+  access.check_may_work(tx.role)
+  change = db.changes.get((setting_id, number)) else fail calls.not_found("There's no such change.")
+  if not access.may_withdraw(tx.user_id, tx.role, change) {
+    fail calls.forbidden("Only whoever logged a change, or a supervisor, can withdraw it.")
+  }
+
+  incident = db.incident(change.incident_id)
+  if change.withdrawn is not none {
+    fail calls.invalid("That change has already been withdrawn.")
+  }
+
+  if incident.ended is not none {
+    fail calls.invalid("{incident.title} has ended, so that change no longer counts anyway.")
+  }
+
+  db.changes.put((setting_id, number), Change { ..change, withdrawn: state.stamp(tx) })
+  db.incidents.put(change.incident_id, Incident { ..incident, revision: incident.revision + 1 })
+}

@@ -83,6 +83,23 @@ test "a change that's sent again after a crash doesn't jump ahead of a newer one
   })
 }
 
+test "a change is withdrawn once, by its author or a supervisor, while its incident is open"
+    with scenarios {
+  play(() => {
+    (ann, bo, refresh) = (engineer("ann"), engineer("bo"), add_setting("Refresh", "10"))
+    storm = open_incident(ann, "Storm")
+    for value in ["1", "2", "3"] { log_change(ann, storm, refresh, value) }
+    expect bo.send(Server.changes.withdraw(refresh, 3)) fails e and e.kind is :forbidden
+    ann.send(Server.changes.withdraw(refresh, 3))
+    expect ann.send(Server.changes.withdraw(refresh, 3)) fails e and e.message.contains("already")
+    signed_in("admin").send(Server.changes.withdraw(refresh, 2))
+    expect standing_of(ann, refresh).proper == "1 s"
+
+    end_incident(ann, storm)
+    expect ann.send(Server.changes.withdraw(refresh, 1)) fails e and e.message.contains("has ended")
+  })
+}
+
 // ## Through the page
 
 test "an engineer logs a change, and is told whose it will override" with scenarios, test_tabs {
@@ -104,7 +121,7 @@ test "an engineer logs a change, and is told whose it will override" with scenar
     tab.click("Log it")
     expect tab.texts(css(".changes .value")) == ["2 s", "5 s"]
       and tab.is_visible("The link is slow.")
-    expect tab.texts(css(".changes .badge")) == ["In force"]
+    expect tab.texts(css(".changes .badge")) == ["Proper value"]
   })
 }
 
@@ -163,5 +180,24 @@ test "if the incident ends while a change is being typed, the engineer is told, 
     tab.click("Log it")
     expect tab.has_text(css("dialog"), "Storm has ended, so this wasn't logged.")
     expect tab.value("What you set it to") == "2"
+  })
+}
+
+test "an engineer withdraws a mistake, and is asked to check the setting"
+    with scenarios, test_tabs {
+  play(() => {
+    (ann, bo, refresh) = (engineer("ann"), engineer("bo"), add_setting("Refresh", "10"))
+    storm = open_incident(ann, "Storm")
+    log_change(bo, storm, refresh, "2")
+    log_change(ann, storm, refresh, "200")
+
+    tab = ann.open_tab("/incidents/{storm}")
+    expect tab.count(css(".changes button")) == 1
+    tab.click("Withdraw the change of Refresh to 200 s")
+    tab.click("Withdraw it")
+    expect tab.texts(css(".changes .badge")) == ["Withdrawn", "Proper value"]
+    expect tab.is_visible("Its last change was withdrawn, so check what it's really at")
+    tab.click("Confirm that Refresh is set to 2 s")
+    expect standing_of(ann, refresh).status is :held
   })
 }

@@ -33,13 +33,13 @@ export query list(_: User, db: State) -> List<Summary> {
   db.incidents.all().reversed().map(row => summarize(db, row.key(), row.value()))
 }
 
-export query one(_: User, db: State, now: Now, id: Int) -> IncidentPage {
+export query one(user: User, db: State, now: Now, id: Int) -> IncidentPage {
   incident = db.incident(id)
   IncidentPage {
     summary: summarize(db, id, incident),
     details: Details { title: incident.title, notes: incident.notes },
     version: Version { id, revision: incident.revision },
-    changes: change_rows.of_incident(db, id),
+    changes: change_rows.of_incident(db, user, id),
     plan: plan.of(db, id),
     preview: if incident.ended is none { plan.preview(db, id, now) } else { none },
   }

@@ -26,12 +26,15 @@ pub fn of(db: State, id: Str, setting: Setting) -> Proper {
   Proper { value: setting.normal, change: none }
 }
 
-pub fn counts(db: State, change: state.Change) -> Bool { db.is_open(change.incident_id) }
+pub fn counts(db: State, change: state.Change) -> Bool {
+  change.withdrawn is none and db.is_open(change.incident_id)
+}
 
 // The brief's "change from a still-open incident". It shares no code with `counts`, so that a slip
 // in either would be noticed.
 pub spec fn is_live(db: State, id: Str, number: Int) -> Bool {
   db.changes.row((id, number)) is some(change)
+    and change.withdrawn is none
     and db.incidents.row(change.incident_id) is some(incident)
     and incident.ended is none
 }

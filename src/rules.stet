@@ -3,7 +3,7 @@
 import server/saved_state { Tx }
 import ./proper
 import ./roles { Role }
-import ./state { State }
+import ./state { Change, Stamp, State }
 
 // ## Who may do what
 
@@ -56,8 +56,13 @@ pub fn new_changes_are_honest(before: State, after: State, tx: Tx) -> Bool {
   })
 }
 
-pub fn changes_are_never_rewritten(before: State, after: State) -> Bool {
-  after.changes.all_old_rows(before.changes, _ => false)
+pub fn changes_are_only_withdrawn(before: State, after: State, tx: Tx) -> Bool {
+  after.changes.all_changes(before.changes, (_, was, now) => {
+    change = was else return true
+    change.withdrawn is none
+      and now == Change { ..change, withdrawn: Stamp { at: tx.now, by: tx.user_id } }
+      and (change.logged.by == tx.user_id or is_supervisor(tx))
+  })
 }
 
 // Otherwise a change could be lost by cutting it off from its setting or its incident.

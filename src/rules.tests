@@ -17,7 +17,7 @@ fn sample_state() -> State {
   sample.incidents.insert(storm, Incident { title: "Storm", opened: by_ann })
   sample.incidents.insert(flood, Incident { title: "Flood", opened: by_ann, ended: by_ann })
   sample.changes.insert(("refresh", 1), change_to("2", storm))
-  sample.changes.insert(("refresh", 2), change_to("5", flood))
+  sample.changes.insert(("refresh", 2), change_to("5", flood, by: "bo"))
   sample
 }
 
@@ -108,10 +108,18 @@ test "a new change is the newest, for an open incident, in its author's name" {
     == refusal
 }
 
-test "a change is never rewritten" {
-  refusal = "a change is never rewritten"
-  expect broken_rule(:supervisor, db => db.changes.put(("refresh", 2), change_to("6", flood)))
-    == refusal
+test "a change is only ever withdrawn, by its author or a supervisor" {
+  refusal = "a change is only ever withdrawn, by its author or a supervisor"
+  anns = Change { ..change_to("2", storm), withdrawn: by_ann }
+  bos = Change { ..change_to("5", flood, by: "bo"), withdrawn: by_ann }
+  expect broken_rule(:engineer, db => db.changes.put(("refresh", 1), anns)) is none
+  expect broken_rule(:supervisor, db => db.changes.put(("refresh", 2), bos)) is none
+  expect broken_rule(:engineer, db => db.changes.put(("refresh", 2), bos)) == refusal
+  expect broken_rule(:supervisor, db => db.changes.put(("refresh", 2), Change {
+    ..bos,
+    value: "6",
+  })) == refusal
+
   expect broken_rule(:supervisor, db => db.changes.remove(("refresh", 2))) == refusal
 }
 

@@ -18,7 +18,7 @@ pub data Leftover { incident: IncidentName, since: Moment }
 pub Leftover is fields.Fields
 
 // Why a setting is due.
-pub type Cause = leftover(Leftover) | reopened | new_normal
+pub type Cause = leftover(Leftover) | withdrawn | reopened | new_normal
 
 pub Cause is fields.Fields
 
@@ -87,10 +87,12 @@ fn cause_of(db: State, id: Str, setting: Setting, wanted: Proper) -> Cause? {
   if setting.actual == wanted.value { return none }
 
   if setting.stands_for is some(number) {
-    incident_id = change_of(db, id, number).incident_id
+    Change { incident_id, withdrawn, .. } = change_of(db, id, number)
     if db.incidents.get(incident_id)?.ended is some(ended) {
       return :leftover(Leftover { incident: incident_name(db, incident_id), since: ended.at })
     }
+
+    if withdrawn is not none { return :withdrawn }
   }
 
   if wanted.change is none { :new_normal } else { :reopened }

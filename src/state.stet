@@ -50,7 +50,7 @@ pub fn Setting.name_key(self) -> (Text, Text) {
   (unicode.name_key(@system), unicode.name_key(@name))
 }
 
-// `revision` goes up whenever it ends or reopens, and with each of its changes.
+// `revision` goes up whenever it ends or reopens, and as its changes are logged or withdrawn.
 pub data Incident {
   title: Name,
   notes: Note = "",
@@ -67,6 +67,7 @@ pub data Change {
   replaced: Value,
   reason: Note = "",
   logged: Stamp,
+  withdrawn: Stamp? = none,  // It was logged by mistake, and no longer counts.
 }
 
 pub data ChangeIndexes { incident: store.Index<Int> }
@@ -156,8 +157,10 @@ pub State is saved_state.Stored {
     )
     proved require kept_logging
 
-    kept_changes =
-      tx.keeps_rule("a change is never rewritten", rules.changes_are_never_rewritten(before, after))
+    kept_changes = tx.keeps_rule(
+      "a change is only ever withdrawn, by its author or a supervisor",
+      rules.changes_are_only_withdrawn(before, after, tx),
+    )
     proved require kept_changes
 
     kept_rows = tx.keeps_rule(

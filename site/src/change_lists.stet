@@ -1,4 +1,6 @@
 // Lists of logged changes: those of one incident, and those that decide one setting.
+import widgets/dialog
+import ../../src/changes
 import ../../src/change_rows { ChangeRow, Fate }
 import ./parts { IncidentLink, Transition, Value, When }
 
@@ -6,7 +8,7 @@ pub view IncidentChanges(changes: List<ChangeRow>) {
   if changes.is_empty() { <p class="empty">"No changes have been logged."</p> }
   <ul class="list changes">
     for change in changes key "{change.setting_id} {change.number}" {
-      <li>
+      <li class.withdrawn={change.fate is :withdrawn}>
         <div>
           <a href="/settings/{change.setting_id}">{change.setting_name}</a>
           <small>"{change.system} · {change.logged.by}, " <When at={change.logged.at}/></small>
@@ -14,18 +16,42 @@ pub view IncidentChanges(changes: List<ChangeRow>) {
         </div>
         <Transition from={change.replaced} to={change.value}/>
         <FateBadge fate={change.fate}/>
+        if change.may_withdraw { <WithdrawButton change={change}/> }
       </li>
     }
   </ul>
 }
 
+view WithdrawButton(change: ChangeRow) {
+  live what = "{change.setting_name} to {change.value}"
+
+  action withdraw() {
+    skip if running
+
+    detail = "Do this if it was logged by mistake. It stays in the log, but no longer counts."
+    if await dialog.confirm(
+      "Withdraw the change of {@what}?",
+      detail: detail,
+      accept: "Withdraw it",
+      is_destructive: true,
+    ) {
+      await Server.changes.withdraw(change.setting_id, change.number)
+    }
+  }
+
+  <button class="ghost small" aria-label="Withdraw the change of {@what}" on.click={withdraw()}>
+    "Withdraw"
+  </button>
+}
+
 view FateBadge(fate: Fate) {
   match fate {
-    :in_force => <span class="badge primary">"In force"</span>
+    :in_force => <span class="badge primary">"Proper value"</span>
     :overridden(incident) => <span class="badge" title="By {incident.title}">
       "Overridden by #{incident.id}"
     </span>
     :replaced => <span class="badge">"Replaced"</span>
+    :withdrawn => <span class="badge">"Withdrawn"</span>
     :ended => {}
   }
 }

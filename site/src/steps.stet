@@ -40,6 +40,7 @@ view WhyDue(cause: Cause) {
       "Left over from " <IncidentLink incident={leftover.incident}/> ", which ended "
       <RelativeTime at={leftover.since} is_past={true}/>
     }
+    :withdrawn => "Its last change was withdrawn, so check what it's really at"
     :reopened => "An incident that needs it was reopened"
     :new_normal => "Its normal value was changed"
   }
