@@ -18,6 +18,7 @@ test "each route keeps users apart" with scenarios {
     :shared("/_calls/account/join"),
     :shared("/_calls/reset/*"),
     :shared("/_calls/changes/*"),
+    :shared("/_calls/history/search"),
     :shared("/_calls/incidents/*"),
     :shared("/_calls/overview/get"),
     :shared("/_calls/restoring/*"),
@@ -48,7 +49,7 @@ test "only a supervisor can tell what a member's email address is" with scenario
 const not_for_viewers = """
   /_calls/* except /_calls/account/* /_calls/reset/* /_calls/catalog/list /_calls/catalog/one
   /_calls/changes/choices /_calls/incidents/list /_calls/incidents/one /_calls/overview/get
-  /_calls/session /_calls/sign_out /_calls/live
+  /_calls/history/search /_calls/session /_calls/sign_out /_calls/live
   """
 
 // This is called for each of two users, on one server. If the test can't make an export work, it

@@ -4,7 +4,7 @@ import unicode
 import server/backend { Staff, Tx, User }
 import ./change_rows { ChangeRow }
 import ./standing { Standing }
-import ./state { Label, Name, Note, Setting, State }
+import ./state { Entry, Label, Name, Note, Setting, State }
 import ./values { read_value }
 
 pub type Value = state.Value
@@ -45,6 +45,7 @@ export mutation add(
   id = tx.new_id()
   check_name_is_free(db, id, setting)
   db.settings.insert(id, setting)
+  db.record(Entry { stamp: state.stamp(tx), kind: :setting_added, setting_id: id, to: value })
   id
 }
 
@@ -57,10 +58,26 @@ export mutation update(_: Staff, edit db: State, id: Text, change: Edit<Details>
   details_of(setting)
 }
 
-export mutation set_normal(_: Staff, edit db: State, id: Text, change: Edit<Value>) -> Value {
+export mutation set_normal(
+  _: Staff,
+  edit db: State,
+  edit tx: Tx,
+  id: Text,
+  change: Edit<Value>,
+) -> Value {
   saved = db.setting(id)
   normal = read_value(change.over(saved.normal), saved.unit)
-  db.settings.put(id, Setting { ..saved, normal })
+  if normal != saved.normal {
+    db.settings.put(id, Setting { ..saved, normal })
+    db.record(Entry {
+      stamp: state.stamp(tx),
+      kind: :new_normal,
+      setting_id: id,
+      from: saved.normal,
+      to: normal,
+    })
+  }
+
   normal
 }
 

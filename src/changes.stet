@@ -3,7 +3,7 @@ import calls
 import server/backend { Tx, User }
 import ./access
 import ./standing { IncidentName, Standing }
-import ./state { Change, Incident, Note, Setting, State, Value }
+import ./state { Change, Entry, Incident, Note, Setting, State, Value }
 import ./values { read_value }
 
 // What a change can be logged against.
@@ -65,6 +65,15 @@ export mutation log(
 
   db.settings.put(setting_id, changed)
   db.incidents.put(incident_id, Incident { ..incident, revision: incident.revision + 1 })
+  db.record(Entry {
+    stamp: state.stamp(tx),
+    kind: :changed,
+    setting_id,
+    incident_id,
+    from: setting.actual,
+    to: actual,
+    note: reason,
+  })
 }
 
 // Nothing is assumed about the real setting. If it was at this value, it's listed to be put back.
@@ -86,4 +95,11 @@ export mutation withdraw(edit db: State, edit tx: Tx, setting_id: Text, number: 
 
   db.changes.put((setting_id, number), Change { ..change, withdrawn: state.stamp(tx) })
   db.incidents.put(change.incident_id, Incident { ..incident, revision: incident.revision + 1 })
+  db.record(Entry {
+    stamp: state.stamp(tx),
+    kind: :withdrawn,
+    setting_id,
+    incident_id: change.incident_id,
+    from: change.value,
+  })
 }

@@ -7,7 +7,7 @@ import ./access
 import ./account { Signature }
 import ./change_rows { ChangeRow }
 import ./plan { Plan }
-import ./state { Incident, Name, Note, State }
+import ./state { Entry, Incident, Name, Note, State }
 import ./values
 
 pub data Details { title: Name, notes: Note = "" }
@@ -50,6 +50,7 @@ export mutation open(edit db: State, edit tx: Tx, details: Details) -> Int {
   id = db.incidents.size() + 1
   title = free_title(db, id, details.title)
   db.incidents.insert(id, Incident { title, notes: details.notes, opened: state.stamp(tx) })
+  db.record(Entry { stamp: state.stamp(tx), kind: :opened, incident_id: id })
   id
 }
 
@@ -72,6 +73,7 @@ export mutation end(edit db: State, edit tx: Tx, seen: Seen<Version>) {
 
   seen.check_unchanged(Version { id, revision: saved.revision }, message: changed_meanwhile)
   db.incidents.put(id, Incident { ..saved, ended: state.stamp(tx), revision: saved.revision + 1 })
+  db.record(Entry { stamp: state.stamp(tx), kind: :ended, incident_id: id })
 }
 
 export mutation reopen(edit db: State, edit tx: Tx, seen: Seen<Version>) {
@@ -82,6 +84,7 @@ export mutation reopen(edit db: State, edit tx: Tx, seen: Seen<Version>) {
 
   seen.check_unchanged(Version { id, revision: saved.revision }, message: changed_meanwhile)
   db.incidents.put(id, Incident { ..saved, ended: none, revision: saved.revision + 1 })
+  db.record(Entry { stamp: state.stamp(tx), kind: :reopened, incident_id: id })
 }
 
 const changed_meanwhile =

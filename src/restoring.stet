@@ -4,7 +4,7 @@ import fields
 import server/backend { Tx }
 import ./access
 import ./proper
-import ./state { Setting, State }
+import ./state { Entry, Setting, State }
 
 // What a screen told someone to do, and the setting's revision when it did.
 pub data Step { setting_id: Text, value: Text, revision: Int }
@@ -13,7 +13,25 @@ pub Step is fields.Fields
 
 export mutation confirm(edit db: State, edit tx: Tx, shown: Step) {
   access.check_may_work(tx.role)
+  id = shown.setting_id
+  was = db.setting(id)
   restore(edit db, shown)
+
+  // The entry goes with the incident whose value has been cleared away, if there is one.
+  incident_id = if was.stands_for is some(number) {
+    db.changes.get((id, number))?.incident_id
+  } else {
+    none
+  }
+
+  db.record(Entry {
+    stamp: state.stamp(tx),
+    kind: :restored,
+    setting_id: id,
+    incident_id,
+    from: was.actual,
+    to: shown.value,
+  })
 }
 
 fn restore(edit db: State, shown: Step) {

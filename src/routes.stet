@@ -5,6 +5,7 @@ import ./account
 import ./account_mail
 import ./catalog
 import ./changes
+import ./history
 import ./incidents
 import ./overview
 import ./people
@@ -24,6 +25,7 @@ pub fn add(edit router: backend.Router) {
   account.add_routes(edit router)
   catalog.add_routes(edit router)
   changes.add_routes(edit router)
+  history.add_routes(edit router)
   incidents.add_routes(edit router)
   overview.add_routes(edit router)
   people.add_routes(edit router)

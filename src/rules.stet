@@ -25,6 +25,7 @@ pub fn viewers_change_nothing(before: State, after: State, tx: Tx) -> Bool {
   after.settings.all_changes(before.settings, (_, _, _) => false)
     and after.incidents.all_changes(before.incidents, (_, _, _) => false)
     and after.changes.all_changes(before.changes, (_, _, _) => false)
+    and after.log.all_changes(before.log, (_, _, _) => false)
 }
 
 // ## Values
@@ -71,4 +72,24 @@ pub fn nothing_is_dropped(before: State, after: State) -> Bool {
     and after.settings.all_changes(before.settings, (_, was, now) => {
       now is some(setting) and setting.change_count >= (was?.change_count else 0)
     })
+}
+
+pub fn log_only_grows(before: State, after: State, tx: Tx) -> Bool {
+  after.log.all_changes(before.log, (_, was, now) => was is none and now?.stamp.by == tx.user_id)
+}
+
+pub fn new_values_are_logged(before: State, after: State) -> Bool {
+  after.settings.all_changes(before.settings, (id, was, now) => {
+    setting = now else return true
+    (was?.normal == setting.normal or is_logged(before, after, id, setting.normal))
+      and (was?.actual == setting.actual or is_logged(before, after, id, setting.actual))
+  })
+}
+
+fn is_logged(before: State, after: State, id: Str, value: Str) -> Bool {
+  number = after.log.size()
+  number > before.log.size()
+    and after.log.get(number) is some(entry)
+    and entry.setting_id == id
+    and entry.to == value
 }

@@ -2,7 +2,7 @@
 // rule were weakened or removed.
 import server/saved_state
 import ./revisions
-import ./state { Change, Incident, Setting, Stamp, Value }
+import ./state { Change, Entry, Incident, Setting, Stamp, Value }
 
 const by_ann = Stamp { at: Moment.epoch(), by: "ann" }
 
@@ -18,6 +18,7 @@ fn sample_state() -> State {
   sample.incidents.insert(flood, Incident { title: "Flood", opened: by_ann, ended: by_ann })
   sample.changes.insert(("refresh", 1), change_to("2", storm))
   sample.changes.insert(("refresh", 2), change_to("5", flood, by: "bo"))
+  sample.record(entry_for("refresh", "2"))
   sample
 }
 
@@ -38,6 +39,15 @@ fn edit_refresh(edit db: State, make_edit: fn(edit Setting)) {
   _ = db.settings.update("refresh", setting => make_edit(edit setting))
 }
 
+fn entry_for(setting_id: Str, to: Str) -> Entry {
+  Entry { stamp: by_ann, kind: :changed, setting_id, to }
+}
+
+fn set_normal(edit db: State, normal: Value) {
+  edit_refresh(edit db, setting => { setting.normal = normal })
+  db.record(entry_for("refresh", normal))
+}
+
 test "only a supervisor names someone else" {
   expect broken_rule(:viewer, db => db.names.put("ann", "Ann")) is none
   expect broken_rule(:supervisor, db => db.names.put("bo", "Bo")) is none
@@ -48,11 +58,13 @@ test "only a supervisor names someone else" {
 test "only a supervisor sets normal values" {
   role = each(Role.viewer, Role.engineer, Role.supervisor)
   expected: Text? = if role is :supervisor { none } else { "only a supervisor sets normal values" }
-  expect broken_rule(role, db => edit_refresh(edit db, setting => { setting.normal = "5" }))
-    == expected
+  expect broken_rule(role, db => set_normal(edit db, "5")) == expected
 
   added = Setting { name: "Horn", system: "EMS", normal: "On", actual: "On" }
-  expect broken_rule(role, db => db.settings.insert("horn", added)) == expected
+  expect broken_rule(role, db => {
+    db.settings.insert("horn", added)
+    db.record(entry_for("horn", "On"))
+  }) == expected
 }
 
 test "a viewer changes nothing" {
@@ -69,6 +81,8 @@ fn set_refresh(edit db: State, actual: Value) {
     setting.actual = actual
     setting.revision += 1
   })
+
+  db.record(entry_for("refresh", actual))
 }
 
 test "a setting is only ever set to its proper value" {
@@ -130,4 +144,27 @@ test "no setting, incident or change is dropped" {
   expect broken_rule(:supervisor, db => edit_refresh(edit db, setting => {
     setting.change_count = 1
   })) == refusal
+}
+
+test "the log only grows, in the name of whoever acts" {
+  refusal = "the log only grows, in the name of whoever acts"
+  forged = Entry { stamp: Stamp { ..by_ann, by: "bo" }, kind: :ended }
+  expect broken_rule(:supervisor, db => db.record(forged)) == refusal
+  expect broken_rule(:supervisor, db => db.log.put(1, entry_for("refresh", "3"))) == refusal
+  expect broken_rule(:supervisor, db => db.log.remove(1)) == refusal
+}
+
+test "every new value is in the log" {
+  unlogged = broken_rule(:supervisor, db => {
+    edit_refresh(edit db, setting => {
+      if each(true, false) { setting.normal = "2" } else { setting.actual = "2" }
+      setting.revision += 1
+    })
+
+    if each(true, false) {
+      db.record(each(entry_for("refresh", "3"), entry_for("horn", "2")))
+    }
+  })
+
+  expect unlogged == "every new value is in the log"
 }

@@ -5,6 +5,7 @@ import unicode
 import server/members
 import server/saved_state
 import server/store
+import ../share/entry_kinds { Kind }
 import ./revisions
 import ./roles { Role }
 import ./rules
@@ -76,12 +77,34 @@ pub ChangeIndexes is store.Indexes<(Text, Int), Change> {
   fn add_keys(edit self, _key: (Text, Int), change: Change) { @incident.add(change.incident_id) }
 }
 
+// One line of the log.
+pub data Entry {
+  stamp: Stamp,
+  kind: Kind,
+  setting_id: Text? = none,
+  incident_id: Int? = none,
+  from: Text? = none,
+  to: Text? = none,
+  note: Text = "",
+}
+
+pub data EntryIndexes { setting: store.Index<Text>, incident: store.Index<Int> }
+
+pub EntryIndexes is store.Indexes<Int, Entry> {
+  fn add_keys(edit self, _number: Int, entry: Entry) {
+    if entry.setting_id is some(id) { @setting.add(id) }
+    if entry.incident_id is some(id) { @incident.add(id) }
+  }
+}
+
 pub type State {
   // By user id. Show these to others, and not email addresses.
   pub names: store.Table<Text, Name> = store.Table(),
   pub settings: store.Table<Text, Setting, store.InMemory, SettingIndexes> = store.Table(),
   pub incidents: store.Table<Int, Incident> = store.Table(),  // numbered from 1
   pub changes: store.Table<(Text, Int), Change, store.InMemory, ChangeIndexes> = store.Table(),
+  // numbered from 1
+  pub log: store.Table<Int, Entry, store.InMemory, EntryIndexes> = store.Table(),
 }
 
 pub State is store.Tables
@@ -97,6 +120,8 @@ pub fn State.incident(self, id: Int) -> Incident {
 pub fn State.is_open(self, incident_id: Int) -> Bool {
   @incidents.get(incident_id) is some(incident) and incident.ended is none
 }
+
+pub fn State.record(edit self, take entry: Entry) { @log.insert(@log.size() + 1, entry) }
 
 pub const database = saved_state.Database<State>.new()
 
@@ -122,7 +147,7 @@ pub State is saved_state.Stored {
   // saved. `proved require` also has `stet prove` show that no mutation could break it.
   fn rules(before: State, after: State, edit tx: saved_state.Tx) {
     // A new table won't compile until it's listed here, as a reminder to give it a rule.
-    State { names: _, settings: _, incidents: _, changes: _ } = after
+    State { names: _, settings: _, incidents: _, changes: _, log: _ } = after
 
     tx.guard_rule(
       "only a supervisor names someone else",
@@ -168,5 +193,15 @@ pub State is saved_state.Stored {
       rules.nothing_is_dropped(before, after),
     )
     proved require kept_rows
+
+    kept_log = tx.keeps_rule(
+      "the log only grows, in the name of whoever acts",
+      rules.log_only_grows(before, after, tx),
+    )
+    proved require kept_log
+
+    kept_entries =
+      tx.keeps_rule("every new value is in the log", rules.new_values_are_logged(before, after))
+    proved require kept_entries
   }
 }

@@ -1,0 +1,11 @@
+// What the log records.
+pub table Kind  | label: Str {
+  changed       | "Changed"
+  restored      | "Restored"
+  withdrawn     | "Change withdrawn"
+  opened        | "Incident opened"
+  ended         | "Incident ended"
+  reopened      | "Incident reopened"
+  setting_added | "Setting added"
+  new_normal    | "New normal value"
+}
