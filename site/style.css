@@ -53,3 +53,4 @@ h1 > .badge { vertical-align: middle }
 .steps > .leave { --tone: var(--primary) }
 .target small { display: block; color: var(--muted-foreground) }
 .withdrawn .value:not(.old) { text-decoration: line-through }
+.history .kind { flex: 0 0 8.5rem }

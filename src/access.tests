@@ -19,6 +19,7 @@ test "each route keeps users apart" with scenarios {
     :shared("/_calls/reset/*"),
     :shared("/_calls/changes/*"),
     :shared("/_calls/history/search"),
+    :shared("/log.csv"),
     :shared("/_calls/incidents/*"),
     :shared("/_calls/overview/get"),
     :shared("/_calls/restoring/*"),

@@ -3,6 +3,7 @@ import calls { Edit }
 import unicode
 import server/backend { Staff, Tx, User }
 import ./change_rows { ChangeRow }
+import ./history { Line }
 import ./standing { Standing }
 import ./state { Entry, Label, Name, Note, Setting, State }
 import ./values { read_value }
@@ -18,7 +19,12 @@ pub data Details {
   is_retired: Bool = false,
 }
 
-pub data SettingPage { standing: Standing, details: Details, layers: List<ChangeRow> }
+pub data SettingPage {
+  standing: Standing,
+  details: Details,
+  layers: List<ChangeRow>,
+  history: List<Line>,
+}
 
 export query list(_: User, db: State) -> List<Standing> { standing.all(db) }
 
@@ -28,6 +34,7 @@ export query one(user: User, db: State, id: Text) -> SettingPage {
     standing: standing.of(db, id, setting),
     details: details_of(setting),
     layers: change_rows.still_needed(db, user, id),
+    history: history.of_setting(db, id),
   }
 }
 

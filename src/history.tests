@@ -1,7 +1,9 @@
-import server/scenarios { anonymous }
-import ./catalog { set_normal_to }
+import test_tabs { css }
+import server/scenarios { anonymous, wait }
+import ./busy_night
+import ./catalog { add_setting, set_normal_to }
 import ./changes
-import ./incidents { reopen_incident }
+import ./incidents { open_incident, reopen_incident }
 import ./main { play }
 import ./people { engineer }
 import ./restoring { leftover_refresh, put_back }
@@ -32,5 +34,46 @@ test "the log has who did each thing, newest first" with scenarios {
       "Supervisor setting_added: Refresh, 10 s",
     ]
     expect anonymous().send(Server.history.search(Query {})) fails e and e.kind is :signed_out
+  })
+}
+
+test "the log's screen pages, searches and filters" with scenarios, test_tabs {
+  play(() => {
+    // That's 7 settings added, 4 incidents opened, 10 changes, 2 incidents ended and a restoration.
+    tab = busy_night.set_up().open_tab("/log?page_size=10")
+    expect tab.is_visible("1–10 of 24")
+    expect tab.texts(css("tbody .badge"))[..3] == ["Incident ended", "Changed", "Changed"]
+
+    tab.type("Search", "deadband marcus")
+    wait(1s)
+    expect tab.texts(css("tbody .value")) == ["2%", "1%"]
+
+    tab.visit("/log?filter=kind:restored")
+    expect tab.texts(css("tbody a")) == ["Last-gasp filter", "High winds, coastal feeders"]
+  })
+}
+
+test "a setting and an incident each show their own history" with scenarios, test_tabs {
+  play(() => {
+    tab = busy_night.set_up().open_tab("/incidents/1")
+    expect tab.texts(css(".history .badge"))
+      == ["Restored", "Incident ended", "Changed", "Changed", "Incident opened"]
+
+    tab.visit("/settings")
+    tab.click("Display refresh")
+    expect tab.texts(css(".history .value")) == ["10 s", "2 s", "4 s", "10 s", "4 s"]
+  })
+}
+
+test "the log downloads as a spreadsheet that can't run a formula" with scenarios {
+  play(() => {
+    ann = engineer("ann")
+    ann.send(
+      Server.changes.log(open_incident(ann, "Storm"), add_setting("Refresh", "10"), "2", "=1+1")
+    )
+    rows = ann.get("/log.csv").body.lines()
+    expect rows.size == 4
+      and rows[3].ends_with(`,"ann","Changed","SCADA","Refresh","10 s","2 s","#1 Storm","'=1+1"`)
+    expect anonymous().get("/log.csv").status() == 401
   })
 }

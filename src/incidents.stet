@@ -6,6 +6,7 @@ import server/backend { Now, Tx, User }
 import ./access
 import ./account { Signature }
 import ./change_rows { ChangeRow }
+import ./history { Line }
 import ./plan { Plan }
 import ./state { Entry, Incident, Name, Note, State }
 import ./values
@@ -24,6 +25,7 @@ pub data IncidentPage {
   details: Details,
   version: Version,
   changes: List<ChangeRow>,
+  history: List<Line>,
   plan: Plan,
   preview: Plan?,  // none once it has ended
 }
@@ -40,6 +42,7 @@ export query one(user: User, db: State, now: Now, id: Int) -> IncidentPage {
     details: Details { title: incident.title, notes: incident.notes },
     version: Version { id, revision: incident.revision },
     changes: change_rows.of_incident(db, user, id),
+    history: history.of_incident(db, id),
     plan: plan.of(db, id),
     preview: if incident.ended is none { plan.preview(db, id, now) } else { none },
   }

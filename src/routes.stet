@@ -7,6 +7,7 @@ import ./catalog
 import ./changes
 import ./history
 import ./incidents
+import ./log_sheet
 import ./overview
 import ./people
 import ./reset
@@ -27,6 +28,7 @@ pub fn add(edit router: backend.Router) {
   changes.add_routes(edit router)
   history.add_routes(edit router)
   incidents.add_routes(edit router)
+  log_sheet.add_route(edit router)
   overview.add_routes(edit router)
   people.add_routes(edit router)
   reset.add_routes(edit router)

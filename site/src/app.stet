@@ -6,6 +6,7 @@ import ./layout { Layout }
 import ./account_screen
 import ./incident_screen
 import ./incidents_screen
+import ./log_screen
 import ./overview_screen
 import ./people_screen
 import ./reset_screens

@@ -10,6 +10,7 @@ import ./checklist { Checklist }
 import ./incident_forms { IncidentEditor }
 import ./incidents_screen { IncidentBadge }
 import ./layout { Shell }
+import ./log_lines { History }
 import ./parts { When }
 import ./plan_lists { NothingToDo, Preview }
 
@@ -57,6 +58,7 @@ view IncidentScreen(id: Int) at "/incidents/{id}" in Shell {
     </section>
     if @page.preview is some(preview) { <Preview plan={preview}/> }
   </div>
+  <History lines={@page.history} search={@incident.title} is_for_setting={false}/>
 }
 
 view IncidentButtons(page: IncidentPage) {

@@ -42,6 +42,7 @@ pub view Shell(children: view()) in Layout {
         <a href="/settings" aria-current={current_if("settings")}>
           <Icon name={icons.sliders_horizontal}/>"Settings"
         </a>
+        <a href="/log" aria-current={current_if("log")}><Icon name={icons.scroll_text}/>"Log"</a>
         if @me.may_supervise {
           <a href="/people" aria-current={current_if("people")}>
             <Icon name={icons.users}/>"People"

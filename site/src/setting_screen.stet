@@ -6,6 +6,7 @@ import ./change_form { LogChangeButton }
 import ./change_lists { Layers }
 import ./checklist { Checklist }
 import ./layout { Shell }
+import ./log_lines { History }
 import ./setting_forms { NormalEditor, SettingEditor }
 
 type Editor = details | normal
@@ -51,6 +52,7 @@ view SettingScreen(id: Text) at "/settings/{id}" in Shell {
       <p class="note">{@page.details.instructions}</p>
     </section>
   }
+  <History lines={@page.history} search={@setting.name} is_for_setting={true}/>
 
   if @editor is some(:details) {
     <SettingEditor id={id} details={@page.details} on.close={@editor = none}/>

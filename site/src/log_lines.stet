@@ -1,0 +1,48 @@
+// Entries from the log, as the log's screen and others draw them.
+import ../../share/entry_kinds { Kind }
+import ../../src/history { Line }
+import ./parts { Transition, Value, When }
+
+// The latest entries about one setting or incident. `search` finds the rest in the log.
+pub view History(lines: List<Line>, search: Str, is_for_setting: Bool) {
+  <section aria-label="History">
+    <header><h2>"History"</h2><a href="/log?search={search}">"Search the log"</a></header>
+    <ul class="list history">
+      for line in lines {
+        <li>
+          <KindBadge kind={line.kind}/>
+          <div>
+            {(if is_for_setting { line.incident?.title } else { line.setting?.name }) else ""}
+            <small>
+              "{line.signed.by}, " <When at={line.signed.at}/>
+              if is_for_setting and not line.note.is_blank() { " · {line.note}" }
+            </small>
+          </div>
+          <Values line={line}/>
+        </li>
+      }
+    </ul>
+  </section>
+}
+
+pub view KindBadge(kind: Kind) {
+  <span class="kind">
+    <span
+      class="badge"
+      class.primary={kind is :changed}
+      class.success={kind is :restored}
+      class.warning={kind is :withdrawn | :new_normal}
+    >
+      {kind.label}
+    </span>
+  </span>
+}
+
+pub view Values(line: Line) {
+  match (line.from, line.to) {
+    (some(from), some(to)) => <Transition from={from} to={to}/>
+    (some(from), none) => <del><Value of={from}/></del>
+    (none, some(to)) => <Value of={to}/>
+    (none, none) => {}
+  }
+}
