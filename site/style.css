@@ -54,3 +54,25 @@ h1 > .badge { vertical-align: middle }
 .target small { display: block; color: var(--muted-foreground) }
 .withdrawn .value:not(.old) { text-decoration: line-through }
 .history .kind { flex: 0 0 8.5rem }
+
+.incident-cards { display: grid; grid-template-columns: repeat(auto-fill, minmax(min(20rem, 100%), 1fr)); gap: 1rem }
+.incident-cards:empty { display: none }
+.incident-card { display: grid; align-content: start; gap: .75rem }
+.incident-card ul { display: grid; gap: .375rem; margin: 0; padding: 0; list-style: none }
+.incident-card li { display: flex; align-items: center; gap: .5rem }
+.incident-card li > a { flex: 1 }
+.incident-card a { color: inherit; text-decoration: none }
+.incident-card a:hover { text-decoration: underline }
+
+.timeline { display: grid; grid-template-columns: fit-content(35%) 1fr; align-items: center; gap: .5rem 1rem }
+.timeline > a { overflow: hidden; color: inherit; text-decoration: none; text-overflow: ellipsis; white-space: nowrap }
+.timeline > a:hover { text-decoration: underline }
+.lane { position: relative; height: 1.125rem; padding-inline-end: 4px; border-radius: 4px; background: var(--muted) }
+.lane > span { position: absolute; inset-block: 0 }
+.lane > .bar { min-width: 4px }
+.bar { border-radius: 4px; background: color-mix(in oklab, var(--muted-foreground) 60%, var(--background)) }
+.bar.open { background: var(--primary) }
+.tail { background: repeating-linear-gradient(135deg, var(--warning) 0 2px, transparent 2px 6px) }
+.axis, .legend { display: flex; flex-wrap: wrap; gap: .25rem 1rem; font-size: .8125rem; color: var(--muted-foreground) }
+.axis { grid-column: 2; justify-content: space-between }
+.legend i { display: inline-block; width: 1.25rem; height: .75rem; margin-inline-end: .375rem; vertical-align: -1px }

@@ -8,6 +8,7 @@ import ./account { Signature }
 import ./change_rows { ChangeRow }
 import ./history { Line }
 import ./plan { Plan }
+import ./standing { Standing }
 import ./state { Entry, Incident, Name, Note, State }
 import ./values
 
@@ -16,7 +17,14 @@ pub data Details { title: Name, notes: Note = "" }
 // What someone was looking at when they chose to end or reopen an incident.
 pub data Version { id: Int, revision: Int }
 
-pub data Summary { key id: Int, title: Text, opened: Signature, ended: Signature? }
+pub data Summary {
+  key id: Int,
+  title: Text,
+  opened: Signature,
+  ended: Signature?,
+  change_count: Int,
+  leftover_count: Int,
+}
 
 pub Summary is fields.Fields
 
@@ -30,20 +38,18 @@ pub data IncidentPage {
   preview: Plan?,  // none once it has ended
 }
 
-// Gives the newest first.
-export query list(_: User, db: State) -> List<Summary> {
-  db.incidents.all().reversed().map(row => summarize(db, row.key(), row.value()))
-}
+export query list(_: User, db: State) -> List<Summary> { summaries(db, standing.all(db)) }
 
 export query one(user: User, db: State, now: Now, id: Int) -> IncidentPage {
   incident = db.incident(id)
+  own_plan = plan.of(db, id)
   IncidentPage {
-    summary: summarize(db, id, incident),
+    summary: summarize(db, id, incident, own_plan.restore),
     details: Details { title: incident.title, notes: incident.notes },
     version: Version { id, revision: incident.revision },
     changes: change_rows.of_incident(db, user, id),
     history: history.of_incident(db, id),
-    plan: plan.of(db, id),
+    plan: own_plan,
     preview: if incident.ended is none { plan.preview(db, id, now) } else { none },
   }
 }
@@ -93,12 +99,22 @@ export mutation reopen(edit db: State, edit tx: Tx, seen: Seen<Version>) {
 const changed_meanwhile =
   "Someone has worked on this incident since you saw it. Look it over, and try again."
 
-pub fn summarize(db: State, id: Int, incident: Incident) -> Summary {
+// Gives the newest first. `settings` is where all of those stand.
+pub fn summaries(db: State, settings: [Standing]) -> List<Summary> {
+  leftovers = settings.filter(setting => setting.is_leftover())
+  db.incidents.all().reversed().map(row => summarize(db, row.key(), row.value(), leftovers))
+}
+
+fn summarize(db: State, id: Int, incident: Incident, settings: [Standing]) -> Summary {
   Summary {
     id,
     title: incident.title,
     opened: account.signature(db, incident.opened),
     ended: incident.ended.map(stamp => account.signature(db, stamp)),
+    change_count: db.changes.count_by(it => it.incident, id),
+    leftover_count: settings.count(
+      it => it.cause is some(:leftover(left)) and left.incident.id == id
+    ),
   }
 }
 

@@ -1,5 +1,7 @@
 import test_tabs { css }
 import server/scenarios { becomes_true, wait }
+import ./account { signed_in }
+import ./busy_night
 import ./changes { log_change }
 import ./incidents { end_incident, open_incident, reopen_incident }
 import ./main { play }
@@ -108,5 +110,49 @@ test "a confirmation that's overtaken on its way is refused, and the page says w
     wait(15s)
     expect tab.has_text(css("body"), "That wasn't confirmed. Refresh should now be 1 s")
     expect standing_of(ann, refresh).actual == "1 s" and tab.count(css(".done")) == 0
+  })
+}
+
+test "the figures, the open incidents and the timeline match a busy night"
+    with scenarios, test_tabs {
+  play(() => {
+    tab = busy_night.set_up().open_tab("/")
+    expect tab.texts(css(".stats dd")) == ["3", "The oldest was left 1 day ago", "3", "1", "2"]
+    expect tab.texts(css(".incident-card h3"))
+      == ["Call center overload", "Ice storm, north district"]
+    expect tab.texts(css(".incident-card .value"))
+      == ["200 calls", "60 min", "Manual", "2%", "10 s"]
+    expect tab.count(css(".incident-card .badge")) == 2
+
+    // The night is 43h 45m long. The flood ran from 35h 10m to 43h 20m, and the winds until 9h 4m.
+    expect tab.count(css(".lane")) == 4 and tab.count(css(".lane .open")) == 2
+    expect tab.attribute(css(".lane:nth-of-type(2) .bar"), "style") == "left: 80%; width: 19%;"
+    expect tab.attribute(css(".lane:nth-of-type(4) .tail"), "style") == "left: 20%; width: 80%;"
+
+    tab.click("Incidents")
+    expect tab.texts(css("tbody .badge"))
+      == ["Open", "Ended", "2 left over", "Open", "Ended", "1 left over"]
+    expect tab.texts(css("tbody .change-count")) == ["2", "3", "3", "2"]
+  })
+}
+
+test "an old incident stays on the timeline for just as long as it has leftovers"
+    with scenarios, test_tabs {
+  play(() => {
+    _ = leftover_refresh(engineer("ann"))
+    wait(192h)
+    tab = signed_in("ann").open_tab("/")
+    expect tab.attribute(css(".lane .tail"), "style") == "left: 0%; width: 100%;"
+    tab.click(confirm_refresh)
+    expect tab.count(css(".lane")) == 0 and tab.texts(css(".stats dd")) == ["0", "0", "1", "0"]
+  })
+}
+
+test "a new server tells each person how to begin" with scenarios, test_tabs {
+  play(() => {
+    expect signed_in("admin").open_tab("/").is_visible("List the settings")
+    tab = engineer("ann").open_tab("/")
+    expect tab.has_text(css("main"), "A supervisor has to list the settings")
+    expect not tab.is_visible("Log a change")
   })
 }

@@ -13,6 +13,7 @@ view IncidentsScreen() at "/incidents" in Shell {
     data_table.column("title", "Incident", cell_class: "wrap"),
     data_table.column("id", "No."),
     data_table.column("status", "Status", cell_class: "card-top", has_data: false),
+    data_table.column("change_count", "Changes", cell_class: "change-count"),
     data_table.column("opened.at", "Opened"),
     data_table.column("ended.at", "Ended"),
   ]
@@ -41,5 +42,8 @@ pub view IncidentBadge(incident: Summary) {
     <span class="badge primary">"Open"</span>
   } else {
     <span class="badge">"Ended"</span>
+  }
+  if incident.leftover_count > 0 {
+    " " <span class="badge warning">"{incident.leftover_count} left over"</span>
   }
 }
