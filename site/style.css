@@ -76,3 +76,4 @@ h1 > .badge { vertical-align: middle }
 .axis, .legend { display: flex; flex-wrap: wrap; gap: .25rem 1rem; font-size: .8125rem; color: var(--muted-foreground) }
 .axis { grid-column: 2; justify-content: space-between }
 .legend i { display: inline-block; width: 1.25rem; height: .75rem; margin-inline-end: .375rem; vertical-align: -1px }
+td.role { text-transform: capitalize }
