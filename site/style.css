@@ -11,6 +11,7 @@
 .sign-in-again::backdrop { background: var(--background) }
 fieldset[name=code] { display: contents }
 
+main section { border-top: 0; padding-top: 0 }
 .welcome { display: grid; place-items: center; min-height: 100dvh; padding: 1rem }
 .short-form { max-width: 28rem }
 .hint { display: block; margin-top: .25rem; color: var(--muted-foreground) }
@@ -21,6 +22,7 @@ fieldset[name=code] { display: contents }
 
 .form-dialog { width: 32rem }
 .form-dialog > h2 { margin-bottom: 1rem }
+.form-dialog input[role=combobox] { width: 100% }
 .pair { display: grid; grid-template-columns: 1fr 1fr; gap: 1rem; align-items: start }
 .note { white-space: pre-line; overflow-wrap: anywhere }
 .value { font-weight: 600; overflow-wrap: anywhere }
@@ -39,24 +41,30 @@ h1 > .badge { vertical-align: middle }
 
 .steps { display: grid; gap: .5rem; margin: 0; padding: 0; list-style: none }
 .steps:empty { display: none }
-.steps > li { --tone: var(--warning); display: flex; flex-wrap: wrap; align-items: center; gap: .5rem 1.25rem; min-height: 4.25rem; padding: .75rem 1rem; border: 1px solid var(--border); border-inline-start: 4px solid var(--tone); border-radius: var(--radius); background: var(--card) }
+.steps > li { --tone: var(--warning); display: flex; flex-wrap: wrap; justify-content: space-between; align-items: center; gap: .5rem 1.25rem; min-height: 4.25rem; padding: .75rem 1rem; border: 1px solid var(--border); border-inline-start: 4px solid var(--tone); border-radius: var(--radius); background: var(--card) }
 .steps > li > :first-child { flex: 1 1 14rem; min-width: 0 }
 .steps > .done { --tone: var(--success) }
 .steps > .overtaken { --tone: var(--destructive); background: color-mix(in oklab, var(--tone) 8%, var(--card)) }
+.steps > .overtaken > :first-child { flex-basis: 100% }
 .steps small { display: block; color: var(--muted-foreground) }
 .steps small a { color: inherit }
+.step-title > .muted { display: inline-block }
 .step-title > a { font-weight: 600; color: inherit; text-decoration: none }
 .step-title > a:hover { text-decoration: underline }
 .target { text-align: end }
+.steps .target .value:not(.old) { font-size: 1.0625rem }
 .all-clear { display: flex; align-items: center; gap: .5rem; padding: 1rem; border-radius: var(--radius); background: color-mix(in oklab, var(--success) 10%, transparent) }
 .all-clear > svg { color: var(--success) }
 .steps > .leave { --tone: var(--primary) }
 .target small { display: block; color: var(--muted-foreground) }
 .withdrawn .value:not(.old) { text-decoration: line-through }
-.history .kind { flex: 0 0 8.5rem }
+.history > li, .changes > li { align-items: center; flex-wrap: wrap }
+.history > li > div, .changes > li > div { flex: 1 1 14rem }
+.history small, .changes small, .target small { white-space: normal }
 
 .incident-cards { display: grid; grid-template-columns: repeat(auto-fill, minmax(min(20rem, 100%), 1fr)); gap: 1rem }
 .incident-cards:empty { display: none }
+.incident-card > * { margin: 0 }
 .incident-card { display: grid; align-content: start; gap: .75rem }
 .incident-card ul { display: grid; gap: .375rem; margin: 0; padding: 0; list-style: none }
 .incident-card li { display: flex; align-items: center; gap: .5rem }
@@ -74,6 +82,18 @@ h1 > .badge { vertical-align: middle }
 .bar.open { background: var(--primary) }
 .tail { background: repeating-linear-gradient(135deg, var(--warning) 0 2px, transparent 2px 6px) }
 .axis, .legend { display: flex; flex-wrap: wrap; gap: .25rem 1rem; font-size: .8125rem; color: var(--muted-foreground) }
-.axis { grid-column: 2; justify-content: space-between }
+.axis { grid-column: 2; max-width: none; justify-content: space-between }
 .legend i { display: inline-block; width: 1.25rem; height: .75rem; margin-inline-end: .375rem; vertical-align: -1px }
 td.role { text-transform: capitalize }
+.changes a { font-weight: 600; color: inherit; text-decoration: none }
+.changes a:hover { text-decoration: underline }
+.preview { align-self: start; padding: 1rem; border-radius: var(--radius); background: var(--muted) }
+.preview li { flex-wrap: wrap; justify-content: space-between }
+.preview li > .step-title { flex: 1 1 10rem }
+.preview li > .target { flex: 0 1 auto }
+.preview .value { background: var(--background) }
+
+@media (width < 40rem) {
+  .steps > li > :first-child, .changes > li > div, .preview li > .step-title { flex-basis: 100% }
+  .target { text-align: start }
+}

@@ -116,6 +116,7 @@ test "an engineer logs a change, and is told whose it will override" with scenar
     expect tab.is_visible(
       "It's at 2 s, and normal is 10 s. Storm needs 2 s, which your change will override."
     )
+    expect tab.is_visible("A plain number is taken to be in s.")
     tab.type("What you set it to", "5")
     tab.type("Why", "The link is slow.")
     tab.click("Log it")
@@ -199,5 +200,26 @@ test "an engineer withdraws a mistake, and is asked to check the setting"
     expect tab.is_visible("Its last change was withdrawn, so check what it's really at")
     tab.click("Confirm that Refresh is set to 2 s")
     expect standing_of(ann, refresh).status is :held
+  })
+}
+
+test "the form picks an incident only if just one is open when it appears"
+    with scenarios, test_tabs {
+  play(() => {
+    (ann, refresh) = (engineer("ann"), add_setting("Refresh", "10"))
+    storm = open_incident(ann, "Storm")
+    tab = ann.open_tab("/settings/{refresh}")
+    tab.click("Log a change")
+    expect tab.value("Incident") == "{storm}" and tab.value("Setting") == "Refresh (SCADA)"
+    tab.click("Cancel")
+
+    _ = open_incident(ann, "Flood")
+    wait(1s)
+    tab.click("Log a change")
+    expect tab.value("Incident") == ""
+    tab.type("Incident", "#2 Flood")
+    tab.type("What you set it to", "2")
+    tab.click("Log it")
+    expect standing_of(ann, refresh).needed_by?.title == "Flood"
   })
 }

@@ -26,6 +26,7 @@ pub data Standing {
   key id: Text,
   name: Text,
   system: Text,
+  unit: Text,
   instructions: Text,
   is_retired: Bool,
   status: Status,
@@ -60,6 +61,7 @@ pub fn of(db: State, id: Str, setting: Setting) -> Standing {
     id,
     name: setting.name,
     system: setting.system,
+    unit: setting.unit,
     instructions: setting.instructions,
     is_retired: setting.is_retired,
     status: status_of(

@@ -68,21 +68,31 @@ view ChangeForm(choices: Choices, incident_id: Int?, setting_id: Text?, on.close
           not_an_option="Choose a setting from the list."
           placeholder="Search by name or system"
           required
+          autofocus={setting_id is none}
           on.search={@typed = value}
           on.change={@typed = value}
         />
       </label>
       if @picked is some(setting) { <PresentValue setting={setting}/> }
     </div>
-    <Field label="What you set it to" name="value" required autocomplete="off"/>
+    <Field
+      label="What you set it to"
+      name="value"
+      hint={unit_hint(@picked)}
+      autofocus={setting_id is not none}
+      required
+      autocomplete="off"
+    />
     <Field label="Why" name="reason" placeholder="Optional" autocomplete="off"/>
     <FormButtons submit="Log it" on.cancel={on.close()}/>
   </form>
 }
 
 view IncidentField(choices: Choices, chosen: Int?) {
-  // An incident that ends meanwhile stays chosen, so that the server can say what has happened.
-  var offered = choices.incidents
+  // An incident that ends meanwhile stays on offer, so that the server can say what has happened.
+  var at_first = choices.incidents
+  live offered =
+    choices.incidents.filter(it => not @at_first.any(first => first.id == it.id)) + @at_first
 
   <div>
     <label>
@@ -108,6 +118,11 @@ view PresentValue(setting: Standing) {
       " {incident.title} needs " <Value of={setting.proper}/> ", which your change will override."
     }
   </small>
+}
+
+fn unit_hint(setting: Standing?) -> Text {
+  unit = setting?.unit else ""
+  if unit.is_empty() { "" } else { "A plain number is taken to be in {unit}." }
 }
 
 fn only_incident(choices: Choices) -> Int? {

@@ -42,7 +42,12 @@ pub view Checklist(heading: Str, due: List<Standing>, may_work: Bool, empty: Str
 
   if not @is_empty or not empty.is_empty() {
     <section aria-label={heading}>
-      <h2>{heading}</h2>
+      <hgroup>
+        <h2>{heading}</h2>
+        if may_work and not due.is_empty() {
+          <p>"Set each one in its own system, and then confirm it here."</p>
+        }
+      </hgroup>
       if @is_empty {
         <p class="all-clear"><Icon name={icons.circle_check}/>{empty}</p>
       }
@@ -96,6 +101,7 @@ view Row(item: Item, listed: Standing?, on.done, on.catch_up: Standing) {
   } else if @is_overtaken {
     <li class="overtaken" tabindex="-1">
       <Overtaken shown={item.shown} now={@now}/>
+      // This isn't where Confirm will appear, so a double click can't confirm the new step unread.
       <button aria-label="Got it, for {@now.name}" on.click={on.catch_up(@now)}>"Got it"</button>
     </li>
   } else {

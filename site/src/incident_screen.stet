@@ -51,14 +51,14 @@ view IncidentScreen(id: Int) at "/incidents/{id}" in Shell {
       may_work={@me.may_work}
     />
   }
+  <section>
+    <h2>"Changes"</h2>
+    <IncidentChanges changes={@page.changes}/>
+  </section>
   <div class="columns">
-    <section class="wide">
-      <h2>"Changes"</h2>
-      <IncidentChanges changes={@page.changes}/>
-    </section>
     if @page.preview is some(preview) { <Preview plan={preview}/> }
+    <History lines={@page.history} search={@incident.title} is_for_setting={false}/>
   </div>
-  <History lines={@page.history} search={@incident.title} is_for_setting={false}/>
 }
 
 view IncidentButtons(page: IncidentPage) {

@@ -10,8 +10,8 @@ pub view History(lines: List<Line>, search: Str, is_for_setting: Bool) {
     <ul class="list history">
       for line in lines {
         <li>
-          <KindBadge kind={line.kind}/>
           <div>
+            <KindBadge kind={line.kind}/> " "
             {(if is_for_setting { line.incident?.title } else { line.setting?.name }) else ""}
             <small>
               "{line.signed.by}, " <When at={line.signed.at}/>
@@ -26,15 +26,13 @@ pub view History(lines: List<Line>, search: Str, is_for_setting: Bool) {
 }
 
 pub view KindBadge(kind: Kind) {
-  <span class="kind">
-    <span
-      class="badge"
-      class.primary={kind is :changed}
-      class.success={kind is :restored}
-      class.warning={kind is :withdrawn | :new_normal}
-    >
-      {kind.label}
-    </span>
+  <span
+    class="badge"
+    class.primary={kind is :changed}
+    class.success={kind is :restored}
+    class.warning={kind is :withdrawn | :new_normal}
+  >
+    {kind.label}
   </span>
 }
 
