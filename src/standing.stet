@@ -42,12 +42,29 @@ pub Standing is fields.Fields
 
 pub fn Standing.is_leftover(self) -> Bool { @cause is some(:leftover(_)) }
 
+// Gives them by system, and then by name.
 pub fn all(db: State) -> List<Standing> {
-  db.settings.all_by(it => it.name).map(row => of(db, row.key(), row.value()))
+  claim every id: Text {
+    if db.settings.row(id) is not none { result.any(it => it.id == id) }
+  }
+
+  claim every it in result { is_true(db, it) }
+
+  rows = db.settings.all().to_list().sorted_by(((_, setting)) => setting.name_key())
+  rows.map(((id, setting)) => of(db, id, setting))
 }
 
 // Gives every setting that isn't at its proper value, starting with the oldest leftover.
 pub fn due(db: State) -> List<Standing> {
+  // No leftover is forgotten.
+  claim every id: Text {
+    if db.settings.row(id) is some(setting) and setting.actual != proper.of(db, id, setting).value {
+      result.any(it => it.id == id)
+    }
+  }
+
+  claim every it in result { is_true(db, it) and it.actual != it.proper }
+
   all(db).filter(setting => setting.status is :due).sorted_by(setting => urgency(setting))
 }
 
@@ -56,6 +73,9 @@ fn urgency(setting: Standing) -> Int {
 }
 
 pub fn of(db: State, id: Str, setting: Setting) -> Standing {
+  claim result.id == id
+  claim describes(db, result, setting)
+
   wanted = proper.of(db, id, setting)
   Standing {
     id,
@@ -106,4 +126,20 @@ fn change_of(db: State, setting_id: Str, number: Int) -> Change {
 
 pub fn incident_name(db: State, id: Int) -> IncidentName {
   IncidentName { id, title: db.incidents.get(id)?.title else panic("incidents are never removed") }
+}
+
+// Whether `shown` has the right values and status for the setting that it names.
+pub spec fn is_true(db: State, shown: Standing) -> Bool {
+  db.settings.row(shown.id) is some(setting) and describes(db, shown, setting)
+}
+
+spec fn describes(db: State, shown: Standing, setting: Setting) -> Bool {
+  wanted = proper.of(db, shown.id, setting)
+  (shown.actual, shown.proper, shown.normal) == (setting.actual, wanted.value, setting.normal)
+    and shown.step == Step { setting_id: shown.id, value: wanted.value, revision: setting.revision }
+    and match shown.status {
+      :due => setting.actual != wanted.value
+      :held => setting.actual == wanted.value and wanted.change is not none
+      :normal => setting.actual == setting.normal and wanted.change is none
+    }
 }
