@@ -1,0 +1,126 @@
+// Plays random shifts on the real server and on a plain model of the brief, and compares them.
+import server/scenarios { TestClient }
+import ./account { signed_in }
+import ./catalog { add_setting, set_normal_to, standing_of }
+import ./changes { log_change }
+import ./incidents { end_incident, open_incident, reopen_incident }
+import ./main { play }
+import ./restoring { Step, step_for }
+import ./standing { Standing }
+
+// With so few of each, random moves often collide.
+type IncidentId = Int where 1 <= it <= 3
+type Which = Int where 0 <= it <= 1
+type Level = low | usual | high
+
+type Move =
+  | log(IncidentId, Which, Level)
+  | end_or_reopen(IncidentId)
+  | set_normal(Which, Level)
+  | withdraw_latest(Which)
+  | load_screen(Which)
+  | confirm(Which)
+
+data Logged { incident: Int, level: Level, is_withdrawn: Bool = false }
+
+data Knob {
+  id: Text,
+  normal: Level = :usual,
+  actual: Level = :usual,
+  changes: List<Logged> = [],
+  screen: Step,
+  is_screen_stale: Bool = false,
+}
+
+data Model { knobs: List<Knob>, open: List<Int> = [1, 2, 3] }
+
+fn Model.needed(self, knob: Knob) -> List<Logged> {
+  knob.changes.filter(change => @open.has(change.incident) and not change.is_withdrawn)
+}
+
+fn Model.proper(self, knob: Knob) -> Level { @needed(knob).last()?.level else knob.normal }
+
+// Makes the move in the model, and returns whether it should be accepted.
+fn Model.make(edit self, move: Move) -> Bool {
+  match move {
+    :log(incident, which, level) => {
+      if not @open.has(incident) { return false }
+      @knobs[which].changes.push(Logged { incident, level })
+      @knobs[which].actual = level
+      @knobs[which].is_screen_stale = true
+    }
+    :end_or_reopen(id) => if @open.has(id) { @open.retain(it => it != id) } else { @open.push(id) }
+    :set_normal(which, level) => @knobs[which].normal = level
+    :withdraw_latest(which) => {
+      latest = @knobs[which].changes.last() else return false
+      if latest.is_withdrawn or not @open.has(latest.incident) { return false }
+      last = @knobs[which].changes.size - 1
+      @knobs[which].changes[last].is_withdrawn = true
+    }
+    :load_screen(which) => @knobs[which].is_screen_stale = false
+    :confirm(which) => {
+      wanted = @proper(@knobs[which])
+      if @knobs[which].is_screen_stale or @knobs[which].actual == wanted { return false }
+      @knobs[which].actual = wanted
+      @knobs[which].is_screen_stale = true
+    }
+  }
+
+  true
+}
+
+fn make_on_server(client: TestClient, edit model: Model, move: Move) {
+  match move {
+    :log(incident, which, level) => log_change(client, incident, model.knobs[which].id, level.name)
+    :end_or_reopen(id) => if model.open.has(id) {
+      end_incident(client, id)
+    } else {
+      reopen_incident(client, id)
+    }
+    :set_normal(which, level) => set_normal_to(model.knobs[which].id, level.name)
+    :withdraw_latest(which) =>
+      client.send(Server.changes.withdraw(model.knobs[which].id, model.knobs[which].changes.size))
+    :load_screen(which) => model.knobs[which].screen = step_for(client, model.knobs[which].id)
+    :confirm(which) => client.send(Server.restoring.confirm(model.knobs[which].screen))
+  }
+}
+
+fn ids(settings: [Standing]) -> List<Text> { settings.map(setting => setting.id).sorted() }
+
+fn expect_same_plan(client: TestClient, model: Model, incident: Int) {
+  page = client.send(Server.incidents.one(incident))
+  ended = Model { ..model, open: model.open.filter(it => it != incident) }
+  touched = model.knobs.filter(knob => knob.changes.any(change => change.incident == incident))
+  to_restore = touched.filter(knob => knob.actual != ended.proper(knob))
+  to_leave = touched.filter(knob => not to_restore.has(knob) and not ended.needed(knob).is_empty())
+
+  plan = page.preview else page.plan
+  expect ids(plan.restore) == to_restore.map(knob => knob.id)
+  expect ids(plan.leave) == to_leave.map(knob => knob.id)
+}
+
+test "any shift goes as the brief says it should" (moves: [Move; 40]) with scenarios {
+  set_time_limit(5m)
+  play(() => {
+    client = signed_in("admin")
+    for title in ["Storm", "Flood", "Fire"] { _ = open_incident(client, title) }
+    setting_ids = ["Refresh", "Horn"].map(name => add_setting(name, "usual"))
+    var model = Model { knobs: setting_ids.map(id => Knob { id, screen: step_for(client, id) }) }
+
+    for move in moves {
+      were = model.knobs.map(knob => model.proper(knob))
+      is_refused = make_on_server(client, edit model, move) fails _
+      expect model.make(move) != is_refused
+
+      for which, was in were {
+        wanted = model.proper(model.knobs[which])
+        if wanted != was { model.knobs[which].is_screen_stale = true }
+        shown = standing_of(client, model.knobs[which].id)
+        expect (shown.actual, shown.proper)
+          == (Text(model.knobs[which].actual.name), Text(wanted.name))
+      }
+
+      if move is :end_or_reopen(id) | :log(id, _, _) { expect_same_plan(client, model, id) }
+    }
+  })
+}
