@@ -65,3 +65,20 @@ test "a supervisor can disable another, even the first, but not themselves" with
     expect ann.send(Server.people.set_disabled(ann_id, true)) fails e and e.kind is :forbidden
   })
 }
+
+test "the first supervisor gives themselves a name, but an engineer can't"
+    with scenarios, test_tabs {
+  play(() => {
+    tab = signed_in("admin").open_tab("/people")
+    tab.click("Change admin@example.com")
+    expect not tab.is_visible("Disable")
+    tab.click("Rename")
+    tab.type("Their name", "Sue")
+    tab.click("Save")
+    expect signed_in("admin").send(Server.account.me()).name == "Sue"
+
+    (ann, id) = invited("ann", :engineer)
+    expect ann.send(Server.people.rename(id, Edit.of("ann", "Sue"))) fails e
+      and e.kind is :forbidden
+  })
+}

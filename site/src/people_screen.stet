@@ -1,8 +1,10 @@
 // The supervisors' list of accounts. Anyone else's query is refused, and they get the error page.
+import editing { Draft }
 import icons { Icon }
 import extra/data_table
 import widgets/menus
 import widgets/toasts
+import ../../src/account { UserName }
 import ../../src/people { Person }
 import ../../src/roles { Role }
 import ./layout { Field, Shell }
@@ -24,6 +26,7 @@ view PeopleScreen() at "/people" in Shell {
   ]
   live table = data_table.table(@everyone, person => person.id, @columns, default_sort: "name")
   var is_inviting = false
+  var renaming: Text? = none
 
   <title>"People"</title>
   <header>
@@ -40,32 +43,64 @@ view PeopleScreen() at "/people" in Shell {
           if person.is_invited { <span class="badge">"Invited"</span> }
           if person.is_disabled { <span class="badge warning">"Disabled"</span> }
         }
-        "actions" => if person.may_change { <PersonMenu person={person}/> }
+        "actions" => <PersonMenu person={person} on.rename={@renaming = person.id}/>
         else => "{@table.cell_text(person, field)}"
       }
     }
   </data_table.Table>
   <data_table.Footer table={@table}/>
   if @is_inviting { <InviteDialog on.close={@is_inviting = false}/> }
+  if @everyone.first_where(person => person.id == @renaming) is some(person) {
+    <RenameDialog id={person.id} name={person.name} on.close={@renaming = none}/>
+  }
 }
 
-view PersonMenu(person: Person) {
+view PersonMenu(person: Person, on.rename) {
   <menus.Menu class="ghost icon" aria-label="Change {person.email}">
     view label() { <Icon name={icons.ellipsis}/> }
-    for role in Role.all if role != person.role {
-      <menus.MenuItem on.click={await Server.people.set_role(person.id, role)}>
-        "Make {role.name}"
-      </menus.MenuItem>
-    }
-    <menus.MenuItem on.click={await Server.people.set_disabled(person.id, not person.is_disabled)}>
-      if person.is_disabled { "Enable" } else { "Disable" }
-    </menus.MenuItem>
-    if person.is_invited {
-      <menus.MenuItem on.click={await Server.people.withdraw(person.id)}>
-        "Withdraw the invitation"
-      </menus.MenuItem>
-    }
+    <menus.MenuItem on.click={on.rename()}>"Rename"</menus.MenuItem>
+    if person.may_change { <AccountItems person={person}/> }
   </menus.Menu>
+}
+
+view AccountItems(person: Person) {
+  for role in Role.all if role != person.role {
+    <menus.MenuItem on.click={await Server.people.set_role(person.id, role)}>
+      "Make {role.name}"
+    </menus.MenuItem>
+  }
+  <menus.MenuItem on.click={await Server.people.set_disabled(person.id, not person.is_disabled)}>
+    if person.is_disabled { "Enable" } else { "Disable" }
+  </menus.MenuItem>
+  if person.is_invited {
+    <menus.MenuItem on.click={await Server.people.withdraw(person.id)}>
+      "Withdraw the invitation"
+    </menus.MenuItem>
+  }
+}
+
+view RenameDialog(id: Text, name: UserName, on.close) {
+  var draft = Draft.of(name)
+
+  <FormDialog title="Rename someone" on.close={on.close()}>
+    <form
+      edits={edit @draft}
+      key={id}
+      on.submit={
+        await Server.people.rename(id, form)
+        await on.close()
+      }
+    >
+      <Field
+        label="Their name"
+        value={edit @draft}
+        hint="The log will show this for all that they've done."
+        required
+        autofocus
+      />
+      <FormButtons submit="Save" on.cancel={on.close()}/>
+    </form>
+  </FormDialog>
 }
 
 view InviteDialog(on.close) {
