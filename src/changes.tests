@@ -123,6 +123,11 @@ test "an engineer logs a change, and is told whose it will override" with scenar
     expect tab.texts(css(".changes .value")) == ["2 s", "5 s"]
       and tab.is_visible("The link is slow.")
     expect tab.texts(css(".changes .badge")) == ["Proper value"]
+
+    // Their own change doesn't count as someone else's, which would stop them once.
+    tab.click("End incident")
+    tab.click("End it")
+    expect tab.is_visible("Confirm that Refresh is set to 2 s")
   })
 }
 

@@ -51,14 +51,25 @@ test "an engineer ticks a step off, and a viewer only watches" with scenarios, t
   })
 }
 
-test "a step that someone else does is ticked off, and comes back if it's due again"
-    with scenarios, test_tabs {
+test "a step that someone else does is ticked off, but is still watched" with scenarios, test_tabs {
   play(() => {
     (ann, bo) = (engineer("ann"), engineer("bo"))
     refresh = leftover_refresh(ann)
     tab = ann.open_tab("/")
     put_back(bo, refresh)
     expect becomes_true(15s, () => tab.is_visible("Set to 10 s"))
+
+    log_change(bo, open_incident(bo, "Flood"), refresh, "1")
+    expect becomes_true(15s, () => tab.has_text(css(".steps"), "It should now be 1 s for Flood"))
+  })
+}
+
+test "a step that has been confirmed is listed afresh if it's due again" with scenarios, test_tabs {
+  play(() => {
+    (ann, bo) = (engineer("ann"), engineer("bo"))
+    _ = leftover_refresh(ann)
+    tab = ann.open_tab("/")
+    tab.click(confirm_refresh)
 
     reopen_incident(bo, 1)
     expect becomes_true(15s, () => tab.is_visible("An incident that needs it was reopened"))

@@ -10,7 +10,7 @@ import ../../src/standing { Standing }
 import ./parts { Value }
 import ./steps { Instruction, StepTitle }
 
-data Item { key number: Int, shown: Standing, is_done: Bool = false }
+data Item { key number: Int, shown: Standing, is_confirmed: Bool = false }
 
 // With nothing to list, this draws `empty`, or nothing at all if that's "".
 pub view Checklist(heading: Str, due: List<Standing>, may_work: Bool, empty: Str = "") {
@@ -31,7 +31,7 @@ pub view Checklist(heading: Str, due: List<Standing>, may_work: Bool, empty: Str
 
   fn tick(number: Int) {
     for edit item in @items {
-      if item.number == number { item.is_done = true }
+      if item.number == number { item.is_confirmed = true }
     }
   }
 
@@ -57,7 +57,7 @@ pub view Checklist(heading: Str, due: List<Standing>, may_work: Bool, empty: Str
             <Row
               item={item}
               listed={due.first_where(it => it.id == item.shown.id)}
-              on.done={tick(item.number)}
+              on.confirm={tick(item.number)}
               on.catch_up={catch_up(item.number, value)}
             />
           }
@@ -69,16 +69,19 @@ pub view Checklist(heading: Str, due: List<Standing>, may_work: Bool, empty: Str
   }
 }
 
-// A setting that has been ticked off gets a new item if it has to be put back again.
+// A setting that this person has confirmed gets a new item if it has to be put back again.
 fn covers(item: Item, setting: Standing) -> Bool {
-  item.shown.id == setting.id and (not item.is_done or item.shown.step == setting.step)
+  item.shown.id == setting.id and (not item.is_confirmed or item.shown.step == setting.step)
 }
 
-view Row(item: Item, listed: Standing?, on.done, on.catch_up: Standing) {
+view Row(item: Item, listed: Standing?, on.confirm, on.catch_up: Standing) {
   // Once the setting has left the list, only the server knows what became of it.
   var fetched: Standing? = none
   live now = listed else @fetched else item.shown
-  live is_done = @now.status is not :due and @now.actual == item.shown.proper
+
+  // If it was someone else who did it, this person may still be on their way to do it too. So the
+  // step goes on being watched, and they're warned if it changes again.
+  live is_in_place = @now.status is not :due and @now.actual == item.shown.proper
   live is_overtaken = @now.step != item.shown.step
 
   task forget_when_listed {
@@ -87,13 +90,7 @@ view Row(item: Item, listed: Standing?, on.done, on.catch_up: Standing) {
     @fetched = none
   }
 
-  task tick_when_done {
-    run while @is_done
-
-    on.done()
-  }
-
-  if item.is_done or @is_done {
+  if item.is_confirmed or @is_in_place {
     <li class="done" tabindex="-1">
       <StepTitle setting={item.shown}/>
       <p class="success"><Icon name={icons.check}/>" Set to " <Value of={item.shown.proper}/></p>
@@ -111,14 +108,14 @@ view Row(item: Item, listed: Standing?, on.done, on.catch_up: Standing) {
         aria-label="Confirm that {@now.name} is set to {item.shown.proper}"
         on.click={
           await Server.restoring.confirm(item.shown.step)
-          await on.done()
+          await on.confirm()
         }
       >
         <Icon name={icons.check}/>"Confirm"
       </button>
     </li>
   }
-  if listed is none and not item.is_done {
+  if listed is none and not item.is_confirmed {
     <Watch id={item.shown.id} on.change={@fetched = value}/>
   }
 }
