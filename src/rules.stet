@@ -3,7 +3,7 @@
 import server/saved_state { Tx }
 import ./proper
 import ./roles { Role }
-import ./state { Change, Stamp, State }
+import ./state { Change, Setting, Stamp, State }
 
 // ## Who may do what
 
@@ -13,10 +13,13 @@ pub fn only_supervisors_name_others(before: State, after: State, tx: Tx) -> Bool
   is_supervisor(tx) or after.names.all_changes(before.names, (id, _, _) => id == tx.user_id)
 }
 
-// A setting that's being added has no old row, so this covers that too.
+// This covers adding a setting, and also renaming one, which would give it another's normal value.
 pub fn only_supervisors_set_normals(before: State, after: State, tx: Tx) -> Bool {
-  is_supervisor(tx)
-    or after.settings.all_changes(before.settings, (_, was, now) => was?.normal == now?.normal)
+  is_supervisor(tx) or after.settings.all_changes(before.settings, (_, was, now) => {
+    (some(earlier), some(setting)) = (was, now) else return false
+    Setting { actual, stands_for, change_count, revision, .. } = setting
+    setting == Setting { ..earlier, actual, stands_for, change_count, revision }
+  })
 }
 
 pub fn viewers_change_nothing(before: State, after: State, tx: Tx) -> Bool {

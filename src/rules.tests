@@ -59,6 +59,8 @@ test "only a supervisor sets normal values" {
   role = each(Role.viewer, Role.engineer, Role.supervisor)
   expected: Text? = if role is :supervisor { none } else { "only a supervisor sets normal values" }
   expect broken_rule(role, db => set_normal(edit db, "5")) == expected
+  expect broken_rule(role, db => edit_refresh(edit db, setting => { setting.name = "Zoom" }))
+    == expected
 
   added = Setting { name: "Horn", system: "EMS", normal: "On", actual: "On" }
   expect broken_rule(role, db => {
@@ -72,7 +74,7 @@ test "a viewer changes nothing" {
   fire = Incident { title: "Fire", opened: by_ann }
   expect broken_rule(:engineer, db => db.incidents.insert(9, fire)) is none
   expect broken_rule(:viewer, db => db.incidents.insert(9, fire)) == refusal
-  expect broken_rule(:viewer, db => edit_refresh(edit db, setting => { setting.unit = "m" }))
+  expect broken_rule(:viewer, db => edit_refresh(edit db, setting => { setting.revision += 1 }))
     == refusal
 }
 
