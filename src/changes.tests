@@ -52,9 +52,11 @@ test "a change isn't logged by a viewer, or against anything that's gone" with s
     retiring = Edit.of(details, catalog.Details { ..details, is_retired: true })
     _ = signed_in("admin").send(Server.catalog.update(refresh, retiring))
     expect log_change(ann, storm, refresh, "2") fails e and e.message.contains("has been retired")
+    expect ann.send(Server.changes.choices()).settings.is_empty()
 
     end_incident(ann, storm)
     expect log_change(ann, storm, refresh, "2") fails e and e.message.starts_with("Storm has ended")
+    expect ann.send(Server.changes.choices()).incidents.is_empty()
     expect standing_of(ann, refresh).actual == "10 s"
   })
 }
@@ -66,6 +68,10 @@ test "an incident isn't ended by someone who hasn't seen its latest change" with
     seen = seen_now(bo, storm)
     log_change(ann, storm, refresh, "2")
     expect bo.send(Server.incidents.end(seen)) fails e and e.code == "changed_elsewhere"
+
+    seen_again = seen_now(bo, storm)
+    ann.send(Server.changes.withdraw(refresh, 1))
+    expect bo.send(Server.incidents.end(seen_again)) fails e and e.code == "changed_elsewhere"
   })
 }
 
@@ -155,6 +161,13 @@ test "the screens show which of several overlapping changes wins" with scenarios
 
     tab.visit("/incidents/{storm}")
     expect tab.texts(css(".changes .badge")) == ["Overridden by #2", "Replaced"]
+    log_change(ann, open_incident(ann, "Gale"), refresh, "7")
+    tab.reload()
+    expect tab.texts(css(".changes .badge")) == ["Overridden by #4", "Replaced"]
+
+    tab.visit("/settings/{horn}")
+    tab.click("Log a change")
+    expect tab.is_visible("It's at Off, and normal is On.")
   })
 }
 
@@ -202,6 +215,7 @@ test "an engineer withdraws a mistake, and is asked to check the setting"
     tab.click("Withdraw the change of Refresh to 200 s")
     tab.click("Withdraw it")
     expect tab.texts(css(".changes .badge")) == ["Withdrawn", "Proper value"]
+    expect tab.count(css(".changes button")) == 0
     expect tab.is_visible("Its last change was withdrawn, so check what it's really at")
     tab.click("Confirm that Refresh is set to 2 s")
     expect standing_of(ann, refresh).status is :held

@@ -41,13 +41,15 @@ test "an engineer ticks a step off, and a viewer only watches" with scenarios, t
     ann = engineer("ann")
     refresh = leftover_refresh(ann)
     (tab, wall) = (ann.open_tab("/"), invited("vi", :viewer).0.open_tab("/"))
-    expect wall.count(css(".steps li")) == 1 and wall.count(css(".steps button")) == 0
+    expect wall.count(css(".steps li")) == 1 and wall.count(css("main button")) == 0
+    expect not tab.is_visible("People")
 
     tab.set_network(each(:ok, :lost_reply(1)))
     tab.click(confirm_refresh)
     expect becomes_true(45s, () => tab.is_visible("Set to 10 s"))
     expect standing_of(ann, refresh).status is :normal
     expect becomes_true(15s, () => wall.is_visible("Every setting is at its proper value."))
+    expect wall.count(css(".lane .bar")) == 1 and wall.count(css(".lane .tail")) == 0
   })
 }
 

@@ -1,5 +1,6 @@
 import test_tabs { BrowserTab, css }
 import server/scenarios { TestClient, becomes_true, wait }
+import ./busy_night
 import ./changes { log_change }
 import ./incidents { end_incident, open_incident, reopen_incident }
 import ./main { play }
@@ -11,6 +12,7 @@ import ./catalog { add_setting, set_normal_to, standing_of }
 // id.
 fn overlapping_ice(ann: TestClient) -> Int {
   _ = leftover_refresh(ann)
+  set_normal_to(add_setting("Due, but not left over", "10"), "15")
   (flood, ice) = (open_incident(ann, "Flood"), open_incident(ann, "Ice"))
   overlaps: [(Str, List<(Int, Text)>)] = [
     ("Alone", [(ice, "1")]),
@@ -99,5 +101,20 @@ test "a leftover stays its incident's until it's put back, and no longer" with s
     expect standing_of(ann, refresh).status is :normal
     set_normal_to(refresh, "10")
     expect standing_of(ann, refresh).cause is some(:new_normal)
+  })
+}
+
+test "a value that was restored for an incident is left over from when that one ends"
+    with scenarios {
+  play(() => {
+    ann = busy_night.set_up()
+    refresh = ann.send(Server.incidents.one(3)).plan.restore[1].id
+    put_back(ann, refresh)
+    wait(1h)
+    end_incident(ann, 2)
+    ice = ann.send(Server.incidents.one(2)).summary
+    expect standing_of(ann, refresh).cause is some(:leftover(it))
+      and it.incident.id == 2
+      and it.since == ice.ended?.at
   })
 }
