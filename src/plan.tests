@@ -67,6 +67,19 @@ test "ending an incident lists what to restore, what to leave and what others le
   })
 }
 
+test "whoever ends an incident gets its new steps at once, and anyone else is warned"
+    with scenarios, test_tabs {
+  play(() => {
+    (own, other) =
+      (busy_night.set_up().open_tab("/incidents/2"), engineer("bo").open_tab("/incidents/2"))
+    own.click("End incident")
+    own.click("End it")
+    expect own.count(css(".overtaken")) == 0
+      and own.is_visible("Confirm that Display refresh is set to 4 s")
+    expect becomes_true(15s, () => other.count(css(".overtaken")) == 2)
+  })
+}
+
 test "someone who is restoring is warned if the incident is reopened" with scenarios, test_tabs {
   play(() => {
     (ann, bo) = (engineer("ann"), engineer("bo"))

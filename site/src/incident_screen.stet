@@ -19,6 +19,9 @@ view IncidentScreen(id: Int) at "/incidents/{id}" in Shell {
   live page = await Server.incidents.one(id)
   live incident = @page.summary
 
+  // The steps start over when this person ends the incident, since that's no surprise to them.
+  var times_ended = 0
+
   <title>{@incident.title}</title>
   <header>
     <hgroup>
@@ -28,10 +31,13 @@ view IncidentScreen(id: Int) at "/incidents/{id}" in Shell {
         if @incident.ended is some(ended) { " · Ended by {ended.by}, " <When at={ended.at}/> }
       </p>
     </hgroup>
-    if @me.may_work { <IncidentButtons page={@page}/> }
+    if @me.may_work {
+      <IncidentButtons page={@page} on.end={@times_ended += 1}/>
+    }
   </header>
   if not @page.details.notes.is_blank() { <p class="note">{@page.details.notes}</p> }
   <Checklist
+    key={@times_ended}
     heading="To restore"
     due={@page.plan.restore}
     may_work={@me.may_work}
@@ -61,7 +67,7 @@ view IncidentScreen(id: Int) at "/incidents/{id}" in Shell {
   </div>
 }
 
-view IncidentButtons(page: IncidentPage) {
+view IncidentButtons(page: IncidentPage, on.end) {
   live decision = calls.deciding_on(page.version)
   var is_editing = false
 
@@ -72,6 +78,7 @@ view IncidentButtons(page: IncidentPage) {
     detail = "That leaves {count.with_noun("setting", "settings")} to restore."
     if await dialog.confirm("End {page.summary.title}?", detail: detail, accept: "End it") {
       await Server.incidents.end(@decision.seen)
+      await on.end()
     }
   }
 

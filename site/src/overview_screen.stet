@@ -55,7 +55,7 @@ view OverviewScreen() at "/" in Shell {
 }
 
 view GettingStarted(may_supervise: Bool) {
-  <div class="empty">
+  <div class="empty getting-started">
     if may_supervise {
       <p>
         "Begin by listing the settings that get changed in an emergency, with their normal values."

@@ -5,7 +5,7 @@ import widgets/dialog
 import ../../src/standing { IncidentName, Status }
 
 // A setting's value, which looks the same wherever it appears.
-pub view Value(of: Str, ...code) {<code class="value" ...>{of}</code>}
+pub view Value(of: Str, ...code) {<code class="value" title={of} ...>{of}</code>}
 
 pub view Transition(from: Str, to: Str) {
   <span class="transition">

@@ -32,7 +32,10 @@ view SettingScreen(id: Text) at "/settings/{id}" in Shell {
     }
     if @me.may_work and not @setting.is_retired { <LogChangeButton setting_id={id}/> }
   </header>
-  <dl class="stats">
+  <dl
+    class="stats"
+    class.long={[@setting.actual, @setting.proper, @setting.normal].any(it => it.size > 16)}
+  >
     <div><dt>"Set to"</dt><dd>{@setting.actual}</dd></div>
     <div><dt>"Proper value"</dt><dd>{@setting.proper}</dd></div>
     <div><dt>"Normal value"</dt><dd>{@setting.normal}</dd></div>

@@ -13,7 +13,7 @@ view SettingsScreen() at "/settings" in Shell {
   live all = await Server.catalog.list()
   live columns = [
     data_table.column("name", "Setting", cell_class: "wrap"),
-    data_table.column("system", "System", filter: true),
+    data_table.column("system", "System", filter: true, cell_class: "wrap"),
     data_table.column(
       "status",
       "Status",
