@@ -18,13 +18,13 @@ The brief is silent on these. Each says what the app does today.
 | Log changes and confirm restorations | | yes | yes |
 | Withdraw a change | | their own | anyone's |
 | Add and edit settings, and their normal values | | | yes |
-| Invite people, give roles, disable accounts, see email addresses | | | yes |
+| Invite and rename people, give roles, disable accounts, see email addresses | | | yes |
 
 Nobody else sees anything. People get an account only by being invited.
 
 ### Values
 1. A setting's proper value is its newest change from a still-open incident, or its normal value if there is none.
-2. Only a supervisor adds a setting or edits its normal value.
+2. Only a supervisor adds a setting, or edits it or its normal value.
 3. Confirming a restoration is refused if the proper value has changed since the screen was loaded, even if it has changed back.
 4. Nobody is told to undo a change that an open incident still needs: a setting is only ever recorded as set to its proper value.
 5. No leftover is forgotten. A setting is listed for as long as it isn't at its proper value.
@@ -33,3 +33,17 @@ Nobody else sees anything. People get an account only by being invited.
 6. A change is logged only against an open incident, and in the name of whoever logged it.
 7. A logged change is never rewritten or removed. It can only be marked as withdrawn.
 8. Every new value of a setting, normal or actual, is in the log, and the log is never rewritten.
+
+## Other rules that a user would notice
+- A new setting is taken to be at its normal value.
+- Changing a normal value doesn't change the real setting, so it's listed to be restored, unless an open incident needs it.
+- Values are compared as text, and case matters. If a setting has a unit, "5", "5.0" and "5s" are all saved as "5 s". Editing the unit leaves earlier values as they are.
+- A system can't have two settings with the same name, whatever their case.
+- Settings and incidents are never deleted. A retired setting takes no new changes, but is still listed if it needs restoring.
+- An incident can't be opened or renamed with the title of one that's open.
+- Ending or reopening an incident is refused if someone has ended or reopened it, or logged or withdrawn one of its changes, since it was shown.
+- An incident can end before its settings are restored. Its screen shows them as they stand now, and not as they stood when it ended.
+- A leftover is put down to the incident that last needed its value, and its age counts from when that ended.
+- A step on an engineer's screen never changes unannounced, unless they end its incident themselves. If it's overtaken, a warning takes its place until they've read it.
+- Only supervisors change people's names, and the log shows the present name of each person, setting and incident.
+- The overview's timeline covers at most a week. It has the incidents that are open, ended in that week, or still have leftovers.
