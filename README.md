@@ -22,7 +22,7 @@ These are proved of the server, taking Stet's store on trust.
   - Every new normal or recorded value is in the log, whose entries are never edited or removed.
 
 ## What's only tested
-- Everything on the page, including that Confirm sends the step that was shown, and the warning when a step is overtaken.
+- That each screen's query passes those lists on, and everything on the page, including that Confirm sends the step that was shown, and the warning when a step is overtaken.
 - Which incident a leftover is put down to and since when, the preview of ending an incident, and the counts.
 - Signing in, accounts, and that only members can read anything. Every member reads the same records, so no table is private, but email addresses are only for supervisors.
 - Races, lost replies, crashes and restarts, in simulation. Random shifts are also compared with a plain model of the brief.

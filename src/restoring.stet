@@ -4,6 +4,7 @@ import fields
 import server/backend { Tx }
 import ./access
 import ./proper
+import ./roles { Role }
 import ./state { Entry, Setting, State }
 
 // What a screen told someone to do, and the setting's revision when it did.
@@ -12,32 +13,10 @@ pub data Step { setting_id: Text, value: Text, revision: Int }
 pub Step is fields.Fields
 
 export mutation confirm(edit db: State, edit tx: Tx, shown: Step) {
-  access.check_may_work(tx.role)
-  id = shown.setting_id
-  was = db.setting(id)
-  restore(edit db, shown)
-
-  // The entry goes with the incident whose value has been cleared away, if there is one.
-  incident_id = if was.stands_for is some(number) {
-    db.changes.get((id, number))?.incident_id
-  } else {
-    none
-  }
-
-  db.record(Entry {
-    stamp: state.stamp(tx),
-    kind: :restored,
-    setting_id: id,
-    incident_id,
-    from: was.actual,
-    to: shown.value,
-  })
-}
-
-fn restore(edit db: State, shown: Step) {
   // It's accepted exactly when the screen is up to date and there's something to put back.
   claim succeeds
-    == (old db.settings.row(shown.setting_id) is some(was)
+    == (old tx.role >= Role.engineer.rank()
+      and old db.settings.row(shown.setting_id) is some(was)
       and shown.revision == was.revision
       and shown.value == proper.of(old db, shown.setting_id, was).value
       and shown.value != was.actual)
@@ -46,17 +25,33 @@ fn restore(edit db: State, shown: Step) {
   claim if succeeds { db.settings.row(shown.setting_id)?.actual == shown.value }
   claim db.settings.differs_only_at(old db.settings, shown.setting_id)
 
-  setting = db.setting(shown.setting_id)
-  wanted = proper.of(db, shown.setting_id, setting)
+  access.check_may_work(tx.role)
+  id = shown.setting_id
+  setting = db.setting(id)
+  wanted = proper.of(db, id, setting)
   check_is_current(shown, setting, wanted.value)
-  restored = Setting {
+
+  revision = setting.revision + 1
+  db.settings.put(id, Setting {
     ..setting,
     actual: wanted.value,
     stands_for: wanted.change,
-    revision: setting.revision + 1,
-  }
+    revision,
+  })
 
-  db.settings.put(shown.setting_id, restored)
+  db.record(Entry {
+    stamp: state.stamp(tx),
+    kind: :restored,
+    setting_id: id,
+    incident_id: incident_behind(db, id, setting),
+    from: setting.actual,
+    to: wanted.value,
+  })
+}
+
+// A restoration is logged under the incident whose value it clears away, if there is one.
+fn incident_behind(db: State, id: Str, setting: Setting) -> Int? {
+  db.changes.get((id, try setting.stands_for))?.incident_id
 }
 
 // The person may have changed the real setting already, so each refusal says what to do about it.
