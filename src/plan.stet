@@ -11,19 +11,7 @@ pub data Plan {
 }
 
 pub fn of(db: State, incident_id: Int) -> Plan {
-  // Nothing that the incident changed is missed.
-  claim every id: Text, number: Int {
-    if db.changes.row((id, number))?.incident_id == incident_id
-        and db.settings.row(id) is not none {
-      result.restore.any(it => it.id == id)
-        or result.leave.any(it => it.id == id)
-        or result.at_normal.any(it => it.id == id)
-    }
-  }
-
-  claim every it in result.restore { standing.is_true(db, it) and it.status is :due }
-  claim every it in result.leave { standing.is_true(db, it) and it.status is :held }
-  claim every it in result.at_normal { standing.is_true(db, it) and it.status is :normal }
+  claim is_right(db, incident_id, result)
 
   changed = settings_changed_by(db, incident_id)
   own = standing.all(db).filter(setting => changed.has(setting.id))
@@ -37,9 +25,7 @@ pub fn of(db: State, incident_id: Int) -> Plan {
 }
 
 fn settings_changed_by(db: State, incident_id: Int) -> List<Text> {
-  claim every id: Text, number: Int {
-    if db.changes.row((id, number))?.incident_id == incident_id { result.has(id) }
-  }
+  claim every id: Text { result.has(id) == has_changed(db, incident_id, id) }
 
   db.changes.all_with_key(it => it.incident, incident_id).keys().map(key => key.0)
 }
@@ -52,4 +38,43 @@ pub fn preview(db: State, incident_id: Int, now: Moment) -> Plan {
   // allow(lost-edit): This is a dry run.
   imagined.incidents.put(incident_id, ended)
   of(imagined, incident_id)
+}
+
+// ## What the claims mean
+
+// Whether each list has all the settings that belong in it, and no others.
+pub spec fn is_right(db: State, incident_id: Int, plan: Plan) -> Bool {
+  misses_nothing(db, incident_id, plan)
+    and every it in plan.restore { is_own(db, incident_id, it) and it.status is :due }
+    and every it in plan.leave { is_own(db, incident_id, it) and it.status is :held }
+    and every it in plan.at_normal { is_own(db, incident_id, it) and it.status is :normal }
+    and every it in plan.leftovers {
+      standing.is_true(db, it)
+        and not has_changed(db, incident_id, it.id)
+        and it.cause is some(:leftover(_))
+    }
+}
+
+spec fn misses_nothing(db: State, incident_id: Int, plan: Plan) -> Bool {
+  every id: Text {
+    if db.settings.row(id) is some(setting) {
+      if has_changed(db, incident_id, id) {
+        plan.restore.any(it => it.id == id)
+          or plan.leave.any(it => it.id == id)
+          or plan.at_normal.any(it => it.id == id)
+      } else {
+        if standing.is_left_over(db, id, setting) { plan.leftovers.any(it => it.id == id) }
+      }
+    }
+  }
+}
+
+spec fn is_own(db: State, incident_id: Int, shown: Standing) -> Bool {
+  standing.is_true(db, shown) and has_changed(db, incident_id, shown.id)
+}
+
+spec fn has_changed(db: State, incident_id: Int, setting_id: Str) -> Bool {
+  any number: Int {
+    db.changes.row((setting_id, number))?.incident_id == incident_id
+  }
 }

@@ -128,18 +128,74 @@ pub fn incident_name(db: State, id: Int) -> IncidentName {
   IncidentName { id, title: db.incidents.get(id)?.title else panic("incidents are never removed") }
 }
 
-// Whether `shown` has the right values and status for the setting that it names.
+// ## What the claims mean
+
+// Whether all that `shown` says is true of the setting that it names.
 pub spec fn is_true(db: State, shown: Standing) -> Bool {
   db.settings.row(shown.id) is some(setting) and describes(db, shown, setting)
 }
 
 spec fn describes(db: State, shown: Standing, setting: Setting) -> Bool {
-  wanted = proper.of(db, shown.id, setting)
-  (shown.actual, shown.proper, shown.normal) == (setting.actual, wanted.value, setting.normal)
-    and shown.step == Step { setting_id: shown.id, value: wanted.value, revision: setting.revision }
-    and match shown.status {
+  // A new field won't compile until it's listed here.
+  Standing {
+    id,
+    name,
+    system,
+    unit,
+    instructions,
+    is_retired,
+    status,
+    normal,
+    actual,
+    proper: value,
+    needed_by,
+    cause,
+    step,
+  } = shown
+
+  wanted = proper.of(db, id, setting)
+  (name, system, unit, instructions, is_retired)
+      == (setting.name, setting.system, setting.unit, setting.instructions, setting.is_retired)
+    and (actual, value, normal) == (setting.actual, wanted.value, setting.normal)
+    and step == Step { setting_id: id, value: wanted.value, revision: setting.revision }
+    and match status {
       :due => setting.actual != wanted.value
       :held => setting.actual == wanted.value and wanted.change is not none
       :normal => setting.actual == setting.normal and wanted.change is none
     }
+    and match needed_by {
+      some(incident) => is_behind(db, incident, id, wanted.change)
+      none => wanted.change is none
+    }
+    and (cause is some(:leftover(_))) == is_left_over(db, id, setting)
+    and explains(db, cause, id, setting)
+}
+
+spec fn explains(db: State, cause: Cause?, id: Str, setting: Setting) -> Bool {
+  wanted = proper.of(db, id, setting)
+  is_withdrawn =
+    setting.stands_for is some(number) and db.changes.row((id, number))?.withdrawn is not none
+  (cause is none) == (setting.actual == wanted.value) and match cause {
+    some(:leftover(left)) => is_behind(db, left.incident, id, setting.stands_for)
+      and db.incidents.row(left.incident.id)?.ended?.at == left.since
+    some(:withdrawn) => is_withdrawn
+    some(:reopened) => not is_withdrawn and wanted.change is not none
+    some(:new_normal) => not is_withdrawn and wanted.change is none
+    none => true
+  }
+}
+
+// Whether `named` is the incident that this change was logged against, under its present title.
+spec fn is_behind(db: State, named: IncidentName, setting_id: Str, change: Int?) -> Bool {
+  change is some(number)
+    and db.changes.row((setting_id, number))?.incident_id == named.id
+    and db.incidents.row(named.id)?.title == named.title
+}
+
+// The brief's leftover: the setting is out of place, and was put there for an incident that's over.
+pub spec fn is_left_over(db: State, id: Str, setting: Setting) -> Bool {
+  setting.actual != proper.of(db, id, setting).value
+    and setting.stands_for is some(number)
+    and db.changes.row((id, number)) is some(change)
+    and db.incidents.row(change.incident_id)?.ended is not none
 }
