@@ -5,6 +5,7 @@ The brief is silent on these. Each says what the app does today.
 
 - **Is "newest" the change that was made last, or logged last?** Logged last. The server numbers each setting's changes, so there are no ties and nobody's clock matters. A change can't be backdated.
 - **What if a change was logged by mistake?** Its author or a supervisor can withdraw it while its incident is open. It stays on record, but no longer counts towards the proper value.
+- **Is a withdrawn value a leftover?** Once its incident has ended, yes, if nobody has put the setting back. It may really have been set, so it isn't dropped from the leftovers.
 - **What if an incident was ended too soon?** It can be reopened. Its changes then count again, in their original order.
 - **May an engineer log a change to a setting that isn't listed?** No, since it would have no normal value to go back to. A supervisor has to add it first, so there can be several supervisors.
 

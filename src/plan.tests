@@ -131,3 +131,18 @@ test "a value that was restored for an incident is left over from when that one 
       and it.since == ice.ended?.at
   })
 }
+
+test "a withdrawn value that nobody puts back is left over once its incident ends" with scenarios {
+  play(() => {
+    (ann, refresh) = (engineer("ann"), add_setting("Refresh", "10"))
+    (storm, flood) = (open_incident(ann, "Storm"), open_incident(ann, "Flood"))
+    log_change(ann, storm, refresh, "200")
+    ann.send(Server.changes.withdraw(refresh, 1))
+    expect standing_of(ann, refresh).cause is some(:withdrawn)
+
+    for incident in [storm, flood] { end_incident(ann, incident) }
+    expect ann.send(Server.incidents.one(flood)).plan.leftovers is [only]
+      and only.cause is some(:leftover(it))
+      and it.incident.id == storm
+  })
+}

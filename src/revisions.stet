@@ -34,7 +34,7 @@ pub fn follow_proper_values(before: State, edit after: State) {
   }
 }
 
-// Whether `row` is the setting as it was `edited`, but with a new revision if it needs one.
+// Whether `row` is the setting as it was `edited`, but brought into line with its proper value.
 spec fn is_followed(before: State, edited: State, id: Str, row: Setting?) -> Bool {
   (some(earlier), some(setting), some(followed)) = (
     before.settings.row(id),
@@ -44,9 +44,7 @@ spec fn is_followed(before: State, edited: State, id: Str, row: Setting?) -> Boo
   (was, now) = (proper.of(before, id, earlier), proper.of(edited, id, setting))
   if now == was { return identical(followed, setting) }
 
-  identical(followed, Setting {
-    ..setting,
-    revision: followed.revision,
-    stands_for: followed.stands_for,
-  }) and followed.revision == setting.revision + (if now.value == was.value { 0 } else { 1 })
+  stands_for = if setting.actual == now.value { now.change } else { setting.stands_for }
+  identical(followed, Setting { ..setting, revision: followed.revision, stands_for })
+    and followed.revision == setting.revision + (if now.value == was.value { 0 } else { 1 })
 }

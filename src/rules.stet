@@ -40,6 +40,14 @@ pub fn only_proper_values_are_set(before: State, after: State) -> Bool {
   })
 }
 
+// What a setting stands for can only be changed while it's at its proper value.
+pub fn leftovers_keep_their_incidents(before: State, after: State) -> Bool {
+  after.settings.all_changes(before.settings, (id, was, now) => {
+    setting = now else return true
+    was?.stands_for == setting.stands_for or setting.actual == proper.of(after, id, setting).value
+  })
+}
+
 pub fn revisions_follow_values(before: State, after: State) -> Bool {
   before.settings.all().keys().all(id => {
     (some(was), some(now)) = (before.settings.get(id), after.settings.get(id)) else return true

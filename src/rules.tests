@@ -10,9 +10,17 @@ const storm = 1
 const flood = 2
 
 // The storm is open, and needs the refresh at 2. The flood, which has ended, left it at 5.
-fn sample_state() -> State {
+pub fn sample_state() -> State {
   var sample = State {}
-  refresh = Setting { name: "Refresh", system: "EMS", normal: "10", actual: "5", change_count: 2 }
+  refresh = Setting {
+    name: "Refresh",
+    system: "EMS",
+    normal: "10",
+    actual: "5",
+    stands_for: 2,
+    change_count: 2,
+  }
+
   sample.settings.insert("refresh", refresh)
   sample.incidents.insert(storm, Incident { title: "Storm", opened: by_ann })
   sample.incidents.insert(flood, Incident { title: "Flood", opened: by_ann, ended: by_ann })
@@ -35,7 +43,7 @@ fn broken_rule(role: Role, make_edit: fn(edit State)) -> Text? {
   tx.broken_rule.map(error => "{error.text()}")
 }
 
-fn edit_refresh(edit db: State, make_edit: fn(edit Setting)) {
+pub fn edit_refresh(edit db: State, make_edit: fn(edit Setting)) {
   _ = db.settings.update("refresh", setting => make_edit(edit setting))
 }
 
@@ -91,6 +99,13 @@ test "a setting is only ever set to its proper value" {
   expect broken_rule(:engineer, db => set_refresh(edit db, "2")) is none
   expect broken_rule(:supervisor, db => set_refresh(edit db, each("10", "7")))
     == "a setting is only ever set to its proper value"
+}
+
+test "a leftover stays with the incident that last needed it" {
+  other: Int? = each(some(1), none)
+  expect broken_rule(:supervisor, db => edit_refresh(edit db, setting => {
+    setting.stands_for = other
+  })) == "a leftover stays with the incident that last needed it"
 }
 
 test "a new value puts every earlier screen out of date" {

@@ -6,6 +6,7 @@ import server/members
 import server/saved_state
 import server/store
 import ../share/entry_kinds { Kind }
+import ./consistency
 import ./revisions
 import ./roles { Role }
 import ./rules
@@ -170,6 +171,12 @@ pub State is saved_state.Stored {
     )
     proved require kept_proper
 
+    kept_reasons = tx.keeps_rule(
+      "a leftover stays with the incident that last needed it",
+      rules.leftovers_keep_their_incidents(before, after),
+    )
+    proved require kept_reasons
+
     kept_revisions = tx.keeps_rule(
       "a new value puts every earlier screen out of date",
       rules.revisions_follow_values(before, after),
@@ -203,5 +210,15 @@ pub State is saved_state.Stored {
     kept_entries =
       tx.keeps_rule("every new value is in the log", rules.new_values_are_logged(before, after))
     proved require kept_entries
+  }
+
+  // A new release starts by running this with an empty `before`. Changes are proved to keep it
+  // true, so they needn't go over the rows again.
+  fn invariants(before: State, after: State, edit checks: saved_state.Checks) {
+    is_consistent = before.settings.size() > 0 or consistency.check_all(after)
+    checks.guard_rule("the settings and their changes agree", is_consistent)
+    proved require if consistency.holds(before) and is_consistent and checks.have_passed() {
+      consistency.holds(after)
+    }
   }
 }
