@@ -26,9 +26,18 @@ pub data SettingPage {
   history: List<Line>,
 }
 
-export query list(_: User, db: State) -> List<Standing> { standing.all(db) }
+export query list(_: User, db: State) -> List<Standing> {
+  claim succeeds and standing.is_everything(db, result)
+
+  standing.all(db)
+}
 
 export query one(user: User, db: State, id: Text) -> SettingPage {
+  claim succeeds == db.settings.has(id)
+  claim if succeeds {
+    result.standing.id == id and standing.is_true(db, result.standing)
+  }
+
   setting = db.setting(id)
   SettingPage {
     standing: standing.of(db, id, setting),

@@ -6,6 +6,7 @@ import server/backend { Now, Tx, User }
 import ./access
 import ./account { Signature }
 import ./change_rows { ChangeRow }
+import ./consistency
 import ./history { Line }
 import ./plan { Plan }
 import ./standing { Standing }
@@ -41,6 +42,19 @@ pub data IncidentPage {
 export query list(_: User, db: State) -> List<Summary> { summaries(db, standing.all(db)) }
 
 export query one(user: User, db: State, now: Now, id: Int) -> IncidentPage {
+  claim if consistency.holds(db) { succeeds == db.incidents.has(id) }
+  claim if succeeds { plan.is_right(db, id, result.plan) }
+  claim if succeeds {
+    match result.preview {
+      some(preview) => db.is_open(id) and plan.is_right(plan.as_if_ended(db, id, now), id, preview)
+      none => not db.is_open(id)
+    }
+  }
+
+  claim if succeeds {
+    result.version == Version { id, revision: db.incidents.row(id)?.revision else 0 }
+  }
+
   incident = db.incident(id)
   own_plan = plan.of(db, id)
   IncidentPage {

@@ -1,6 +1,7 @@
 // What the first screen shows.
 import server/backend { Now, User }
 import ./incidents { Summary }
+import ./proper
 import ./standing { Standing }
 import ./state { State }
 
@@ -14,7 +15,12 @@ pub data Overview {
 const week = 168h
 
 export query get(_: User, db: State, now: Now) -> Overview {
+  claim succeeds and result.setting_count == db.settings.size()
+  claim succeeds and standing.is_all_that_is_due(db, result.due)
+  claim succeeds and is_all_that_is_needed(db, result.needed)
+
   settings = standing.all(db)
+  proof standing.filter_adds_no_repeats(settings, setting => setting.needed_by is not none)
   Overview {
     setting_count: settings.size,
     due: standing.due(db),
@@ -24,4 +30,14 @@ export query get(_: User, db: State, now: Now) -> Overview {
       now - ended.at <= week or incident.leftover_count > 0
     }),
   }
+}
+
+spec fn is_all_that_is_needed(db: State, listed: [Standing]) -> Bool {
+  standing.has_no_repeats(listed)
+    and every it in listed { standing.is_true(db, it) and it.needed_by is not none }
+    and every id: Text {
+      if db.settings.row(id) is some(setting) and proper.of(db, id, setting).change is not none {
+        listed.any(it => it.id == id)
+      }
+    }
 }

@@ -14,13 +14,20 @@ pub fn of(db: State, incident_id: Int) -> Plan {
   claim is_right(db, incident_id, result)
 
   changed = settings_changed_by(db, incident_id)
-  own = standing.all(db).filter(setting => changed.has(setting.id))
+  settings = standing.all(db)
+  own = settings.filter(setting => changed.has(setting.id))
+  due = standing.due(db)
+
+  proof standing.filter_adds_no_repeats(settings, setting => changed.has(setting.id))
+  proof standing.filter_adds_no_repeats(own, setting => setting.status is :due)
+  proof standing.filter_adds_no_repeats(own, setting => setting.status is :held)
+  proof standing.filter_adds_no_repeats(own, setting => setting.status is :normal)
+  proof standing.filter_adds_no_repeats(due, it => it.is_leftover() and not changed.has(it.id))
   Plan {
     restore: own.filter(setting => setting.status is :due),
     leave: own.filter(setting => setting.status is :held),
     at_normal: own.filter(setting => setting.status is :normal),
-    leftovers: standing.due(db)
-      .filter(setting => setting.is_leftover() and not changed.has(setting.id)),
+    leftovers: due.filter(it => it.is_leftover() and not changed.has(it.id)),
   }
 }
 
@@ -32,19 +39,35 @@ fn settings_changed_by(db: State, incident_id: Int) -> List<Text> {
 
 // Gives the plan that an open incident would have if it ended now.
 pub fn preview(db: State, incident_id: Int, now: Moment) -> Plan {
-  var imagined = copy db
-  ended = Incident { ..db.incident(incident_id), ended: Stamp { at: now, by: "" } }
+  claim is_right(as_if_ended(db, incident_id, now), incident_id, result)
 
-  // allow(lost-edit): This is a dry run.
-  imagined.incidents.put(incident_id, ended)
-  of(imagined, incident_id)
+  of(as_if_ended(db, incident_id, now), incident_id)
+}
+
+// Gives a copy of the State that differs only in that the incident has ended.
+pub fn as_if_ended(db: State, incident_id: Int, now: Moment) -> State {
+  claim identical(result, State { ..db, incidents: result.incidents })
+  claim result.incidents.differs_only_at(db.incidents, incident_id)
+  claim result.incidents.row(incident_id)
+    == db.incidents.row(incident_id).map(it => Incident { ..it, ended: Stamp { at: now, by: "" } })
+
+  var imagined = copy db
+  _ = imagined.incidents.update(incident_id, incident => {
+    incident.ended = Stamp { at: now, by: "" }
+  })
+
+  imagined
 }
 
 // ## What the claims mean
 
-// Whether each list has all the settings that belong in it, and no others.
+// Whether each list has all the settings that belong in it, once each, and no others.
 pub spec fn is_right(db: State, incident_id: Int, plan: Plan) -> Bool {
   misses_nothing(db, incident_id, plan)
+    and standing.has_no_repeats(plan.restore)
+    and standing.has_no_repeats(plan.leave)
+    and standing.has_no_repeats(plan.at_normal)
+    and standing.has_no_repeats(plan.leftovers)
     and every it in plan.restore { is_own(db, incident_id, it) and it.status is :due }
     and every it in plan.leave { is_own(db, incident_id, it) and it.status is :held }
     and every it in plan.at_normal { is_own(db, incident_id, it) and it.status is :normal }

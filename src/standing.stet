@@ -44,11 +44,7 @@ pub fn Standing.is_leftover(self) -> Bool { @cause is some(:leftover(_)) }
 
 // Gives them by system, and then by name.
 pub fn all(db: State) -> List<Standing> {
-  claim every id: Text {
-    if db.settings.row(id) is not none { result.any(it => it.id == id) }
-  }
-
-  claim every it in result { is_true(db, it) }
+  claim is_everything(db, result) and result.size == db.settings.size()
 
   rows = db.settings.all().to_list().sorted_by(((_, setting)) => setting.name_key())
   rows.map(((id, setting)) => of(db, id, setting))
@@ -56,16 +52,11 @@ pub fn all(db: State) -> List<Standing> {
 
 // Gives every setting that isn't at its proper value, starting with the oldest leftover.
 pub fn due(db: State) -> List<Standing> {
-  // No leftover is forgotten.
-  claim every id: Text {
-    if db.settings.row(id) is some(setting) and setting.actual != proper.of(db, id, setting).value {
-      result.any(it => it.id == id)
-    }
-  }
+  claim is_all_that_is_due(db, result)
 
-  claim every it in result { is_true(db, it) and it.actual != it.proper }
-
-  all(db).filter(setting => setting.status is :due).sorted_by(setting => urgency(setting))
+  settings = all(db)
+  proof filter_adds_no_repeats(settings, setting => setting.status is :due)
+  settings.filter(setting => setting.status is :due).sorted_by(setting => urgency(setting))
 }
 
 fn urgency(setting: Standing) -> Int {
@@ -129,6 +120,33 @@ pub fn incident_name(db: State, id: Int) -> IncidentName {
 }
 
 // ## What the claims mean
+
+pub spec fn is_everything(db: State, listed: [Standing]) -> Bool {
+  has_no_repeats(listed) and every it in listed { is_true(db, it) } and every id: Text {
+    if db.settings.row(id) is not none { listed.any(it => it.id == id) }
+  }
+}
+
+// No leftover is forgotten, and nobody is sent to a setting that's already right.
+pub spec fn is_all_that_is_due(db: State, listed: [Standing]) -> Bool {
+  has_no_repeats(listed)
+    and every it in listed { is_true(db, it) and it.actual != it.proper }
+    and every id: Text {
+      if db.settings.row(id) is some(setting)
+          and setting.actual != proper.of(db, id, setting).value {
+        listed.any(it => it.id == id)
+      }
+    }
+}
+
+pub spec fn has_no_repeats(listed: [Standing]) -> Bool { listed.all_distinct(it => it.id) }
+
+pub proof fn filter_adds_no_repeats(listed: [Standing], keep: fn(Standing) -> Bool) {
+  require has_no_repeats(listed)
+  claim has_no_repeats(listed.filter(keep))
+
+  if listed.size > 0 { filter_adds_no_repeats(listed[..listed.size - 1], keep) }
+}
 
 // Whether all that `shown` says is true of the setting that it names.
 pub spec fn is_true(db: State, shown: Standing) -> Bool {
