@@ -1,9 +1,10 @@
 // The rules that every change to the saved data has to follow. `State.rules` applies them, to the
 // State as it was `before` the change and as it would be `after`.
 import server/saved_state { Tx }
+import ../share/entry_kinds { Kind }
 import ./proper
 import ./roles { Role }
-import ./state { Change, Setting, Stamp, State }
+import ./state { Change, Entry, Setting, Stamp, State }
 
 // ## Who may do what
 
@@ -57,14 +58,37 @@ pub fn revisions_follow_values(before: State, after: State) -> Bool {
   })
 }
 
+// Ending or reopening an incident is refused unless the person has seen its latest revision.
+pub fn revisions_follow_incidents(before: State, after: State) -> Bool {
+  follow_status = after.incidents.all_changes(before.incidents, (_, was, now) => {
+    (some(earlier), some(incident)) = (was, now) else return true
+    incident.revision > earlier.revision
+      or (incident.revision == earlier.revision and incident.ended == earlier.ended)
+  })
+
+  follow_status and after.changes.all_changes(before.changes, (_, _, now) => {
+    change = now else return true
+    earlier = before.incidents.get(change.incident_id) else return true
+    after.incidents.get(change.incident_id) is some(incident)
+      and incident.revision > earlier.revision
+  })
+}
+
 // ## The record
+
+// Whether the stamp has the present time, and the name of whoever is acting.
+fn is_signed(stamp: Stamp, tx: Tx) -> Bool { stamp.at == tx.now and stamp.by == tx.user_id }
 
 pub fn new_changes_are_honest(before: State, after: State, tx: Tx) -> Bool {
   after.changes.all_changes(before.changes, (key, was, now) => {
     (none, some(change)) = (was, now) else return true
     after.is_open(change.incident_id)
-      and change.logged.by == tx.user_id
+      and is_signed(change.logged, tx)
+      and change.withdrawn is none
       and after.settings.get(key.0)?.change_count == key.1
+      and before.settings.get(key.0) is some(setting)
+      and setting.change_count < key.1
+      and not setting.is_retired
   })
 }
 
@@ -77,6 +101,23 @@ pub fn changes_are_only_withdrawn(before: State, after: State, tx: Tx) -> Bool {
   })
 }
 
+pub fn ended_incidents_keep_their_changes(before: State, after: State) -> Bool {
+  after.changes.all_old_rows(before.changes, change => before.is_open(change.incident_id))
+}
+
+// A leftover's age counts from its incident's end, so that can't be backdated or moved.
+pub fn incidents_are_signed(before: State, after: State, tx: Tx) -> Bool {
+  after.incidents.all_changes(before.incidents, (_, was, now) => {
+    incident = now else return true
+    earlier = was else return is_signed(incident.opened, tx) and incident.ended is none
+    incident.opened == earlier.opened and match (earlier.ended, incident.ended) {
+      (none, some(ended)) => is_signed(ended, tx)
+      (some(first), some(second)) => first == second
+      (_, none) => true
+    }
+  })
+}
+
 // Otherwise a change could be lost by cutting it off from its setting or its incident.
 pub fn nothing_is_dropped(before: State, after: State) -> Bool {
   after.incidents.all_changes(before.incidents, (_, _, now) => now is not none)
@@ -85,22 +126,67 @@ pub fn nothing_is_dropped(before: State, after: State) -> Bool {
     })
 }
 
+// ## The log
+
 pub fn log_only_grows(before: State, after: State, tx: Tx) -> Bool {
-  after.log.all_changes(before.log, (_, was, now) => was is none and now?.stamp.by == tx.user_id)
+  after.log.all_changes(before.log, (number, was, now) => {
+    (none, some(entry)) = (was, now) else return false
+    before.log.size() < number <= after.log.size() and is_signed(entry.stamp, tx)
+  })
 }
 
 pub fn new_values_are_logged(before: State, after: State) -> Bool {
   after.settings.all_changes(before.settings, (id, was, now) => {
     setting = now else return true
-    (was?.normal == setting.normal or is_logged(before, after, id, setting.normal))
-      and (was?.actual == setting.actual or is_logged(before, after, id, setting.actual))
+    if was?.normal == setting.normal and was?.actual == setting.actual { return true }
+
+    entry = new_entry(before, after) else return false
+    entry.setting_id == id and match (entry.kind, was) {
+      (:setting_added, none) => entry.to == setting.normal and entry.to == setting.actual
+      (:new_normal, some(earlier)) => entry.from == earlier.normal
+        and entry.to == setting.normal
+        and setting.actual == earlier.actual
+      (:changed | :restored, some(earlier)) => entry.from == earlier.actual
+        and entry.to == setting.actual
+        and setting.normal == earlier.normal
+      else => false
+    }
   })
 }
 
-fn is_logged(before: State, after: State, id: Str, value: Str) -> Bool {
+pub fn incidents_are_logged(before: State, after: State) -> Bool {
+  after.incidents.all_changes(before.incidents, (id, was, now) => {
+    incident = now else return true
+    if was is some(earlier) and earlier.ended == incident.ended { return true }
+
+    kind: Kind = if was is none {
+      :opened
+    } else if incident.ended is none {
+      :reopened
+    } else {
+      :ended
+    }
+
+    new_entry(before, after) is some(entry) and entry.kind == kind and entry.incident_id == id
+  })
+}
+
+pub fn changes_are_logged(before: State, after: State) -> Bool {
+  after.changes.all_changes(before.changes, (key, was, now) => {
+    change = now else return true
+    entry = new_entry(before, after) else return false
+    entry.setting_id == key.0
+      and entry.incident_id == change.incident_id
+      and if was is none {
+        entry.kind is :changed and entry.from == change.replaced and entry.to == change.value
+      } else {
+        entry.kind is :withdrawn and entry.from == change.value
+      }
+  })
+}
+
+// Gives the last entry in the log, if this change added it.
+fn new_entry(before: State, after: State) -> Entry? {
   number = after.log.size()
-  number > before.log.size()
-    and after.log.get(number) is some(entry)
-    and entry.setting_id == id
-    and entry.to == value
+  if before.log.has(number) { none } else { after.log.get(number) }
 }

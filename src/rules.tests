@@ -10,6 +10,7 @@ const storm = 1
 const flood = 2
 
 // The storm is open, and needs the refresh at 2. The flood, which has ended, left it at 5.
+// Bo has set the zoom, which is retired, for the storm.
 pub fn sample_state() -> State {
   var sample = State {}
   refresh = Setting {
@@ -26,7 +27,19 @@ pub fn sample_state() -> State {
   sample.incidents.insert(flood, Incident { title: "Flood", opened: by_ann, ended: by_ann })
   sample.changes.insert(("refresh", 1), change_to("2", storm))
   sample.changes.insert(("refresh", 2), change_to("5", flood, by: "bo"))
-  sample.record(entry_for("refresh", "2"))
+  zoom = Setting {
+    name: "Zoom",
+    system: "EMS",
+    is_retired: true,
+    normal: "10",
+    actual: "3",
+    stands_for: 1,
+    change_count: 1,
+  }
+
+  sample.settings.insert("zoom", zoom)
+  sample.changes.insert(("zoom", 1), change_to("3", storm, by: "bo"))
+  sample.record(entry_for(:changed, "10", "2"))
   sample
 }
 
@@ -47,13 +60,30 @@ pub fn edit_refresh(edit db: State, make_edit: fn(edit Setting)) {
   _ = db.settings.update("refresh", setting => make_edit(edit setting))
 }
 
-fn entry_for(setting_id: Str, to: Str) -> Entry {
-  Entry { stamp: by_ann, kind: :changed, setting_id, to }
+fn edit_incident(edit db: State, id: Int, make_edit: fn(edit Incident)) {
+  _ = db.incidents.update(id, incident => {
+    make_edit(edit incident)
+    incident.revision += 1
+  })
+}
+
+fn entry_for(kind: Kind, from: Text?, to: Text?) -> Entry {
+  Entry { stamp: by_ann, kind, setting_id: "refresh", incident_id: storm, from, to }
+}
+
+// Gives no entry at all, or one that's wrong in just one way.
+fn each_wrong(entry: Entry) -> Entry? {
+  each(
+    none,
+    some(Entry { ..entry, kind: :setting_added }),
+    some(Entry { ..entry, setting_id: "zoom" }),
+    some(Entry { ..entry, from: "7" }),
+  )
 }
 
 fn set_normal(edit db: State, normal: Value) {
   edit_refresh(edit db, setting => { setting.normal = normal })
-  db.record(entry_for("refresh", normal))
+  db.record(entry_for(:new_normal, "10", normal))
 }
 
 test "only a supervisor names someone else" {
@@ -67,21 +97,27 @@ test "only a supervisor sets normal values" {
   role = each(Role.viewer, Role.engineer, Role.supervisor)
   expected: Text? = if role is :supervisor { none } else { "only a supervisor sets normal values" }
   expect broken_rule(role, db => set_normal(edit db, "5")) == expected
-  expect broken_rule(role, db => edit_refresh(edit db, setting => { setting.name = "Zoom" }))
+  expect broken_rule(role, db => edit_refresh(edit db, setting => { setting.name = "Pan" }))
     == expected
 
   added = Setting { name: "Horn", system: "EMS", normal: "On", actual: "On" }
   expect broken_rule(role, db => {
     db.settings.insert("horn", added)
-    db.record(entry_for("horn", "On"))
+    db.record(Entry { ..entry_for(:setting_added, none, "On"), setting_id: "horn" })
   }) == expected
+}
+
+fn open_fire(edit db: State, opened: Stamp) {
+  db.incidents.insert(9, Incident { title: "Fire", opened })
+  db.record(Entry { stamp: by_ann, kind: :opened, incident_id: 9 })
 }
 
 test "a viewer changes nothing" {
   refusal = "a viewer changes nothing"
-  fire = Incident { title: "Fire", opened: by_ann }
-  expect broken_rule(:engineer, db => db.incidents.insert(9, fire)) is none
-  expect broken_rule(:viewer, db => db.incidents.insert(9, fire)) == refusal
+  expect broken_rule(:engineer, db => open_fire(edit db, by_ann)) is none
+  expect broken_rule(:viewer, db => open_fire(edit db, by_ann)) == refusal
+  expect broken_rule(:viewer, db => edit_incident(edit db, storm, _ => {})) == refusal
+  expect broken_rule(:viewer, db => db.record(entry_for(:ended, none, none))) == refusal
   expect broken_rule(:viewer, db => edit_refresh(edit db, setting => { setting.revision += 1 }))
     == refusal
 }
@@ -92,7 +128,7 @@ fn set_refresh(edit db: State, actual: Value) {
     setting.revision += 1
   })
 
-  db.record(entry_for("refresh", actual))
+  db.record(entry_for(:restored, "5", actual))
 }
 
 test "a setting is only ever set to its proper value" {
@@ -128,30 +164,67 @@ test "so does a new proper value" {
 fn add_change(edit db: State, number: Int, change: Change) {
   db.changes.insert(("refresh", number), change)
   edit_refresh(edit db, setting => { setting.change_count += 1 })
+  edit_incident(edit db, change.incident_id, _ => {})
+  db.record(entry_for(:changed, change.replaced, change.value))
 }
+
+const not_now_by_ann = [Stamp { ..by_ann, by: "bo" }, Stamp { ..by_ann, at: Moment.epoch() - 1h }]
 
 test "a new change is the newest, for an open incident, in its author's name" {
   refusal = "a new change is the newest, for an open incident, in its author's name"
   expect broken_rule(:engineer, db => add_change(edit db, 3, change_to("2", storm))) is none
   expect broken_rule(:engineer, db => add_change(edit db, 0, change_to("2", storm))) == refusal
   expect broken_rule(:engineer, db => add_change(edit db, 3, change_to("2", flood))) == refusal
-  expect broken_rule(:engineer, db => add_change(edit db, 3, change_to("2", storm, by: "bo")))
-    == refusal
+  for logged in not_now_by_ann {
+    forged = Change { ..change_to("2", storm), logged }
+    expect broken_rule(:engineer, db => add_change(edit db, 3, forged)) == refusal
+  }
+
+  void = Change { ..change_to("2", storm), withdrawn: by_ann }
+  expect broken_rule(:engineer, db => add_change(edit db, 3, void)) == refusal
+  expect broken_rule(:engineer, db => {
+    db.changes.insert(("zoom", 2), change_to("3", storm))
+    _ = db.settings.update("zoom", setting => { setting.change_count += 1 })
+  }) == refusal
+}
+
+// Withdraws a change, without saying so in the log.
+fn mark_withdrawn(edit db: State, setting_id: Str, number: Int) -> Entry {
+  change = db.changes.get((setting_id, number)) else never
+  db.changes.put((setting_id, number), Change { ..change, withdrawn: by_ann })
+  edit_incident(edit db, change.incident_id, _ => {})
+  Entry { ..entry_for(:withdrawn, change.value, none), setting_id, incident_id: change.incident_id }
+}
+
+fn withdraw(edit db: State, setting_id: Str, number: Int) {
+  entry = mark_withdrawn(edit db, setting_id, number)
+  db.record(entry)
 }
 
 test "a change is only ever withdrawn, by its author or a supervisor" {
   refusal = "a change is only ever withdrawn, by its author or a supervisor"
-  anns = Change { ..change_to("2", storm), withdrawn: by_ann }
-  bos = Change { ..change_to("5", flood, by: "bo"), withdrawn: by_ann }
-  expect broken_rule(:engineer, db => db.changes.put(("refresh", 1), anns)) is none
-  expect broken_rule(:supervisor, db => db.changes.put(("refresh", 2), bos)) is none
-  expect broken_rule(:engineer, db => db.changes.put(("refresh", 2), bos)) == refusal
-  expect broken_rule(:supervisor, db => db.changes.put(("refresh", 2), Change {
-    ..bos,
-    value: "6",
-  })) == refusal
+  expect broken_rule(:engineer, db => withdraw(edit db, "refresh", 1)) is none
+  expect broken_rule(:supervisor, db => withdraw(edit db, "zoom", 1)) is none
+  expect broken_rule(:engineer, db => withdraw(edit db, "zoom", 1)) == refusal
 
+  rewritten = Change { ..change_to("6", storm), withdrawn: by_ann }
+  expect broken_rule(:supervisor, db => db.changes.put(("refresh", 1), rewritten)) == refusal
   expect broken_rule(:supervisor, db => db.changes.remove(("refresh", 2))) == refusal
+}
+
+test "a change is only withdrawn while its incident is open" {
+  expect broken_rule(:supervisor, db => withdraw(edit db, "refresh", 2))
+    == "a change is only withdrawn while its incident is open"
+}
+
+test "an incident is opened and ended now, in the name of whoever acts" {
+  refusal = "an incident is opened and ended now, in the name of whoever acts"
+  for stamp in not_now_by_ann {
+    expect broken_rule(:supervisor, db => open_fire(edit db, stamp)) == refusal
+    expect broken_rule(:supervisor, db => edit_incident(edit db, each(storm, flood), incident => {
+      if each(true, false) { incident.opened = stamp } else { incident.ended = stamp }
+    })) == refusal
+  }
 }
 
 test "no setting, incident or change is dropped" {
@@ -165,23 +238,96 @@ test "no setting, incident or change is dropped" {
 
 test "the log only grows, in the name of whoever acts" {
   refusal = "the log only grows, in the name of whoever acts"
-  forged = Entry { stamp: Stamp { ..by_ann, by: "bo" }, kind: :ended }
-  expect broken_rule(:supervisor, db => db.record(forged)) == refusal
-  expect broken_rule(:supervisor, db => db.log.put(1, entry_for("refresh", "3"))) == refusal
+  for stamp in not_now_by_ann {
+    expect broken_rule(:supervisor, db => db.record(Entry { stamp, kind: :ended })) == refusal
+  }
+
+  entry = entry_for(:changed, "10", "3")
+  expect broken_rule(:supervisor, db => db.log.put(2, entry)) is none
+  expect broken_rule(:supervisor, db => db.log.put(each(0, 1, 3), entry)) == refusal
   expect broken_rule(:supervisor, db => db.log.remove(1)) == refusal
 }
 
 test "every new value is in the log" {
   unlogged = broken_rule(:supervisor, db => {
+    is_normal = each(true, false)
     edit_refresh(edit db, setting => {
-      if each(true, false) { setting.normal = "2" } else { setting.actual = "2" }
+      if is_normal { setting.normal = "2" } else { setting.actual = "2" }
       setting.revision += 1
     })
 
-    if each(true, false) {
-      db.record(each(entry_for("refresh", "3"), entry_for("horn", "2")))
+    right = if is_normal {
+      entry_for(:new_normal, "10", "2")
+    } else {
+      entry_for(:restored, "5", "2")
     }
+
+    wrong = if each(true, false) { each_wrong(right) } else { Entry { ..right, to: "3" } }
+    if wrong is some(entry) { db.record(entry) }
   })
 
   expect unlogged == "every new value is in the log"
+}
+
+test "opening, ending or reopening an incident is in the log" {
+  (id, kind) = each((9, Kind.opened), (storm, Kind.ended), (flood, Kind.reopened))
+  right = Entry { stamp: by_ann, kind, incident_id: id }
+  logged: Entry? = each(
+    some(copy right),
+    none,
+    some(Entry { ..right, kind: :changed }),
+    some(Entry { ..right, incident_id: 7 }),
+  )
+
+  broken = broken_rule(:engineer, db => {
+    ended: Stamp? = if kind is :ended { by_ann } else { none }
+    db.incidents.put(id, Incident { title: "Fire", opened: by_ann, ended, revision: 2 })
+    if logged is some(entry) { db.record(entry) }
+  })
+
+  expect broken
+    == if logged == right {
+      none
+    } else {
+      some("opening, ending or reopening an incident is in the log")
+    }
+}
+
+test "logging or withdrawing a change is in the log" {
+  unlogged = broken_rule(:engineer, db => {
+    right = if each(true, false) {
+      mark_withdrawn(edit db, "refresh", 1)
+    } else {
+      add_change(edit db, 3, change_to("2", storm))
+      db.log.remove(2)
+      entry_for(:changed, "10", "2")
+    }
+
+    wrong = if each(true, false) {
+      each_wrong(right)
+    } else {
+      Entry { ..right, incident_id: flood }
+    }
+
+    if wrong is some(entry) { db.record(entry) }
+  })
+
+  expect unlogged == "logging or withdrawing a change is in the log"
+}
+
+test "work on an incident puts every earlier screen of it out of date" {
+  unnoticed = broken_rule(:engineer, db => {
+    match each(Kind.changed, Kind.withdrawn, Kind.ended) {
+      :changed => add_change(edit db, 3, change_to("2", storm))
+      :withdrawn => withdraw(edit db, "refresh", 1)
+      else => {
+        edit_incident(edit db, storm, incident => { incident.ended = by_ann })
+        db.record(entry_for(:ended, none, none))
+      }
+    }
+
+    _ = db.incidents.update(storm, incident => { incident.revision = 1 })
+  })
+
+  expect unnoticed == "work on an incident puts every earlier screen of it out of date"
 }

@@ -195,6 +195,18 @@ pub State is saved_state.Stored {
     )
     proved require kept_changes
 
+    kept_ended = tx.keeps_rule(
+      "a change is only withdrawn while its incident is open",
+      rules.ended_incidents_keep_their_changes(before, after),
+    )
+    proved require kept_ended
+
+    kept_stamps = tx.keeps_rule(
+      "an incident is opened and ended now, in the name of whoever acts",
+      rules.incidents_are_signed(before, after, tx),
+    )
+    proved require kept_stamps
+
     kept_rows = tx.keeps_rule(
       "no setting, incident or change is dropped",
       rules.nothing_is_dropped(before, after),
@@ -210,6 +222,24 @@ pub State is saved_state.Stored {
     kept_entries =
       tx.keeps_rule("every new value is in the log", rules.new_values_are_logged(before, after))
     proved require kept_entries
+
+    kept_incident_entries = tx.keeps_rule(
+      "opening, ending or reopening an incident is in the log",
+      rules.incidents_are_logged(before, after),
+    )
+    proved require kept_incident_entries
+
+    kept_change_entries = tx.keeps_rule(
+      "logging or withdrawing a change is in the log",
+      rules.changes_are_logged(before, after),
+    )
+    proved require kept_change_entries
+
+    kept_incident_revisions = tx.keeps_rule(
+      "work on an incident puts every earlier screen of it out of date",
+      rules.revisions_follow_incidents(before, after),
+    )
+    proved require kept_incident_revisions
   }
 
   // A new release starts by running this with an empty `before`. Changes are proved to keep it
