@@ -55,6 +55,13 @@ export mutation add(
   details: Details,
   normal: Value,
 ) -> Text {
+  claim if succeeds {
+    db.settings.row(result) is some(added)
+      and added.normal == read_value(normal, added.unit)
+      and added.actual == added.normal
+      and db.settings.differs_only_at(old db.settings, result)
+  }
+
   Details { name, system, unit, instructions, is_retired } = tidy(details)
   value = read_value(normal, unit, field: "normal")
   setting = Setting { name, system, unit, instructions, is_retired, normal: value, actual: value }
@@ -81,6 +88,18 @@ export mutation set_normal(
   id: Text,
   change: Edit<Value>,
 ) -> Value {
+  claim succeeds
+    == (old db.settings.row(id) is some(was)
+      and change.over(was.normal) returns typed
+      and values.is_acceptable(typed, was.unit))
+  claim if succeeds {
+    old db.settings.row(id) is some(was)
+      and result == read_value(change.over(was.normal), was.unit)
+      and db.settings.row(id) == Setting { ..was, normal: result }
+  }
+
+  claim db.settings.differs_only_at(old db.settings, id)
+
   saved = db.setting(id)
   normal = read_value(change.over(saved.normal), saved.unit)
   if normal != saved.normal {

@@ -93,3 +93,12 @@ test "a supervisor doesn't overwrite a normal value that another has just saved"
     expect sue.send(Server.catalog.one(id)).standing.normal == "15 s"
   })
 }
+
+test "editing a setting's unit leaves its values as they are" with scenarios {
+  play(() => {
+    (admin, id) = (signed_in("admin"), add_setting("Refresh", "10"))
+    details = admin.send(Server.catalog.one(id)).details
+    _ = admin.send(Server.catalog.update(id, Edit.of(details, Details { ..details, unit: "ms" })))
+    expect standing_of(admin, id) is Standing { unit: "ms", actual: "10 s", normal: "10 s", .. }
+  })
+}

@@ -2,6 +2,8 @@
 import calls
 import server/backend { Tx, User }
 import ./access
+import ./proper { Proper }
+import ./roles { Role }
 import ./standing { IncidentName, Standing }
 import ./state { Change, Entry, Incident, Note, Setting, State, Value }
 import ./values { read_value }
@@ -29,6 +31,30 @@ export mutation log(
   value: Value,
   reason: Note = "",
 ) {
+  claim succeeds
+    == (old tx.role >= Role.engineer.rank()
+      and old db.incidents.row(incident_id) is some(was)
+      and was.ended is none
+      and old db.settings.row(setting_id) is some(earlier)
+      and not earlier.is_retired
+      and values.is_acceptable(value, earlier.unit))
+
+  // What was typed becomes the proper value, for that incident, and the setting is at it.
+  claim if succeeds {
+    db.settings.row(setting_id) is some(now)
+      and now.actual == read_value(value, now.unit)
+      and proper.of(db, setting_id, now) == Proper { value: now.actual, change: now.change_count }
+      and db.changes.row((setting_id, now.change_count)) is some(logged)
+      and (logged.incident_id, logged.reason) == (incident_id, reason)
+  }
+
+  claim db.settings.differs_only_at(old db.settings, setting_id)
+  claim every id: Text, number: Int {
+    if id != setting_id {
+      proper.is_live(db, id, number) == proper.is_live(old db, id, number)
+    }
+  }
+
   access.check_may_work(tx.role)
   (incident, setting) = (db.incident(incident_id), db.setting(setting_id))
   if incident.ended is not none {
@@ -78,6 +104,22 @@ export mutation log(
 
 // Nothing is assumed about the real setting. If it was at this value, it's listed to be put back.
 export mutation withdraw(edit db: State, edit tx: Tx, setting_id: Text, number: Int) {
+  claim succeeds
+    == (proper.is_live(old db, setting_id, number)
+      and (old tx.role >= Role.supervisor.rank()
+        or (old tx.role >= Role.engineer.rank()
+          and old db.changes.row((setting_id, number))?.logged.by == old tx.user_id)))
+
+  // That change stops counting, and no other does.
+  claim if succeeds {
+    every id: Text, other: Int {
+      proper.is_live(db, id, other)
+        == (proper.is_live(old db, id, other) and not (id == setting_id and other == number))
+    }
+  }
+
+  claim identical(db.settings, old db.settings)
+
   access.check_may_work(tx.role)
   change = db.changes.get((setting_id, number)) else fail calls.not_found("There's no such change.")
   if not access.may_withdraw(tx.user_id, tx.role, change) {

@@ -9,6 +9,8 @@ import ./change_rows { ChangeRow }
 import ./consistency
 import ./history { Line }
 import ./plan { Plan }
+import ./proper
+import ./roles { Role }
 import ./standing { Standing }
 import ./state { Entry, Incident, Name, Note, State }
 import ./values
@@ -69,6 +71,13 @@ export query one(user: User, db: State, now: Now, id: Int) -> IncidentPage {
 }
 
 export mutation open(edit db: State, edit tx: Tx, details: Details) -> Int {
+  claim succeeds
+    == (old tx.role >= Role.engineer.rank()
+      and is_free(old db, old db.incidents.size() + 1, details.title))
+  claim if succeeds {
+    db.is_open(result) and not old db.incidents.has(result) and touches_only(old db, db, result)
+  }
+
   access.check_may_work(tx.role)
   id = db.incidents.size() + 1
   title = free_title(db, id, details.title)
@@ -87,6 +96,29 @@ export mutation update(edit db: State, edit tx: Tx, id: Int, change: Edit<Detail
 }
 
 export mutation end(edit db: State, edit tx: Tx, seen: Seen<Version>) {
+  claim succeeds == (may_decide(old db, old tx.role, seen.value) and old db.is_open(seen.value.id))
+  claim if succeeds { db.incidents.row(seen.value.id)?.ended?.at == tx.now }
+  claim touches_only(old db, db, seen.value.id)
+
+  // The preview comes true.
+  claim if succeeds {
+    every id: Text {
+      if db.settings.row(id) is some(setting) {
+        proper.of(db, id, setting)
+          == proper.of(plan.as_if_ended(old db, seen.value.id, tx.now), id, setting)
+      }
+    }
+  }
+
+  // Nothing that another incident needs is given up.
+  claim every id: Text {
+    if db.settings.row(id) is some(setting)
+        and proper.of(old db, id, setting).change is some(number)
+        and db.changes.row((id, number))?.incident_id != seen.value.id {
+      proper.of(db, id, setting) == proper.of(old db, id, setting)
+    }
+  }
+
   access.check_may_work(tx.role)
   id = seen.value.id
   saved = db.incident(id)
@@ -100,6 +132,11 @@ export mutation end(edit db: State, edit tx: Tx, seen: Seen<Version>) {
 }
 
 export mutation reopen(edit db: State, edit tx: Tx, seen: Seen<Version>) {
+  claim succeeds
+    == (may_decide(old db, old tx.role, seen.value) and not old db.is_open(seen.value.id))
+  claim if succeeds { db.is_open(seen.value.id) }
+  claim touches_only(old db, db, seen.value.id)
+
   access.check_may_work(tx.role)
   id = seen.value.id
   saved = db.incident(id)
@@ -108,6 +145,16 @@ export mutation reopen(edit db: State, edit tx: Tx, seen: Seen<Version>) {
   seen.check_unchanged(Version { id, revision: saved.revision }, message: changed_meanwhile)
   db.incidents.put(id, Incident { ..saved, ended: none, revision: saved.revision + 1 })
   db.record(Entry { stamp: state.stamp(tx), kind: :reopened, incident_id: id })
+}
+
+spec fn may_decide(db: State, rank: Int, seen: Version) -> Bool {
+  rank >= Role.engineer.rank() and db.incidents.row(seen.id)?.revision == seen.revision
+}
+
+spec fn touches_only(before: State, after: State, incident_id: Int) -> Bool {
+  after.incidents.differs_only_at(before.incidents, incident_id)
+    and identical(after.settings, before.settings)
+    and identical(after.changes, before.changes)
 }
 
 const changed_meanwhile =
@@ -134,6 +181,8 @@ fn summarize(db: State, id: Int, incident: Incident, settings: [Standing]) -> Su
 
 // When a storm hits, two engineers may each reach for a new incident.
 fn free_title(db: State, id: Int, typed: Str) -> Name {
+  claim succeeds == is_free(db, id, typed)
+
   title = values.read_name(typed, field: "title")
   for row in db.incidents.all() {
     other = row.value()
@@ -144,4 +193,13 @@ fn free_title(db: State, id: Int, typed: Str) -> Name {
   }
 
   title
+}
+
+// Whether it's a valid title, and no open incident but `id` has it.
+spec fn is_free(db: State, id: Int, typed: Str) -> Bool {
+  values.read_name(typed, field: "title") returns title and every other_id: Int {
+    if other_id != id and db.incidents.row(other_id) is some(other) and other.ended is none {
+      unicode.name_key(other.title) != unicode.name_key(title)
+    }
+  }
 }

@@ -54,6 +54,19 @@ test "the same incident isn't opened twice, but its title is free once it ends" 
   })
 }
 
+test "an incident isn't renamed with the title of another that's open" with scenarios {
+  play(() => {
+    ann = engineer("ann")
+    (storm, flood) = (open_incident(ann, "Ice storm"), open_incident(ann, "Flood"))
+    renaming = Edit.of(Details { title: "Flood" }, Details { title: "ICE STORM" })
+    expect ann.send(Server.incidents.update(flood, renaming)) fails e
+      and e.message == "“Ice storm” is already open, as #1."
+
+    recasing = Edit.of(Details { title: "Ice storm" }, Details { title: "Ice Storm" })
+    expect ann.send(Server.incidents.update(storm, recasing)).title == "Ice Storm"
+  })
+}
+
 test "a late End doesn't undo someone else's Reopen" with scenarios {
   play(() => {
     (ann, bo) = (engineer("ann"), engineer("bo"))

@@ -10,6 +10,9 @@ pub table Role.rank(self) -> Int {
   :supervisor => 5
 }
 
+// The rules and the code both go by rank, so only this would notice if two were swapped or equal.
+claim Role.viewer.rank() < Role.engineer.rank() < Role.supervisor.rank()
+
 pub fn with_rank(rank: Int) -> Role {
   Role.all.filter(role => role.rank() <= rank).max_by(role => role.rank()) else :viewer
 }

@@ -15,8 +15,12 @@ pub fn read_value(typed: Str, unit: Str, field: Str? = none) -> Value {
     else fail calls.invalid("Enter a value of up to 200 characters.", field: field)
 }
 
+pub spec fn is_acceptable(typed: Str, unit: Str) -> Bool { Value.of(tidy(typed, unit)) is not none }
+
 // Without a unit, digits may be a version or a code, in which every zero matters.
 fn tidy(typed: Str, unit: Str) -> Text {
+  claim if unit.is_empty() { result == unicode.trim(typed) }
+
   text = unicode.trim(typed)
   if unit.is_empty() { return text }
 

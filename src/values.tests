@@ -20,3 +20,10 @@ test "tidying a value again doesn't change it" (typed: Text, whole: i16, fractio
   once = tidy(each(copy typed, "{whole}.{fraction}"), "s")
   expect tidy(once, "s") == once
 }
+
+test "tidying never changes how much a number is" (whole: i16, fraction: u8, zeros: u8) {
+  padding = "0".repeat(zeros % 3)
+  typed = "{whole}{padding}.{padding}{fraction}{padding}"
+  expect tidy(typed, "s").strip_suffix(" s") is some(number)
+    and number.to_float() == typed.to_float()
+}
