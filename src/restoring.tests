@@ -1,5 +1,6 @@
+import concurrency_check
 import tasks
-import server/scenarios { TestClient, kill, start }
+import server/scenarios { Reply, TestClient, kill, start }
 import ./changes { log_change }
 import ./incidents { end_incident, open_incident, reopen_incident }
 import ./main { play }
@@ -96,29 +97,35 @@ test "a caller can't confirm a value of their own" with scenarios {
   })
 }
 
-test "of three people who confirm at once, one succeeds, and the rest are told" with scenarios {
+// How many milliseconds someone is behind. Each set of these also gets its own order of tasks.
+type Lag = Int where 0 <= it <= 9
+
+fn post_after<T: Owned>(lag: Lag, client: TestClient, call: calls.ExportCall<T>) -> Reply {
+  pace = concurrency_check.Timing { gaps: [1ms * lag] }
+  concurrency_check.call((), pace, _ => client.post_call(call)).result else never
+}
+
+test "of three people who confirm at once, one succeeds, and the rest are told" (lags: [Lag; 3])
+    with scenarios {
   play(() => {
     team = ["ann", "bo", "cy"].map(name => engineer(name))
     confirming = Server.restoring.confirm(step_for(team[0], leftover_refresh(team[0])))
-    replies =
-      simulate(only: [], () => tasks.map_index(team.size, i => team[i].post_call(confirming)))
+    replies = tasks.map_index(team.size, i => post_after(lags[i], team[i], confirming))
     expect replies.count(reply => reply.status() < 300) == 1
     expect replies.count(reply => reply.contains("already recorded as set to 10 s")) == 2
   })
 }
 
-test "a restoration that races a new change never undoes it" with scenarios {
+test "a restoration that races a new change never undoes it" (lags: [Lag; 2]) with scenarios {
   play(() => {
     (ann, bo) = (engineer("ann"), engineer("bo"))
     refresh = leftover_refresh(ann)
     confirming = Server.restoring.confirm(step_for(ann, refresh))
     logging = Server.changes.log(open_incident(bo, "Flood"), refresh, "1")
-    _ = simulate(only: [], () => tasks.map_index(2, i => if i == 0 {
-      ann.post_call(confirming)
-    } else {
-      bo.post_call(logging)
-    }))
-
+    _ = tasks.all(
+      () => post_after(lags[0], ann, confirming),
+      () => post_after(lags[1], bo, logging),
+    )
     expect standing_of(ann, refresh) is Standing { actual: "1 s", status: :held, .. }
   })
 }
