@@ -242,3 +242,24 @@ test "the form picks an incident only if just one is open when it appears"
     expect standing_of(ann, refresh).needed_by?.title == "Flood"
   })
 }
+
+test "the form starts blank again once a change has been logged" with scenarios, test_tabs {
+  play(() => {
+    (ann, _) = (engineer("ann"), add_setting("Refresh", "10"))
+    tab = ann.open_tab("/incidents/{open_incident(ann, "Storm")}")
+    tab.click("Log a change")
+    tab.type("Setting", "Refresh (SCADA)")
+    tab.type("What you set it to", "2")
+    tab.type("Why", "The link is slow.")
+    wait(5s)
+    tab.set_network(each(:ok, :lost_reply(1)))
+    tab.click("Log it")
+    wait(45s)
+    if each(true, false) { tab.reload() }
+
+    tab.click("Log a change")
+    expect ["Setting", "What you set it to", "Why"].all(field => tab.value(field) == "")
+    expect not tab.has_text(css("dialog"), "It's at")
+    expect tab.count(css("*", text: "The link is slow.")) == 1
+  })
+}

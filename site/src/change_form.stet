@@ -51,7 +51,6 @@ view ChangeForm(choices: Choices, incident_id: Int?, setting_id: Text?, on.close
   <form
     on.submit={
       await Server.changes.log(form)
-      form.reset()
       toasts.show("The change was logged.", kind: :success)
       await on.close()
     }
