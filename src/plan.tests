@@ -90,6 +90,24 @@ test "someone who is restoring is warned if the incident is reopened" with scena
   })
 }
 
+test "another incident's leftover stays on the screen, and is watched, if this one is reopened"
+    with scenarios, test_tabs {
+  play(() => {
+    (ann, bo) = (engineer("ann"), engineer("bo"))
+    (refresh, flood) = (leftover_refresh(ann), open_incident(bo, "Flood"))
+    end_incident(bo, flood)
+    tab = ann.open_tab("/incidents/{flood}")
+    reopen_incident(bo, flood)
+    wait(15s)
+    expect tab.texts(css("h1")) == ["Flood Open"]
+    expect names_and_values(tab, "Leftovers from other incidents") == "Refresh, 2 s, 10 s"
+    expect not bo.open_tab("/incidents/{flood}").is_visible("Leftovers from other incidents")
+
+    log_change(bo, flood, refresh, "1")
+    expect becomes_true(15s, () => tab.has_text(css("main"), "It should now be 1 s for Flood"))
+  })
+}
+
 test "a value that two incidents shared is left over from the one that ended last" with scenarios {
   play(() => {
     (ann, refresh) = (engineer("ann"), add_setting("Refresh", "10"))

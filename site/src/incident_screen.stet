@@ -49,14 +49,14 @@ view IncidentScreen(id: Int) at "/incidents/{id}" in Shell {
       }
     }
   />
-  if @incident.ended is not none {
-    <NothingToDo plan={@page.plan}/>
-    <Checklist
-      heading="Leftovers from other incidents"
-      due={@page.plan.leftovers}
-      may_work={@me.may_work}
-    />
-  }
+  if @incident.ended is not none { <NothingToDo plan={@page.plan}/> }
+
+  // This is always drawn, so that a step that someone has begun outlasts the incident's reopening.
+  <Checklist
+    heading="Leftovers from other incidents"
+    due={if @incident.ended is none { [] } else { @page.plan.leftovers }}
+    may_work={@me.may_work}
+  />
   <section>
     <h2>"Changes"</h2>
     <IncidentChanges changes={@page.changes}/>
