@@ -9,6 +9,10 @@ limits src/main.stet
   may edit ($DATA or data) including $MORE_DATA
   // The rules in src/state.stet are proved for every change, with no exceptions.
   nobody may use saved_state.Tx.skip_proof
+  // These give people's email addresses, which are only for supervisors.
+  only src/people may use members.Members.list
+  only src/people, src/account, src/reset, src/routes may use members.Members.get, members.Members.by_name
+  nobody may use members.Members.any_by_name
 
 // The sites that the page may load from or send to. It checks each address against this as it runs (stet doc NEEDS, Pages).
 limits site

@@ -1,14 +1,15 @@
 import server/access_test { Customer }
-import server/scenarios { anonymous }
+import server/scenarios { anonymous, checkpoint }
 import server/two_worlds
-import ./account { joined, signed_in }
+import ./account { joined, mailed_code, signed_in }
 import ./changes
 import ./catalog { add_setting }
 import ./changes { log_change }
 import ./incidents { end_incident, open_incident, reopen_incident }
 import ./main { play }
-import ./restoring { leftover_refresh, put_back }
+import ./restoring { leftover_refresh, put_back, step_for }
 import ./people { engineer, invited }
+import ./reset
 
 // This fails if someone can use what isn't for their role, or can still get in after they've left.
 // It finds each export by itself. The whole team works on the same records, so those are shared.
@@ -44,6 +45,40 @@ test "only a supervisor can tell what a member's email address is" with scenario
     put_back(bo, refresh)
     reopen_incident(bo, 1)
   })
+}
+
+// The test above has someone who has only been invited. This one's name is all over the records.
+test "an engineer's work doesn't show their email address to anyone but a supervisor"
+    with scenarios {
+  set_time_limit(5m)
+  two_worlds.run(
+    play,
+    worlds => {
+      (admin, bo, since) = (signed_in("admin"), engineer("bo"), checkpoint())
+      var mailbox = "amy"
+      _ = worlds.secretly_either(
+        owner: admin,
+        outsiders: [bo, anonymous()],
+        () => {
+          mailbox = "ann"
+          admin.post_call(Server.people.invite("Annie", "ann@example.com", :engineer))
+        },
+        () => admin.post_call(Server.people.invite("Annie", "amy@example.com", :engineer)),
+      )
+      anonymous().send(Server.reset.set_password(mailed_code(mailbox, since), "a-password"))
+      annie = signed_in(mailbox)
+      refresh = leftover_refresh(annie)
+      shown = step_for(bo, refresh)
+      put_back(annie, refresh)
+      log_change(annie, open_incident(annie, "Flood"), refresh, "5")
+
+      // These are refused because of what Annie has done.
+      expect bo.send(Server.restoring.confirm(shown)) fails e and e.code == "out_of_date"
+      expect end_incident(bo, 1) fails e and e.kind is :invalid
+      expect bo.send(Server.changes.withdraw(refresh, 2)) fails e and e.kind is :forbidden
+    },
+    except: ["POST /_calls/account/sign_in"],  // The outsiders would try her real password.
+  )
 }
 
 // What a viewer may use comes after `except`, so that a route that's added later is refused too.

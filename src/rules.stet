@@ -14,6 +14,11 @@ pub fn only_supervisors_name_others(before: State, after: State, tx: Tx) -> Bool
   is_supervisor(tx) or after.names.all_changes(before.names, (id, _, _) => id == tx.user_id)
 }
 
+// Otherwise an engineer could appear in the log under a colleague's name.
+pub fn only_supervisors_rename(before: State, after: State, tx: Tx) -> Bool {
+  is_supervisor(tx) or after.names.all_old_rows(before.names, _ => false)
+}
+
 // This covers adding a setting, and also renaming one, which would give it another's normal value.
 pub fn only_supervisors_set_normals(before: State, after: State, tx: Tx) -> Bool {
   is_supervisor(tx) or after.settings.all_changes(before.settings, (_, was, now) => {

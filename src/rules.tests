@@ -48,8 +48,7 @@ fn change_to(value: Value, incident_id: Int, by: Str = "ann") -> Change {
 }
 
 // Returns the name of the rule that stops Ann from making this edit in this role, if any does.
-fn broken_rule(role: Role, make_edit: fn(edit State)) -> Text? {
-  before = sample_state()
+fn broken_rule(role: Role, make_edit: fn(edit State), before: State = sample_state()) -> Text? {
   var after = copy before, tx = saved_state.fake_tx("ann", Moment.epoch(), role.rank())
   make_edit(edit after)
   saved_state.run_rules(before, after, edit tx)
@@ -91,6 +90,15 @@ test "only a supervisor names someone else" {
   expect broken_rule(:supervisor, db => db.names.put("bo", "Bo")) is none
   expect broken_rule(:engineer, db => db.names.put("bo", "Bo"))
     == "only a supervisor names someone else"
+}
+
+test "only a supervisor changes a name, even their own" {
+  role = each(Role.engineer, Role.supervisor)
+  var before = State {}
+  before.names.insert("ann", "Ann")
+  expected: Text? = if role is :supervisor { none } else { "only a supervisor changes a name" }
+  expect broken_rule(role, db => db.names.put("ann", "Bo"), before: before) == expected
+  expect broken_rule(role, db => db.names.remove("ann"), before: before) == expected
 }
 
 test "only a supervisor sets normal values" {

@@ -155,6 +155,12 @@ pub State is saved_state.Stored {
       rules.only_supervisors_name_others(before, after, tx),
     )
 
+    kept_names = tx.keeps_rule(
+      "only a supervisor changes a name",
+      rules.only_supervisors_rename(before, after, tx),
+    )
+    proved require kept_names
+
     kept_normals = tx.keeps_rule(
       "only a supervisor sets normal values",
       rules.only_supervisors_set_normals(before, after, tx),
