@@ -1,12 +1,13 @@
 // Plays random shifts on the real server and on a plain model of the brief, and compares them.
 import server/scenarios { TestClient }
 import ./account { signed_in }
-import ./catalog { add_setting, set_normal_to, standing_of }
+import ./catalog { add_setting, set_normal_to }
 import ./changes { log_change }
 import ./incidents { end_incident, open_incident, reopen_incident }
 import ./main { play }
 import ./restoring { Step, step_for }
 import ./standing { Standing }
+import ./overview
 
 // With so few of each, random moves often collide.
 type IncidentId = Int where 1 <= it <= 3
@@ -28,6 +29,7 @@ data Knob {
   normal: Level = :usual,
   actual: Level = :usual,
   changes: List<Logged> = [],
+  last_needed_by: Int? = none,  // Who needed it when it was last at its proper value.
   screen: Step,
   is_screen_stale: Bool = false,
 }
@@ -39,6 +41,11 @@ fn Model.needed(self, knob: Knob) -> List<Logged> {
 }
 
 fn Model.proper(self, knob: Knob) -> Level { @needed(knob).last()?.level else knob.normal }
+
+fn Model.left_by(self, knob: Knob) -> Int? {
+  incident = try knob.last_needed_by
+  if knob.actual == @proper(knob) or @open.has(incident) { none } else { incident }
+}
 
 // Makes the move in the model, and returns whether it should be accepted.
 fn Model.make(edit self, move: Move) -> Bool {
@@ -97,6 +104,42 @@ fn expect_same_plan(client: TestClient, model: Model, incident: Int) {
   plan = page.preview else page.plan
   expect ids(plan.restore) == to_restore.map(knob => knob.id)
   expect ids(plan.leave) == to_leave.map(knob => knob.id)
+
+  others = model.knobs.filter(knob => not touched.has(knob) and model.left_by(knob) is not none)
+  expect ids(plan.leftovers) == others.map(knob => knob.id)
+
+  in_force = model.knobs.filter(knob => model.needed(knob).last()?.incident == incident)
+  expect page.changes.filter(row => row.fate is :in_force).map(row => row.setting_id).sorted()
+    == in_force.map(knob => knob.id)
+  expect page.summary.leftover_count == model.knobs.count(knob => model.left_by(knob) == incident)
+}
+
+fn expect_same_setting(client: TestClient, model: Model, knob: Knob) {
+  page = client.send(Server.catalog.one(knob.id))
+  shown = page.standing
+  expect (shown.actual, shown.proper) == (Text(knob.actual.name), Text(model.proper(knob).name))
+
+  left_by: Int? = if shown.cause is some(:leftover(it)) { it.incident.id } else { none }
+  expect left_by == model.left_by(knob)
+
+  // Each open incident's newest change is a layer, and the newest of those is on top.
+  needed = model.needed(knob)
+  layers = Set.of(needed.reversed().map(change => change.incident))
+  expect page.layers.map(row => row.incident.id) == layers.into_list()
+  expect page.layers.all(row => {
+    row.value == needed.last_where(change => change.incident == row.incident.id)?.level.name
+  })
+}
+
+fn expect_same_counts(client: TestClient, model: Model) {
+  recent = client.send(Server.overview.get()).recent
+  expect recent.map(incident => incident.id) == [3, 2, 1]
+  for incident in recent {
+    expect (incident.ended is none) == model.open.has(incident.id)
+    expect incident.leftover_count == model.knobs.count(knob => model.left_by(knob) == incident.id)
+    expect incident.change_count
+      == model.knobs.sum(knob => knob.changes.count(change => change.incident == incident.id))
+  }
 }
 
 test "any shift goes as the brief says it should" (moves: [Move; 40]) with scenarios {
@@ -115,11 +158,14 @@ test "any shift goes as the brief says it should" (moves: [Move; 40]) with scena
       for which, was in were {
         wanted = model.proper(model.knobs[which])
         if wanted != was { model.knobs[which].is_screen_stale = true }
-        shown = standing_of(client, model.knobs[which].id)
-        expect (shown.actual, shown.proper)
-          == (Text(model.knobs[which].actual.name), Text(wanted.name))
+        if wanted == model.knobs[which].actual {
+          model.knobs[which].last_needed_by = model.needed(model.knobs[which]).last()?.incident
+        }
+
+        expect_same_setting(client, model, model.knobs[which])
       }
 
+      expect_same_counts(client, model)
       if move is :end_or_reopen(id) | :log(id, _, _) { expect_same_plan(client, model, id) }
     }
   })
