@@ -102,3 +102,13 @@ test "editing a setting's unit leaves its values as they are" with scenarios {
     expect standing_of(admin, id) is Standing { unit: "ms", actual: "10 s", normal: "10 s", .. }
   })
 }
+
+test "a new setting keeps all its details, without the spaces around them" with scenarios {
+  play(() => {
+    admin = signed_in("admin")
+    typed = Details { name: " Refresh ", system: " EMS ", unit: " s ", instructions: "Console 2" }
+    page = admin.send(Server.catalog.one(admin.send(Server.catalog.add(typed, "10"))))
+    expect page.details == Details { ..typed, name: "Refresh", system: "EMS", unit: "s" }
+    expect page.standing.normal == "10 s"
+  })
+}

@@ -102,6 +102,7 @@ test "a change is withdrawn once, by its author or a supervisor, while its incid
     expect standing_of(ann, refresh).proper == "1 s"
 
     end_incident(ann, storm)
+    expect not ann.send(Server.incidents.one(storm)).changes.any(row => row.may_withdraw)
     expect ann.send(Server.changes.withdraw(refresh, 1)) fails e and e.message.contains("has ended")
   })
 }

@@ -25,7 +25,9 @@ test "an engineer opens an incident, edits it, ends it and reopens it" with scen
     expect tab.is_visible("There haven't been any incidents.")
     tab.click("Open an incident")
     tab.type("Title", "Ice storm")
+    tab.type("Notes", "It began at dusk.")
     tab.click("Open it")
+    expect tab.is_visible("It began at dusk.")
     expect tab.address() == "/incidents/1" and tab.texts(css("h1")) == ["Ice storm Open"]
 
     tab.click("Edit")

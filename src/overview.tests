@@ -66,6 +66,19 @@ test "a step that someone else does is ticked off, but is still watched" with sc
   })
 }
 
+test "a step that someone else did is no longer ticked off once it has a new value to go to"
+    with scenarios, test_tabs {
+  play(() => {
+    (ann, bo) = (engineer("ann"), engineer("bo"))
+    refresh = leftover_refresh(ann)
+    tab = ann.open_tab("/")
+    put_back(bo, refresh)
+    set_normal_to(refresh, "15")
+    expect becomes_true(15s, () => tab.has_text(css(".steps"), "It should now be 15 s"))
+    expect tab.count(css(".done")) == 0
+  })
+}
+
 test "a step that has been confirmed is listed afresh if it's due again" with scenarios, test_tabs {
   play(() => {
     (ann, bo) = (engineer("ann"), engineer("bo"))
@@ -108,6 +121,23 @@ test "a new value to restore can't be confirmed until it has been read" with sce
     tab.click("Got it, for Refresh")
     tab.click("Confirm that Refresh is set to 15 s")
     expect standing_of(ann, refresh).actual == "15 s"
+  })
+}
+
+test "a step whose value has changed and changed back has to be read again"
+    with scenarios, test_tabs {
+  play(() => {
+    (ann, bo) = (engineer("ann"), engineer("bo"))
+    refresh = leftover_refresh(ann)
+    tab = ann.open_tab("/")
+    reopen_incident(bo, 1)
+    end_incident(bo, 1)
+    wait(20m)
+    expect tab.has_text(css(".steps"), "It should still be 10 s, but check that it really is")
+    expect tab.texts(css(".steps button")) == ["Got it"]
+    tab.click("Got it, for Refresh")
+    tab.click(confirm_refresh)
+    expect standing_of(ann, refresh).status is :normal
   })
 }
 
@@ -158,6 +188,18 @@ test "an old incident stays on the timeline for just as long as it has leftovers
     expect tab.attribute(css(".lane .tail"), "style") == "left: 0%; width: 100%;"
     tab.click(confirm_refresh)
     expect tab.count(css(".lane")) == 0 and tab.texts(css(".stats dd")) == ["0", "0", "1", "0"]
+  })
+}
+
+test "an incident without leftovers is on the timeline until a week after it ends" with scenarios {
+  play(() => {
+    ann = engineer("ann")
+    (storm, flood) = (open_incident(ann, "Storm"), open_incident(ann, "Flood"))
+    end_incident(ann, storm)
+    wait(167h)
+    expect ann.send(Server.overview.get()).recent.map(it => it.id) == [flood, storm]
+    wait(2h)
+    expect ann.send(Server.overview.get()).recent.map(it => it.id) == [flood]
   })
 }
 

@@ -188,6 +188,15 @@ test "a new change is the newest, for an open incident, in its author's name" {
     expect broken_rule(:engineer, db => add_change(edit db, 3, forged)) == refusal
   }
 
+  // It can't take a number that the setting has already counted.
+  var gapped = sample_state()
+  gapped.changes.remove(("refresh", 2))
+  expect broken_rule(
+    :engineer,
+    db => db.changes.insert(("refresh", 2), change_to("2", storm)),
+    before: gapped,
+  ) == refusal
+
   void = Change { ..change_to("2", storm), withdrawn: by_ann }
   expect broken_rule(:engineer, db => add_change(edit db, 3, void)) == refusal
   expect broken_rule(:engineer, db => {
@@ -215,6 +224,15 @@ test "a change is only ever withdrawn, by its author or a supervisor" {
   expect broken_rule(:supervisor, db => withdraw(edit db, "zoom", 1)) is none
   expect broken_rule(:engineer, db => withdraw(edit db, "zoom", 1)) == refusal
 
+  var withdrawn = sample_state()
+  withdrawn.changes.put(("refresh", 1), Change {
+    ..change_to("2", storm),
+    withdrawn: not_now_by_ann[0],
+  })
+
+  expect broken_rule(:supervisor, db => withdraw(edit db, "refresh", 1), before: withdrawn)
+    == refusal
+
   rewritten = Change { ..change_to("6", storm), withdrawn: by_ann }
   expect broken_rule(:supervisor, db => db.changes.put(("refresh", 1), rewritten)) == refusal
   expect broken_rule(:supervisor, db => db.changes.remove(("refresh", 2))) == refusal
@@ -227,6 +245,8 @@ test "a change is only withdrawn while its incident is open" {
 
 test "an incident is opened and ended now, in the name of whoever acts" {
   refusal = "an incident is opened and ended now, in the name of whoever acts"
+  already_over = Incident { title: "Fire", opened: by_ann, ended: by_ann }
+  expect broken_rule(:supervisor, db => db.incidents.insert(9, already_over)) == refusal
   for stamp in not_now_by_ann {
     expect broken_rule(:supervisor, db => open_fire(edit db, stamp)) == refusal
     expect broken_rule(:supervisor, db => edit_incident(edit db, each(storm, flood), incident => {
@@ -277,6 +297,17 @@ test "every new value is in the log" {
   expect unlogged == "every new value is in the log"
 }
 
+test "one entry doesn't do for two new values" {
+  logged = each(entry_for(:new_normal, "10", "2"), entry_for(:restored, "5", "2"))
+  expect broken_rule(:supervisor, db => {
+    edit_refresh(edit db, setting => {
+      setting = Setting { ..setting, normal: "2", actual: "2", revision: 2 }
+    })
+
+    db.record(logged)
+  }) == "every new value is in the log"
+}
+
 test "opening, ending or reopening an incident is in the log" {
   (id, kind) = each((9, Kind.opened), (storm, Kind.ended), (flood, Kind.reopened))
   right = Entry { stamp: by_ann, kind, incident_id: id }
@@ -314,7 +345,7 @@ test "logging or withdrawing a change is in the log" {
     wrong = if each(true, false) {
       each_wrong(right)
     } else {
-      Entry { ..right, incident_id: flood }
+      each(Entry { ..right, incident_id: flood }, Entry { ..right, kind: :changed, to: "3" })
     }
 
     if wrong is some(entry) { db.record(entry) }
