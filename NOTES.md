@@ -34,7 +34,7 @@ Nobody else sees anything. People get an account only by being invited.
 6. A change is logged only against an open incident, and in the name of whoever logged it.
 7. A logged change is never rewritten or removed. It can only be marked as withdrawn, and only while its incident is open.
 8. Every new value of a setting, normal or actual, is in the log, and the log is never rewritten.
-9. Opening, ending or reopening an incident, and logging or withdrawing a change, is in the log too, since any but the first can move a proper value.
+9. Opening, ending or reopening an incident, and logging or withdrawing a change, is in the log too.
 10. Nothing is backdated. Each change, log entry, and incident's start and end has the time when it was saved.
 
 ## Other rules that a user would notice
@@ -48,5 +48,6 @@ Nobody else sees anything. People get an account only by being invited.
 - An incident can end before its settings are restored. Its screen shows them as they stand now, and not as they stood when it ended.
 - A leftover is put down to the incident that last needed its value, and its age counts from when that ended.
 - A step on an engineer's screen never changes unannounced, unless they end its incident themselves. If it's overtaken, a warning takes its place until they've read it.
+- Editing a setting's details, or an incident's title or notes, isn't in the log.
 - Only supervisors change people's names, and the log shows the present name of each person, setting and incident.
 - The overview's timeline covers at most a week. It has the incidents that are open, ended in that week, or still have leftovers.

@@ -10,22 +10,50 @@ That account is the first supervisor, who lists the settings and invites everyon
 [NOTES.md](NOTES.md) has the rules and the open questions. To read the code, start with src/state.stet, src/proper.stet and src/rules.stet. The page is in site/src/.
 
 ## What's proved
-These are proved of the server, taking Stet's store on trust.
+These are proved of the server.
 
+**Values**
 - A setting's proper value is its newest change from a still-open incident, not counting withdrawn ones, or else its normal value.
+- A leftover is a setting that isn't at its proper value, and whose value an ended incident was the last to need. It's put down to that incident, which did log that value, and its age counts from when that ended.
+
+**What the screens are sent**
+- The overview lists every setting that isn't at its proper value, and every one that an open incident needs. Neither list has any others, or has one twice.
+- An incident's plan has each setting that it changed, once, rightly marked as to restore, to leave or at normal. Its leftovers are exactly those among the other settings.
+- An open incident's preview is the plan that it would have if it ended now. Ending it then gives just those proper values.
+- In those lists, the list of settings and a setting's own screen, all that's said of where a setting stands is true: its name, system and instructions, its three values, who needs it, why it's due, and the step to confirm.
+
+**Requests,** where a supervisor counts as an engineer too
 - An engineer's confirmation is accepted exactly when it has the setting's latest revision and proper value, and the setting isn't at that value yet. The revision goes up whenever the proper or the recorded value changes.
-- The list of what to restore has every setting that isn't at its proper value, and no others. Each setting that an incident changed is in its plan, rightly marked as to restore, to leave or at normal.
-- Whichever call is made:
-  - Only a supervisor adds or edits a setting or its normal value, and a viewer changes no setting, incident, change or log entry.
-  - A setting is only ever recorded as set to its proper value.
-  - A change is logged against an open incident, in its author's name. It's never removed or edited, except that its author or a supervisor can withdraw it.
-  - Every new normal or recorded value is in the log, whose entries are never edited or removed.
+- An engineer's change is accepted exactly when its incident is open, its setting is listed and not retired, and its tidied value is valid. That value is then the recorded and the proper one, and no other setting's is affected.
+- A withdrawal is accepted exactly when the change still counts, and it's from the engineer who logged it or a supervisor. That change then stops counting, and no other does.
+- An engineer can open an incident exactly when its title is valid and no open one has it. They can end an open one, or reopen an ended one, exactly when they've seen its latest revision, and it then is ended or open. Ending one never moves a proper value that comes from another.
+- A supervisor's new normal value is saved exactly when the setting is listed, the value is valid, and nobody has changed it since their form began.
+
+**Whichever call is made,** including any that's added later:
+- Only a supervisor adds or edits a setting or its normal value, or changes a person's name. A viewer changes no setting, incident, change or log entry.
+- A setting is only ever recorded as set to its proper value.
+- A change is logged against an open incident, in its author's name. It's never removed or edited, except that its author or a supervisor can withdraw it while that incident is open.
+- Every new normal or recorded value is in the log. So is each opening, ending or reopening of an incident, and each change that's logged or withdrawn. Entries are never edited or removed.
+- Each of those has the time when it was saved, and the name of whoever did it.
+- An incident's revision goes up whenever it ends or reopens, or one of its changes is logged or withdrawn.
+
+### Where the proofs stop
+- They take Stet's store on trust, and the user and role that its sign-in gives a call. They end at what a query returns, so they don't cover the page.
+- They're about calls that return, and don't show that a call never panics.
+- "Its tidied value" is whatever src/values.stet makes of what was typed. If the setting has no unit, that's proved to be just trimmed. How a number with a unit is tidied is only tested.
+- They show that what's done is in the log, and not that every entry is of something that was done.
+
+## What's checked at run time
+- Each save checks that nobody but a supervisor adds a name for someone else.
+- The proofs about values rest on facts about the saved rows, which are in src/consistency.stet. Every save is proved to keep them. Rows that another release saved are checked when this one starts, and it won't start if they're wrong.
 
 ## What's only tested
-- That each screen's query passes those lists on, and everything on the page, including that Confirm sends the step that was shown, and the warning when a step is overtaken.
-- Which incident a leftover is put down to and since when, the preview of ending an incident, and the counts.
-- Signing in, accounts, and that only members can read anything. Every member reads the same records, so no table is private, but email addresses are only for supervisors.
-- Races, lost replies, crashes and restarts, in simulation. Random shifts are also compared with a plain model of the brief.
+- Everything on the page, including that Confirm sends the step that was shown, and the warning when a step is overtaken.
+- The order of each list, an incident's counts, the timeline, the lists of changes and their badges, the choices in the change form, and reading the log.
+- That a valid request to add or edit a setting, or to edit an incident, is accepted.
+- Signing in, accounts, and that only members can read anything. Every member reads the same records, so no table is private.
+- That email addresses are only for supervisors. Two tests change one and look for any difference in what others are sent, and package.stet limits which modules can look one up.
+- Races, lost replies, crashes and restarts, in simulation. Random shifts, and a confirmation that races two other calls, are compared with plain models of the brief.
 
 Each save goes over every setting's history. With 300 settings and 15,000 changes, a save or a screen took about 20 ms.
 
