@@ -253,6 +253,8 @@ pub State is saved_state.Stored {
   fn invariants(before: State, after: State, edit checks: saved_state.Checks) {
     is_consistent = before.settings.size() > 0 or consistency.check_all(after)
     checks.guard_rule("the settings and their changes agree", is_consistent)
+
+    // The guard refuses any rows that aren't `is_consistent`, but the prover has to be told.
     proved require if consistency.holds(before) and is_consistent and checks.have_passed() {
       consistency.holds(after)
     }
