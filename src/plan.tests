@@ -164,3 +164,21 @@ test "a withdrawn value that nobody puts back is left over once its incident end
       and it.incident.id == storm
   })
 }
+
+// In each of these, the real setting is still at 2, where the storm needed it.
+test "a change that was logged by mistake, and withdrawn, doesn't hide a leftover" with scenarios {
+  play(() => {
+    (ann, refresh) = (engineer("ann"), add_setting("Refresh", "10"))
+    (storm, flood) = (open_incident(ann, "Storm"), open_incident(ann, "Flood"))
+    log_change(ann, storm, refresh, "2")
+    ends_first = each(true, false)
+    if ends_first { end_incident(ann, storm) }
+    log_change(ann, flood, refresh, "10")
+    ann.send(Server.changes.withdraw(refresh, 2))
+    if not ends_first { end_incident(ann, storm) }
+
+    expect ann.send(Server.incidents.one(storm)).plan.restore is [only] and only.proper == "10 s"
+    put_back(ann, refresh)
+    expect standing_of(ann, refresh).status is :normal
+  })
+}
