@@ -12,23 +12,28 @@ import ./overview
 // With so few of each, random moves often collide.
 type IncidentId = Int where 1 <= it <= 3
 type Which = Int where 0 <= it <= 1
+type Age = Int where 0 <= it <= 1  // How many of its setting's changes are newer than a change.
 type Level = low | usual | high
 
 type Move =
   | log(IncidentId, Which, Level)
   | end_or_reopen(IncidentId)
   | set_normal(Which, Level)
-  | withdraw_latest(Which)
+  | withdraw(Which, Age)
   | load_screen(Which)
   | confirm(Which)
 
 data Logged { incident: Int, level: Level, is_withdrawn: Bool = false }
+
+// Someone's word that they had set a value. `change` is its place in `changes`, if they logged it.
+data Report { level: Level, change: Int? = none }
 
 data Knob {
   id: Text,
   normal: Level = :usual,
   actual: Level = :usual,
   changes: List<Logged> = [],
+  reports: List<Report> = [],
   last_needed_by: Int? = none,  // Who needed it when it was last at its proper value.
   screen: Step,
   is_screen_stale: Bool = false,
@@ -42,6 +47,12 @@ fn Model.needed(self, knob: Knob) -> List<Logged> {
 
 fn Model.proper(self, knob: Knob) -> Level { @needed(knob).last()?.level else knob.normal }
 
+// What the real setting is at, if no withdrawn change was ever made.
+fn Knob.without_mistakes(self) -> Level {
+  believed = @reports.filter(it => not (it.change is some(i) and @changes[i].is_withdrawn))
+  believed.last()?.level else :usual
+}
+
 fn Model.left_by(self, knob: Knob) -> Int? {
   incident = try knob.last_needed_by
   if knob.actual == @proper(knob) or @open.has(incident) { none } else { incident }
@@ -52,23 +63,26 @@ fn Model.make(edit self, move: Move) -> Bool {
   match move {
     :log(incident, which, level) => {
       if not @open.has(incident) { return false }
+      change = @knobs[which].changes.size
+      @knobs[which].reports.push(Report { level, change })
       @knobs[which].changes.push(Logged { incident, level })
       @knobs[which].actual = level
       @knobs[which].is_screen_stale = true
     }
     :end_or_reopen(id) => if @open.has(id) { @open.retain(it => it != id) } else { @open.push(id) }
     :set_normal(which, level) => @knobs[which].normal = level
-    :withdraw_latest(which) => {
-      latest = @knobs[which].changes.last() else return false
-      if latest.is_withdrawn or not @open.has(latest.incident) { return false }
-      last = @knobs[which].changes.size - 1
-      @knobs[which].changes[last].is_withdrawn = true
+    :withdraw(which, age) => {
+      place = @knobs[which].changes.size - 1 - age
+      change = @knobs[which].changes.get(place) else return false
+      if change.is_withdrawn or not @open.has(change.incident) { return false }
+      @knobs[which].changes[place].is_withdrawn = true
     }
     :load_screen(which) => @knobs[which].is_screen_stale = false
     :confirm(which) => {
       wanted = @proper(@knobs[which])
       if @knobs[which].is_screen_stale or @knobs[which].actual == wanted { return false }
       @knobs[which].actual = wanted
+      @knobs[which].reports.push(Report { level: wanted })
       @knobs[which].is_screen_stale = true
     }
   }
@@ -85,8 +99,10 @@ fn make_on_server(client: TestClient, edit model: Model, move: Move) {
       reopen_incident(client, id)
     }
     :set_normal(which, level) => set_normal_to(model.knobs[which].id, level.name)
-    :withdraw_latest(which) =>
-      client.send(Server.changes.withdraw(model.knobs[which].id, model.knobs[which].changes.size))
+    :withdraw(which, age) => {
+      knob = model.knobs[which]
+      client.send(Server.changes.withdraw(knob.id, knob.changes.size - age))
+    }
     :load_screen(which) => model.knobs[which].screen = step_for(client, model.knobs[which].id)
     :confirm(which) => client.send(Server.restoring.confirm(model.knobs[which].screen))
   }
@@ -118,6 +134,11 @@ fn expect_same_setting(client: TestClient, model: Model, knob: Knob) {
   page = client.send(Server.catalog.one(knob.id))
   shown = page.standing
   expect (shown.actual, shown.proper) == (Text(knob.actual.name), Text(model.proper(knob).name))
+
+  // A withdrawn change may or may not have been made. Either way, nothing out of place is missed.
+  for really_at in [knob.actual, knob.without_mistakes()] {
+    if really_at != model.proper(knob) { expect shown.status is :due }
+  }
 
   left_by: Int? = if shown.cause is some(:leftover(it)) { it.incident.id } else { none }
   expect left_by == model.left_by(knob)

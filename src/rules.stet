@@ -54,6 +54,20 @@ pub fn leftovers_keep_their_incidents(before: State, after: State) -> Bool {
   })
 }
 
+// A withdrawn change may never have been made, so nobody knows what its setting is really at. The
+// setting goes on standing for it, and so stays listed, until someone says that they've set it.
+pub fn doubts_are_only_settled_by_people(before: State, after: State) -> Bool {
+  after.settings.all_changes(before.settings, (id, was, now) => {
+    (some(number), some(setting)) = (was?.stands_for, now) else return true
+    if setting.stands_for == number or after.changes.get((id, number))?.withdrawn is none {
+      return true
+    }
+
+    entry = new_entry(before, after) else return false
+    entry.setting_id == id and entry.kind is :changed | :restored and entry.to == setting.actual
+  })
+}
+
 pub fn revisions_follow_values(before: State, after: State) -> Bool {
   before.settings.all().keys().all(id => {
     (some(was), some(now)) = (before.settings.get(id), after.settings.get(id)) else return true

@@ -183,6 +183,12 @@ pub State is saved_state.Stored {
     )
     proved require kept_reasons
 
+    kept_doubts = tx.keeps_rule(
+      "a withdrawn value is in doubt until someone sets the setting",
+      rules.doubts_are_only_settled_by_people(before, after),
+    )
+    proved require kept_doubts
+
     kept_revisions = tx.keeps_rule(
       "a new value puts every earlier screen out of date",
       rules.revisions_follow_values(before, after),
