@@ -4,7 +4,7 @@
 The brief is silent on these. Each says what the app does today.
 
 - **Is "newest" the change that was made last, or logged last?** Logged last. The server numbers each setting's changes, so there are no ties and nobody's clock matters. A change can't be backdated.
-- **What if a change was logged by mistake?** Its author or a supervisor can withdraw it while its incident is open. It stays on record, but no longer counts towards the proper value.
+- **What if a change was logged by mistake?** Its author or a supervisor can withdraw it while its incident is open. It stays on record, but no longer counts towards the proper value. If the setting's recorded value was that change's, nobody knows what it's really at. It's then *in doubt* until someone confirms it or logs a change, even if that value is the proper one.
 - **Is a withdrawn value a leftover?** Once its incident has ended, yes, if nobody has put the setting back. It may really have been set, so it isn't dropped from the leftovers.
 - **What if an incident was ended too soon?** It can be reopened. Its changes then count again, in their original order.
 - **May an engineer log a change to a setting that isn't listed?** No, since it would have no normal value to go back to. A supervisor has to add it first, so there can be several supervisors.
@@ -28,7 +28,7 @@ Nobody else sees anything. People get an account only by being invited.
 2. Only a supervisor adds a setting, or edits it or its normal value.
 3. Confirming a restoration is refused if the proper value has changed since the screen was loaded, even if it has changed back.
 4. Nobody is told to undo a change that an open incident still needs: a setting is only ever recorded as set to its proper value.
-5. No leftover is forgotten. A setting is listed for as long as it isn't at its proper value.
+5. No leftover is forgotten. A setting is listed for as long as it isn't at its proper value, or is in doubt.
 
 ### The record
 6. A change is logged only against an open incident, and in the name of whoever logged it.

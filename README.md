@@ -14,16 +14,17 @@ These are proved of the server.
 
 **Values**
 - A setting's proper value is its newest change from a still-open incident, not counting withdrawn ones, or else its normal value.
-- A leftover is a setting that isn't at its proper value, and whose value an ended incident was the last to need. It's put down to that incident, which did log that value, and its age counts from when that ended.
+- A setting is *due* if it isn't recorded as at its proper value, or if its recorded value is that of a change that has since been withdrawn.
+- A leftover is a setting that's due, and whose value an ended incident was the last to need. It's put down to that incident, which did log that value, and its age counts from when that ended.
 
 **What the screens are sent**
-- The overview lists every setting that isn't at its proper value, and every one that an open incident needs. Neither list has any others, or has one twice.
+- The overview lists every setting that's due, and every one that an open incident needs. Neither list has any others, or has one twice.
 - An incident's plan has each setting that it changed, once, rightly marked as to restore, to leave or at normal. Its leftovers are exactly those among the other settings.
 - An open incident's preview is the plan that it would have if it ended now. Ending it then gives just those proper values.
 - In those lists, the list of settings and a setting's own screen, all that's said of where a setting stands is true: its name, system and instructions, its three values, who needs it, why it's due, and the step to confirm.
 
 **Requests,** where a supervisor counts as an engineer too
-- An engineer's confirmation is accepted exactly when it has the setting's latest revision and proper value, and the setting isn't at that value yet. The revision goes up whenever the proper or the recorded value changes.
+- An engineer's confirmation is accepted exactly when it has the setting's latest revision and proper value, and the setting is due. It then isn't. The revision goes up whenever the proper or the recorded value changes.
 - An engineer's change is accepted exactly when its incident is open, its setting is listed and not retired, and its tidied value is valid. That value is then the recorded and the proper one, and no other setting's is affected.
 - A withdrawal is accepted exactly when the change still counts, and it's from the engineer who logged it or a supervisor. That change then stops counting, and no other does.
 - An engineer can open an incident exactly when its title is valid and no open one has it. They can end an open one, or reopen an ended one, exactly when they've seen its latest revision, and it then is ended or open. Ending one never moves a proper value that comes from another.
@@ -32,6 +33,7 @@ These are proved of the server.
 **Whichever call is made,** including any that's added later:
 - Only a supervisor adds or edits a setting or its normal value, or changes a person's name. A viewer changes no setting, incident, change or log entry.
 - A setting is only ever recorded as set to its proper value.
+- A setting whose recorded value was withdrawn stays due until someone confirms it or logs a change to it.
 - A change is logged against an open incident, in its author's name. It's never removed or edited, except that its author or a supervisor can withdraw it while that incident is open.
 - Every new normal or recorded value is in the log. So is each opening, ending or reopening of an incident, and each change that's logged or withdrawn. Entries are never edited or removed.
 - Each of those has the time when it was saved, and the name of whoever did it.

@@ -102,7 +102,7 @@ export mutation log(
   })
 }
 
-// Nothing is assumed about the real setting. If it was at this value, it's listed to be put back.
+// Nothing is assumed about the real setting. If its recorded value is this change's, it's listed.
 export mutation withdraw(edit db: State, edit tx: Tx, setting_id: Text, number: Int) {
   claim succeeds
     == (proper.is_live(old db, setting_id, number)

@@ -27,11 +27,11 @@ fn is_within_reach(db: State, id: Str, number: Int, change: Change) -> Bool {
     and 1 <= number <= setting.change_count
 }
 
-// While a setting is at its proper value, it stands for the change that gives that value. It then
-// goes on standing for that one, which is how a leftover is traced to its incident.
+// While a setting is known to be at its proper value, it stands for the change that gives that. It
+// then goes on standing for that one, which is how a leftover is traced to its incident.
 fn is_accounted_for(db: State, id: Str, setting: Setting) -> Bool {
   wanted = proper.of(db, id, setting)
-  if setting.actual == wanted.value { return setting.stands_for == wanted.change }
+  if proper.is_at(db, id, setting, wanted.value) { return setting.stands_for == wanted.change }
 
   number = setting.stands_for else return true
   db.changes.get((id, number))?.value == setting.actual

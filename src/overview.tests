@@ -79,6 +79,26 @@ test "a step that someone else did is no longer ticked off once it has a new val
   })
 }
 
+test "a step that a mistaken change ticked off comes back when that's withdrawn"
+    with scenarios, test_tabs {
+  play(() => {
+    (ann, bo) = (engineer("ann"), engineer("bo"))
+    (refresh, flood) = (leftover_refresh(ann), open_incident(bo, "Flood"))
+    tab = ann.open_tab("/")
+    log_change(bo, flood, refresh, "10")
+    expect becomes_true(15s, () => tab.is_visible("Set to 10 s"))
+
+    bo.send(Server.changes.withdraw(refresh, 2))
+    if each(true, false) { end_incident(bo, flood) }
+    wait(15s)
+    tab.click("Got it, for Refresh")
+    expect tab.is_visible("Its last change was withdrawn, so check what it's really at")
+    expect tab.texts(css(".steps .value")) == ["10 s"]
+    tab.click(confirm_refresh)
+    expect standing_of(ann, refresh).status is :normal
+  })
+}
+
 test "a step that has been confirmed is listed afresh if it's due again" with scenarios, test_tabs {
   play(() => {
     (ann, bo) = (engineer("ann"), engineer("bo"))

@@ -30,6 +30,26 @@ pub fn counts(db: State, change: state.Change) -> Bool {
   change.withdrawn is none and db.is_open(change.incident_id)
 }
 
+// Whether the setting's recorded value is that of a withdrawn change. That may never have been
+// made, so someone has to go and look, even if the value is the proper one.
+pub fn is_in_doubt(db: State, id: Str, setting: Setting) -> Bool {
+  claim result
+    == (setting.stands_for is some(number) and db.changes.row((id, number))?.withdrawn is not none)
+
+  number = setting.stands_for else return false
+  db.changes.get((id, number))?.withdrawn is not none
+}
+
+// Whether the setting is known to be at `wanted`.
+pub fn is_at(db: State, id: Str, setting: Setting, wanted: Str) -> Bool {
+  setting.actual == wanted and not is_in_doubt(db, id, setting)
+}
+
+// Whether someone has to go to the setting. The claims use this, and not `is_at`.
+pub spec fn is_due(db: State, id: Str, setting: Setting) -> Bool {
+  setting.actual != of(db, id, setting).value or is_in_doubt(db, id, setting)
+}
+
 // The brief's "change from a still-open incident". It shares no code with `counts`, so that a slip
 // in either would be noticed.
 pub spec fn is_live(db: State, id: Str, number: Int) -> Bool {

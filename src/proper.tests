@@ -34,16 +34,18 @@ data Knob {
   actual: Level = :usual,
   changes: List<Logged> = [],
   reports: List<Report> = [],
-  last_needed_by: Int? = none,  // Who needed it when it was last at its proper value.
+  last_needed_for: Int? = none,  // The change that it was for when it was last in place.
   screen: Step,
   is_screen_stale: Bool = false,
 }
 
 data Model { knobs: List<Knob>, open: List<Int> = [1, 2, 3] }
 
-fn Model.needed(self, knob: Knob) -> List<Logged> {
-  knob.changes.filter(change => @open.has(change.incident) and not change.is_withdrawn)
+fn Model.counts(self, change: Logged) -> Bool {
+  @open.has(change.incident) and not change.is_withdrawn
 }
+
+fn Model.needed(self, knob: Knob) -> List<Logged> { knob.changes.filter(change => @counts(change)) }
 
 fn Model.proper(self, knob: Knob) -> Level { @needed(knob).last()?.level else knob.normal }
 
@@ -53,9 +55,14 @@ fn Knob.without_mistakes(self) -> Level {
   believed.last()?.level else :usual
 }
 
+fn Model.is_in_place(self, knob: Knob) -> Bool {
+  is_in_doubt = knob.last_needed_for is some(place) and knob.changes[place].is_withdrawn
+  knob.actual == @proper(knob) and not is_in_doubt
+}
+
 fn Model.left_by(self, knob: Knob) -> Int? {
-  incident = try knob.last_needed_by
-  if knob.actual == @proper(knob) or @open.has(incident) { none } else { incident }
+  incident = knob.changes[try knob.last_needed_for].incident
+  if @is_in_place(knob) or @open.has(incident) { none } else { incident }
 }
 
 // Makes the move in the model, and returns whether it should be accepted.
@@ -67,6 +74,7 @@ fn Model.make(edit self, move: Move) -> Bool {
       @knobs[which].reports.push(Report { level, change })
       @knobs[which].changes.push(Logged { incident, level })
       @knobs[which].actual = level
+      @knobs[which].last_needed_for = none
       @knobs[which].is_screen_stale = true
     }
     :end_or_reopen(id) => if @open.has(id) { @open.retain(it => it != id) } else { @open.push(id) }
@@ -80,8 +88,9 @@ fn Model.make(edit self, move: Move) -> Bool {
     :load_screen(which) => @knobs[which].is_screen_stale = false
     :confirm(which) => {
       wanted = @proper(@knobs[which])
-      if @knobs[which].is_screen_stale or @knobs[which].actual == wanted { return false }
+      if @knobs[which].is_screen_stale or @is_in_place(@knobs[which]) { return false }
       @knobs[which].actual = wanted
+      @knobs[which].last_needed_for = none
       @knobs[which].reports.push(Report { level: wanted })
       @knobs[which].is_screen_stale = true
     }
@@ -114,7 +123,7 @@ fn expect_same_plan(client: TestClient, model: Model, incident: Int) {
   page = client.send(Server.incidents.one(incident))
   ended = Model { ..model, open: model.open.filter(it => it != incident) }
   touched = model.knobs.filter(knob => knob.changes.any(change => change.incident == incident))
-  to_restore = touched.filter(knob => knob.actual != ended.proper(knob))
+  to_restore = touched.filter(knob => not ended.is_in_place(knob))
   to_leave = touched.filter(knob => not to_restore.has(knob) and not ended.needed(knob).is_empty())
 
   plan = page.preview else page.plan
@@ -134,6 +143,8 @@ fn expect_same_setting(client: TestClient, model: Model, knob: Knob) {
   page = client.send(Server.catalog.one(knob.id))
   shown = page.standing
   expect (shown.actual, shown.proper) == (Text(knob.actual.name), Text(model.proper(knob).name))
+
+  expect (shown.status is :due) != model.is_in_place(knob)
 
   // A withdrawn change may or may not have been made. Either way, nothing out of place is missed.
   for really_at in [knob.actual, knob.without_mistakes()] {
@@ -179,8 +190,9 @@ test "any shift goes as the brief says it should" (moves: [Move; 40]) with scena
       for which, was in were {
         wanted = model.proper(model.knobs[which])
         if wanted != was { model.knobs[which].is_screen_stale = true }
-        if wanted == model.knobs[which].actual {
-          model.knobs[which].last_needed_by = model.needed(model.knobs[which]).last()?.incident
+        if model.is_in_place(model.knobs[which]) {
+          place = model.knobs[which].changes.find_last_where(change => model.counts(change))
+          model.knobs[which].last_needed_for = place
         }
 
         expect_same_setting(client, model, model.knobs[which])

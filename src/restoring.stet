@@ -19,17 +19,21 @@ export mutation confirm(edit db: State, edit tx: Tx, shown: Step) {
       and old db.settings.row(shown.setting_id) is some(was)
       and shown.revision == was.revision
       and shown.value == proper.of(old db, shown.setting_id, was).value
-      and shown.value != was.actual)
+      and proper.is_due(old db, shown.setting_id, was))
 
   // What's recorded is what the person was told to set, and never a value that they haven't seen.
   claim if succeeds { db.settings.row(shown.setting_id)?.actual == shown.value }
+  claim if succeeds {
+    db.settings.row(shown.setting_id) is some(now) and not proper.is_due(db, shown.setting_id, now)
+  }
+
   claim db.settings.differs_only_at(old db.settings, shown.setting_id)
 
   access.check_may_work(tx.role)
   id = shown.setting_id
   setting = db.setting(id)
   wanted = proper.of(db, id, setting)
-  check_is_current(shown, setting, wanted.value)
+  check_is_current(db, shown, setting, wanted.value)
 
   revision = setting.revision + 1
   db.settings.put(id, Setting {
@@ -55,14 +59,14 @@ fn incident_behind(db: State, id: Str, setting: Setting) -> Int? {
 }
 
 // The person may have changed the real setting already, so each refusal says what to do about it.
-fn check_is_current(shown: Step, setting: Setting, wanted: Str) {
+fn check_is_current(db: State, shown: Step, setting: Setting, wanted: Str) {
   if shown.value != wanted {
     fail out_of_date(
       "{setting.name} should now be {wanted}, and not {shown.value}. If you've already changed it, set it to {wanted}."
     )
   }
 
-  if setting.actual == wanted {
+  if proper.is_at(db, shown.setting_id, setting, wanted) {
     fail out_of_date("{setting.name} is already recorded as set to {wanted}.")
   }
 

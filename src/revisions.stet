@@ -29,7 +29,7 @@ pub fn follow_proper_values(before: State, edit after: State) {
     if now.value != was.value { setting.revision += 1 }
 
     // If the setting is already at its new proper value, it's no longer there for the old reason.
-    if setting.actual == now.value { setting.stands_for = now.change }
+    if proper.is_at(edited, id, setting, now.value) { setting.stands_for = now.change }
     after.settings.put(id, setting)
   }
 }
@@ -44,7 +44,7 @@ spec fn is_followed(before: State, edited: State, id: Str, row: Setting?) -> Boo
   (was, now) = (proper.of(before, id, earlier), proper.of(edited, id, setting))
   if now == was { return identical(followed, setting) }
 
-  stands_for = if setting.actual == now.value { now.change } else { setting.stands_for }
+  stands_for = if proper.is_due(edited, id, setting) { setting.stands_for } else { now.change }
   identical(followed, Setting { ..setting, revision: followed.revision, stands_for })
     and followed.revision == setting.revision + (if now.value == was.value { 0 } else { 1 })
 }

@@ -152,6 +152,28 @@ test "a leftover stays with the incident that last needed it" {
   })) == "a leftover stays with the incident that last needed it"
 }
 
+test "a withdrawn value is in doubt until someone sets the setting" {
+  var doubtful = sample_state()
+  _ = mark_withdrawn(edit doubtful, "refresh", 2)
+  edit_refresh(edit doubtful, setting => { setting.actual = "2" })
+  right = entry_for(:restored, "2", "2")
+  logged: Entry? = each(
+    some(copy right),
+    none,
+    some(Entry { ..right, kind: :withdrawn }),
+    some(Entry { ..right, setting_id: "zoom" }),
+    some(Entry { ..right, to: "3" }),
+  )
+
+  broken = broken_rule(:engineer, db => {
+    edit_refresh(edit db, setting => { setting.stands_for = 1 })
+    if logged is some(entry) { db.record(entry) }
+  }, before: doubtful)
+
+  refusal = "a withdrawn value is in doubt until someone sets the setting"
+  expect broken == if logged == right { none } else { some(refusal) }
+}
+
 test "a new value puts every earlier screen out of date" {
   refusal = "a new value puts every earlier screen out of date"
   expect broken_rule(:engineer, db => edit_refresh(edit db, setting => { setting.actual = "2" }))

@@ -5,7 +5,7 @@ import ./restoring { Step }
 import ./state { Change, Setting, State, Value }
 
 // A setting is `held` while it's at the value that an open incident needs, and `due` while it isn't
-// at its proper value.
+// known to be at its proper value.
 pub type Status = due | held | normal
 
 pub data IncidentName { id: Int, title: Text }
@@ -50,7 +50,7 @@ pub fn all(db: State) -> List<Standing> {
   rows.map(((id, setting)) => of(db, id, setting))
 }
 
-// Gives every setting that isn't at its proper value, starting with the oldest leftover.
+// Gives every setting that's due, starting with the oldest leftover.
 pub fn due(db: State) -> List<Standing> {
   claim is_all_that_is_due(db, result)
 
@@ -76,7 +76,7 @@ pub fn of(db: State, id: Str, setting: Setting) -> Standing {
     instructions: setting.instructions,
     is_retired: setting.is_retired,
     status: status_of(
-      is_proper: setting.actual == wanted.value,
+      is_proper: proper.is_at(db, id, setting, wanted.value),
       is_needed: wanted.change is not none,
     ),
     normal: setting.normal,
@@ -97,7 +97,7 @@ table status_of(is_proper: Bool, is_needed: Bool) -> Status {
 }
 
 fn cause_of(db: State, id: Str, setting: Setting, wanted: Proper) -> Cause? {
-  if setting.actual == wanted.value { return none }
+  if proper.is_at(db, id, setting, wanted.value) { return none }
 
   if setting.stands_for is some(number) {
     Change { incident_id, withdrawn, .. } = change_of(db, id, number)
@@ -130,10 +130,9 @@ pub spec fn is_everything(db: State, listed: [Standing]) -> Bool {
 // No leftover is forgotten, and nobody is sent to a setting that's already right.
 pub spec fn is_all_that_is_due(db: State, listed: [Standing]) -> Bool {
   has_no_repeats(listed)
-    and every it in listed { is_true(db, it) and it.actual != it.proper }
+    and every it in listed { is_true(db, it) and it.status is :due }
     and every id: Text {
-      if db.settings.row(id) is some(setting)
-          and setting.actual != proper.of(db, id, setting).value {
+      if db.settings.row(id) is some(setting) and proper.is_due(db, id, setting) {
         listed.any(it => it.id == id)
       }
     }
@@ -176,8 +175,9 @@ spec fn describes(db: State, shown: Standing, setting: Setting) -> Bool {
       == (setting.name, setting.system, setting.unit, setting.instructions, setting.is_retired)
     and (actual, value, normal) == (setting.actual, wanted.value, setting.normal)
     and step == Step { setting_id: id, value: wanted.value, revision: setting.revision }
+    and (status is :due) == proper.is_due(db, id, setting)
     and match status {
-      :due => setting.actual != wanted.value
+      :due => true
       :held => setting.actual == wanted.value and wanted.change is not none
       :normal => setting.actual == setting.normal and wanted.change is none
     }
@@ -191,9 +191,8 @@ spec fn describes(db: State, shown: Standing, setting: Setting) -> Bool {
 
 spec fn explains(db: State, cause: Cause?, id: Str, setting: Setting) -> Bool {
   wanted = proper.of(db, id, setting)
-  is_withdrawn =
-    setting.stands_for is some(number) and db.changes.row((id, number))?.withdrawn is not none
-  (cause is none) == (setting.actual == wanted.value) and match cause {
+  is_withdrawn = proper.is_in_doubt(db, id, setting)
+  (cause is not none) == proper.is_due(db, id, setting) and match cause {
     some(:leftover(left)) => is_behind(db, left.incident, id, setting.stands_for)
       and db.incidents.row(left.incident.id)?.ended?.at == left.since
     some(:withdrawn) => is_withdrawn
@@ -210,9 +209,9 @@ spec fn is_behind(db: State, named: IncidentName, setting_id: Str, change: Int?)
     and db.incidents.row(named.id)?.title == named.title
 }
 
-// The brief's leftover: the setting is out of place, and was put there for an incident that's over.
+// The brief's leftover: the setting is due, and was last set for an incident that's over.
 pub spec fn is_left_over(db: State, id: Str, setting: Setting) -> Bool {
-  setting.actual != proper.of(db, id, setting).value
+  proper.is_due(db, id, setting)
     and setting.stands_for is some(number)
     and db.changes.row((id, number)) is some(change)
     and db.incidents.row(change.incident_id)?.ended is not none

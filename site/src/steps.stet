@@ -1,7 +1,7 @@
 // Says what a setting should be put back to, and why.
 import widgets/relative_time { RelativeTime }
 import ../../src/standing { Cause, Standing }
-import ./parts { IncidentLink, Transition }
+import ./parts { IncidentLink, Transition, Value }
 
 pub view StepTitle(setting: Standing, children: view()) {
   <div class="step-title">
@@ -13,7 +13,12 @@ pub view StepTitle(setting: Standing, children: view()) {
 
 pub view Instruction(setting: Standing) {
   <StepTitle setting={setting}>
-    if setting.cause is some(cause) { <small><WhyDue cause={cause}/></small> }
+    // Only a withdrawn change can make a setting due that's recorded as at its proper value.
+    if setting.actual == setting.proper {
+      <small><WhyDue cause={:withdrawn}/></small>
+    } else if setting.cause is some(cause) {
+      <small><WhyDue cause={cause}/></small>
+    }
     if not setting.instructions.is_blank() {
       <small class="note where">{setting.instructions}</small>
     }
@@ -23,7 +28,11 @@ pub view Instruction(setting: Standing) {
 
 pub view Target(setting: Standing) {
   <div class="target">
-    <Transition from={setting.actual} to={setting.proper}/>
+    if setting.actual == setting.proper {
+      <Value of={setting.proper}/>
+    } else {
+      <Transition from={setting.actual} to={setting.proper}/>
+    }
     <small>
       if setting.needed_by is some(incident) {
         "for " <IncidentLink incident={incident}/>
