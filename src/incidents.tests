@@ -101,3 +101,18 @@ test "a viewer isn't offered, or allowed, a change to an incident" with scenario
     expect reopen_incident(vi, flood) fails e and e.kind is :forbidden
   })
 }
+
+test "an incident isn't reopened while another that's open has its title" with scenarios {
+  play(() => {
+    ann = engineer("ann")
+    storm = open_incident(ann, "Ice storm")
+    end_incident(ann, storm)
+    _ = open_incident(ann, "ice storm")
+    expect reopen_incident(ann, storm) fails e
+      and e.message == "“ice storm” is already open, as #2. Rename one of them, and try again."
+
+    renaming = Edit.of(Details { title: "Ice storm" }, Details { title: "First ice storm" })
+    _ = ann.send(Server.incidents.update(storm, renaming))
+    reopen_incident(ann, storm)
+  })
+}
