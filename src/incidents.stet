@@ -1,7 +1,6 @@
 // Opening, ending and reopening the incidents that changes are logged against.
 import calls { Edit, Seen }
 import fields
-import unicode
 import server/backend { Now, Tx, User }
 import ./access
 import ./account { Signature }
@@ -13,6 +12,7 @@ import ./proper
 import ./roles { Role }
 import ./standing { Standing }
 import ./state { Entry, Incident, Name, Note, State }
+import ./titles
 import ./values
 
 pub data Details { title: Name, notes: Note = "" }
@@ -184,22 +184,11 @@ fn free_title(db: State, id: Int, typed: Str) -> Name {
   claim succeeds == is_free(db, id, typed)
 
   title = values.read_name(typed, field: "title")
-  for row in db.incidents.all() {
-    other = row.value()
-    is_same = unicode.name_key(other.title) == unicode.name_key(title)
-    if is_same and other.ended is none and row.key() != id {
-      fail calls.invalid("“{other.title}” is already open, as #{row.key()}.", field: "title")
-    }
-  }
-
-  title
+  other = titles.namesake(db, id, title) else return title
+  fail calls.invalid("“{other.title}” is already open, as #{other.id}.", field: "title")
 }
 
 // Whether it's a valid title, and no open incident but `id` has it.
 spec fn is_free(db: State, id: Int, typed: Str) -> Bool {
-  values.read_name(typed, field: "title") returns title and every other_id: Int {
-    if other_id != id and db.incidents.row(other_id) is some(other) and other.ended is none {
-      unicode.name_key(other.title) != unicode.name_key(title)
-    }
-  }
+  values.read_name(typed, field: "title") returns title and titles.is_unused(db, id, title)
 }

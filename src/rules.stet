@@ -5,6 +5,7 @@ import ../share/entry_kinds { Kind }
 import ./proper
 import ./roles { Role }
 import ./state { Change, Entry, Setting, Stamp, State }
+import ./titles
 
 // ## Who may do what
 
@@ -134,6 +135,17 @@ pub fn incidents_are_signed(before: State, after: State, tx: Tx) -> Bool {
       (some(first), some(second)) => first == second
       (_, none) => true
     }
+  })
+}
+
+// Rows that are already saved may share a title, so this only looks at an incident that has just
+// been opened, reopened or renamed.
+pub fn open_incidents_have_their_own_titles(before: State, after: State) -> Bool {
+  after.incidents.all_changes(before.incidents, (id, was, now) => {
+    incident = now else return true
+    incident.ended is not none
+      or (before.is_open(id) and was?.title == incident.title)
+      or titles.namesake(after, id, incident.title) is none
   })
 }
 

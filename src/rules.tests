@@ -2,7 +2,7 @@
 // rule were weakened or removed.
 import server/saved_state
 import ./revisions
-import ./state { Change, Entry, Incident, Setting, Stamp, Value }
+import ./state { Change, Entry, Incident, Name, Setting, Stamp, Value }
 
 const by_ann = Stamp { at: Moment.epoch(), by: "ann" }
 
@@ -275,6 +275,27 @@ test "an incident is opened and ended now, in the name of whoever acts" {
       if each(true, false) { incident.opened = stamp } else { incident.ended = stamp }
     })) == refusal
   }
+}
+
+test "no incident takes the title of another that's open" {
+  var before = sample_state()
+  before.incidents.insert(3, Incident { title: "Gale", opened: by_ann })
+  (id, kind) = each((9, Kind.opened), (flood, Kind.reopened), (3, Kind.changed))
+  title: Name = each("STORM", "Flood")
+  broken = broken_rule(:engineer, db => {
+    db.incidents.put(id, Incident { title, opened: by_ann, revision: 2 })
+    if kind is not :changed { db.record(Entry { stamp: by_ann, kind, incident_id: id }) }
+  }, before: before)
+
+  refusal = "no incident takes the title of another that's open"
+  expect broken == if title == "STORM" { some(refusal) } else { none }
+}
+
+test "two open incidents that already share a title can still be worked on" {
+  var before = sample_state()
+  before.incidents.insert(3, Incident { title: "Storm", opened: by_ann })
+  expect broken_rule(:engineer, db => add_change(edit db, 3, change_to("2", storm)), before: before)
+    is none
 }
 
 test "no setting, incident or change is dropped" {

@@ -219,6 +219,12 @@ pub State is saved_state.Stored {
     )
     proved require kept_stamps
 
+    kept_titles = tx.keeps_rule(
+      "no incident takes the title of another that's open",
+      rules.open_incidents_have_their_own_titles(before, after),
+    )
+    proved require kept_titles
+
     kept_rows = tx.keeps_rule(
       "no setting, incident or change is dropped",
       rules.nothing_is_dropped(before, after),
