@@ -43,7 +43,7 @@ Nobody else sees anything. People get an account only by being invited.
 - Values are compared as text, and case matters. If a setting has a unit, "5", "5.0" and "5s" are all saved as "5 s". Editing the unit leaves earlier values as they are.
 - A system can't have two settings with the same name, whatever their case.
 - Settings and incidents are never deleted. A retired setting takes no new changes, but is still listed if it needs restoring.
-- An incident can't be opened or renamed with the title of one that's open.
+- An incident can't be opened, reopened or renamed with the title of one that's open.
 - Ending or reopening an incident is refused if someone has ended or reopened it, or logged or withdrawn one of its changes, since it was shown.
 - An incident can end before its settings are restored. Its screen shows them as they stand now, and not as they stood when it ended.
 - A leftover is put down to the incident that last needed its value, and its age counts from when that ended.

@@ -27,7 +27,7 @@ These are proved of the server.
 - An engineer's confirmation is accepted exactly when it has the setting's latest revision and proper value, and the setting is due. It then isn't. The revision goes up whenever the proper or the recorded value changes.
 - An engineer's change is accepted exactly when its incident is open, its setting is listed and not retired, and its tidied value is valid. That value is then the recorded and the proper one, and no other setting's is affected.
 - A withdrawal is accepted exactly when the change still counts, and it's from the engineer who logged it or a supervisor. That change then stops counting, and no other does.
-- An engineer can open an incident exactly when its title is valid and no open one has it. They can end an open one, or reopen an ended one, exactly when they've seen its latest revision, and it then is ended or open. Ending one never moves a proper value that comes from another.
+- An engineer can open an incident exactly when its title is valid and no open one has it. They can end an open one, or reopen an ended one whose title no open one has, exactly when they've seen its latest revision, and it then is ended or open. Ending one never moves a proper value that comes from another.
 - A supervisor's new normal value is saved exactly when the setting is listed, the value is valid, and nobody has changed it since their form began.
 
 **Whichever call is made,** including any that's added later:
@@ -35,6 +35,7 @@ These are proved of the server.
 - A setting is only ever recorded as set to its proper value.
 - A setting whose recorded value was withdrawn stays due until someone confirms it or logs a change to it.
 - A change is logged against an open incident, in its author's name. It's never removed or edited, except that its author or a supervisor can withdraw it while that incident is open.
+- No incident is opened, reopened or renamed with the title of another that's open.
 - Every new normal or recorded value is in the log. So is each opening, ending or reopening of an incident, and each change that's logged or withdrawn. Entries are never edited or removed.
 - Each of those has the time when it was saved, and the name of whoever did it.
 - An incident's revision goes up whenever it ends or reopens, or one of its changes is logged or withdrawn.

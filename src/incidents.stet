@@ -10,7 +10,7 @@ import ./history { Line }
 import ./plan { Plan }
 import ./proper
 import ./roles { Role }
-import ./standing { Standing }
+import ./standing { IncidentName, Standing }
 import ./state { Entry, Incident, Name, Note, State }
 import ./titles
 import ./values
@@ -133,7 +133,10 @@ export mutation end(edit db: State, edit tx: Tx, seen: Seen<Version>) {
 
 export mutation reopen(edit db: State, edit tx: Tx, seen: Seen<Version>) {
   claim succeeds
-    == (may_decide(old db, old tx.role, seen.value) and not old db.is_open(seen.value.id))
+    == (may_decide(old db, old tx.role, seen.value)
+      and old db.incidents.row(seen.value.id) is some(was)
+      and was.ended is not none
+      and titles.is_unused(old db, seen.value.id, was.title))
   claim if succeeds { db.is_open(seen.value.id) }
   claim touches_only(old db, db, seen.value.id)
 
@@ -143,6 +146,10 @@ export mutation reopen(edit db: State, edit tx: Tx, seen: Seen<Version>) {
   if saved.ended is none { fail calls.invalid("This incident is already open.") }
 
   seen.check_unchanged(Version { id, revision: saved.revision }, message: changed_meanwhile)
+  if titles.namesake(db, id, saved.title) is some(other) {
+    fail calls.invalid("{already_open(other)} Rename one of them, and try again.")
+  }
+
   db.incidents.put(id, Incident { ..saved, ended: none, revision: saved.revision + 1 })
   db.record(Entry { stamp: state.stamp(tx), kind: :reopened, incident_id: id })
 }
@@ -185,8 +192,10 @@ fn free_title(db: State, id: Int, typed: Str) -> Name {
 
   title = values.read_name(typed, field: "title")
   other = titles.namesake(db, id, title) else return title
-  fail calls.invalid("“{other.title}” is already open, as #{other.id}.", field: "title")
+  fail calls.invalid(already_open(other), field: "title")
 }
+
+fn already_open(other: IncidentName) -> Text { "“{other.title}” is already open, as #{other.id}." }
 
 // Whether it's a valid title, and no open incident but `id` has it.
 spec fn is_free(db: State, id: Int, typed: Str) -> Bool {
