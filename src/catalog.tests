@@ -26,6 +26,14 @@ pub fn set_normal_to(id: Str, normal: Str) {
   _ = admin.send(Server.catalog.set_normal(id, Edit.of(standing_of(admin, id).normal, normal)))
 }
 
+pub fn edit_details(id: Str, make_edit: fn(edit Details)) {
+  admin = signed_in("admin")
+  saved = admin.send(Server.catalog.one(id)).details
+  var edited = copy saved
+  make_edit(edit edited)
+  _ = admin.send(Server.catalog.update(id, Edit.of(saved, edited)))
+}
+
 test "a supervisor adds a setting, edits it and changes its normal value"
     with scenarios, test_tabs {
   play(() => {

@@ -7,7 +7,7 @@ import ./incidents { end_incident, open_incident, reopen_incident }
 import ./main { play }
 import ./people { engineer, invited }
 import ./restoring { leftover_refresh, put_back }
-import ./catalog { add_setting, set_normal_to, standing_of }
+import ./catalog { add_setting, edit_details, set_normal_to, standing_of }
 
 const confirm_refresh = "Confirm that Refresh is set to 10 s"
 
@@ -141,6 +141,22 @@ test "a new value to restore can't be confirmed until it has been read" with sce
     tab.click("Got it, for Refresh")
     tab.click("Confirm that Refresh is set to 15 s")
     expect standing_of(ann, refresh).actual == "15 s"
+  })
+}
+
+test "a step has to be read again if a supervisor corrects where its setting is"
+    with scenarios, test_tabs {
+  play(() => {
+    ann = engineer("ann")
+    refresh = leftover_refresh(ann)
+    tab = ann.open_tab("/")
+    edit_details(refresh, details => { details.system = "EMS" })
+    wait(20m)
+    expect tab.texts(css(".steps button")) == ["Got it"]
+    expect tab.has_text(css(".steps"), "It's now listed as Refresh, in EMS.")
+    tab.click("Got it, for Refresh")
+    tab.click(confirm_refresh)
+    expect standing_of(ann, refresh).status is :normal
   })
 }
 
