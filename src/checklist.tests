@@ -1,0 +1,97 @@
+// Ann reads a step and goes to the console. Whatever happens meanwhile, on whichever screen, she
+// must come back to that same step, to a tick that's true, or to a warning with the right value.
+import test_tabs { BrowserTab, css }
+import server/scenarios { TestClient, wait }
+import ./account { signed_in }
+import ./catalog { add_setting, edit_details, set_normal_to, standing_of }
+import ./changes { log_change }
+import ./incidents { end_incident, open_incident, reopen_incident }
+import ./main { play }
+import ./people { engineer }
+import ./restoring { put_back }
+import ./standing { Standing }
+
+type IncidentId = Int where 1 <= it <= 3
+type Level = low | usual | high
+type Detail = name | system | instructions
+
+type Event =
+  | log(IncidentId, Level)
+  | end_or_reopen(IncidentId)
+  | set_normal(Level)
+  | withdraw(IncidentId)
+  | confirm
+  | correct(Detail)
+
+// The storm is open and needs the refresh low, and the flood has left it high. The fire never
+// touched it. Returns its id.
+fn set_up(client: TestClient) -> Text {
+  id = add_setting("Refresh", "usual")
+  [storm, flood, fire] = ["Storm", "Flood", "Fire"].map(it => open_incident(client, it)) else never
+  log_change(client, storm, id, "low")
+  log_change(client, flood, id, "high")
+  for incident in [flood, fire] { end_incident(client, incident) }
+  id
+}
+
+fn cause(client: TestClient, id: Str, event: Event) {
+  match event {
+    :log(incident, level) => log_change(client, incident, id, level.name)
+    :end_or_reopen(incident) => if end_incident(client, incident) fails _ {
+      reopen_incident(client, incident)
+    }
+    :set_normal(level) => set_normal_to(id, level.name)
+    :withdraw(incident) => {
+      change = client.send(Server.incidents.one(incident)).changes.first() else return
+      client.send(Server.changes.withdraw(id, change.number))
+    }
+    :confirm => put_back(client, id)
+    :correct(detail) => edit_details(id, details => match detail {
+      :name => details.name = "Zoom"
+      :system => details.system = "EMS"
+      :instructions => details.instructions = "Console 9"
+    })
+  }
+}
+
+fn directions(setting: Standing) -> [Text; 4] {
+  [setting.name, setting.system, setting.instructions, setting.proper]
+}
+
+fn expect_no_surprise(tab: BrowserTab, heading: Str, first: Standing, now: Standing) {
+  row = "section[aria-label='{heading}'] li:first-child"
+  if tab.count(css("{row}.overtaken")) == 1 {
+    expect tab.texts(css("{row} .value")).first() == now.proper
+  } else if tab.count(css("{row}.done")) == 1 {
+    expect now.status is not :due and now.actual == first.proper
+  } else {
+    expect tab.texts(css("{row} .value")) == [first.actual, first.proper]
+    expect now.status is :due and directions(now) == directions(first)
+  }
+}
+
+type Screen = overview | setting | storm | flood | fire
+
+test "a step never changes or vanishes unannounced" (screen: Screen, events: [Event; 4])
+    with scenarios, test_tabs {
+  set_time_limit(5m)
+  play(() => {
+    (ann, other) = (engineer("ann"), signed_in("admin"))
+    id = set_up(other)
+    first = standing_of(ann, id)
+    tab = ann.open_tab(match screen {
+      :overview => "/"
+      :setting => "/settings/{id}"
+      :storm => "/incidents/1"
+      :flood => "/incidents/2"
+      :fire => "/incidents/3"
+    })
+
+    heading = if screen is :fire { "Leftovers from other incidents" } else { "To restore" }
+    for event in events {
+      _ = cause(other, id, event) catch error { expect error.kind is :invalid }
+      wait(15s)
+      expect_no_surprise(tab, heading, first, standing_of(ann, id))
+    }
+  })
+}
