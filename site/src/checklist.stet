@@ -74,6 +74,11 @@ fn covers(item: Item, setting: Standing) -> Bool {
   item.shown.id == setting.id and (not item.is_confirmed or item.shown.step == setting.step)
 }
 
+// Whether a supervisor has edited what tells an engineer which setting to go to.
+fn has_moved(shown: Standing, now: Standing) -> Bool {
+  now.name != shown.name or now.system != shown.system or now.instructions != shown.instructions
+}
+
 view Row(item: Item, listed: Standing?, on.confirm, on.catch_up: Standing) {
   // Once the setting has left the list, only the server knows what became of it.
   var fetched: Standing? = none
@@ -82,7 +87,7 @@ view Row(item: Item, listed: Standing?, on.confirm, on.catch_up: Standing) {
   // If it was someone else who did it, this person may still be on their way to do it too. So the
   // step goes on being watched, and they're warned if it changes again.
   live is_in_place = @now.status is not :due and @now.actual == item.shown.proper
-  live is_overtaken = @now.step != item.shown.step
+  live is_overtaken = @now.step != item.shown.step or has_moved(item.shown, @now)
 
   task forget_when_listed {
     run while listed is not none
@@ -132,7 +137,11 @@ view Watch(id: Text, on.change: Standing) {
 
 view Overtaken(shown: Standing, now: Standing) {
   <div role="alert">
-    <strong>"{now.name} has changed since this screen was loaded."</strong>
+    <strong>"{shown.name} has changed since this screen was loaded."</strong>
+    if has_moved(shown, now) {
+      <p>"It's now listed as {now.name}, in {now.system}. Check that you went to the right place."</p>
+      if not now.instructions.is_blank() { <p class="note">{now.instructions}</p> }
+    }
     <p>
       if now.proper == shown.proper {
         "It should still be "
