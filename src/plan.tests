@@ -80,6 +80,25 @@ test "whoever ends an incident gets its new steps at once, and anyone else is wa
   })
 }
 
+test "ending an incident doesn't wipe a warning that hasn't been read" with scenarios, test_tabs {
+  play(() => {
+    (ann, bo, refresh) = (engineer("ann"), engineer("bo"), add_setting("Refresh", "10"))
+    (storm, flood) = (open_incident(ann, "Storm"), open_incident(ann, "Flood"))
+    log_change(ann, storm, refresh, "2")
+    log_change(ann, flood, refresh, "5")
+    end_incident(ann, flood)
+    tab = ann.open_tab("/incidents/{storm}")
+    expect tab.is_visible("Confirm that Refresh is set to 2 s")
+
+    tab.click("End incident")
+    log_change(bo, open_incident(bo, "Fire"), refresh, "1")
+    wait(15s)
+    tab.click("End it")
+    wait(15s)
+    expect tab.has_text(css("main"), "It should now be 1 s for Fire, and not 2 s.")
+  })
+}
+
 test "someone who is restoring is warned if the incident is reopened" with scenarios, test_tabs {
   play(() => {
     (ann, bo) = (engineer("ann"), engineer("bo"))
