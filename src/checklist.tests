@@ -22,6 +22,7 @@ type Event =
   | withdraw(IncidentId)
   | confirm
   | correct(Detail)
+  | press_end_or_reopen  // Ann does this herself, if her screen has the button.
 
 // The storm is open and needs the refresh low, and the flood has left it high. The fire never
 // touched it. Returns its id.
@@ -34,7 +35,7 @@ fn set_up(client: TestClient) -> Text {
   id
 }
 
-fn cause(client: TestClient, id: Str, event: Event) {
+fn cause(client: TestClient, tab: BrowserTab, id: Str, event: Event) {
   match event {
     :log(incident, level) => log_change(client, incident, id, level.name)
     :end_or_reopen(incident) => if end_incident(client, incident) fails _ {
@@ -51,6 +52,12 @@ fn cause(client: TestClient, id: Str, event: Event) {
       :system => details.system = "EMS"
       :instructions => details.instructions = "Console 9"
     })
+    :press_end_or_reopen => {
+      is_open = tab.is_visible("End incident")
+      if not is_open and not tab.is_visible("Reopen") { return }
+      tab.click(if is_open { "End incident" } else { "Reopen" })
+      tab.click(if is_open { "End it" } else { "Reopen it" })
+    }
   }
 }
 
@@ -89,7 +96,7 @@ test "a step never changes or vanishes unannounced" (screen: Screen, events: [Ev
 
     heading = if screen is :fire { "Leftovers from other incidents" } else { "To restore" }
     for event in events {
-      _ = cause(other, id, event) catch error { expect error.kind is :invalid }
+      _ = cause(other, tab, id, event) catch error { expect error.kind is :invalid }
       wait(15s)
       expect_no_surprise(tab, heading, first, standing_of(ann, id))
     }
