@@ -47,7 +47,7 @@ Nobody else sees anything. People get an account only by being invited.
 - Ending or reopening an incident is refused if someone has ended or reopened it, or logged or withdrawn one of its changes, since it was shown.
 - An incident can end before its settings are restored. Its screen shows them as they stand now, and not as they stood when it ended.
 - A leftover is put down to the incident that last needed its value, and its age counts from when that ended.
-- A step on an engineer's screen never changes unannounced, unless they end its incident themselves. If it's overtaken, or its setting's name, system or instructions are edited, a warning takes its place until they've read it.
+- A step on an engineer's screen never changes unannounced, even if they end its incident themselves. If it's overtaken, or its setting's name, system or instructions are edited, a warning takes its place until they've read it.
 - Editing a setting's details, or an incident's title or notes, isn't in the log.
 - Only supervisors change people's names, and the log shows the present name of each person, setting and incident.
 - The overview's timeline covers at most a week. It has the incidents that are open, ended in that week, or still have leftovers.

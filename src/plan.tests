@@ -67,15 +67,17 @@ test "ending an incident lists what to restore, what to leave and what others le
   })
 }
 
-test "whoever ends an incident gets its new steps at once, and anyone else is warned"
+test "everyone is warned of the steps that ending an incident overtakes, even whoever ends it"
     with scenarios, test_tabs {
   play(() => {
     (own, other) =
       (busy_night.set_up().open_tab("/incidents/2"), engineer("bo").open_tab("/incidents/2"))
     own.click("End incident")
     own.click("End it")
-    expect own.count(css(".overtaken")) == 0
-      and own.is_visible("Confirm that Display refresh is set to 4 s")
+    expect own.count(css(".overtaken")) == 2
+    expect own.is_visible("Confirm that Restoration estimates is set to Automatic")
+    own.click("Got it, for Display refresh")
+    expect own.is_visible("Confirm that Display refresh is set to 4 s")
     expect becomes_true(15s, () => other.count(css(".overtaken")) == 2)
   })
 }

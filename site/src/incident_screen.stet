@@ -19,9 +19,6 @@ view IncidentScreen(id: Int) at "/incidents/{id}" in Shell {
   live page = await Server.incidents.one(id)
   live incident = @page.summary
 
-  // The steps start over when this person ends the incident, since that's no surprise to them.
-  var times_ended = 0
-
   <title>{@incident.title}</title>
   <header>
     <hgroup>
@@ -31,13 +28,10 @@ view IncidentScreen(id: Int) at "/incidents/{id}" in Shell {
         if @incident.ended is some(ended) { " · Ended by {ended.by}, " <When at={ended.at}/> }
       </p>
     </hgroup>
-    if @me.may_work {
-      <IncidentButtons page={@page} on.end={@times_ended += 1}/>
-    }
+    if @me.may_work { <IncidentButtons page={@page}/> }
   </header>
   if not @page.details.notes.is_blank() { <p class="note">{@page.details.notes}</p> }
   <Checklist
-    key={@times_ended}
     heading="To restore"
     due={@page.plan.restore}
     may_work={@me.may_work}
@@ -67,7 +61,7 @@ view IncidentScreen(id: Int) at "/incidents/{id}" in Shell {
   </div>
 }
 
-view IncidentButtons(page: IncidentPage, on.end) {
+view IncidentButtons(page: IncidentPage) {
   live decision = calls.deciding_on(page.version)
   var is_editing = false
 
@@ -78,7 +72,6 @@ view IncidentButtons(page: IncidentPage, on.end) {
     detail = "That leaves {count.with_noun("setting", "settings")} to restore."
     if await dialog.confirm("End {page.summary.title}?", detail: detail, accept: "End it") {
       await Server.incidents.end(@decision.seen)
-      await on.end()
     }
   }
 
