@@ -6,7 +6,7 @@ import ./catalog
 import ./incidents { end_incident, open_incident, reopen_incident, seen_now }
 import ./main { play }
 import ./people { engineer, invited }
-import ./catalog { add_setting, set_normal_to, standing_of }
+import ./catalog { add_setting, edit_details, set_normal_to, standing_of }
 
 pub fn log_change(client: TestClient, incident_id: Int, setting_id: Str, value: Str) {
   client.send(Server.changes.log(incident_id, setting_id, value))
@@ -199,6 +199,22 @@ test "if the incident ends while a change is being typed, the engineer is told, 
     wait(15s)
     tab.click("Log it")
     expect tab.has_text(css("dialog"), "Storm has ended, so this wasn't logged.")
+    expect tab.value("What you set it to") == "2"
+  })
+}
+
+test "if the setting is retired while a change is being typed, the engineer is told, and keeps it"
+    with scenarios, test_tabs {
+  play(() => {
+    (ann, refresh) = (engineer("ann"), add_setting("Refresh", "10"))
+    _ = open_incident(ann, "Storm")
+    tab = ann.open_tab("/settings/{refresh}")
+    tab.click("Log a change")
+    tab.type("What you set it to", "2")
+    edit_details(refresh, details => { details.is_retired = true })
+    wait(15s)
+    tab.click("Log it")
+    expect tab.has_text(css("dialog"), "Refresh has been retired.")
     expect tab.value("What you set it to") == "2"
   })
 }
