@@ -219,6 +219,36 @@ test "if the setting is retired while a change is being typed, the engineer is t
   })
 }
 
+test "on any screen, a change that has been typed is either logged or refused with the real reason"
+    with scenarios, test_tabs {
+  play(() => {
+    (ann, bo, refresh) = (engineer("ann"), engineer("bo"), add_setting("Refresh", "10"))
+    storm = open_incident(ann, "Storm")
+    tab = ann.open_tab(each("/", "/incidents/{storm}", "/settings/{refresh}"))
+    tab.click("Log a change")
+    tab.type("Setting", "Refresh (SCADA)")
+    tab.type("What you set it to", "2")
+
+    meanwhile = each("ended", "retired", "renamed", "overridden", "given a new normal value")
+    match meanwhile {
+      "ended" => end_incident(bo, storm)
+      "retired" => edit_details(refresh, details => { details.is_retired = true })
+      "renamed" => edit_details(refresh, details => { details.name = "Display refresh" })
+      "overridden" => log_change(bo, open_incident(bo, "Flood"), refresh, "5")
+      else => set_normal_to(refresh, "15")
+    }
+
+    wait(15s)
+    tab.click("Log it")
+    if meanwhile is "ended" | "retired" {
+      reason = if meanwhile == "ended" { "Storm has ended" } else { "Refresh has been retired" }
+      expect tab.has_text(css("dialog"), reason) and tab.value("What you set it to") == "2"
+    } else {
+      expect standing_of(ann, refresh) is Standing { actual: "2 s", status: :held, .. }
+    }
+  })
+}
+
 test "an engineer withdraws a mistake, and is asked to check the setting"
     with scenarios, test_tabs {
   play(() => {
