@@ -216,6 +216,8 @@ test "if the setting is retired while a change is being typed, the engineer is t
     tab.click("Log it")
     expect tab.has_text(css("dialog"), "Refresh has been retired.")
     expect tab.value("What you set it to") == "2"
+    tab.click("Cancel")
+    expect not tab.is_visible("Log a change")
   })
 }
 
@@ -246,6 +248,20 @@ test "on any screen, a change that has been typed is either logged or refused wi
     } else {
       expect standing_of(ann, refresh) is Standing { actual: "2 s", status: :held, .. }
     }
+  })
+}
+
+test "a setting that's added while the form is open can be chosen" with scenarios, test_tabs {
+  play(() => {
+    ann = engineer("ann")
+    tab = ann.open_tab("/incidents/{open_incident(ann, "Storm")}")
+    tab.click("Log a change")
+    refresh = add_setting("Refresh", "10")
+    wait(15s)
+    tab.type("Setting", "Refresh (SCADA)")
+    tab.type("What you set it to", "2")
+    tab.click("Log it")
+    expect standing_of(ann, refresh).actual == "2 s"
   })
 }
 

@@ -40,12 +40,16 @@ view ChangeDialog(incident_id: Int?, setting_id: Text?, on.close) {
 view ChangeForm(choices: Choices, incident_id: Int?, setting_id: Text?, on.close) {
   // These don't follow the server, so that nobody else's work can change what has been chosen.
   var first_incident = incident_id else only_incident(choices)
-  var first_setting =
-    choices.settings.first_where(it => it.id == setting_id).map(it => option_for(it))
+  var first_options = choices.settings.map(it => option_for(it))
+  var first_setting = @first_options.first_where(it => it.value == setting_id)
   var typed = @first_setting?.label else ""
 
-  live offered = choices.settings.map(it => option_for(it)).filter(it => matches(it.label, @typed))
-  live picked = choices.settings.first_where(it => option_for(it).label == @typed)
+  // A setting that's retired or renamed meanwhile stays on offer as it was.
+  live added = choices.settings.filter(it => not @first_options.any(first => first.value == it.id))
+  live options = @first_options + @added.map(it => option_for(it))
+  live offered = @options.filter(it => matches(it.label, @typed))
+  live picked_id = @options.first_where(it => it.label == @typed)?.value
+  live picked = choices.settings.first_where(it => it.id == @picked_id)
 
   // allow(unchecked-edit): The form adds a change. Its defaults only say where it was opened from.
   <form

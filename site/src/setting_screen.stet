@@ -30,7 +30,9 @@ view SettingScreen(id: Text) at "/settings/{id}" in Shell {
       <button class="ghost" on.click={@editor = :details}><Icon name={icons.pencil}/>"Edit"</button>
       <button on.click={@editor = :normal}>"Change normal value"</button>
     }
-    if @me.may_work and not @setting.is_retired { <LogChangeButton setting_id={id}/> }
+    if @me.may_work {
+      <LogChangeButton setting_id={id} hidden={@setting.is_retired}/>
+    }
   </header>
   <dl
     class="stats"
