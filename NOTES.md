@@ -34,7 +34,7 @@ Nobody else sees anything. People get an account only by being invited.
 6. A change is logged only against an open incident, and in the name of whoever logged it.
 7. A logged change is never rewritten or removed. It can only be marked as withdrawn, and only while its incident is open.
 8. Every new value of a setting, normal or actual, is in the log, and the log is never rewritten.
-9. Opening, ending or reopening an incident, and logging or withdrawing a change, is in the log too.
+9. Opening, ending or reopening an incident, and logging or withdrawing a change, is in the log too. Nothing is in it that wasn't done.
 10. Nothing is backdated. Each change, log entry, and incident's start and end has the time when it was saved.
 
 ## Other rules that a user would notice

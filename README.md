@@ -36,7 +36,7 @@ These are proved of the server.
 - A setting whose recorded value was withdrawn stays due until someone confirms it or logs a change to it.
 - A change is logged against an open incident, in its author's name. It's never removed or edited, except that its author or a supervisor can withdraw it while that incident is open.
 - No incident is opened, reopened or renamed with the title of another that's open.
-- Every new normal or recorded value is in the log. So is each opening, ending or reopening of an incident, and each change that's logged or withdrawn. Entries are never edited or removed.
+- Every new normal or recorded value is in the log. So is each opening, ending or reopening of an incident, and each change that's logged or withdrawn. No entry is of something that wasn't done, and none is ever edited or removed.
 - Each of those has the time when it was saved, and the name of whoever did it.
 - An incident's revision goes up whenever it ends or reopens, or one of its changes is logged or withdrawn.
 
@@ -44,7 +44,7 @@ These are proved of the server.
 - They take Stet's store on trust, and the user and role that its sign-in gives a call. They end at what a query returns, so they don't cover the page.
 - They're about calls that return, and don't show that a call never panics.
 - "Its tidied value" is whatever src/values.stet makes of what was typed. If the setting has no unit, that's proved to be just trimmed. How a number with a unit is tidied is only tested.
-- They show that what's done is in the log, and not that every entry is of something that was done.
+- They don't cover which incident a restoration is logged under, or rule out the same entry being written twice.
 
 ## What's checked at run time
 - Each save checks that nobody but a supervisor adds a name for someone else.

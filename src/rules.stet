@@ -216,6 +216,49 @@ pub fn changes_are_logged(before: State, after: State) -> Bool {
   })
 }
 
+// The other way round: the log never says that something was done when it wasn't.
+pub fn entries_are_true(before: State, after: State) -> Bool {
+  after.log.all_changes(before.log, (_, _, now) => {
+    entry = now else return true
+    match (entry.kind, entry.setting_id, entry.incident_id) {
+      (:opened, _, some(id)) => not before.incidents.has(id) and after.is_open(id)
+      (:ended, _, some(id)) => before.is_open(id) and not after.is_open(id)
+      (:reopened, _, some(id)) => before.incidents.get(id)?.ended is not none and after.is_open(id)
+      (:withdrawn, some(id), _) => is_true_of_withdrawal(before, after, entry, id)
+      (_, some(id), _) => is_true_of_setting(before, after, entry, id)
+      else => false
+    }
+  })
+}
+
+// The entry doesn't have the change's number, so this looks among those that were edited.
+fn is_true_of_withdrawal(before: State, after: State, entry: Entry, id: Str) -> Bool {
+  not after.changes.all_changes(before.changes, (key, _, now) => {
+    change = now else return true
+    is_the_one =
+      key.0 == id and entry.incident_id == change.incident_id and entry.from == change.value
+    not (is_the_one and change.withdrawn is not none)
+  })
+}
+
+fn is_true_of_setting(before: State, after: State, entry: Entry, id: Str) -> Bool {
+  now = after.settings.get(id) else return false
+  was = before.settings.get(id) else return entry.kind is :setting_added and entry.to == now.normal
+  match entry.kind {
+    :new_normal => entry.from == was.normal and entry.to == now.normal and now.normal != was.normal
+    :restored => entry.from == was.actual
+      and entry.to == now.actual
+      and not proper.is_at(before, id, was, now.actual)
+      and proper.is_at(after, id, now, proper.of(before, id, was).value)
+    :changed => now.change_count > was.change_count
+      and after.changes.get((id, now.change_count)) is some(change)
+      and entry.incident_id == change.incident_id
+      and (entry.from, entry.to) == (some(change.replaced), some(change.value))
+      and entry.note == change.reason
+    else => false
+  }
+}
+
 // Gives the last entry in the log, if this change added it.
 fn new_entry(before: State, after: State) -> Entry? {
   number = after.log.size()

@@ -313,8 +313,12 @@ test "the log only grows, in the name of whoever acts" {
     expect broken_rule(:supervisor, db => db.record(Entry { stamp, kind: :ended })) == refusal
   }
 
-  entry = entry_for(:changed, "10", "3")
-  expect broken_rule(:supervisor, db => db.log.put(2, entry)) is none
+  entry = Entry { stamp: by_ann, kind: :opened, incident_id: 9 }
+  expect broken_rule(:supervisor, db => {
+    db.incidents.insert(9, Incident { title: "Fire", opened: by_ann })
+    db.log.put(2, entry)
+  }) is none
+
   expect broken_rule(:supervisor, db => db.log.put(each(0, 1, 3), entry)) == refusal
   expect broken_rule(:supervisor, db => db.log.remove(1)) == refusal
 }
@@ -412,4 +416,18 @@ test "work on an incident puts every earlier screen of it out of date" {
   })
 
   expect unnoticed == "work on an incident puts every earlier screen of it out of date"
+}
+
+test "every entry is of something that was done" {
+  refusal = "every entry is of something that was done"
+  kind = Kind.all[each(0..Kind.all.size)]
+  (from, to) = each(("10", "10"), ("5", "5"), ("5", "2"), ("2", "10"))
+  idle = Entry { ..entry_for(kind, from, to), incident_id: each(storm, flood) }
+  expect broken_rule(:supervisor, db => db.record(idle)) == refusal
+
+  // Nor can one be slipped in beside the entry for what was really done.
+  expect broken_rule(:supervisor, db => {
+    db.record(Entry { ..idle, setting_id: "zoom" })
+    withdraw(edit db, "refresh", 1)
+  }) == refusal
 }

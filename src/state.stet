@@ -258,6 +258,12 @@ pub State is saved_state.Stored {
       rules.revisions_follow_incidents(before, after),
     )
     proved require kept_incident_revisions
+
+    kept_truth = tx.keeps_rule(
+      "every entry is of something that was done",
+      rules.entries_are_true(before, after),
+    )
+    proved require kept_truth
   }
 
   // A new release starts by running this with an empty `before`. Changes are proved to keep it
