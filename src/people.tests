@@ -1,3 +1,5 @@
+import concurrency_check
+import tasks
 import test_tabs { open_tab }
 import server/scenarios { TestClient, anonymous, checkpoint }
 import ./account { mailed_code, signed_in }
@@ -63,6 +65,36 @@ test "a supervisor can disable another, even the first, but not themselves" with
     ann.send(Server.people.set_disabled(id_of(ann, "admin"), true))
     expect first.send(Server.people.list()) fails e and e.kind is :signed_out
     expect ann.send(Server.people.set_disabled(ann_id, true)) fails e and e.kind is :forbidden
+  })
+}
+
+test "when two supervisors remove each other at once, one is left" (
+  lags: [u8; 2],
+  disables: [Bool; 2],
+) with scenarios {
+  play(() => {
+    (ann, ann_id) = invited("ann", :supervisor)
+    pair = [(copy ann, id_of(ann, "admin")), (signed_in("admin"), ann_id)]
+    _ = tasks.map_index(2, i => {
+      (client, other) = pair[i]
+      pace = concurrency_check.Timing { gaps: [1ms * Int(lags[i] % 4)] }
+      concurrency_check.call((), pace, _ => if disables[i] {
+        client.post_call(Server.people.set_disabled(other, true))
+      } else {
+        client.post_call(Server.people.set_role(other, :engineer))
+      })
+    })
+
+    expect pair.count(((client, _)) => client.post_call(Server.people.list()).status() == 200) == 1
+  })
+}
+
+test "inviting a member's address doesn't change their name or their role" with scenarios {
+  play(() => {
+    (ann, admin) = (engineer("ann"), signed_in("admin"))
+    expect admin.send(Server.people.invite("Amy", "ANN@example.com", :viewer)) fails e
+      and e.kind is :invalid
+    expect ann.send(Server.account.me()) is account.Me { name: "ann", role: :engineer, .. }
   })
 }
 
