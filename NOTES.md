@@ -5,9 +5,12 @@ The brief is silent on these. Each says what the app does today.
 
 - **Is "newest" the change that was made last, or logged last?** Logged last. The server numbers each setting's changes, so there are no ties and nobody's clock matters. A change can't be backdated.
 - **What if a change was logged by mistake?** Its author or a supervisor can withdraw it while its incident is open. It stays on record, but no longer counts towards the proper value. If the setting's recorded value was that change's, nobody knows what it's really at. It's then *in doubt* until someone confirms it or logs a change, even if that value is the proper one.
-- **Is a withdrawn value a leftover?** Once its incident has ended, yes, if nobody has put the setting back. It may really have been set, so it isn't dropped from the leftovers.
+- **Is a withdrawn value a leftover?** Once its incident has ended, yes, if nobody has put the setting back. It may really have been set, so it isn't dropped from the leftovers. If it was logged on top of an older leftover, the setting stays listed, but is no longer put down to the older incident.
 - **What if an incident was ended too soon?** It can be reopened. Its changes then count again, in their original order.
 - **May an engineer log a change to a setting that isn't listed?** No, since it would have no normal value to go back to. A supervisor has to add it first, so there can be several supervisors.
+- **What if a restoration was confirmed by mistake?** It can't be withdrawn. To list the setting again, someone has to log its real value against an incident.
+- **Should editing a unit change the saved values, or be refused?** Neither happens. If a setting whose normal value is "10" is given the unit "s", a logged "10" becomes "10 s", and someone is asked to change that to "10". A number that's being typed during the edit is saved in the new unit.
+- **Should edits to a setting's details, or to an incident's title or notes, be in the log?** They aren't, and the log shows present names. So any engineer can retitle an old incident, or a supervisor rename a setting, and its earlier entries read differently with no trace.
 
 ## Rules that always hold
 
@@ -40,7 +43,7 @@ Nobody else sees anything. People get an account only by being invited.
 ## Other rules that a user would notice
 - A new setting is taken to be at its normal value.
 - Changing a normal value doesn't change the real setting, so it's listed to be restored, unless an open incident needs it.
-- Values are compared as text, and case matters. If a setting has a unit, "5", "5.0" and "5s" are all saved as "5 s". Editing the unit leaves earlier values as they are.
+- Values are compared as text, and case matters. If a setting has a unit, "5", "5.0" and "5s" are all saved as "5 s".
 - A system can't have two settings with the same name, whatever their case.
 - Settings and incidents are never deleted. A retired setting takes no new changes, but is still listed if it needs restoring.
 - An incident can't be opened, reopened or renamed with the title of one that's open.
@@ -48,6 +51,5 @@ Nobody else sees anything. People get an account only by being invited.
 - An incident can end before its settings are restored. Its screen shows them as they stand now, and not as they stood when it ended.
 - A leftover is put down to the incident that last needed its value, and its age counts from when that ended.
 - A step on an engineer's screen never changes unannounced, even if they end its incident themselves. If it's overtaken, or its setting's name, system or instructions are edited, a warning takes its place until they've read it.
-- Editing a setting's details, or an incident's title or notes, isn't in the log.
 - Only supervisors change people's names, and the log shows the present name of each person, setting and incident.
 - The overview's timeline covers at most a week. It has the incidents that are open, ended in that week, or still have leftovers.

@@ -14,7 +14,7 @@ These are proved of the server.
 
 **Values**
 - A setting's proper value is its newest change from a still-open incident, not counting withdrawn ones, or else its normal value.
-- A setting is *due* if it isn't recorded as at its proper value, or if its recorded value is that of a change that has since been withdrawn.
+- A setting is *due* if it isn't recorded as at its proper value, or if the change that it was set for has since been withdrawn.
 - A leftover is a setting that's due, and whose value an ended incident was the last to need. It's put down to that incident, which did log that value, and its age counts from when that ended.
 
 **What the screens are sent**
@@ -33,7 +33,7 @@ These are proved of the server.
 **Whichever call is made,** including any that's added later:
 - Only a supervisor adds or edits a setting or its normal value, or changes a person's name. A viewer changes no setting, incident, change or log entry.
 - A setting is only ever recorded as set to its proper value.
-- A setting whose recorded value was withdrawn stays due until someone confirms it or logs a change to it.
+- A setting that was set for a withdrawn change stays due until someone confirms it or logs a change to it.
 - A change is logged against an open incident, in its author's name. It's never removed or edited, except that its author or a supervisor can withdraw it while that incident is open.
 - No incident is opened, reopened or renamed with the title of another that's open.
 - Every new normal or recorded value is in the log. So is each opening, ending or reopening of an incident, and each change that's logged or withdrawn. No entry is of something that wasn't done, and none is ever edited or removed.
@@ -42,6 +42,7 @@ These are proved of the server.
 
 ### Where the proofs stop
 - They take Stet's store on trust, and the user and role that its sign-in gives a call. They end at what a query returns, so they don't cover the page.
+- The check that a confirmation is up to date is proved of the one call that confirms. The rules for every call wouldn't stop a new one, such as "confirm all", from leaving it out.
 - They're about calls that return, and don't show that a call never panics.
 - "Its tidied value" is whatever src/values.stet makes of what was typed. If the setting has no unit, that's proved to be just trimmed. How a number with a unit is tidied is only tested.
 - They don't cover which incident a restoration is logged under, or rule out the same entry being written twice.
@@ -51,14 +52,14 @@ These are proved of the server.
 - The proofs about values rest on facts about the saved rows, which are in src/consistency.stet. Every save is proved to keep them. Rows that another release saved are checked when this one starts, and it won't start if they're wrong.
 
 ## What's only tested
-- Everything on the page, including that Confirm sends the step that was shown, and the warning when a step is overtaken.
+- Everything on the page, including that Confirm sends the step that was shown, and the warning when a step is overtaken. Random runs of events check, on each screen, that a step never changes unannounced.
 - The order of each list, an incident's counts, the timeline, the lists of changes and their badges, the choices in the change form, and reading the log.
 - That a valid request to add or edit a setting, or to edit an incident, is accepted.
 - Signing in, accounts, and that only members can read anything. Every member reads the same records, so no table is private.
 - That email addresses are only for supervisors. Two tests change one and look for any difference in what others are sent, and package.stet limits which modules can look one up.
 - Races, lost replies, crashes and restarts, in simulation. Random shifts, and a confirmation that races two other calls, are compared with plain models of the brief.
 
-Each save goes over every setting's history. With 300 settings and 15,000 changes, a save or a screen took about 20 ms.
+Each save goes over every setting's history. With 300 settings and 15,000 changes, a save or a screen took about 20 ms. An open incident's screen slows with the square of its changes to any one setting: 0.4 s for 1,000, and 6 s for 4,000.
 
 ## Stet's parts
 The page uses the starter's look, data_table, dialog, toasts, menus, combobox, relative_time, icons and avatar. It leaves out tabs, since what to restore and what to leave should be seen together, and shortcuts, since a stray key mustn't confirm anything. The checklist isn't a data_table, because its rows mustn't be sorted or paged from under someone who is working through them. There's no part for charts, so the timeline is drawn by hand.

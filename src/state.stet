@@ -36,7 +36,9 @@ pub data Setting {
   is_retired: Bool = false,
   normal: Value,
   actual: Value,
-  stands_for: Int? = none,  // The number of the change that `actual` is there for, if any.
+  // The number of the change that `actual` is there for, if any. If that's withdrawn, it's in
+  // doubt.
+  stands_for: Int? = none,
   change_count: Size = 0,
   revision: Int = 1,  // This goes up whenever its actual or its proper value changes.
 }
