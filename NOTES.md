@@ -3,11 +3,6 @@
 ## Open questions
 The brief is silent on these. Each says what the app does today.
 
-- **Is "newest" the change that was made last, or logged last?** Logged last. The server numbers each setting's changes, so there are no ties and nobody's clock matters. A change can't be backdated.
-- **What if a change was logged by mistake?** Its author or a supervisor can withdraw it while its incident is open. It stays on record, but no longer counts towards the proper value. If the setting's recorded value was that change's, nobody knows what it's really at. It's then *in doubt* until someone confirms it or logs a change, even if that value is the proper one.
-- **Is a withdrawn value a leftover?** Once its incident has ended, yes, if nobody has put the setting back. It may really have been set, so it isn't dropped from the leftovers. If it was logged on top of an older leftover, the setting stays listed, but is no longer put down to the older incident.
-- **What if an incident was ended too soon?** It can be reopened. Its changes then count again, in their original order.
-- **May an engineer log a change to a setting that isn't listed?** No, since it would have no normal value to go back to. A supervisor has to add it first, so there can be several supervisors.
 - **What if a restoration was confirmed by mistake?** It can't be withdrawn. To list the setting again, someone has to log its real value against an incident.
 - **Should editing a unit change the saved values, or be refused?** Neither happens. If a setting whose normal value is "10" is given the unit "s", a logged "10" becomes "10 s", and someone is asked to change that to "10". A number that's being typed during the edit is saved in the new unit.
 - **Should edits to a setting's details, or to an incident's title or notes, be in the log?** They aren't, and the log shows present names. So any engineer can retitle an old incident, or a supervisor rename a setting, and its earlier entries read differently with no trace.
@@ -27,18 +22,23 @@ The brief is silent on these. Each says what the app does today.
 Nobody else sees anything. People get an account only by being invited.
 
 ### Values
-1. A setting's proper value is its newest change from a still-open incident, or its normal value if there is none.
+1. A setting's proper value is its newest change from a still-open incident, or its normal value if there is none. Newest means logged last: the server numbers each setting's changes, so there are no ties and nobody's clock matters.
 2. Only a supervisor adds a setting, or edits it or its normal value.
 3. Confirming a restoration is refused if the proper value has changed since the screen was loaded, even if it has changed back.
 4. Nobody is told to undo a change that an open incident still needs: a setting is only ever recorded as set to its proper value.
 5. No leftover is forgotten. A setting is listed for as long as it isn't at its proper value, or is in doubt.
 
+### Mistakes
+6. A change can be withdrawn while its incident is open. It stays on record, but no longer counts towards the proper value. If the setting's recorded value was that change's, nobody knows what it's really at. It's then *in doubt* until someone confirms it or logs a change, even if that value is the proper one.
+7. A withdrawn value is a leftover once its incident ends, if nobody has put the setting back. If it was logged on top of an older leftover, the setting is no longer put down to the older incident.
+8. An incident that has ended can be reopened. Its changes then count again, in their original order.
+
 ### The record
-6. A change is logged only against an open incident, and in the name of whoever logged it.
-7. A logged change is never rewritten or removed. It can only be marked as withdrawn, and only while its incident is open.
-8. Every new value of a setting, normal or actual, is in the log, and the log is never rewritten.
-9. Opening, ending or reopening an incident, and logging or withdrawing a change, is in the log too. Nothing is in it that wasn't done.
-10. Nothing is backdated. Each change, log entry, and incident's start and end has the time when it was saved.
+9. A change is logged only against an open incident, and in the name of whoever logged it. A setting that isn't listed takes no changes, since it has no normal value to go back to.
+10. A logged change is never rewritten or removed. It can only be marked as withdrawn.
+11. Every new value of a setting, normal or actual, is in the log, and the log is never rewritten.
+12. Opening, ending or reopening an incident, and logging or withdrawing a change, is in the log too. Nothing is in it that wasn't done.
+13. Nothing is backdated. Each change, log entry, and incident's start and end has the time when it was saved.
 
 ## Other rules that a user would notice
 - A new setting is taken to be at its normal value.
