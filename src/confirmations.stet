@@ -1,0 +1,1 @@
+// Withdrawing a confirmation that was made by mistake.
