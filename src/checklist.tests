@@ -9,7 +9,7 @@ import ./incidents { end_incident, open_incident, reopen_incident }
 import ./main { play }
 import ./people { engineer }
 import ./restoring { put_back }
-import ./standing { Standing }
+import ./standing { Leftover, Standing }
 
 type IncidentId = Int where 1 <= it <= 3
 type Level = low | usual | high
@@ -79,6 +79,16 @@ fn expect_no_surprise(tab: BrowserTab, heading: Str, first: Standing, now: Stand
 
 type Screen = overview | setting | storm | flood | fire
 
+fn address_of(screen: Screen, setting_id: Str) -> Text {
+  match screen {
+    :overview => "/"
+    :setting => "/settings/{setting_id}"
+    :storm => "/incidents/1"
+    :flood => "/incidents/2"
+    :fire => "/incidents/3"
+  }
+}
+
 test "a step never changes or vanishes unannounced" (screen: Screen, events: [Event; 4])
     with scenarios, test_tabs {
   set_time_limit(5m)
@@ -86,19 +96,43 @@ test "a step never changes or vanishes unannounced" (screen: Screen, events: [Ev
     (ann, other) = (engineer("ann"), signed_in("admin"))
     id = set_up(other)
     first = standing_of(ann, id)
-    tab = ann.open_tab(match screen {
-      :overview => "/"
-      :setting => "/settings/{id}"
-      :storm => "/incidents/1"
-      :flood => "/incidents/2"
-      :fire => "/incidents/3"
-    })
-
+    tab = ann.open_tab(address_of(screen, id))
     heading = if screen is :fire { "Leftovers from other incidents" } else { "To restore" }
     for event in events {
       _ = cause(other, tab, id, event) catch error { expect error.kind is :invalid }
       wait(15s)
       expect_no_surprise(tab, heading, first, standing_of(ann, id))
+    }
+  })
+}
+
+fn left_by(setting: Standing) -> Leftover? {
+  if setting.cause is some(:leftover(leftover)) { leftover } else { none }
+}
+
+test "whatever a step was for, confirming it by mistake loses nothing" (
+  screen: Screen,
+  events: [Event; 4],
+) with scenarios, test_tabs {
+  set_time_limit(5m)
+  play(() => {
+    (ann, other) = (engineer("ann"), signed_in("admin"))
+    id = set_up(other)
+    tab = ann.open_tab(address_of(screen, id))
+    for event in events {
+      _ = cause(other, tab, id, event) catch error { expect error.kind is :invalid }
+      wait(1m)
+      tab.reload()
+      was = standing_of(ann, id)
+      statement = "that {was.name} is set to {was.proper}"
+      if not tab.is_visible("Confirm {statement}") { continue }
+
+      tab.click("Confirm {statement}")
+      tab.click("Withdraw the confirmation {statement}")
+      tab.click("Withdraw it")
+      now = standing_of(ann, id)
+      expect now.status is :due and now.proper == was.proper and left_by(now) == left_by(was)
+      expect tab.is_visible("Confirm {statement}") and tab.count(css(".done")) == 0
     }
   })
 }
