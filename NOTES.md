@@ -3,7 +3,6 @@
 ## Open questions
 The brief is silent on these. Each says what the app does today.
 
-- **What if a restoration was confirmed by mistake?** It can't be withdrawn. To list the setting again, someone has to log its real value against an incident.
 - **Should editing a unit change the saved values, or be refused?** Neither happens. If a setting whose normal value is "10" is given the unit "s", a logged "10" becomes "10 s", and someone is asked to change that to "10". A number that's being typed during the edit is saved in the new unit.
 - **Should edits to a setting's details, or to an incident's title or notes, be in the log?** They aren't, and the log shows present names. So any engineer can retitle an old incident, or a supervisor rename a setting, and its earlier entries read differently with no trace.
 
@@ -15,7 +14,7 @@ The brief is silent on these. Each says what the app does today.
 | See every setting, incident and log entry | yes | yes | yes |
 | Open, edit, end and reopen incidents | | yes | yes |
 | Log changes and confirm restorations | | yes | yes |
-| Withdraw a change | | their own | anyone's |
+| Withdraw a change or a confirmation | | their own | anyone's |
 | Add and edit settings, and their normal values | | | yes |
 | Invite and rename people, give roles, disable accounts, see email addresses | | | yes |
 
@@ -32,13 +31,16 @@ Nobody else sees anything. People get an account only by being invited.
 6. A change can be withdrawn while its incident is open. It stays on record, but no longer counts towards the proper value. If the setting's recorded value was that change's, nobody knows what it's really at. It's then *in doubt* until someone confirms it or logs a change, even if that value is the proper one.
 7. A withdrawn value is a leftover once its incident ends, if nobody has put the setting back. If it was logged on top of an older leftover, the setting is no longer put down to the older incident.
 8. An incident that has ended can be reopened. Its changes then count again, in their original order.
+9. A confirmation can be withdrawn once, until a change is logged to its setting or that's confirmed again. No incident need be open. Confirmations from before the app could do this can't be withdrawn.
+10. A setting whose confirmation was withdrawn is in doubt, so it stays listed until someone confirms it or logs a change to it. It's put down to the same incident, if any, as before that confirmation.
+11. Withdrawing a confirmation changes no proper value, and no earlier log entry.
 
 ### The record
-9. A change is logged only against an open incident, and in the name of whoever logged it. A setting that isn't listed takes no changes, since it has no normal value to go back to.
-10. A logged change is never rewritten or removed. It can only be marked as withdrawn.
-11. Every new value of a setting, normal or actual, is in the log, and the log is never rewritten.
-12. Opening, ending or reopening an incident, and logging or withdrawing a change, is in the log too. Nothing is in it that wasn't done.
-13. Nothing is backdated. Each change, log entry, and incident's start and end has the time when it was saved.
+12. A change is logged only against an open incident, and in the name of whoever logged it. A setting that isn't listed takes no changes, since it has no normal value to go back to.
+13. A logged change is never rewritten or removed. It can only be marked as withdrawn.
+14. Every new value of a setting, normal or actual, is in the log, and the log is never rewritten.
+15. Opening, ending or reopening an incident, logging a change, and withdrawing a change or a confirmation, is in the log too. Nothing is in it that wasn't done.
+16. Nothing is backdated. Each change, log entry, and incident's start and end has the time when it was saved.
 
 ## Other rules that a user would notice
 - A new setting is taken to be at its normal value.
@@ -50,6 +52,7 @@ Nobody else sees anything. People get an account only by being invited.
 - Ending or reopening an incident is refused if someone has ended or reopened it, or logged or withdrawn one of its changes, since it was shown.
 - An incident can end before its settings are restored. Its screen shows them as they stand now, and not as they stood when it ended.
 - A leftover is put down to the incident that last needed its value, and its age counts from when that ended.
+- A setting whose confirmation was withdrawn still shows the confirmed value as "Set to", and is marked as to restore.
 - A step on an engineer's screen never changes unannounced, even if they end its incident themselves. If it's overtaken, or its setting's name, system or instructions are edited, a warning takes its place until they've read it.
 - Only supervisors change people's names, and the log shows the present name of each person, setting and incident.
 - The overview's timeline covers at most a week. It has the incidents that are open, ended in that week, or still have leftovers.

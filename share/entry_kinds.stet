@@ -1,11 +1,12 @@
 // What the log records.
-pub table Kind  | label: Str {
-  changed       | "Changed"
-  restored      | "Restored"
-  withdrawn     | "Change withdrawn"
-  opened        | "Incident opened"
-  ended         | "Incident ended"
-  reopened      | "Incident reopened"
-  setting_added | "Setting added"
-  new_normal    | "New normal value"
+pub table Kind           | label: Str {
+  changed                | "Changed"
+  restored               | "Restored"
+  withdrawn              | "Change withdrawn"
+  opened                 | "Incident opened"
+  ended                  | "Incident ended"
+  reopened               | "Incident reopened"
+  setting_added          | "Setting added"
+  new_normal             | "New normal value"
+  confirmation_withdrawn | "Confirmation withdrawn"
 }

@@ -2,7 +2,7 @@
 // them. `State.rules` stops a mutation that forgets to ask.
 import calls
 import ./roles { Role }
-import ./state { Change }
+import ./state { Stamp }
 
 pub fn may_supervise(rank: Int) -> Bool { rank >= Role.supervisor.rank() }
 
@@ -15,6 +15,7 @@ pub fn check_may_work(rank: Int) {
   }
 }
 
-pub fn may_withdraw(user_id: Str, rank: Int, change: Change) -> Bool {
-  may_supervise(rank) or (may_work(rank) and change.logged.by == user_id)
+// `made` is the stamp on a change or a confirmation.
+pub fn may_withdraw(user_id: Str, rank: Int, made: Stamp) -> Bool {
+  may_supervise(rank) or (may_work(rank) and made.by == user_id)
 }

@@ -5,6 +5,7 @@ import ./account { joined, mailed_code, signed_in }
 import ./changes
 import ./catalog { add_setting }
 import ./changes { log_change }
+import ./confirmations { confirmed_step, withdraw_confirmation }
 import ./incidents { end_incident, open_incident, reopen_incident }
 import ./main { play }
 import ./restoring { leftover_refresh, put_back, step_for }
@@ -19,6 +20,7 @@ test "each route keeps users apart" with scenarios {
     :shared("/_calls/account/join"),
     :shared("/_calls/reset/*"),
     :shared("/_calls/changes/*"),
+    :shared("/_calls/confirmations/*"),
     :shared("/_calls/history/search"),
     :shared("/log.csv"),
     :shared("/_calls/incidents/*"),
@@ -76,6 +78,9 @@ test "an engineer's work doesn't show their email address to anyone but a superv
       expect bo.send(Server.restoring.confirm(shown)) fails e and e.code == "out_of_date"
       expect end_incident(bo, 1) fails e and e.kind is :invalid
       expect bo.send(Server.changes.withdraw(refresh, 2)) fails e and e.kind is :forbidden
+      end_incident(annie, 2)
+      expect withdraw_confirmation(bo, confirmed_step(annie, refresh)) fails e
+        and e.kind is :forbidden
     },
     except: ["POST /_calls/account/sign_in"],  // The outsiders would try her real password.
   )
@@ -85,7 +90,7 @@ test "an engineer's work doesn't show their email address to anyone but a superv
 const not_for_viewers = """
   /_calls/* except /_calls/account/* /_calls/reset/* /_calls/catalog/list /_calls/catalog/one
   /_calls/changes/choices /_calls/incidents/list /_calls/incidents/one /_calls/overview/get
-  /_calls/history/search /_calls/session /_calls/sign_out /_calls/live
+  /_calls/history/search /_calls/confirmations/latest /_calls/session /_calls/sign_out /_calls/live
   """
 
 // This is called for each of two users, on one server. If the test can't make an export work, it
@@ -104,6 +109,7 @@ fn set_up_users(name: Str) -> Customer {
   flood = open_incident(user, "Flood {name}")
   log_change(user, flood, setting, "5")
   end_incident(user, flood)
+  withdraw_confirmation(user, confirmed_step(user, setting))
   put_back(user, setting)
 
   Customer {

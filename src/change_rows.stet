@@ -61,7 +61,8 @@ fn describe(db: State, user: User, setting_id: Str, number: Int, change: Change)
     reason: change.reason,
     logged: account.signature(db, change.logged),
     fate: fate_of(db, setting_id, number, change),
-    may_withdraw: proper.counts(db, change) and access.may_withdraw(user.id, user.role, change),
+    may_withdraw: proper.counts(db, change)
+      and access.may_withdraw(user.id, user.role, change.logged),
   }
 }
 

@@ -87,6 +87,7 @@ export mutation log(
     stands_for: number,
     change_count: number,
     revision: setting.revision + 1,
+    confirmation: none,
   }
 
   db.settings.put(setting_id, changed)
@@ -122,7 +123,7 @@ export mutation withdraw(edit db: State, edit tx: Tx, setting_id: Text, number: 
 
   access.check_may_work(tx.role)
   change = db.changes.get((setting_id, number)) else fail calls.not_found("There's no such change.")
-  if not access.may_withdraw(tx.user_id, tx.role, change) {
+  if not access.may_withdraw(tx.user_id, tx.role, change.logged) {
     fail calls.forbidden("Only whoever logged a change, or a supervisor, can withdraw it.")
   }
 

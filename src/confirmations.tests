@@ -1,9 +1,86 @@
 import test_tabs { css }
-import server/scenarios { kill, start, wait }
-import ./catalog { standing_of }
+import server/scenarios { TestClient, kill, start, wait }
+import ./account { signed_in }
+import ./catalog { add_setting, set_normal_to, standing_of }
+import ./changes { log_change }
+import ./incidents { end_incident, open_incident, reopen_incident }
 import ./main { play }
-import ./people { engineer }
-import ./restoring { leftover_refresh }
+import ./people { engineer, invited }
+import ./restoring { Step, leftover_refresh, step_for }
+import ./standing { Standing }
+import ./overview
+
+// Confirms the setting's step, and returns that.
+pub fn confirmed_step(client: TestClient, setting_id: Str) -> Step {
+  step = step_for(client, setting_id)
+  client.send(Server.restoring.confirm(step))
+  step
+}
+
+pub fn withdraw_confirmation(client: TestClient, step: Step) {
+  client.send(Server.confirmations.withdraw(step.setting_id, step.revision))
+}
+
+fn left_by(setting: Standing) -> Text? {
+  if setting.cause is some(:leftover(leftover)) { leftover.incident.title } else { none }
+}
+
+test "a confirmation is withdrawn once, by whoever made it or a supervisor" with scenarios {
+  play(() => {
+    (ann, bo, (vi, _)) = (engineer("ann"), engineer("bo"), invited("vi", :viewer))
+    step = confirmed_step(ann, leftover_refresh(ann))
+    for other in [bo, vi] {
+      expect withdraw_confirmation(other, step) fails e and e.kind is :forbidden
+    }
+
+    expect standing_of(ann, step.setting_id).status is :normal
+    withdraw_confirmation(each(signed_in("admin"), copy ann), step)
+    expect withdraw_confirmation(ann, step) fails e
+      and e.message == "That confirmation has already been withdrawn."
+  })
+}
+
+test "a confirmation can't be withdrawn once its setting is changed or confirmed again"
+    with scenarios {
+  play(() => {
+    (ann, bo) = (engineer("ann"), engineer("bo"))
+    refresh = leftover_refresh(ann)
+    (first, fire) = (confirmed_step(ann, refresh), open_incident(bo, "Fire"))
+    log_change(bo, fire, refresh, "5")
+    expect withdraw_confirmation(ann, first) fails e
+      and e.message == "A confirmation can't be withdrawn once a change has been logged to Refresh."
+    expect standing_of(ann, refresh) is Standing { actual: "5 s", status: :held, .. }
+
+    end_incident(bo, fire)
+    second = confirmed_step(ann, refresh)
+    expect withdraw_confirmation(ann, first) fails e
+      and e.message == "A confirmation can't be withdrawn once Refresh has been confirmed again."
+    withdraw_confirmation(ann, second)
+    expect left_by(standing_of(ann, refresh)) == "Fire"
+  })
+}
+
+test "a withdrawn confirmation leaves the older leftover listed, whatever its proper value becomes"
+    with scenarios {
+  play(() => {
+    (ann, refresh) = (engineer("ann"), add_setting("Refresh", "10"))
+    (storm, fire) = (open_incident(ann, "Storm"), open_incident(ann, "Fire"))
+    log_change(ann, storm, refresh, "5")
+    log_change(ann, fire, refresh, "2")
+    end_incident(ann, fire)
+    step = confirmed_step(ann, refresh)
+    end_incident(ann, storm)
+    withdraw_confirmation(ann, step)
+
+    for normal in ["10", "2", "5"] {
+      set_normal_to(refresh, normal)
+      [listed] = ann.send(Server.overview.get()).due else never
+      expect listed.proper == "{normal} s" and left_by(listed) == "Fire"
+    }
+  })
+}
+
+// ## Through the page
 
 const confirm_refresh = "Confirm that Refresh is set to 10 s"
 const withdraw_refresh = "Withdraw the confirmation that Refresh is set to 10 s"

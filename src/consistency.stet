@@ -30,6 +30,12 @@ fn is_within_reach(db: State, id: Str, number: Int, change: Change) -> Bool {
 // While a setting is known to be at its proper value, it stands for the change that gives that. It
 // then goes on standing for that one, which is how a leftover is traced to its incident.
 fn is_accounted_for(db: State, id: Str, setting: Setting) -> Bool {
+  // Withdrawing a confirmation takes the setting back to the change that it stood for before.
+  if setting.confirmation is some(latest) {
+    if latest.stood_for is some(number) and not db.changes.has((id, number)) { return false }
+    if latest.is_withdrawn { return setting.stands_for == latest.stood_for }
+  }
+
   wanted = proper.of(db, id, setting)
   if proper.is_at(db, id, setting, wanted.value) { return setting.stands_for == wanted.change }
 
@@ -57,13 +63,14 @@ pub proof fn nothing_newer_is_live(db: State, id: Str, setting: Setting, number:
 }
 
 // An incident is only blamed for a leftover once it has ended, and for a value that it asked for.
+// If a confirmation was withdrawn, the recorded value is still the one that was confirmed.
 pub proof fn leftover_is_its_incidents(db: State, shown: Standing) {
   require holds(db) and standing.is_true(db, shown)
   claim if shown.cause is some(:leftover(left)) {
     db.incidents.row(left.incident.id)?.ended?.at == left.since and any number: Int {
       db.changes.row((shown.id, number)) is some(change)
         and change.incident_id == left.incident.id
-        and change.value == shown.actual
+        and (change.value == shown.actual or shown.has_withdrawn_confirmation)
     }
   }
 }

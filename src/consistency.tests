@@ -1,5 +1,5 @@
 // No mutation can save rows like these, so only these tests would notice a check that was too lax.
-import ./rules { edit_refresh, sample_state }
+import ./rules { confirmed_state, edit_confirmation, edit_refresh, sample_state, take_back }
 
 fn passes(make_edit: fn(edit State)) -> Bool {
   var db = sample_state()
@@ -29,4 +29,14 @@ test "a setting that's at its proper value stands for the change that gives it" 
   }))
 
   expect is_passed == (stands_for == 1)
+}
+
+test "a confirmation leads back to a change, which the setting stands for once it's withdrawn" {
+  var db = confirmed_state()
+  is_withdrawn = each(true, false)
+  if is_withdrawn { _ = take_back(edit db) }
+
+  stood_for: Int? = each(some(2), none, some(3))
+  edit_confirmation(edit db, confirmation => { confirmation.stood_for = stood_for })
+  expect check_all(db) == if is_withdrawn { stood_for == 2 } else { stood_for != 3 }
 }

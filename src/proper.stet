@@ -30,12 +30,15 @@ pub fn counts(db: State, change: state.Change) -> Bool {
   change.withdrawn is none and db.is_open(change.incident_id)
 }
 
-// Whether the setting's recorded value is that of a withdrawn change. That may never have been
-// made, so someone has to go and look, even if the value is the proper one.
+// Whether the setting's recorded value is that of a withdrawn change or confirmation. It may never
+// have been set, so someone has to go and look, even if the value is the proper one.
 pub fn is_in_doubt(db: State, id: Str, setting: Setting) -> Bool {
   claim result
-    == (setting.stands_for is some(number) and db.changes.row((id, number))?.withdrawn is not none)
+    == ((setting.confirmation is some(latest) and latest.is_withdrawn)
+      or (setting.stands_for is some(number)
+        and db.changes.row((id, number))?.withdrawn is not none))
 
+  if setting.has_withdrawn_confirmation() { return true }
   number = setting.stands_for else return false
   db.changes.get((id, number))?.withdrawn is not none
 }

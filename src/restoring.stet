@@ -5,7 +5,7 @@ import server/backend { Tx }
 import ./access
 import ./proper
 import ./roles { Role }
-import ./state { Entry, Setting, State }
+import ./state { Confirmation, Entry, Setting, State }
 
 // What a screen told someone to do, and the setting's revision when it did.
 pub data Step { setting_id: Text, value: Text, revision: Int }
@@ -41,6 +41,11 @@ export mutation confirm(edit db: State, edit tx: Tx, shown: Step) {
     actual: wanted.value,
     stands_for: wanted.change,
     revision,
+    confirmation: Confirmation {
+      revision: shown.revision,
+      made: state.stamp(tx),
+      stood_for: setting.stands_for,
+    },
   })
 
   db.record(Entry {
@@ -54,7 +59,7 @@ export mutation confirm(edit db: State, edit tx: Tx, shown: Step) {
 }
 
 // A restoration is logged under the incident whose value it clears away, if there is one.
-fn incident_behind(db: State, id: Str, setting: Setting) -> Int? {
+pub fn incident_behind(db: State, id: Str, setting: Setting) -> Int? {
   db.changes.get((id, try setting.stands_for))?.incident_id
 }
 

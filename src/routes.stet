@@ -5,6 +5,7 @@ import ./account
 import ./account_mail
 import ./catalog
 import ./changes
+import ./confirmations
 import ./history
 import ./incidents
 import ./log_sheet
@@ -26,6 +27,7 @@ pub fn add(edit router: backend.Router) {
   account.add_routes(edit router)
   catalog.add_routes(edit router)
   changes.add_routes(edit router)
+  confirmations.add_routes(edit router)
   history.add_routes(edit router)
   incidents.add_routes(edit router)
   log_sheet.add_route(edit router)

@@ -4,7 +4,7 @@ import server/saved_state { Tx }
 import ../share/entry_kinds { Kind }
 import ./proper
 import ./roles { Role }
-import ./state { Change, Entry, Setting, Stamp, State }
+import ./state { Change, Confirmation, Entry, Setting, Stamp, State }
 import ./titles
 
 // ## Who may do what
@@ -24,8 +24,8 @@ pub fn only_supervisors_rename(before: State, after: State, tx: Tx) -> Bool {
 pub fn only_supervisors_set_normals(before: State, after: State, tx: Tx) -> Bool {
   is_supervisor(tx) or after.settings.all_changes(before.settings, (_, was, now) => {
     (some(earlier), some(setting)) = (was, now) else return false
-    Setting { actual, stands_for, change_count, revision, .. } = setting
-    setting == Setting { ..earlier, actual, stands_for, change_count, revision }
+    Setting { actual, stands_for, change_count, revision, confirmation, .. } = setting
+    setting == Setting { ..earlier, actual, stands_for, change_count, revision, confirmation }
   })
 }
 
@@ -47,16 +47,28 @@ pub fn only_proper_values_are_set(before: State, after: State) -> Bool {
   })
 }
 
-// What a setting stands for can only be changed while it's at its proper value.
+// What a setting stands for can only be changed while it's at its proper value, or by withdrawing
+// its confirmation.
 pub fn leftovers_keep_their_incidents(before: State, after: State) -> Bool {
   after.settings.all_changes(before.settings, (id, was, now) => {
     setting = now else return true
-    was?.stands_for == setting.stands_for or setting.actual == proper.of(after, id, setting).value
+    was?.stands_for == setting.stands_for
+      or setting.actual == proper.of(after, id, setting).value
+      or is_taken_back(was, setting)
   })
+}
+
+// Whether its confirmation has just been withdrawn, and it stands for what it did before that one.
+fn is_taken_back(was: Setting?, now: Setting) -> Bool {
+  latest = was?.confirmation else return false
+  not latest.is_withdrawn
+    and now.confirmation == Confirmation { ..latest, is_withdrawn: true }
+    and now.stands_for == latest.stood_for
 }
 
 // A withdrawn change may never have been made, so nobody knows what its setting is really at. The
 // setting goes on standing for it, and so stays listed, until someone says that they've set it.
+// Withdrawing a confirmation only swaps one doubt for another.
 pub fn doubts_are_only_settled_by_people(before: State, after: State) -> Bool {
   after.settings.all_changes(before.settings, (id, was, now) => {
     (some(number), some(setting)) = (was?.stands_for, now) else return true
@@ -64,8 +76,31 @@ pub fn doubts_are_only_settled_by_people(before: State, after: State) -> Bool {
       return true
     }
 
+    if is_taken_back(was, setting) { return true }
     entry = new_entry(before, after) else return false
     entry.setting_id == id and entry.kind is :changed | :restored and entry.to == setting.actual
+  })
+}
+
+// Any confirmation can be withdrawn, until the setting is set again. Nothing but that gets rid of
+// one that has been withdrawn either, so its setting stays listed until then.
+pub fn confirmations_follow_the_log(before: State, after: State, tx: Tx) -> Bool {
+  after.settings.all_changes(before.settings, (id, was, now) => {
+    setting = now else return true
+    earlier = was else return setting.confirmation is none
+    entry = new_entry(before, after)
+    match if entry?.setting_id == id { entry?.kind } else { none } {
+      some(:restored) => setting.revision > earlier.revision
+        and setting.confirmation == Confirmation {
+          revision: earlier.revision,
+          made: Stamp { at: tx.now, by: tx.user_id },
+          stood_for: earlier.stands_for,
+        }
+      some(:confirmation_withdrawn) => is_taken_back(earlier, setting)
+        and (earlier.confirmation?.made.by == tx.user_id or is_supervisor(tx))
+      some(:changed) => setting.confirmation is none
+      else => setting.confirmation == earlier.confirmation
+    }
   })
 }
 
@@ -250,6 +285,7 @@ fn is_true_of_setting(before: State, after: State, entry: Entry, id: Str) -> Boo
       and entry.to == now.actual
       and not proper.is_at(before, id, was, now.actual)
       and proper.is_at(after, id, now, proper.of(before, id, was).value)
+    :confirmation_withdrawn => entry.from == was.actual and is_taken_back(was, now)
     :changed => now.change_count > was.change_count
       and after.changes.get((id, now.change_count)) is some(change)
       and entry.incident_id == change.incident_id

@@ -2,7 +2,7 @@
 // rule were weakened or removed.
 import server/saved_state
 import ./revisions
-import ./state { Change, Entry, Incident, Name, Setting, Stamp, Value }
+import ./state { Change, Confirmation, Entry, Incident, Name, Setting, Stamp, Value }
 
 const by_ann = Stamp { at: Moment.epoch(), by: "ann" }
 
@@ -130,10 +130,20 @@ test "a viewer changes nothing" {
     == refusal
 }
 
+fn mark_confirmed(edit setting: Setting) {
+  setting.confirmation = Confirmation {
+    revision: setting.revision,
+    made: by_ann,
+    stood_for: setting.stands_for,
+  }
+
+  setting.revision += 1
+}
+
 fn set_refresh(edit db: State, actual: Value) {
   edit_refresh(edit db, setting => {
+    mark_confirmed(edit setting)
     setting.actual = actual
-    setting.revision += 1
   })
 
   db.record(entry_for(:restored, "5", actual))
@@ -166,7 +176,11 @@ test "a withdrawn value is in doubt until someone sets the setting" {
   )
 
   broken = broken_rule(:engineer, db => {
-    edit_refresh(edit db, setting => { setting.stands_for = 1 })
+    edit_refresh(edit db, setting => {
+      mark_confirmed(edit setting)
+      setting.stands_for = 1
+    })
+
     if logged is some(entry) { db.record(entry) }
   }, before: doubtful)
 
@@ -430,4 +444,99 @@ test "every entry is of something that was done" {
     db.record(Entry { ..idle, setting_id: "zoom" })
     withdraw(edit db, "refresh", 1)
   }) == refusal
+}
+
+// ## Confirmations
+
+const confirmation_rule = "a confirmation stands until it's withdrawn, or the setting is set again"
+
+// Gives the sample once someone has confirmed that the refresh is at 2, for the storm.
+pub fn confirmed_state(by: Str = "ann") -> State {
+  var confirmed = sample_state()
+  set_refresh(edit confirmed, "2")
+  edit_refresh(edit confirmed, setting => { setting.stands_for = 1 })
+  edit_confirmation(edit confirmed, confirmation => { confirmation.made.by = by })
+  confirmed
+}
+
+pub fn edit_confirmation(edit db: State, make_edit: fn(edit Confirmation)) {
+  edit_refresh(edit db, setting => {
+    if edit setting.confirmation is some(confirmation) { make_edit(edit confirmation) }
+  })
+}
+
+// Withdraws the confirmation, without saying so in the log.
+pub fn take_back(edit db: State) -> Entry {
+  edit_confirmation(edit db, confirmation => { confirmation.is_withdrawn = true })
+  edit_refresh(edit db, setting => { setting.stands_for = 2 })
+  Entry { ..entry_for(:confirmation_withdrawn, "2", none), incident_id: flood }
+}
+
+fn withdraw_confirmation(edit db: State) {
+  entry = take_back(edit db)
+  db.record(entry)
+}
+
+test "a confirmation is saved with all that it takes to withdraw it" {
+  expect broken_rule(:engineer, db => {
+    set_refresh(edit db, "2")
+    match each("missing", "step", "stamp", "incident") {
+      "missing" => edit_refresh(edit db, setting => { setting.confirmation = none })
+      "step" => edit_confirmation(edit db, it => { it.revision = 7 })
+      "stamp" => edit_confirmation(edit db, it => { it.made = not_now_by_ann[each(0, 1)] })
+      else => edit_confirmation(edit db, it => { it.stood_for = 1 })
+    }
+  }) == confirmation_rule
+}
+
+test "a confirmation is only withdrawn by its author or a supervisor" {
+  (role, by) = (each(Role.engineer, Role.supervisor), each("ann", "bo"))
+  expect broken_rule(role, db => withdraw_confirmation(edit db), before: confirmed_state(by: by))
+    == if role is :supervisor or by == "ann" { none } else { some(confirmation_rule) }
+}
+
+test "a confirmation is withdrawn once, in the log, and gives the setting back its incident" {
+  before = confirmed_state()
+  expect broken_rule(:engineer, db => { _ = take_back(edit db) }, before: before)
+    == confirmation_rule
+
+  untrue = "every entry is of something that was done"
+  expect broken_rule(:engineer, db => {
+    withdraw_confirmation(edit db)
+    edit_refresh(edit db, setting => { setting.stands_for = each(some(1), none) })
+  }, before: before) == untrue
+
+  expect broken_rule(:engineer, db => {
+    entry = take_back(edit db)
+    db.record(Entry { ..entry, from: "7" })
+  }, before: before) == untrue
+
+  var withdrawn = copy before
+  withdraw_confirmation(edit withdrawn)
+  expect broken_rule(:engineer, db => withdraw_confirmation(edit db), before: withdrawn) == untrue
+}
+
+test "a withdrawn confirmation is in doubt until someone sets the setting" {
+  var before = confirmed_state()
+  withdraw_confirmation(edit before)
+  expect broken_rule(:supervisor, db => {
+    if each(true, false) { set_normal(edit db, "2") }
+    if each(true, false) {
+      edit_refresh(edit db, setting => { setting.confirmation = none })
+    } else {
+      edit_confirmation(edit db, confirmation => { confirmation.is_withdrawn = false })
+    }
+  }, before: before) == confirmation_rule
+}
+
+test "a new change leaves no confirmation to withdraw" {
+  is_cleared = each(true, false)
+  broken = broken_rule(:engineer, db => {
+    add_change(edit db, 3, change_to("2", storm))
+    if is_cleared {
+      edit_refresh(edit db, setting => { setting.confirmation = none })
+    }
+  }, before: confirmed_state())
+
+  expect broken == if is_cleared { none } else { some(confirmation_rule) }
 }

@@ -17,7 +17,7 @@ pub data Leftover { incident: IncidentName, since: Moment }
 
 pub Leftover is fields.Fields
 
-// Why a setting is due.
+// Why a setting is due. What's `withdrawn` is a change or a confirmation.
 pub type Cause = leftover(Leftover) | withdrawn | reopened | new_normal
 
 pub Cause is fields.Fields
@@ -35,6 +35,7 @@ pub data Standing {
   proper: Text,
   needed_by: IncidentName?,  // none if the proper value is the normal one
   cause: Cause?,
+  has_withdrawn_confirmation: Bool,
   step: Step,
 }
 
@@ -83,6 +84,7 @@ pub fn of(db: State, id: Str, setting: Setting) -> Standing {
     actual: setting.actual,
     proper: wanted.value,
     cause: cause_of(db, id, setting, wanted),
+    has_withdrawn_confirmation: setting.has_withdrawn_confirmation(),
     step: Step { setting_id: id, value: wanted.value, revision: setting.revision },
     needed_by: wanted.change.map(
       number => incident_name(db, change_of(db, id, number).incident_id)
@@ -100,14 +102,13 @@ fn cause_of(db: State, id: Str, setting: Setting, wanted: Proper) -> Cause? {
   if proper.is_at(db, id, setting, wanted.value) { return none }
 
   if setting.stands_for is some(number) {
-    Change { incident_id, withdrawn, .. } = change_of(db, id, number)
+    incident_id = change_of(db, id, number).incident_id
     if db.incidents.get(incident_id)?.ended is some(ended) {
       return :leftover(Leftover { incident: incident_name(db, incident_id), since: ended.at })
     }
-
-    if withdrawn is not none { return :withdrawn }
   }
 
+  if proper.is_in_doubt(db, id, setting) { return :withdrawn }
   if wanted.change is none { :new_normal } else { :reopened }
 }
 
@@ -167,6 +168,7 @@ spec fn describes(db: State, shown: Standing, setting: Setting) -> Bool {
     proper: value,
     needed_by,
     cause,
+    has_withdrawn_confirmation,
     step,
   } = shown
 
@@ -187,6 +189,7 @@ spec fn describes(db: State, shown: Standing, setting: Setting) -> Bool {
     }
     and (cause is some(:leftover(_))) == is_left_over(db, id, setting)
     and explains(db, cause, id, setting)
+    and has_withdrawn_confirmation == (setting.confirmation is some(latest) and latest.is_withdrawn)
 }
 
 spec fn explains(db: State, cause: Cause?, id: Str, setting: Setting) -> Bool {

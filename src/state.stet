@@ -41,7 +41,18 @@ pub data Setting {
   stands_for: Int? = none,
   change_count: Size = 0,
   revision: Int = 1,  // This goes up whenever its actual or its proper value changes.
+  confirmation: Confirmation? = none,  // Its latest, unless a change has been logged since.
 }
+
+// Someone's word that they had put a setting back.
+pub data Confirmation {
+  revision: Int,  // That of the step that they confirmed. No step can be confirmed twice.
+  made: Stamp,
+  stood_for: Int?,             // What the setting stood for until then.
+  is_withdrawn: Bool = false,  // It was made by mistake, so the setting is in doubt.
+}
+
+pub fn Setting.has_withdrawn_confirmation(self) -> Bool { @confirmation?.is_withdrawn == true }
 
 pub data SettingIndexes { name: store.Index<(Text, Text)> }
 
@@ -266,6 +277,12 @@ pub State is saved_state.Stored {
       rules.entries_are_true(before, after),
     )
     proved require kept_truth
+
+    kept_confirmations = tx.keeps_rule(
+      "a confirmation stands until it's withdrawn, or the setting is set again",
+      rules.confirmations_follow_the_log(before, after, tx),
+    )
+    proved require kept_confirmations
   }
 
   // A new release starts by running this with an empty `before`. Changes are proved to keep it
