@@ -1,3 +1,4 @@
+import tasks
 import test_tabs { css }
 import server/scenarios { TestClient, kill, start, wait }
 import ./account { signed_in }
@@ -6,7 +7,7 @@ import ./changes { log_change }
 import ./incidents { end_incident, open_incident, reopen_incident }
 import ./main { play }
 import ./people { engineer, invited }
-import ./restoring { Step, leftover_refresh, step_for }
+import ./restoring { Lag, Step, leftover_refresh, post_after, step_for }
 import ./standing { Standing }
 import ./overview
 
@@ -77,6 +78,46 @@ test "a withdrawn confirmation leaves the older leftover listed, whatever its pr
       [listed] = ann.send(Server.overview.get()).due else never
       expect listed.proper == "{normal} s" and left_by(listed) == "Fire"
     }
+  })
+}
+
+test "of two people who withdraw a confirmation at once, one succeeds" (lags: [Lag; 2])
+    with scenarios {
+  play(() => {
+    team = [engineer("ann"), signed_in("admin")]
+    step = confirmed_step(team[0], leftover_refresh(team[0]))
+    withdrawing = Server.confirmations.withdraw(step.setting_id, step.revision)
+    replies = tasks.map_index(team.size, i => post_after(lags[i], team[i], withdrawing))
+    expect replies.count(reply => reply.status() < 300) == 1
+    expect replies.count(reply => reply.contains("already been withdrawn")) == 1
+  })
+}
+
+test "a withdrawal that races a new change never puts that in doubt" (lags: [Lag; 2])
+    with scenarios {
+  play(() => {
+    (ann, bo) = (engineer("ann"), engineer("bo"))
+    refresh = leftover_refresh(ann)
+    withdrawing = Server.confirmations.withdraw(refresh, confirmed_step(ann, refresh).revision)
+    logging = Server.changes.log(open_incident(bo, "Fire"), refresh, "5")
+    _ = tasks.all(
+      () => post_after(lags[0], ann, withdrawing),
+      () => post_after(lags[1], bo, logging),
+    )
+    expect standing_of(ann, refresh) is Standing { actual: "5 s", status: :held, .. }
+  })
+}
+
+test "a withdrawal is saved, and isn't refused as a repeat, if the server crashes or its disk fails"
+    with scenarios {
+  play(() => {
+    ann = engineer("ann")
+    step = confirmed_step(ann, leftover_refresh(ann))
+    withdrawing = Server.confirmations.withdraw(step.setting_id, step.revision)
+    same_call = ann.with_header("idempotency-key", "k1")
+    _ = simulate(() => same_call.post_call(withdrawing))
+    same_call.send(withdrawing)
+    expect left_by(standing_of(ann, step.setting_id)) == "Storm"
   })
 }
 

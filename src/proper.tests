@@ -3,6 +3,7 @@ import server/scenarios { TestClient }
 import ./account { signed_in }
 import ./catalog { add_setting, set_normal_to }
 import ./changes { log_change }
+import ./confirmations { withdraw_confirmation }
 import ./incidents { end_incident, open_incident, reopen_incident }
 import ./main { play }
 import ./restoring { Step, step_for }
@@ -12,7 +13,9 @@ import ./overview
 // With so few of each, random moves often collide.
 type IncidentId = Int where 1 <= it <= 3
 type Which = Int where 0 <= it <= 1
-type Age = Int where 0 <= it <= 1  // How many of its setting's changes are newer than a change.
+
+// How many of its setting's changes, or confirmations, are newer.
+type Age = Int where 0 <= it <= 1
 type Level = low | usual | high
 
 type Move =
@@ -22,11 +25,20 @@ type Move =
   | withdraw(Which, Age)
   | load_screen(Which)
   | confirm(Which)
+  | put_back(Which)  // This loads the screen first, so it's seldom refused.
+  | withdraw_confirmation(Which, Age)
 
 data Logged { incident: Int, level: Level, is_withdrawn: Bool = false }
 
 // Someone's word that they had set a value. `change` is its place in `changes`, if they logged it.
-data Report { level: Level, change: Int? = none }
+// Otherwise they confirmed the step `confirmed`.
+data Report {
+  level: Level,
+  change: Int? = none,
+  confirmed: Step? = none,
+  was_needed_for: Int? = none,
+  is_withdrawn: Bool = false,
+}
 
 data Knob {
   id: Text,
@@ -49,15 +61,22 @@ fn Model.needed(self, knob: Knob) -> List<Logged> { knob.changes.filter(change =
 
 fn Model.proper(self, knob: Knob) -> Level { @needed(knob).last()?.level else knob.normal }
 
-// What the real setting is at, if no withdrawn change was ever made.
+// What the real setting is at, if nothing that was withdrawn was ever done.
 fn Knob.without_mistakes(self) -> Level {
-  believed = @reports.filter(it => not (it.change is some(i) and @changes[i].is_withdrawn))
+  believed = @reports.filter(it => {
+    not it.is_withdrawn and not (it.change is some(i) and @changes[i].is_withdrawn)
+  })
+
   believed.last()?.level else :usual
+}
+
+fn Knob.confirmed_step(self, age: Age) -> Step? {
+  @reports.filter_map(it => it.confirmed).reversed().get(age)
 }
 
 fn Model.is_in_place(self, knob: Knob) -> Bool {
   is_in_doubt = knob.last_needed_for is some(place) and knob.changes[place].is_withdrawn
-  knob.actual == @proper(knob) and not is_in_doubt
+  knob.actual == @proper(knob) and not is_in_doubt and knob.reports.last()?.is_withdrawn != true
 }
 
 fn Model.left_by(self, knob: Knob) -> Int? {
@@ -86,13 +105,28 @@ fn Model.make(edit self, move: Move) -> Bool {
       @knobs[which].changes[place].is_withdrawn = true
     }
     :load_screen(which) => @knobs[which].is_screen_stale = false
-    :confirm(which) => {
+    :confirm(which) | :put_back(which) => {
+      if move is :put_back(_) { @knobs[which].is_screen_stale = false }
       wanted = @proper(@knobs[which])
       if @knobs[which].is_screen_stale or @is_in_place(@knobs[which]) { return false }
       @knobs[which].actual = wanted
-      @knobs[which].last_needed_for = none
-      @knobs[which].reports.push(Report { level: wanted })
-      @knobs[which].is_screen_stale = true
+      edit knob = @knobs[which]
+      knob.reports.push(Report {
+        level: wanted,
+        confirmed: knob.screen,
+        was_needed_for: knob.last_needed_for,
+      })
+
+      knob.last_needed_for = none
+      knob.is_screen_stale = true
+    }
+    :withdraw_confirmation(which, age) => {
+      edit knob = @knobs[which]
+      step = knob.confirmed_step(age) else return false
+      last = knob.reports.size - 1
+      if knob.reports[last].confirmed != step or knob.reports[last].is_withdrawn { return false }
+      knob.reports[last].is_withdrawn = true
+      knob.last_needed_for = knob.reports[last].was_needed_for
     }
   }
 
@@ -114,6 +148,15 @@ fn make_on_server(client: TestClient, edit model: Model, move: Move) {
     }
     :load_screen(which) => model.knobs[which].screen = step_for(client, model.knobs[which].id)
     :confirm(which) => client.send(Server.restoring.confirm(model.knobs[which].screen))
+    :put_back(which) => {
+      make_on_server(client, edit model, :load_screen(which))
+      make_on_server(client, edit model, :confirm(which))
+    }
+    :withdraw_confirmation(which, age) => {
+      knob = model.knobs[which]
+      withdraw_confirmation(client, knob.confirmed_step(age)
+        else Step { ..knob.screen, revision: 0 })
+    }
   }
 }
 
@@ -146,7 +189,9 @@ fn expect_same_setting(client: TestClient, model: Model, knob: Knob) {
 
   expect (shown.status is :due) != model.is_in_place(knob)
 
-  // A withdrawn change may or may not have been made. Either way, nothing out of place is missed.
+  expect shown.has_withdrawn_confirmation == (knob.reports.last()?.is_withdrawn == true)
+
+  // What was withdrawn may or may not have been done. Either way, nothing out of place is missed.
   for really_at in [knob.actual, knob.without_mistakes()] {
     if really_at != model.proper(knob) { expect shown.status is :due }
   }
@@ -174,7 +219,7 @@ fn expect_same_counts(client: TestClient, model: Model) {
   }
 }
 
-test "any shift goes as the brief says it should" (moves: [Move; 40]) with scenarios {
+test "any shift goes as the brief says it should" (moves: [Move; 54]) with scenarios {
   set_time_limit(5m)
   play(() => {
     client = signed_in("admin")

@@ -98,9 +98,9 @@ test "a caller can't confirm a value of their own" with scenarios {
 }
 
 // How many milliseconds someone is behind. Each set of these also gets its own order of tasks.
-type Lag = Int where 0 <= it <= 9
+pub type Lag = Int where 0 <= it <= 9
 
-fn post_after<T: Owned>(lag: Lag, client: TestClient, call: calls.ExportCall<T>) -> Reply {
+pub fn post_after<T: Owned>(lag: Lag, client: TestClient, call: calls.ExportCall<T>) -> Reply {
   pace = concurrency_check.Timing { gaps: [1ms * lag] }
   concurrency_check.call((), pace, _ => client.post_call(call)).result else never
 }
