@@ -54,5 +54,6 @@ Nobody else sees anything. People get an account only by being invited.
 - A leftover is put down to the incident that last needed its value, and its age counts from when that ended.
 - A setting whose confirmation was withdrawn still shows the confirmed value as "Set to", and is marked as to restore.
 - A step on an engineer's screen never changes unannounced, even if they end its incident themselves. If it's overtaken, or its setting's name, system or instructions are edited, a warning takes its place until they've read it.
+- When a confirmation is withdrawn, the tick on its author's screen says so, and the setting is listed afresh. Anyone else who had that step gets the warning.
 - Only supervisors change people's names, and the log shows the present name of each person, setting and incident.
 - The overview's timeline covers at most a week. It has the incidents that are open, ended in that week, or still have leftovers.

@@ -53,7 +53,9 @@ td .value { display: inline-block; max-width: 6.5rem; overflow: hidden; text-ove
 .steps > li { --tone: var(--warning); display: flex; flex-wrap: wrap; justify-content: space-between; align-items: center; gap: .5rem 1.25rem; min-height: 4.25rem; padding: .75rem 1rem; border: 1px solid var(--border); border-inline-start: 4px solid var(--tone); border-radius: var(--radius); background: var(--card) }
 .steps > li > :first-child { flex: 1 1 14rem; min-width: 0 }
 .steps > li:not(.overtaken) > button { margin-inline-start: auto }
+.steps > li > p { margin: 0 }
 .steps > .done { --tone: var(--success) }
+.steps > .withdrawn { --tone: var(--border) }
 .steps > .overtaken { --tone: var(--destructive); background: color-mix(in oklab, var(--tone) 8%, var(--card)) }
 .steps > .overtaken > :first-child { flex-basis: 100% }
 .steps small { display: block; color: var(--muted-foreground) }

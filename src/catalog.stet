@@ -3,6 +3,7 @@ import calls { Edit }
 import unicode
 import server/backend { Staff, Tx, User }
 import ./change_rows { ChangeRow }
+import ./confirmations { Confirmed }
 import ./history { Line }
 import ./standing { Standing }
 import ./state { Entry, Label, Name, Note, Setting, State }
@@ -23,6 +24,7 @@ pub data SettingPage {
   standing: Standing,
   details: Details,
   layers: List<ChangeRow>,
+  confirmed: Confirmed?,
   history: List<Line>,
 }
 
@@ -43,6 +45,7 @@ export query one(user: User, db: State, id: Text) -> SettingPage {
     standing: standing.of(db, id, setting),
     details: details_of(setting),
     layers: change_rows.still_needed(db, user, id),
+    confirmed: confirmations.describe(db, user, id, setting),
     history: history.of_setting(db, id),
   }
 }

@@ -5,6 +5,7 @@ import server/scenarios { TestClient, wait }
 import ./account { signed_in }
 import ./catalog { add_setting, edit_details, set_normal_to, standing_of }
 import ./changes { log_change }
+import ./confirmations
 import ./incidents { end_incident, open_incident, reopen_incident }
 import ./main { play }
 import ./people { engineer }
@@ -21,6 +22,7 @@ type Event =
   | set_normal(Level)
   | withdraw(IncidentId)
   | confirm
+  | withdraw_confirmation
   | correct(Detail)
   | press_end_or_reopen  // Ann does this herself, if her screen has the button.
 
@@ -47,6 +49,10 @@ fn cause(client: TestClient, tab: BrowserTab, id: Str, event: Event) {
       client.send(Server.changes.withdraw(id, change.number))
     }
     :confirm => put_back(client, id)
+    :withdraw_confirmation => {
+      confirmed = client.send(Server.catalog.one(id)).confirmed else return
+      client.send(Server.confirmations.withdraw(id, confirmed.revision))
+    }
     :correct(detail) => edit_details(id, details => match detail {
       :name => details.name = "Zoom"
       :system => details.system = "EMS"

@@ -24,7 +24,7 @@ export query latest(user: User, db: State) -> List<Confirmed> {
   db.settings.all().to_list().filter_map(((id, setting)) => describe(db, user, id, setting))
 }
 
-fn describe(db: State, user: User, id: Str, setting: Setting) -> Confirmed? {
+pub fn describe(db: State, user: User, id: Str, setting: Setting) -> Confirmed? {
   confirmation = try setting.confirmation
   Confirmed {
     setting_id: id,

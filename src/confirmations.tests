@@ -165,3 +165,83 @@ test "a leftover that was confirmed by mistake is listed again, with its inciden
     expect standing_of(ann, refresh).status is :normal
   })
 }
+
+test "only whoever confirmed, or a supervisor, is offered a withdrawal" with scenarios, test_tabs {
+  play(() => {
+    team = [engineer("ann"), signed_in("admin"), engineer("bo"), invited("vi", :viewer).0]
+    refresh = leftover_refresh(team[0])
+    tabs = team.map(person => person.open_tab("/settings/{refresh}"))
+    step = confirmed_step(team[0], refresh)
+    wait(15s)
+    buttons = [withdraw_refresh, "Withdraw confirmation"]
+    for button in buttons {
+      expect tabs.map(tab => tab.is_visible(button)) == [true, true, false, false]
+    }
+
+    tabs[1].click(buttons[each(0, 1)])
+    tabs[1].click("Withdraw it")
+    wait(15s)
+    for tab in tabs {
+      expect tab.is_visible("A confirmation was withdrawn, so check what it's really at")
+      expect tab.texts(css("[aria-label='Latest confirmation'] .badge")) == ["Withdrawn"]
+      expect not buttons.any(button => tab.is_visible(button))
+    }
+
+    expect withdraw_confirmation(team[0], step) fails e and e.message.contains("already")
+  })
+}
+
+test "a tick goes for good when someone else withdraws it, even if its list no longer has the setting"
+    with scenarios, test_tabs {
+  play(() => {
+    (ann, admin) = (engineer("ann"), signed_in("admin"))
+    (refresh, flood) = (leftover_refresh(ann), open_incident(ann, "Flood"))
+    end_incident(ann, flood)
+    (tab, step) = (ann.open_tab(each("/", "/incidents/{flood}")), step_for(ann, refresh))
+    tab.click(confirm_refresh)
+    reopen_incident(admin, flood)
+    withdraw_confirmation(admin, step)
+    wait(15s)
+    expect tab.is_visible("Confirmation of 10 s withdrawn") and tab.count(css(".done")) == 0
+
+    log_change(admin, flood, refresh, "5")
+    wait(15s)
+    expect tab.is_visible("Confirmation of 10 s withdrawn") and tab.count(css(".done")) == 0
+  })
+}
+
+test "an older tick doesn't offer to withdraw a newer confirmation" with scenarios, test_tabs {
+  play(() => {
+    ann = engineer("ann")
+    _ = leftover_refresh(ann)
+    tab = ann.open_tab("/")
+    tab.click(confirm_refresh)
+    reopen_incident(ann, 1)
+    wait(15s)
+    expect tab.is_visible(withdraw_refresh)
+
+    tab.click("Confirm that Refresh is set to 2 s")
+    expect tab.count(css(".done")) == 2 and not tab.is_visible(withdraw_refresh)
+    tab.click("Withdraw the confirmation that Refresh is set to 2 s")
+    tab.click("Withdraw it")
+    expect tab.texts(css(".done .value")) == ["10 s"]
+    expect tab.texts(css(".step-title small"))
+      == ["A confirmation was withdrawn, so check what it's really at"]
+  })
+}
+
+test "someone whose withdrawal is overtaken while they're being asked is told why"
+    with scenarios, test_tabs {
+  play(() => {
+    (ann, bo) = (engineer("ann"), engineer("bo"))
+    refresh = leftover_refresh(ann)
+    tab = ann.open_tab("/settings/{refresh}")
+    tab.click(confirm_refresh)
+    tab.click(each(withdraw_refresh, "Withdraw confirmation"))
+    log_change(bo, open_incident(bo, "Fire"), refresh, "5")
+    wait(15s)
+    tab.click("Withdraw it")
+    expect tab.has_text(css("body"), "once a change has been logged to Refresh.")
+    expect not tab.is_visible(withdraw_refresh)
+  })
+}

@@ -6,9 +6,11 @@
 import icons { Icon }
 import ../../src/restoring
 import ../../src/catalog
+import ../../src/confirmations { Confirmed }
 import ../../src/standing { Standing }
+import ./confirmation_parts { WithdrawButton }
 import ./parts { Value }
-import ./steps { Instruction, StepTitle }
+import ./steps { Instruction, StepTitle, WithdrawnConfirmation }
 
 data Item { key number: Int, shown: Standing, is_confirmed: Bool = false }
 
@@ -17,6 +19,7 @@ pub view Checklist(heading: Str, due: List<Standing>, may_work: Bool, empty: Str
   var items = List.filled_by(due.size, i => Item { number: i, shown: due[i] })
   var count = due.size
   live unlisted = due.filter(setting => not @items.any(item => covers(item, setting)))
+  live latest = Server.confirmations.latest()
   live is_empty = if may_work { @items.is_empty() } else { due.is_empty() }
 
   // New steps go at the end, so that no button moves from under the pointer.
@@ -57,6 +60,7 @@ pub view Checklist(heading: Str, due: List<Standing>, may_work: Bool, empty: Str
             <Row
               item={item}
               listed={due.first_where(it => it.id == item.shown.id)}
+              latest={(@latest else []).first_where(it => it.setting_id == item.shown.id)}
               on.confirm={tick(item.number)}
               on.catch_up={catch_up(item.number, value)}
             />
@@ -79,7 +83,7 @@ fn has_moved(shown: Standing, now: Standing) -> Bool {
   now.name != shown.name or now.system != shown.system or now.instructions != shown.instructions
 }
 
-view Row(item: Item, listed: Standing?, on.confirm, on.catch_up: Standing) {
+view Row(item: Item, listed: Standing?, latest: Confirmed?, on.confirm, on.catch_up: Standing) {
   // Once the setting has left the list, only the server knows what became of it.
   var fetched: Standing? = none
   live now = listed else @fetched else item.shown
@@ -89,16 +93,44 @@ view Row(item: Item, listed: Standing?, on.confirm, on.catch_up: Standing) {
   live is_in_place = @now.status is not :due and @now.actual == item.shown.proper
   live is_overtaken = @now.step != item.shown.step or has_moved(item.shown, @now)
 
+  // The confirmation behind the tick. One that this person made may no longer be the latest.
+  live confirmed = if not item.is_confirmed or latest?.revision == item.shown.step.revision {
+    latest
+  } else {
+    none
+  }
+
+  // The tick mustn't come back once the setting has a newer confirmation, or none.
+  var is_withdrawn = false
+
+  task notice_withdrawal {
+    run while item.is_confirmed and @confirmed?.is_withdrawn == true
+
+    @is_withdrawn = true
+  }
+
   task forget_when_listed {
     run while listed is not none
 
     @fetched = none
   }
 
-  if item.is_confirmed or @is_in_place {
+  if @is_withdrawn {
+    // This keeps its place, so that no button moves. The setting is listed afresh at the end.
+    <li class="withdrawn" tabindex="-1">
+      <StepTitle setting={item.shown}/>
+      <p class="muted">"Confirmation of " <Value of={item.shown.proper}/> " withdrawn"</p>
+    </li>
+  } else if item.is_confirmed or @is_in_place {
     <li class="done" tabindex="-1">
       <StepTitle setting={item.shown}/>
       <p class="success"><Icon name={icons.check}/>" Set to " <Value of={item.shown.proper}/></p>
+      <WithdrawButton
+        confirmed={@confirmed}
+        aria-label="Withdraw the confirmation that {item.shown.name} is set to {item.shown.proper}"
+      >
+        "Withdraw"
+      </WithdrawButton>
     </li>
   } else if @is_overtaken {
     <li class="overtaken" tabindex="-1">
@@ -158,5 +190,6 @@ view Overtaken(shown: Standing, now: Standing) {
         <Value of={now.proper}/> "."
       }
     </p>
+    if now.has_withdrawn_confirmation { <WithdrawnConfirmation setting={now}/> }
   </div>
 }

@@ -30,7 +30,7 @@ pub view KindBadge(kind: Kind) {
     class="badge"
     class.primary={kind is :changed}
     class.success={kind is :restored}
-    class.warning={kind is :withdrawn | :new_normal}
+    class.warning={kind is :withdrawn | :confirmation_withdrawn | :new_normal}
   >
     {kind.label}
   </span>

@@ -5,6 +5,7 @@ import ../../src/catalog
 import ./change_form { LogChangeButton }
 import ./change_lists { Layers }
 import ./checklist { Checklist }
+import ./confirmation_parts { LatestConfirmation }
 import ./layout { Shell }
 import ./log_lines { History }
 import ./setting_forms { NormalEditor, SettingEditor }
@@ -51,6 +52,7 @@ view SettingScreen(id: Text) at "/settings/{id}" in Shell {
     <h2>"Why that's the proper value"</h2>
     <Layers changes={@page.layers} normal={@setting.normal}/>
   </section>
+  <LatestConfirmation confirmed={@page.confirmed}/>
   if not @page.details.instructions.is_blank() {
     <section>
       <h2>"Where to change it"</h2>

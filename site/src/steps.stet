@@ -13,8 +13,10 @@ pub view StepTitle(setting: Standing, children: view()) {
 
 pub view Instruction(setting: Standing) {
   <StepTitle setting={setting}>
-    // Only a withdrawn change can make a setting due that's recorded as at its proper value.
-    if setting.actual == setting.proper {
+    if setting.has_withdrawn_confirmation {
+      <WithdrawnConfirmation setting={setting}/>
+    } else if setting.actual == setting.proper {
+      // It's recorded as at its proper value, so only a withdrawn change can have made it due.
       <small><WhyDue cause={:withdrawn}/></small>
     } else if setting.cause is some(cause) {
       <small><WhyDue cause={cause}/></small>
@@ -24,6 +26,13 @@ pub view Instruction(setting: Standing) {
     }
   </StepTitle>
   <Target setting={setting}/>
+}
+
+pub view WithdrawnConfirmation(setting: Standing) {
+  <small>"A confirmation was withdrawn, so check what it's really at"</small>
+  if setting.cause is some(cause) and cause is :leftover(_) {
+    <small><WhyDue cause={cause}/></small>
+  }
 }
 
 pub view Target(setting: Standing) {
