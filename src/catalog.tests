@@ -102,12 +102,27 @@ test "a supervisor doesn't overwrite a normal value that another has just saved"
   })
 }
 
-test "editing a setting's unit leaves its values as they are" with scenarios {
+test "an edit that would change a setting's unit, or its lack of one, is refused whole"
+    with scenarios {
   play(() => {
-    (admin, id) = (signed_in("admin"), add_setting("Refresh", "10"))
-    details = admin.send(Server.catalog.one(id)).details
-    _ = admin.send(Server.catalog.update(id, Edit.of(details, Details { ..details, unit: "ms" })))
-    expect standing_of(admin, id) is Standing { unit: "ms", actual: "10 s", normal: "10 s", .. }
+    (unit, edited) = each(("s", "ms"), ("s", ""), ("", "s"), ("s", "S"))
+    (admin, id) = (signed_in("admin"), add_setting("Refresh", "10", unit: unit))
+    saved = admin.send(Server.catalog.one(id))
+    expect edit_details(id, details => {
+      details.unit = edited
+      details.instructions = "Console 2"
+    }) fails e and e.message.starts_with("A setting's unit can't be changed.")
+
+    expect admin.send(Server.catalog.one(id)) == saved
+
+    edit_details(id, details => {
+      details.unit = " {unit} "
+      details.instructions = "Console 2"
+    })
+
+    page = admin.send(Server.catalog.one(id))
+    expect page.details == Details { ..saved.details, instructions: "Console 2" }
+    expect page.history == saved.history and page.standing.normal == saved.standing.normal
   })
 }
 
