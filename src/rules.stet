@@ -47,6 +47,15 @@ pub fn only_proper_values_are_set(before: State, after: State) -> Bool {
   })
 }
 
+// Values are saved with their unit, so a new one would set them apart from the same values in
+// future.
+pub fn units_never_change(before: State, after: State) -> Bool {
+  after.settings.all_changes(before.settings, (_, was, now) => {
+    (some(earlier), some(setting)) = (was, now) else return true
+    setting.unit == earlier.unit
+  })
+}
+
 // What a setting stands for can only be changed while it's at its proper value, or by withdrawing
 // its confirmation.
 pub fn leftovers_keep_their_incidents(before: State, after: State) -> Bool {

@@ -155,6 +155,20 @@ test "a setting is only ever set to its proper value" {
     == "a setting is only ever set to its proper value"
 }
 
+test "a unit never changes" {
+  var before = sample_state()
+  edit_refresh(edit before, setting => { setting.unit = each("", "s") })
+  unit = each("", "s", "ms")
+  broken = broken_rule(
+    :supervisor,
+    db => edit_refresh(edit db, setting => { setting.unit = unit }),
+    before: before,
+  )
+
+  is_same = before.settings.get("refresh")?.unit == unit
+  expect broken == if is_same { none } else { some("a unit never changes") }
+}
+
 test "a leftover stays with the incident that last needed it" {
   other: Int? = each(some(1), none)
   expect broken_rule(:supervisor, db => edit_refresh(edit db, setting => {

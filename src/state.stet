@@ -190,6 +190,9 @@ pub State is saved_state.Stored {
     )
     proved require kept_proper
 
+    kept_units = tx.keeps_rule("a unit never changes", rules.units_never_change(before, after))
+    proved require kept_units
+
     kept_reasons = tx.keeps_rule(
       "a leftover stays with the incident that last needed it",
       rules.leftovers_keep_their_incidents(before, after),
