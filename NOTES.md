@@ -3,7 +3,6 @@
 ## Open questions
 The brief is silent on these. Each says what the app does today.
 
-- **Should editing a unit change the saved values, or be refused?** Neither happens. If a setting whose normal value is "10" is given the unit "s", a logged "10" becomes "10 s", and someone is asked to change that to "10". A number that's being typed during the edit is saved in the new unit.
 - **Should edits to a setting's details, or to an incident's title or notes, be in the log?** They aren't, and the log shows present names. So any engineer can retitle an old incident, or a supervisor rename a setting, and its earlier entries read differently with no trace.
 
 ## Rules that always hold
@@ -26,21 +25,22 @@ Nobody else sees anything. People get an account only by being invited.
 3. Confirming a restoration is refused if the proper value has changed since the screen was loaded, even if it has changed back.
 4. Nobody is told to undo a change that an open incident still needs: a setting is only ever recorded as set to its proper value.
 5. No leftover is forgotten. A setting is listed for as long as it isn't at its proper value, or is in doubt.
+6. A setting's unit, or its lack of one, is fixed when it's added. An edit that would change it is refused whole.
 
 ### Mistakes
-6. A change can be withdrawn while its incident is open. It stays on record, but no longer counts towards the proper value. If the setting's recorded value was that change's, nobody knows what it's really at. It's then *in doubt* until someone confirms it or logs a change, even if that value is the proper one.
-7. A withdrawn value is a leftover once its incident ends, if nobody has put the setting back. If it was logged on top of an older leftover, the setting is no longer put down to the older incident.
-8. An incident that has ended can be reopened. Its changes then count again, in their original order.
-9. A confirmation can be withdrawn once, until a change is logged to its setting or that's confirmed again. No incident need be open. Confirmations from before the app could do this can't be withdrawn.
-10. A setting whose confirmation was withdrawn is in doubt, so it stays listed until someone confirms it or logs a change to it. It's put down to the same incident, if any, as before that confirmation.
-11. Withdrawing a confirmation changes no proper value, and no earlier log entry.
+7. A change can be withdrawn while its incident is open. It stays on record, but no longer counts towards the proper value. If the setting's recorded value was that change's, nobody knows what it's really at. It's then *in doubt* until someone confirms it or logs a change, even if that value is the proper one.
+8. A withdrawn value is a leftover once its incident ends, if nobody has put the setting back. If it was logged on top of an older leftover, the setting is no longer put down to the older incident.
+9. An incident that has ended can be reopened. Its changes then count again, in their original order.
+10. A confirmation can be withdrawn once, until a change is logged to its setting or that's confirmed again. No incident need be open. Confirmations from before the app could do this can't be withdrawn.
+11. A setting whose confirmation was withdrawn is in doubt, so it stays listed until someone confirms it or logs a change to it. It's put down to the same incident, if any, as before that confirmation.
+12. Withdrawing a confirmation changes no proper value, and no earlier log entry.
 
 ### The record
-12. A change is logged only against an open incident, and in the name of whoever logged it. A setting that isn't listed takes no changes, since it has no normal value to go back to.
-13. A logged change is never rewritten or removed. It can only be marked as withdrawn.
-14. Every new value of a setting, normal or actual, is in the log, and the log is never rewritten.
-15. Opening, ending or reopening an incident, logging a change, and withdrawing a change or a confirmation, is in the log too. Nothing is in it that wasn't done.
-16. Nothing is backdated. Each change, log entry, and incident's start and end has the time when it was saved.
+13. A change is logged only against an open incident, and in the name of whoever logged it. A setting that isn't listed takes no changes, since it has no normal value to go back to.
+14. A logged change is never rewritten or removed. It can only be marked as withdrawn.
+15. Every new value of a setting, normal or actual, is in the log, and the log is never rewritten.
+16. Opening, ending or reopening an incident, logging a change, and withdrawing a change or a confirmation, is in the log too. Nothing is in it that wasn't done.
+17. Nothing is backdated. Each change, log entry, and incident's start and end has the time when it was saved.
 
 ## Other rules that a user would notice
 - A new setting is taken to be at its normal value.

@@ -7,6 +7,8 @@ A log of the settings that a control room's engineers change temporarily during 
 
 That account is the first supervisor, who lists the settings and invites everyone else. `stet run` prints each invitation instead of mailing it. Supervisors can demote or disable each other. Those commands need Node 22.15 or later, and `stet test --scripts` needs Python 3 too.
 
+A setting's unit, or its lack of one, is fixed when it's added, since converting its values would be a guess. To get another, rename and retire the setting, and add a new one. Values that were saved before an earlier release changed a unit stay as they are.
+
 [NOTES.md](NOTES.md) has the rules and the open questions. To read the code, start with src/state.stet, src/proper.stet and src/rules.stet. The page is in site/src/.
 
 ## What's proved

@@ -78,7 +78,14 @@ export mutation add(
 export mutation update(_: Staff, edit db: State, id: Text, change: Edit<Details>) -> Details {
   saved = db.setting(id)
   Details { name, system, unit, instructions, is_retired } = tidy(change.over(details_of(saved)))
-  setting = Setting { ..saved, name, system, unit, instructions, is_retired }
+  if unit != saved.unit {
+    fail calls.invalid(
+      "A setting's unit can't be changed. Rename and retire this setting, and add another.",
+      field: "unit",
+    )
+  }
+
+  setting = Setting { ..saved, name, system, instructions, is_retired }
   check_name_is_free(db, id, setting)
   db.settings.put(id, setting)
   details_of(setting)

@@ -43,12 +43,15 @@ test "a supervisor adds a setting, edits it and changes its normal value"
     tab.type(css("input[name=system]"), "SCADA")
     tab.type("Normal value", "10.0")
     tab.type("Unit", "s")
+    expect tab.has_text(css("dialog"), "It can't be added, changed or removed later.")
     tab.click("Add")
     expect tab.texts(css("tbody td"))
       == ["Display refresh", "SCADA", "Normal", "10 s", "10 s", "10 s", ""]
 
     tab.click("Display refresh")
     tab.click("Edit")
+    expect tab.value("Unit") == "s" and tab.is_disabled("Unit")
+    expect tab.has_text(css("dialog"), "This can't be changed.")
     tab.type("Where to change it", "Console > Displays")
     tab.click("Save")
     expect tab.is_visible("Console > Displays")
@@ -63,7 +66,7 @@ test "a supervisor adds a setting, edits it and changes its normal value"
 test "a system can't have the same setting twice, however it's spelled" with scenarios {
   play(() => {
     (admin, _, horn) = (signed_in("admin"), add_setting("Refresh", "10"), add_setting("Horn", "On"))
-    twin = Details { name: " REFRESH", system: "scada" }
+    twin = Details { name: " REFRESH", system: "scada", unit: "s" }
     refusal = "SCADA already has a setting called “Refresh”."
     expect admin.send(Server.catalog.add(twin, "5")) fails e and e.message == refusal
 
@@ -133,5 +136,17 @@ test "a new setting keeps all its details, without the spaces around them" with 
     page = admin.send(Server.catalog.one(admin.send(Server.catalog.add(typed, "10"))))
     expect page.details == Details { ..typed, name: "Refresh", system: "EMS", unit: "s" }
     expect page.standing.normal == "10 s"
+  })
+}
+
+test "a setting gets a new unit by being renamed, retired and added again" with scenarios {
+  play(() => {
+    edit_details(add_setting("Refresh", "10"), details => {
+      details.name = "Refresh (old)"
+      details.is_retired = true
+    })
+
+    added = add_setting("Refresh", "500", unit: "ms")
+    expect standing_of(signed_in("admin"), added).normal == "500 ms"
   })
 }

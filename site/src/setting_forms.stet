@@ -6,7 +6,6 @@ import ../../src/standing { Standing }
 import ./layout { Field }
 import ./parts { FormButtons, FormDialog }
 
-const unit_hint = "Optional. It's added to numbers, so 5 becomes 5 s."
 const instructions_label = "Where to change it"
 
 pub view NewSettingDialog(systems: List<Text>, on.close) {
@@ -46,7 +45,12 @@ pub view NewSettingDialog(systems: List<Text>, on.close) {
           required
           autocomplete="off"
         />
-        <Field label="Unit" name="unit" hint={unit_hint} autocomplete="off"/>
+        <Field
+          label="Unit"
+          name="unit"
+          hint="Optional. It's added to numbers, so 5 becomes 5 s. It can't be added, changed or removed later."
+          autocomplete="off"
+        />
       </div>
       <label>{instructions_label} <textarea name="instructions"></textarea></label>
       <FormButtons submit="Add" on.cancel={on.close()}/>
@@ -69,7 +73,13 @@ pub view SettingEditor(id: Text, details: Details, on.close) {
       <Field label="Name" value={edit @draft.name} required autofocus/>
       <div class="pair">
         <Field label="System" value={edit @draft.system} required/>
-        <Field label="Unit" value={edit @draft.unit} hint={unit_hint}/>
+        <Field
+          label="Unit"
+          value={details.unit}
+          placeholder="None"
+          hint="This can't be changed. Instead, rename and retire this setting, and add another."
+          disabled
+        />
       </div>
       <label>{instructions_label} <textarea value={edit @draft.instructions}></textarea></label>
       <label>
