@@ -1,9 +1,9 @@
 import test_tabs { css }
 import server/scenarios { anonymous, wait }
 import ./busy_night
-import ./catalog { add_setting, set_normal_to }
+import ./catalog { add_setting, edit_details, set_normal_to }
 import ./changes
-import ./incidents { open_incident, reopen_incident }
+import ./incidents { edit_incident, end_incident, open_incident, reopen_incident }
 import ./main { play }
 import ./people { engineer }
 import ./restoring { leftover_refresh, put_back }
@@ -75,5 +75,55 @@ test "the log downloads as a spreadsheet that can't run a formula" with scenario
     expect rows.size == 4
       and rows[3].ends_with(`,"ann","Changed","SCADA","Refresh","10 s","2 s","#1 Storm","'=1+1"`)
     expect anonymous().get("/log.csv").status() == 401
+  })
+}
+
+test "a rename, a move or a retirement is in the log, its download and its own history"
+    with scenarios, test_tabs {
+  play(() => {
+    (bo, refresh) = (engineer("bo"), add_setting("Refresh", "10"))
+    end_incident(bo, open_incident(bo, "Wind"))
+    wait(1h)
+    edit_incident(bo, 1, details => { details.title = "Drill" })
+    edit_details(refresh, details => { details.name = "Display refresh" })
+    edit_details(refresh, details => { details.system = "OMS" })
+    for is_retired in [true, false] {
+      edit_details(refresh, it => { it.is_retired = is_retired })
+    }
+
+    edit_incident(bo, 1, details => { details.notes = "It was only a drill." })
+
+    rows = bo.get("/log.csv").body.lines()
+    expect rows[1..].map(row => (row.cut(',').1 else "").replace(`"`, "")) == [
+      "Supervisor,Setting added,OMS,Display refresh,,10 s,,",
+      "bo,Incident opened,,,,,#1 Drill,",
+      "bo,Incident ended,,,,,#1 Drill,",
+      "bo,Incident renamed,,,Wind,Drill,#1 Drill,",
+      "Supervisor,Setting renamed,OMS,Display refresh,Refresh,Display refresh,,",
+      "Supervisor,Setting moved,OMS,Display refresh,SCADA,OMS,,",
+      "Supervisor,Setting retired,OMS,Display refresh,,,,",
+      "Supervisor,Setting brought back,OMS,Display refresh,,,,",
+    ]
+    expect rows[4..].all(row => row.contains("2027-03-01T10:00"))
+
+    tab = bo.open_tab("/log")
+    expect tab.count(css("tbody tr")) == 8
+    expect tab.texts(css("tbody .value"))
+      == ["SCADA", "OMS", "Refresh", "Display refresh", "Wind", "Drill", "10 s"]
+
+    tab.visit("/incidents/1")
+    expect tab.texts(css(".history .badge, .history .value"))
+      == ["Incident renamed", "Wind", "Drill", "Incident ended", "Incident opened"]
+
+    tab.visit("/settings/{refresh}")
+    expect tab.texts(css(".history .badge")) == [
+      "Setting brought back",
+      "Setting retired",
+      "Setting moved",
+      "Setting renamed",
+      "Setting added",
+    ]
+    expect tab.texts(css(".history .value"))
+      == ["SCADA", "OMS", "Refresh", "Display refresh", "10 s"]
   })
 }

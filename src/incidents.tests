@@ -15,6 +15,13 @@ pub fn reopen_incident(client: TestClient, id: Int) {
   client.send(Server.incidents.reopen(seen_now(client, id)))
 }
 
+pub fn edit_incident(client: TestClient, id: Int, make_edit: fn(edit Details)) {
+  saved = client.send(Server.incidents.one(id)).details
+  var edited = copy saved
+  make_edit(edit edited)
+  _ = client.send(Server.incidents.update(id, Edit.of(saved, edited)))
+}
+
 pub fn seen_now(client: TestClient, id: Int) -> Seen<Version> {
   Seen.of(client.send(Server.incidents.one(id)).version)
 }
