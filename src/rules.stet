@@ -260,6 +260,36 @@ pub fn changes_are_logged(before: State, after: State) -> Bool {
   })
 }
 
+// The log shows present names, so an edit to one would change how it reads with no trace.
+pub fn edits_are_logged(before: State, after: State) -> Bool {
+  has_titles = after.incidents.all_changes(before.incidents, (id, was, now) => {
+    (some(earlier), some(incident)) = (was, now) else return true
+    earlier.title == incident.title or has_new_entry(before, after, entry => {
+      entry.kind is :retitled and entry.incident_id == id
+    })
+  })
+
+  has_titles and after.settings.all_changes(before.settings, (id, was, now) => {
+    (some(earlier), some(setting)) = (was, now) else return true
+    retirement: Kind = if setting.is_retired { :retired } else { :brought_back }
+    (earlier.name == setting.name or is_logged(before, after, :renamed, id))
+      and (earlier.system == setting.system or is_logged(before, after, :moved, id))
+      and (earlier.is_retired == setting.is_retired or is_logged(before, after, retirement, id))
+  })
+}
+
+fn is_logged(before: State, after: State, kind: Kind, setting_id: Str) -> Bool {
+  has_new_entry(before, after, entry => entry.kind == kind and entry.setting_id == setting_id)
+}
+
+// One edit can add several entries. `entries_are_true` checks their wording.
+fn has_new_entry(before: State, after: State, is_wanted: fn(Entry) -> Bool) -> Bool {
+  not after.log.all_changes(
+    before.log,
+    (_, _, now) => not (now is some(entry) and is_wanted(entry)),
+  )
+}
+
 // The other way round: the log never says that something was done when it wasn't.
 pub fn entries_are_true(before: State, after: State) -> Bool {
   after.log.all_changes(before.log, (_, _, now) => {
@@ -268,6 +298,9 @@ pub fn entries_are_true(before: State, after: State) -> Bool {
       (:opened, _, some(id)) => not before.incidents.has(id) and after.is_open(id)
       (:ended, _, some(id)) => before.is_open(id) and not after.is_open(id)
       (:reopened, _, some(id)) => before.incidents.get(id)?.ended is not none and after.is_open(id)
+      (:retitled, _, some(id)) => before.incidents.get(id) is some(was)
+        and after.incidents.get(id) is some(incident)
+        and tells_of_edit(entry, was.title, incident.title)
       (:withdrawn, some(id), _) => is_true_of_withdrawal(before, after, entry, id)
       (_, some(id), _) => is_true_of_setting(before, after, entry, id)
       else => false
@@ -300,8 +333,16 @@ fn is_true_of_setting(before: State, after: State, entry: Entry, id: Str) -> Boo
       and entry.incident_id == change.incident_id
       and (entry.from, entry.to) == (some(change.replaced), some(change.value))
       and entry.note == change.reason
+    :renamed => tells_of_edit(entry, was.name, now.name)
+    :moved => tells_of_edit(entry, was.system, now.system)
+    :retired => not was.is_retired and now.is_retired
+    :brought_back => was.is_retired and not now.is_retired
     else => false
   }
+}
+
+fn tells_of_edit(entry: Entry, was: Str, now: Str) -> Bool {
+  was != now and entry.from == was and entry.to == now
 }
 
 // Gives the last entry in the log, if this change added it.

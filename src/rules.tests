@@ -105,8 +105,10 @@ test "only a supervisor sets normal values" {
   role = each(Role.viewer, Role.engineer, Role.supervisor)
   expected: Text? = if role is :supervisor { none } else { "only a supervisor sets normal values" }
   expect broken_rule(role, db => set_normal(edit db, "5")) == expected
-  expect broken_rule(role, db => edit_refresh(edit db, setting => { setting.name = "Pan" }))
-    == expected
+  expect broken_rule(role, db => {
+    entry = make_edit_of(edit db, :renamed)
+    db.record(entry)
+  }) == expected
 
   added = Setting { name: "Horn", system: "EMS", normal: "On", actual: "On" }
   expect broken_rule(role, db => {
@@ -308,11 +310,12 @@ test "an incident is opened and ended now, in the name of whoever acts" {
 test "no incident takes the title of another that's open" {
   var before = sample_state()
   before.incidents.insert(3, Incident { title: "Gale", opened: by_ann })
-  (id, kind) = each((9, Kind.opened), (flood, Kind.reopened), (3, Kind.changed))
+  (id, kind) = each((9, Kind.opened), (flood, Kind.reopened), (3, Kind.retitled))
   title: Name = each("STORM", "Flood")
   broken = broken_rule(:engineer, db => {
     db.incidents.put(id, Incident { title, opened: by_ann, revision: 2 })
-    if kind is not :changed { db.record(Entry { stamp: by_ann, kind, incident_id: id }) }
+    entry = Entry { stamp: by_ann, kind, incident_id: id }
+    db.record(if kind is :retitled { Entry { ..entry, from: "Gale", to: title } } else { entry })
   }, before: before)
 
   refusal = "no incident takes the title of another that's open"
@@ -395,7 +398,8 @@ test "opening, ending or reopening an incident is in the log" {
 
   broken = broken_rule(:engineer, db => {
     ended: Stamp? = if kind is :ended { by_ann } else { none }
-    db.incidents.put(id, Incident { title: "Fire", opened: by_ann, ended, revision: 2 })
+    title = db.incidents.get(id)?.title else "Fire"
+    db.incidents.put(id, Incident { title, opened: by_ann, ended, revision: 2 })
     if logged is some(entry) { db.record(entry) }
   })
 
@@ -427,6 +431,57 @@ test "logging or withdrawing a change is in the log" {
   })
 
   expect unlogged == "logging or withdrawing a change is in the log"
+}
+
+// Makes an edit of this kind, and returns the entry for it without recording that.
+fn make_edit_of(edit db: State, kind: Kind) -> Entry {
+  match kind {
+    :retitled => {
+      edit_incident(edit db, storm, incident => { incident.title = "Drill" })
+      entry_for(kind, "Storm", "Drill")
+    }
+    :renamed => {
+      edit_refresh(edit db, setting => { setting.name = "Pan" })
+      entry_for(kind, "Refresh", "Pan")
+    }
+    :moved => {
+      edit_refresh(edit db, setting => { setting.system = "OMS" })
+      entry_for(kind, "EMS", "OMS")
+    }
+    else => {
+      setting_id = if kind is :retired { "refresh" } else { "zoom" }
+      _ = db.settings.update(setting_id, setting => { setting.is_retired = kind is :retired })
+      Entry { ..entry_for(kind, none, none), setting_id }
+    }
+  }
+}
+
+const edit_kinds: [Kind] = [:retitled, :renamed, :moved, :retired, :brought_back]
+
+test "renaming, moving, retiring or bringing back is in the log" {
+  // All five are done at once, and one of their entries is then spoiled.
+  spoiled = edit_kinds[each(0..edit_kinds.size)]
+  fault = each("none", "missing", "about another")
+  broken = broken_rule(:supervisor, db => {
+    for kind in edit_kinds {
+      entry = make_edit_of(edit db, kind)
+      if kind != spoiled or fault == "none" {
+        db.record(entry)
+      } else if fault == "about another" {
+        db.record(Entry { ..entry, setting_id: "horn", incident_id: flood })
+      }
+    }
+  })
+
+  refusal = "renaming, moving, retiring or bringing back is in the log"
+  expect broken == if fault == "none" { none } else { some(refusal) }
+}
+
+test "the entry for a rename or a move has the old and the new wording" {
+  expect broken_rule(:supervisor, db => {
+    entry = make_edit_of(edit db, each(Kind.retitled, Kind.renamed, Kind.moved))
+    db.record(each(Entry { ..entry, from: "Wind" }, Entry { ..entry, to: none }))
+  }) == "every entry is of something that was done"
 }
 
 test "work on an incident puts every earlier screen of it out of date" {

@@ -269,6 +269,12 @@ pub State is saved_state.Stored {
     )
     proved require kept_change_entries
 
+    kept_edits = tx.keeps_rule(
+      "renaming, moving, retiring or bringing back is in the log",
+      rules.edits_are_logged(before, after),
+    )
+    proved require kept_edits
+
     kept_incident_revisions = tx.keeps_rule(
       "work on an incident puts every earlier screen of it out of date",
       rules.revisions_follow_incidents(before, after),
