@@ -1,9 +1,7 @@
 # Notes
 
 ## Open questions
-The brief is silent on these. Each says what the app does today.
-
-- **Should edits to a setting's details, or to an incident's title or notes, be in the log?** They aren't, and the log shows present names. So any engineer can retitle an old incident, or a supervisor rename a setting, and its earlier entries read differently with no trace.
+None.
 
 ## Rules that always hold
 
@@ -40,7 +38,8 @@ Nobody else sees anything. People get an account only by being invited.
 14. A logged change is never rewritten or removed. It can only be marked as withdrawn.
 15. Every new value of a setting, normal or actual, is in the log, and the log is never rewritten.
 16. Opening, ending or reopening an incident, logging a change, and withdrawing a change or a confirmation, is in the log too. Nothing is in it that wasn't done.
-17. Nothing is backdated. Each change, log entry, and incident's start and end has the time when it was saved.
+17. No setting or incident is renamed without an entry in the log, which has the old and new wording. The same goes for moving a setting to another system. Retiring a setting and bringing it back are logged too.
+18. Nothing is backdated. Each change, log entry, and incident's start and end has the time when it was saved.
 
 ## Other rules that a user would notice
 - A new setting is taken to be at its normal value.
@@ -56,4 +55,5 @@ Nobody else sees anything. People get an account only by being invited.
 - A step on an engineer's screen never changes unannounced, even if they end its incident themselves. If it's overtaken, or its setting's name, system or instructions are edited, a warning takes its place until they've read it.
 - When a confirmation is withdrawn, the tick on its author's screen says so, and the setting is listed afresh. Anyone else who had that step gets the warning.
 - Only supervisors change people's names, and the log shows the present name of each person, setting and incident.
+- A save that changes several of a setting's name, system and retirement has an entry for each. Edits to notes and instructions aren't logged, and nor is a save that changes nothing.
 - The overview's timeline covers at most a week. It has the incidents that are open, ended in that week, or still have leftovers.

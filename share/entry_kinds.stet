@@ -9,9 +9,9 @@ pub table Kind           | label: Str {
   setting_added          | "Setting added"
   new_normal             | "New normal value"
   confirmation_withdrawn | "Confirmation withdrawn"
-  retitled | "Incident renamed"
-  renamed | "Setting renamed"
-  moved | "Setting moved"
-  retired | "Setting retired"
-  brought_back | "Setting brought back"
+  retitled               | "Incident renamed"
+  renamed                | "Setting renamed"
+  moved                  | "Setting moved"
+  retired                | "Setting retired"
+  brought_back           | "Setting brought back"
 }

@@ -34,6 +34,7 @@ h1 > .badge { vertical-align: middle; letter-spacing: normal }
 /* Values, and the stack of changes that decides one */
 .value { font-weight: 600; overflow-wrap: anywhere }
 td .value { display: inline-block; max-width: 6.5rem; overflow: hidden; text-overflow: ellipsis; white-space: nowrap; vertical-align: middle }
+td .wording .value { max-width: 12rem; white-space: normal }
 .stats dd { overflow-wrap: anywhere }
 .stats.long dd { font-size: 1rem; line-height: 1.4; letter-spacing: normal }
 .value.old { font-weight: 400; color: var(--muted-foreground) }

@@ -6,7 +6,7 @@ import ./change_rows { ChangeRow }
 import ./confirmations { Confirmed }
 import ./history { Line }
 import ./standing { Standing }
-import ./state { Entry, Label, Name, Note, Setting, State }
+import ./state { Entry, Label, Name, Note, Setting, Stamp, State }
 import ./values { read_value }
 
 pub type Value = state.Value
@@ -75,7 +75,13 @@ export mutation add(
   id
 }
 
-export mutation update(_: Staff, edit db: State, id: Text, change: Edit<Details>) -> Details {
+export mutation update(
+  _: Staff,
+  edit db: State,
+  edit tx: Tx,
+  id: Text,
+  change: Edit<Details>,
+) -> Details {
   saved = db.setting(id)
   Details { name, system, unit, instructions, is_retired } = tidy(change.over(details_of(saved)))
   if unit != saved.unit {
@@ -88,7 +94,26 @@ export mutation update(_: Staff, edit db: State, id: Text, change: Edit<Details>
   setting = Setting { ..saved, name, system, instructions, is_retired }
   check_name_is_free(db, id, setting)
   db.settings.put(id, setting)
+  record_edits(edit db, state.stamp(tx), id, saved, setting)
   details_of(setting)
+}
+
+fn record_edits(edit db: State, stamp: Stamp, setting_id: Str, was: Setting, now: Setting) {
+  if now.name != was.name {
+    db.record(Entry { stamp, kind: :renamed, setting_id, from: was.name, to: now.name })
+  }
+
+  if now.system != was.system {
+    db.record(Entry { stamp, kind: :moved, setting_id, from: was.system, to: now.system })
+  }
+
+  if now.is_retired != was.is_retired {
+    db.record(Entry {
+      stamp,
+      kind: if now.is_retired { :retired } else { :brought_back },
+      setting_id,
+    })
+  }
 }
 
 export mutation set_normal(

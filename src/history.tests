@@ -127,3 +127,26 @@ test "a rename, a move or a retirement is in the log, its download and its own h
       == ["SCADA", "OMS", "Refresh", "Display refresh", "10 s"]
   })
 }
+
+test "one save has an entry for each thing that it changes, and none for the rest" with scenarios {
+  play(() => {
+    (bo, refresh) = (engineer("bo"), add_setting("Refresh", "10"))
+    edit_incident(bo, open_incident(bo, "Wind"), details => { details.title = " Wind " })
+    edit_details(refresh, details => { details.name = " Refresh " })
+    edit_details(refresh, _ => {})
+    edit_details(refresh, details => {
+      details.name = " REFRESH "
+      details.system = "OMS"
+      details.instructions = "Console 2"
+      details.is_retired = true
+    })
+
+    expect bo.send(Server.history.search(Query {})).rows.map(line => in_brief(line)) == [
+      "Supervisor retired: REFRESH",
+      "Supervisor moved: REFRESH, SCADA, OMS",
+      "Supervisor renamed: REFRESH, Refresh, REFRESH",
+      "bo opened: Wind",
+      "Supervisor setting_added: REFRESH, 10 s",
+    ]
+  })
+}

@@ -92,6 +92,16 @@ export mutation update(edit db: State, edit tx: Tx, id: Int, change: Edit<Detail
   Details { title: typed, notes } = change.over(Details { title: saved.title, notes: saved.notes })
   title = if typed == saved.title { typed } else { free_title(db, id, typed) }
   db.incidents.put(id, Incident { ..saved, title, notes })
+  if title != saved.title {
+    db.record(Entry {
+      stamp: state.stamp(tx),
+      kind: :retitled,
+      incident_id: id,
+      from: saved.title,
+      to: title,
+    })
+  }
+
   Details { title, notes }
 }
 

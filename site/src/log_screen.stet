@@ -57,7 +57,12 @@ view Cell(line: Line, field: Str) {
     "setting" => if line.setting is some(setting) {
       <a href="/settings/{setting.id}" title={setting.system}>{setting.name}</a>
     }
-    "values" => <Values line={line}/>
+    "values" => if line.kind is :retitled | :renamed | :moved {
+      // Values are cut short here, which could hide the very part of a name that was edited.
+      <div class="wording"><Values line={line}/></div>
+    } else {
+      <Values line={line}/>
+    }
     "incident" => if line.incident is some(incident) { <IncidentLink incident={incident}/> }
     else => "{line.signed.by}"
   }
