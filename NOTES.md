@@ -39,7 +39,8 @@ Nobody else sees anything. People get an account only by being invited.
 15. Every new value of a setting, normal or actual, is in the log, and the log is never rewritten.
 16. Opening, ending or reopening an incident, logging a change, and withdrawing a change or a confirmation, is in the log too. Nothing is in it that wasn't done.
 17. No setting or incident is renamed without an entry in the log, which has the old and new wording. The same goes for moving a setting to another system. Retiring a setting and bringing it back are logged too.
-18. Nothing is backdated. Each change, log entry, and incident's start and end has the time when it was saved.
+18. A restoration is logged under the incident whose value it clears away, or under none if there isn't one. So is its withdrawal.
+19. Nothing is backdated. Each change, log entry, and incident's start and end has the time when it was saved.
 
 ## Other rules that a user would notice
 - A new setting is taken to be at its normal value.

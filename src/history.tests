@@ -2,7 +2,7 @@ import test_tabs { css }
 import server/scenarios { anonymous, wait }
 import ./busy_night
 import ./catalog { add_setting, edit_details, set_normal_to }
-import ./changes
+import ./changes { log_change }
 import ./incidents { edit_incident, end_incident, open_incident, reopen_incident }
 import ./main { play }
 import ./people { engineer }
@@ -34,6 +34,29 @@ test "the log has who did each thing, newest first" with scenarios {
       "Supervisor setting_added: Refresh, 10 s",
     ]
     expect anonymous().send(Server.history.search(Query {})) fails e and e.kind is :signed_out
+  })
+}
+
+test "each restoration is logged under the incident whose value it clears away, if any"
+    with scenarios {
+  play(() => {
+    (ann, refresh) = (engineer("ann"), add_setting("Refresh", "10"))
+    (storm, fire) = (open_incident(ann, "Storm"), open_incident(ann, "Fire"))
+    log_change(ann, storm, refresh, "5")
+    log_change(ann, fire, refresh, "2")
+    for incident in [fire, storm] {
+      end_incident(ann, incident)
+      put_back(ann, refresh)
+    }
+
+    set_normal_to(refresh, "15")
+    put_back(ann, refresh)
+    restored = ann.send(Server.history.search(Query { filter: "kind:restored" })).rows
+    expect restored.reversed().map(line => in_brief(line)) == [
+      "ann restored: Refresh, 2 s, 5 s, Fire",
+      "ann restored: Refresh, 5 s, 10 s, Storm",
+      "ann restored: Refresh, 10 s, 15 s",
+    ]
   })
 }
 

@@ -325,9 +325,12 @@ fn is_true_of_setting(before: State, after: State, entry: Entry, id: Str) -> Boo
     :new_normal => entry.from == was.normal and entry.to == now.normal and now.normal != was.normal
     :restored => entry.from == was.actual
       and entry.to == now.actual
+      and is_under_incident_of(before, entry, id, was)
       and not proper.is_at(before, id, was, now.actual)
       and proper.is_at(after, id, now, proper.of(before, id, was).value)
-    :confirmation_withdrawn => entry.from == was.actual and is_taken_back(was, now)
+    :confirmation_withdrawn => entry.from == was.actual
+      and is_taken_back(was, now)
+      and is_under_incident_of(after, entry, id, now)
     :changed => now.change_count > was.change_count
       and after.changes.get((id, now.change_count)) is some(change)
       and entry.incident_id == change.incident_id
@@ -338,6 +341,15 @@ fn is_true_of_setting(before: State, after: State, entry: Entry, id: Str) -> Boo
     :retired => not was.is_retired and now.is_retired
     :brought_back => was.is_retired and not now.is_retired
     else => false
+  }
+}
+
+// Whether the entry is under the incident that the setting's value is there for, or under none if
+// there isn't one. It shares no code with `restoring.incident_behind`, which it checks.
+fn is_under_incident_of(db: State, entry: Entry, id: Str, setting: Setting) -> Bool {
+  match setting.stands_for {
+    some(number) => entry.incident_id == db.changes.get((id, number))?.incident_id
+    none => entry.incident_id is none
   }
 }
 

@@ -142,13 +142,13 @@ fn mark_confirmed(edit setting: Setting) {
   setting.revision += 1
 }
 
-fn set_refresh(edit db: State, actual: Value) {
+fn set_refresh(edit db: State, actual: Value, incident_id: Int? = flood) {
   edit_refresh(edit db, setting => {
     mark_confirmed(edit setting)
     setting.actual = actual
   })
 
-  db.record(entry_for(:restored, "5", actual))
+  db.record(Entry { ..entry_for(:restored, "5", actual), incident_id })
 }
 
 test "a setting is only ever set to its proper value" {
@@ -182,7 +182,7 @@ test "a withdrawn value is in doubt until someone sets the setting" {
   var doubtful = sample_state()
   _ = mark_withdrawn(edit doubtful, "refresh", 2)
   edit_refresh(edit doubtful, setting => { setting.actual = "2" })
-  right = entry_for(:restored, "2", "2")
+  right = Entry { ..entry_for(:restored, "2", "2"), incident_id: flood }
   logged: Entry? = each(
     some(copy right),
     none,
@@ -515,6 +515,19 @@ test "every entry is of something that was done" {
   }) == refusal
 }
 
+test "a restoration is logged under the incident whose value it clears away, or else under none" {
+  var before = sample_state()
+  (stands_for, right): (Int?, Int?) =
+    each((some(1), some(storm)), (some(2), some(flood)), (none, none))
+  edit_refresh(edit before, setting => { setting.stands_for = stands_for })
+  incident_id: Int? = each(some(storm), some(flood), none)
+  expect broken_rule(
+    :engineer,
+    db => set_refresh(edit db, "2", incident_id: incident_id),
+    before: before,
+  ) == if incident_id == right { none } else { some("every entry is of something that was done") }
+}
+
 // ## Confirmations
 
 const confirmation_rule = "a confirmation stands until it's withdrawn, or the setting is set again"
@@ -577,7 +590,7 @@ test "a confirmation is withdrawn once, in the log, and gives the setting back i
 
   expect broken_rule(:engineer, db => {
     entry = take_back(edit db)
-    db.record(Entry { ..entry, from: "7" })
+    db.record(each(Entry { ..entry, from: "7" }, Entry { ..entry, incident_id: storm }))
   }, before: before) == untrue
 
   var withdrawn = copy before
