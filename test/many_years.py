@@ -62,6 +62,12 @@ def check(client):
     timed(client, "restoring/confirm", shown=due[0]["step"])
     assert len(client.call("overview/get")["due"]) == SETTINGS - 1
 
+    step = due[0]["step"]
+    assert len(timed(client, "confirmations/latest")) == 1
+    timed(client, "confirmations/withdraw", setting_id=step["setting_id"], revision=step["revision"])
+    listed = client.call("overview/get")["due"]
+    assert len(listed) == SETTINGS and listed[0]["cause"] == due[0]["cause"]
+
 
 settings = {"ADMIN_EMAIL": ADMIN["email"], "ADMIN_PASSWORD": ADMIN["password"]}
 server = subprocess.Popen([os.environ["PROGRAM"]], env=os.environ | settings, stderr=subprocess.DEVNULL)
