@@ -1,7 +1,7 @@
 # Notes
 
 ## Open questions
-None.
+- **Should renaming a person be in the log too?** It isn't. Only a supervisor can do it, but that person's earlier entries then read differently with no trace.
 
 ## Rules that always hold
 

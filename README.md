@@ -16,8 +16,8 @@ These are proved of the server.
 
 **Values**
 - A setting's proper value is its newest change from a still-open incident, not counting withdrawn ones, or else its normal value.
-- A setting is *due* if it isn't recorded as at its proper value, or if the change that it was set for has since been withdrawn.
-- A leftover is a setting that's due, and whose value an ended incident was the last to need. It's put down to that incident, which did log that value, and its age counts from when that ended.
+- A setting is *due* if it isn't recorded as at its proper value, or if the change that it was set for, or its confirmation, has since been withdrawn.
+- A leftover is a setting that's due, and whose value an ended incident was the last to need. It's put down to that incident, and its age counts from when that ended. That incident did log its recorded value, unless that's the value of a withdrawn confirmation.
 
 **What the screens are sent**
 - The overview lists every setting that's due, and every one that an open incident needs. Neither list has any others, or has one twice.
@@ -28,18 +28,23 @@ These are proved of the server.
 **Requests,** where a supervisor counts as an engineer too
 - An engineer's confirmation is accepted exactly when it has the setting's latest revision and proper value, and the setting is due. It then isn't. The revision goes up whenever the proper or the recorded value changes.
 - An engineer's change is accepted exactly when its incident is open, its setting is listed and not retired, and its tidied value is valid. That value is then the recorded and the proper one, and no other setting's is affected.
-- A withdrawal is accepted exactly when the change still counts, and it's from the engineer who logged it or a supervisor. That change then stops counting, and no other does.
+- Withdrawing a confirmation is accepted exactly when it's the setting's latest, it hasn't been withdrawn, no change has been logged to the setting since, and it's from the engineer who made it or a supervisor. The setting is then due, and no setting's proper or recorded value has changed.
+- Withdrawing a change is accepted exactly when it still counts, and it's from the engineer who logged it or a supervisor. That change then stops counting, and no other does.
 - An engineer can open an incident exactly when its title is valid and no open one has it. They can end an open one, or reopen an ended one whose title no open one has, exactly when they've seen its latest revision, and it then is ended or open. Ending one never moves a proper value that comes from another.
 - A supervisor's new normal value is saved exactly when the setting is listed, the value is valid, and nobody has changed it since their form began.
 
 **Whichever call is made,** including any that's added later:
 - Only a supervisor adds or edits a setting or its normal value, or changes a person's name. A viewer changes no setting, incident, change or log entry.
 - A setting is only ever recorded as set to its proper value.
-- A setting that was set for a withdrawn change stays due until someone confirms it or logs a change to it.
+- No setting's unit ever changes.
+- A setting that was set for a withdrawn change, or whose confirmation was withdrawn, stays due until someone confirms it or logs a change to it.
+- A confirmation is only withdrawn by its author or a supervisor, and its setting is then put down to the same incident, if any, as before it.
 - A change is logged against an open incident, in its author's name. It's never removed or edited, except that its author or a supervisor can withdraw it while that incident is open.
 - No incident is opened, reopened or renamed with the title of another that's open.
-- Every new normal or recorded value is in the log. So is each opening, ending or reopening of an incident, and each change that's logged or withdrawn. No entry is of something that wasn't done, and none is ever edited or removed.
-- Each of those has the time when it was saved, and the name of whoever did it.
+- Every new normal or recorded value is in the log. So is each opening, ending or reopening of an incident, each change that's logged or withdrawn, and each confirmation that's withdrawn. No entry is of something that wasn't done, and none is ever edited or removed.
+- So is each edit to an incident's title or to a setting's name or system, with the old and new wording, and each time that a setting is retired or brought back.
+- A restoration, and its withdrawal, is logged under the incident whose value it cleared away, or under none if there isn't one.
+- Each entry has the time when it was saved, and the name of whoever did it.
 - An incident's revision goes up whenever it ends or reopens, or one of its changes is logged or withdrawn.
 
 ### Where the proofs stop
@@ -47,16 +52,16 @@ These are proved of the server.
 - The check that a confirmation is up to date is proved of the one call that confirms. The rules for every call wouldn't stop a new one, such as "confirm all", from leaving it out.
 - They're about calls that return, and don't show that a call never panics.
 - "Its tidied value" is whatever src/values.stet makes of what was typed. If the setting has no unit, that's proved to be just trimmed. How a number with a unit is tidied is only tested.
-- They don't cover which incident a restoration is logged under, or rule out the same entry being written twice.
+- They don't rule out the same entry being written twice.
 
 ## What's checked at run time
 - Each save checks that nobody but a supervisor adds a name for someone else.
 - The proofs about values rest on facts about the saved rows, which are in src/consistency.stet. Every save is proved to keep them. Rows that another release saved are checked when this one starts, and it won't start if they're wrong.
 
 ## What's only tested
-- Everything on the page, including that Confirm sends the step that was shown, and the warning when a step is overtaken. Random runs of events check, on each screen, that a step never changes unannounced.
-- The order of each list, an incident's counts, the timeline, the lists of changes and their badges, the choices in the change form, and reading the log.
-- That a valid request to add or edit a setting, or to edit an incident, is accepted.
+- Everything on the page, including that Confirm sends the step that was shown, that Withdraw sends the confirmation behind that tick, and the warning when a step is overtaken. Random runs of events check, on each screen, that a step never changes unannounced.
+- The order of each list, an incident's counts, the timeline, the lists of changes and their badges, the choices in the change form, who is offered a withdrawal, and reading the log.
+- That a valid request to add or edit a setting, or to edit an incident, is accepted, and that one for a new unit is refused with its reason.
 - Signing in, accounts, and that only members can read anything. Every member reads the same records, so no table is private.
 - That email addresses are only for supervisors. Two tests change one and look for any difference in what others are sent, and package.stet limits which modules can look one up.
 - Races, lost replies, crashes and restarts, in simulation. Random shifts, and a confirmation that races two other calls, are compared with plain models of the brief.
@@ -75,3 +80,5 @@ For a hosting service, run `stet release --verify --target x86_64-linux-gnu` and
 - DATA is the folder that it saves in, which has to be on a disk that lasts. After the first start, set DATA_THERE=1, so that it won't start empty if that disk is missing. Back it up with `out/backup --from FOLDER --to NEW_FOLDER`, and never with cp.
 - ADMIN_EMAIL and ADMIN_PASSWORD add the first supervisor. Use an address that's yours, since its mail can reset the password. If no supervisor can sign in, a new address adds another.
 - SMTP is the mail relay's HOST:PORT, and SMTP_LOGIN is user:password@HOST if it needs a login. MAIL_FROM is the sender's address, and SITE_URL is where a mail's links lead.
+
+A release from before confirmations could be withdrawn won't start on data that this one has added to, so take a backup before you upgrade from one.
