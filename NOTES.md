@@ -1,7 +1,8 @@
 # Notes
 
 ## Open questions
-- **Should renaming a person be in the log too?** It isn't. Only a supervisor can do it, but that person's earlier entries then read differently with no trace.
+- **Is a withdrawn value a leftover as soon as its incident releases the setting?** It isn't, since a withdrawn change isn't released. The setting is listed as in doubt, and only becomes a leftover when that incident ends (rule 8).
+- **Should inviting someone again, under another name, be in the log?** It is, since it renames them. No other invitation is.
 
 ## Rules that always hold
 
@@ -11,6 +12,7 @@
 | See every setting, incident and log entry | yes | yes | yes |
 | Open, edit, end and reopen incidents | | yes | yes |
 | Log changes and confirm restorations | | yes | yes |
+| Release a setting, undo a release, or hand a setting over | | yes | yes |
 | Withdraw a change or a confirmation | | their own | anyone's |
 | Add and edit settings, and their normal values | | | yes |
 | Invite and rename people, give roles, disable accounts, see email addresses | | | yes |
@@ -18,7 +20,7 @@
 Nobody else sees anything. People get an account only by being invited.
 
 ### Values
-1. A setting's proper value is its newest change from a still-open incident, or its normal value if there is none. Newest means logged last: the server numbers each setting's changes, so there are no ties and nobody's clock matters.
+1. A setting's proper value is its newest change from a still-open incident, or its normal value if there is none. Only changes that *count* are looked at, which leaves out any that are withdrawn or released. Newest means logged last: the server numbers each setting's changes, so there are no ties and nobody's clock matters.
 2. Only a supervisor adds a setting, or edits it or its normal value.
 3. Confirming a restoration is refused if the proper value has changed since the screen was loaded, even if it has changed back.
 4. Nobody is told to undo a change that an open incident still needs: a setting is only ever recorded as set to its proper value.
@@ -26,21 +28,30 @@ Nobody else sees anything. People get an account only by being invited.
 6. A setting's unit, or its lack of one, is fixed when it's added. An edit that would change it is refused whole.
 
 ### Mistakes
-7. A change can be withdrawn while its incident is open. It stays on record, but no longer counts towards the proper value. If the setting's recorded value was that change's, nobody knows what it's really at. It's then *in doubt* until someone confirms it or logs a change, even if that value is the proper one.
+7. A change can be withdrawn only while it counts. It stays on record, but no longer counts towards the proper value. If the setting's recorded value was that change's, nobody knows what it's really at. It's then *in doubt* until someone confirms it or logs a change, even if that value is the proper one.
 8. A withdrawn value is a leftover once its incident ends, if nobody has put the setting back. If it was logged on top of an older leftover, the setting is no longer put down to the older incident.
-9. An incident that has ended can be reopened. Its changes then count again, in their original order.
+9. An incident that has ended can be reopened. Its changes then count again, in their original order, apart from any that were withdrawn, released or handed over.
 10. A confirmation can be withdrawn once, until a change is logged to its setting or that's confirmed again. No incident need be open. Confirmations from before the app could do this can't be withdrawn.
 11. A setting whose confirmation was withdrawn is in doubt, so it stays listed until someone confirms it or logs a change to it. It's put down to the same incident, if any, as before that confirmation.
 12. Withdrawing a confirmation changes no proper value, and no earlier log entry.
 
 ### The record
 13. A change is logged only against an open incident, and in the name of whoever logged it. A setting that isn't listed takes no changes, since it has no normal value to go back to.
-14. A logged change is never rewritten or removed. It can only be marked as withdrawn.
+14. A logged change is never rewritten or removed. It can only be marked as withdrawn, released or handed over, or have its release undone.
 15. Every new value of a setting, normal or actual, is in the log, and the log is never rewritten.
 16. Opening, ending or reopening an incident, logging a change, and withdrawing a change or a confirmation, is in the log too. Nothing is in it that wasn't done.
-17. No setting or incident is renamed without an entry in the log, which has the old and new wording. The same goes for moving a setting to another system. Retiring a setting and bringing it back are logged too.
+17. No setting, incident or person is renamed without an entry in the log, which has the old and new wording. The same goes for moving a setting to another system. Retiring a setting and bringing it back are logged too.
 18. A restoration is logged under the incident whose value it clears away, or under none if there isn't one. So is its withdrawal.
 19. Nothing is backdated. Each change, log entry, and incident's start and end has the time when it was saved.
+
+### Releases and handovers
+20. An open incident can release a setting, or hand it to another open incident, if it holds a change to it that counts. The setting may be retired. That applies to all of those changes, and is refused if they aren't the ones that were shown.
+21. Releasing a setting gives it exactly the proper value that ending the incident would have, and affects no other setting. It never changes the recorded value, and neither raises nor settles a doubt.
+22. A released value that has to be restored is its incident's leftover, even while that's open. Its age counts from the release, even after the incident ends.
+23. A release can be undone once, while its incident is open. Its changes then count again, in their original order.
+24. A handover changes no setting's proper or recorded value, and doesn't change which settings are listed to restore. Each change keeps its value, author, time and place in the order.
+25. A change that counts is held by exactly one incident, which is "its incident" in all these rules. The record always shows which one it was first logged against, and earlier log entries stay under that one.
+26. Each release, undoing and handover is one log entry, with who, when and why. It's in the history of the setting and of each incident involved.
 
 ## Other rules that a user would notice
 - A new setting is taken to be at its normal value.
@@ -49,9 +60,12 @@ Nobody else sees anything. People get an account only by being invited.
 - A system can't have two settings with the same name, whatever their case.
 - Settings and incidents are never deleted. A retired setting takes no new changes, but is still listed if it needs restoring.
 - An incident can't be opened, reopened or renamed with the title of one that's open.
-- Ending or reopening an incident is refused if someone has ended or reopened it, or logged or withdrawn one of its changes, since it was shown.
+- Ending or reopening an incident is refused if someone has ended or reopened it, logged or withdrawn one of its changes, released a setting from it, undone a release, or handed a setting to or from it, since it was shown.
 - An incident can end before its settings are restored. Its screen shows them as they stand now, and not as they stood when it ended.
-- A leftover is put down to the incident that last needed its value, and its age counts from when that ended.
+- A leftover is put down to the incident that last needed its value, and its age counts from when that ended or released it.
+- Before a release, the person is told which value to restore and for whom, or who still needs it as it is, or that there's nothing to do.
+- An incident that has released a setting can log new changes to it. Each of its releases is undone separately.
+- Every incident that has ever held a change lists and counts it, with the incidents that it has passed through, and has its setting in its plan. Withdrawn and released changes aren't handed over.
 - A setting whose confirmation was withdrawn still shows the confirmed value as "Set to", and is marked as to restore.
 - A step on an engineer's screen never changes unannounced, even if they end its incident themselves. If it's overtaken, or its setting's name, system or instructions are edited, a warning takes its place until they've read it.
 - When a confirmation is withdrawn, the tick on its author's screen says so, and the setting is listed afresh. Anyone else who had that step gets the warning.
