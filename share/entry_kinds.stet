@@ -14,4 +14,5 @@ pub table Kind           | label: Str {
   moved                  | "Setting moved"
   retired                | "Setting retired"
   brought_back           | "Setting brought back"
+  person_renamed         | "Person renamed"
 }

@@ -13,7 +13,7 @@ import ./account { UserName }
 import ./account_mail
 import ./roles
 import ./roles { Role }
-import ./state { database, State }
+import ./state { database, Entry, Stamp, State }
 
 // If the role went to whoever joined first, a stranger could take over a new server. If no
 // supervisor can sign in, a new ADMIN_EMAIL adds another, who can then disable the old ones.
@@ -65,7 +65,7 @@ Invitation is backend.Change {
   fn save(self, staff: Staff, edit db: State, edit tx: Tx) {
     member = password_reset.invite(edit tx, @email, members.as_staff(staff), database)
     members.set_role(edit tx, member.id, @role.rank(), members.as_staff(staff), database)
-    db.names.put(member.id, @name)
+    set_name(edit db, state.stamp(tx), member.id, @name)
   }
 }
 
@@ -76,10 +76,25 @@ export mutation withdraw(staff: Staff, edit db: State, edit tx: Tx, id: Text) {
 }
 
 // Only supervisors do this, so that an engineer can't appear in the log under a colleague's name.
-export mutation rename(_: Staff, edit db: State, id: Text, change: Edit<UserName>) -> UserName {
+export mutation rename(
+  _: Staff,
+  edit db: State,
+  edit tx: Tx,
+  id: Text,
+  change: Edit<UserName>,
+) -> UserName {
   name = change.over(db.names.get(id) else fail calls.not_found("There's no such person."))
-  db.names.put(id, name)
+  set_name(edit db, state.stamp(tx), id, name)
   name
+}
+
+// Naming someone new isn't logged. Renaming them is, even if it's done by inviting them again.
+fn set_name(edit db: State, stamp: Stamp, id: Str, name: UserName) {
+  if db.names.get(id) is some(was) and was != name {
+    db.record(Entry { stamp, kind: :person_renamed, from: was, to: name })
+  }
+
+  db.names.put(id, name)
 }
 
 export mutation set_role(staff: Staff, edit _db: State, edit tx: Tx, id: Text, role: Role) {

@@ -1,7 +1,7 @@
 import concurrency_check
 import tasks
-import test_tabs { open_tab }
-import server/scenarios { TestClient, anonymous, checkpoint }
+import test_tabs { css, open_tab }
+import server/scenarios { TestClient, anonymous, checkpoint, wait }
 import ./account { mailed_code, signed_in }
 import ./main { play }
 import ./people
@@ -112,5 +112,41 @@ test "the first supervisor gives themselves a name, but an engineer can't"
     (ann, id) = invited("ann", :engineer)
     expect ann.send(Server.people.rename(id, Edit.of("ann", "Sue"))) fails e
       and e.kind is :forbidden
+  })
+}
+
+// Gives the download's rows, each without its time.
+pub fn downloaded(client: TestClient) -> List<Text> {
+  client.get("/log.csv").body.lines()[1..].map(row => (row.cut(',').1 else "").replace(`"`, ""))
+}
+
+test "renaming a person is logged, but saving the same name or inviting someone isn't"
+    with scenarios, test_tabs {
+  play(() => {
+    ((bo, id), admin) = (invited("Bo", :engineer), signed_in("admin"))
+    wait(1h)
+    for was in ["Bo", "Robert"] {
+      _ = admin.send(Server.people.rename(id, Edit.of(was, "Robert")))
+    }
+
+    _ = engineer("Cy")
+
+    expect downloaded(bo) == ["Supervisor,Person renamed,,,Bo,Robert,,"]
+    expect bo.get("/log.csv").body.contains("2027-03-01T10:00")
+    tab = bo.open_tab("/log")
+    expect tab.texts(css("tbody .badge, tbody .value")) == ["Person renamed", "Bo", "Robert"]
+    expect tab.has_text(css("tbody"), "Supervisor") and tab.has_text(css("tbody time"), "10:00")
+  })
+}
+
+test "a second invitation is only logged if it renames someone" with scenarios {
+  play(() => {
+    admin = signed_in("admin")
+    for name in ["Bo", "Bo", "Robert"] {
+      admin.send(Server.people.invite(name, "bo@example.com", :engineer))
+      wait(1h)
+    }
+
+    expect downloaded(admin) == ["Supervisor,Person renamed,,,Bo,Robert,,"]
   })
 }

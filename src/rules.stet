@@ -278,6 +278,15 @@ pub fn edits_are_logged(before: State, after: State) -> Bool {
   })
 }
 
+pub fn new_names_are_logged(before: State, after: State) -> Bool {
+  after.names.all_changes(before.names, (_, was, now) => {
+    (some(earlier), some(name)) = (was, now) else return true
+    new_entry(before, after) is some(entry)
+      and entry.kind is :person_renamed
+      and tells_of_edit(entry, earlier, name)
+  })
+}
+
 fn is_logged(before: State, after: State, kind: Kind, setting_id: Str) -> Bool {
   has_new_entry(before, after, entry => entry.kind == kind and entry.setting_id == setting_id)
 }
@@ -301,10 +310,18 @@ pub fn entries_are_true(before: State, after: State) -> Bool {
       (:retitled, _, some(id)) => before.incidents.get(id) is some(was)
         and after.incidents.get(id) is some(incident)
         and tells_of_edit(entry, was.title, incident.title)
+      (:person_renamed, none, none) => is_true_of_person(before, after, entry)
       (:withdrawn, some(id), _) => is_true_of_withdrawal(before, after, entry, id)
       (_, some(id), _) => is_true_of_setting(before, after, entry, id)
       else => false
     }
+  })
+}
+
+fn is_true_of_person(before: State, after: State, entry: Entry) -> Bool {
+  not after.names.all_changes(before.names, (_, was, now) => {
+    (some(earlier), some(name)) = (was, now) else return true
+    not tells_of_edit(entry, earlier, name)
   })
 }
 

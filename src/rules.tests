@@ -92,12 +92,18 @@ test "only a supervisor names someone else" {
     == "only a supervisor names someone else"
 }
 
+const ann_to_bo = Entry { stamp: by_ann, kind: :person_renamed, from: "Ann", to: "Bo" }
+
 test "only a supervisor changes a name, even their own" {
   role = each(Role.engineer, Role.supervisor)
   var before = State {}
   before.names.insert("ann", "Ann")
   expected: Text? = if role is :supervisor { none } else { "only a supervisor changes a name" }
-  expect broken_rule(role, db => db.names.put("ann", "Bo"), before: before) == expected
+  expect broken_rule(role, db => {
+    db.names.put("ann", "Bo")
+    db.record(ann_to_bo)
+  }, before: before) == expected
+
   expect broken_rule(role, db => db.names.remove("ann"), before: before) == expected
 }
 
@@ -482,6 +488,25 @@ test "the entry for a rename or a move has the old and the new wording" {
     entry = make_edit_of(edit db, each(Kind.retitled, Kind.renamed, Kind.moved))
     db.record(each(Entry { ..entry, from: "Wind" }, Entry { ..entry, to: none }))
   }) == "every entry is of something that was done"
+}
+
+test "renaming a person is in the log, with the old and the new name" {
+  var before = State {}
+  before.names.insert("ann", "Ann")
+  wrong: Entry? = each(
+    none,
+    some(Entry { ..ann_to_bo, kind: :renamed }),
+    some(Entry { ..ann_to_bo, from: "Amy" }),
+    some(Entry { ..ann_to_bo, to: "Cy" }),
+  )
+
+  expect broken_rule(:supervisor, db => {
+    db.names.put("ann", "Bo")
+    if wrong is some(entry) { db.record(entry) }
+  }, before: before) == "renaming a person is in the log"
+
+  expect broken_rule(:supervisor, db => db.record(ann_to_bo), before: before)
+    == "every entry is of something that was done"
 }
 
 test "work on an incident puts every earlier screen of it out of date" {

@@ -275,6 +275,10 @@ pub State is saved_state.Stored {
     )
     proved require kept_edits
 
+    kept_name_entries =
+      tx.keeps_rule("renaming a person is in the log", rules.new_names_are_logged(before, after))
+    proved require kept_name_entries
+
     kept_incident_revisions = tx.keeps_rule(
       "work on an incident puts every earlier screen of it out of date",
       rules.revisions_follow_incidents(before, after),

@@ -57,7 +57,7 @@ view Cell(line: Line, field: Str) {
     "setting" => if line.setting is some(setting) {
       <a href="/settings/{setting.id}" title={setting.system}>{setting.name}</a>
     }
-    "values" => if line.kind is :retitled | :renamed | :moved {
+    "values" => if line.kind is :retitled | :renamed | :moved | :person_renamed {
       // Values are cut short here, which could hide the very part of a name that was edited.
       <div class="wording"><Values line={line}/></div>
     } else {
