@@ -15,4 +15,5 @@ pub table Kind           | label: Str {
   retired                | "Setting retired"
   brought_back           | "Setting brought back"
   person_renamed         | "Person renamed"
+  released               | "Released"
 }

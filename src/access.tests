@@ -6,6 +6,7 @@ import ./changes
 import ./catalog { add_setting }
 import ./changes { log_change }
 import ./confirmations { confirmed_step, withdraw_confirmation }
+import ./holds { release_from }
 import ./incidents { end_incident, open_incident, reopen_incident }
 import ./main { play }
 import ./restoring { leftover_refresh, put_back, step_for }
@@ -22,6 +23,7 @@ test "each route keeps users apart" with scenarios {
     :shared("/_calls/changes/*"),
     :shared("/_calls/confirmations/*"),
     :shared("/_calls/history/search"),
+    :shared("/_calls/holds/*"),
     :shared("/log.csv"),
     :shared("/_calls/incidents/*"),
     :shared("/_calls/overview/get"),
@@ -111,6 +113,7 @@ fn set_up_users(name: Str) -> Customer {
   end_incident(user, flood)
   withdraw_confirmation(user, confirmed_step(user, setting))
   put_back(user, setting)
+  release_from(user, storm, setting)
 
   Customer {
     people: [user],

@@ -8,7 +8,13 @@ import ./state { Change, State }
 
 // A change is `overridden` by a newer one from another incident, and counts again if that ends
 // first. One that's `replaced`, by its own incident, doesn't.
-pub type Fate = in_force | overridden(by: IncidentName) | replaced | withdrawn | ended
+pub type Fate =
+  | in_force
+  | overridden(by: IncidentName)
+  | replaced
+  | withdrawn
+  | released(Signature)
+  | ended
 
 pub data ChangeRow {
   setting_id: Text,
@@ -68,6 +74,7 @@ fn describe(db: State, user: User, setting_id: Str, number: Int, change: Change)
 
 fn fate_of(db: State, setting_id: Str, number: Int, change: Change) -> Fate {
   if change.withdrawn is not none { return :withdrawn }
+  if change.released() is some(release) { return :released(account.signature(db, release.made)) }
   if not db.is_open(change.incident_id) { return :ended }
 
   later = db.changes.all().under(setting_id).after((setting_id, number)).values()

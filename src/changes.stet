@@ -132,6 +132,10 @@ export mutation withdraw(edit db: State, edit tx: Tx, setting_id: Text, number: 
     fail calls.invalid("That change has already been withdrawn.")
   }
 
+  if change.released() is not none {
+    fail calls.invalid("That change has been released, so it no longer counts anyway.")
+  }
+
   if incident.ended is not none {
     fail calls.invalid("{incident.title} has ended, so that change no longer counts anyway.")
   }

@@ -62,14 +62,15 @@ pub proof fn nothing_newer_is_live(db: State, id: Str, setting: Setting, number:
   }
 }
 
-// An incident is only blamed for a leftover once it has ended, and for a value that it asked for.
-// If a confirmation was withdrawn, the recorded value is still the one that was confirmed.
+// An incident is only blamed for a leftover once it has ended or released it, and for a value that
+// it asked for. If a confirmation was withdrawn, the recorded value is still the confirmed one.
 pub proof fn leftover_is_its_incidents(db: State, shown: Standing) {
   require holds(db) and standing.is_true(db, shown)
   claim if shown.cause is some(:leftover(left)) {
-    db.incidents.row(left.incident.id)?.ended?.at == left.since and any number: Int {
+    any number: Int {
       db.changes.row((shown.id, number)) is some(change)
         and change.incident_id == left.incident.id
+        and standing.dates(db, left, change)
         and (change.value == shown.actual or shown.has_withdrawn_confirmation)
     }
   }

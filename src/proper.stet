@@ -27,7 +27,7 @@ pub fn of(db: State, id: Str, setting: Setting) -> Proper {
 }
 
 pub fn counts(db: State, change: state.Change) -> Bool {
-  change.withdrawn is none and db.is_open(change.incident_id)
+  change.withdrawn is none and change.released() is none and db.is_open(change.incident_id)
 }
 
 // Whether the setting's recorded value is that of a withdrawn change or confirmation. It may never
@@ -58,6 +58,9 @@ pub spec fn is_due(db: State, id: Str, setting: Setting) -> Bool {
 pub spec fn is_live(db: State, id: Str, number: Int) -> Bool {
   db.changes.row((id, number)) is some(change)
     and change.withdrawn is none
+    and released_at(change) is none
     and db.incidents.row(change.incident_id) is some(incident)
     and incident.ended is none
 }
+
+pub spec fn released_at(change: state.Change) -> Moment? { change.release?.made.at }

@@ -7,6 +7,7 @@ import ./catalog
 import ./changes
 import ./confirmations
 import ./history
+import ./holds
 import ./incidents
 import ./log_sheet
 import ./overview
@@ -29,6 +30,7 @@ pub fn add(edit router: backend.Router) {
   changes.add_routes(edit router)
   confirmations.add_routes(edit router)
   history.add_routes(edit router)
+  holds.add_routes(edit router)
   incidents.add_routes(edit router)
   log_sheet.add_route(edit router)
   overview.add_routes(edit router)

@@ -4,7 +4,7 @@ import server/saved_state { Tx }
 import ../share/entry_kinds { Kind }
 import ./proper
 import ./roles { Role }
-import ./state { Change, Confirmation, Entry, Setting, Stamp, State }
+import ./state { Change, Confirmation, Entry, Release, Setting, Stamp, State }
 import ./titles
 
 // ## Who may do what
@@ -149,6 +149,7 @@ pub fn new_changes_are_honest(before: State, after: State, tx: Tx) -> Bool {
     after.is_open(change.incident_id)
       and is_signed(change.logged, tx)
       and change.withdrawn is none
+      and change.release is none
       and after.settings.get(key.0)?.change_count == key.1
       and before.settings.get(key.0) is some(setting)
       and setting.change_count < key.1
@@ -156,13 +157,26 @@ pub fn new_changes_are_honest(before: State, after: State, tx: Tx) -> Bool {
   })
 }
 
-pub fn changes_are_only_withdrawn(before: State, after: State, tx: Tx) -> Bool {
+pub fn changes_are_only_marked(before: State, after: State, tx: Tx) -> Bool {
+  stamp = Stamp { at: tx.now, by: tx.user_id }
   after.changes.all_changes(before.changes, (_, was, now) => {
     change = was else return true
-    change.withdrawn is none
-      and now == Change { ..change, withdrawn: Stamp { at: tx.now, by: tx.user_id } }
-      and (change.logged.by == tx.user_id or is_supervisor(tx))
+    marked = now else return false
+    if change.withdrawn is not none or change.released() is not none { return false }
+
+    match kind_of_edit(change, marked) {
+      :withdrawn => marked == Change { ..change, withdrawn: stamp }
+        and (change.logged.by == tx.user_id or is_supervisor(tx))
+      else => before.incidents.get(change.incident_id) is some(incident)
+        and marked
+          == Change { ..change, release: Release { revision: incident.revision, made: stamp } }
+    }
   })
+}
+
+// Gives the kind of entry that an edit to a change needs.
+fn kind_of_edit(was: Change, now: Change) -> Kind {
+  if now.withdrawn != was.withdrawn { :withdrawn } else { :released }
 }
 
 pub fn ended_incidents_keep_their_changes(before: State, after: State) -> Bool {
@@ -250,14 +264,19 @@ pub fn changes_are_logged(before: State, after: State) -> Bool {
   after.changes.all_changes(before.changes, (key, was, now) => {
     change = now else return true
     entry = new_entry(before, after) else return false
-    entry.setting_id == key.0
-      and entry.incident_id == change.incident_id
-      and if was is none {
-        entry.kind is :changed and entry.from == change.replaced and entry.to == change.value
-      } else {
-        entry.kind is :withdrawn and entry.from == change.value
-      }
+    entry.setting_id == key.0 and match was {
+      some(earlier) => tells_of_mark(entry, earlier, change)
+        and (entry.kind is not :withdrawn or entry.from == change.value)
+      none => entry.kind is :changed
+        and entry.incident_id == change.incident_id
+        and entry.from == change.replaced
+        and entry.to == change.value
+    }
   })
+}
+
+fn tells_of_mark(entry: Entry, was: Change, now: Change) -> Bool {
+  entry.kind == kind_of_edit(was, now) and entry.incident_id == was.incident_id
 }
 
 // The log shows present names, so an edit to one would change how it reads with no trace.
@@ -311,7 +330,9 @@ pub fn entries_are_true(before: State, after: State) -> Bool {
         and after.incidents.get(id) is some(incident)
         and tells_of_edit(entry, was.title, incident.title)
       (:person_renamed, none, none) => is_true_of_person(before, after, entry)
-      (:withdrawn, some(id), _) => is_true_of_withdrawal(before, after, entry, id)
+      (:withdrawn, some(id), _) => is_true_of_change(before, after, entry, id)
+      (:released, some(id), _) =>
+        is_true_of_change(before, after, entry, id) and keeps_value_and_doubt(before, after, id)
       (_, some(id), _) => is_true_of_setting(before, after, entry, id)
       else => false
     }
@@ -326,13 +347,17 @@ fn is_true_of_person(before: State, after: State, entry: Entry) -> Bool {
 }
 
 // The entry doesn't have the change's number, so this looks among those that were edited.
-fn is_true_of_withdrawal(before: State, after: State, entry: Entry, id: Str) -> Bool {
-  not after.changes.all_changes(before.changes, (key, _, now) => {
-    change = now else return true
-    is_the_one =
-      key.0 == id and entry.incident_id == change.incident_id and entry.from == change.value
-    not (is_the_one and change.withdrawn is not none)
+fn is_true_of_change(before: State, after: State, entry: Entry, id: Str) -> Bool {
+  not after.changes.all_changes(before.changes, (key, was, now) => {
+    (some(earlier), some(change)) = (was, now) else return true
+    not (key.0 == id and tells_of_mark(entry, earlier, change) and entry.from == change.value)
   })
+}
+
+fn keeps_value_and_doubt(before: State, after: State, id: Str) -> Bool {
+  (some(was), some(now)) = (before.settings.get(id), after.settings.get(id)) else return false
+  now.actual == was.actual
+    and proper.is_in_doubt(after, id, now) == proper.is_in_doubt(before, id, was)
 }
 
 fn is_true_of_setting(before: State, after: State, entry: Entry, id: Str) -> Bool {

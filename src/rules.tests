@@ -2,7 +2,7 @@
 // rule were weakened or removed.
 import server/saved_state
 import ./revisions
-import ./state { Change, Confirmation, Entry, Incident, Name, Setting, Stamp, Value }
+import ./state { Change, Confirmation, Entry, Incident, Name, Release, Setting, Stamp, Value }
 
 const by_ann = Stamp { at: Moment.epoch(), by: "ann" }
 
@@ -255,7 +255,10 @@ test "a new change is the newest, for an open incident, in its author's name" {
     before: gapped,
   ) == refusal
 
-  void = Change { ..change_to("2", storm), withdrawn: by_ann }
+  void = each(
+    Change { ..change_to("2", storm), withdrawn: by_ann },
+    Change { ..change_to("2", storm), release: first_release },
+  )
   expect broken_rule(:engineer, db => add_change(edit db, 3, void)) == refusal
   expect broken_rule(:engineer, db => {
     db.changes.insert(("zoom", 2), change_to("3", storm))
@@ -276,8 +279,8 @@ fn withdraw(edit db: State, setting_id: Str, number: Int) {
   db.record(entry)
 }
 
-test "a change is only ever withdrawn, by its author or a supervisor" {
-  refusal = "a change is only ever withdrawn, by its author or a supervisor"
+test "a change is never rewritten, and only its author or a supervisor withdraws it" {
+  refusal = "a change is never rewritten, and only its author or a supervisor withdraws it"
   expect broken_rule(:engineer, db => withdraw(edit db, "refresh", 1)) is none
   expect broken_rule(:supervisor, db => withdraw(edit db, "zoom", 1)) is none
   expect broken_rule(:engineer, db => withdraw(edit db, "zoom", 1)) == refusal
@@ -296,9 +299,9 @@ test "a change is only ever withdrawn, by its author or a supervisor" {
   expect broken_rule(:supervisor, db => db.changes.remove(("refresh", 2))) == refusal
 }
 
-test "a change is only withdrawn while its incident is open" {
+test "nothing is done to a change once its incident has ended" {
   expect broken_rule(:supervisor, db => withdraw(edit db, "refresh", 2))
-    == "a change is only withdrawn while its incident is open"
+    == "nothing is done to a change once its incident has ended"
 }
 
 test "an incident is opened and ended now, in the name of whoever acts" {
@@ -417,7 +420,7 @@ test "opening, ending or reopening an incident is in the log" {
     }
 }
 
-test "logging or withdrawing a change is in the log" {
+test "all that is done to a change is in the log" {
   unlogged = broken_rule(:engineer, db => {
     right = if each(true, false) {
       mark_withdrawn(edit db, "refresh", 1)
@@ -436,7 +439,7 @@ test "logging or withdrawing a change is in the log" {
     if wrong is some(entry) { db.record(entry) }
   })
 
-  expect unlogged == "logging or withdrawing a change is in the log"
+  expect unlogged == "all that is done to a change is in the log"
 }
 
 // Makes an edit of this kind, and returns the entry for it without recording that.
@@ -646,4 +649,75 @@ test "a new change leaves no confirmation to withdraw" {
   }, before: confirmed_state())
 
   expect broken == if is_cleared { none } else { some(confirmation_rule) }
+}
+
+// ## Releases and handovers
+
+const marking_rule = "a change is never rewritten, and only its author or a supervisor withdraws it"
+const first_release = Release { revision: 1, made: by_ann }
+
+// Edits the storm's change to the refresh, and returns an entry for that without recording it.
+fn mark(edit db: State, kind: Kind, make_edit: fn(edit Change)) -> Entry {
+  _ = db.changes.update(("refresh", 1), change => make_edit(edit change))
+  edit_incident(edit db, storm, _ => {})
+  entry_for(kind, "2", none)
+}
+
+fn release(edit db: State, made: Release = first_release) {
+  entry = mark(edit db, :released, change => { change.release = made })
+  db.record(entry)
+}
+
+fn released_state() -> State {
+  var released = sample_state()
+  release(edit released)
+  released
+}
+
+test "a change is released now, in the name of whoever acts, and is then left alone" {
+  expect broken_rule(:engineer, db => release(edit db)) is none
+  forged = each(
+    Release { ..first_release, revision: 7 },
+    Release { ..first_release, made: not_now_by_ann[each(0, 1)] },
+  )
+
+  expect broken_rule(:supervisor, db => release(edit db, made: forged)) == marking_rule
+  expect broken_rule(
+    :supervisor,
+    db => match each("withdrawn", "released", "wiped") {
+      "withdrawn" => withdraw(edit db, "refresh", 1)
+      "released" => release(edit db, made: Release { ..first_release, revision: 2 })
+      else => {
+        _ = mark(edit db, :released, change => { change.release = none })
+      }
+    },
+    before: released_state(),
+  ) == marking_rule
+}
+
+test "a release is in the log, under its setting and its incident" {
+  expect broken_rule(:engineer, db => {
+    right = mark(edit db, :released, change => { change.release = first_release })
+    wrong: Entry? = each(
+      none,
+      some(Entry { ..right, kind: :withdrawn }),
+      some(Entry { ..right, setting_id: "zoom" }),
+      some(Entry { ..right, incident_id: flood }),
+    )
+
+    if wrong is some(entry) { db.record(entry) }
+  }) == "all that is done to a change is in the log"
+}
+
+test "a release raises no doubt" {
+  var before = sample_state()
+  edit_refresh(edit before, setting => {
+    setting = Setting { ..setting, actual: "10", stands_for: none }
+  })
+
+  _ = mark_withdrawn(edit before, "refresh", 2)
+  expect broken_rule(:engineer, db => {
+    release(edit db)
+    edit_refresh(edit db, setting => { setting.stands_for = 2 })
+  }, before: before) == "every entry is of something that was done"
 }

@@ -12,8 +12,8 @@ pub data IncidentName { id: Int, title: Text }
 
 pub IncidentName is fields.Fields
 
-// A value that has outlived its incident, which ended at `since`.
-pub data Leftover { incident: IncidentName, since: Moment }
+// A value that its incident let go of at `since`, by releasing it or else by ending.
+pub data Leftover { incident: IncidentName, since: Moment, is_released: Bool }
 
 pub Leftover is fields.Fields
 
@@ -102,14 +102,21 @@ fn cause_of(db: State, id: Str, setting: Setting, wanted: Proper) -> Cause? {
   if proper.is_at(db, id, setting, wanted.value) { return none }
 
   if setting.stands_for is some(number) {
-    incident_id = change_of(db, id, number).incident_id
-    if db.incidents.get(incident_id)?.ended is some(ended) {
-      return :leftover(Leftover { incident: incident_name(db, incident_id), since: ended.at })
-    }
+    if leftover_of(db, change_of(db, id, number)) is some(leftover) { return :leftover(leftover) }
   }
 
   if proper.is_in_doubt(db, id, setting) { return :withdrawn }
   if wanted.change is none { :new_normal } else { :reopened }
+}
+
+fn leftover_of(db: State, change: Change) -> Leftover? {
+  released = change.released()?.made
+  let_go = released else try db.incidents.get(change.incident_id)?.ended
+  Leftover {
+    incident: incident_name(db, change.incident_id),
+    since: let_go.at,
+    is_released: released is not none,
+  }
 }
 
 fn change_of(db: State, setting_id: Str, number: Int) -> Change {
@@ -197,11 +204,21 @@ spec fn explains(db: State, cause: Cause?, id: Str, setting: Setting) -> Bool {
   is_withdrawn = proper.is_in_doubt(db, id, setting)
   (cause is not none) == proper.is_due(db, id, setting) and match cause {
     some(:leftover(left)) => is_behind(db, left.incident, id, setting.stands_for)
-      and db.incidents.row(left.incident.id)?.ended?.at == left.since
+      and setting.stands_for is some(number)
+      and db.changes.row((id, number)) is some(change)
+      and dates(db, left, change)
     some(:withdrawn) => is_withdrawn
     some(:reopened) => not is_withdrawn and wanted.change is not none
     some(:new_normal) => not is_withdrawn and wanted.change is none
     none => true
+  }
+}
+
+// A leftover's age counts from its release, if it had one, and otherwise from its incident's end.
+pub spec fn dates(db: State, left: Leftover, change: Change) -> Bool {
+  match proper.released_at(change) {
+    some(at) => left.is_released and left.since == at
+    none => not left.is_released and db.incidents.row(change.incident_id)?.ended?.at == left.since
   }
 }
 
@@ -212,10 +229,11 @@ spec fn is_behind(db: State, named: IncidentName, setting_id: Str, change: Int?)
     and db.incidents.row(named.id)?.title == named.title
 }
 
-// The brief's leftover: the setting is due, and was last set for an incident that's over.
+// The setting is due, and was last set for an incident that's over, or that has released it.
 pub spec fn is_left_over(db: State, id: Str, setting: Setting) -> Bool {
   proper.is_due(db, id, setting)
     and setting.stands_for is some(number)
     and db.changes.row((id, number)) is some(change)
-    and db.incidents.row(change.incident_id)?.ended is not none
+    and (db.incidents.row(change.incident_id)?.ended is not none
+      or proper.released_at(change) is not none)
 }

@@ -65,7 +65,7 @@ pub fn Setting.name_key(self) -> (Text, Text) {
   (unicode.name_key(@system), unicode.name_key(@name))
 }
 
-// `revision` goes up whenever it ends or reopens, and as its changes are logged or withdrawn.
+// `revision` goes up whenever it ends or reopens, and whenever anything is done to its changes.
 pub data Incident {
   title: Name,
   notes: Note = "",
@@ -83,7 +83,17 @@ pub data Change {
   reason: Note = "",
   logged: Stamp,
   withdrawn: Stamp? = none,  // It was logged by mistake, and no longer counts.
+  release: Release? = none,  // Its latest.
 }
+
+// An incident's letting go of a setting before it has ended. Each of its changes to that has this.
+pub data Release {
+  revision: Int,  // The incident's at the time, which tells its releases apart.
+  made: Stamp,
+}
+
+// Gives the release that stops it from counting, if any.
+pub fn Change.released(self) -> Release? { @release }
 
 pub data ChangeIndexes { incident: store.Index<Int> }
 
@@ -218,13 +228,13 @@ pub State is saved_state.Stored {
     proved require kept_logging
 
     kept_changes = tx.keeps_rule(
-      "a change is only ever withdrawn, by its author or a supervisor",
-      rules.changes_are_only_withdrawn(before, after, tx),
+      "a change is never rewritten, and only its author or a supervisor withdraws it",
+      rules.changes_are_only_marked(before, after, tx),
     )
     proved require kept_changes
 
     kept_ended = tx.keeps_rule(
-      "a change is only withdrawn while its incident is open",
+      "nothing is done to a change once its incident has ended",
       rules.ended_incidents_keep_their_changes(before, after),
     )
     proved require kept_ended
@@ -264,7 +274,7 @@ pub State is saved_state.Stored {
     proved require kept_incident_entries
 
     kept_change_entries = tx.keeps_rule(
-      "logging or withdrawing a change is in the log",
+      "all that is done to a change is in the log",
       rules.changes_are_logged(before, after),
     )
     proved require kept_change_entries

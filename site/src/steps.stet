@@ -55,7 +55,11 @@ pub view Target(setting: Standing) {
 view WhyDue(cause: Cause) {
   match cause {
     :leftover(leftover) => {
-      "Left over from " <IncidentLink incident={leftover.incident}/> ", which ended "
+      if leftover.is_released {
+        "Released by " <IncidentLink incident={leftover.incident}/> " "
+      } else {
+        "Left over from " <IncidentLink incident={leftover.incident}/> ", which ended "
+      }
       <RelativeTime at={leftover.since} is_past={true}/>
     }
     :withdrawn => "Its last change was withdrawn, so check what it's really at"

@@ -1,0 +1,130 @@
+// An open incident holds a setting for as long as any of its changes to that count. It can let go
+// of one setting without ending.
+import calls { Seen }
+import server/backend { Tx }
+import ./access
+import ./plan
+import ./proper
+import ./roles { Role }
+import ./state { Change, Entry, Incident, Note, Release, State }
+
+// The numbers of an incident's changes to a setting that count, oldest first.
+pub data Holding { incident_id: Int, setting_id: Text, numbers: List<Int> }
+
+pub fn holding(db: State, incident_id: Int, setting_id: Str) -> Holding {
+  claim result.incident_id == incident_id and result.setting_id == setting_id
+  claim every number: Int {
+    result.numbers.has(number) == is_held(db, incident_id, setting_id, number)
+  }
+
+  numbers =
+    numbers_where(db, setting_id, it => { it.incident_id == incident_id and proper.counts(db, it) })
+
+  Holding { incident_id, setting_id, numbers }
+}
+
+export mutation release(edit db: State, edit tx: Tx, seen: Seen<Holding>, reason: Note = "") {
+  claim succeeds == may_let_go(old db, old tx.role, seen.value)
+
+  // That incident's changes to the setting stop counting, and no others do.
+  claim if succeeds {
+    every id: Text, number: Int {
+      proper.is_live(db, id, number)
+        == (proper.is_live(old db, id, number) and not is_among(old db, seen.value, id, number))
+    }
+  }
+
+  // The setting gets the proper value that ending the incident would give it, and no other moves.
+  claim if succeeds {
+    every id: Text {
+      if db.settings.row(id) is some(setting) {
+        proper.of(db, id, setting)
+          == if id == seen.value.setting_id {
+            proper.of(plan.as_if_ended(old db, seen.value.incident_id, tx.now), id, setting)
+          } else {
+            proper.of(old db, id, setting)
+          }
+      }
+    }
+  }
+
+  claim keeps_values_and_doubts(old db, db)
+
+  access.check_may_work(tx.role)
+  check_is_current(db, seen)
+  Holding { incident_id, setting_id, numbers } = seen.value
+  stamp = state.stamp(tx)
+  made = Release { revision: db.incident(incident_id).revision, made: stamp }
+  from = newest_value(db, setting_id, numbers)
+  edit_changes(edit db, setting_id, numbers, change => Change { ..change, release: made })
+  note_work_on(edit db, incident_id)
+  db.record(Entry { stamp, kind: :released, setting_id, incident_id, from, note: reason })
+}
+
+fn check_is_current(db: State, seen: Seen<Holding>) {
+  (incident, setting) = (db.incident(seen.value.incident_id), db.setting(seen.value.setting_id))
+  if incident.ended is not none {
+    fail calls.invalid("{incident.title} has ended, so its changes no longer count anyway.")
+  }
+
+  held = holding(db, seen.value.incident_id, seen.value.setting_id)
+  if held.numbers.is_empty() {
+    fail calls.invalid("{incident.title} holds no change to {setting.name} that still counts.")
+  }
+
+  seen.check_unchanged(
+    held,
+    message: "{incident.title}'s changes to {setting.name} aren't the ones that you were shown. Cancel, look them over, and try again.",
+  )
+}
+
+fn numbers_where(db: State, setting_id: Str, is_wanted: fn(Change) -> Bool) -> List<Int> {
+  db.changes.all().under(setting_id).to_list().filter_map(((key, change)) => {
+    if is_wanted(change) { key.1 } else { none }
+  })
+}
+
+fn newest_value(db: State, setting_id: Str, numbers: [Int]) -> Text? {
+  db.changes.get((setting_id, try numbers.last()))?.value
+}
+
+fn edit_changes(edit db: State, setting_id: Str, numbers: [Int], edited: fn(Change) -> Change) {
+  original = copy db.changes
+  for number in numbers {
+    change = original.get((setting_id, number)) else panic("changes are never removed")
+    db.changes.put((setting_id, number), edited(change))
+  }
+}
+
+// This puts an End that's already on someone's screen out of date.
+fn note_work_on(edit db: State, incident_id: Int) {
+  incident = db.incident(incident_id)
+  db.incidents.put(incident_id, Incident { ..incident, revision: incident.revision + 1 })
+}
+
+// ## What the claims mean
+
+spec fn is_held(db: State, incident_id: Int, setting_id: Str, number: Int) -> Bool {
+  proper.is_live(db, setting_id, number)
+    and db.changes.row((setting_id, number))?.incident_id == incident_id
+}
+
+spec fn is_among(db: State, shown: Holding, setting_id: Str, number: Int) -> Bool {
+  setting_id == shown.setting_id and is_held(db, shown.incident_id, setting_id, number)
+}
+
+// It's from an engineer, who was shown just the changes that count, and there are some.
+spec fn may_let_go(db: State, rank: Int, shown: Holding) -> Bool {
+  rank >= Role.engineer.rank()
+    and db.settings.has(shown.setting_id)
+    and not shown.numbers.is_empty()
+    and shown == holding(db, shown.incident_id, shown.setting_id)
+}
+
+spec fn keeps_values_and_doubts(before: State, after: State) -> Bool {
+  identical(after.settings, before.settings) and every id: Text {
+    if after.settings.row(id) is some(setting) {
+      proper.is_in_doubt(after, id, setting) == proper.is_in_doubt(before, id, setting)
+    }
+  }
+}
