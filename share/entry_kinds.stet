@@ -16,4 +16,5 @@ pub table Kind           | label: Str {
   brought_back           | "Setting brought back"
   person_renamed         | "Person renamed"
   released               | "Released"
+  release_undone         | "Release undone"
 }

@@ -6,7 +6,7 @@ import ./changes
 import ./catalog { add_setting }
 import ./changes { log_change }
 import ./confirmations { confirmed_step, withdraw_confirmation }
-import ./holds { release_from }
+import ./holds { release_from, undo_latest }
 import ./incidents { end_incident, open_incident, reopen_incident }
 import ./main { play }
 import ./restoring { leftover_refresh, put_back, step_for }
@@ -114,6 +114,7 @@ fn set_up_users(name: Str) -> Customer {
   withdraw_confirmation(user, confirmed_step(user, setting))
   put_back(user, setting)
   release_from(user, storm, setting)
+  undo_latest(user, storm, setting)
 
   Customer {
     people: [user],

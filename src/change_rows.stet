@@ -13,7 +13,7 @@ pub type Fate =
   | overridden(by: IncidentName)
   | replaced
   | withdrawn
-  | released(Signature)
+  | released(signed: Signature, revision: Int)
   | ended
 
 pub data ChangeRow {
@@ -74,7 +74,10 @@ fn describe(db: State, user: User, setting_id: Str, number: Int, change: Change)
 
 fn fate_of(db: State, setting_id: Str, number: Int, change: Change) -> Fate {
   if change.withdrawn is not none { return :withdrawn }
-  if change.released() is some(release) { return :released(account.signature(db, release.made)) }
+  if change.released() is some(release) {
+    return :released(account.signature(db, release.made), release.revision)
+  }
+
   if not db.is_open(change.incident_id) { return :ended }
 
   later = db.changes.all().under(setting_id).after((setting_id, number)).values()

@@ -61,6 +61,62 @@ export mutation release(edit db: State, edit tx: Tx, seen: Seen<Holding>, reason
   db.record(Entry { stamp, kind: :released, setting_id, incident_id, from, note: reason })
 }
 
+// `revision` says which of the incident's releases it is, so a late call can't undo a newer one.
+export mutation undo_release(
+  edit db: State,
+  edit tx: Tx,
+  incident_id: Int,
+  setting_id: Text,
+  revision: Int,
+  reason: Note = "",
+) {
+  claim succeeds
+    == (old tx.role >= Role.engineer.rank() and old db.is_open(incident_id) and any number: Int {
+      is_released_by(old db, incident_id, revision, setting_id, number)
+    })
+
+  // That release's changes count again, and no others do. It has none left to bring back.
+  claim if succeeds {
+    every id: Text, number: Int {
+      proper.is_live(db, id, number)
+        == if id == setting_id and is_released_by(old db, incident_id, revision, id, number) {
+          db.changes.row((id, number))?.withdrawn is none
+        } else {
+          proper.is_live(old db, id, number)
+        }
+    }
+  }
+
+  claim if succeeds {
+    every number: Int {
+      not is_released_by(db, incident_id, revision, setting_id, number)
+    }
+  }
+
+  claim keeps_values_and_doubts(old db, db)
+
+  access.check_may_work(tx.role)
+  incident = db.incident(incident_id)
+  numbers = numbers_where(db, setting_id, it => {
+    it.incident_id == incident_id and it.released()?.revision == revision
+  })
+
+  if numbers.is_empty() { fail calls.invalid("That release has already been undone.") }
+  if incident.ended is not none {
+    fail calls.invalid("{incident.title} has ended, so its release can't be undone.")
+  }
+
+  stamp = state.stamp(tx)
+  to = newest_value(db, setting_id, numbers)
+  edit_changes(edit db, setting_id, numbers, change => Change {
+    ..change,
+    release: change.release.map(it => Release { ..it, undone: stamp }),
+  })
+
+  note_work_on(edit db, incident_id)
+  db.record(Entry { stamp, kind: :release_undone, setting_id, incident_id, to, note: reason })
+}
+
 fn check_is_current(db: State, seen: Seen<Holding>) {
   (incident, setting) = (db.incident(seen.value.incident_id), db.setting(seen.value.setting_id))
   if incident.ended is not none {
@@ -111,6 +167,20 @@ spec fn is_held(db: State, incident_id: Int, setting_id: Str, number: Int) -> Bo
 
 spec fn is_among(db: State, shown: Holding, setting_id: Str, number: Int) -> Bool {
   setting_id == shown.setting_id and is_held(db, shown.incident_id, setting_id, number)
+}
+
+spec fn is_released_by(
+  db: State,
+  incident_id: Int,
+  revision: Int,
+  setting_id: Str,
+  number: Int,
+) -> Bool {
+  db.changes.row((setting_id, number)) is some(change)
+    and change.incident_id == incident_id
+    and change.release is some(made)
+    and made.revision == revision
+    and made.undone is none
 }
 
 // It's from an engineer, who was shown just the changes that count, and there are some.

@@ -4,7 +4,9 @@ import ./changes { log_change }
 import ./incidents { end_incident, open_incident, reopen_incident, seen_now }
 import ./main { play }
 import ./people { downloaded, engineer, invited }
+import ./restoring { put_back, step_for }
 import ./standing { Standing }
+import ./overview
 
 pub const storm = 1
 pub const fire = 2
@@ -34,6 +36,20 @@ pub fn release_from(client: TestClient, incident_id: Int, setting_id: Str, reaso
   client.send(Server.holds.release(seen_hold(client, incident_id, setting_id), reason))
 }
 
+// Gives the call that would undo the incident's latest release of the setting.
+pub fn undoing(client: TestClient, incident_id: Int, setting_id: Str) -> calls.ExportCall<()> {
+  rows = client.send(Server.incidents.one(incident_id)).changes.filter(row => {
+    row.setting_id == setting_id and row.incident.id == incident_id
+  })
+
+  revisions = rows.filter_map(row => if row.fate is :released(_, it) { it } else { none })
+  Server.holds.undo_release(incident_id, setting_id, revisions.max() else 0)
+}
+
+pub fn undo_latest(client: TestClient, incident_id: Int, setting_id: Str) {
+  client.send(undoing(client, incident_id, setting_id))
+}
+
 // Says where the setting stands, as in "held at 2 s for Fire".
 pub fn in_words(client: TestClient, setting_id: Str) -> Text {
   setting = standing_of(client, setting_id)
@@ -53,7 +69,12 @@ pub fn in_words(client: TestClient, setting_id: Str) -> Text {
 }
 
 fn cause_name(cause: standing.Cause) -> Str {
-  if cause is :withdrawn { "in doubt" } else { "needed again" }
+  match cause {
+    :withdrawn => "in doubt"
+    :release_undone => "undone"
+    :reopened => "reopened"
+    else => "other"
+  }
 }
 
 test "a release lets go of one setting, which is then the open incident's leftover" with scenarios {
@@ -128,11 +149,89 @@ test "a release is refused unless the incident's changes to that setting are as 
   })
 }
 
-test "a release puts an End that's on screen out of date" with scenarios {
+test "a release or its undoing puts an End that's on screen out of date" with scenarios {
   play(() => {
     (ann, bo, refresh) = set_up([(storm, "5")])
     seen = seen_now(ann, storm)
     release_from(bo, storm, refresh)
     expect ann.send(Server.incidents.end(seen)) fails e and e.code == "changed_elsewhere"
+
+    seen_again = seen_now(ann, storm)
+    undo_latest(bo, storm, refresh)
+    expect ann.send(Server.incidents.end(seen_again)) fails e and e.code == "changed_elsewhere"
+  })
+}
+
+test "a step from before a release was undone is refused, even once it's released again"
+    with scenarios {
+  play(() => {
+    (ann, bo, refresh) = set_up([(storm, "5"), (fire, "2")])
+    release_from(bo, fire, refresh)
+    expect in_words(ann, refresh) == "2 s to 5 s for Storm, released by Fire"
+    (step, first_undoing) = (step_for(ann, refresh), undoing(bo, fire, refresh))
+    bo.send(first_undoing)
+    expect in_words(ann, refresh) == "held at 2 s for Fire"
+    expect ann.send(Server.overview.get()).due.is_empty()
+
+    release_from(bo, fire, refresh)
+    expect bo.send(first_undoing) fails e and e.message == "That release has already been undone."
+    expect ann.send(Server.restoring.confirm(step)) fails e and e.code == "out_of_date"
+    put_back(ann, refresh)
+    expect downloaded(ann).last() == "Ann,Restored,SCADA,Refresh,2 s,5 s,#2 Fire,"
+    expect in_words(ann, refresh) == "held at 5 s for Storm"
+  })
+}
+
+test "a release outlasts a reopening, and undoing it doesn't make its changes any newer"
+    with scenarios {
+  play(() => {
+    (ann, bo, refresh) = set_up([(storm, "5"), (fire, "2")])
+    release_from(bo, storm, refresh)
+    expect ann.send(Server.overview.get()).due.is_empty()
+    end_incident(ann, fire)
+    expect in_words(ann, refresh) == "2 s to 10 s, left by Fire"
+    end_incident(ann, storm)
+    expect undo_latest(ann, storm, refresh) fails e
+      and e.message == "Storm has ended, so its release can't be undone."
+
+    reopen_incident(ann, storm)
+    expect in_words(ann, refresh) == "2 s to 10 s, left by Fire"
+    reopen_incident(ann, fire)
+    undo_latest(ann, storm, refresh)
+    expect downloaded(ann).last() == "Ann,Release undone,SCADA,Refresh,,5 s,#1 Storm,"
+    expect in_words(ann, refresh) == "held at 2 s for Fire"
+    end_incident(ann, fire)
+    expect in_words(ann, refresh) == "2 s to 5 s for Storm, left by Fire"
+  })
+}
+
+test "each of an incident's releases is undone by itself" with scenarios {
+  play(() => {
+    (ann, bo, refresh) = set_up([(storm, "5")])
+    release_from(bo, storm, refresh)
+    first_undoing = undoing(bo, storm, refresh)
+    log_change(ann, storm, refresh, "3")
+    release_from(bo, storm, refresh)
+    bo.send(first_undoing)
+    expect in_words(ann, refresh) == "3 s to 5 s for Storm, released by Storm"
+    undo_latest(bo, storm, refresh)
+    expect in_words(ann, refresh) == "held at 3 s for Storm"
+  })
+}
+
+test "a setting that's needed again says whether an undoing or a reopening did that"
+    with scenarios {
+  play(() => {
+    (ann, bo, refresh) = set_up([(storm, "5")])
+    release_from(bo, storm, refresh)
+    put_back(ann, refresh)
+    undo_latest(bo, storm, refresh)
+    expect in_words(ann, refresh) == "10 s to 5 s for Storm, undone"
+
+    put_back(ann, refresh)
+    end_incident(ann, storm)
+    put_back(ann, refresh)
+    reopen_incident(ann, storm)
+    expect in_words(ann, refresh) == "10 s to 5 s for Storm, reopened"
   })
 }

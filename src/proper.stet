@@ -63,4 +63,6 @@ pub spec fn is_live(db: State, id: Str, number: Int) -> Bool {
     and incident.ended is none
 }
 
-pub spec fn released_at(change: state.Change) -> Moment? { change.release?.made.at }
+pub spec fn released_at(change: state.Change) -> Moment? {
+  if change.release is some(release) and release.undone is none { release.made.at } else { none }
+}

@@ -162,7 +162,11 @@ pub fn changes_are_only_marked(before: State, after: State, tx: Tx) -> Bool {
   after.changes.all_changes(before.changes, (_, was, now) => {
     change = was else return true
     marked = now else return false
-    if change.withdrawn is not none or change.released() is not none { return false }
+    if change.released() is some(release) {
+      return marked == Change { ..change, release: Release { ..release, undone: stamp } }
+    }
+
+    if change.withdrawn is not none { return false }
 
     match kind_of_edit(change, marked) {
       :withdrawn => marked == Change { ..change, withdrawn: stamp }
@@ -176,7 +180,8 @@ pub fn changes_are_only_marked(before: State, after: State, tx: Tx) -> Bool {
 
 // Gives the kind of entry that an edit to a change needs.
 fn kind_of_edit(was: Change, now: Change) -> Kind {
-  if now.withdrawn != was.withdrawn { :withdrawn } else { :released }
+  if now.withdrawn != was.withdrawn { return :withdrawn }
+  if was.released() is none { :released } else { :release_undone }
 }
 
 pub fn ended_incidents_keep_their_changes(before: State, after: State) -> Bool {
@@ -331,7 +336,7 @@ pub fn entries_are_true(before: State, after: State) -> Bool {
         and tells_of_edit(entry, was.title, incident.title)
       (:person_renamed, none, none) => is_true_of_person(before, after, entry)
       (:withdrawn, some(id), _) => is_true_of_change(before, after, entry, id)
-      (:released, some(id), _) =>
+      (:released | :release_undone, some(id), _) =>
         is_true_of_change(before, after, entry, id) and keeps_value_and_doubt(before, after, id)
       (_, some(id), _) => is_true_of_setting(before, after, entry, id)
       else => false
@@ -350,7 +355,8 @@ fn is_true_of_person(before: State, after: State, entry: Entry) -> Bool {
 fn is_true_of_change(before: State, after: State, entry: Entry, id: Str) -> Bool {
   not after.changes.all_changes(before.changes, (key, was, now) => {
     (some(earlier), some(change)) = (was, now) else return true
-    not (key.0 == id and tells_of_mark(entry, earlier, change) and entry.from == change.value)
+    value = if entry.kind is :withdrawn | :released { entry.from } else { entry.to }
+    not (key.0 == id and tells_of_mark(entry, earlier, change) and value == change.value)
   })
 }
 

@@ -709,6 +709,27 @@ test "a release is in the log, under its setting and its incident" {
   }) == "all that is done to a change is in the log"
 }
 
+fn undo_release(edit db: State, undone: Stamp = by_ann) {
+  entry = mark(edit db, :release_undone, it => { it.release = Release { ..first_release, undone } })
+  db.record(Entry { ..entry, from: none, to: "2" })
+}
+
+test "a release is undone once, while its incident is open, in the name of whoever acts" {
+  var before = released_state()
+  expect broken_rule(:engineer, db => undo_release(edit db), before: before) is none
+  forged = not_now_by_ann[each(0, 1)]
+  expect broken_rule(:supervisor, db => undo_release(edit db, undone: forged), before: before)
+    == marking_rule
+
+  var undone = copy before
+  undo_release(edit undone, undone: forged)
+  expect broken_rule(:supervisor, db => undo_release(edit db), before: undone) == marking_rule
+
+  edit_incident(edit before, storm, incident => { incident.ended = by_ann })
+  expect broken_rule(:supervisor, db => undo_release(edit db), before: before)
+    == "nothing is done to a change once its incident has ended"
+}
+
 test "a release raises no doubt" {
   var before = sample_state()
   edit_refresh(edit before, setting => {

@@ -18,7 +18,7 @@ pub data Leftover { incident: IncidentName, since: Moment, is_released: Bool }
 pub Leftover is fields.Fields
 
 // Why a setting is due. What's `withdrawn` is a change or a confirmation.
-pub type Cause = leftover(Leftover) | withdrawn | reopened | new_normal
+pub type Cause = leftover(Leftover) | withdrawn | reopened | release_undone | new_normal
 
 pub Cause is fields.Fields
 
@@ -106,7 +106,12 @@ fn cause_of(db: State, id: Str, setting: Setting, wanted: Proper) -> Cause? {
   }
 
   if proper.is_in_doubt(db, id, setting) { return :withdrawn }
-  if wanted.change is none { :new_normal } else { :reopened }
+  needed = wanted.change else return :new_normal
+  undone = change_of(db, id, needed).release?.undone else return :reopened
+
+  // An undoing from before the setting was last confirmed isn't why it's due now.
+  is_older = setting.confirmation is some(latest) and undone.at < latest.made.at
+  if is_older { :reopened } else { :release_undone }
 }
 
 fn leftover_of(db: State, change: Change) -> Leftover? {
@@ -209,6 +214,9 @@ spec fn explains(db: State, cause: Cause?, id: Str, setting: Setting) -> Bool {
       and dates(db, left, change)
     some(:withdrawn) => is_withdrawn
     some(:reopened) => not is_withdrawn and wanted.change is not none
+    some(:release_undone) => not is_withdrawn
+      and wanted.change is some(number)
+      and db.changes.row((id, number))?.release?.undone is not none
     some(:new_normal) => not is_withdrawn and wanted.change is none
     none => true
   }

@@ -90,10 +90,13 @@ pub data Change {
 pub data Release {
   revision: Int,  // The incident's at the time, which tells its releases apart.
   made: Stamp,
+  undone: Stamp? = none,
 }
 
 // Gives the release that stops it from counting, if any.
-pub fn Change.released(self) -> Release? { @release }
+pub fn Change.released(self) -> Release? {
+  if @release?.undone is none { @release } else { none }
+}
 
 pub data ChangeIndexes { incident: store.Index<Int> }
 

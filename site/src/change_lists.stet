@@ -12,7 +12,7 @@ pub view IncidentChanges(changes: List<ChangeRow>) {
         <div>
           <a href="/settings/{change.setting_id}">{change.setting_name}</a>
           <small>"{change.system} · {change.logged.by}, " <When at={change.logged.at}/></small>
-          if change.fate is :released(signed) {
+          if change.fate is :released(signed, _) {
             <small>"Released by {signed.by}, " <When at={signed.at}/></small>
           }
           if not change.reason.is_blank() { <p class="note">{change.reason}</p> }
@@ -55,7 +55,7 @@ view FateBadge(fate: Fate) {
     </span>
     :replaced => <span class="badge">"Replaced"</span>
     :withdrawn => <span class="badge">"Withdrawn"</span>
-    :released(_) => <span class="badge">"Released"</span>
+    :released(_, _) => <span class="badge">"Released"</span>
     :ended => {}
   }
 }

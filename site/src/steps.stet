@@ -64,6 +64,7 @@ view WhyDue(cause: Cause) {
     }
     :withdrawn => "Its last change was withdrawn, so check what it's really at"
     :reopened => "An incident that needs it was reopened"
+    :release_undone => "Its release was undone"
     :new_normal => "Its normal value was changed"
   }
 }
