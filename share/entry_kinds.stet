@@ -17,4 +17,5 @@ pub table Kind           | label: Str {
   person_renamed         | "Person renamed"
   released               | "Released"
   release_undone         | "Release undone"
+  handed_over            | "Handed over"
 }

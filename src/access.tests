@@ -6,7 +6,7 @@ import ./changes
 import ./catalog { add_setting }
 import ./changes { log_change }
 import ./confirmations { confirmed_step, withdraw_confirmation }
-import ./holds { release_from, undo_latest }
+import ./holds { hand, release_from, undo_latest }
 import ./incidents { end_incident, open_incident, reopen_incident }
 import ./main { play }
 import ./restoring { leftover_refresh, put_back, step_for }
@@ -48,6 +48,9 @@ test "only a supervisor can tell what a member's email address is" with scenario
     )
     put_back(bo, refresh)
     reopen_incident(bo, 1)
+    release_from(bo, 1, refresh)
+    undo_latest(bo, 1, refresh)
+    hand(bo, 1, open_incident(bo, "Repairs"), refresh)
   })
 }
 
@@ -115,6 +118,7 @@ fn set_up_users(name: Str) -> Customer {
   put_back(user, setting)
   release_from(user, storm, setting)
   undo_latest(user, storm, setting)
+  hand(user, storm, open_incident(user, "Repairs {name}"), setting)
 
   Customer {
     people: [user],

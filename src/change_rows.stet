@@ -22,6 +22,7 @@ pub data ChangeRow {
   setting_name: Text,
   system: Text,
   incident: IncidentName,
+  handed_from: List<IncidentName>,  // starting with the one that it was logged against
   value: Text,
   replaced: Text,
   reason: Text,
@@ -30,7 +31,7 @@ pub data ChangeRow {
   may_withdraw: Bool,
 }
 
-// Gives an incident's changes, newest first.
+// Gives the changes that an incident holds, or has handed over, newest first.
 pub fn of_incident(db: State, user: User, incident_id: Int) -> List<ChangeRow> {
   var rows = List<ChangeRow>()
   for row in db.changes.all_with_key(it => it.incident, incident_id) {
@@ -62,6 +63,7 @@ fn describe(db: State, user: User, setting_id: Str, number: Int, change: Change)
     setting_name: setting.name,
     system: setting.system,
     incident: standing.incident_name(db, change.incident_id),
+    handed_from: change.handed_from.map(id => standing.incident_name(db, id)),
     value: change.value,
     replaced: change.replaced,
     reason: change.reason,

@@ -18,6 +18,7 @@ pub data Line {
   kind: Kind,
   setting: SettingName?,
   incident: IncidentName?,
+  receiver: IncidentName?,
   from: Text?,
   to: Text?,
   note: Text,
@@ -54,6 +55,7 @@ pub fn line(db: State, number: Int, entry: Entry) -> Line {
     kind: entry.kind,
     setting: entry.setting_id.map(id => setting_name(db, id)),
     incident: entry.incident_id.map(id => standing.incident_name(db, id)),
+    receiver: entry.receiver_id.map(id => standing.incident_name(db, id)),
     from: entry.from,
     to: entry.to,
     note: entry.note,
@@ -66,6 +68,13 @@ fn setting_name(db: State, id: Str) -> SettingName {
 }
 
 fn searchable_text(line: Line) -> Text {
-  parts = [line.setting?.name, line.setting?.system, line.incident?.title, line.from, line.to]
+  parts = [
+    line.setting?.name,
+    line.setting?.system,
+    line.incident?.title,
+    line.receiver?.title,
+    line.from,
+    line.to,
+  ]
   "{line.signed.by} {line.note} {parts.filter_map(part => part).join(" ")}"
 }

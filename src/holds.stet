@@ -1,5 +1,5 @@
 // An open incident holds a setting for as long as any of its changes to that count. It can let go
-// of one setting without ending.
+// of one setting without ending, by releasing it or by handing it to another incident.
 import calls { Seen }
 import server/backend { Tx }
 import ./access
@@ -115,6 +115,75 @@ export mutation undo_release(
 
   note_work_on(edit db, incident_id)
   db.record(Entry { stamp, kind: :release_undone, setting_id, incident_id, to, note: reason })
+}
+
+export mutation hand_over(
+  edit db: State,
+  edit tx: Tx,
+  seen: Seen<Holding>,
+  receiver_id: Int,
+  reason: Note = "",
+) {
+  claim succeeds
+    == (may_let_go(old db, old tx.role, seen.value)
+      and old db.is_open(receiver_id)
+      and receiver_id != seen.value.incident_id)
+
+  // The receiver holds what the giver did, and no other change has moved.
+  claim if succeeds {
+    every id: Text, number: Int {
+      db.changes.row((id, number))?.incident_id
+        == if is_among(old db, seen.value, id, number) {
+          some(receiver_id)
+        } else {
+          old db.changes.row((id, number))?.incident_id
+        }
+    }
+  }
+
+  // Nobody has anything more to do, or less.
+  claim every id: Text {
+    if db.settings.row(id) is some(setting) {
+      proper.of(db, id, setting) == proper.of(old db, id, setting)
+        and proper.is_due(db, id, setting) == proper.is_due(old db, id, setting)
+    }
+  }
+
+  claim keeps_values_and_doubts(old db, db)
+
+  access.check_may_work(tx.role)
+  check_is_current(db, seen)
+  Holding { incident_id, setting_id, numbers } = seen.value
+  receiver = db.incident(receiver_id)
+  if receiver_id == incident_id {
+    fail calls.invalid(
+      "{receiver.title} already holds it. Choose another incident.",
+      field: "receiver_id",
+    )
+  }
+
+  if receiver.ended is not none {
+    fail calls.invalid("{receiver.title} has ended. Choose an open incident.", field: "receiver_id")
+  }
+
+  to = newest_value(db, setting_id, numbers)
+  edit_changes(edit db, setting_id, numbers, change => Change {
+    ..change,
+    incident_id: receiver_id,
+    handed_from: change.handed_from + [incident_id],
+  })
+
+  note_work_on(edit db, incident_id)
+  note_work_on(edit db, receiver_id)
+  db.record(Entry {
+    stamp: state.stamp(tx),
+    kind: :handed_over,
+    setting_id,
+    incident_id,
+    receiver_id,
+    to,
+    note: reason,
+  })
 }
 
 fn check_is_current(db: State, seen: Seen<Holding>) {

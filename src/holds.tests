@@ -36,6 +36,10 @@ pub fn release_from(client: TestClient, incident_id: Int, setting_id: Str, reaso
   client.send(Server.holds.release(seen_hold(client, incident_id, setting_id), reason))
 }
 
+pub fn hand(client: TestClient, giver: Int, receiver: Int, setting_id: Str) {
+  client.send(Server.holds.hand_over(seen_hold(client, giver, setting_id), receiver))
+}
+
 // Gives the call that would undo the incident's latest release of the setting.
 pub fn undoing(client: TestClient, incident_id: Int, setting_id: Str) -> calls.ExportCall<()> {
   rows = client.send(Server.incidents.one(incident_id)).changes.filter(row => {
@@ -122,16 +126,19 @@ test "a released change can't be withdrawn, but the incident's new ones count as
   })
 }
 
-test "a release is refused unless the incident's changes to that setting are as they were shown"
+test "a release or a handover is refused unless the changes are the ones that were shown"
     with scenarios {
   play(() => {
     (ann, bo, refresh) = set_up([(storm, "5"), (storm, "3")])
     seen = seen_hold(bo, storm, refresh)
-    meanwhile = each("logged", "withdrawn", "released", "ended", "overridden", "retired", "other")
+    call = each(Server.holds.release(seen), Server.holds.hand_over(seen, repairs))
+    meanwhile =
+      each("logged", "withdrawn", "released", "handed", "ended", "overridden", "retired", "other")
     match meanwhile {
       "logged" => log_change(ann, storm, refresh, "3")
       "withdrawn" => ann.send(Server.changes.withdraw(refresh, 1))
       "released" => release_from(ann, storm, refresh)
+      "handed" => hand(ann, storm, fire, refresh)
       "ended" => end_incident(ann, storm)
       "overridden" => log_change(ann, fire, refresh, "2")
       "retired" => edit_details(refresh, details => { details.is_retired = true })
@@ -140,12 +147,12 @@ test "a release is refused unless the incident's changes to that setting are as 
 
     reason = match meanwhile {
       "logged" | "withdrawn" => "Storm's changes to Refresh aren't the ones that you were shown."
-      "released" => "Storm holds no change to Refresh that still counts."
+      "released" | "handed" => "Storm holds no change to Refresh that still counts."
       "ended" => "Storm has ended"
-      else => return bo.send(Server.holds.release(seen))
+      else => return bo.send(call)
     }
 
-    expect bo.send(Server.holds.release(seen)) fails e and e.message.starts_with(reason)
+    expect bo.send(call) fails e and e.message.starts_with(reason)
   })
 }
 
@@ -233,5 +240,131 @@ test "a setting that's needed again says whether an undoing or a reopening did t
     put_back(ann, refresh)
     reopen_incident(ann, storm)
     expect in_words(ann, refresh) == "10 s to 5 s for Storm, reopened"
+  })
+}
+
+// ## Handing over
+
+test "a change that's handed over keeps its place, and is the receiver's from then on"
+    with scenarios {
+  play(() => {
+    (ann, bo, refresh) = set_up([(storm, "5"), (fire, "2")])
+    bo.send(Server.holds.hand_over(seen_hold(bo, storm, refresh), repairs, "Poles are down."))
+    expect in_words(ann, refresh) == "held at 2 s for Fire"
+    end_incident(ann, storm)
+    expect ann.send(Server.incidents.one(storm)).plan.leave.map(it => it.id) == [refresh]
+    end_incident(ann, fire)
+    expect in_words(ann, refresh) == "2 s to 5 s for Repairs, left by Fire"
+    put_back(ann, refresh)
+    expect ann.send(Server.incidents.one(repairs)).preview?.restore is some([only])
+      and (only.actual, only.proper) == ("5 s", "10 s")
+
+    end_incident(ann, repairs)
+    reopen_incident(ann, storm)
+    expect in_words(ann, refresh) == "5 s to 10 s, left by Repairs"
+    put_back(ann, refresh)
+    expect downloaded(ann).filter(row => row.contains("Refresh"))[1..] == [
+      "Ann,Changed,SCADA,Refresh,10 s,5 s,#1 Storm,",
+      "Ann,Changed,SCADA,Refresh,5 s,2 s,#2 Fire,",
+      "Bo,Handed over,SCADA,Refresh,,5 s,#1 Storm to #3 Repairs,Poles are down.",
+      "Ann,Restored,SCADA,Refresh,2 s,5 s,#2 Fire,",
+      "Ann,Restored,SCADA,Refresh,5 s,10 s,#3 Repairs,",
+    ]
+
+    histories = [storm, fire, repairs].map(id => ann.send(Server.incidents.one(id)).history)
+      + [ann.send(Server.catalog.one(refresh)).history]
+    expect histories.map(lines => lines.count(it => it.kind is :handed_over)) == [1, 0, 1, 1]
+  })
+}
+
+test "a receiver can hand a setting on with its own changes, and a step outlasts that"
+    with scenarios {
+  play(() => {
+    (ann, bo, refresh) = set_up([(repairs, "8"), (storm, "5")])
+    hand(bo, storm, repairs, refresh)
+    expect in_words(ann, refresh) == "held at 5 s for Repairs"
+    end_incident(ann, storm)
+    expect bo.send(Server.changes.withdraw(refresh, 2)) fails e and e.kind is :forbidden
+    ann.send(Server.changes.withdraw(refresh, 2))
+    expect downloaded(ann).last() == "Ann,Change withdrawn,SCADA,Refresh,5 s,,#3 Repairs,"
+    expect in_words(ann, refresh) == "5 s to 8 s for Repairs, in doubt"
+
+    step = step_for(ann, refresh)
+    hand(bo, repairs, fire, refresh)
+    ann.send(Server.restoring.confirm(step))
+    end_incident(ann, repairs)
+    expect in_words(ann, refresh) == "held at 8 s for Fire"
+  })
+}
+
+test "a released change stays behind, and a handover puts each incident's End out of date"
+    with scenarios {
+  play(() => {
+    (ann, bo, refresh) = set_up([(storm, "5")])
+    seen = seen_hold(bo, storm, refresh)
+    log_change(ann, storm, add_setting("Horn", "On", unit: ""), "Off")
+    bo.send(Server.holds.release(seen))
+    log_change(ann, storm, refresh, "3")
+    expect in_words(ann, refresh) == "held at 3 s for Storm"
+
+    handing = Server.holds.hand_over(seen_hold(bo, storm, refresh), repairs)
+    log_change(ann, storm, refresh, "2")
+    expect bo.send(handing) fails e and e.code == "changed_elsewhere"
+    endings = [storm, repairs].map(id => Server.incidents.end(seen_now(ann, id)))
+    hand(bo, storm, repairs, refresh)
+    for ending in endings {
+      expect ann.send(ending) fails e and e.code == "changed_elsewhere"
+    }
+
+    undo_latest(bo, storm, refresh)
+    end_incident(ann, repairs)
+    expect in_words(ann, refresh) == "2 s to 5 s for Storm, left by Repairs"
+  })
+}
+
+test "each incident that a change has passed through lists it once, even if it comes back"
+    with scenarios {
+  play(() => {
+    (ann, bo, refresh) = set_up([(storm, "5")])
+    for (giver, receiver) in [(storm, repairs), (repairs, storm), (storm, fire)] {
+      hand(bo, giver, receiver, refresh)
+    }
+
+    page = ann.send(Server.incidents.one(each(storm, fire, repairs)))
+    expect page.summary.change_count == 1 and page.plan.leave.size == 1
+    expect page.changes is [only]
+      and only.handed_from.map(it => it.id) == [storm, repairs, storm]
+      and only.incident.id == fire
+      and only.logged.by == "Ann"
+  })
+}
+
+test "what's refused isn't logged, and a release doesn't settle a doubt" with scenarios {
+  play(() => {
+    ((ann, bo, refresh), (vi, _)) = (set_up([(storm, "5"), (storm, "10")]), invited("Vi", :viewer))
+    ann.send(Server.changes.withdraw(refresh, 2))
+    end_incident(ann, fire)
+    edit_details(refresh, details => { details.is_retired = true })
+    logged = downloaded(ann)
+    expect release_from(vi, storm, refresh) fails e and e.kind is :forbidden
+    expect hand(vi, storm, repairs, refresh) fails e and e.kind is :forbidden
+    expect hand(bo, storm, storm, refresh) fails e and e.message.starts_with("Storm already holds")
+    expect hand(bo, storm, fire, refresh) fails e and e.message.starts_with("Fire has ended")
+    expect hand(bo, storm, 9, refresh) fails e and e.kind is :not_found
+    expect release_from(bo, repairs, refresh) fails e and e.message.starts_with("Repairs holds no")
+    expect downloaded(ann) == logged
+
+    release_from(bo, storm, refresh)
+    expect in_words(ann, refresh) == "10 s to 10 s, in doubt"
+    expect ann.send(Server.overview.get()).due.size == 1
+    expect release_from(bo, storm, refresh) fails e and e.message.starts_with("Storm holds no")
+    expect hand(bo, storm, repairs, refresh) fails e and e.message.starts_with("Storm holds no")
+    expect ann.send(Server.changes.withdraw(refresh, 1)) fails e and e.message.contains("released")
+    expect undo_latest(vi, storm, refresh) fails e and e.kind is :forbidden
+
+    call = undoing(bo, storm, refresh)
+    bo.send(call)
+    expect bo.send(call) fails e and e.message == "That release has already been undone."
+    expect downloaded(ann).size == logged.size + 2
   })
 }

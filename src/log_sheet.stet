@@ -20,6 +20,7 @@ fn sheet_of(db: State) -> csv.Writer {
   ])
   for row in db.log.all() {
     line = history.line(db, row.key(), row.value())
+    incidents = [line.incident, line.receiver].filter_map(incident => incident)
     sheet.write_row([
       "{line.signed.at}",
       line.signed.by,
@@ -28,7 +29,7 @@ fn sheet_of(db: State) -> csv.Writer {
       line.setting?.name else "",
       line.from else "",
       line.to else "",
-      line.incident.map(incident => "#{incident.id} {incident.title}") else "",
+      incidents.map(incident => "#{incident.id} {incident.title}").join(" to "),
       line.note,
     ])
   }

@@ -2,7 +2,7 @@
 import ./standing { Standing }
 import ./state { Incident, Stamp, State }
 
-// Each setting that the incident changed is in just one of the first three lists.
+// Each setting that the incident changed, or was handed, is in just one of the first three lists.
 pub data Plan {
   restore: List<Standing>,
   leave: List<Standing>,  // An open incident still needs these as they are.
@@ -96,8 +96,10 @@ spec fn is_own(db: State, incident_id: Int, shown: Standing) -> Bool {
   standing.is_true(db, shown) and has_changed(db, incident_id, shown.id)
 }
 
+// Whether it holds a change to the setting, or ever has.
 spec fn has_changed(db: State, incident_id: Int, setting_id: Str) -> Bool {
   any number: Int {
-    db.changes.row((setting_id, number))?.incident_id == incident_id
+    db.changes.row((setting_id, number)) is some(change)
+      and (change.incident_id == incident_id or change.handed_from.has(incident_id))
   }
 }

@@ -130,12 +130,16 @@ pub fn revisions_follow_incidents(before: State, after: State) -> Bool {
       or (incident.revision == earlier.revision and incident.ended == earlier.ended)
   })
 
-  follow_status and after.changes.all_changes(before.changes, (_, _, now) => {
-    change = now else return true
-    earlier = before.incidents.get(change.incident_id) else return true
-    after.incidents.get(change.incident_id) is some(incident)
-      and incident.revision > earlier.revision
+  follow_status and after.changes.all_changes(before.changes, (_, was, now) => {
+    has_moved_on(before, after, was) and has_moved_on(before, after, now)
   })
+}
+
+// Whether the revision of the change's incident has gone up.
+fn has_moved_on(before: State, after: State, change: Change?) -> Bool {
+  id = change?.incident_id else return true
+  earlier = before.incidents.get(id) else return true
+  after.incidents.get(id) is some(incident) and incident.revision > earlier.revision
 }
 
 // ## The record
@@ -150,6 +154,7 @@ pub fn new_changes_are_honest(before: State, after: State, tx: Tx) -> Bool {
       and is_signed(change.logged, tx)
       and change.withdrawn is none
       and change.release is none
+      and change.handed_from.is_empty()
       and after.settings.get(key.0)?.change_count == key.1
       and before.settings.get(key.0) is some(setting)
       and setting.change_count < key.1
@@ -171,6 +176,12 @@ pub fn changes_are_only_marked(before: State, after: State, tx: Tx) -> Bool {
     match kind_of_edit(change, marked) {
       :withdrawn => marked == Change { ..change, withdrawn: stamp }
         and (change.logged.by == tx.user_id or is_supervisor(tx))
+      :handed_over => after.is_open(marked.incident_id)
+        and marked == Change {
+          ..change,
+          incident_id: marked.incident_id,
+          handed_from: change.handed_from + [change.incident_id],
+        }
       else => before.incidents.get(change.incident_id) is some(incident)
         and marked
           == Change { ..change, release: Release { revision: incident.revision, made: stamp } }
@@ -181,6 +192,7 @@ pub fn changes_are_only_marked(before: State, after: State, tx: Tx) -> Bool {
 // Gives the kind of entry that an edit to a change needs.
 fn kind_of_edit(was: Change, now: Change) -> Kind {
   if now.withdrawn != was.withdrawn { return :withdrawn }
+  if now.incident_id != was.incident_id { return :handed_over }
   if was.released() is none { :released } else { :release_undone }
 }
 
@@ -281,7 +293,9 @@ pub fn changes_are_logged(before: State, after: State) -> Bool {
 }
 
 fn tells_of_mark(entry: Entry, was: Change, now: Change) -> Bool {
-  entry.kind == kind_of_edit(was, now) and entry.incident_id == was.incident_id
+  entry.kind == kind_of_edit(was, now)
+    and entry.incident_id == was.incident_id
+    and (entry.receiver_id else was.incident_id) == now.incident_id
 }
 
 // The log shows present names, so an edit to one would change how it reads with no trace.
@@ -327,6 +341,8 @@ fn has_new_entry(before: State, after: State, is_wanted: fn(Entry) -> Bool) -> B
 pub fn entries_are_true(before: State, after: State) -> Bool {
   after.log.all_changes(before.log, (_, _, now) => {
     entry = now else return true
+    if entry.receiver_id is not none and entry.kind is not :handed_over { return false }
+
     match (entry.kind, entry.setting_id, entry.incident_id) {
       (:opened, _, some(id)) => not before.incidents.has(id) and after.is_open(id)
       (:ended, _, some(id)) => before.is_open(id) and not after.is_open(id)
@@ -336,7 +352,7 @@ pub fn entries_are_true(before: State, after: State) -> Bool {
         and tells_of_edit(entry, was.title, incident.title)
       (:person_renamed, none, none) => is_true_of_person(before, after, entry)
       (:withdrawn, some(id), _) => is_true_of_change(before, after, entry, id)
-      (:released | :release_undone, some(id), _) =>
+      (:released | :release_undone | :handed_over, some(id), _) =>
         is_true_of_change(before, after, entry, id) and keeps_value_and_doubt(before, after, id)
       (_, some(id), _) => is_true_of_setting(before, after, entry, id)
       else => false

@@ -258,6 +258,7 @@ test "a new change is the newest, for an open incident, in its author's name" {
   void = each(
     Change { ..change_to("2", storm), withdrawn: by_ann },
     Change { ..change_to("2", storm), release: first_release },
+    Change { ..change_to("2", storm), handed_from: [flood] },
   )
   expect broken_rule(:engineer, db => add_change(edit db, 3, void)) == refusal
   expect broken_rule(:engineer, db => {
@@ -741,4 +742,72 @@ test "a release raises no doubt" {
     release(edit db)
     edit_refresh(edit db, setting => { setting.stands_for = 2 })
   }, before: before) == "every entry is of something that was done"
+}
+
+const gale = 3
+
+fn with_gale() -> State {
+  var db = sample_state()
+  db.incidents.insert(gale, Incident { title: "Gale", opened: by_ann })
+  db
+}
+
+// Hands the storm's change over, and returns the entry for that without recording it.
+fn mark_handed(edit db: State, receiver_id: Int = gale) -> Entry {
+  entry = mark(edit db, :handed_over, change => {
+    change.incident_id = receiver_id
+    change.handed_from.push(storm)
+  })
+
+  edit_incident(edit db, receiver_id, _ => {})
+  Entry { ..entry, from: none, to: "2", receiver_id }
+}
+
+fn hand_over(edit db: State, receiver_id: Int = gale) {
+  entry = mark_handed(edit db, receiver_id: receiver_id)
+  db.record(entry)
+}
+
+test "a change that counts is handed to an open incident as it is, and says where it came from" {
+  var before = with_gale()
+  expect broken_rule(:engineer, db => hand_over(edit db), before: before) is none
+  expect broken_rule(:supervisor, db => hand_over(edit db, receiver_id: flood)) == marking_rule
+  expect broken_rule(:supervisor, db => {
+    hand_over(edit db)
+    _ = db.changes.update(
+      ("refresh", 1),
+      change => match each("no origin", "false origin", "author") {
+        "no origin" => change.handed_from = []
+        "false origin" => change.handed_from = [flood, storm]
+        else => change.logged.by = "bo"
+      },
+    )
+  }, before: before) == marking_rule
+
+  if each(true, false) { release(edit before) } else { withdraw(edit before, "refresh", 1) }
+  expect broken_rule(:supervisor, db => hand_over(edit db), before: before) == marking_rule
+}
+
+test "a handover is logged under both incidents, and puts the screens of both out of date" {
+  expect broken_rule(:engineer, db => {
+    right = mark_handed(edit db)
+    db.record(
+      each(
+        Entry { ..right, incident_id: gale },
+        Entry { ..right, receiver_id: each(none, some(flood)) },
+      )
+    )
+  }, before: with_gale()) == "all that is done to a change is in the log"
+
+  expect broken_rule(:engineer, db => {
+    hand_over(edit db)
+    _ = db.incidents.update(each(storm, gale), incident => { incident.revision = 1 })
+  }, before: with_gale()) == "work on an incident puts every earlier screen of it out of date"
+}
+
+test "no other entry names a receiver" {
+  expect broken_rule(:engineer, db => {
+    db.incidents.insert(9, Incident { title: "Fire", opened: by_ann })
+    db.record(Entry { stamp: by_ann, kind: :opened, incident_id: 9, receiver_id: storm })
+  }) == "every entry is of something that was done"
 }

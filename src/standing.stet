@@ -230,7 +230,7 @@ pub spec fn dates(db: State, left: Leftover, change: Change) -> Bool {
   }
 }
 
-// Whether `named` is the incident that this change was logged against, under its present title.
+// Whether `named` is the incident that holds this change, under its present title.
 spec fn is_behind(db: State, named: IncidentName, setting_id: Str, change: Int?) -> Bool {
   change is some(number)
     and db.changes.row((setting_id, number))?.incident_id == named.id

@@ -77,13 +77,15 @@ pub data Incident {
 // A temporary change. Its key is its setting's id and a number, which counts that setting's changes
 // from 1, so the highest is the newest.
 pub data Change {
-  incident_id: Int,
+  incident_id: Int,  // The one that holds it now.
   value: Value,
   replaced: Value,
   reason: Note = "",
   logged: Stamp,
   withdrawn: Stamp? = none,  // It was logged by mistake, and no longer counts.
   release: Release? = none,  // Its latest.
+  // The incidents that have held it before, starting with the one that it was logged against.
+  handed_from: List<Int> = [],
 }
 
 // An incident's letting go of a setting before it has ended. Each of its changes to that has this.
@@ -101,7 +103,15 @@ pub fn Change.released(self) -> Release? {
 pub data ChangeIndexes { incident: store.Index<Int> }
 
 pub ChangeIndexes is store.Indexes<(Text, Int), Change> {
-  fn add_keys(edit self, _key: (Text, Int), change: Change) { @incident.add(change.incident_id) }
+  fn add_keys(edit self, _key: (Text, Int), change: Change) {
+    claim every id: Int {
+      @incident.has(id)
+        == (old @incident.has(id) or id == change.incident_id or change.handed_from.has(id))
+    }
+
+    @incident.add(change.incident_id)
+    for id in change.handed_from { @incident.add(id) }
+  }
 }
 
 // One line of the log.
@@ -113,6 +123,7 @@ pub data Entry {
   from: Text? = none,
   to: Text? = none,
   note: Text = "",
+  receiver_id: Int? = none,  // The incident that a setting was handed to.
 }
 
 pub data EntryIndexes { setting: store.Index<Text>, incident: store.Index<Int> }
@@ -121,6 +132,7 @@ pub EntryIndexes is store.Indexes<Int, Entry> {
   fn add_keys(edit self, _number: Int, entry: Entry) {
     if entry.setting_id is some(id) { @setting.add(id) }
     if entry.incident_id is some(id) { @incident.add(id) }
+    if entry.receiver_id is some(id) { @incident.add(id) }
   }
 }
 
