@@ -1,10 +1,11 @@
+import tasks
 import server/scenarios { TestClient, wait }
 import ./catalog { add_setting, edit_details, standing_of }
 import ./changes { log_change }
 import ./incidents { end_incident, open_incident, reopen_incident, seen_now }
 import ./main { play }
 import ./people { downloaded, engineer, invited }
-import ./restoring { put_back, step_for }
+import ./restoring { Lag, post_after, put_back, step_for }
 import ./standing { Standing }
 import ./overview
 
@@ -366,5 +367,30 @@ test "what's refused isn't logged, and a release doesn't settle a doubt" with sc
     bo.send(call)
     expect bo.send(call) fails e and e.message == "That release has already been undone."
     expect downloaded(ann).size == logged.size + 2
+  })
+}
+
+// ## Races and crashes
+
+test "of two people who undo a release at once, one succeeds" (lags: [Lag; 2]) with scenarios {
+  play(() => {
+    (ann, bo, refresh) = set_up([(storm, "5")])
+    release_from(bo, storm, refresh)
+    (call, team) = (undoing(bo, storm, refresh), [ann, bo])
+    replies = tasks.map_index(team.size, i => post_after(lags[i], team[i], call))
+    expect replies.count(reply => reply.status() < 300) == 1
+    expect replies.count(reply => reply.contains("already been undone")) == 1
+  })
+}
+
+test "a handover is saved whole, and once, if the server crashes or its disk fails" with scenarios {
+  play(() => {
+    (ann, bo, refresh) = set_up([(storm, "5"), (storm, "2")])
+    handing = Server.holds.hand_over(seen_hold(bo, storm, refresh), repairs)
+    same_call = bo.with_header("idempotency-key", "k1")
+    _ = simulate(() => same_call.post_call(handing))
+    same_call.send(handing)
+    expect seen_hold(ann, repairs, refresh).value.numbers == [1, 2]
+    expect downloaded(ann).count(row => row.contains("Handed over")) == 1
   })
 }

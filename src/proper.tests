@@ -4,7 +4,8 @@ import ./account { signed_in }
 import ./catalog { add_setting, set_normal_to }
 import ./changes { log_change }
 import ./confirmations { withdraw_confirmation }
-import ./incidents { end_incident, open_incident, reopen_incident }
+import ./holds { hand, release_from }
+import ./incidents { end_incident, open_incident, reopen_incident, seen_now }
 import ./main { play }
 import ./restoring { Step, step_for }
 import ./standing { Standing }
@@ -14,7 +15,7 @@ import ./overview
 type IncidentId = Int where 1 <= it <= 3
 type Which = Int where 0 <= it <= 1
 
-// How many of its setting's changes, or confirmations, are newer.
+// How many of its setting's changes, confirmations or releases are newer.
 type Age = Int where 0 <= it <= 1
 type Level = low | usual | high
 
@@ -27,8 +28,20 @@ type Move =
   | confirm(Which)
   | put_back(Which)  // This loads the screen first, so it's seldom refused.
   | withdraw_confirmation(Which, Age)
+  | release(IncidentId, Which)
+  | undo_release(Which, Age)
+  | hand_over(IncidentId, IncidentId, Which)
 
-data Logged { incident: Int, level: Level, is_withdrawn: Bool = false }
+data Logged {
+  incident: Int,
+  level: Level,
+  ever_held_by: List<Int>,
+  is_withdrawn: Bool = false,
+  is_released: Bool = false,
+}
+
+// `places` are those of its changes.
+data Released { incident: Int, places: List<Int>, is_undone: Bool = false }
 
 // Someone's word that they had set a value. `change` is its place in `changes`, if they logged it.
 // Otherwise they confirmed the step `confirmed`.
@@ -46,7 +59,9 @@ data Knob {
   actual: Level = :usual,
   changes: List<Logged> = [],
   reports: List<Report> = [],
-  last_needed_for: Int? = none,  // The change that it was for when it was last in place.
+  releases: List<Released> = [],
+  release_revisions: List<Int> = [],  // What the server knows each of those by.
+  last_needed_for: Int? = none,       // The change that it was for when it was last in place.
   screen: Step,
   is_screen_stale: Bool = false,
 }
@@ -54,7 +69,13 @@ data Knob {
 data Model { knobs: List<Knob>, open: List<Int> = [1, 2, 3] }
 
 fn Model.counts(self, change: Logged) -> Bool {
-  @open.has(change.incident) and not change.is_withdrawn
+  @open.has(change.incident) and not change.is_withdrawn and not change.is_released
+}
+
+fn Model.places_held(self, knob: Knob, incident: Int) -> List<Int> {
+  List.filled_by(knob.changes.size, i => i).filter(i => {
+    knob.changes[i].incident == incident and @counts(knob.changes[i])
+  })
 }
 
 fn Model.needed(self, knob: Knob) -> List<Logged> { knob.changes.filter(change => @counts(change)) }
@@ -80,8 +101,9 @@ fn Model.is_in_place(self, knob: Knob) -> Bool {
 }
 
 fn Model.left_by(self, knob: Knob) -> Int? {
-  incident = knob.changes[try knob.last_needed_for].incident
-  if @is_in_place(knob) or @open.has(incident) { none } else { incident }
+  change = knob.changes[try knob.last_needed_for]
+  is_let_go = change.is_released or not @open.has(change.incident)
+  if is_let_go and not @is_in_place(knob) { change.incident } else { none }
 }
 
 // Makes the move in the model, and returns whether it should be accepted.
@@ -91,7 +113,7 @@ fn Model.make(edit self, move: Move) -> Bool {
       if not @open.has(incident) { return false }
       change = @knobs[which].changes.size
       @knobs[which].reports.push(Report { level, change })
-      @knobs[which].changes.push(Logged { incident, level })
+      @knobs[which].changes.push(Logged { incident, level, ever_held_by: [incident] })
       @knobs[which].actual = level
       @knobs[which].last_needed_for = none
       @knobs[which].is_screen_stale = true
@@ -101,7 +123,7 @@ fn Model.make(edit self, move: Move) -> Bool {
     :withdraw(which, age) => {
       place = @knobs[which].changes.size - 1 - age
       change = @knobs[which].changes.get(place) else return false
-      if change.is_withdrawn or not @open.has(change.incident) { return false }
+      if not @counts(change) { return false }
       @knobs[which].changes[place].is_withdrawn = true
     }
     :load_screen(which) => @knobs[which].is_screen_stale = false
@@ -127,6 +149,27 @@ fn Model.make(edit self, move: Move) -> Bool {
       if knob.reports[last].confirmed != step or knob.reports[last].is_withdrawn { return false }
       knob.reports[last].is_withdrawn = true
       knob.last_needed_for = knob.reports[last].was_needed_for
+    }
+    :release(incident, which) => {
+      places = @places_held(@knobs[which], incident)
+      if places.is_empty() { return false }
+      for place in places { @knobs[which].changes[place].is_released = true }
+      @knobs[which].releases.push(Released { incident, places })
+    }
+    :undo_release(which, age) => {
+      at = @knobs[which].releases.size - 1 - age
+      release = copy (@knobs[which].releases.get(at) else return false)
+      if release.is_undone or not @open.has(release.incident) { return false }
+      for place in release.places { @knobs[which].changes[place].is_released = false }
+      @knobs[which].releases[at].is_undone = true
+    }
+    :hand_over(giver, receiver, which) => {
+      places = @places_held(@knobs[which], giver)
+      if places.is_empty() or receiver == giver or not @open.has(receiver) { return false }
+      for place in places {
+        @knobs[which].changes[place].incident = receiver
+        @knobs[which].changes[place].ever_held_by.push(receiver)
+      }
     }
   }
 
@@ -157,6 +200,19 @@ fn make_on_server(client: TestClient, edit model: Model, move: Move) {
       withdraw_confirmation(client, knob.confirmed_step(age)
         else Step { ..knob.screen, revision: 0 })
     }
+    :release(incident, which) => {
+      revision = seen_now(client, incident).value.revision
+      release_from(client, incident, model.knobs[which].id)
+      model.knobs[which].release_revisions.push(revision)
+    }
+    :undo_release(which, age) => {
+      knob = model.knobs[which]
+      at = knob.releases.size - 1 - age
+      (incident, revision) =
+        (knob.releases.get(at)?.incident else 1, knob.release_revisions.get(at) else 0)
+      client.send(Server.holds.undo_release(incident, knob.id, revision))
+    }
+    :hand_over(giver, receiver, which) => hand(client, giver, receiver, model.knobs[which].id)
   }
 }
 
@@ -165,7 +221,8 @@ fn ids(settings: [Standing]) -> List<Text> { settings.map(setting => setting.id)
 fn expect_same_plan(client: TestClient, model: Model, incident: Int) {
   page = client.send(Server.incidents.one(incident))
   ended = Model { ..model, open: model.open.filter(it => it != incident) }
-  touched = model.knobs.filter(knob => knob.changes.any(change => change.incident == incident))
+  touched =
+    model.knobs.filter(knob => knob.changes.any(change => change.ever_held_by.has(incident)))
   to_restore = touched.filter(knob => not ended.is_in_place(knob))
   to_leave = touched.filter(knob => not to_restore.has(knob) and not ended.needed(knob).is_empty())
 
@@ -176,7 +233,15 @@ fn expect_same_plan(client: TestClient, model: Model, incident: Int) {
   others = model.knobs.filter(knob => not touched.has(knob) and model.left_by(knob) is not none)
   expect ids(plan.leftovers) == others.map(knob => knob.id)
 
-  in_force = model.knobs.filter(knob => model.needed(knob).last()?.incident == incident)
+  for row in page.changes {
+    change =
+      (model.knobs.first_where(it => it.id == row.setting_id) else never).changes[row.number - 1]
+    expect row.handed_from.map(it => it.id) + [row.incident.id] == change.ever_held_by
+    expect (row.fate is :released(_, _)) == change.is_released
+  }
+
+  in_force =
+    model.knobs.filter(knob => model.needed(knob).last()?.ever_held_by.has(incident) == true)
   expect page.changes.filter(row => row.fate is :in_force).map(row => row.setting_id).sorted()
     == in_force.map(knob => knob.id)
   expect page.summary.leftover_count == model.knobs.count(knob => model.left_by(knob) == incident)
@@ -198,6 +263,9 @@ fn expect_same_setting(client: TestClient, model: Model, knob: Knob) {
 
   left_by: Int? = if shown.cause is some(:leftover(it)) { it.incident.id } else { none }
   expect left_by == model.left_by(knob)
+  if shown.cause is some(:leftover(it)) {
+    expect it.is_released == knob.changes[knob.last_needed_for else never].is_released
+  }
 
   // Each open incident's newest change is a layer, and the newest of those is on top.
   needed = model.needed(knob)
@@ -215,11 +283,11 @@ fn expect_same_counts(client: TestClient, model: Model) {
     expect (incident.ended is none) == model.open.has(incident.id)
     expect incident.leftover_count == model.knobs.count(knob => model.left_by(knob) == incident.id)
     expect incident.change_count
-      == model.knobs.sum(knob => knob.changes.count(change => change.incident == incident.id))
+      == model.knobs.sum(knob => knob.changes.count(change => change.ever_held_by.has(incident.id)))
   }
 }
 
-test "any shift goes as the brief says it should" (moves: [Move; 54]) with scenarios {
+test "any shift goes as the brief says it should" (moves: [Move; 75]) with scenarios {
   set_time_limit(5m)
   play(() => {
     client = signed_in("admin")
@@ -244,7 +312,9 @@ test "any shift goes as the brief says it should" (moves: [Move; 54]) with scena
       }
 
       expect_same_counts(client, model)
-      if move is :end_or_reopen(id) | :log(id, _, _) { expect_same_plan(client, model, id) }
+      if move is :end_or_reopen(id) | :log(id, _, _) | :release(id, _) | :hand_over(id, _, _) {
+        expect_same_plan(client, model, id)
+      }
     }
   })
 }

@@ -7,14 +7,25 @@ import server/scenarios { TestClient }
 import ./account { signed_in }
 import ./catalog { add_setting, standing_of }
 import ./changes { log_change }
+import ./holds { Holding, seen_hold }
 import ./incidents { Version, end_incident, open_incident, seen_now }
 import ./main { play }
 import ./people { invited }
 import ./restoring { Step, step_for }
 
 // Each race begins with the flood open and needing 5. The storm has ended, and left the setting
-// at 2.
-type Act = confirm | log_for_flood | withdraw_floods | end_flood | reopen_storm | set_normal | look
+// at 2. Repairs is open, and has changed nothing.
+type Act =
+  | confirm
+  | log_for_flood
+  | withdraw_floods
+  | end_flood
+  | reopen_storm
+  | set_normal
+  | look
+  | release_floods
+  | hand_to_repairs
+  | end_repairs
 
 data Model {
   normal: Text = "10",
@@ -22,6 +33,9 @@ data Model {
   is_flood_open: Bool = true,
   is_storm_open: Bool = false,
   is_withdrawn: Bool = false,
+  is_repairs_open: Bool = true,
+  is_released: Bool = false,
+  is_handed_over: Bool = false,
   has_new_change: Bool = false,
   is_step_stale: Bool = false,
 }
@@ -29,15 +43,26 @@ data Model {
 fn Model.proper(self) -> Text {
   if @is_flood_open and @has_new_change { return "1" }
   if @is_storm_open { return "2" }
-  if @is_flood_open and not @is_withdrawn { "5" } else { @normal }
+  if @counts_five() { "5" } else { @normal }
+}
+
+fn Model.counts_five(self) -> Bool {
+  is_open = if @is_handed_over { @is_repairs_open } else { @is_flood_open }
+  is_open and not @is_withdrawn and not @is_released
+}
+
+fn Model.is_flood_as_shown(self) -> Bool {
+  @counts_five() and not @is_handed_over and not @has_new_change
 }
 
 fn Model.allows(self, act: Act) -> Bool {
   match act {
     :confirm => not @is_step_stale
     :log_for_flood => @is_flood_open
-    :withdraw_floods => @is_flood_open and not @is_withdrawn
-    :end_flood => @is_flood_open and not @is_withdrawn and not @has_new_change
+    :withdraw_floods => @counts_five()
+    :end_flood | :release_floods => @is_flood_as_shown()
+    :hand_to_repairs => @is_flood_as_shown() and @is_repairs_open
+    :end_repairs => @is_repairs_open and not @is_handed_over
     :reopen_storm => not @is_storm_open
     :set_normal => @normal == "10"
     :look => true
@@ -57,6 +82,9 @@ fn Model.answer(edit self, act: Act) -> Text {
     }
     :withdraw_floods => @is_withdrawn = true
     :end_flood => @is_flood_open = false
+    :release_floods => @is_released = true
+    :hand_to_repairs => @is_handed_over = true
+    :end_repairs => @is_repairs_open = false
     :reopen_storm => @is_storm_open = true
     :set_normal => @normal = "15"
     :look => return "at {@actual}, should be {@proper()}"
@@ -66,7 +94,13 @@ fn Model.answer(edit self, act: Act) -> Text {
   "done"
 }
 
-data Screens { step: Step, flood: calls.Seen<Version>, storm: calls.Seen<Version> }
+data Screens {
+  step: Step,
+  flood: calls.Seen<Version>,
+  storm: calls.Seen<Version>,
+  repairs: calls.Seen<Version>,
+  hold: calls.Seen<Holding>,
+}
 
 fn set_up(client: TestClient, round: Int) -> Screens {
   id = client.send(
@@ -80,6 +114,8 @@ fn set_up(client: TestClient, round: Int) -> Screens {
     step: step_for(client, id),
     flood: seen_now(client, flood),
     storm: seen_now(client, storm),
+    repairs: seen_now(client, open_incident(client, "Repairs {round}")),
+    hold: seen_hold(client, flood, id),
   }
 }
 
@@ -90,6 +126,10 @@ fn answer_to(client: TestClient, screens: Screens, act: Act) -> Text {
     :log_for_flood => client.post_call(Server.changes.log(screens.flood.value.id, id, "1"))
     :withdraw_floods => client.post_call(Server.changes.withdraw(id, 1))
     :end_flood => client.post_call(Server.incidents.end(screens.flood))
+    :release_floods => client.post_call(Server.holds.release(screens.hold))
+    :hand_to_repairs =>
+      client.post_call(Server.holds.hand_over(screens.hold, screens.repairs.value.id))
+    :end_repairs => client.post_call(Server.incidents.end(screens.repairs))
     :reopen_storm => client.post_call(Server.incidents.reopen(screens.storm))
     :set_normal => client.post_call(Server.catalog.set_normal(id, Edit.of("10", "15")))
     :look => {
@@ -116,7 +156,7 @@ fn race(team: [TestClient], screens: Screens, acts: [Act]) -> List<Call<Act, Tex
 }
 
 test "a confirmation that races any two other calls goes as some order of them would" (
-  rivals: [(Act, Act); 10],
+  rivals: [(Act, Act); 20],
 ) with scenarios {
   set_time_limit(5m)
   play(() => {
