@@ -71,9 +71,9 @@ td .wording .value { max-width: 12rem; white-space: normal }
 .steps > .leave { --tone: var(--primary) }
 .target small { display: block; color: var(--muted-foreground) }
 .withdrawn .value:not(.old) { text-decoration: line-through }
-.history > li, .changes > li { align-items: center; flex-wrap: wrap }
-.history > li > div, .changes > li > div { flex: 1 1 14rem }
-.history small, .changes small, .target small { white-space: normal }
+.history > li, .changes > li, .holds > li { align-items: center; flex-wrap: wrap }
+.history > li > div, .changes > li > div, .holds > li > div { flex: 1 1 14rem }
+.history small, .changes small, .holds small, .target small { white-space: normal }
 .changes a { font-weight: 600; color: inherit; text-decoration: none }
 .changes a:hover { text-decoration: underline }
 .preview { align-self: start; padding: 1rem; border-radius: var(--radius); background: var(--muted) }
@@ -109,6 +109,6 @@ td .wording .value { max-width: 12rem; white-space: normal }
 .legend i { display: inline-block; width: 1.25rem; height: .75rem; margin-inline-end: .375rem; vertical-align: -1px }
 
 @media (width < 40rem) {
-  .steps > li > :first-child, .changes > li > div, .preview li > .step-title { flex-basis: 100% }
+  .steps > li > :first-child, .changes > li > div, .holds > li > div, .preview li > .step-title { flex-basis: 100% }
   .target { text-align: start }
 }

@@ -1,10 +1,11 @@
 // The list of settings and their normal values, which supervisors keep.
 import calls { Edit }
 import unicode
-import server/backend { Staff, Tx, User }
+import server/backend { Now, Staff, Tx, User }
 import ./change_rows { ChangeRow }
 import ./confirmations { Confirmed }
 import ./history { Line }
+import ./hold_rows { Holds }
 import ./standing { Standing }
 import ./state { Entry, Label, Name, Note, Setting, Stamp, State }
 import ./values { read_value }
@@ -24,6 +25,7 @@ pub data SettingPage {
   standing: Standing,
   details: Details,
   layers: List<ChangeRow>,
+  holds: Holds,
   confirmed: Confirmed?,
   history: List<Line>,
 }
@@ -34,7 +36,7 @@ export query list(_: User, db: State) -> List<Standing> {
   standing.all(db)
 }
 
-export query one(user: User, db: State, id: Text) -> SettingPage {
+export query one(user: User, db: State, now: Now, id: Text) -> SettingPage {
   claim succeeds == db.settings.has(id)
   claim if succeeds {
     result.standing.id == id and standing.is_true(db, result.standing)
@@ -45,6 +47,7 @@ export query one(user: User, db: State, id: Text) -> SettingPage {
     standing: standing.of(db, id, setting),
     details: details_of(setting),
     layers: change_rows.still_needed(db, user, id),
+    holds: hold_rows.of_setting(db, id, setting, now),
     confirmed: confirmations.describe(db, user, id, setting),
     history: history.of_setting(db, id),
   }

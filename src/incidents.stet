@@ -7,6 +7,7 @@ import ./account { Signature }
 import ./change_rows { ChangeRow }
 import ./consistency
 import ./history { Line }
+import ./hold_rows { Holds }
 import ./plan { Plan }
 import ./proper
 import ./roles { Role }
@@ -36,6 +37,7 @@ pub data IncidentPage {
   details: Details,
   version: Version,
   changes: List<ChangeRow>,
+  holds: Holds,
   history: List<Line>,
   plan: Plan,
   preview: Plan?,  // none once it has ended
@@ -64,6 +66,7 @@ export query one(user: User, db: State, now: Now, id: Int) -> IncidentPage {
     details: Details { title: incident.title, notes: incident.notes },
     version: Version { id, revision: incident.revision },
     changes: change_rows.of_incident(db, user, id),
+    holds: hold_rows.of_incident(db, id, now),
     history: history.of_incident(db, id),
     plan: own_plan,
     preview: if incident.ended is none { plan.preview(db, id, now) } else { none },

@@ -1,7 +1,7 @@
 // Plays random shifts on the real server and on a plain model of the brief, and compares them.
 import server/scenarios { TestClient }
 import ./account { signed_in }
-import ./catalog { add_setting, set_normal_to }
+import ./catalog { add_setting, set_normal_to, standing_of }
 import ./changes { log_change }
 import ./confirmations { withdraw_confirmation }
 import ./holds { hand, release_from }
@@ -202,7 +202,14 @@ fn make_on_server(client: TestClient, edit model: Model, move: Move) {
     }
     :release(incident, which) => {
       revision = seen_now(client, incident).value.revision
-      release_from(client, incident, model.knobs[which].id)
+      id = copy model.knobs[which].id
+      offered = client.send(Server.catalog.one(id)).holds.held
+      release_from(client, incident, id)
+
+      // What they were told would follow has.
+      told = (offered.first_where(it => it.incident.id == incident) else never).if_released
+      now = standing_of(client, id)
+      expect (told.status, told.proper, told.needed_by) == (now.status, now.proper, now.needed_by)
       model.knobs[which].release_revisions.push(revision)
     }
     :undo_release(which, age) => {
@@ -271,6 +278,10 @@ fn expect_same_setting(client: TestClient, model: Model, knob: Knob) {
   needed = model.needed(knob)
   layers = Set.of(needed.reversed().map(change => change.incident))
   expect page.layers.map(row => row.incident.id) == layers.into_list()
+  expect page.holds.held.map(it => it.incident.id).sorted()
+    == page.layers.map(it => it.incident.id).sorted()
+  expect page.holds.released.size
+    == knob.releases.count(it => not it.is_undone and model.open.has(it.incident))
   expect page.layers.all(row => {
     row.value == needed.last_where(change => change.incident == row.incident.id)?.level.name
   })

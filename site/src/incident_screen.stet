@@ -7,6 +7,7 @@ import ../../src/incidents { IncidentPage }
 import ./change_form { LogChangeButton }
 import ./change_lists { IncidentChanges }
 import ./checklist { Checklist }
+import ./hold_list { HoldList }
 import ./incident_forms { IncidentEditor }
 import ./incidents_screen { IncidentBadge }
 import ./layout { Shell }
@@ -51,6 +52,7 @@ view IncidentScreen(id: Int) at "/incidents/{id}" in Shell {
     due={if @incident.ended is none { [] } else { @page.plan.leftovers }}
     may_work={@me.may_work}
   />
+  if @me.may_work { <HoldList holds={@page.holds} is_for_setting={false}/> }
   <section>
     <h2>"Changes"</h2>
     <IncidentChanges changes={@page.changes}/>

@@ -6,6 +6,7 @@ import ./change_form { LogChangeButton }
 import ./change_lists { Layers }
 import ./checklist { Checklist }
 import ./confirmation_parts { LatestConfirmation }
+import ./hold_list { HoldList }
 import ./layout { Shell }
 import ./log_lines { History }
 import ./setting_forms { NormalEditor, SettingEditor }
@@ -52,6 +53,7 @@ view SettingScreen(id: Text) at "/settings/{id}" in Shell {
     <h2>"Why that's the proper value"</h2>
     <Layers changes={@page.layers} normal={@setting.normal}/>
   </section>
+  if @me.may_work { <HoldList holds={@page.holds} is_for_setting={true}/> }
   <LatestConfirmation confirmed={@page.confirmed}/>
   if not @page.details.instructions.is_blank() {
     <section>
