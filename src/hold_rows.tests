@@ -3,7 +3,7 @@ import test_tabs { BrowserTab, css }
 import server/scenarios { kill, start, wait }
 import ./catalog { add_setting }
 import ./changes { log_change }
-import ./holds { fire, in_words, release_from, repairs, set_up, storm }
+import ./holds { fire, hand, in_words, release_from, repairs, set_up, storm }
 import ./incidents { end_incident }
 import ./main { play }
 import ./people { downloaded, invited }
@@ -149,5 +149,77 @@ test "someone's own release doesn't stop their End" with scenarios, test_tabs {
     }
 
     expect tab.texts(css("h1")) == ["Storm Ended 1 left over"]
+  })
+}
+
+// ## Handing over
+
+test "both incidents show what was handed over, and where it came from or went"
+    with scenarios, test_tabs {
+  play(() => {
+    (ann, bo, refresh) = set_up([(storm, "5"), (fire, "2")])
+    tab = bo.open_tab(each("/incidents/{storm}", "/settings/{refresh}"))
+    tab.click("Hand over Refresh from Storm")
+    expect tab.texts(css("dialog option")) == ["Choose one", "#3 Repairs", "#2 Fire"]
+    tab.type("Hand it to", "#3 Repairs")
+    tab.type("Why", "Poles are down.")
+    tab.click("Hand it over")
+    expect not tab.is_visible("Hand over Refresh from Storm")
+    expect downloaded(ann).last()
+      == "Bo,Handed over,SCADA,Refresh,,5 s,#1 Storm to #3 Repairs,Poles are down."
+
+    for address in ["/settings/{refresh}", "/incidents/{repairs}", "/incidents/{storm}"] {
+      tab.visit(address)
+      expect tab.texts(css(".handovers")) == ["Logged against Storm, and handed to Repairs"]
+      if address.starts_with("/incidents") {
+        expect tab.texts(css(".preview h3, .preview .step-title > a")) == ["Leave", "Refresh"]
+      }
+    }
+
+    tab.click("End incident")
+    tab.click("End it")
+    expect tab.texts(css("[aria-label='Leave as they are'] .step-title > a")) == ["Refresh"]
+    hand(ann, repairs, fire, refresh)
+    wait(15s)
+    expect tab.texts(css(".handovers"))
+      == ["Logged against Storm, and handed to Repairs, then to Fire"]
+    tab.click("Reopen")
+    expect tab.has_text(css("dialog"), "unless they were released or handed over")
+  })
+}
+
+test "someone whose handover is overtaken is told why" with scenarios, test_tabs {
+  play(() => {
+    (ann, bo, refresh) = set_up([(storm, "5")])
+    tab = bo.open_tab("/incidents/{storm}")
+    tab.click("Hand over Refresh from Storm")
+    tab.type("Hand it to", "#3 Repairs")
+    reason = each("aren't the ones that you were shown", "Repairs has ended")
+    if reason == "Repairs has ended" {
+      end_incident(ann, repairs)
+    } else {
+      log_change(ann, storm, refresh, "2")
+    }
+
+    wait(15s)
+    tab.click("Hand it over")
+    expect tab.has_text(css("dialog"), reason)
+    expect in_words(ann, refresh).ends_with("for Storm")
+  })
+}
+
+test "a handover stops an End that's on screen, but not a confirmation" with scenarios, test_tabs {
+  play(() => {
+    (ann, bo, refresh) = set_up([(storm, "5"), (storm, "2")])
+    ann.send(Server.changes.withdraw(refresh, 2))
+    (ending, restoring) = (ann.open_tab("/incidents/{repairs}"), ann.open_tab("/"))
+    ending.click("End incident")
+    hand(bo, storm, repairs, refresh)
+    wait(15s)
+    ending.click("End it")
+    expect ending.texts(css("h1")) == ["Repairs Open"]
+
+    restoring.click("Confirm that Refresh is set to 5 s")
+    expect in_words(ann, refresh) == "held at 5 s for Repairs"
   })
 }

@@ -4,7 +4,7 @@ import text_search
 import widgets/combobox { Option, SearchableSelect }
 import widgets/toasts
 import ../../src/changes { Choices }
-import ../../src/standing { Standing }
+import ../../src/standing { IncidentName, Standing }
 import ./layout { Field }
 import ./parts { FormButtons, FormDialog, Value }
 
@@ -59,7 +59,13 @@ view ChangeForm(choices: Choices, incident_id: Int?, setting_id: Text?, on.close
       await on.close()
     }
   >
-    <IncidentField choices={choices} chosen={@first_incident}/>
+    <IncidentField
+      label="Incident"
+      name="incident_id"
+      incidents={choices.incidents}
+      chosen={@first_incident}
+      empty="None is open. Open an incident first."
+    />
     <div>
       <label>
         "Setting"
@@ -91,16 +97,21 @@ view ChangeForm(choices: Choices, incident_id: Int?, setting_id: Text?, on.close
   </form>
 }
 
-view IncidentField(choices: Choices, chosen: Int?) {
+pub view IncidentField(
+  label: Str,
+  incidents: List<IncidentName>,
+  empty: Str,
+  chosen: Int? = none,
+  ...select,
+) {
   // An incident that ends meanwhile stays on offer, so that the server can say what has happened.
-  var at_first = choices.incidents
-  live offered =
-    choices.incidents.filter(it => not @at_first.any(first => first.id == it.id)) + @at_first
+  var at_first = incidents
+  live offered = incidents.filter(it => not @at_first.any(first => first.id == it.id)) + @at_first
 
   <div>
     <label>
-      "Incident"
-      <select name="incident_id" value={chosen} required>
+      {label}
+      <select value={chosen} required ...>
         <option value="">"Choose one"</option>
         for incident in @offered key incident.id {
           <option value={incident.id}>"#{incident.id} {incident.title}"</option>
@@ -108,7 +119,7 @@ view IncidentField(choices: Choices, chosen: Int?) {
       </select>
     </label>
     if @offered.is_empty() {
-      <small class="hint">"None is open. Open an incident first."</small>
+      <small class="hint">{empty}</small>
     }
   </div>
 }

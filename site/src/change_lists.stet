@@ -12,6 +12,7 @@ pub view IncidentChanges(changes: List<ChangeRow>) {
         <div>
           <a href="/settings/{change.setting_id}">{change.setting_name}</a>
           <small>"{change.system} · {change.logged.by}, " <When at={change.logged.at}/></small>
+          <Handovers change={change}/>
           if change.fate is :released(signed, _) {
             <small>"Released by {signed.by}, " <When at={signed.at}/></small>
           }
@@ -23,6 +24,18 @@ pub view IncidentChanges(changes: List<ChangeRow>) {
       </li>
     }
   </ul>
+}
+
+view Handovers(change: ChangeRow) {
+  if change.handed_from.first() is some(first) {
+    <small class="handovers">
+      "Logged against " <IncidentLink incident={first}/> ", and handed to "
+      for i, between in change.handed_from[1..] key i {
+        <IncidentLink incident={between}/> ", then to "
+      }
+      <IncidentLink incident={change.incident}/>
+    </small>
+  }
 }
 
 view WithdrawButton(change: ChangeRow) {
@@ -70,6 +83,7 @@ pub view Layers(changes: List<ChangeRow>, normal: Str) {
         <div>
           <IncidentLink incident={change.incident}/>
           <small>"{change.logged.by}, " <When at={change.logged.at}/></small>
+          <Handovers change={change}/>
         </div>
         if change.fate is :in_force { <span class="badge primary">"Proper value"</span> }
       </li>

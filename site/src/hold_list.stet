@@ -1,13 +1,15 @@
 // Where an open incident lets go of one setting, on the incident's screen or the setting's.
 import calls { Seen }
 import widgets/toasts
+import ../../src/changes
 import ../../src/holds
 import ../../src/hold_rows { Hold, Holds, Released }
 import ../../src/standing { Standing }
+import ./change_form { IncidentField }
 import ./layout { Field }
 import ./parts { FormButtons, FormDialog, Value, When }
 
-type Question = release(Hold) | undo(Released)
+type Question = release(Hold) | hand_over(Hold) | undo(Released)
 
 pub view HoldList(holds: Holds, is_for_setting: Bool) {
   // This stays as it was shown, even if its row goes, so that the server can say what has happened.
@@ -34,6 +36,13 @@ pub view HoldList(holds: Holds, is_for_setting: Bool) {
               on.click={@question = :release(hold)}
             >
               "Release"
+            </button>
+            <button
+              class="small"
+              aria-label="Hand over {setting.name} from {hold.incident.title}"
+              on.click={@question = :hand_over(hold)}
+            >
+              "Hand over"
             </button>
           </li>
         }
@@ -62,6 +71,7 @@ pub view HoldList(holds: Holds, is_for_setting: Bool) {
       held={holds.held}
       on.close={@question = none}
     />
+    some(:hand_over(shown)) => <HandOverDialog shown={shown} on.close={@question = none}/>
     some(:undo(shown)) => <UndoDialog shown={shown} on.close={@question = none}/>
     none => {}
   }
@@ -103,6 +113,37 @@ view Outcome(setting: Standing) {
   if setting.status is :due and setting.actual == setting.proper {
     " It's recorded as at that already, but is in doubt."
   }
+}
+
+view HandOverDialog(shown: Hold, on.close) {
+  live loaded = Server.changes.choices()
+
+  <FormDialog title="Hand over {shown.if_released.name}" on.close={on.close()}>
+    if @loaded is some(choices) {
+      <form
+        on.submit={
+          await Server.holds.hand_over(Seen.of(shown.holding), form)
+          toasts.show("It was handed over.", kind: :success)
+          await on.close()
+        }
+      >
+        <p>
+          <ShownChanges hold={shown}/>
+          " will count for as long as the other incident is open. No value changes."
+        </p>
+        <IncidentField
+          label="Hand it to"
+          name="receiver_id"
+          incidents={choices.incidents.filter(it => it.id != shown.incident.id)}
+          empty="No other incident is open. Open one first."
+        />
+        <ReasonField/>
+        <FormButtons submit="Hand it over" on.cancel={on.close()}/>
+      </form>
+    } else {
+      <p class="skeleton" aria-busy="true">"Loading"</p>
+    }
+  </FormDialog>
 }
 
 view UndoDialog(shown: Released, on.close) {

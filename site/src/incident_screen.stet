@@ -80,8 +80,12 @@ view IncidentButtons(page: IncidentPage) {
   action reopen() {
     skip if running
 
-    detail =
-      "Its changes will count again. Any that were put back will be listed, to be made again."
+    has_let_go = page.changes.any(it => {
+      it.fate is :released(_, _) or it.incident.id != page.summary.id
+    })
+
+    unless = if has_let_go { ", unless they were released or handed over" } else { "" }
+    detail = "Its changes will count again{unless}. Any that were put back will be listed, to be made again."
     if await dialog.confirm("Reopen {page.summary.title}?", detail: detail, accept: "Reopen it") {
       await Server.incidents.reopen(@decision.seen)
     }
