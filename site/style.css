@@ -104,6 +104,7 @@ td .wording .value { max-width: 12rem; white-space: normal }
 .bar { border-radius: 4px; background: color-mix(in oklab, var(--muted-foreground) 60%, var(--background)) }
 .bar.open { background: var(--primary) }
 .tail { background: repeating-linear-gradient(135deg, var(--warning) 0 2px, transparent 2px 6px) }
+.lane > .open + .tail { inset-block: 25%; background-color: var(--muted) }
 .axis, .legend { display: flex; flex-wrap: wrap; gap: .25rem 1rem; font-size: .8125rem; color: var(--muted-foreground) }
 .axis { grid-column: 2; max-width: none; justify-content: space-between }
 .legend i { display: inline-block; width: 1.25rem; height: .75rem; margin-inline-end: .375rem; vertical-align: -1px }

@@ -3,7 +3,7 @@ import test_tabs { BrowserTab, css }
 import server/scenarios { kill, start, wait }
 import ./catalog { add_setting }
 import ./changes { log_change }
-import ./holds { fire, hand, in_words, release_from, repairs, set_up, storm }
+import ./holds { fire, hand, in_words, release_from, repairs, seen_hold, set_up, storm }
 import ./incidents { end_incident }
 import ./main { play }
 import ./people { downloaded, invited }
@@ -221,5 +221,49 @@ test "a handover stops an End that's on screen, but not a confirmation" with sce
 
     restoring.click("Confirm that Refresh is set to 5 s")
     expect in_words(ann, refresh) == "held at 5 s for Repairs"
+  })
+}
+
+// ## The log and the timeline
+
+test "the log, and each history that a release or a handover is in, say who did it and why"
+    with scenarios, test_tabs {
+  play(() => {
+    (ann, bo, refresh) = set_up([(storm, "5")])
+    bo.send(Server.holds.hand_over(seen_hold(bo, storm, refresh), repairs, "Poles are down."))
+    release_from(bo, repairs, refresh, reason: "They're up.")
+
+    tab = ann.open_tab("/log?search=repairs")
+    expect tab.texts(css("tbody .badge")) == ["Released", "Handed over", "Incident opened"]
+    expect tab.has_text(css("tbody tr:nth-child(2)"), "Storm to Repairs")
+    expect tab.texts(css("tbody .note")) == ["They're up.", "Poles are down."]
+
+    for (address, is_released) in [
+      ("/settings/{refresh}", true),
+      ("/incidents/{repairs}", true),
+      ("/incidents/{storm}", false),
+    ] {
+      tab.visit(address)
+      expect tab.has_text(css(".history"), "from Storm to Repairs")
+      expect tab.has_text(css(".history"), "Bo, Mar 1, 2027, 9:00 AM · Poles are down.")
+      expect tab.has_text(css(".history"), "They're up.") == is_released
+    }
+  })
+}
+
+test "an open incident's leftover is counted in the list of incidents, and on the timeline"
+    with scenarios, test_tabs {
+  play(() => {
+    (ann, bo, refresh) = set_up([(storm, "5")])
+    wait(3h + 1m)
+    release_from(bo, storm, refresh)
+    wait(1h)
+
+    tab = ann.open_tab("/")
+    expect tab.is_visible("The oldest was left 1 hour ago")
+    expect tab.attribute(css(".lane .tail"), "style") == "left: 75%; width: 25%;"
+    expect tab.count(css(".lane[aria-label$=', with 1 leftover']")) == 1
+    tab.click("Incidents")
+    expect tab.texts(css("tbody .badge")) == ["Open", "Open", "Open", "1 left over"]
   })
 }

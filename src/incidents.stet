@@ -28,6 +28,7 @@ pub data Summary {
   ended: Signature?,
   change_count: Int,
   leftover_count: Int,
+  oldest_leftover: Moment?,
 }
 
 pub Summary is fields.Fields
@@ -187,15 +188,18 @@ pub fn summaries(db: State, settings: [Standing]) -> List<Summary> {
 }
 
 fn summarize(db: State, id: Int, incident: Incident, settings: [Standing]) -> Summary {
+  left_at = settings.filter_map(it => {
+    if it.cause is some(:leftover(left)) and left.incident.id == id { left.since } else { none }
+  })
+
   Summary {
     id,
     title: incident.title,
     opened: account.signature(db, incident.opened),
     ended: incident.ended.map(stamp => account.signature(db, stamp)),
     change_count: db.changes.count_by(it => it.incident, id),
-    leftover_count: settings.count(
-      it => it.cause is some(:leftover(left)) and left.incident.id == id
-    ),
+    leftover_count: left_at.size,
+    oldest_leftover: left_at.min(),
   }
 }
 

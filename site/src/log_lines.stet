@@ -12,10 +12,13 @@ pub view History(lines: List<Line>, search: Str, is_for_setting: Bool) {
         <li>
           <div>
             <KindBadge kind={line.kind}/> " "
-            {(if is_for_setting { line.incident?.title } else { line.setting?.name }) else ""}
+            {subject(line, is_for_setting)}
             <small>
               "{line.signed.by}, " <When at={line.signed.at}/>
-              if is_for_setting and not line.note.is_blank() { " · {line.note}" }
+              // An incident's screen has each change's reason in its list of changes.
+              if (is_for_setting or line.kind is not :changed) and not line.note.is_blank() {
+                " · {line.note}"
+              }
             </small>
           </div>
           <Values line={line}/>
@@ -23,6 +26,12 @@ pub view History(lines: List<Line>, search: Str, is_for_setting: Bool) {
       }
     </ul>
   </section>
+}
+
+fn subject(line: Line, is_for_setting: Bool) -> Text {
+  (setting, incident) = (line.setting?.name else "", line.incident?.title else "")
+  receiver = line.receiver else return if is_for_setting { incident } else { setting }
+  "{if is_for_setting { "" } else { setting }} from {incident} to {receiver.title}".trim()
 }
 
 pub view KindBadge(kind: Kind) {

@@ -63,7 +63,13 @@ view Cell(line: Line, field: Str) {
     } else {
       <Values line={line}/>
     }
-    "incident" => if line.incident is some(incident) { <IncidentLink incident={incident}/> }
+    "incident" => if line.incident is some(incident) {
+      <IncidentLink incident={incident}/>
+      if line.receiver is some(receiver) { " to " <IncidentLink incident={receiver}/> }
+      if line.kind is not :changed and not line.note.is_blank() {
+        <small class="hint note">{line.note}</small>
+      }
+    }
     else => "{line.signed.by}"
   }
 }

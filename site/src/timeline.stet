@@ -1,5 +1,5 @@
-// Draws incidents side by side in time, so that their overlaps show. An incident that has ended but
-// still has leftovers trails a hatched tail up to the present.
+// Draws incidents side by side in time, so that their overlaps show. An incident that has leftovers
+// trails a hatched tail, from when it let go of the oldest up to the present.
 import locale
 import ../../src/incidents { Summary }
 
@@ -31,8 +31,9 @@ pub view Timeline(incidents: List<Summary>) {
           style.left="{opened}%"
           style.width="{ended - opened}%"
         ></span>
-        if incident.leftover_count > 0 {
-          <span class="tail" style.left="{ended}%" style.width="{100 - ended}%"></span>
+        if incident.oldest_leftover is some(since) {
+          left = percent_along(since, @start, @now)
+          <span class="tail" style.left="{left}%" style.width="{100 - left}%"></span>
         }
       </div>
     }
@@ -54,7 +55,10 @@ fn percent_along(at: Moment, start: Moment, end: Moment) -> Int {
 
 fn describe(incident: Summary) -> Text {
   opened = locale.date_time(incident.opened.at)
-  ended = incident.ended else return "Open since {opened}"
   leftovers = incident.leftover_count.with_noun("leftover", "leftovers")
-  "From {opened} to {locale.date_time(ended.at)}, with {leftovers}"
+  match incident.ended {
+    some(ended) => "From {opened} to {locale.date_time(ended.at)}, with {leftovers}"
+    none if incident.leftover_count > 0 => "Open since {opened}, with {leftovers}"
+    none => "Open since {opened}"
+  }
 }
