@@ -17,6 +17,7 @@ pub data Hold {
 pub data Released {
   setting_id: Text,
   setting_name: Text,
+  system: Text,
   incident: IncidentName,
   revision: Int,
   value: Text,
@@ -77,6 +78,7 @@ fn Holds.add(
     @released.push(Released {
       setting_id,
       setting_name: setting.name,
+      system: setting.system,
       incident,
       revision: release.revision,
       value: change.value,

@@ -124,6 +124,8 @@ test "any engineer undoes a release from either screen, and a viewer is offered 
     expect invited("Vi", :viewer).0.open_tab(address).count(css(".holds")) == 0
 
     own = ann.open_tab(address)
+    expect own.has_text(css(".holds"), "Released by Bo")
+    expect own.has_text(css(".holds"), "SCADA") == address.starts_with("/incidents")
     own.click("Undo the release of Refresh at 2 s from Storm")
     own.type("Why", "It's down again.")
     own.click("Undo it")

@@ -50,7 +50,10 @@ pub view HoldList(holds: Holds, is_for_setting: Bool) {
           <li>
             <div>
               {if is_for_setting { it.incident.title } else { it.setting_name }}
-              <small>"Released by {it.signed.by}, " <When at={it.signed.at}/></small>
+              <small>
+                if not is_for_setting { "{it.system} · " }
+                "Released by {it.signed.by}, " <When at={it.signed.at}/>
+              </small>
             </div>
             <Value of={it.value} class="old"/>
             <button
