@@ -69,12 +69,34 @@ def check(client):
     assert len(listed) == SETTINGS and listed[0]["cause"] == due[0]["cause"]
 
 
+def let_go(client):
+    """One last storm changes every setting, releases one, and hands that to the repairs."""
+    storm, repairs = (client.call("incidents/open", details={"title": it}) for it in ["Last", "Repairs"])
+    for setting in client.call("catalog/list"):
+        client.call("changes/log", incident_id=storm, setting_id=setting["id"], value="Off")
+
+    held = timed(client, "incidents/one", id=storm)["holds"]["held"]
+    assert len(held) == SETTINGS
+    holding = held[0]["holding"]
+    setting = holding["setting_id"]
+    timed(client, "holds/release", seen=holding)
+    assert [it["id"] for it in client.call("overview/get")["due"]] == [setting]
+
+    [released] = timed(client, "catalog/one", id=setting)["holds"]["released"]
+    timed(client, "holds/undo_release", incident_id=storm, setting_id=setting, revision=released["revision"])
+    timed(client, "holds/hand_over", seen=holding, receiver_id=repairs)
+    client.call("incidents/end", seen=client.call("incidents/one", id=storm)["version"])
+    overview = client.call("overview/get")
+    assert len(overview["due"]) == SETTINGS - 1 and [it["id"] for it in overview["needed"]] == [setting]
+
+
 settings = {"ADMIN_EMAIL": ADMIN["email"], "ADMIN_PASSWORD": ADMIN["password"]}
 server = subprocess.Popen([os.environ["PROGRAM"]], env=os.environ | settings, stderr=subprocess.DEVNULL)
 try:
     supervisor = signed_in(int(os.environ["PORT"]))
     fill(supervisor)
     check(supervisor)
+    let_go(supervisor)
 finally:
     server.terminate()
     server.wait()
