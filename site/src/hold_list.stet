@@ -90,6 +90,7 @@ view ReleaseDialog(shown: Hold, held: List<Hold>, on.close) {
   >
     <form
       on.submit={
+        // allow(unchecked-edit): No refresh changes `shown`, which is what this dialog lists.
         await Server.holds.release(Seen.of(shown.holding), form)
         toasts.show("It was released.", kind: :success)
         await on.close()
@@ -125,6 +126,7 @@ view HandOverDialog(shown: Hold, on.close) {
     if @loaded is some(choices) {
       <form
         on.submit={
+          // allow(unchecked-edit): No refresh changes `shown`, which is what this dialog lists.
           await Server.holds.hand_over(Seen.of(shown.holding), form)
           toasts.show("It was handed over.", kind: :success)
           await on.close()
