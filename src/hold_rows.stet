@@ -64,7 +64,9 @@ fn Holds.add(
     @held.push(Hold {
       holding,
       incident,
-      values: holding.numbers.filter_map(number => db.changes.get((setting_id, number))?.value),
+      values: holding.numbers.into_list()
+        .sorted()
+        .filter_map(number => db.changes.get((setting_id, number))?.value),
       if_released: standing.of(plan.as_if_ended(db, incident_id, now), setting_id, setting),
     })
   }

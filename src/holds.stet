@@ -8,8 +8,8 @@ import ./proper
 import ./roles { Role }
 import ./state { Change, Entry, Incident, Note, Release, State }
 
-// The numbers of an incident's changes to a setting that count, oldest first.
-pub data Holding { incident_id: Int, setting_id: Text, numbers: List<Int> }
+// The numbers of an incident's changes to a setting that count.
+pub data Holding { incident_id: Int, setting_id: Text, numbers: Set<Int> }
 
 pub fn holding(db: State, incident_id: Int, setting_id: Str) -> Holding {
   claim result.incident_id == incident_id and result.setting_id == setting_id
@@ -24,7 +24,7 @@ pub fn holding(db: State, incident_id: Int, setting_id: Str) -> Holding {
 }
 
 export mutation release(edit db: State, edit tx: Tx, seen: Seen<Holding>, reason: Note = "") {
-  claim succeeds == may_let_go(old db, old tx.role, seen.value)
+  claim succeeds == (old tx.role >= Role.engineer.rank() and is_current(old db, seen.value))
 
   // That incident's changes to the setting stop counting, and no others do.
   claim if succeeds {
@@ -55,7 +55,7 @@ export mutation release(edit db: State, edit tx: Tx, seen: Seen<Holding>, reason
   Holding { incident_id, setting_id, numbers } = seen.value
   stamp = state.stamp(tx)
   made = Release { revision: db.incident(incident_id).revision, made: stamp }
-  from = newest_value(db, setting_id, numbers)
+  from = db.changes.get((setting_id, newest_of(numbers)))?.value
   edit_changes(edit db, setting_id, numbers, change => Change { ..change, release: made })
   note_work_on(edit db, incident_id)
   db.record(Entry { stamp, kind: :released, setting_id, incident_id, from, note: reason })
@@ -71,9 +71,12 @@ export mutation undo_release(
   reason: Note = "",
 ) {
   claim succeeds
-    == (old tx.role >= Role.engineer.rank() and old db.is_open(incident_id) and any number: Int {
-      is_released_by(old db, incident_id, revision, setting_id, number)
-    })
+    == (old tx.role >= Role.engineer.rank()
+      and old db.is_open(incident_id)
+      and old db.settings.has(setting_id)
+      and any number: Int {
+        is_released_by(old db, incident_id, revision, setting_id, number)
+      })
 
   // That release's changes count again, and no others do. It has none left to bring back.
   claim if succeeds {
@@ -96,18 +99,20 @@ export mutation undo_release(
   claim keeps_values_and_doubts(old db, db)
 
   access.check_may_work(tx.role)
-  incident = db.incident(incident_id)
+  (incident, setting) = (db.incident(incident_id), db.setting(setting_id))
   numbers = numbers_where(db, setting_id, it => {
     it.incident_id == incident_id and it.released()?.revision == revision
   })
 
   if numbers.is_empty() { fail calls.invalid("That release has already been undone.") }
   if incident.ended is not none {
-    fail calls.invalid("{incident.title} has ended, so its release can't be undone.")
+    fail calls.invalid(
+      "{incident.title} has ended, so its release of {setting.name} can't be undone."
+    )
   }
 
   stamp = state.stamp(tx)
-  to = newest_value(db, setting_id, numbers)
+  to = db.changes.get((setting_id, newest_of(numbers)))?.value
   edit_changes(edit db, setting_id, numbers, change => Change {
     ..change,
     release: change.release.map(it => Release { ..it, undone: stamp }),
@@ -125,7 +130,8 @@ export mutation hand_over(
   reason: Note = "",
 ) {
   claim succeeds
-    == (may_let_go(old db, old tx.role, seen.value)
+    == (old tx.role >= Role.engineer.rank()
+      and is_current(old db, seen.value)
       and old db.is_open(receiver_id)
       and receiver_id != seen.value.incident_id)
 
@@ -166,7 +172,7 @@ export mutation hand_over(
     fail calls.invalid("{receiver.title} has ended. Choose an open incident.", field: "receiver_id")
   }
 
-  to = newest_value(db, setting_id, numbers)
+  to = db.changes.get((setting_id, newest_of(numbers)))?.value
   edit_changes(edit db, setting_id, numbers, change => Change {
     ..change,
     incident_id: receiver_id,
@@ -187,6 +193,8 @@ export mutation hand_over(
 }
 
 fn check_is_current(db: State, seen: Seen<Holding>) {
+  claim succeeds == is_current(db, seen.value)
+
   (incident, setting) = (db.incident(seen.value.incident_id), db.setting(seen.value.setting_id))
   if incident.ended is not none {
     fail calls.invalid("{incident.title} has ended, so its changes no longer count anyway.")
@@ -203,19 +211,55 @@ fn check_is_current(db: State, seen: Seen<Holding>) {
   )
 }
 
-fn numbers_where(db: State, setting_id: Str, is_wanted: fn(Change) -> Bool) -> List<Int> {
-  db.changes.all().under(setting_id).to_list().filter_map(((key, change)) => {
-    if is_wanted(change) { key.1 } else { none }
-  })
+fn numbers_where(db: State, setting_id: Str, is_wanted: fn(Change) -> Bool) -> Set<Int> {
+  claim every number: Int {
+    result.has(number)
+      == (db.changes.row((setting_id, number)) is some(change) and is_wanted(change))
+  }
+
+  keys = db.changes.all().under(setting_id).keys()
+  numbers = keys.map(key => key.1)
+  prove every number: Int {
+    if db.changes.row((setting_id, number)) is not none { keys.has((setting_id, number)) }
+  }
+
+  prove every number: Int {
+    if db.changes.row((setting_id, number)) is not none { numbers.has(number) }
+  }
+
+  Set.of(
+    numbers.filter(number => db.changes.get((setting_id, number)) is some(it) and is_wanted(it))
+  )
 }
 
-fn newest_value(db: State, setting_id: Str, numbers: [Int]) -> Text? {
-  db.changes.get((setting_id, try numbers.last()))?.value
+fn newest_of(numbers: Set<Int>) -> Int {
+  require not numbers.is_empty()
+  claim numbers.has(result)
+
+  numbers.into_list().max() else never
 }
 
-fn edit_changes(edit db: State, setting_id: Str, numbers: [Int], edited: fn(Change) -> Change) {
+fn edit_changes(edit db: State, setting_id: Str, numbers: Set<Int>, edited: fn(Change) -> Change) {
+  claim identical(db, State { ..old db, changes: db.changes })
+  claim every id: Text, number: Int {
+    was = old db.changes.row((id, number))
+    db.changes.row((id, number))
+      == if id == setting_id and numbers.has(number) { was.map(edited) } else { was }
+  }
+
   original = copy db.changes
   for number in numbers {
+    invariant identical(db, State { ..old db, changes: db.changes })
+    invariant every id: Text, other: Int {
+      was = original.row((id, other))
+      db.changes.row((id, other))
+        == if id == setting_id and numbers.has(other) and not _rest.has(other) {
+          was.map(edited)
+        } else {
+          was
+        }
+    }
+
     change = original.get((setting_id, number)) else panic("changes are never removed")
     db.changes.put((setting_id, number), edited(change))
   }
@@ -252,12 +296,11 @@ spec fn is_released_by(
     and made.undone is none
 }
 
-// It's from an engineer, who was shown just the changes that count, and there are some.
-spec fn may_let_go(db: State, rank: Int, shown: Holding) -> Bool {
-  rank >= Role.engineer.rank()
-    and db.settings.has(shown.setting_id)
-    and not shown.numbers.is_empty()
-    and shown == holding(db, shown.incident_id, shown.setting_id)
+// Whether those are just the incident's changes to the setting that count, and there are some.
+spec fn is_current(db: State, shown: Holding) -> Bool {
+  db.settings.has(shown.setting_id) and not shown.numbers.is_empty() and every number: Int {
+    shown.numbers.has(number) == is_held(db, shown.incident_id, shown.setting_id, number)
+  }
 }
 
 spec fn keeps_values_and_doubts(before: State, after: State) -> Bool {

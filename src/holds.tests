@@ -30,7 +30,7 @@ pub fn seen_hold(client: TestClient, incident_id: Int, setting_id: Str) -> Seen<
       and row.fate is :in_force | :overridden(_) | :replaced
   })
 
-  Seen.of(Holding { incident_id, setting_id, numbers: rows.map(row => row.number).sorted() })
+  Seen.of(Holding { incident_id, setting_id, numbers: Set.of(rows.map(row => row.number)) })
 }
 
 pub fn release_from(client: TestClient, incident_id: Int, setting_id: Str, reason: Str = "") {
@@ -200,7 +200,7 @@ test "a release outlasts a reopening, and undoing it doesn't make its changes an
     expect in_words(ann, refresh) == "2 s to 10 s, left by Fire"
     end_incident(ann, storm)
     expect undo_latest(ann, storm, refresh) fails e
-      and e.message == "Storm has ended, so its release can't be undone."
+      and e.message == "Storm has ended, so its release of Refresh can't be undone."
 
     reopen_incident(ann, storm)
     expect in_words(ann, refresh) == "2 s to 10 s, left by Fire"
@@ -390,7 +390,7 @@ test "a handover is saved whole, and once, if the server crashes or its disk fai
     same_call = bo.with_header("idempotency-key", "k1")
     _ = simulate(() => same_call.post_call(handing))
     same_call.send(handing)
-    expect seen_hold(ann, repairs, refresh).value.numbers == [1, 2]
+    expect seen_hold(ann, repairs, refresh).value.numbers == Set.of([1, 2])
     expect downloaded(ann).count(row => row.contains("Handed over")) == 1
   })
 }

@@ -91,6 +91,17 @@ pub fn doubts_are_only_settled_by_people(before: State, after: State) -> Bool {
   })
 }
 
+// Nobody has been to the real setting, so no more is known about it than before, and no less.
+pub fn letting_go_tells_nothing_new(before: State, after: State) -> Bool {
+  entry = new_entry(before, after) else return true
+  if entry.kind is not :released | :release_undone | :handed_over { return true }
+
+  id = entry.setting_id else return true
+  (some(was), some(now)) = (before.settings.get(id), after.settings.get(id)) else return true
+  now.actual == was.actual
+    and proper.is_in_doubt(after, id, now) == proper.is_in_doubt(before, id, was)
+}
+
 // Any confirmation can be withdrawn, until the setting is set again. Nothing but that gets rid of
 // one that has been withdrawn either, so its setting stays listed until then.
 pub fn confirmations_follow_the_log(before: State, after: State, tx: Tx) -> Bool {
@@ -351,9 +362,8 @@ pub fn entries_are_true(before: State, after: State) -> Bool {
         and after.incidents.get(id) is some(incident)
         and tells_of_edit(entry, was.title, incident.title)
       (:person_renamed, none, none) => is_true_of_person(before, after, entry)
-      (:withdrawn, some(id), _) => is_true_of_change(before, after, entry, id)
-      (:released | :release_undone | :handed_over, some(id), _) =>
-        is_true_of_change(before, after, entry, id) and keeps_value_and_doubt(before, after, id)
+      (:withdrawn | :released | :release_undone | :handed_over, some(id), _) =>
+        is_true_of_change(before, after, entry, id)
       (_, some(id), _) => is_true_of_setting(before, after, entry, id)
       else => false
     }
@@ -367,19 +377,24 @@ fn is_true_of_person(before: State, after: State, entry: Entry) -> Bool {
   })
 }
 
-// The entry doesn't have the change's number, so this looks among those that were edited.
+// The entry doesn't have the change's number, so this looks among the setting's.
 fn is_true_of_change(before: State, after: State, entry: Entry, id: Str) -> Bool {
-  not after.changes.all_changes(before.changes, (key, was, now) => {
-    (some(earlier), some(change)) = (was, now) else return true
-    value = if entry.kind is :withdrawn | :released { entry.from } else { entry.to }
-    not (key.0 == id and tells_of_mark(entry, earlier, change) and value == change.value)
-  })
+  claim result == any number: Int {
+    is_about(entry, before.changes.row((id, number)), after.changes.row((id, number)))
+  }
+
+  keys = before.changes.all().under(id).keys()
+  prove every number: Int {
+    keys.has((id, number)) == (before.changes.row((id, number)) is not none)
+  }
+
+  keys.any(key => is_about(entry, before.changes.get(key), after.changes.get(key)))
 }
 
-fn keeps_value_and_doubt(before: State, after: State, id: Str) -> Bool {
-  (some(was), some(now)) = (before.settings.get(id), after.settings.get(id)) else return false
-  now.actual == was.actual
-    and proper.is_in_doubt(after, id, now) == proper.is_in_doubt(before, id, was)
+fn is_about(entry: Entry, was: Change?, now: Change?) -> Bool {
+  (some(earlier), some(change)) = (was, now) else return false
+  value = if entry.kind is :withdrawn | :released { entry.from } else { entry.to }
+  change != earlier and tells_of_mark(entry, earlier, change) and value == change.value
 }
 
 fn is_true_of_setting(before: State, after: State, entry: Entry, id: Str) -> Bool {

@@ -741,7 +741,7 @@ test "a release raises no doubt" {
   expect broken_rule(:engineer, db => {
     release(edit db)
     edit_refresh(edit db, setting => { setting.stands_for = 2 })
-  }, before: before) == "every entry is of something that was done"
+  }, before: before) == "a release or a handover leaves the recorded value, and any doubt, alone"
 }
 
 const gale = 3

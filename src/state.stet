@@ -321,6 +321,12 @@ pub State is saved_state.Stored {
       rules.confirmations_follow_the_log(before, after, tx),
     )
     proved require kept_confirmations
+
+    kept_knowledge = tx.keeps_rule(
+      "a release or a handover leaves the recorded value, and any doubt, alone",
+      rules.letting_go_tells_nothing_new(before, after),
+    )
+    proved require kept_knowledge
   }
 
   // A new release starts by running this with an empty `before`. Changes are proved to keep it
