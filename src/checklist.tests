@@ -6,6 +6,7 @@ import ./account { signed_in }
 import ./catalog { add_setting, edit_details, set_normal_to, standing_of }
 import ./changes { log_change }
 import ./confirmations
+import ./holds { hand, release_from, undo_latest }
 import ./incidents { end_incident, open_incident, reopen_incident }
 import ./main { play }
 import ./people { engineer }
@@ -23,6 +24,9 @@ type Event =
   | withdraw(IncidentId)
   | confirm
   | withdraw_confirmation
+  | release(IncidentId)
+  | undo_release(IncidentId)
+  | hand_over(IncidentId, IncidentId)
   | correct(Detail)
   | press_end_or_reopen  // Ann does this herself, if her screen has the button.
 
@@ -53,6 +57,9 @@ fn cause(client: TestClient, tab: BrowserTab, id: Str, event: Event) {
       confirmed = client.send(Server.catalog.one(id)).confirmed else return
       client.send(Server.confirmations.withdraw(id, confirmed.revision))
     }
+    :release(incident) => release_from(client, incident, id)
+    :undo_release(incident) => undo_latest(client, incident, id)
+    :hand_over(giver, receiver) => hand(client, giver, receiver, id)
     :correct(detail) => edit_details(id, details => match detail {
       :name => details.name = "Zoom"
       :system => details.system = "EMS"
@@ -95,7 +102,7 @@ fn address_of(screen: Screen, setting_id: Str) -> Text {
   }
 }
 
-test "a step never changes or vanishes unannounced" (screen: Screen, events: [Event; 4])
+test "a step never changes or vanishes unannounced" (screen: Screen, events: [Event; 6])
     with scenarios, test_tabs {
   set_time_limit(5m)
   play(() => {
@@ -118,7 +125,7 @@ fn left_by(setting: Standing) -> Leftover? {
 
 test "whatever a step was for, confirming it by mistake loses nothing" (
   screen: Screen,
-  events: [Event; 4],
+  events: [Event; 6],
 ) with scenarios, test_tabs {
   set_time_limit(5m)
   play(() => {
