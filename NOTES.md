@@ -67,8 +67,9 @@ Nobody else sees anything. People get an account only by being invited.
 - An incident that has released a setting can log new changes to it. Each of its releases is undone separately.
 - Every incident that has ever held a change lists and counts it, with the incidents that it has passed through, and has its setting in its plan. Withdrawn and released changes aren't handed over.
 - A setting whose confirmation was withdrawn still shows the confirmed value as "Set to", and is marked as to restore.
-- A step on an engineer's screen never changes unannounced, even if they end its incident themselves. If it's overtaken, or its setting's name, system or instructions are edited, a warning takes its place until they've read it.
+- A step on an engineer's screen never changes unannounced, even if they end its incident themselves. If it's overtaken, or its setting's name, system or instructions are edited, a warning takes its place until they've read it. A handover doesn't overtake it, and only changes which incident it names.
 - When a confirmation is withdrawn, the tick on its author's screen says so, and the setting is listed afresh. Anyone else who had that step gets the warning.
 - Only supervisors change people's names, and the log shows the present name of each person, setting and incident.
 - A save that changes several of a setting's name, system and retirement has an entry for each. Edits to notes and instructions aren't logged, and nor is a save that changes nothing.
-- The overview's timeline covers at most a week. It has the incidents that are open, ended in that week, or still have leftovers.
+- The overview's timeline covers at most a week. It has the incidents that are open, ended in that week, or still have leftovers. An incident's hatching starts when it let go of its oldest leftover, even if it's still open.
+- A release's entry shows the newest value that it released, and an undoing's or a handover's does likewise. In the download, a handover's incident reads "#1 Storm to #3 Repairs".

@@ -1,6 +1,6 @@
 # Put It Back
 
-A log of the settings that a control room's engineers change temporarily during emergencies. When an incident ends, it lists what to restore, what to leave because another incident still needs it, and which leftovers have outlived their incidents. It only keeps the record: people make each change in the real system, and then log or confirm it here.
+A log of the settings that a control room's engineers change temporarily during emergencies. When an incident ends, it lists what to restore, what to leave because another incident still needs it, and which leftovers have outlived their incidents. An incident that's still open can release one setting, or hand it to another incident. It only keeps the record: people make each change in the real system, and then log or confirm it here.
 
     ADMIN_EMAIL=you@example.com ADMIN_PASSWORD=… stet run --watch    # then open http://127.0.0.1:8081
     stet prove && stet test
@@ -15,21 +15,25 @@ A setting's unit, or its lack of one, is fixed when it's added, since converting
 These are proved of the server.
 
 **Values**
-- A setting's proper value is its newest change from a still-open incident, not counting withdrawn ones, or else its normal value.
+- A setting's proper value is its newest change from a still-open incident, not counting withdrawn or released ones, or else its normal value.
 - A setting is *due* if it isn't recorded as at its proper value, or if the change that it was set for, or its confirmation, has since been withdrawn.
-- A leftover is a setting that's due, and whose value an ended incident was the last to need. It's put down to that incident, and its age counts from when that ended. That incident did log its recorded value, unless that's the value of a withdrawn confirmation.
+- A leftover is a setting that's due, and whose value was last needed by an incident that has ended or released it. It's put down to that incident, and its age counts from the release, or else from when that ended. That incident does hold a change to its recorded value, unless that's the value of a withdrawn confirmation.
 
 **What the screens are sent**
 - The overview lists every setting that's due, and every one that an open incident needs. Neither list has any others, or has one twice.
-- An incident's plan has each setting that it changed, once, rightly marked as to restore, to leave or at normal. Its leftovers are exactly those among the other settings.
+- An incident's plan has each setting that it changed or was handed, once, even if it has since handed that on. Each is rightly marked as to restore, to leave or at normal. Its leftovers are exactly those among the other settings.
 - An open incident's preview is the plan that it would have if it ended now. Ending it then gives just those proper values.
-- In those lists, the list of settings and a setting's own screen, all that's said of where a setting stands is true: its name, system and instructions, its three values, who needs it, why it's due, and the step to confirm.
+- In those lists, the list of settings and a setting's own screen, all that's said of where a setting stands is true: its name, system and instructions, its three values, who needs it, why it's due, and the step to confirm. Where a reopening and an undone release could both be why, the choice between them is only tested.
 
 **Requests,** where a supervisor counts as an engineer too
 - An engineer's confirmation is accepted exactly when it has the setting's latest revision and proper value, and the setting is due. It then isn't. The revision goes up whenever the proper or the recorded value changes.
 - An engineer's change is accepted exactly when its incident is open, its setting is listed and not retired, and its tidied value is valid. That value is then the recorded and the proper one, and no other setting's is affected.
 - Withdrawing a confirmation is accepted exactly when it's the setting's latest, it hasn't been withdrawn, no change has been logged to the setting since, and it's from the engineer who made it or a supervisor. The setting is then due, and no setting's proper or recorded value has changed.
 - Withdrawing a change is accepted exactly when it still counts, and it's from the engineer who logged it or a supervisor. That change then stops counting, and no other does.
+- An engineer's release is accepted exactly when it names just the incident's changes to the setting that count, and there are some. Those stop counting, and no others do. The setting gets the proper value that ending the incident would have given it, and every other keeps its own.
+- Their handover is accepted on the same terms, if it's to another incident that's open. That then holds those changes, and no other change has moved. No setting's proper value has changed, or whether it's due.
+- They can undo a release exactly when its incident is open and it hasn't been undone. Its changes then count again, and no others start or stop counting.
+- None of those three changes any setting's recorded value, or whether it's in doubt.
 - An engineer can open an incident exactly when its title is valid and no open one has it. They can end an open one, or reopen an ended one whose title no open one has, exactly when they've seen its latest revision, and it then is ended or open. Ending one never moves a proper value that comes from another.
 - A supervisor's new normal value is saved exactly when the setting is listed, the value is valid, and nobody has changed it since their form began.
 
@@ -39,17 +43,18 @@ These are proved of the server.
 - No setting's unit ever changes.
 - A setting that was set for a withdrawn change, or whose confirmation was withdrawn, stays due until someone confirms it or logs a change to it.
 - A confirmation is only withdrawn by its author or a supervisor, and its setting is then put down to the same incident, if any, as before it.
-- A change is logged against an open incident, in its author's name. It's never removed or edited, except that its author or a supervisor can withdraw it while that incident is open.
+- A change is logged against an open incident, in its author's name. It's never removed, and keeps its value, author, time and place in the order. While it counts, it can be released, handed to another open incident, or withdrawn by its author or a supervisor. While it's released and its incident is open, that can be undone. Nothing else is ever done to it.
+- A change is held by one incident, and keeps a list of those that held it before, starting with the one that it was logged against.
 - No incident is opened, reopened or renamed with the title of another that's open.
-- Every new normal or recorded value is in the log. So is each opening, ending or reopening of an incident, each change that's logged or withdrawn, and each confirmation that's withdrawn. No entry is of something that wasn't done, and none is ever edited or removed.
-- So is each edit to an incident's title or to a setting's name or system, with the old and new wording, and each time that a setting is retired or brought back.
+- Every new normal or recorded value is in the log. So is each opening, ending or reopening of an incident, each change that's logged or withdrawn, each release, undoing and handover, and each confirmation that's withdrawn. A handover's entry names both incidents. No entry is of something that wasn't done, and none is ever edited or removed.
+- So is each edit to a person's name, to an incident's title, or to a setting's name or system, with the old and new wording, and each time that a setting is retired or brought back.
 - A restoration, and its withdrawal, is logged under the incident whose value it cleared away, or under none if there isn't one.
 - Each entry has the time when it was saved, and the name of whoever did it.
-- An incident's revision goes up whenever it ends or reopens, or one of its changes is logged or withdrawn.
+- An incident's revision goes up whenever it ends or reopens, one of its changes is logged, withdrawn or released, a release is undone, or it gives or receives a handover.
 
 ### Where the proofs stop
 - They take Stet's store on trust, and the user and role that its sign-in gives a call. They end at what a query returns, so they don't cover the page.
-- The check that a confirmation is up to date is proved of the one call that confirms. The rules for every call wouldn't stop a new one, such as "confirm all", from leaving it out.
+- The check that a confirmation is up to date is proved of the one call that confirms, and likewise for a release and a handover. The rules for every call wouldn't stop a new one, such as "confirm all", from leaving it out.
 - They're about calls that return, and don't show that a call never panics.
 - "Its tidied value" is whatever src/values.stet makes of what was typed. If the setting has no unit, that's proved to be just trimmed. How a number with a unit is tidied is only tested.
 - They don't rule out the same entry being written twice.
@@ -61,12 +66,13 @@ These are proved of the server.
 ## What's only tested
 - Everything on the page, including that Confirm sends the step that was shown, that Withdraw sends the confirmation behind that tick, and the warning when a step is overtaken. Random runs of events check, on each screen, that a step never changes unannounced.
 - The order of each list, an incident's counts, the timeline, the lists of changes and their badges, the choices in the change form, who is offered a withdrawal, and reading the log.
+- Which releases, handovers and undoings a screen offers, what the person is told will follow a release, and that the reason reaches the log.
 - That a valid request to add or edit a setting, or to edit an incident, is accepted, and that one for a new unit is refused with its reason.
 - Signing in, accounts, and that only members can read anything. Every member reads the same records, so no table is private.
 - That email addresses are only for supervisors. Two tests change one and look for any difference in what others are sent, and package.stet limits which modules can look one up.
 - Races, lost replies, crashes and restarts, in simulation. Random shifts, and a confirmation that races two other calls, are compared with plain models of the brief.
 
-Each save goes over every setting's history. With 300 settings and 15,000 changes, a save or a screen took about 20 ms. An open incident's screen slows with the square of its changes to any one setting: 0.4 s for 1,000, and 6 s for 4,000.
+Each save goes over every setting's history. With 300 settings and 15,000 changes, a save or a screen took up to about 30 ms. An open incident's screen slows with the square of its changes to any one setting: 4,000 took 1 to 2 s, though releasing them or handing them over took 30 ms.
 
 ## Stet's parts
 The page uses the starter's look, data_table, dialog, toasts, menus, combobox, relative_time, icons and avatar. It leaves out tabs, since what to restore and what to leave should be seen together, and shortcuts, since a stray key mustn't confirm anything. The checklist isn't a data_table, because its rows mustn't be sorted or paged from under someone who is working through them. There's no part for charts, so the timeline is drawn by hand.
@@ -81,4 +87,4 @@ For a hosting service, run `stet release --verify --target x86_64-linux-gnu` and
 - ADMIN_EMAIL and ADMIN_PASSWORD add the first supervisor. Use an address that's yours, since its mail can reset the password. If no supervisor can sign in, a new address adds another.
 - SMTP is the mail relay's HOST:PORT, and SMTP_LOGIN is user:password@HOST if it needs a login. MAIL_FROM is the sender's address, and SITE_URL is where a mail's links lead.
 
-A release from before confirmations could be withdrawn won't start on data that this one has added to, so take a backup before you upgrade from one.
+A release of this app from before settings could be released or handed over won't start on data that this one has added to, so take a backup before you upgrade from one.
