@@ -1,8 +1,8 @@
 # Notes
 
 ## Open questions
-- **Is a withdrawn value a leftover as soon as its incident releases the setting?** It isn't, since a withdrawn change isn't released. The setting is listed as in doubt, and only becomes a leftover when that incident ends (rule 8).
-- **Should inviting someone again, under another name, be in the log?** It is, since it renames them. No other invitation is.
+- **Should "Confirm all" wait until every warning in its system has been read?** It doesn't. A step that a warning has replaced is left out, and isn't counted, until the person has pressed "Got it". So the button never confirms a value that they haven't seen (rule 3).
+- **Is a system's "first step" the first in the list, or the first that's still to confirm?** It's the first in the list, even if that's ticked, so that the button's spelling doesn't change as someone works.
 
 ## Rules that always hold
 
@@ -29,7 +29,7 @@ Nobody else sees anything. People get an account only by being invited.
 
 ### Mistakes
 7. A change can be withdrawn only while it counts. It stays on record, but no longer counts towards the proper value. If the setting's recorded value was that change's, nobody knows what it's really at. It's then *in doubt* until someone confirms it or logs a change, even if that value is the proper one.
-8. A withdrawn value is a leftover once its incident ends, if nobody has put the setting back. If it was logged on top of an older leftover, the setting is no longer put down to the older incident.
+8. A withdrawn value is a leftover once its incident ends, if nobody has put the setting back. A release doesn't make it one any sooner. If it was logged on top of an older leftover, the setting is no longer put down to the older incident.
 9. An incident that has ended can be reopened. Its changes then count again, in their original order, apart from any that were withdrawn, released or handed over.
 10. A confirmation can be withdrawn once, until a change is logged to its setting or that's confirmed again. No incident need be open. Confirmations from before the app could do this can't be withdrawn.
 11. A setting whose confirmation was withdrawn is in doubt, so it stays listed until someone confirms it or logs a change to it. It's put down to the same incident, if any, as before that confirmation.
@@ -40,7 +40,7 @@ Nobody else sees anything. People get an account only by being invited.
 14. A logged change is never rewritten or removed. It can only be marked as withdrawn, released or handed over, or have its release undone.
 15. Every new value of a setting, normal or actual, is in the log, and the log is never rewritten.
 16. Opening, ending or reopening an incident, logging a change, and withdrawing a change or a confirmation, is in the log too. Nothing is in it that wasn't done.
-17. No setting, incident or person is renamed without an entry in the log, which has the old and new wording. The same goes for moving a setting to another system. Retiring a setting and bringing it back are logged too.
+17. No setting, incident or person is renamed without an entry in the log, which has the old and new wording. The same goes for moving a setting to another system. Retiring a setting and bringing it back are logged too. An invitation is only logged if it renames someone.
 18. A restoration is logged under the incident whose value it clears away, or under none if there isn't one. So is its withdrawal.
 19. Nothing is backdated. Each change, log entry, and incident's start and end has the time when it was saved.
 
@@ -52,6 +52,11 @@ Nobody else sees anything. People get an account only by being invited.
 24. A handover changes no setting's proper or recorded value, and doesn't change which settings are listed to restore. Each change keeps its value, author, time and place in the order.
 25. A change that counts is held by exactly one incident, which is "its incident" in all these rules. The record always shows which one it was first logged against, and earlier log entries stay under that one.
 26. Each release, undoing and handover is one log entry, with who, when and why. It's in the history of the setting and of each incident involved.
+
+### Confirming a system's steps together
+27. One press confirms all of its settings, with one entry each, or none of them, even if the server stops partway. If any one of them would be refused by itself, none is confirmed.
+28. It changes no setting that's in another system, or that isn't in that list. It's refused if one of its settings has since been moved to another system.
+29. Each setting is confirmed just as it would be by itself, and can be withdrawn by itself. The entries are in the list's order, with the same person and time.
 
 ## Other rules that a user would notice
 - A new setting is taken to be at its normal value.
@@ -68,6 +73,8 @@ Nobody else sees anything. People get an account only by being invited.
 - Every incident that has ever held a change lists and counts it, with the incidents that it has passed through, and has its setting in its plan. Withdrawn and released changes aren't handed over.
 - A setting whose confirmation was withdrawn still shows the confirmed value as "Set to", and is marked as to restore.
 - A step on an engineer's screen never changes unannounced, even if they end its incident themselves. If it's overtaken, or its setting's name, system or instructions are edited, a warning takes its place until they've read it. A handover doesn't overtake it, and only changes which incident it names.
+- Below a list of steps, engineers and supervisors get a "Confirm all" button for each system that has two or more still to confirm, including retired settings and those in doubt. Systems whose names differ only in case count as one. It asks once, and the steps keep their order and their own buttons.
+- "Confirm all" is for the steps that it counted when it was pressed. One that's listed while it's asking is left out. If one of its own is overtaken, edited or confirmed by someone else meanwhile, nothing is confirmed, and the person is told why.
 - When a confirmation is withdrawn, the tick on its author's screen says so, and the setting is listed afresh. Anyone else who had that step gets the warning.
 - Only supervisors change people's names, and the log shows the present name of each person, setting and incident.
 - A save that changes several of a setting's name, system and retirement has an entry for each. Edits to notes and instructions aren't logged, and nor is a save that changes nothing.
