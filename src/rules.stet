@@ -86,8 +86,9 @@ pub fn doubts_are_only_settled_by_people(before: State, after: State) -> Bool {
     }
 
     if is_taken_back(was, setting) { return true }
-    entry = new_entry(before, after) else return false
-    entry.setting_id == id and entry.kind is :changed | :restored and entry.to == setting.actual
+    has_new_entry_for(before, after, id, entry => {
+      entry.kind is :changed | :restored and entry.to == setting.actual
+    })
   })
 }
 
@@ -108,14 +109,17 @@ pub fn confirmations_follow_the_log(before: State, after: State, tx: Tx) -> Bool
   after.settings.all_changes(before.settings, (id, was, now) => {
     setting = now else return true
     earlier = was else return setting.confirmation is none
-    entry = new_entry(before, after)
-    match if entry?.setting_id == id { entry?.kind } else { none } {
-      some(:restored) => setting.revision > earlier.revision
+    if is_logged(before, after, :restored, id) {
+      return setting.revision > earlier.revision
         and setting.confirmation == Confirmation {
           revision: earlier.revision,
           made: Stamp { at: tx.now, by: tx.user_id },
           stood_for: earlier.stands_for,
         }
+    }
+
+    entry = new_entry(before, after)
+    match if entry?.setting_id == id { entry?.kind } else { none } {
       some(:confirmation_withdrawn) => is_taken_back(earlier, setting)
         and (earlier.confirmation?.made.by == tx.user_id or is_supervisor(tx))
       some(:changed) => setting.confirmation is none
@@ -257,8 +261,7 @@ pub fn new_values_are_logged(before: State, after: State) -> Bool {
     setting = now else return true
     if was?.normal == setting.normal and was?.actual == setting.actual { return true }
 
-    entry = new_entry(before, after) else return false
-    entry.setting_id == id and match (entry.kind, was) {
+    has_new_entry_for(before, after, id, entry => match (entry.kind, was) {
       (:setting_added, none) => entry.to == setting.normal and entry.to == setting.actual
       (:new_normal, some(earlier)) => entry.from == earlier.normal
         and entry.to == setting.normal
@@ -267,7 +270,7 @@ pub fn new_values_are_logged(before: State, after: State) -> Bool {
         and entry.to == setting.actual
         and setting.normal == earlier.normal
       else => false
-    }
+    })
   })
 }
 
@@ -337,7 +340,15 @@ pub fn new_names_are_logged(before: State, after: State) -> Bool {
 }
 
 fn is_logged(before: State, after: State, kind: Kind, setting_id: Str) -> Bool {
-  has_new_entry(before, after, entry => entry.kind == kind and entry.setting_id == setting_id)
+  has_new_entry_for(before, after, setting_id, entry => entry.kind == kind)
+}
+
+// One save can confirm many settings, so this goes by the index, and not over all of its entries.
+fn has_new_entry_for(before: State, after: State, id: Str, is_wanted: fn(Entry) -> Bool) -> Bool {
+  numbers = after.log.all_with_key(it => it.setting, id).after(before.log.size()).keys()
+  numbers.any(number => {
+    not before.log.has(number) and after.log.get(number) is some(entry) and is_wanted(entry)
+  })
 }
 
 // One edit can add several entries. `entries_are_true` checks their wording.

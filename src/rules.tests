@@ -600,6 +600,45 @@ test "a confirmation is saved with all that it takes to withdraw it" {
   }) == confirmation_rule
 }
 
+test "each of several restorations in one save needs its own entry and its own confirmation" {
+  var before = sample_state()
+  _ = mark_withdrawn(edit before, "zoom", 1)
+  spoiled = each("refresh", "zoom")
+  fault = each("none", "no entry", "no confirmation")
+  broken = broken_rule(:engineer, db => {
+    for (id, actual, incident_id) in [("refresh", "2", flood), ("zoom", "10", storm)] {
+      var setting = db.settings.get(id) else never
+      entry = Entry { ..entry_for(:restored, setting.actual, actual), setting_id: id, incident_id }
+      mark_confirmed(edit setting)
+      setting.actual = Value.of(actual) else never
+      setting.stands_for = if id == "refresh" { 1 } else { none }
+      if id == spoiled and fault == "no confirmation" { setting.confirmation = none }
+      db.settings.put(id, setting)
+      if id != spoiled or fault != "no entry" { db.record(entry) }
+    }
+  }, before: before)
+
+  expect broken == match (fault, spoiled) {
+    ("no confirmation", _) => some(confirmation_rule)
+    ("no entry", "refresh") => some("every new value is in the log")
+    ("no entry", _) => some("a withdrawn value is in doubt until someone sets the setting")
+    else => none
+  }
+}
+
+test "an earlier save's entry doesn't do for a new value" {
+  var before = sample_state()
+  before.record(Entry { ..entry_for(:restored, "5", "2"), incident_id: flood })
+  expect broken_rule(
+    :engineer,
+    db => edit_refresh(edit db, setting => {
+      mark_confirmed(edit setting)
+      setting.actual = "2"
+    }),
+    before: before,
+  ) == "every new value is in the log"
+}
+
 test "a confirmation is only withdrawn by its author or a supervisor" {
   (role, by) = (each(Role.engineer, Role.supervisor), each("ann", "bo"))
   expect broken_rule(role, db => withdraw_confirmation(edit db), before: confirmed_state(by: by))
