@@ -115,7 +115,8 @@ fn set_up_users(name: Str) -> Customer {
   log_change(user, flood, setting, "5")
   end_incident(user, flood)
   withdraw_confirmation(user, confirmed_step(user, setting))
-  put_back(user, setting)
+  withdraw_confirmation(user, confirmed_step(user, setting))
+  user.send(Server.restoring.confirm_all("SCADA", [step_for(user, setting)]))
   release_from(user, storm, setting)
   undo_latest(user, storm, setting)
   hand(user, storm, open_incident(user, "Repairs {name}"), setting)

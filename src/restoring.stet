@@ -1,11 +1,12 @@
-// Confirming that a setting has been put back to its proper value.
+// Confirming that settings have been put back to their proper values.
 import calls
 import fields
+import unicode
 import server/backend { Tx }
 import ./access
 import ./proper
 import ./roles { Role }
-import ./state { Confirmation, Entry, Setting, State }
+import ./state { Confirmation, Entry, Setting, Stamp, State }
 
 // What a screen told someone to do, and the setting's revision when it did.
 pub data Step { setting_id: Text, value: Text, revision: Int }
@@ -30,26 +31,38 @@ export mutation confirm(edit db: State, edit tx: Tx, shown: Step) {
   claim db.settings.differs_only_at(old db.settings, shown.setting_id)
 
   access.check_may_work(tx.role)
+  check_is_current(db, shown)
+  record_confirmation(edit db, state.stamp(tx), shown)
+}
+
+// Confirms the steps in order. It's one change, so a refusal or a crash saves none of them.
+export mutation confirm_all(edit db: State, edit tx: Tx, system: Text, shown: List<Step>) {
+  access.check_may_work(tx.role)
+  for step in shown {
+    check_is_in(db, system, step)
+    check_is_current(db, step)
+    record_confirmation(edit db, state.stamp(tx), step)
+  }
+}
+
+fn record_confirmation(edit db: State, stamp: Stamp, shown: Step) {
   id = shown.setting_id
   setting = db.setting(id)
   wanted = proper.of(db, id, setting)
-  check_is_current(db, shown, setting, wanted.value)
-
-  revision = setting.revision + 1
   db.settings.put(id, Setting {
     ..setting,
     actual: wanted.value,
     stands_for: wanted.change,
-    revision,
+    revision: setting.revision + 1,
     confirmation: Confirmation {
       revision: shown.revision,
-      made: state.stamp(tx),
+      made: stamp,
       stood_for: setting.stands_for,
     },
   })
 
   db.record(Entry {
-    stamp: state.stamp(tx),
+    stamp,
     kind: :restored,
     setting_id: id,
     incident_id: incident_behind(db, id, setting),
@@ -64,7 +77,9 @@ pub fn incident_behind(db: State, id: Str, setting: Setting) -> Int? {
 }
 
 // The person may have changed the real setting already, so each refusal says what to do about it.
-fn check_is_current(db: State, shown: Step, setting: Setting, wanted: Str) {
+fn check_is_current(db: State, shown: Step) {
+  setting = db.setting(shown.setting_id)
+  wanted = proper.of(db, shown.setting_id, setting).value
   if shown.value != wanted {
     fail out_of_date(
       "{setting.name} should now be {wanted}, and not {shown.value}. If you've already changed it, set it to {wanted}."
@@ -78,6 +93,16 @@ fn check_is_current(db: State, shown: Step, setting: Setting, wanted: Str) {
   if shown.revision != setting.revision {
     fail out_of_date(
       "{setting.name} has changed since this screen was loaded. Check that it's really at {wanted}, and confirm again."
+    )
+  }
+}
+
+// Moving a setting leaves its revision alone, so `check_is_current` wouldn't notice.
+fn check_is_in(db: State, system: Str, shown: Step) {
+  setting = db.setting(shown.setting_id)
+  if unicode.name_key(setting.system) != unicode.name_key(system) {
+    fail out_of_date(
+      "{setting.name} is now listed in {setting.system}. Check that you went to the right place."
     )
   }
 }
