@@ -46,7 +46,8 @@ test "only a supervisor can tell what a member's email address is" with scenario
       () => admin.post_call(Server.people.invite("Ann", "ann@example.com", :viewer)),
       () => admin.post_call(Server.people.invite("Ann", "amy@example.com", :viewer)),
     )
-    put_back(bo, refresh)
+    withdraw_confirmation(bo, confirmed_step(bo, refresh))
+    bo.send(Server.restoring.confirm_all("SCADA", [step_for(bo, refresh)]))
     reopen_incident(bo, 1)
     release_from(bo, 1, refresh)
     undo_latest(bo, 1, refresh)
@@ -81,6 +82,8 @@ test "an engineer's work doesn't show their email address to anyone but a superv
 
       // These are refused because of what Annie has done.
       expect bo.send(Server.restoring.confirm(shown)) fails e and e.code == "out_of_date"
+      expect bo.send(Server.restoring.confirm_all("SCADA", [shown])) fails e
+        and e.code == "out_of_date"
       expect end_incident(bo, 1) fails e and e.kind is :invalid
       expect bo.send(Server.changes.withdraw(refresh, 2)) fails e and e.kind is :forbidden
       end_incident(annie, 2)
