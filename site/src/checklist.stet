@@ -22,6 +22,14 @@ pub view Checklist(heading: Str, due: List<Standing>, may_work: Bool, empty: Str
   live latest = Server.confirmations.latest()
   live is_empty = if may_work { @items.is_empty() } else { due.is_empty() }
 
+  // Once a setting has left the list, only the server knows what became of it.
+  var fetched = Map<Int, Standing>()  // by item number
+  live listed = Map.of(due, setting => (setting.id, setting))
+
+  fn now_of(item: Item) -> Standing {
+    @listed.get(item.shown.id) else @fetched.get(item.number) else item.shown
+  }
+
   // New steps go at the end, so that no button moves from under the pointer.
   task list_new_steps {
     restart on @unlisted
@@ -59,10 +67,13 @@ pub view Checklist(heading: Str, due: List<Standing>, may_work: Bool, empty: Str
           for item in @items {
             <Row
               item={item}
-              listed={due.first_where(it => it.id == item.shown.id)}
+              now={now_of(item)}
+              is_listed={@listed.has(item.shown.id)}
               latest={(@latest else []).first_where(it => it.setting_id == item.shown.id)}
               on.confirm={tick(item.number)}
               on.catch_up={catch_up(item.number, value)}
+              on.fetch={@fetched[item.number] = value}
+              on.listed={_ = @fetched.swap_remove(item.number)}
             />
           }
         } else {
@@ -83,16 +94,26 @@ fn has_moved(shown: Standing, now: Standing) -> Bool {
   now.name != shown.name or now.system != shown.system or now.instructions != shown.instructions
 }
 
-view Row(item: Item, listed: Standing?, latest: Confirmed?, on.confirm, on.catch_up: Standing) {
-  // Once the setting has left the list, only the server knows what became of it.
-  var fetched: Standing? = none
-  live now = listed else @fetched else item.shown
+// If it was someone else who did it, this person may still be on their way to do it too. So the
+// step goes on being watched, and they're warned if it changes again.
+fn is_ticked(item: Item, now: Standing) -> Bool {
+  item.is_confirmed or (now.status is not :due and now.actual == item.shown.proper)
+}
 
-  // If it was someone else who did it, this person may still be on their way to do it too. So the
-  // step goes on being watched, and they're warned if it changes again.
-  live is_in_place = @now.status is not :due and @now.actual == item.shown.proper
-  live is_overtaken = @now.step != item.shown.step or has_moved(item.shown, @now)
+fn is_overtaken(item: Item, now: Standing) -> Bool {
+  now.step != item.shown.step or has_moved(item.shown, now)
+}
 
+view Row(
+  item: Item,
+  now: Standing,
+  is_listed: Bool,
+  latest: Confirmed?,
+  on.confirm,
+  on.catch_up: Standing,
+  on.fetch: Standing,
+  on.listed,
+) {
   // The confirmation behind the tick. One that this person made may no longer be the latest.
   live confirmed = if not item.is_confirmed or latest?.revision == item.shown.step.revision {
     latest
@@ -110,9 +131,9 @@ view Row(item: Item, listed: Standing?, latest: Confirmed?, on.confirm, on.catch
   }
 
   task forget_when_listed {
-    run while listed is not none
+    run while is_listed
 
-    @fetched = none
+    on.listed()
   }
 
   if @is_withdrawn {
@@ -121,7 +142,7 @@ view Row(item: Item, listed: Standing?, latest: Confirmed?, on.confirm, on.catch
       <StepTitle setting={item.shown}/>
       <p class="muted">"Confirmation of " <Value of={item.shown.proper}/> " withdrawn"</p>
     </li>
-  } else if item.is_confirmed or @is_in_place {
+  } else if is_ticked(item, now) {
     <li class="done" tabindex="-1">
       <StepTitle setting={item.shown}/>
       <p class="success"><Icon name={icons.check}/>" Set to " <Value of={item.shown.proper}/></p>
@@ -132,17 +153,17 @@ view Row(item: Item, listed: Standing?, latest: Confirmed?, on.confirm, on.catch
         "Withdraw"
       </WithdrawButton>
     </li>
-  } else if @is_overtaken {
+  } else if is_overtaken(item, now) {
     <li class="overtaken" tabindex="-1">
-      <Overtaken shown={item.shown} now={@now}/>
+      <Overtaken shown={item.shown} now={now}/>
       // This isn't where Confirm will appear, so a double click can't confirm the new step unread.
-      <button aria-label="Got it, for {@now.name}" on.click={on.catch_up(@now)}>"Got it"</button>
+      <button aria-label="Got it, for {now.name}" on.click={on.catch_up(now)}>"Got it"</button>
     </li>
   } else {
     <li tabindex="-1">
-      <Instruction setting={@now}/>
+      <Instruction setting={now}/>
       <button
-        aria-label="Confirm that {@now.name} is set to {item.shown.proper}"
+        aria-label="Confirm that {now.name} is set to {item.shown.proper}"
         on.click={
           await Server.restoring.confirm(item.shown.step)
           await on.confirm()
@@ -152,8 +173,8 @@ view Row(item: Item, listed: Standing?, latest: Confirmed?, on.confirm, on.catch
       </button>
     </li>
   }
-  if listed is none and not item.is_confirmed {
-    <Watch id={item.shown.id} on.change={@fetched = value}/>
+  if not is_listed and not item.is_confirmed {
+    <Watch id={item.shown.id} on.change={on.fetch(value)}/>
   }
 }
 
