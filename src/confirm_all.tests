@@ -1,16 +1,20 @@
 // Confirming all of one system's steps with one press.
 import tasks
+import test_tabs { BrowserTab, css }
 import extra/data_table { Query }
-import server/scenarios { TestClient, kill, start }
+import server/scenarios { TestClient, kill, start, wait }
 import ./account { signed_in }
 import ./catalog { Details, add_setting, edit_details, set_normal_to, standing_of }
 import ./changes { log_change }
+import ./confirmations { withdraw_confirmation }
 import ./history { Line }
-import ./incidents { end_incident, open_incident, reopen_incident }
+import ./holds { release_from }
+import ./incidents { end_incident, open_incident }
 import ./main { play }
 import ./overview
 import ./people { engineer, invited }
 import ./restoring { Lag, Step, post_after, put_back, step_for }
+import ./standing { Standing }
 
 const storm = 1
 const fire = 2
@@ -188,6 +192,8 @@ fn after_meters() -> Room {
   room
 }
 
+const meters_by_bo = List.filled_by(100, i => "Bo: M{(i + 1).zero_pad(3)}, 2, 1, Storm")
+
 test "wherever the server is killed, all hundred are confirmed with one entry each, or none is"
     with scenarios {
   set_time_limit(5m)
@@ -200,18 +206,180 @@ test "wherever the server is killed, all hundred are confirmed with one entry ea
     kill()
     start([])
 
-    entries = List.filled_by(100, i => "Bo: M{(i + 1).zero_pad(3)}, 2, 1, Storm")
     meters = room.bo.send(Server.catalog.list()).filter(it => it.name.starts_with("M"))
     if room.restored().is_empty() {
       expect reply.end is not :status(200..=299)
       expect meters.count(it => it.actual == "2" and it.status is :due) == 100
     } else {
-      expect room.restored() == entries
+      expect room.restored() == meters_by_bo
       expect meters.count(it => it.actual == "1" and it.status is :normal) == 100
     }
 
     // The page sends it again if the reply is lost.
     same_call.send(confirming)
-    expect room.restored() == entries and room.due().is_empty()
+    expect room.restored() == meters_by_bo and room.due().is_empty()
+  })
+}
+
+// ## Through the page
+
+fn offered(tab: BrowserTab, heading: Str = "To restore") -> List<Text> {
+  tab.texts(css("section[aria-label='{heading}'] > .row button"))
+}
+
+fn ticked(tab: BrowserTab) -> List<Text> { tab.texts(css(".done .step-title > a")) }
+
+const yes = "Yes, confirm them"
+
+fn accept(tab: BrowserTab, count: Int, system: Str = "SCADA") {
+  tab.click("Confirm all {count} in {system}")
+  expect tab.is_visible("Have you set all {count} in {system}?")
+  tab.click(yes)
+}
+
+fn Room.left_by(self, incident: Int) -> List<Text> {
+  @bo.send(Server.overview.get()).due
+    .filter(it => it.cause is some(:leftover(left)) and left.incident.id == incident)
+    .map(it => it.name)
+}
+
+test "one press, once it's accepted, confirms a system's steps" with scenarios, test_tabs {
+  play(() => {
+    (room, (vi, _)) = (after_storm(), invited("vi", :viewer))
+    (tab, viewing) = (room.bo.open_tab("/incidents/{storm}"), vi.open_tab("/incidents/{storm}"))
+    expect offered(tab) == ["Confirm all 3 in SCADA"]
+    expect viewing.count(css(".steps > li")) == 4 and not viewing.screen().contains("Confirm")
+
+    log = room.bo.send(Server.history.search(Query {}))
+    tab.click("Confirm all 3 in SCADA")
+    tab.click("Cancel")
+    expect room.bo.send(Server.history.search(Query {})).rows == log.rows and ticked(tab).is_empty()
+
+    accept(tab, 3)
+    expect ticked(tab) == ["Deadband", "Refresh", "Timeout"] and offered(tab).is_empty()
+    expect tab.texts(css(".steps .step-title > a")) == ["Horn", "Deadband", "Refresh", "Timeout"]
+    expect tab.is_visible("Confirm that Horn is set to On")
+    if each(false, true) {
+      kill()
+      start([])
+    }
+
+    expect room.restored() == scada_by_bo and room.left_by(storm) == ["Horn"]
+    expect room.bo.send(Server.history.search(Query {})).total == log.total + 3
+    lines = room.restored_lines()
+    expect lines.all(line => line.signed == lines[0].signed)
+  })
+}
+
+test "a ticked step is left alone, and each of the rest can be withdrawn by itself"
+    with scenarios, test_tabs {
+  play(() => {
+    room = after_storm()
+    (tab, timeout) = (room.bo.open_tab("/incidents/{storm}"), step_for(room.bo, room.timeout))
+    tab.click("Confirm that Deadband is set to 1%")
+    accept(tab, 2)
+    expect room.restored() == scada_by_bo
+
+    tab.click("Withdraw the confirmation that Refresh is set to 10 s")
+    tab.click("Withdraw it")
+    expect room.left_by(storm) == ["Horn", "Refresh"] and room.due() == ["Horn", "Refresh"]
+    expect standing_of(room.bo, room.refresh).has_withdrawn_confirmation
+    expect tab.is_visible("Confirmation of 10 s withdrawn")
+    expect ticked(tab) == ["Deadband", "Timeout"] and offered(tab).is_empty()
+
+    expect withdraw_confirmation(room.ann, timeout) fails e and e.kind is :forbidden
+    withdraw_confirmation(signed_in("admin"), timeout)
+    accept(room.ann.open_tab("/"), 2)
+    expect room.due() == ["Horn"]
+  })
+}
+
+test "what another incident still needs is left, or set for that one" with scenarios, test_tabs {
+  play(() => {
+    room = new_room()
+    log_change(room.ann, fire, room.timeout, "90")
+    log_change(room.ann, storm, room.timeout, "60")
+    log_change(room.ann, storm, room.refresh, "5")
+    log_change(room.ann, fire, room.refresh, "2")
+    log_change(room.ann, fire, room.deadband, "2")
+    end_incident(room.ann, fire)
+    tab = room.bo.open_tab("/incidents/{fire}")
+    expect tab.texts(css(".leave .step-title > a")) == ["Timeout"]
+
+    accept(tab, 2)
+    expect room.restored() == ["Bo: Deadband, 2%, 1%, Fire", "Bo: Refresh, 2 s, 5 s, Fire"]
+    expect standing_of(room.bo, room.deadband) is Standing { actual: "1%", status: :normal, .. }
+    for (id, value) in [(room.refresh, "5 s"), (room.timeout, "60 s")] {
+      held = standing_of(room.bo, id)
+      expect held.status is :held and held.actual == value and held.needed_by?.title == "Storm"
+    }
+  })
+}
+
+// Storm has left Refresh and Timeout, and then Fire has left the rest.
+fn after_both() -> Room {
+  room = new_room()
+  log_change(room.ann, storm, room.refresh, "5")
+  log_change(room.ann, storm, room.timeout, "60")
+  end_incident(room.ann, storm)
+  log_change(room.ann, fire, room.deadband, "2")
+  log_change(room.ann, fire, room.filter, "9")
+  log_change(room.ann, fire, room.horn, "Off")
+  end_incident(room.ann, fire)
+  room
+}
+
+const others = "Leftovers from other incidents"
+
+test "each list has buttons for its own steps alone" with scenarios, test_tabs {
+  play(() => {
+    room = after_both()
+    tab = room.bo.open_tab("/")
+    expect offered(tab) == ["Confirm all 3 in SCADA", "Confirm all 2 in Alarms"]
+    tab.visit("/incidents/{fire}")
+    expect offered(tab) == ["Confirm all 2 in Alarms"]
+    expect offered(tab, heading: others) == ["Confirm all 2 in SCADA"]
+
+    accept(tab, 2)
+    expect room.restored() == scada_by_bo[1..]
+    expect room.left_by(fire) == ["Filter", "Horn", "Deadband"]
+  })
+}
+
+test "retired settings, and those in doubt, are confirmed too, in the list's order"
+    with scenarios, test_tabs {
+  play(() => {
+    room = new_room()
+    log_change(room.ann, storm, room.timeout, "60")
+    release_from(room.bo, storm, room.timeout)
+    edit_details(room.timeout, details => { details.is_retired = true })
+    log_change(room.ann, storm, room.refresh, "10")
+    room.ann.send(Server.changes.withdraw(room.refresh, 1))
+    set_normal_to(room.deadband, "3")
+
+    accept(room.bo.open_tab("/"), 3)
+    expect room.restored() == [
+      "Bo: Timeout, 60 s, 30 s, Storm",
+      "Bo: Deadband, 1%, 3%",
+      "Bo: Refresh, 10 s, 10 s, Storm",
+    ]
+    expect room.due().is_empty()
+  })
+}
+
+test "systems that differ only in case have one button, spelled as in the first step"
+    with scenarios, test_tabs {
+  set_time_limit(5m)
+  play(() => {
+    room = after_meters()
+    (tab, watching) = (room.bo.open_tab("/incidents/{storm}"), room.ann.open_tab("/"))
+    expect offered(tab) == ["Confirm all 100 in Meters"]
+    is_first_done = each(false, true)
+    if is_first_done { tab.click("Confirm that M001 is set to 1") }
+    accept(tab, if is_first_done { 99 } else { 100 }, system: "Meters")
+    expect room.restored() == meters_by_bo and room.due().is_empty()
+
+    wait(15s)
+    for it in [tab, watching] { expect ticked(it).size == 100 and offered(it).is_empty() }
   })
 }

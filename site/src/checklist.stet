@@ -1,10 +1,13 @@
-// The settings that need putting back, each with a button to confirm it.
+// The settings that need putting back, each with a button to confirm it, and one for all of a
+// system's.
 //
 // An engineer reads a step, walks to a console, and comes back later. So although the page follows
 // the server, a step is never changed or taken away unannounced. It stays as it was first drawn,
 // which is what gets confirmed, and if it has been overtaken they're told what to do about that.
 import icons { Icon }
-import ../../src/restoring
+import unicode
+import widgets/dialog
+import ../../src/restoring { Step }
 import ../../src/catalog
 import ../../src/confirmations { Confirmed }
 import ../../src/standing { Standing }
@@ -13,6 +16,9 @@ import ./parts { Value }
 import ./steps { Instruction, StepTitle, WithdrawnConfirmation }
 
 data Item { key number: Int, shown: Standing, is_confirmed: Bool = false }
+
+// The steps in one system that are waiting to be confirmed.
+data Batch { system: Text, items: List<Item> = [] }
 
 // With nothing to list, this draws `empty`, or nothing at all if that's "".
 pub view Checklist(heading: Str, due: List<Standing>, may_work: Bool, empty: Str = "") {
@@ -30,6 +36,12 @@ pub view Checklist(heading: Str, due: List<Standing>, may_work: Bool, empty: Str
     @listed.get(item.shown.id) else @fetched.get(item.number) else item.shown
   }
 
+  // An overtaken step is left out until its warning has been read.
+  live batches = batches_of(@items, item => {
+    now = now_of(item)
+    not is_ticked(item, now) and not is_overtaken(item, now)
+  })
+
   // New steps go at the end, so that no button moves from under the pointer.
   task list_new_steps {
     restart on @unlisted
@@ -40,10 +52,22 @@ pub view Checklist(heading: Str, due: List<Standing>, may_work: Bool, empty: Str
     }
   }
 
-  fn tick(number: Int) {
+  fn tick(step: Step) {
     for edit item in @items {
-      if item.number == number { item.is_confirmed = true }
+      if item.shown.step == step { item.is_confirmed = true }
     }
+  }
+
+  // `batch` stays as it was when the button was pressed, which is what the person is asked about.
+  action confirm_all(batch: Batch) {
+    skip if running
+
+    question = "Have you set all {batch.items.size} in {batch.system}?"
+    if not await dialog.confirm(question, accept: "Yes, confirm them") { return }
+
+    steps = batch.items.map(item => item.shown.step)
+    await Server.restoring.confirm_all(batch.system, steps)
+    for step in steps { tick(step) }
   }
 
   fn catch_up(number: Int, now: Standing) {
@@ -70,7 +94,7 @@ pub view Checklist(heading: Str, due: List<Standing>, may_work: Bool, empty: Str
               now={now_of(item)}
               is_listed={@listed.has(item.shown.id)}
               latest={(@latest else []).first_where(it => it.setting_id == item.shown.id)}
-              on.confirm={tick(item.number)}
+              on.confirm={tick(item.shown.step)}
               on.catch_up={catch_up(item.number, value)}
               on.fetch={@fetched[item.number] = value}
               on.listed={_ = @fetched.swap_remove(item.number)}
@@ -80,8 +104,30 @@ pub view Checklist(heading: Str, due: List<Standing>, may_work: Bool, empty: Str
           for setting in due { <li><Instruction setting={setting}/></li> }
         }
       </ul>
+      // These are below the steps, so that no step moves when one comes or goes.
+      if may_work and not @batches.is_empty() {
+        <div class="row">
+          for batch in @batches key batch.system {
+            <button aria-disabled={confirm_all.running} on.click={confirm_all(batch)}>
+              <Icon name={icons.check_check}/>"Confirm all {batch.items.size} in {batch.system}"
+            </button>
+          }
+        </div>
+      }
     </section>
   }
+}
+
+// Gives one for each system that has two or more steps waiting, spelled as in its first step.
+fn batches_of(items: [Item], is_waiting: fn(Item) -> Bool) -> List<Batch> {
+  var by_system = Map<Text, Batch>()
+  for item in items {
+    system = item.shown.system
+    edit batch = by_system.get_or_insert(unicode.name_key(system), Batch { system })
+    if is_waiting(item) { batch.items.push(item) }
+  }
+
+  by_system.values().filter(batch => batch.items.size >= 2)
 }
 
 // A setting that this person has confirmed gets a new item if it has to be put back again.
