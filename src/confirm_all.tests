@@ -9,7 +9,7 @@ import ./changes { log_change }
 import ./confirmations { withdraw_confirmation }
 import ./history { Line }
 import ./holds { release_from }
-import ./incidents { end_incident, open_incident }
+import ./incidents { end_incident, open_incident, reopen_incident }
 import ./main { play }
 import ./overview
 import ./people { engineer, invited }
@@ -381,5 +381,114 @@ test "systems that differ only in case have one button, spelled as in the first 
 
     wait(15s)
     for it in [tab, watching] { expect ticked(it).size == 100 and offered(it).is_empty() }
+  })
+}
+
+// ## While someone is at the console
+
+type Surprise = new_change | there_and_back | confirmed | moved | renamed | new_instructions
+
+fn Room.surprise_timeout(self, surprise: Surprise) {
+  match surprise {
+    :new_change => log_change(@ann, fire, @timeout, "90")
+    :there_and_back => for normal in ["45", "30"] { set_normal_to(@timeout, normal) }
+    :confirmed => put_back(@ann, @timeout)
+    :moved => edit_details(@timeout, details => { details.system = "EMS" })
+    :renamed => edit_details(@timeout, details => { details.name = "Timer" })
+    :new_instructions => edit_details(@timeout, details => { details.instructions = "Console 9" })
+  }
+}
+
+fn Room.restored_by_bo(self) -> List<Text> { @restored().filter(it => it.starts_with("Bo")) }
+
+test "a step that's overtaken, or that someone else has confirmed, is left out"
+    with scenarios, test_tabs {
+  play(() => {
+    room = after_storm()
+    tab = room.bo.open_tab(each("/", "/incidents/{storm}"))
+    surprise = Surprise.all[each(0..Surprise.all.size)]
+    room.surprise_timeout(surprise)
+    wait(15s)
+    accept(tab, 2)
+    expect room.restored_by_bo() == scada_by_bo[..2]
+    expect tab.count(css(".overtaken")) == if surprise is :confirmed { 0 } else { 1 }
+  })
+}
+
+test "a step is counted again, with its new value, once its warning has been read"
+    with scenarios, test_tabs {
+  play(() => {
+    room = after_storm()
+    tab = room.bo.open_tab("/")
+    set_normal_to(room.timeout, "45")
+    wait(15s)
+    tab.click("Got it, for Timeout")
+    accept(tab, 3)
+    expect room.restored() == scada_by_bo[..2] + ["Bo: Timeout, 60 s, 45 s, Storm"]
+  })
+}
+
+table reason_for(surprise: Surprise) -> Str {
+  :new_change     => "Timeout should now be 90 s, and not 30 s."
+  :there_and_back => "Timeout has changed since this screen was loaded."
+  :confirmed      => "Timeout is already recorded as set to 30 s."
+  else            => "Timeout has been edited since this screen was loaded."
+}
+
+test "if a step is overtaken while the person is being asked, none is confirmed, and they're told why"
+    with scenarios, test_tabs {
+  play(() => {
+    room = after_storm()
+
+    // With only two steps left, the button goes while it's asking.
+    count = each(3, 2)
+    if count == 2 { put_back(room.ann, room.deadband) }
+    tab = room.bo.open_tab("/")
+    tab.click("Confirm all {count} in SCADA")
+    surprise = Surprise.all[each(0..Surprise.all.size)]
+    room.surprise_timeout(surprise)
+    wait(15s)
+    tab.click(yes)
+    expect tab.has_text(css("body"), "That wasn't confirmed. {reason_for(surprise)}")
+    tab.click("Cancel")
+    expect room.restored_by_bo().is_empty()
+    expect ticked(tab) == if surprise is :confirmed { ["Timeout"] } else { [] }
+    expect tab.count(css(".overtaken")) == if surprise is :confirmed { 0 } else { 1 }
+  })
+}
+
+test "a step that's listed while the person is being asked is left out" with scenarios, test_tabs {
+  play(() => {
+    room = after_storm()
+    tab = room.bo.open_tab("/")
+    tab.click("Confirm all 3 in SCADA")
+    set_normal_to(add_setting("Zoom", "1"), "2")
+    wait(15s)
+    tab.click(yes)
+    expect room.restored() == scada_by_bo and tab.is_visible("Confirm that Zoom is set to 2 s")
+  })
+}
+
+test "steps that outlast their incident's reopening can still be confirmed together"
+    with scenarios, test_tabs {
+  play(() => {
+    room = after_both()
+    tab = room.bo.open_tab("/incidents/{fire}")
+    reopen_incident(room.ann, fire)
+    wait(15s)
+    accept(tab, 2)
+    expect room.restored() == scada_by_bo[1..]
+  })
+}
+
+test "a press whose reply is lost is saved once, and ticks its steps" with scenarios, test_tabs {
+  play(() => {
+    room = after_storm()
+    tab = room.bo.open_tab("/")
+    tab.set_network(:lost_reply(1))
+    accept(tab, 3)
+    wait(1m)
+    expect room.restored() == scada_by_bo and ticked(tab).size == 3
+    expect not tab.is_visible(yes)
   })
 }

@@ -4,15 +4,15 @@
 // An engineer reads a step, walks to a console, and comes back later. So although the page follows
 // the server, a step is never changed or taken away unannounced. It stays as it was first drawn,
 // which is what gets confirmed, and if it has been overtaken they're told what to do about that.
+import calls
 import icons { Icon }
 import unicode
-import widgets/dialog
 import ../../src/restoring { Step }
 import ../../src/catalog
 import ../../src/confirmations { Confirmed }
 import ../../src/standing { Standing }
 import ./confirmation_parts { WithdrawButton }
-import ./parts { Value }
+import ./parts { FormButtons, FormDialog, Value }
 import ./steps { Instruction, StepTitle, WithdrawnConfirmation }
 
 data Item { key number: Int, shown: Standing, is_confirmed: Bool = false }
@@ -42,6 +42,9 @@ pub view Checklist(heading: Str, due: List<Standing>, may_work: Bool, empty: Str
     not is_ticked(item, now) and not is_overtaken(item, now)
   })
 
+  // This stays as it was when its button was pressed, even if that goes.
+  var asked: Batch? = none
+
   // New steps go at the end, so that no button moves from under the pointer.
   task list_new_steps {
     restart on @unlisted
@@ -58,16 +61,18 @@ pub view Checklist(heading: Str, due: List<Standing>, may_work: Bool, empty: Str
     }
   }
 
-  // `batch` stays as it was when the button was pressed, which is what the person is asked about.
-  action confirm_all(batch: Batch) {
-    skip if running
-
-    question = "Have you set all {batch.items.size} in {batch.system}?"
-    if not await dialog.confirm(question, accept: "Yes, confirm them") { return }
+  fn confirm_all(batch: Batch) {
+    // The server would accept a renamed setting's step, and its tick would hide an unread warning.
+    if batch.items.first_where(item => has_moved(item.shown, now_of(item))) is some(edited) {
+      fail calls.invalid(
+        "That wasn't confirmed. {edited.shown.name} has been edited since this screen was loaded."
+      )
+    }
 
     steps = batch.items.map(item => item.shown.step)
     await Server.restoring.confirm_all(batch.system, steps)
     for step in steps { tick(step) }
+    @asked = none
   }
 
   fn catch_up(number: Int, now: Standing) {
@@ -108,13 +113,26 @@ pub view Checklist(heading: Str, due: List<Standing>, may_work: Bool, empty: Str
       if may_work and not @batches.is_empty() {
         <div class="row">
           for batch in @batches key batch.system {
-            <button aria-disabled={confirm_all.running} on.click={confirm_all(batch)}>
+            <button on.click={@asked = batch}>
               <Icon name={icons.check_check}/>"Confirm all {batch.items.size} in {batch.system}"
             </button>
           }
         </div>
       }
     </section>
+  }
+
+  // Code that waits for `dialog.confirm` goes on seeing the list as it was when it asked.
+  if @asked is some(batch) {
+    <FormDialog
+      title="Have you set all {batch.items.size} in {batch.system}?"
+      on.close={@asked = none}
+    >
+      <form on.submit={await confirm_all(batch)}>
+        <p>"Each will be recorded as set to the value in its step."</p>
+        <FormButtons submit="Yes, confirm them" on.cancel={@asked = none}/>
+      </form>
+    </FormDialog>
   }
 }
 
