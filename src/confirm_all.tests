@@ -384,6 +384,20 @@ test "systems that differ only in case have one button, spelled as in the first 
   })
 }
 
+test "case is ignored in any alphabet, but accents aren't" with scenarios, test_tabs {
+  play(() => {
+    room = new_room()
+    for i, system in ["RÉSEAU", "réseau", "Reseau"] {
+      set_normal_to(add_to(system, "R{i}", "1"), "2")
+    }
+
+    tab = room.bo.open_tab("/")
+    expect offered(tab) == ["Confirm all 2 in RÉSEAU"]
+    accept(tab, 2, system: "RÉSEAU")
+    expect room.due() == ["R2"]
+  })
+}
+
 // ## While someone is at the console
 
 type Surprise = new_change | there_and_back | confirmed | moved | renamed | new_instructions

@@ -6,7 +6,6 @@
 // which is what gets confirmed, and if it has been overtaken they're told what to do about that.
 import calls
 import icons { Icon }
-import unicode
 import ../../src/restoring { Step }
 import ../../src/catalog
 import ../../src/confirmations { Confirmed }
@@ -140,8 +139,7 @@ pub view Checklist(heading: Str, due: List<Standing>, may_work: Bool, empty: Str
 fn batches_of(items: [Item], is_waiting: fn(Item) -> Bool) -> List<Batch> {
   var by_system = Map<Text, Batch>()
   for item in items {
-    system = item.shown.system
-    edit batch = by_system.get_or_insert(unicode.name_key(system), Batch { system })
+    edit batch = by_system.get_or_insert(item.shown.system_key, Batch { system: item.shown.system })
     if is_waiting(item) { batch.items.push(item) }
   }
 
