@@ -59,6 +59,8 @@ td .wording .value { max-width: 12rem; white-space: normal }
 .steps > .withdrawn { --tone: var(--border) }
 .steps > .overtaken { --tone: var(--destructive); background: color-mix(in oklab, var(--tone) 8%, var(--card)) }
 .steps > .overtaken > :first-child { flex-basis: 100% }
+.steps + .row { margin-top: .75rem }
+.steps + .row > button { max-width: 100%; white-space: normal; overflow-wrap: anywhere; text-align: start }
 .steps small { display: block; color: var(--muted-foreground) }
 .steps small a { color: inherit }
 .step-title > .muted { display: inline-block }
