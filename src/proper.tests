@@ -27,6 +27,8 @@ type Move =
   | load_screen(Which)
   | confirm(Which)
   | put_back(Which)  // This loads the screen first, so it's seldom refused.
+  | confirm_both
+  | put_both_back  // So does this.
   | withdraw_confirmation(Which, Age)
   | release(IncidentId, Which)
   | undo_release(Which, Age)
@@ -142,6 +144,16 @@ fn Model.make(edit self, move: Move) -> Bool {
       knob.last_needed_for = none
       knob.is_screen_stale = true
     }
+    :confirm_both | :put_both_back => {
+      if move is :put_both_back {
+        for edit knob in @knobs { knob.is_screen_stale = false }
+      }
+
+      // It's as if each were confirmed by itself, unless either would be refused.
+      var tried = copy self
+      if not tried.make(:confirm(0)) or not tried.make(:confirm(1)) { return false }
+      self = tried
+    }
     :withdraw_confirmation(which, age) => {
       edit knob = @knobs[which]
       step = knob.confirmed_step(age) else return false
@@ -194,6 +206,12 @@ fn make_on_server(client: TestClient, edit model: Model, move: Move) {
     :put_back(which) => {
       make_on_server(client, edit model, :load_screen(which))
       make_on_server(client, edit model, :confirm(which))
+    }
+    :confirm_both =>
+      client.send(Server.restoring.confirm_all("SCADA", model.knobs.map(knob => knob.screen)))
+    :put_both_back => {
+      for edit knob in model.knobs { knob.screen = step_for(client, knob.id) }
+      make_on_server(client, edit model, :confirm_both)
     }
     :withdraw_confirmation(which, age) => {
       knob = model.knobs[which]

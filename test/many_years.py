@@ -90,6 +90,16 @@ def let_go(client):
     assert len(overview["due"]) == SETTINGS - 1 and [it["id"] for it in overview["needed"]] == [setting]
 
 
+def confirm_all(client):
+    """All that the last storm left is put back with one press."""
+    steps = [it["step"] for it in client.call("overview/get")["due"]]
+    restored = {"filter": "kind:restored"}
+    earlier = client.call("history/search", query=restored)["total"]
+    timed(client, "restoring/confirm_all", system="SCADA", shown=steps)
+    assert client.call("overview/get")["due"] == []
+    assert client.call("history/search", query=restored)["total"] == earlier + SETTINGS - 1
+
+
 settings = {"ADMIN_EMAIL": ADMIN["email"], "ADMIN_PASSWORD": ADMIN["password"]}
 server = subprocess.Popen([os.environ["PROGRAM"]], env=os.environ | settings, stderr=subprocess.DEVNULL)
 try:
@@ -97,6 +107,7 @@ try:
     fill(supervisor)
     check(supervisor)
     let_go(supervisor)
+    confirm_all(supervisor)
 finally:
     server.terminate()
     server.wait()
