@@ -37,8 +37,35 @@ export mutation confirm(edit db: State, edit tx: Tx, shown: Step) {
 
 // Confirms the steps in order. It's one change, so a refusal or a crash saves none of them.
 export mutation confirm_all(edit db: State, edit tx: Tx, system: Text, shown: List<Step>) {
+  // It's accepted exactly when each step is in that system, comes once, and would be by itself.
+  claim succeeds == (old tx.role >= Role.engineer.rank() and are_acceptable(old db, system, shown))
+
+  claim if succeeds {
+    are_confirmed(old db, db, Stamp { at: tx.now, by: tx.user_id }, shown)
+  }
+
+  // None of them is left for the next shift, and no other system's setting is touched.
+  claim if succeeds {
+    every step in shown {
+      db.settings.row(step.setting_id) is some(now)
+        and now.actual == step.value
+        and not proper.is_due(db, step.setting_id, now)
+    }
+  }
+
+  claim if succeeds {
+    every id: Text {
+      if old db.settings.row(id) is some(was) and not is_in(was, system) {
+        db.settings.row(id) == was
+      }
+    }
+  }
+
   access.check_may_work(tx.role)
-  for step in shown {
+  for done, step in shown {
+    invariant are_acceptable(old db, system, shown[..done])
+    invariant are_confirmed(old db, db, state.stamp(tx), shown[..done])
+
     check_is_in(db, system, step)
     check_is_current(db, step)
     record_confirmation(edit db, state.stamp(tx), step)
@@ -109,4 +136,65 @@ fn check_is_in(db: State, system: Str, shown: Step) {
 
 fn out_of_date(reason: Str) -> calls.CallError {
   calls.invalid("That wasn't confirmed. {reason}").with_code("out_of_date")
+}
+
+// ## What the claims mean
+
+spec fn is_in(setting: Setting, system: Str) -> Bool {
+  unicode.name_key(setting.system) == unicode.name_key(system)
+}
+
+spec fn are_acceptable(db: State, system: Str, steps: [Step]) -> Bool {
+  steps.all_distinct(step => step.setting_id) and every step in steps {
+    db.settings.row(step.setting_id) is some(setting)
+      and is_in(setting, system)
+      and step.revision == setting.revision
+      and step.value == proper.of(db, step.setting_id, setting).value
+      and proper.is_due(db, step.setting_id, setting)
+  }
+}
+
+// Whether each step has been confirmed, with one entry each in their order, and nothing else done.
+spec fn are_confirmed(before: State, after: State, stamp: Stamp, steps: [Step]) -> Bool {
+  first = before.log.size() + 1
+  identical(after, State { ..before, settings: after.settings, log: after.log })
+    and after.log.size() == before.log.size() + steps.size
+    and every i, step in steps {
+      before.settings.row(step.setting_id) is some(was)
+        and is_confirmed(before, stamp, step, was, after.settings.row(step.setting_id))
+        and before.log.row(first + i) is none
+        and is_entry_for(before, stamp, step, was, after.log.row(first + i))
+    }
+    and every id: Text {
+      steps.any(step => step.setting_id == id)
+        or identical(after.settings.row(id), before.settings.row(id))
+    }
+    and every number: Int {
+      first <= number < first + steps.size
+        or identical(after.log.row(number), before.log.row(number))
+    }
+}
+
+spec fn is_confirmed(db: State, made: Stamp, step: Step, was: Setting, row: Setting?) -> Bool {
+  now = row else return false
+  now.actual == step.value
+    and now.revision == was.revision + 1
+    and now == Setting {
+      ..was,
+      actual: now.actual,
+      revision: now.revision,
+      stands_for: proper.of(db, step.setting_id, was).change,
+      confirmation: Confirmation { revision: step.revision, made, stood_for: was.stands_for },
+    }
+}
+
+spec fn is_entry_for(db: State, stamp: Stamp, step: Step, was: Setting, row: Entry?) -> Bool {
+  row == Entry {
+    stamp,
+    kind: :restored,
+    setting_id: step.setting_id,
+    incident_id: incident_behind(db, step.setting_id, was),
+    from: was.actual,
+    to: step.value,
+  }
 }

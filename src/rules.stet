@@ -345,7 +345,19 @@ fn is_logged(before: State, after: State, kind: Kind, setting_id: Str) -> Bool {
 
 // One save can confirm many settings, so this goes by the index, and not over all of its entries.
 fn has_new_entry_for(before: State, after: State, id: Str, is_wanted: fn(Entry) -> Bool) -> Bool {
+  claim result == any number: Int {
+    number > before.log.size()
+      and before.log.row(number) is none
+      and after.log.row(number) is some(entry)
+      and entry.setting_id == id
+      and is_wanted(entry)
+  }
+
   numbers = after.log.all_with_key(it => it.setting, id).after(before.log.size()).keys()
+  prove every number: Int {
+    numbers.has(number) == (number > before.log.size() and after.log.row(number)?.setting_id == id)
+  }
+
   numbers.any(number => {
     not before.log.has(number) and after.log.get(number) is some(entry) and is_wanted(entry)
   })

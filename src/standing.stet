@@ -169,6 +169,8 @@ pub spec fn is_true(db: State, shown: Standing) -> Bool {
 }
 
 spec fn describes(db: State, shown: Standing, setting: Setting) -> Bool {
+  opaque  // It's long, and the proofs about lists seldom need to look inside it.
+
   // A new field won't compile until it's listed here.
   Standing {
     id,
