@@ -1,6 +1,6 @@
 # Put It Back
 
-A log of the settings that a control room's engineers change temporarily during emergencies. When an incident ends, it lists what to restore, what to leave because another incident still needs it, and which leftovers have outlived their incidents. An incident that's still open can release one setting, or hand it to another incident. It only keeps the record: people make each change in the real system, and then log or confirm it here.
+A log of the settings that a control room's engineers change temporarily during emergencies. When an incident ends, it lists what to restore, what to leave because another incident still needs it, and which leftovers have outlived their incidents. An incident that's still open can release one setting, or hand it to another incident. All of one system's steps in a list can be confirmed with one press. It only keeps the record: people make each change in the real system, and then log or confirm it here.
 
     ADMIN_EMAIL=you@example.com ADMIN_PASSWORD=… stet run --watch    # then open http://127.0.0.1:8081
     stet prove && stet test
@@ -27,6 +27,7 @@ These are proved of the server.
 
 **Requests,** where a supervisor counts as an engineer too
 - An engineer's confirmation is accepted exactly when it has the setting's latest revision and proper value, and the setting is due. It then isn't. The revision goes up whenever the proper or the recorded value changes.
+- Their "Confirm all" is accepted exactly when each of its steps would be by itself, no setting comes twice, and all are in the system that it names, whatever the case. Each setting is then recorded at its step's value, with a confirmation of its own, and isn't due. The log gets one entry for each, in the order that they were sent, with the same person and time. No other setting or entry is touched.
 - An engineer's change is accepted exactly when its incident is open, its setting is listed and not retired, and its tidied value is valid. That value is then the recorded and the proper one, and no other setting's is affected.
 - Withdrawing a confirmation is accepted exactly when it's the setting's latest, it hasn't been withdrawn, no change has been logged to the setting since, and it's from the engineer who made it or a supervisor. The setting is then due, and no setting's proper or recorded value has changed.
 - Withdrawing a change is accepted exactly when it still counts, and it's from the engineer who logged it or a supervisor. That change then stops counting, and no other does.
@@ -54,10 +55,11 @@ These are proved of the server.
 
 ### Where the proofs stop
 - They take Stet's store on trust, and the user and role that its sign-in gives a call. They end at what a query returns, so they don't cover the page.
-- The check that a confirmation is up to date is proved of the one call that confirms, and likewise for a release and a handover. The rules for every call wouldn't stop a new one, such as "confirm all", from leaving it out.
+- The check that a confirmation is up to date is proved of the two calls that confirm, and likewise for a release and a handover. The rules for every call wouldn't stop a new one from leaving it out.
+- That a refusal or a crash saves no part of a "Confirm all" rests on the store, since it's one save. That's tested by killing the server in simulation.
 - They're about calls that return, and don't show that a call never panics.
 - "Its tidied value" is whatever src/values.stet makes of what was typed. If the setting has no unit, that's proved to be just trimmed. How a number with a unit is tidied is only tested.
-- They don't rule out the same entry being written twice.
+- Except in a "Confirm all", they don't rule out the same entry being written twice.
 
 ## What's checked at run time
 - Each save checks that nobody but a supervisor adds a name for someone else.
@@ -65,6 +67,7 @@ These are proved of the server.
 
 ## What's only tested
 - Everything on the page, including that Confirm sends the step that was shown, that Withdraw sends the confirmation behind that tick, and the warning when a step is overtaken. Random runs of events check, on each screen, that a step never changes unannounced.
+- Which "Confirm all" buttons a list offers, and that each sends just that list's steps, in order, without those that are ticked or overtaken. So is its refusal if a setting is renamed, or its instructions are edited, while it's asking. The page does that, so it only catches an edit that has reached it.
 - The order of each list, an incident's counts, the timeline, the lists of changes and their badges, the choices in the change form, who is offered a withdrawal, and reading the log.
 - Which releases, handovers and undoings a screen offers, what the person is told will follow a release, and that the reason reaches the log.
 - That a valid request to add or edit a setting, or to edit an incident, is accepted, and that one for a new unit is refused with its reason.
@@ -72,7 +75,7 @@ These are proved of the server.
 - That email addresses are only for supervisors. Two tests change one and look for any difference in what others are sent, and package.stet limits which modules can look one up.
 - Races, lost replies, crashes and restarts, in simulation. Random shifts, and a confirmation that races two other calls, are compared with plain models of the brief.
 
-Each save goes over every setting's history. With 300 settings and 15,000 changes, a save or a screen took up to about 30 ms. An open incident's screen slows with the square of its changes to any one setting: 4,000 took 1 to 2 s, though releasing them or handing them over took 30 ms.
+Each save goes over every setting's history. With 300 settings and 15,000 changes, a save or a screen took up to about 30 ms, and confirming them all took 50 ms. Confirming 6,000 with the longest values took 130 ms, and is near the server's limit of 2 MB for a request. An open incident's screen slows with the square of its changes to any one setting: 4,000 took 1 to 2 s, though releasing them or handing them over took 30 ms.
 
 ## Stet's parts
 The page uses the starter's look, data_table, dialog, toasts, menus, combobox, relative_time, icons and avatar. It leaves out tabs, since what to restore and what to leave should be seen together, and shortcuts, since a stray key mustn't confirm anything. The checklist isn't a data_table, because its rows mustn't be sorted or paged from under someone who is working through them. There's no part for charts, so the timeline is drawn by hand.
