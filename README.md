@@ -12,21 +12,22 @@ A setting's unit, or its lack of one, is fixed when it's added, since converting
 [NOTES.md](NOTES.md) has the rules and the open questions. To read the code, start with src/state.stet, src/proper.stet and src/rules.stet. The page is in site/src/.
 
 ## What's proved
-These are proved of the server.
+These are proved of the server, and not of the page. A setting's *recorded value* is what someone last said that they had set it to. A *step* tells someone to put one setting back. A *revision* is a count that a screen sends back, to show that it's up to date.
 
 **Values**
-- A setting's proper value is its newest change from a still-open incident, not counting withdrawn or released ones, or else its normal value.
-- A setting is *due* if it isn't recorded as at its proper value, or if the change that it was set for, or its confirmation, has since been withdrawn.
-- A leftover is a setting that's due, and whose value was last needed by an incident that has ended or released it. It's put down to that incident, and its age counts from the release, or else from when that ended. That incident does hold a change to its recorded value, unless that's the value of a withdrawn confirmation.
+- A setting's proper value is its newest change that *counts*, or else its normal value. A change counts while its incident is open, unless it's withdrawn or released.
+- A setting is *in doubt* if the change that it was set for, or its confirmation, has since been withdrawn. It's *due* if it's in doubt, or isn't recorded as at its proper value.
+- A *leftover* is a setting that's due, and whose value was last needed by an incident that has ended or released it. It's put down to that incident, and its age counts from the release, or else from the incident's end. If it was set for a withdrawn change, it's only a leftover once that change's incident ends.
+- An incident is only blamed for a value that one of its changes asked for. The exception is a withdrawn confirmation, which leaves the confirmed value on record.
 
 **What the screens are sent**
 - The overview lists every setting that's due, and every one that an open incident needs. Neither list has any others, or has one twice.
-- An incident's plan has each setting that it changed or was handed, once, even if it has since handed that on. Each is rightly marked as to restore, to leave or at normal. Its leftovers are exactly those among the other settings.
+- An incident's plan has each setting that it changed or was handed, once, even if it has since handed that on. Each is rightly marked as to restore, to leave or at normal. The plan also lists every leftover among the other settings, and nothing else.
 - An open incident's preview is the plan that it would have if it ended now. Ending it then gives just those proper values.
-- In those lists, the list of settings and a setting's own screen, all that's said of where a setting stands is true: its name, system and instructions, its three values, who needs it, why it's due, and the step to confirm. Where a reopening and an undone release could both be why, the choice between them is only tested.
+- In those lists, the list of settings and a setting's own screen, these are true of each setting: its name, system and instructions, its normal, recorded and proper values, who needs it, why it's due, and its step. Whether the reason is a reopening or an undone release is only tested.
 
 **Requests,** where a supervisor counts as an engineer too
-- An engineer's confirmation is accepted exactly when it has the setting's latest revision and proper value, and the setting is due. It then isn't. The revision goes up whenever the proper or the recorded value changes.
+- An engineer's confirmation is accepted exactly when the step that's sent has the setting's latest revision and proper value, and the setting is due. The setting is then no longer due. The revision goes up whenever the proper or the recorded value changes.
 - Their "Confirm all" is accepted exactly when each of its steps would be by itself, no setting comes twice, and all are in the system that it names, whatever the case. Each setting is then recorded at its step's value, with a confirmation of its own, and isn't due. The log gets one entry for each, in the order that they were sent, with the same person and time. No other setting or entry is touched.
 - An engineer's change is accepted exactly when its incident is open, its setting is listed and not retired, and its tidied value is valid. That value is then the recorded and the proper one, and no other setting's is affected.
 - Withdrawing a confirmation is accepted exactly when it's the setting's latest, it hasn't been withdrawn, no change has been logged to the setting since, and it's from the engineer who made it or a supervisor. The setting is then due, and no setting's proper or recorded value has changed.
@@ -34,9 +35,11 @@ These are proved of the server.
 - An engineer's release is accepted exactly when it names just the incident's changes to the setting that count, and there are some. Those stop counting, and no others do. The setting gets the proper value that ending the incident would have given it, and every other keeps its own.
 - Their handover is accepted on the same terms, if it's to another incident that's open. That then holds those changes, and no other change has moved. No setting's proper value has changed, or whether it's due.
 - They can undo a release exactly when its incident is open and it hasn't been undone. Its changes then count again, and no others start or stop counting.
-- None of those three changes any setting's recorded value, or whether it's in doubt.
-- An engineer can open an incident exactly when its title is valid and no open one has it. They can end an open one, or reopen an ended one whose title no open one has, exactly when they've seen its latest revision, and it then is ended or open. Ending one never moves a proper value that comes from another.
-- A supervisor's new normal value is saved exactly when the setting is listed, the value is valid, and nobody has changed it since their form began.
+- No release, handover or undoing changes any setting's recorded value, or whether it's in doubt.
+- An engineer can open an incident exactly when its title is valid and no open one has it.
+- They can end an open incident exactly when they've seen its latest revision. That never changes a proper value that comes from another incident.
+- They can reopen an ended one exactly when they've seen its latest revision, and no open one has its title.
+- A supervisor's new normal value is saved exactly when the setting is listed, the value is valid, and the saved one is the same as when their form began. It may have been changed and changed back meanwhile.
 
 **Whichever call is made,** including any that's added later:
 - Only a supervisor adds or edits a setting or its normal value, or changes a person's name. A viewer changes no setting, incident, change or log entry.
@@ -46,7 +49,7 @@ These are proved of the server.
 - A confirmation is only withdrawn by its author or a supervisor, and its setting is then put down to the same incident, if any, as before it.
 - A change is logged against an open incident, in its author's name. It's never removed, and keeps its value, author, time and place in the order. While it counts, it can be released, handed to another open incident, or withdrawn by its author or a supervisor. While it's released and its incident is open, that can be undone. Nothing else is ever done to it.
 - A change is held by one incident, and keeps a list of those that held it before, starting with the one that it was logged against.
-- No incident is opened, reopened or renamed with the title of another that's open.
+- No incident is opened, reopened or renamed with the title of another that's open. For renaming, that's only proved of an incident that's open itself.
 - Every new normal or recorded value is in the log. So is each opening, ending or reopening of an incident, each change that's logged or withdrawn, each release, undoing and handover, and each confirmation that's withdrawn. A handover's entry names both incidents. No entry is of something that wasn't done, and none is ever edited or removed.
 - So is each edit to a person's name, to an incident's title, or to a setting's name or system, with the old and new wording, and each time that a setting is retired or brought back.
 - A restoration, and its withdrawal, is logged under the incident whose value it cleared away, or under none if there isn't one.
@@ -55,6 +58,7 @@ These are proved of the server.
 
 ### Where the proofs stop
 - They take Stet's store on trust, and the user and role that its sign-in gives a call. They end at what a query returns, so they don't cover the page.
+- The server can't tell what a person has read. It accepts any step that's up to date, including one that the page added to its list after the screen was loaded. Editing a setting's name, system or instructions doesn't put its step out of date, though "Confirm all" does check the system.
 - The check that a confirmation is up to date is proved of the two calls that confirm, and likewise for a release and a handover. The rules for every call wouldn't stop a new one from leaving it out.
 - That a refusal or a crash saves no part of a "Confirm all" rests on the store, since it's one save. That's tested by killing the server in simulation.
 - They're about calls that return, and don't show that a call never panics.
