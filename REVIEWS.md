@@ -40,3 +40,50 @@ Tried: the built server against a plain model of the brief, for 4,000 random req
 ### For the owner to decide
 
 **Should the server refuse a confirmation if the setting's name, system or instructions have been edited since it was shown?** README.md says that the page only catches an edit that has reached it. With Bo's tab offline, the supervisor renamed Refresh and corrected its instructions. Bo accepted "Confirm all", and his connection came back. It was saved, and his step was ticked under the old name, with no warning then or later. A single Confirm does the same, even after a move to another system. So someone who was sent to the wrong console isn't told, and the real setting is no longer listed.
+
+## 2027-01-09, second review, at 9ab6e1c
+
+Tried what the first review didn't, with the built server and Chromium. The code is unchanged since then, so its five bugs stand.
+- Accounts: repeated, withdrawn and disabled invitations, odd addresses, a mail outage with a restart, and restarts with a disabled or a new ADMIN_EMAIL.
+- Saved data: upgrades from two earlier releases with random data, going back to them, a file cut short, a linked or missing folder, and two servers on one folder.
+- The page: forms and questions while someone else edits the same thing, Back, a session that ends, a new role, settings with alike names, the log's search, paging and download, and an incident with 2,000 changes.
+
+Accounts and saved data held, and all the bugs are in what the page shows or lets in. `stet deploy docker` and out/backup weren't tried, since this machine lacks the tools that they need.
+
+### Bugs, worst first
+
+**1. A warning that hasn't been read turns into a tick if someone else confirms the setting.**
+- Input: Storm has left Refresh at 5 s, listed in SCADA at "Console 1". Bo reads that step on the overview, and goes there. The supervisor corrects it to EMS and "Console 9". Ann sets it there, and confirms it. Bo comes back.
+- Right answer: the warning, "Check that you went to the right place". NOTES.md says that it takes the step's place "until they've read it".
+- What it did: the warning appeared while he was away, and went when Ann confirmed. He finds a tick, "Refresh SCADA, Set to 10 s", so he never learns that he changed the wrong thing. A warning about a value goes the same way: "set it to 2 s" became a tick for 10 s once that incident had ended and Ann had confirmed.
+
+**2. A warning doesn't say which system its setting is in.**
+- Input: SCADA and EMS each have a Refresh, which NOTES.md allows. Storm has left both at 5 s, and Bo has the overview open. Fire then sets SCADA's to 2 and EMS's to 60.
+- Right answer: each warning names its system, as its step did, since it tells him to go and set a value.
+- What it did: the steps were replaced by two warnings that both begin "Refresh has changed". One says "set it to 60 s", and the other "set it to 2 s". Neither has a system, instructions or a link. Fire's card and the log's screen also show just "Refresh" for both.
+
+**3. An extra space lets a setting be listed twice, which hides an overlap.**
+- Input: EMS has "Display refresh". The supervisor adds `Display  refresh`, with two spaces. Storm logs 5 to the first, Fire logs 2 to the second, and Storm ends.
+- Right answer: the second is refused, or at least looks different. NOTES.md says that a system can't have two settings with the same name.
+- What it did: it was added, and the two read alike in the list of settings and in the change form. Storm's screen said to restore 10 s, though Fire needs 2 s. A no-break space or a trailing zero-width one, as from pasting, is let in too. So are two open incidents, "Ice storm" and `Ice  storm`.
+
+**4. A step can show a value that isn't the one that gets confirmed.**
+- Input: Alarm prefix is normally `P1  ALM`, with two spaces. Storm sets it to "STORM", and ends.
+- Right answer: the step shows both spaces, since values are compared as text.
+- What it did: the step and the setting's screen showed "P1 ALM", with one. Confirming recorded the value with two. If a change differs only in its spaces, the step reads "dd MMM" to "dd MMM".
+
+**5. The change form can describe another setting than the one that it logs to.**
+- Input: Ann opens "Log a change". The supervisor renames Timeout (30 s) as "Old timeout", and adds a new Timeout in ms (500 ms). Ann is offered "Timeout (SCADA)" twice, picks the second, and enters 7.
+- Right answer: she's told that it's at 500 ms, and that a plain number is in ms.
+- What it did: it said "It's at 30 s" and "A plain number is taken to be in s", and then saved 7 ms. If the old one is retired too, it gives no unit at all. It also accepts "refresh (scada)" typed in lower case, but then gives neither the unit nor the warning that another incident will be overridden.
+
+**6. A step can give the wrong reason.**
+- Input: Storm sets Refresh to 5, releases it, undoes that, and ends. It's confirmed at 10 s. Fire logs 10 to it, and ends. Storm is reopened.
+- Right answer: "An incident that needs it was reopened".
+- What it did: it said "Its release was undone". The value was right.
+
+### For the owner to decide
+
+**Should a setting be retired with no warning while an open incident holds it?** README.md and the form give that as the way to get a new unit. Storm had Refresh at 5 s, and the supervisor renamed and retired it, and added Refresh in ms. That was shown as normal, though it was really at 5 s. Fire then logged 2000 ms, and Storm ended. Bo was told to set "Refresh (old)" to 10 s, and could confirm that. It's the same real setting, so he undoes what Fire needs, while the app goes on showing 2000 ms.
+
+**Should two people be allowed the same name?** A second "Ann" can be invited, and each account that ADMIN_EMAIL adds is called "Supervisor". The log and its download give only the name, so they can't show which of them did something.
