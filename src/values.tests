@@ -27,3 +27,10 @@ test "tidying never changes how much a number is" (whole: i16, fraction: u8, zer
   expect tidy(typed, "s").strip_suffix(" s") is some(number)
     and number.to_float() == typed.to_float()
 }
+
+test "a unit that begins with a digit or a point is only recognized after a space" {
+  expect tidy(each("121", "121 1/min", "121.0 1/min", "121\u{a0}1/min"), "1/min") == "121 1/min"
+  expect tidy("121/min", "1/min") == "121/min"
+  expect tidy("110 ms", "10 ms") == "110 ms"
+  expect tidy("1.5 s", ".5 s") == "1.5 s"
+}
