@@ -34,3 +34,25 @@ test "a unit that begins with a digit or a point is only recognized after a spac
   expect tidy("110 ms", "10 ms") == "110 ms"
   expect tidy("1.5 s", ".5 s") == "1.5 s"
 }
+
+// What a reader would take the number at the start of the text to be.
+fn leading_number(text: Str) -> F64? {
+  sign_size = if text.starts_with("-") { 1 } else { 0 }
+  text[..text.bytes.skip(sign_size, ascii_set("0123456789."))].to_float()
+}
+
+// Gives every text of up to three characters that could be part of a number or a unit.
+fn short_texts() -> List<Text> {
+  pieces: List<Text> = ["", "0", "1", ".", "-", " ", "s", "%"]
+  all = pieces.flat_map(a => pieces.flat_map(b => pieces.map(c => "{a}{b}{c}")))
+  Set.of(all).into_list()
+}
+
+test "whatever its unit, a value begins with the number that was typed" {
+  texts = short_texts()
+  for unit in texts.filter(it => it == it.trim()) {
+    typed = texts.map(start => Text("{start}{unit}".trim()))
+    misread = typed.first_where(it => leading_number(tidy(it, unit)) != leading_number(it))
+    expect misread.map(it => "“{it}” in “{unit}”") is none
+  }
+}
