@@ -58,10 +58,14 @@ Nobody else sees anything. People get an account only by being invited.
 28. It changes no setting that's in another system, or that isn't in that list. It's refused if one of its settings has since been moved to another system.
 29. Each setting is confirmed just as it would be by itself, and can be withdrawn by itself. The entries are in the list's order, with the same person and time.
 
+### What's typed
+30. Tidying a value never changes how much a number is.
+
 ## Other rules that a user would notice
 - A new setting is taken to be at its normal value.
 - Changing a normal value doesn't change the real setting, so it's listed to be restored, unless an open incident needs it.
 - Values are compared as text, and case matters. If a setting has a unit, "5", "5.0" and "5s" are all saved as "5 s".
+- A unit that begins with a digit or a point, which may be a comma, is only recognized after a space. With "1/min", "121" and "121 1/min" are saved as "121 1/min", and "121/min" as it was typed. A plain number always gets the unit, even one that's all digits.
 - A system can't have two settings with the same name, whatever their case.
 - Settings and incidents are never deleted. A retired setting takes no new changes, but is still listed if it needs restoring.
 - An incident can't be opened, reopened or renamed with the title of one that's open.

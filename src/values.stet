@@ -24,8 +24,19 @@ fn tidy(typed: Str, unit: Str) -> Text {
   text = unicode.trim(typed)
   if unit.is_empty() { return text }
 
-  number = plain_number(unicode.trim(text.strip_suffix(unit) else text)) else return text
+  number = plain_number(unicode.trim(without_unit(text, unit))) else return text
   if unit == "%" { "{number}%" } else { "{number} {unit}" }
+}
+
+// A unit such as "1/min" has to follow a space, or it would take the last digit of "121/min".
+fn without_unit(text: Str, unit: Str) -> Str {
+  from text
+
+  rest = text.strip_suffix(unit) else return text
+  could_be_number =
+    unit.char_list() is [first, ..] and (unicode.is_digit(first) or first is '.' | ',')
+  follows_space = rest.char_list() is [.., last] and last.is_space()
+  if could_be_number and not follows_space { text } else { rest }
 }
 
 // Drops the zeros that make no difference. It works on the digits, so nothing is ever rounded.
