@@ -17,6 +17,10 @@ pub fn add_setting(name: Str, normal: Str, unit: Str = "s") -> Text {
   signed_in("admin").send(Server.catalog.add(Details { name, system: "SCADA", unit }, normal))
 }
 
+pub fn add_to(system: Str, name: Str, normal: Str, unit: Str = "", instructions: Str = "") -> Text {
+  signed_in("admin").send(Server.catalog.add(Details { name, system, unit, instructions }, normal))
+}
+
 pub fn standing_of(client: TestClient, id: Str) -> Standing {
   client.send(Server.catalog.one(id)).standing
 }

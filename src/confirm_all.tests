@@ -4,7 +4,7 @@ import test_tabs { BrowserTab, css }
 import extra/data_table { Query }
 import server/scenarios { TestClient, kill, start, wait }
 import ./account { signed_in }
-import ./catalog { Details, add_setting, edit_details, set_normal_to, standing_of }
+import ./catalog { Details, add_setting, add_to, edit_details, set_normal_to, standing_of }
 import ./changes { log_change }
 import ./confirmations { withdraw_confirmation }
 import ./history { Line }
@@ -28,10 +28,6 @@ data Room {
   timeout: Text,
   filter: Text,
   horn: Text,
-}
-
-fn add_to(system: Str, name: Str, normal: Str, unit: Str = "") -> Text {
-  signed_in("admin").send(Server.catalog.add(Details { name, system, unit }, normal))
 }
 
 // Storm and Fire are open, and have changed nothing.
