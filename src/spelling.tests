@@ -1,12 +1,14 @@
 // Names that read alike, and names and values with nothing to read.
+import calls { Edit }
 import test_tabs { css }
 import server/scenarios
 import ./account { signed_in }
-import ./catalog { add_setting, add_to, edit_details }
+import ./catalog { add_setting, add_to, edit_details, set_normal_to }
 import ./changes { log_change }
-import ./incidents { end_incident, open_incident }
+import ./incidents { edit_incident, end_incident, open_incident, reopen_incident }
 import ./main { play }
-import ./people { engineer }
+import ./people { engineer, invited }
+import ./restoring { step_for }
 import ./overview
 
 test "a setting isn't listed twice because of its spaces, or of something invisible"
@@ -61,5 +63,100 @@ test "systems that differ only in their spaces share a Confirm all" with scenari
     tab.click("Confirm all 2 in Alarm manager")
     tab.click("Yes, confirm them")
     expect ann.send(Server.overview.get()).due.is_empty() and tab.count(css(".done")) == 2
+  })
+}
+
+// ## Any spacing, by any way in
+
+table Filler         | text: Str  | is_space: Bool {
+  space              | " "        | true
+  tab                | "\t"       | true
+  new_line           | "\n"       | true
+  no_break_space     | "\u{a0}"   | true
+  thin_space         | "\u{2009}" | true
+  wide_space         | "\u{3000}" | true
+  braille_blank      | "\u{2800}" | true
+  nul                | "\u{0}"    | false
+  delete             | "\u{7f}"   | false
+  soft_hyphen        | "\u{ad}"   | false
+  zero_width_space   | "\u{200b}" | false
+  direction_mark     | "\u{200e}" | false
+  hangul_filler      | "\u{3164}" | false
+  variation_selector | "\u{fe0f}" | false
+  byte_order_mark    | "\u{feff}" | false
+}
+
+type Gap = List<Filler> where it.size <= 3
+
+fn text_of(gap: [Filler]) -> Text { gap.map(filler => filler.text).join("") }
+
+// The words "Ice" and "storm", with what's around them.
+data Written { before: Gap, between: Gap, after: Gap }
+
+fn Written.text(self) -> Text {
+  "{text_of(@before)}Ice{text_of(@between)}storm{text_of(@after)}"
+}
+
+fn Written.is_two_words(self) -> Bool { @between.any(filler => filler.is_space) }
+
+test "wherever names are compared, two are the same just if they read the same" (
+  one: Written,
+  other: Written,
+) with scenarios {
+  play(() => {
+    (admin, first, second) = (signed_in("admin"), one.text(), other.text())
+    are_alike = one.is_two_words() == other.is_two_words()
+    (_, moved) = (add_to("EMS", first, "On"), add_to(first, "Horn", "On"))
+    renamed = add_to("EMS", "Bell", "On")
+    expect (edit_details(renamed, it => { it.name = second }) fails _) == are_alike
+    _ = add_to("OMS", first, "On")
+    expect (add_to("OMS", second, "On") fails _) == are_alike
+    horn = add_to("OMS", "Horn", "On")
+    expect (edit_details(horn, it => { it.system = second }) fails _) == are_alike
+
+    set_normal_to(moved, "Off")
+    confirming = Server.restoring.confirm_all(second, [step_for(admin, moved)])
+    expect (admin.send(confirming) succeeds) == are_alike
+
+    (ended, flood) = (open_incident(admin, second), open_incident(admin, "Flood"))
+    end_incident(admin, ended)
+    _ = open_incident(admin, first)
+    is_refused = match each(0..3) {
+      0 => open_incident(admin, second) fails _
+      1 => reopen_incident(admin, ended) fails _
+      else => edit_incident(admin, flood, it => { it.title = second }) fails _
+    }
+
+    expect is_refused == are_alike
+  })
+}
+
+test "wherever a name or a value is typed, one with nothing visible is refused" (
+  first: Filler,
+  rest: Gap,
+) with scenarios {
+  play(() => {
+    // A call with just plain spaces can't be written, since its types refuse those.
+    blank = "{first.text}{text_of(rest)}"
+    if blank.is_blank() { return }
+
+    (admin, (_, ann), horn) = (signed_in("admin"), invited("Ann"), add_to("EMS", "Horn", "On"))
+    (storm, refresh) = (open_incident(admin, "Storm"), add_setting("Refresh", "10"))
+    expect add_to(blank, "Bell", "On") fails e and e.kind is :invalid
+    expect add_to("EMS", blank, "On") fails e and e.kind is :invalid
+    expect add_to("EMS", "Bell", blank) fails e and e.kind is :invalid
+    expect edit_details(horn, it => { it.name = blank }) fails e and e.kind is :invalid
+    expect edit_details(horn, it => { it.system = blank }) fails e and e.kind is :invalid
+    for id in [horn, refresh] {
+      expect set_normal_to(id, blank) fails e and e.kind is :invalid
+      expect log_change(admin, storm, id, blank) fails e and e.kind is :invalid
+    }
+
+    expect open_incident(admin, blank) fails e and e.kind is :invalid
+    expect edit_incident(admin, storm, it => { it.title = blank }) fails e and e.kind is :invalid
+    expect admin.send(Server.people.rename(ann, Edit.of("Ann", blank))) fails e
+      and e.kind is :invalid
+    expect admin.send(Server.people.invite(blank, "bo@example.com", :viewer)) fails e
+      and e.kind is :invalid
   })
 }
