@@ -60,13 +60,15 @@ Nobody else sees anything. People get an account only by being invited.
 
 ### What's typed
 30. Tidying a value never changes how much a number is.
+31. No setting is added, renamed or moved so that it has the name of another in its system. When settings' names, systems or incidents' titles are compared, case is ignored, any run of spaces of any kind counts as one, and invisible characters count as nothing.
 
 ## Other rules that a user would notice
 - A new setting is taken to be at its normal value.
 - Changing a normal value doesn't change the real setting, so it's listed to be restored, unless an open incident needs it.
 - Values are compared as text, and case matters. If a setting has a unit, "5", "5.0" and "5s" are all saved as "5 s".
 - A unit that begins with a digit or a point, which may be a comma, is only recognized after a space. With "1/min", "121" and "121 1/min" are saved as "121 1/min", and "121/min" as it was typed. A plain number always gets the unit, even one that's all digits.
-- A system can't have two settings with the same name, whatever their case.
+- A name or a value with nothing visible is refused, and that goes for a person's name too. Any other is saved with the spaces and invisible characters that are inside it.
+- Settings or open incidents that were saved with the same name go on working, and can be edited. A new name for one of them has to be free.
 - Settings and incidents are never deleted. A retired setting takes no new changes, but is still listed if it needs restoring.
 - An incident can't be opened, reopened or renamed with the title of one that's open.
 - Ending or reopening an incident is refused if someone has ended or reopened it, logged or withdrawn one of its changes, released a setting from it, undone a release, or handed a setting to or from it, since it was shown.
@@ -77,7 +79,7 @@ Nobody else sees anything. People get an account only by being invited.
 - Every incident that has ever held a change lists and counts it, with the incidents that it has passed through, and has its setting in its plan. Withdrawn and released changes aren't handed over.
 - A setting whose confirmation was withdrawn still shows the confirmed value as "Set to", and is marked as to restore.
 - A step on an engineer's screen never changes unannounced, even if they end its incident themselves. If it's overtaken, or its setting's name, system or instructions are edited, a warning takes its place until they've read it. A handover doesn't overtake it, and only changes which incident it names.
-- Below a list of steps, engineers and supervisors get a "Confirm all" button for each system that has two or more still to confirm, including retired settings and those in doubt. Systems whose names differ only in case count as one. It asks once, and the steps keep their order and their own buttons.
+- Below a list of steps, engineers and supervisors get a "Confirm all" button for each system that has two or more still to confirm, including retired settings and those in doubt. Systems whose names are the same by rule 31 count as one. It asks once, and the steps keep their order and their own buttons.
 - "Confirm all" is for the steps that it counted when it was pressed. One that's listed while it's asking is left out. If one of its own is overtaken, edited or confirmed by someone else meanwhile, nothing is confirmed, and the person is told why.
 - When a confirmation is withdrawn, the tick on its author's screen says so, and the setting is listed afresh. Anyone else who had that step gets the warning.
 - Only supervisors change people's names, and the log shows the present name of each person, setting and incident.

@@ -7,6 +7,7 @@ import ./access
 import ./account_mail
 import ./roles { Role }
 import ./state { database, Stamp, State }
+import ./values
 
 pub type UserName = state.Name
 
@@ -47,6 +48,7 @@ export mutation join(
   safe to repeat
 
   if not anyone_may_join { fail calls.forbidden("You need an invitation to join.") }
+  values.check_is_visible(name, field: "name")
   account_mail.check_can_send()
   backend.sign_up_with_code(edit session, email, password, code, database, (draft, user) => {
     draft.state.names.insert(user.id, name)

@@ -95,7 +95,7 @@ export mutation update(
   }
 
   setting = Setting { ..saved, name, system, instructions, is_retired }
-  check_name_is_free(db, id, setting)
+  if (name, system) != (saved.name, saved.system) { check_name_is_free(db, id, setting) }
   db.settings.put(id, setting)
   record_edits(edit db, state.stamp(tx), id, saved, setting)
   details_of(setting)
@@ -169,8 +169,17 @@ fn tidy(details: Details) -> Details {
 }
 
 fn check_name_is_free(db: State, id: Str, setting: Setting) {
-  (other_id, other) = db.settings.find(it => it.name, setting.name_key()) else return
-  if other_id != id {
-    fail calls.invalid("{other.system} already has a setting called “{other.name}”.", field: "name")
+  other = db.setting(namesake(db, id, setting) else return)
+  fail calls.invalid("{other.system} already has a setting called “{other.name}”.", field: "name")
+}
+
+// Gives the id of a setting that has this one's name and system, other than `id`.
+pub fn namesake(db: State, id: Str, setting: Setting) -> Text? {
+  claim (result is none) == every other_id: Text {
+    if other_id != id and db.settings.row(other_id) is some(other) {
+      other.name_key() != setting.name_key()
+    }
   }
+
+  db.settings.all_with_key(it => it.name, setting.name_key()).keys().first_where(it => it != id)
 }

@@ -14,6 +14,7 @@ import ./account_mail
 import ./roles
 import ./roles { Role }
 import ./state { database, Entry, Stamp, State }
+import ./values
 
 // If the role went to whoever joined first, a stranger could take over a new server. If no
 // supervisor can sign in, a new ADMIN_EMAIL adds another, who can then disable the old ones.
@@ -55,6 +56,7 @@ export query list(staff: Staff) -> List<Person> {
 // Checking the mail settings needs a port, which a transaction can't use. So this returns `After`,
 // and Invitation's `save` is the transaction.
 export mutation invite(_: Staff, name: UserName, email: Text, role: Role) -> After<Invitation, ()> {
+  values.check_is_visible(name, field: "name")
   account_mail.check_can_send()
   After(Invitation { name, email, role })
 }
@@ -84,6 +86,7 @@ export mutation rename(
   change: Edit<UserName>,
 ) -> UserName {
   name = change.over(db.names.get(id) else fail calls.not_found("There's no such person."))
+  values.check_is_visible(name)
   set_name(edit db, state.stamp(tx), id, name)
   name
 }

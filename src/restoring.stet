@@ -1,11 +1,11 @@
 // Confirming that settings have been put back to their proper values.
 import calls
 import fields
-import unicode
 import server/backend { Tx }
 import ./access
 import ./proper
 import ./roles { Role }
+import ./spelling
 import ./state { Confirmation, Entry, Setting, Stamp, State }
 
 // What a screen told someone to do, and the setting's revision when it did.
@@ -127,7 +127,7 @@ fn check_is_current(db: State, shown: Step) {
 // Moving a setting leaves its revision alone, so `check_is_current` wouldn't notice.
 fn check_is_in(db: State, system: Str, shown: Step) {
   setting = db.setting(shown.setting_id)
-  if unicode.name_key(setting.system) != unicode.name_key(system) {
+  if spelling.key(setting.system) != spelling.key(system) {
     fail out_of_date(
       "{setting.name} is now listed in {setting.system}. Check that you went to the right place."
     )
@@ -141,7 +141,7 @@ fn out_of_date(reason: Str) -> calls.CallError {
 // ## What the claims mean
 
 spec fn is_in(setting: Setting, system: Str) -> Bool {
-  unicode.name_key(setting.system) == unicode.name_key(system)
+  spelling.key(setting.system) == spelling.key(system)
 }
 
 spec fn are_acceptable(db: State, system: Str, steps: [Step]) -> Bool {

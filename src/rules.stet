@@ -2,6 +2,7 @@
 // State as it was `before` the change and as it would be `after`.
 import server/saved_state { Tx }
 import ../share/entry_kinds { Kind }
+import ./catalog
 import ./proper
 import ./roles { Role }
 import ./state { Change, Confirmation, Entry, Release, Setting, Stamp, State }
@@ -236,6 +237,15 @@ pub fn open_incidents_have_their_own_titles(before: State, after: State) -> Bool
     incident.ended is not none
       or (before.is_open(id) and was?.title == incident.title)
       or titles.namesake(after, id, incident.title) is none
+  })
+}
+
+// Likewise, this only looks at a setting that has just been added, renamed or moved.
+pub fn settings_have_their_own_names(before: State, after: State) -> Bool {
+  after.settings.all_changes(before.settings, (id, was, now) => {
+    setting = now else return true
+    (was?.name == setting.name and was?.system == setting.system)
+      or catalog.namesake(after, id, setting) is none
   })
 }
 

@@ -339,6 +339,27 @@ test "two open incidents that already share a title can still be worked on" {
     is none
 }
 
+test "no setting takes the name of another in its system" {
+  var before = sample_state()
+  other = Setting { name: "Zoom", system: "OMS", normal: "10", actual: "10" }
+  before.settings.insert("other", other)
+  refusal = "no setting takes the name of another in its system"
+  twin = each(
+    Setting { ..other, system: "ems\u{200b}" },
+    Setting { ..other, name: " REFRESH", system: "EMS" },
+  )
+  expect broken_rule(
+    :supervisor,
+    db => db.settings.put(each("other", "added"), twin),
+    before: before,
+  ) == refusal
+
+  // Two that already share one can still be worked on.
+  before.settings.put("other", twin)
+  edited = Setting { ..twin, instructions: "Console 2" }
+  expect broken_rule(:supervisor, db => db.settings.put("other", edited), before: before) is none
+}
+
 test "no setting, incident or change is dropped" {
   refusal = "no setting, incident or change is dropped"
   expect broken_rule(:supervisor, db => db.settings.remove("refresh")) == refusal

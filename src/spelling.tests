@@ -3,12 +3,12 @@ import calls { Edit }
 import test_tabs { css }
 import server/scenarios
 import ./account { signed_in }
-import ./catalog { add_setting, add_to, edit_details, set_normal_to }
+import ./catalog { add_setting, add_to, edit_details, set_normal_to, standing_of }
 import ./changes { log_change }
 import ./incidents { edit_incident, end_incident, open_incident, reopen_incident }
-import ./main { play }
+import ./main { play, play_on }
 import ./people { engineer, invited }
-import ./restoring { step_for }
+import ./restoring { put_back, step_for }
 import ./overview
 
 test "a setting isn't listed twice because of its spaces, or of something invisible"
@@ -63,6 +63,71 @@ test "systems that differ only in their spaces share a Confirm all" with scenari
     tab.click("Confirm all 2 in Alarm manager")
     tab.click("Yes, confirm them")
     expect ann.send(Server.overview.get()).due.is_empty() and tab.count(css(".done")) == 2
+  })
+}
+
+test "letters that only look alike stay different, and so do accents" {
+  expect key("Alarm") != key(each("\u{410}larm", "A1arm", "Älarm", "Al arm"))
+  expect key("Réseau") == key("RE\u{200b}\u{301}SEAU")
+}
+
+// ## Pairs that are already saved
+
+// The release before names were compared in this way saved these. EMS has "Display refresh", which
+// "Ice storm" has set to 5 s. Each is there again with two spaces, and that one is set to 2 s.
+const state_0: [u8] = embed "saved_twins/state.0"
+const state_1: [u8] = embed "saved_twins/state.1"
+const saved_twins: [(Str, [u8])] = [("data/state.0", state_0), ("data/state.1", state_1)]
+
+test "settings and incidents that were saved twice go on working" with scenarios, test_tabs {
+  play_on(saved_twins, () => {
+    ann = engineer("Ann")
+    [first, second] = ann.send(Server.catalog.list()) else never
+    expect (first.name, second.name) == ("Display refresh", "Display  refresh")
+    tab = ann.open_tab("/")
+    expect tab.count(css(".incident-card")) == 2
+    for (incident, setting, value) in [(1, first.id, "5 s"), (2, second.id, "2 s")] {
+      tab.visit("/incidents/{incident}")
+      expect tab.texts(css(".history .badge")) == ["Changed", "Incident opened"]
+      tab.visit("/settings/{setting}")
+      expect tab.texts(css(".history .value")) == ["10 s", value, "10 s"]
+
+      tab.click("Log a change")
+      tab.type("Incident", "{incident}")
+      tab.type("What you set it to", "7")
+      tab.click("Log it")
+      expect standing_of(ann, setting).actual == "7 s"
+
+      edit_details(setting, details => { details.instructions = "Console 7" })
+      edit_incident(ann, incident, details => { details.notes = "There are two." })
+      end_incident(ann, incident)
+      put_back(ann, setting)
+    }
+
+    expect add_to("EMS", "Display   refresh", "10") fails e and e.kind is :invalid
+    expect edit_details(second.id, it => { it.name = first.name }) fails e and e.kind is :invalid
+    edit_details(second.id, details => { details.is_retired = each(true, false) })
+    edit_details(second.id, details => {
+      details.name = "Old refresh"
+      details.is_retired = true
+    })
+
+    expect ann.send(Server.changes.choices()).settings.map(it => it.id) == [first.id]
+  })
+}
+
+test "the change form logs to whichever of a saved pair is chosen" with scenarios, test_tabs {
+  play_on(saved_twins, () => {
+    (ann, chosen) = (engineer("Ann"), each(0, 1))
+    tab = ann.open_tab("/incidents/1")
+    tab.click("Log a change")
+    tab.type("Setting", "Display")
+    tab.click(css("[role=option]:nth-of-type({chosen + 1})"))
+    expect tab.has_text(css("dialog"), "It's at {["5 s", "2 s"][chosen]}")
+    tab.type("What you set it to", "7")
+    tab.click("Log it")
+    expect ann.send(Server.catalog.list()).map(it => it.actual == "7 s")
+      == [chosen == 0, chosen == 1]
   })
 }
 

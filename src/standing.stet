@@ -1,8 +1,8 @@
 // Where a setting stands, as the page shows it.
 import fields
-import unicode
 import ./proper { Proper }
 import ./restoring { Step }
+import ./spelling
 import ./state { Change, Setting, State, Value }
 
 // A setting is `held` while it's at the value that an open incident needs, and `due` while it isn't
@@ -27,7 +27,7 @@ pub data Standing {
   key id: Text,
   name: Text,
   system: Text,
-  system_key: Text,  // The same for names that differ only in case.
+  system_key: Text,  // The same for names that read the same.
   unit: Text,
   instructions: Text,
   is_retired: Bool,
@@ -75,7 +75,7 @@ pub fn of(db: State, id: Str, setting: Setting) -> Standing {
     id,
     name: setting.name,
     system: setting.system,
-    system_key: unicode.name_key(setting.system),
+    system_key: spelling.key(setting.system),
     unit: setting.unit,
     instructions: setting.instructions,
     is_retired: setting.is_retired,
@@ -193,7 +193,7 @@ spec fn describes(db: State, shown: Standing, setting: Setting) -> Bool {
   wanted = proper.of(db, id, setting)
   (name, system, unit, instructions, is_retired)
       == (setting.name, setting.system, setting.unit, setting.instructions, setting.is_retired)
-    and system_key == unicode.name_key(setting.system)
+    and system_key == spelling.key(setting.system)
     and (actual, value, normal) == (setting.actual, wanted.value, setting.normal)
     and step == Step { setting_id: id, value: wanted.value, revision: setting.revision }
     and (status is :due) == proper.is_due(db, id, setting)

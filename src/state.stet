@@ -1,7 +1,6 @@
 // What the server saves. Rows are held in memory, and each change is synced to disk before the
 // reply is sent.
 import calls
-import unicode
 import server/members
 import server/saved_state
 import server/store
@@ -10,6 +9,7 @@ import ./consistency
 import ./revisions
 import ./roles { Role }
 import ./rules
+import ./spelling
 
 // A form shows the message that follows each `where`.
 pub type Name = Text
@@ -54,16 +54,15 @@ pub data Confirmation {
 
 pub fn Setting.has_withdrawn_confirmation(self) -> Bool { @confirmation?.is_withdrawn == true }
 
+// Settings that an earlier release saved may share a name, so a rule keeps new ones unique.
 pub data SettingIndexes { name: store.Index<(Text, Text)> }
 
 pub SettingIndexes is store.Indexes<Text, Setting> {
-  fn add_keys(edit self, _id: Text, setting: Setting) { @name.add_unique(setting.name_key()) }
+  fn add_keys(edit self, _id: Text, setting: Setting) { @name.add(setting.name_key()) }
 }
 
 // Two rows for the same real setting would hide their overlaps from each other.
-pub fn Setting.name_key(self) -> (Text, Text) {
-  (unicode.name_key(@system), unicode.name_key(@name))
-}
+pub fn Setting.name_key(self) -> (Text, Text) { (spelling.key(@system), spelling.key(@name)) }
 
 // `revision` goes up whenever it ends or reopens, and whenever anything is done to its changes.
 pub data Incident {
@@ -265,6 +264,12 @@ pub State is saved_state.Stored {
       rules.open_incidents_have_their_own_titles(before, after),
     )
     proved require kept_titles
+
+    kept_setting_names = tx.keeps_rule(
+      "no setting takes the name of another in its system",
+      rules.settings_have_their_own_names(before, after),
+    )
+    proved require kept_setting_names
 
     kept_rows = tx.keeps_rule(
       "no setting, incident or change is dropped",

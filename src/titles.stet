@@ -1,5 +1,5 @@
 // Screens name an incident by its title, so two that are open mustn't share one.
-import unicode
+import ./spelling
 import ./standing { IncidentName }
 import ./state { State }
 
@@ -10,7 +10,7 @@ pub fn namesake(db: State, id: Int, title: Str) -> IncidentName? {
   for row in db.incidents.all() {
     other = row.value()
     if other.ended is not none or row.key() == id { continue }
-    if unicode.name_key(other.title) == unicode.name_key(title) {
+    if spelling.key(other.title) == spelling.key(title) {
       return IncidentName { id: row.key(), title: other.title }
     }
   }
@@ -21,7 +21,7 @@ pub fn namesake(db: State, id: Int, title: Str) -> IncidentName? {
 pub spec fn is_unused(db: State, id: Int, title: Str) -> Bool {
   every other_id: Int {
     if other_id != id and db.incidents.row(other_id) is some(other) and other.ended is none {
-      unicode.name_key(other.title) != unicode.name_key(title)
+      spelling.key(other.title) != spelling.key(title)
     }
   }
 }

@@ -3,19 +3,30 @@
 // another.
 import calls
 import unicode
+import ./spelling
 import ./state { Name, Value }
 
 pub fn read_name(typed: Str, field: Str) -> Name {
+  check_is_visible(typed, field: field)
   Name.of(Text(unicode.trim(typed))) else fail calls.invalid("Enter a name.", field: field)
+}
+
+pub fn check_is_visible(name: Str, field: Str? = none) {
+  if not spelling.has_something_visible(name) { fail calls.invalid("Enter a name.", field: field) }
 }
 
 // Reads what was typed in `field`, for a setting that's measured in `unit`, which may be "".
 pub fn read_value(typed: Str, unit: Str, field: Str? = none) -> Value {
-  Value.of(tidy(typed, unit))
-    else fail calls.invalid("Enter a value of up to 200 characters.", field: field)
+  if spelling.has_something_visible(typed) and Value.of(tidy(typed, unit)) is some(value) {
+    return value
+  }
+
+  fail calls.invalid("Enter a value of up to 200 characters.", field: field)
 }
 
-pub spec fn is_acceptable(typed: Str, unit: Str) -> Bool { Value.of(tidy(typed, unit)) is not none }
+pub spec fn is_acceptable(typed: Str, unit: Str) -> Bool {
+  spelling.has_something_visible(typed) and Value.of(tidy(typed, unit)) is not none
+}
 
 // Without a unit, digits may be a version or a code, in which every zero matters.
 fn tidy(typed: Str, unit: Str) -> Text {
