@@ -1,0 +1,66 @@
+// The warning that takes the place of a step that has been overtaken or edited.
+import test_tabs { BrowserTab, css }
+import server/scenarios { TestClient, wait }
+import ./catalog { add_to }
+import ./changes { log_change }
+import ./incidents { end_incident, open_incident }
+import ./main { play }
+import ./people { engineer }
+
+pub const storm = 1
+pub const fire = 2
+
+// Two engineers, and the ids of four settings.
+pub data Scada {
+  ann: TestClient,
+  bo: TestClient,
+  deadband: Text,
+  horn: Text,
+  refresh: Text,
+  timeout: Text,
+}
+
+// Storm and Fire are open, and have changed nothing.
+pub fn new_scada() -> Scada {
+  ann = engineer("Ann")
+  for title in ["Storm", "Fire"] { _ = open_incident(ann, title) }
+  Scada {
+    ann,
+    bo: engineer("Bo"),
+    deadband: add_to("SCADA", "Deadband", "1", unit: "%"),
+    horn: add_to("SCADA", "Horn", "On"),
+    refresh: add_to("SCADA", "Refresh", "10", unit: "s", instructions: "Console 1"),
+    timeout: add_to("SCADA", "Timeout", "30", unit: "s"),
+  }
+}
+
+fn shows_one(tab: BrowserTab, selector: Str, parts: [Str]) -> Bool {
+  tab.texts(css(selector)).count(text => parts.all(part => text.contains(part))) == 1
+}
+
+test "two settings with the same name can be told apart, in their warnings and in each list"
+    with scenarios, test_tabs {
+  play(() => {
+    Scada { ann, bo, refresh, .. } = new_scada()
+    in_ems = add_to("EMS", "Refresh", "10", unit: "s", instructions: "Console 7")
+    for id in [refresh, in_ems] { log_change(ann, storm, id, "5") }
+    end_incident(ann, storm)
+    tab = bo.open_tab("/")
+    log_change(ann, fire, refresh, "2")
+    log_change(ann, fire, in_ems, "60")
+    wait(15s)
+    expect shows_one(tab, ".overtaken", ["SCADA", "Console 1", "set it to 2 s"])
+    expect shows_one(tab, ".overtaken", ["EMS", "Console 7", "set it to 60 s"])
+
+    for (address, rows) in [
+      ("/", ".incident-card li"),
+      ("/incidents/{fire}", ".changes li"),
+      ("/incidents/{fire}", ".history li"),
+      ("/log", "tbody tr"),
+    ] {
+      tab.visit(address)
+      expect shows_one(tab, rows, ["Refresh", "SCADA", "2 s"])
+      expect shows_one(tab, rows, ["Refresh", "EMS", "60 s"])
+    }
+  })
+}
