@@ -1,8 +1,11 @@
 // The warning that takes the place of a step that has been overtaken or edited.
 import test_tabs { BrowserTab, css }
 import server/scenarios { TestClient, wait }
-import ./catalog { add_to }
+import ./account { signed_in }
+import ./busy_night
+import ./catalog { add_to, edit_details, set_normal_to }
 import ./changes { log_change }
+import ./holds { hand, release_from }
 import ./incidents { end_incident, open_incident }
 import ./main { play }
 import ./people { engineer }
@@ -62,5 +65,42 @@ test "two settings with the same name can be told apart, in their warnings and i
       expect shows_one(tab, rows, ["Refresh", "SCADA", "2 s"])
       expect shows_one(tab, rows, ["Refresh", "EMS", "60 s"])
     }
+  })
+}
+
+// A setting's own screen is left out, since its heading has the system.
+test "on every screen, each row that names a setting shows its system" with scenarios, test_tabs {
+  play(() => {
+    priya = busy_night.set_up()
+    tab = priya.open_tab(
+      each(
+        "/",
+        "/incidents/1",
+        "/incidents/2",
+        "/incidents/3",
+        "/incidents/4",
+        "/settings",
+        "/log?page_size=50",
+      )
+    )
+
+    // These overtake a step in each checklist, and add more kinds of row.
+    [horn, _, callbacks, map, estimates, deadband, refresh] =
+      priya.send(Server.catalog.list()) else never
+    set_normal_to(horn.id, "Quiet")
+    edit_details(deadband.id, details => { details.instructions = "Console 3" })
+    log_change(priya, 4, refresh.id, "1")
+    release_from(priya, 2, estimates.id)
+    hand(priya, 4, 2, callbacks.id)
+    signed_in("admin").send(Server.changes.withdraw(map.id, 2))
+    wait(15s)
+
+    rows = tab.texts(css("main li, main tr"))
+    for setting in priya.send(Server.catalog.list()) {
+      expect rows.filter(row => row.contains(setting.name) and not row.contains(setting.system))
+        == []
+    }
+
+    expect rows.any(row => row.contains(map.name) or row.contains(horn.name))
   })
 }
