@@ -79,6 +79,7 @@ Nobody else sees anything. People get an account only by being invited.
 - Every incident that has ever held a change lists and counts it, with the incidents that it has passed through, and has its setting in its plan. Withdrawn and released changes aren't handed over.
 - A setting whose confirmation was withdrawn still shows the confirmed value as "Set to", and is marked as to restore.
 - A step on an engineer's screen never changes unannounced, even if they end its incident themselves. If it's overtaken, or its setting's name, system or instructions are edited, a warning takes its place until they've read it. A handover doesn't overtake it, and only changes which incident it names.
+- A warning gives the system that its step did, and the setting's present instructions. Every other list of settings, changes or log entries shows the system too, except on that setting's own screen.
 - Below a list of steps, engineers and supervisors get a "Confirm all" button for each system that has two or more still to confirm, including retired settings and those in doubt. Systems whose names are the same by rule 31 count as one. It asks once, and the steps keep their order and their own buttons.
 - "Confirm all" is for the steps that it counted when it was pressed. One that's listed while it's asking is left out. If one of its own is overtaken, edited or confirmed by someone else meanwhile, nothing is confirmed, and the person is told why.
 - When a confirmation is withdrawn, the tick on its author's screen says so, and the setting is listed afresh. Anyone else who had that step gets the warning.

@@ -93,7 +93,8 @@ td .wording .value { max-width: 12rem; white-space: normal }
 .incident-card { display: grid; align-content: start; gap: .75rem }
 .incident-card ul { display: grid; gap: .375rem; margin: 0; padding: 0; list-style: none }
 .incident-card li { display: flex; flex-wrap: wrap; align-items: center; gap: .5rem }
-.incident-card li > a { flex: 1 1 9rem }
+.incident-card li > div { flex: 1 1 9rem; min-width: 0; overflow-wrap: anywhere }
+.incident-card li .muted { display: inline-block }
 .incident-card a { color: inherit; text-decoration: none }
 .incident-card a:hover { text-decoration: underline }
 

@@ -101,6 +101,6 @@ test "on every screen, each row that names a setting shows its system" with scen
         == []
     }
 
-    expect rows.any(row => row.contains(map.name) or row.contains(horn.name))
+    expect rows.any(row => row.contains(refresh.name))
   })
 }

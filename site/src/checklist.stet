@@ -252,13 +252,13 @@ view Watch(id: Text, on.change: Standing) {
 
 view Overtaken(shown: Standing, now: Standing) {
   <div role="alert">
-    <strong>"{shown.name} has changed since this screen was loaded."</strong>
+    <strong>"{shown.name} in {shown.system} has changed since this screen was loaded."</strong>
     if has_moved(shown, now) {
       <p>
         "It's now listed as {now.name}, in {now.system}. Check that you went to the right place."
       </p>
-      if not now.instructions.is_blank() { <p class="note">{now.instructions}</p> }
     }
+    if not now.instructions.is_blank() { <p class="note">{now.instructions}</p> }
     <p>
       if now.proper == shown.proper {
         "It should still be "

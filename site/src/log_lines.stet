@@ -14,6 +14,7 @@ pub view History(lines: List<Line>, search: Str, is_for_setting: Bool) {
             <KindBadge kind={line.kind}/> " "
             {subject(line, is_for_setting)}
             <small>
+              if not is_for_setting and line.setting is some(setting) { "{setting.system} · " }
               "{line.signed.by}, " <When at={line.signed.at}/>
               // An incident's screen has each change's reason in its list of changes.
               if (is_for_setting or line.kind is not :changed) and not line.note.is_blank() {

@@ -55,7 +55,8 @@ view Cell(line: Line, field: Str) {
     "when" => <When at={line.signed.at}/>
     "kind" => <KindBadge kind={line.kind}/>
     "setting" => if line.setting is some(setting) {
-      <a href="/settings/{setting.id}" title={setting.system}>{setting.name}</a>
+      <a href="/settings/{setting.id}">{setting.name}</a>
+      <small class="hint">{setting.system}</small>
     }
     "values" => if line.kind is :retitled | :renamed | :moved | :person_renamed {
       // Values are cut short here, which could hide the very part of a name that was edited.

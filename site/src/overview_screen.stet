@@ -106,7 +106,10 @@ view IncidentCard(incident: Summary, needed: List<Standing>) {
     <ul>
       for setting in needed {
         <li>
-          <a href="/settings/{setting.id}">{setting.name}</a>
+          <div>
+            <a href="/settings/{setting.id}">{setting.name}</a> " "
+            <span class="muted">{setting.system}</span>
+          </div>
           if setting.status is :due { <span class="badge warning">"Not set yet"</span> }
           <Value of={setting.proper}/>
         </li>
