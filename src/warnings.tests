@@ -3,12 +3,13 @@ import test_tabs { BrowserTab, css }
 import server/scenarios { TestClient, wait }
 import ./account { signed_in }
 import ./busy_night
-import ./catalog { add_to, edit_details, set_normal_to }
+import ./catalog { add_to, edit_details, set_normal_to, standing_of }
 import ./changes { log_change }
 import ./holds { hand, release_from }
 import ./incidents { end_incident, open_incident }
 import ./main { play }
 import ./people { engineer }
+import ./restoring { put_back }
 
 pub const storm = 1
 pub const fire = 2
@@ -102,5 +103,72 @@ test "on every screen, each row that names a setting shows its system" with scen
     }
 
     expect rows.any(row => row.contains(refresh.name))
+  })
+}
+
+// ## A warning stays until it's read
+
+// Storm has ended, and left everything but the horn changed.
+pub fn after_storm() -> Scada {
+  scada = new_scada()
+  for (id, value) in [(scada.deadband, "2"), (scada.refresh, "5"), (scada.timeout, "60")] {
+    log_change(scada.ann, storm, id, value)
+  }
+
+  end_incident(scada.ann, storm)
+  scada
+}
+
+test "a colleague's confirmation ticks an unchanged step, but doesn't replace a warning"
+    with scenarios, test_tabs {
+  play(() => {
+    Scada { ann, bo, deadband, refresh, timeout, .. } = after_storm()
+    (tab, is_hidden) = (bo.open_tab("/"), each(false, true))
+    if is_hidden { tab.hide() }
+    edit_details(refresh, details => {
+      details.system = "EMS"
+      details.instructions = "Console 9"
+    })
+
+    log_change(ann, fire, timeout, "2")
+    end_incident(ann, fire)
+    wait(15s)
+    for id in [deadband, refresh, timeout] { put_back(ann, id) }
+    wait(15s)
+    if is_hidden { tab.show() }
+    wait(15s)
+
+    expect tab.texts(css(".done .step-title > a")) == ["Deadband"]
+    expect shows_one(tab, ".overtaken", ["now listed as Refresh, in EMS", "Console 9"])
+    tab.click("Got it, for Refresh")
+    wait(1h)
+    expect tab.texts(css(".overtaken [role=alert]")) == [
+      "Timeout in SCADA has changed since this screen was loaded. It should still be 30 s, but check that it really is.",
+    ]
+    tab.click("Got it, for Timeout")
+    expect tab.count(css(".steps > li")) == 1
+  })
+}
+
+test "my own confirmation doesn't hide an edit that was made before it was saved"
+    with scenarios, test_tabs {
+  play(() => {
+    Scada { bo, refresh, .. } = after_storm()
+    tab = bo.open_tab("/")
+    tab.set_network(each(:late_request(5s), :offline))
+    if each(false, true) {
+      tab.click("Confirm that Refresh is set to 10 s")
+    } else {
+      tab.click("Confirm all 3 in SCADA")
+      tab.click("Yes, confirm them")
+    }
+
+    edit_details(refresh, details => { details.instructions = "Console 9" })
+    wait(6s)
+    tab.set_network(:ok)
+    wait(1m)
+    expect standing_of(bo, refresh).status is :normal
+    expect shows_one(tab, ".overtaken", ["Refresh", "Console 9"])
+      and tab.count(css(".overtaken")) == 1
   })
 }
