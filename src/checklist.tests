@@ -1,5 +1,6 @@
 // Ann reads a step and goes to the console. Whatever happens meanwhile, on whichever screen, she
-// must come back to that same step, to a tick that's true, or to a warning with the right value.
+// must come back to a warning with the right value if it was ever overtaken or edited, and
+// otherwise to that same step or to a tick that's true.
 import test_tabs { BrowserTab, css }
 import server/scenarios { TestClient, wait }
 import ./account { signed_in }
@@ -27,7 +28,7 @@ type Event =
   | release(IncidentId)
   | undo_release(IncidentId)
   | hand_over(IncidentId, IncidentId)
-  | correct(Detail)
+  | correct(Detail)      // A second one puts it back as it was.
   | press_end_or_reopen  // Ann does this herself, if her screen has the button.
 
 // The storm is open and needs the refresh low, and the flood has left it high. The fire never
@@ -61,9 +62,13 @@ fn cause(client: TestClient, tab: BrowserTab, id: Str, event: Event) {
     :undo_release(incident) => undo_latest(client, incident, id)
     :hand_over(giver, receiver) => hand(client, giver, receiver, id)
     :correct(detail) => edit_details(id, details => match detail {
-      :name => details.name = "Zoom"
-      :system => details.system = "EMS"
-      :instructions => details.instructions = "Console 9"
+      :name => details.name = if details.name == "Zoom" { "Refresh" } else { "Zoom" }
+      :system => details.system = if details.system == "EMS" { "SCADA" } else { "EMS" }
+      :instructions => details.instructions = if details.instructions == "" {
+        "Console 9"
+      } else {
+        ""
+      }
     })
     :press_end_or_reopen => {
       is_open = tab.is_visible("End incident")
@@ -78,15 +83,24 @@ fn directions(setting: Standing) -> [Text; 4] {
   [setting.name, setting.system, setting.instructions, setting.proper]
 }
 
-fn expect_no_surprise(tab: BrowserTab, heading: Str, first: Standing, now: Standing) {
+// What Ann's step should look like. Once it's a warning, it stays one, since she never reads it.
+type Look = step | tick | warning
+
+fn look_after(look: Look, first: Standing, now: Standing) -> Look {
+  if look is :warning or directions(now) != directions(first) { return :warning }
+  if now.status is not :due { return :tick }
+  if look is :tick { :warning } else { :step }
+}
+
+fn expect_look(tab: BrowserTab, heading: Str, look: Look, first: Standing, now: Standing) {
   row = "section[aria-label='{heading}'] li:first-child"
-  if tab.count(css("{row}.overtaken")) == 1 {
-    expect tab.texts(css("{row} .value")).first() == now.proper
-  } else if tab.count(css("{row}.done")) == 1 {
-    expect now.status is not :due and now.actual == first.proper
-  } else {
-    expect tab.texts(css("{row} .value")) == [first.actual, first.proper]
-    expect now.status is :due and directions(now) == directions(first)
+  match look {
+    :warning => {
+      expect tab.texts(css("{row}.overtaken .value")).first() == now.proper
+      expect directions(now).all(it => it.is_empty() or tab.has_text(css(row), it))
+    }
+    :tick => expect tab.texts(css("{row}.done .value")) == [first.proper]
+    :step => expect tab.texts(css("{row}:not(.overtaken) .value")) == [first.actual, first.proper]
   }
 }
 
@@ -110,12 +124,23 @@ test "a step never changes or vanishes unannounced" (screen: Screen, events: [Ev
     id = set_up(other)
     first = standing_of(ann, id)
     tab = ann.open_tab(address_of(screen, id))
+    is_hidden = each(false, true)
+    if is_hidden { tab.hide() }
     heading = if screen is :fire { "Leftovers from other incidents" } else { "To restore" }
-    for event in events {
+    var look = Look.step
+
+    // Someone always ends by confirming it, which mustn't hide a warning.
+    for event in events[..] + [Event.confirm] {
+      if is_hidden and event is :press_end_or_reopen { continue }
       _ = cause(other, tab, id, event) catch error { expect error.kind is :invalid }
       wait(15s)
-      expect_no_surprise(tab, heading, first, standing_of(ann, id))
+      look = look_after(look, first, standing_of(ann, id))
+      if not is_hidden { expect_look(tab, heading, look, first, standing_of(ann, id)) }
     }
+
+    if is_hidden { tab.show() }
+    wait(15s)
+    expect_look(tab, heading, look, first, standing_of(ann, id))
   })
 }
 
