@@ -58,9 +58,12 @@ Nobody else sees anything. People get an account only by being invited.
 28. It changes no setting that's in another system, or that isn't in that list. It's refused if one of its settings has since been moved to another system.
 29. Each setting is confirmed just as it would be by itself, and can be withdrawn by itself. The entries are in the list's order, with the same person and time.
 
+### Warnings and new steps
+30. A warning names its setting's system, and stays until it's read. That holds even if the setting has since been confirmed, what overtook the step has been put back, or the tab was hidden. It gives the present proper value.
+
 ### What's typed
-30. Tidying a value never changes how much a number is.
-31. No setting is added, renamed or moved so that it has the name of another in its system. When settings' names, systems or incidents' titles are compared, case is ignored, any run of spaces of any kind counts as one, and invisible characters count as nothing.
+31. Tidying a value never changes how much a number is.
+32. No setting is added, renamed or moved so that it has the name of another in its system. When settings' names, systems or incidents' titles are compared, case is ignored, any run of spaces of any kind counts as one, and invisible characters count as nothing.
 
 ## Other rules that a user would notice
 - A new setting is taken to be at its normal value.
@@ -79,8 +82,10 @@ Nobody else sees anything. People get an account only by being invited.
 - Every incident that has ever held a change lists and counts it, with the incidents that it has passed through, and has its setting in its plan. Withdrawn and released changes aren't handed over.
 - A setting whose confirmation was withdrawn still shows the confirmed value as "Set to", and is marked as to restore.
 - A step on an engineer's screen never changes unannounced, even if they end its incident themselves. If it's overtaken, or its setting's name, system or instructions are edited, a warning takes its place until they've read it. A handover doesn't overtake it, and only changes which incident it names.
+- Someone else's confirmation of an unchanged step ticks it, and so does a change that's logged at its value. It's still warned of if it's then overtaken or edited, or the setting is due again.
+- An edit that hasn't reached a screen doesn't stop a confirmation from it. The person then gets the warning in place of their tick.
 - A warning gives the system that its step did, and the setting's present instructions. Every other list of settings, changes or log entries shows the system too, except on that setting's own screen.
-- Below a list of steps, engineers and supervisors get a "Confirm all" button for each system that has two or more still to confirm, including retired settings and those in doubt. Systems whose names are the same by rule 31 count as one. It asks once, and the steps keep their order and their own buttons.
+- Below a list of steps, engineers and supervisors get a "Confirm all" button for each system that has two or more still to confirm, including retired settings and those in doubt. Systems whose names are the same by rule 32 count as one. It asks once, and the steps keep their order and their own buttons.
 - "Confirm all" is for the steps that it counted when it was pressed. One that's listed while it's asking is left out. If one of its own is overtaken, edited or confirmed by someone else meanwhile, nothing is confirmed, and the person is told why.
 - When a confirmation is withdrawn, the tick on its author's screen says so, and the setting is listed afresh. Anyone else who had that step gets the warning.
 - Only supervisors change people's names, and the log shows the present name of each person, setting and incident.

@@ -12,6 +12,7 @@ import ./state { Confirmation, Entry, Setting, State }
 pub data Confirmed {
   setting_id: Text,
   revision: Int,
+  edition: Int,  // The setting's present one.
   setting_name: Text,
   value: Text,
   signed: Signature,
@@ -29,6 +30,7 @@ pub fn describe(db: State, user: User, id: Str, setting: Setting) -> Confirmed? 
   Confirmed {
     setting_id: id,
     revision: confirmation.revision,
+    edition: setting.edition,
     setting_name: setting.name,
     value: setting.actual,
     signed: account.signature(db, confirmation.made),

@@ -25,8 +25,9 @@ pub fn only_supervisors_rename(before: State, after: State, tx: Tx) -> Bool {
 pub fn only_supervisors_set_normals(before: State, after: State, tx: Tx) -> Bool {
   is_supervisor(tx) or after.settings.all_changes(before.settings, (_, was, now) => {
     (some(earlier), some(setting)) = (was, now) else return false
-    Setting { actual, stands_for, change_count, revision, confirmation, .. } = setting
-    setting == Setting { ..earlier, actual, stands_for, change_count, revision, confirmation }
+    Setting { actual, stands_for, change_count, revision, confirmation, edition, .. } = setting
+    setting
+      == Setting { ..earlier, actual, stands_for, change_count, revision, confirmation, edition }
   })
 }
 
@@ -135,6 +136,19 @@ pub fn revisions_follow_values(before: State, after: State) -> Bool {
     is_same = now.actual == was.actual
       and proper.of(after, id, now).value == proper.of(before, id, was).value
     now.revision > was.revision or (is_same and now.revision == was.revision)
+  })
+}
+
+// A screen warns of a step just if its setting has a new edition. So that's never missed, however
+// much has happened since, and never comes of the step merely being done.
+pub fn editions_follow_steps(before: State, after: State) -> Bool {
+  before.settings.all().keys().all(id => {
+    (some(was), some(now)) = (before.settings.get(id), after.settings.get(id)) else return true
+    told = proper.of(before, id, was).value
+    is_same = (now.name, now.system, now.instructions) == (was.name, was.system, was.instructions)
+      and proper.of(after, id, now).value == told
+      and (proper.is_at(after, id, now, told) or not proper.is_at(before, id, was, told))
+    if is_same { now.edition == was.edition } else { now.edition > was.edition }
   })
 }
 

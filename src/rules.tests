@@ -227,6 +227,25 @@ test "so does a new proper value" {
   expect revisions_follow_values(sample_state(), after)
 }
 
+test "a step that's edited or overtaken gets a new edition, and one that's only done doesn't" {
+  (before, happening) = (confirmed_state(), each("edited", "overtaken", "withdrawn"))
+  var after = copy before
+  match happening {
+    "edited" => edit_refresh(edit after, setting => { setting.instructions = "Console 9" })
+    "overtaken" => after.incidents.put(flood, Incident { title: "Flood", opened: by_ann })
+    else => _ = take_back(edit after)
+  }
+
+  expect not editions_follow_steps(before, after)
+  revisions.follow_proper_values(before, edit after)
+  expect editions_follow_steps(before, after)
+
+  var done = confirmed_state()
+  expect editions_follow_steps(sample_state(), done)
+  edit_refresh(edit done, setting => { setting.edition += 1 })
+  expect not editions_follow_steps(sample_state(), done)
+}
+
 fn add_change(edit db: State, number: Int, change: Change) {
   db.changes.insert(("refresh", number), change)
   edit_refresh(edit db, setting => { setting.change_count += 1 })

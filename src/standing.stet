@@ -39,6 +39,7 @@ pub data Standing {
   cause: Cause?,
   has_withdrawn_confirmation: Bool,
   step: Step,
+  edition: Int,
 }
 
 pub Standing is fields.Fields
@@ -89,6 +90,7 @@ pub fn of(db: State, id: Str, setting: Setting) -> Standing {
     cause: cause_of(db, id, setting, wanted),
     has_withdrawn_confirmation: setting.has_withdrawn_confirmation(),
     step: Step { setting_id: id, value: wanted.value, revision: setting.revision },
+    edition: setting.edition,
     needed_by: wanted.change.map(
       number => incident_name(db, change_of(db, id, number).incident_id)
     ),
@@ -188,6 +190,7 @@ spec fn describes(db: State, shown: Standing, setting: Setting) -> Bool {
     cause,
     has_withdrawn_confirmation,
     step,
+    edition,
   } = shown
 
   wanted = proper.of(db, id, setting)
@@ -196,6 +199,7 @@ spec fn describes(db: State, shown: Standing, setting: Setting) -> Bool {
     and system_key == spelling.key(setting.system)
     and (actual, value, normal) == (setting.actual, wanted.value, setting.normal)
     and step == Step { setting_id: id, value: wanted.value, revision: setting.revision }
+    and edition == setting.edition
     and (status is :due) == proper.is_due(db, id, setting)
     and match status {
       :due => true

@@ -42,7 +42,12 @@ pub data Setting {
   change_count: Size = 0,
   revision: Int = 1,  // This goes up whenever its actual or its proper value changes.
   confirmation: Confirmation? = none,  // Its latest, unless a change has been logged since.
+  // This goes up whenever its step is overtaken or edited, but not when that's done.
+  edition: Int = 1,
 }
+
+// What tells an engineer which setting to go to.
+pub fn Setting.directions(self) -> (Text, Text, Text) { (@name, @system, @instructions) }
 
 // Someone's word that they had put a setting back.
 pub data Confirmation {
@@ -234,6 +239,9 @@ pub State is saved_state.Stored {
       rules.revisions_follow_values(before, after),
     )
     proved require kept_revisions
+
+    // This isn't checked as well, since it would go over every setting's history once more.
+    proved require rules.editions_follow_steps(before, after)
 
     kept_logging = tx.keeps_rule(
       "a new change is the newest, for an open incident, in its author's name",

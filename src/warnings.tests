@@ -10,6 +10,7 @@ import ./incidents { end_incident, open_incident }
 import ./main { play }
 import ./people { engineer }
 import ./restoring { put_back }
+import ./overview
 
 pub const storm = 1
 pub const fire = 2
@@ -170,5 +171,35 @@ test "my own confirmation doesn't hide an edit that was made before it was saved
     expect standing_of(bo, refresh).status is :normal
     expect shows_one(tab, ".overtaken", ["Refresh", "Console 9"])
       and tab.count(css(".overtaken")) == 1
+  })
+}
+
+test "a warning doesn't turn back into its step while its setting is being fetched"
+    with scenarios, test_tabs {
+  play(() => {
+    Scada { ann, bo, refresh, .. } = after_storm()
+    tab = bo.open_tab("/")
+    edit_details(refresh, details => { details.name = "Zoom" })
+    wait(15s)
+    tab.set_network(:late_reply(5s), only: "/_calls/catalog/one")
+    put_back(ann, refresh)
+    expect scenarios.consistently(15s, () => tab.count(css(".overtaken")) == 1)
+  })
+}
+
+test "an edit that's put back while Confirm all is asking still stops it"
+    with scenarios, test_tabs {
+  play(() => {
+    Scada { bo, refresh, .. } = after_storm()
+    tab = bo.open_tab("/")
+    tab.click("Confirm all 3 in SCADA")
+    for place in ["Console 9", "Console 1"] {
+      edit_details(refresh, details => { details.instructions = place })
+    }
+
+    wait(15s)
+    tab.click("Yes, confirm them")
+    expect tab.has_text(css("dialog"), "That wasn't confirmed. Refresh has been edited")
+    expect bo.send(Server.overview.get()).due.size == 3
   })
 }

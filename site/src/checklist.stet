@@ -27,12 +27,12 @@ pub view Checklist(heading: Str, due: List<Standing>, may_work: Bool, empty: Str
   live latest = Server.confirmations.latest()
   live is_empty = if may_work { @items.is_empty() } else { due.is_empty() }
 
-  // Once a setting has left the list, only the server knows what became of it.
-  var fetched = Map<Int, Standing>()  // by item number
+  // Once a setting has left the list, this has it as it last was, until its row has fetched it.
+  var last_known = Map<Text, Standing>()
   live listed = Map.of(due, setting => (setting.id, setting))
 
   fn now_of(item: Item) -> Standing {
-    @listed.get(item.shown.id) else @fetched.get(item.number) else item.shown
+    @listed.get(item.shown.id) else @last_known.get(item.shown.id) else item.shown
   }
 
   // An overtaken step is left out until its warning has been read.
@@ -54,15 +54,27 @@ pub view Checklist(heading: Str, due: List<Standing>, may_work: Bool, empty: Str
     }
   }
 
-  fn tick(step: Step) {
+  task remember_listed {
+    restart on @listed
+
+    for id, setting in @listed { @last_known[id] = setting }
+  }
+
+  // The server accepts a step that has only been edited, and a tick would hide the warning for
+  // that.
+  fn tick(steps: [Step]) {
+    editions = Map.of(@latest else [], it => (it.setting_id, it.edition))
+    confirmed = Set.of(steps)
     for edit item in @items {
-      if item.shown.step == step { item.is_confirmed = true }
+      if not confirmed.has(item.shown.step) { continue }
+      edition = editions.get(item.shown.id) else now_of(item).edition
+      if edition == item.shown.edition { item.is_confirmed = true }
     }
   }
 
   fn confirm_all(batch: Batch) {
-    // The server would accept a renamed setting's step, and its tick would hide an unread warning.
-    if batch.items.first_where(item => has_moved(item.shown, now_of(item))) is some(edited) {
+    // The server refuses a step that's overtaken in any other way, and says why.
+    if batch.items.first_where(item => is_only_edited(item, now_of(item))) is some(edited) {
       fail calls.invalid(
         "That wasn't confirmed. {edited.shown.name} has been edited since this screen was loaded."
       )
@@ -70,7 +82,7 @@ pub view Checklist(heading: Str, due: List<Standing>, may_work: Bool, empty: Str
 
     steps = batch.items.map(item => item.shown.step)
     await Server.restoring.confirm_all(batch.system, steps)
-    for step in steps { tick(step) }
+    tick(steps)
     @asked = none
   }
 
@@ -98,10 +110,9 @@ pub view Checklist(heading: Str, due: List<Standing>, may_work: Bool, empty: Str
               now={now_of(item)}
               is_listed={@listed.has(item.shown.id)}
               latest={(@latest else []).first_where(it => it.setting_id == item.shown.id)}
-              on.confirm={tick(item.shown.step)}
+              on.confirm={tick([item.shown.step])}
               on.catch_up={catch_up(item.number, value)}
-              on.fetch={@fetched[item.number] = value}
-              on.listed={_ = @fetched.swap_remove(item.number)}
+              on.fetch={@last_known[item.shown.id] = value}
             />
           }
         } else {
@@ -159,11 +170,14 @@ fn has_moved(shown: Standing, now: Standing) -> Bool {
 // If it was someone else who did it, this person may still be on their way to do it too. So the
 // step goes on being watched, and they're warned if it changes again.
 fn is_ticked(item: Item, now: Standing) -> Bool {
-  item.is_confirmed or (now.status is not :due and now.actual == item.shown.proper)
+  item.is_confirmed or (now.status is not :due and not is_overtaken(item, now))
 }
 
-fn is_overtaken(item: Item, now: Standing) -> Bool {
-  now.step != item.shown.step or has_moved(item.shown, now)
+// The server counts this, so it stays true whatever happens next, and a hidden tab misses nothing.
+fn is_overtaken(item: Item, now: Standing) -> Bool { now.edition != item.shown.edition }
+
+fn is_only_edited(item: Item, now: Standing) -> Bool {
+  is_overtaken(item, now) and now.step == item.shown.step
 }
 
 view Row(
@@ -174,7 +188,6 @@ view Row(
   on.confirm,
   on.catch_up: Standing,
   on.fetch: Standing,
-  on.listed,
 ) {
   // The confirmation behind the tick. One that this person made may no longer be the latest.
   live confirmed = if not item.is_confirmed or latest?.revision == item.shown.step.revision {
@@ -190,12 +203,6 @@ view Row(
     run while item.is_confirmed and @confirmed?.is_withdrawn == true
 
     @is_withdrawn = true
-  }
-
-  task forget_when_listed {
-    run while is_listed
-
-    on.listed()
   }
 
   if @is_withdrawn {
@@ -263,7 +270,7 @@ view Overtaken(shown: Standing, now: Standing) {
       if now.proper == shown.proper {
         "It should still be "
         <Value of={now.proper}/>
-        ", but check that it really is before you confirm."
+        ", but check that it really is{if now.status is :due { " before you confirm" } else { "" }}."
       } else {
         "It should now be " <Value of={now.proper}/>
         if now.needed_by is some(incident) { " for {incident.title}" }
