@@ -1,0 +1,84 @@
+// Steps that join a list after its screen was loaded.
+import test_tabs { BrowserTab, css }
+import extra/data_table { Query }
+import server/scenarios { TestClient, wait }
+import ./catalog { standing_of }
+import ./changes { log_change }
+import ./history
+import ./incidents { end_incident }
+import ./main { play }
+import ./restoring { put_back }
+import ./warnings { Scada, after_storm, fire, new_scada, storm }
+
+fn offered(tab: BrowserTab) -> List<Text> { tab.texts(css("main button", showing: "Confirm all")) }
+
+fn marked_new(tab: BrowserTab) -> List<Text> { tab.texts(css(".steps > .new .step-title > a")) }
+
+fn confirm_all(tab: BrowserTab, count: Int) {
+  tab.click("Confirm all {count} in SCADA")
+  tab.click("Yes, confirm them")
+}
+
+fn restored_by_bo(client: TestClient) -> List<Text> {
+  lines = client.send(Server.history.search(Query { filter: "kind:restored", page_size: 200 })).rows
+  lines.reversed().filter(it => it.signed.by == "Bo").filter_map(it => it.setting?.name)
+}
+
+test "Confirm all leaves out a step that was listed while I was away" with scenarios, test_tabs {
+  play(() => {
+    Scada { ann, bo, deadband, horn, .. } = after_storm()
+    log_change(ann, fire, horn, "Off")
+    tab = bo.open_tab("/")
+    expect offered(tab) == ["Confirm all 3 in SCADA"]
+    put_back(ann, deadband)
+    end_incident(ann, fire)
+    wait(15s)
+    expect offered(tab) == ["Confirm all 2 in SCADA"]
+    expect tab.texts(css(".steps .step-title > a")).last() == "Horn" and marked_new(tab) == ["Horn"]
+    expect tab.texts(css(".steps .badge")) == ["New"]
+
+    confirm_all(tab, 2)
+    expect restored_by_bo(ann) == ["Refresh", "Timeout"]
+    expect standing_of(ann, horn).cause is some(:leftover(left)) and left.incident.id == fire
+    tab.click("Confirm that Horn is set to On")
+    expect standing_of(ann, horn).status is :normal
+    expect marked_new(tab).is_empty() and not tab.screen().contains("Acknowledge")
+  })
+}
+
+// Storm has changed Refresh and Timeout, and Fire the other two. Both are open.
+fn during_both() -> Scada {
+  scada = new_scada()
+  log_change(scada.ann, storm, scada.refresh, "5")
+  log_change(scada.ann, storm, scada.timeout, "60")
+  log_change(scada.ann, fire, scada.deadband, "2")
+  log_change(scada.ann, fire, scada.horn, "Off")
+  scada
+}
+
+fn press_end(tab: BrowserTab) {
+  tab.click("End incident")
+  tab.click("End it")
+}
+
+test "an ending's steps are new on every screen but the one where it was done"
+    with scenarios, test_tabs {
+  play(() => {
+    Scada { ann, bo, .. } = during_both()
+    (watching, own) = (ann.open_tab("/"), bo.open_tab("/incidents/{storm}"))
+    second_tab = bo.open_tab("/incidents/{storm}")
+    press_end(own)
+    expect offered(own) == ["Confirm all 2 in SCADA"] and marked_new(own).is_empty()
+
+    own.visit("/incidents/{fire}")
+    press_end(own)
+    expect offered(own) == ["Confirm all 2 in SCADA", "Confirm all 2 in SCADA"]
+    wait(15s)
+    for tab in [watching, second_tab] {
+      expect marked_new(tab).size == 4 and offered(tab).is_empty()
+    }
+
+    if each(false, true) { watching.reload() } else { watching.click("Acknowledge 4 new steps") }
+    expect offered(watching) == ["Confirm all 4 in SCADA"] and marked_new(watching).is_empty()
+  })
+}
