@@ -14,11 +14,11 @@ import ./people { engineer }
 import ./restoring { put_back }
 import ./standing { Leftover, Standing }
 
-type IncidentId = Int where 1 <= it <= 3
-type Level = low | usual | high
-type Detail = name | system | instructions
+pub type IncidentId = Int where 1 <= it <= 3
+pub type Level = low | usual | high
+pub type Detail = name | system | instructions
 
-type Event =
+pub type Event =
   | log(IncidentId, Level)
   | end_or_reopen(IncidentId)
   | set_normal(Level)
@@ -42,7 +42,7 @@ fn set_up(client: TestClient) -> Text {
   id
 }
 
-fn cause(client: TestClient, tab: BrowserTab, id: Str, event: Event) {
+pub fn cause(client: TestClient, tab: BrowserTab, id: Str, event: Event) {
   match event {
     :log(incident, level) => log_change(client, incident, id, level.name)
     :end_or_reopen(incident) => if end_incident(client, incident) fails _ {
@@ -79,7 +79,7 @@ fn cause(client: TestClient, tab: BrowserTab, id: Str, event: Event) {
   }
 }
 
-fn directions(setting: Standing) -> [Text; 4] {
+pub fn directions(setting: Standing) -> [Text; 4] {
   [setting.name, setting.system, setting.instructions, setting.proper]
 }
 

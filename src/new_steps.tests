@@ -2,13 +2,16 @@
 import test_tabs { BrowserTab, css }
 import extra/data_table { Query }
 import server/scenarios { TestClient, wait }
+import ./account { signed_in }
 import ./catalog { standing_of }
 import ./changes { log_change }
+import ./checklist { Event, cause, directions }
 import ./history
-import ./incidents { end_incident }
+import ./incidents { end_incident, open_incident }
 import ./main { play }
 import ./restoring { put_back }
 import ./warnings { Scada, after_storm, fire, new_scada, storm }
+import ./overview
 
 fn offered(tab: BrowserTab) -> List<Text> { tab.texts(css("main button", showing: "Confirm all")) }
 
@@ -80,5 +83,53 @@ test "an ending's steps are new on every screen but the one where it was done"
 
     if each(false, true) { watching.reload() } else { watching.click("Acknowledge 4 new steps") }
     expect offered(watching) == ["Confirm all 4 in SCADA"] and marked_new(watching).is_empty()
+  })
+}
+
+// ## Whatever happens while Bo is away
+
+type Which = Int where 0 <= it <= 3
+
+fn press_each_confirm_all(tab: BrowserTab) {
+  while offered(tab).first() is some(label) {
+    list = if tab.count(css("[aria-label='To restore'] button", text: label)) == 1 {
+      "='To restore'"
+    } else {
+      "^=Leftovers"
+    }
+
+    tab.click(css("[aria-label{list}] button", text: label))
+    tab.click("Yes, confirm them")
+  }
+}
+
+test "Confirm all only confirms steps that have stayed as they were when the screen was loaded" (
+  is_overview: Bool,
+  is_hidden: Bool,
+  events: [(Which, Event); 8],
+) with scenarios, test_tabs {
+  set_time_limit(5m)
+  play(() => {
+    Scada { ann, bo, deadband, horn, refresh, timeout } = after_storm()
+    (other, ids) = (signed_in("admin"), [deadband, horn, refresh, timeout])
+    _ = open_incident(ann, "Repairs")
+    log_change(ann, fire, horn, "Off")
+    tab = bo.open_tab(if is_overview { "/" } else { "/incidents/{storm}" })
+    if is_hidden { tab.hide() }
+    var read = ann.send(Server.overview.get()).due
+    for (which, event) in events {
+      if event is :press_end_or_reopen { continue }
+      _ = cause(other, tab, ids[which], event) catch error { expect error.kind is :invalid }
+      wait(3s)
+      read.retain(first => {
+        now = standing_of(ann, first.id)
+        now.status is :due and directions(now) == directions(first)
+      })
+    }
+
+    if is_hidden { tab.show() }
+    wait(15s)
+    press_each_confirm_all(tab)
+    expect restored_by_bo(ann) == if read.size >= 2 { read.map(it => it.name) } else { [] }
   })
 }
