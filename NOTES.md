@@ -1,8 +1,7 @@
 # Notes
 
 ## Open questions
-- **Should "Confirm all" wait until every warning in its system has been read?** It doesn't. A step that a warning has replaced is left out, and isn't counted, until the person has pressed "Got it". So the button never confirms a value that they haven't seen (rule 3).
-- **Is a system's "first step" the first in the list, or the first that's still to confirm?** It's the first in the list, even if that's ticked, so that the button's spelling doesn't change as someone works.
+- **Should "Got it" acknowledge a step that's new as well as overtaken?** It doesn't, since the warning doesn't say that the step is new. The step comes back marked as new, and takes a second press.
 
 ## Rules that always hold
 
@@ -60,10 +59,11 @@ Nobody else sees anything. People get an account only by being invited.
 
 ### Warnings and new steps
 30. A warning names its setting's system, and stays until it's read. That holds even if the setting has since been confirmed, what overtook the step has been put back, or the tab was hidden. It gives the present proper value.
+31. "Confirm all" never confirms a step that was overtaken or is new, until the person has acknowledged that.
 
 ### What's typed
-31. Tidying a value never changes how much a number is.
-32. No setting is added, renamed or moved so that it has the name of another in its system. When settings' names, systems or incidents' titles are compared, case is ignored, any run of spaces of any kind counts as one, and invisible characters count as nothing.
+32. Tidying a value never changes how much a number is.
+33. No setting is added, renamed or moved so that it has the name of another in its system. When settings' names, systems or incidents' titles are compared, case is ignored, any run of spaces of any kind counts as one, and invisible characters count as nothing.
 
 ## Other rules that a user would notice
 - A new setting is taken to be at its normal value.
@@ -72,7 +72,7 @@ Nobody else sees anything. People get an account only by being invited.
 - A unit that begins with a digit or a point, which may be a comma, is only recognized after a space. With "1/min", "121" and "121 1/min" are saved as "121 1/min", and "121/min" as it was typed. A plain number always gets the unit, even one that's all digits.
 - A name or a value with nothing visible is refused, and that goes for a person's name too. Any other is saved with the spaces and invisible characters that are inside it.
 - Settings or open incidents that were saved with the same name go on working, and can be edited. A new name for one of them has to be free.
-- Settings and incidents are never deleted. A retired setting takes no new changes, but is still listed if it needs restoring.
+- Settings and incidents are never deleted. A setting can be retired while an incident holds it. A retired setting takes no new changes, but is still listed if it needs restoring.
 - An incident can't be opened, reopened or renamed with the title of one that's open.
 - Ending or reopening an incident is refused if someone has ended or reopened it, logged or withdrawn one of its changes, released a setting from it, undone a release, or handed a setting to or from it, since it was shown.
 - An incident can end before its settings are restored. Its screen shows them as they stand now, and not as they stood when it ended.
@@ -85,10 +85,11 @@ Nobody else sees anything. People get an account only by being invited.
 - Someone else's confirmation of an unchanged step ticks it, and so does a change that's logged at its value. It's still warned of if it's then overtaken or edited, or the setting is due again.
 - An edit that hasn't reached a screen doesn't stop a confirmation from it. The person then gets the warning in place of their tick.
 - A warning gives the system that its step did, and the setting's present instructions. Every other list of settings, changes or log entries shows the system too, except on that setting's own screen.
-- Below a list of steps, engineers and supervisors get a "Confirm all" button for each system that has two or more still to confirm, including retired settings and those in doubt. Systems whose names are the same by rule 32 count as one. It asks once, and the steps keep their order and their own buttons.
+- Below a list of steps, engineers and supervisors get a "Confirm all" button for each system that has two or more still to confirm, including retired settings and those in doubt. Systems whose names are the same by rule 33 count as one. It asks once, and the steps keep their order and their own buttons. The system is spelled as in its first step, even if that's ticked. The button doesn't wait for unread warnings, but leaves their steps out.
+- A step that joins an engineer's list after the screen was loaded is marked as new, even if it's their own doing, or the setting is listed afresh. The exception is a step that appears because they end an incident on that screen, including another incident's leftover. One press acknowledges all the new steps that a list shows, and their own Confirm buttons don't need that. Viewers get no marks.
 - "Confirm all" is for the steps that it counted when it was pressed. One that's listed while it's asking is left out. If one of its own is overtaken, edited or confirmed by someone else meanwhile, nothing is confirmed, and the person is told why.
 - When a confirmation is withdrawn, the tick on its author's screen says so, and the setting is listed afresh. Anyone else who had that step gets the warning.
-- Only supervisors change people's names, and the log shows the present name of each person, setting and incident.
+- Two people may share a name. Only supervisors change people's names, and the log shows the present name of each person, setting and incident.
 - A save that changes several of a setting's name, system and retirement has an entry for each. Edits to notes and instructions aren't logged, and nor is a save that changes nothing.
 - The overview's timeline covers at most a week. It has the incidents that are open, ended in that week, or still have leftovers. An incident's hatching starts when it let go of its oldest leftover, even if it's still open.
 - A release's entry shows the newest value that it released, and an undoing's or a handover's does likewise. In the download, a handover's incident reads "#1 Storm to #3 Repairs".

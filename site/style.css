@@ -59,8 +59,11 @@ td .wording .value { max-width: 12rem; white-space: normal }
 .steps > .withdrawn { --tone: var(--border) }
 .steps > .overtaken { --tone: var(--destructive); background: color-mix(in oklab, var(--tone) 8%, var(--card)) }
 .steps > .overtaken > :first-child { flex-basis: 100% }
-.steps + .row { margin-top: .75rem }
-.steps + .row > button { max-width: 100%; white-space: normal; overflow-wrap: anywhere; text-align: start }
+.steps > .new { border-color: var(--primary); border-inline-start-color: var(--tone) }
+.new-steps { display: flex; flex-wrap: wrap; align-items: center; gap: .5rem 1.25rem; padding: .75rem 1rem; border: 1px solid var(--primary); border-radius: var(--radius) }
+.new-steps > p { flex: 1 1 14rem; max-width: none; margin: 0 }
+.steps ~ .row, .new-steps { margin-top: .75rem }
+.steps ~ .row > button { max-width: 100%; white-space: normal; overflow-wrap: anywhere; text-align: start }
 .steps small { display: block; color: var(--muted-foreground) }
 .steps small a { color: inherit }
 .step-title > .muted { display: inline-block }

@@ -3,7 +3,7 @@ import test_tabs { BrowserTab, css }
 import extra/data_table { Query }
 import server/scenarios { TestClient, wait }
 import ./account { signed_in }
-import ./catalog { standing_of }
+import ./catalog { set_normal_to, standing_of }
 import ./changes { log_change }
 import ./checklist { Event, cause, directions }
 import ./history
@@ -83,6 +83,81 @@ test "an ending's steps are new on every screen but the one where it was done"
 
     if each(false, true) { watching.reload() } else { watching.click("Acknowledge 4 new steps") }
     expect offered(watching) == ["Confirm all 4 in SCADA"] and marked_new(watching).is_empty()
+  })
+}
+
+test "only my own ending's steps aren't new, however late its reply is" with scenarios, test_tabs {
+  play(() => {
+    Scada { ann, bo, .. } = during_both()
+    tab = bo.open_tab("/incidents/{storm}")
+    tab.click("End incident")
+    tab.set_network(each(:ok, :late_reply(10s), :lost_reply(1)), only: "/_calls/incidents/end")
+    tab.click("End it")
+    is_hidden = each(false, true)
+    if is_hidden { tab.hide() }
+    wait(100ms)
+    end_incident(ann, fire)
+    wait(1m)
+    if is_hidden { tab.show() }
+    wait(15s)
+    expect marked_new(tab) == ["Deadband", "Horn"] and offered(tab) == ["Confirm all 2 in SCADA"]
+  })
+}
+
+test "if someone else ends it first, its steps are new" with scenarios, test_tabs {
+  play(() => {
+    Scada { ann, bo, .. } = during_both()
+    tab = bo.open_tab("/incidents/{storm}")
+    tab.click("End incident")
+    tab.set_network(:late_request(5s), only: "/_calls/incidents/end")
+    tab.click("End it")
+    end_incident(ann, storm)
+    wait(15s)
+    expect marked_new(tab) == ["Refresh", "Timeout"] and offered(tab).is_empty()
+  })
+}
+
+test "my ending doesn't acknowledge a step that was already new, or one that's listed again"
+    with scenarios, test_tabs {
+  play(() => {
+    tab = during_both().bo.open_tab("/incidents/{storm}")
+    tab.click("Release Refresh from Storm")
+    tab.click("Release it")
+    press_end(tab)
+    expect marked_new(tab) == ["Refresh"]
+
+    tab.click("Confirm that Timeout is set to 30 s")
+    tab.click("Withdraw the confirmation that Timeout is set to 30 s")
+    tab.click("Withdraw it")
+    expect marked_new(tab) == ["Refresh", "Timeout"] and offered(tab).is_empty()
+  })
+}
+
+test "a press only acknowledges the new steps that its list shows" with scenarios, test_tabs {
+  play(() => {
+    Scada { ann, bo, timeout, .. } = during_both()
+    tab = bo.open_tab("/incidents/{storm}")
+    for incident in [storm, fire] { end_incident(ann, incident) }
+    wait(15s)
+    set_normal_to(timeout, "45")
+    wait(15s)
+    tab.click("Acknowledge 1 new step")
+    expect marked_new(tab) == ["Deadband", "Horn"]
+
+    tab.click("Got it, for Timeout")
+    expect marked_new(tab) == ["Timeout", "Deadband", "Horn"] and offered(tab).is_empty()
+  })
+}
+
+test "steps are new even if there were no settings when the screen was loaded"
+    with scenarios, test_tabs {
+  play(() => {
+    tab = signed_in("admin").open_tab("/")
+    tab.hide()
+    _ = after_storm()
+    tab.show()
+    wait(15s)
+    expect marked_new(tab).size == 3 and offered(tab).is_empty()
   })
 }
 

@@ -4,6 +4,7 @@
 // An engineer reads a step, walks to a console, and comes back later. So although the page follows
 // the server, a step is never changed or taken away unannounced. It stays as it was first drawn,
 // which is what gets confirmed, and if it has been overtaken they're told what to do about that.
+// One that's listed while they're away is marked as new, and isn't confirmed along with the rest.
 import calls
 import icons { Icon }
 import ../../src/restoring { Step }
@@ -14,13 +15,28 @@ import ./confirmation_parts { WithdrawButton }
 import ./parts { FormButtons, FormDialog, Value }
 import ./steps { Instruction, StepTitle, WithdrawnConfirmation }
 
-data Item { key number: Int, shown: Standing, is_confirmed: Bool = false }
+data Item {
+  key number: Int,
+  shown: Standing,
+  is_confirmed: Bool = false,
+  is_new: Bool = false,
+  came_with: Moment? = none,  // The time of the ending that listed it, if one did.
+}
+
+// The end of the incident whose screen this is, and whether it was done on this screen.
+pub data Ending { at: Moment, is_own: Bool }
 
 // The steps in one system that are waiting to be confirmed.
 data Batch { system: Text, items: List<Item> = [] }
 
 // With nothing to list, this draws `empty`, or nothing at all if that's "".
-pub view Checklist(heading: Str, due: List<Standing>, may_work: Bool, empty: Str = "") {
+pub view Checklist(
+  heading: Str,
+  due: List<Standing>,
+  may_work: Bool,
+  empty: Str = "",
+  ending: Ending? = none,
+) {
   var items = List.filled_by(due.size, i => Item { number: i, shown: due[i] })
   var count = due.size
   live unlisted = due.filter(setting => not @items.any(item => covers(item, setting)))
@@ -35,22 +51,42 @@ pub view Checklist(heading: Str, due: List<Standing>, may_work: Bool, empty: Str
     @listed.get(item.shown.id) else @last_known.get(item.shown.id) else item.shown
   }
 
-  // An overtaken step is left out until its warning has been read.
-  live batches = batches_of(@items, item => {
+  // An overtaken step isn't waiting until its warning has been read.
+  fn is_waiting(item: Item) -> Bool {
     now = now_of(item)
     not is_ticked(item, now) and not is_overtaken(item, now)
-  })
+  }
+
+  live batches = batches_of(@items, item => is_waiting(item) and not item.is_new)
+  live marked_new = @items.filter(item => item.is_new and is_waiting(item)).map(item => item.number)
 
   // This stays as it was when its button was pressed, even if that goes.
   var asked: Batch? = none
 
+  var ended_at = ending?.at  // As of the last update, to tell which one brings an ending.
+
   // New steps go at the end, so that no button moves from under the pointer.
   task list_new_steps {
-    restart on @unlisted
+    restart on @unlisted, ending
 
+    just_ended = if ending?.at == @ended_at { none } else { ending?.at }
+    @ended_at = ending?.at
     for setting in copy @unlisted {
-      @items.push(Item { number: @count, shown: setting })
+      came_with = if was_left_by(setting, just_ended) { just_ended } else { none }
+      @items.push(Item { number: @count, shown: setting, is_new: true, came_with })
       @count += 1
+    }
+
+    // An ending's steps can arrive before the reply that says whose it was.
+    if ending is some(it) and it.is_own {
+      acknowledge(@items.filter(item => item.came_with == it.at).map(item => item.number))
+    }
+  }
+
+  fn acknowledge(numbers: [Int]) {
+    seen = Set.of(numbers)
+    for edit item in @items {
+      if seen.has(item.number) { item.is_new = false }
     }
   }
 
@@ -60,8 +96,7 @@ pub view Checklist(heading: Str, due: List<Standing>, may_work: Bool, empty: Str
     for id, setting in @listed { @last_known[id] = setting }
   }
 
-  // The server accepts a step that has only been edited, and a tick would hide the warning for
-  // that.
+  // The server accepts a step that has only been edited, but a tick would hide its warning.
   fn tick(steps: [Step]) {
     editions = Map.of(@latest else [], it => (it.setting_id, it.edition))
     confirmed = Set.of(steps)
@@ -120,6 +155,9 @@ pub view Checklist(heading: Str, due: List<Standing>, may_work: Bool, empty: Str
         }
       </ul>
       // These are below the steps, so that no step moves when one comes or goes.
+      if may_work and not @marked_new.is_empty() {
+        <NewSteps numbers={@marked_new} on.acknowledge={acknowledge(value)}/>
+      }
       if may_work and not @batches.is_empty() {
         <div class="row">
           for batch in @batches key batch.system {
@@ -146,12 +184,28 @@ pub view Checklist(heading: Str, due: List<Standing>, may_work: Bool, empty: Str
   }
 }
 
-// Gives one for each system that has two or more steps waiting, spelled as in its first step.
-fn batches_of(items: [Item], is_waiting: fn(Item) -> Bool) -> List<Batch> {
+view NewSteps(numbers: List<Int>, on.acknowledge: List<Int>) {
+  <div class="new-steps">
+    <p role="status">
+      "What's marked as new was listed after this screen was loaded, so “Confirm all” leaves it out."
+    </p>
+    <button on.click={on.acknowledge(numbers)}>
+      "Acknowledge {numbers.size.with_noun("new step", "new steps")}"
+    </button>
+  </div>
+}
+
+// If a screen has fallen behind, later leftovers reach it together with an ending's.
+fn was_left_by(setting: Standing, time: Moment?) -> Bool {
+  time is some(at) and setting.cause is some(:leftover(leftover)) and leftover.since <= at
+}
+
+// Gives one for each system that has two or more steps to count, spelled as in its first step.
+fn batches_of(items: [Item], is_counted: fn(Item) -> Bool) -> List<Batch> {
   var by_system = Map<Text, Batch>()
   for item in items {
     edit batch = by_system.get_or_insert(item.shown.system_key, Batch { system: item.shown.system })
-    if is_waiting(item) { batch.items.push(item) }
+    if is_counted(item) { batch.items.push(item) }
   }
 
   by_system.values().filter(batch => batch.items.size >= 2)
@@ -229,8 +283,8 @@ view Row(
       <button aria-label="Got it, for {now.name}" on.click={on.catch_up(now)}>"Got it"</button>
     </li>
   } else {
-    <li tabindex="-1">
-      <Instruction setting={now}/>
+    <li class.new={item.is_new} tabindex="-1">
+      <Instruction setting={now} is_new={item.is_new}/>
       <button
         aria-label="Confirm that {now.name} is set to {item.shown.proper}"
         on.click={

@@ -6,7 +6,7 @@ import ../../src/account
 import ../../src/incidents { IncidentPage }
 import ./change_form { LogChangeButton }
 import ./change_lists { IncidentChanges }
-import ./checklist { Checklist }
+import ./checklist { Checklist, Ending }
 import ./hold_list { HoldList }
 import ./incident_forms { IncidentEditor }
 import ./incidents_screen { IncidentBadge }
@@ -19,6 +19,9 @@ view IncidentScreen(id: Int) at "/incidents/{id}" in Shell {
   live me = await Server.account.me()
   live page = await Server.incidents.one(id)
   live incident = @page.summary
+  var ended_here: Int? = none  // The revision that ending it on this screen gave it.
+  live ending =
+    @incident.ended.map(it => Ending { at: it.at, is_own: @ended_here == @page.version.revision })
 
   <title>{@incident.title}</title>
   <header>
@@ -29,13 +32,16 @@ view IncidentScreen(id: Int) at "/incidents/{id}" in Shell {
         if @incident.ended is some(ended) { " · Ended by {ended.by}, " <When at={ended.at}/> }
       </p>
     </hgroup>
-    if @me.may_work { <IncidentButtons page={@page}/> }
+    if @me.may_work {
+      <IncidentButtons page={@page} on.end={@ended_here = value}/>
+    }
   </header>
   if not @page.details.notes.is_blank() { <p class="note">{@page.details.notes}</p> }
   <Checklist
     heading="To restore"
     due={@page.plan.restore}
     may_work={@me.may_work}
+    ending={@ending}
     empty={
       if @incident.ended is none {
         ""
@@ -51,6 +57,7 @@ view IncidentScreen(id: Int) at "/incidents/{id}" in Shell {
     heading="Leftovers from other incidents"
     due={if @incident.ended is none { [] } else { @page.plan.leftovers }}
     may_work={@me.may_work}
+    ending={@ending}
   />
   if @me.may_work { <HoldList holds={@page.holds} is_for_setting={false}/> }
   <section>
@@ -63,7 +70,7 @@ view IncidentScreen(id: Int) at "/incidents/{id}" in Shell {
   </div>
 }
 
-view IncidentButtons(page: IncidentPage) {
+view IncidentButtons(page: IncidentPage, on.end: Int) {
   live decision = calls.deciding_on(page.version)
   var is_editing = false
 
@@ -73,7 +80,9 @@ view IncidentButtons(page: IncidentPage) {
     count = page.preview?.restore.size else 0
     detail = "That leaves {count.with_noun("setting", "settings")} to restore."
     if await dialog.confirm("End {page.summary.title}?", detail: detail, accept: "End it") {
-      await Server.incidents.end(@decision.seen)
+      seen = @decision.seen
+      await Server.incidents.end(seen)
+      await on.end(seen.value.revision + 1)
     }
   }
 

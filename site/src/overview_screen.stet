@@ -30,13 +30,15 @@ view OverviewScreen() at "/" in Shell {
     <GettingStarted may_supervise={@me.may_supervise}/>
   } else {
     <Figures overview={@overview} open_count={@open.size}/>
-    <Checklist
-      heading="To restore"
-      due={@overview.due}
-      may_work={@me.may_work}
-      empty="Every setting is at its proper value."
-    />
   }
+
+  // This is always drawn, so that it knows which steps there were when the screen was loaded.
+  <Checklist
+    heading="To restore"
+    due={@overview.due}
+    may_work={@me.may_work}
+    empty={if @overview.setting_count == 0 { "" } else { "Every setting is at its proper value." }}
+  />
   <section>
     <h2>"Open incidents"</h2>
     if @open.is_empty() { <p class="muted">"None. It's a quiet shift."</p> }

@@ -11,8 +11,9 @@ pub view StepTitle(setting: Standing, children: view()) {
   </div>
 }
 
-pub view Instruction(setting: Standing) {
+pub view Instruction(setting: Standing, is_new: Bool = false) {
   <StepTitle setting={setting}>
+    if is_new { " " <span class="badge primary">"New"</span> }
     if setting.has_withdrawn_confirmation {
       <WithdrawnConfirmation setting={setting}/>
     } else if setting.actual == setting.proper {
