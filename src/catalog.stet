@@ -175,11 +175,16 @@ fn check_name_is_free(db: State, id: Str, setting: Setting) {
 
 // Gives the id of a setting that has this one's name and system, other than `id`.
 pub fn namesake(db: State, id: Str, setting: Setting) -> Text? {
-  claim (result is none) == every other_id: Text {
-    if other_id != id and db.settings.row(other_id) is some(other) {
-      other.name_key() != setting.name_key()
-    }
+  claim match result {
+    some(found) => is_namesake(db, id, setting, found)
+    none => every other_id: Text { not is_namesake(db, id, setting, other_id) }
   }
 
   db.settings.all_with_key(it => it.name, setting.name_key()).keys().first_where(it => it != id)
+}
+
+spec fn is_namesake(db: State, id: Str, setting: Setting, other_id: Str) -> Bool {
+  other_id != id
+    and db.settings.row(other_id) is some(other)
+    and other.name_key() == setting.name_key()
 }
