@@ -50,7 +50,8 @@ pub fn cause(client: TestClient, tab: BrowserTab, id: Str, event: Event) {
     }
     :set_normal(level) => set_normal_to(id, level.name)
     :withdraw(incident) => {
-      change = client.send(Server.incidents.one(incident)).changes.first() else return
+      changes = client.send(Server.incidents.one(incident)).changes
+      change = changes.first_where(it => it.setting_id == id) else return
       client.send(Server.changes.withdraw(id, change.number))
     }
     :confirm => put_back(client, id)
