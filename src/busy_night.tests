@@ -1,22 +1,28 @@
 // A control room in the middle of a bad night, for tests and for screenshots.
 import server/scenarios { TestClient, wait }
-import ./account { signed_in }
 import ./incidents { end_incident, open_incident }
 import ./people { engineer }
 import ./restoring { put_back }
-import ./catalog { Details }
+import ./catalog { add_to }
 import ./changes
 
 // Returns Priya, an engineer. Incidents 1 and 3 have ended, and 2 and 4 are open.
 pub fn set_up() -> TestClient {
   (priya, marcus) = (engineer("Priya"), engineer("Marcus"))
-  refresh = add("Display refresh", "SCADA", "4", "s", "Admin console > Displays > Update rate")
-  deadband = add("Analog deadband", "SCADA", "0.5", "%")
-  horn = add("Priority 3 horn", "Alarm manager", "On", "", "Needs the shift lead's key")
-  callbacks = add("Callback batch size", "Outage management", "50", "calls")
-  map = add("Public map updates", "Outage management", "10", "min")
-  estimates = add("Restoration estimates", "Outage management", "Automatic")
-  filter = add("Last-gasp filter", "Metering", "30", "s")
+  refresh = add_to(
+    "SCADA",
+    "Display refresh",
+    "4",
+    unit: "s",
+    instructions: "Admin console > Displays > Update rate",
+  )
+  deadband = add_to("SCADA", "Analog deadband", "0.5", unit: "%")
+  horn =
+    add_to("Alarm manager", "Priority 3 horn", "On", instructions: "Needs the shift lead's key")
+  callbacks = add_to("Outage management", "Callback batch size", "50", unit: "calls")
+  map = add_to("Outage management", "Public map updates", "10", unit: "min")
+  estimates = add_to("Outage management", "Restoration estimates", "Automatic")
+  filter = add_to("Metering", "Last-gasp filter", "30", unit: "s")
 
   winds = open_incident(marcus, "High winds, coastal feeders")
   log(marcus, winds, horn, "Off", "Momentary outages are flooding the alarm list")
@@ -45,10 +51,6 @@ pub fn set_up() -> TestClient {
   end_incident(marcus, flood)
   wait(25m)
   priya
-}
-
-fn add(name: Str, system: Str, normal: Str, unit: Str = "", instructions: Str = "") -> Text {
-  signed_in("admin").send(Server.catalog.add(Details { name, system, unit, instructions }, normal))
 }
 
 fn log(client: TestClient, incident_id: Int, setting_id: Str, value: Str, reason: Str = "") {

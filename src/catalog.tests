@@ -14,7 +14,7 @@ test "only someone who has signed in sees the settings" with scenarios, test_tab
 
 // Has the first supervisor add a setting to SCADA, and returns its id.
 pub fn add_setting(name: Str, normal: Str, unit: Str = "s") -> Text {
-  signed_in("admin").send(Server.catalog.add(Details { name, system: "SCADA", unit }, normal))
+  add_to("SCADA", name, normal, unit: unit)
 }
 
 pub fn add_to(system: Str, name: Str, normal: Str, unit: Str = "", instructions: Str = "") -> Text {

@@ -1,58 +1,29 @@
 // Confirming all of one system's steps with one press.
 import tasks
-import test_tabs { BrowserTab, css }
+import test_tabs { css }
 import extra/data_table { Query }
-import server/scenarios { TestClient, kill, start, wait }
+import server/scenarios { kill, start, wait }
 import ./account { signed_in }
 import ./catalog { Details, add_setting, add_to, edit_details, set_normal_to, standing_of }
 import ./changes { log_change }
 import ./confirmations { withdraw_confirmation }
-import ./history { Line }
+import ./history
 import ./holds { release_from }
-import ./incidents { end_incident, open_incident, reopen_incident }
+import ./incidents { end_incident, reopen_incident }
 import ./main { play }
 import ./overview
 import ./people { engineer, invited }
 import ./restoring { Lag, Step, post_after, put_back, step_for }
+import ./room {
+  Room, accept, during_both, fire, new_room, offered, scada_by_bo, storm, ticked, yes,
+}
 import ./standing { Standing }
 
-const storm = 1
-const fire = 2
-
-// Two engineers, and the ids of three settings in SCADA and two in Alarms.
-data Room {
-  ann: TestClient,
-  bo: TestClient,
-  deadband: Text,
-  refresh: Text,
-  timeout: Text,
-  filter: Text,
-  horn: Text,
-}
-
-// Storm and Fire are open, and have changed nothing.
-fn new_room() -> Room {
-  ann = engineer("Ann")
-  for title in ["Storm", "Fire"] { _ = open_incident(ann, title) }
-  Room {
-    ann,
-    bo: engineer("Bo"),
-    deadband: add_setting("Deadband", "1", unit: "%"),
-    refresh: add_setting("Refresh", "10"),
-    timeout: add_setting("Timeout", "30"),
-    filter: add_to("Alarms", "Filter", "5", unit: "s"),
-    horn: add_to("Alarms", "Horn", "On"),
-  }
-}
-
-// Storm has ended, and left everything but the filter changed.
-fn after_storm() -> Room {
-  room = new_room()
-  log_change(room.ann, storm, room.refresh, "5")
-  log_change(room.ann, storm, room.timeout, "60")
-  log_change(room.ann, storm, room.deadband, "2")
+// Storm has also left Horn changed, which is in Alarms.
+fn after_storm_in_two_systems() -> Room {
+  room = new_room(horn_system: "Alarms")
   log_change(room.ann, storm, room.horn, "Off")
-  end_incident(room.ann, storm)
+  room.weather_storm()
   room
 }
 
@@ -60,30 +31,10 @@ fn Room.scada_steps(self) -> List<Step> {
   [@deadband, @refresh, @timeout].map(id => step_for(@bo, id))
 }
 
-fn Room.due(self) -> List<Text> { @bo.send(Server.overview.get()).due.map(it => it.name) }
-
-// Gives the oldest first.
-fn Room.restored_lines(self) -> List<Line> {
-  @bo.send(Server.history.search(Query { filter: "kind:restored", page_size: 200 })).rows.reversed()
-}
-
-fn Room.restored(self) -> List<Text> {
-  @restored_lines().map(it => {
-    parts = [it.setting?.name, it.from, it.to, it.incident?.title]
-    "{it.signed.by}: {parts.filter_map(part => part).join(", ")}"
-  })
-}
-
-const scada_by_bo: List<Text> = [
-  "Bo: Deadband, 2%, 1%, Storm",
-  "Bo: Refresh, 5 s, 10 s, Storm",
-  "Bo: Timeout, 60 s, 30 s, Storm",
-]
-
 test "an engineer confirms several steps in the order that they're sent, and a viewer can't"
     with scenarios {
   play(() => {
-    (room, (vi, _)) = (after_storm(), invited("vi", :viewer))
+    (room, (vi, _)) = (after_storm_in_two_systems(), invited("vi", :viewer))
     [deadband, _, timeout] = room.scada_steps() else never
     confirming = Server.restoring.confirm_all("scada", [timeout, deadband])
     expect vi.send(confirming) fails e and e.kind is :forbidden
@@ -95,7 +46,7 @@ test "an engineer confirms several steps in the order that they're sent, and a v
 
 test "if any one step is out of date, none is confirmed" with scenarios {
   play(() => {
-    room = after_storm()
+    room = after_storm_in_two_systems()
     steps = room.scada_steps()
     id = steps[each(0..3)].setting_id
     reason = each("should now be 7", "has changed since", "already recorded", "now listed in EMS")
@@ -119,7 +70,7 @@ test "if any one step is out of date, none is confirmed" with scenarios {
 test "a caller can't slip in another system's step, a repeat, or one that they've made up"
     with scenarios {
   play(() => {
-    room = after_storm()
+    room = after_storm_in_two_systems()
     [deadband, refresh, timeout] = room.scada_steps() else never
     extra = each(
       step_for(room.bo, room.horn),
@@ -138,7 +89,7 @@ test "a caller can't slip in another system's step, a repeat, or one that they'v
 test "of three people whose confirmations overlap, just one succeeds" (lags: [Lag; 3])
     with scenarios {
   play(() => {
-    room = after_storm()
+    room = after_storm_in_two_systems()
     (steps, team) = (room.scada_steps(), [room.ann, room.bo, engineer("Cy")])
     sent = [copy steps, steps.reversed(), [copy steps[1]]]
     replies = tasks.map_index(team.size, i => {
@@ -162,7 +113,7 @@ test "of three people whose confirmations overlap, just one succeeds" (lags: [La
 
 test "confirming all never undoes a change that races it" (lags: [Lag; 2]) with scenarios {
   play(() => {
-    room = after_storm()
+    room = after_storm_in_two_systems()
     confirming = Server.restoring.confirm_all("SCADA", room.scada_steps())
     (reply, _) = tasks.all(
       () => post_after(lags[0], room.bo, confirming),
@@ -219,20 +170,6 @@ test "wherever the server is killed, all hundred are confirmed with one entry ea
 
 // ## Through the page
 
-fn offered(tab: BrowserTab, heading: Str = "To restore") -> List<Text> {
-  tab.texts(css("section[aria-label='{heading}'] > .row button"))
-}
-
-fn ticked(tab: BrowserTab) -> List<Text> { tab.texts(css(".done .step-title > a")) }
-
-const yes = "Yes, confirm them"
-
-fn accept(tab: BrowserTab, count: Int, system: Str = "SCADA") {
-  tab.click("Confirm all {count} in {system}")
-  expect tab.is_visible("Have you set all {count} in {system}?")
-  tab.click(yes)
-}
-
 fn Room.left_by(self, incident: Int) -> List<Text> {
   @bo.send(Server.overview.get()).due
     .filter(it => it.cause is some(:leftover(left)) and left.incident.id == incident)
@@ -241,7 +178,7 @@ fn Room.left_by(self, incident: Int) -> List<Text> {
 
 test "one press, once it's accepted, confirms a system's steps" with scenarios, test_tabs {
   play(() => {
-    (room, (vi, _)) = (after_storm(), invited("vi", :viewer))
+    (room, (vi, _)) = (after_storm_in_two_systems(), invited("vi", :viewer))
     (tab, viewing) = (room.bo.open_tab("/incidents/{storm}"), vi.open_tab("/incidents/{storm}"))
     expect offered(tab) == ["Confirm all 3 in SCADA"]
     expect viewing.count(css(".steps > li")) == 4 and not viewing.screen().contains("Confirm")
@@ -270,7 +207,7 @@ test "one press, once it's accepted, confirms a system's steps" with scenarios, 
 test "a ticked step is left alone, and each of the rest can be withdrawn by itself"
     with scenarios, test_tabs {
   play(() => {
-    room = after_storm()
+    room = after_storm_in_two_systems()
     (tab, timeout) = (room.bo.open_tab("/incidents/{storm}"), step_for(room.bo, room.timeout))
     tab.click("Confirm that Deadband is set to 1%")
     accept(tab, 2)
@@ -314,14 +251,9 @@ test "what another incident still needs is left, or set for that one" with scena
 
 // Storm has left Refresh and Timeout, and then Fire has left the rest.
 fn after_both() -> Room {
-  room = new_room()
-  log_change(room.ann, storm, room.refresh, "5")
-  log_change(room.ann, storm, room.timeout, "60")
-  end_incident(room.ann, storm)
-  log_change(room.ann, fire, room.deadband, "2")
+  room = during_both(horn_system: "Alarms")
   log_change(room.ann, fire, room.filter, "9")
-  log_change(room.ann, fire, room.horn, "Off")
-  end_incident(room.ann, fire)
+  for incident in [storm, fire] { end_incident(room.ann, incident) }
   room
 }
 
@@ -333,7 +265,7 @@ test "each list has buttons for its own steps alone" with scenarios, test_tabs {
     tab = room.bo.open_tab("/")
     expect offered(tab) == ["Confirm all 3 in SCADA", "Confirm all 2 in Alarms"]
     tab.visit("/incidents/{fire}")
-    expect offered(tab) == ["Confirm all 2 in Alarms"]
+    expect offered(tab, heading: "To restore") == ["Confirm all 2 in Alarms"]
     expect offered(tab, heading: others) == ["Confirm all 2 in SCADA"]
 
     accept(tab, 2)
@@ -409,12 +341,10 @@ fn Room.surprise_timeout(self, surprise: Surprise) {
   }
 }
 
-fn Room.restored_by_bo(self) -> List<Text> { @restored().filter(it => it.starts_with("Bo")) }
-
 test "a step that's overtaken, or that someone else has confirmed, is left out"
     with scenarios, test_tabs {
   play(() => {
-    room = after_storm()
+    room = after_storm_in_two_systems()
     tab = room.bo.open_tab(each("/", "/incidents/{storm}"))
     surprise = Surprise.all[each(0..Surprise.all.size)]
     room.surprise_timeout(surprise)
@@ -428,7 +358,7 @@ test "a step that's overtaken, or that someone else has confirmed, is left out"
 test "a step is counted again, with its new value, once its warning has been read"
     with scenarios, test_tabs {
   play(() => {
-    room = after_storm()
+    room = after_storm_in_two_systems()
     tab = room.bo.open_tab("/")
     set_normal_to(room.timeout, "45")
     wait(15s)
@@ -448,7 +378,7 @@ table reason_for(surprise: Surprise) -> Str {
 test "if a step is overtaken while the person is being asked, none is confirmed, and they're told why"
     with scenarios, test_tabs {
   play(() => {
-    room = after_storm()
+    room = after_storm_in_two_systems()
 
     // With only two steps left, the button goes while it's asking.
     count = each(3, 2)
@@ -469,7 +399,7 @@ test "if a step is overtaken while the person is being asked, none is confirmed,
 
 test "a step that's listed while the person is being asked is left out" with scenarios, test_tabs {
   play(() => {
-    room = after_storm()
+    room = after_storm_in_two_systems()
     tab = room.bo.open_tab("/")
     tab.click("Confirm all 3 in SCADA")
     set_normal_to(add_setting("Zoom", "1"), "2")
@@ -493,7 +423,7 @@ test "steps that outlast their incident's reopening can still be confirmed toget
 
 test "a press whose reply is lost is saved once, and ticks its steps" with scenarios, test_tabs {
   play(() => {
-    room = after_storm()
+    room = after_storm_in_two_systems()
     tab = room.bo.open_tab("/")
     tab.set_network(:lost_reply(1))
     accept(tab, 3)

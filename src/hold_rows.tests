@@ -3,10 +3,11 @@ import test_tabs { BrowserTab, css }
 import server/scenarios { kill, start, wait }
 import ./catalog { add_setting }
 import ./changes { log_change }
-import ./holds { fire, hand, in_words, release_from, repairs, seen_hold, set_up, storm }
+import ./holds { hand, in_words, release_from, repairs, seen_hold, set_up }
 import ./incidents { end_incident }
 import ./main { play }
 import ./people { downloaded, invited }
+import ./room { fire, storm }
 
 fn steps(tab: BrowserTab) -> List<Text> {
   within = "section[aria-label='To restore']"

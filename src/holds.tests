@@ -6,11 +6,10 @@ import ./incidents { end_incident, open_incident, reopen_incident, seen_now }
 import ./main { play }
 import ./people { downloaded, engineer, invited }
 import ./restoring { Lag, post_after, put_back, step_for }
+import ./room { fire, storm }
 import ./standing { Standing }
 import ./overview
 
-pub const storm = 1
-pub const fire = 2
 pub const repairs = 3
 
 // Returns Ann and Bo, who are engineers, and Refresh, which is normally 10 s. Storm, Fire and

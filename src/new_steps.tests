@@ -1,35 +1,22 @@
 // Steps that join a list after its screen was loaded.
 import test_tabs { BrowserTab, css }
-import extra/data_table { Query }
-import server/scenarios { TestClient, wait }
+import server/scenarios { wait }
 import ./account { signed_in }
 import ./catalog { set_normal_to, standing_of }
 import ./changes { log_change }
 import ./checklist { Event, cause, directions }
-import ./history
 import ./incidents { end_incident, open_incident }
 import ./main { play }
 import ./restoring { put_back }
-import ./warnings { Scada, after_storm, fire, new_scada, storm }
+import ./room {
+  Room, accept, after_storm, during_both, fire, marked_new, offered, scada_by_bo, storm, yes,
+}
 import ./overview
-
-fn offered(tab: BrowserTab) -> List<Text> { tab.texts(css("main button", showing: "Confirm all")) }
-
-fn marked_new(tab: BrowserTab) -> List<Text> { tab.texts(css(".steps > .new .step-title > a")) }
-
-fn confirm_all(tab: BrowserTab, count: Int) {
-  tab.click("Confirm all {count} in SCADA")
-  tab.click("Yes, confirm them")
-}
-
-fn restored_by_bo(client: TestClient) -> List<Text> {
-  lines = client.send(Server.history.search(Query { filter: "kind:restored", page_size: 200 })).rows
-  lines.reversed().filter(it => it.signed.by == "Bo").filter_map(it => it.setting?.name)
-}
 
 test "Confirm all leaves out a step that was listed while I was away" with scenarios, test_tabs {
   play(() => {
-    Scada { ann, bo, deadband, horn, .. } = after_storm()
+    room = after_storm()
+    Room { ann, bo, deadband, horn, .. } = room
     log_change(ann, fire, horn, "Off")
     tab = bo.open_tab("/")
     expect offered(tab) == ["Confirm all 3 in SCADA"]
@@ -40,23 +27,13 @@ test "Confirm all leaves out a step that was listed while I was away" with scena
     expect tab.texts(css(".steps .step-title > a")).last() == "Horn" and marked_new(tab) == ["Horn"]
     expect tab.texts(css(".steps .badge")) == ["New"]
 
-    confirm_all(tab, 2)
-    expect restored_by_bo(ann) == ["Refresh", "Timeout"]
+    accept(tab, 2)
+    expect room.restored_by_bo() == scada_by_bo[1..]
     expect standing_of(ann, horn).cause is some(:leftover(left)) and left.incident.id == fire
     tab.click("Confirm that Horn is set to On")
     expect standing_of(ann, horn).status is :normal
     expect marked_new(tab).is_empty() and not tab.screen().contains("Acknowledge")
   })
-}
-
-// Storm has changed Refresh and Timeout, and Fire the other two. Both are open.
-fn during_both() -> Scada {
-  scada = new_scada()
-  log_change(scada.ann, storm, scada.refresh, "5")
-  log_change(scada.ann, storm, scada.timeout, "60")
-  log_change(scada.ann, fire, scada.deadband, "2")
-  log_change(scada.ann, fire, scada.horn, "Off")
-  scada
 }
 
 fn press_end(tab: BrowserTab) {
@@ -67,7 +44,7 @@ fn press_end(tab: BrowserTab) {
 test "an ending's steps are new on every screen but the one where it was done"
     with scenarios, test_tabs {
   play(() => {
-    Scada { ann, bo, .. } = during_both()
+    Room { ann, bo, .. } = during_both()
     (watching, own) = (ann.open_tab("/"), bo.open_tab("/incidents/{storm}"))
     second_tab = bo.open_tab("/incidents/{storm}")
     press_end(own)
@@ -88,7 +65,7 @@ test "an ending's steps are new on every screen but the one where it was done"
 
 test "only my own ending's steps aren't new, however late its reply is" with scenarios, test_tabs {
   play(() => {
-    Scada { ann, bo, .. } = during_both()
+    Room { ann, bo, .. } = during_both()
     tab = bo.open_tab("/incidents/{storm}")
     tab.click("End incident")
     tab.set_network(each(:ok, :late_reply(10s), :lost_reply(1)), only: "/_calls/incidents/end")
@@ -106,7 +83,7 @@ test "only my own ending's steps aren't new, however late its reply is" with sce
 
 test "if someone else ends it first, its steps are new" with scenarios, test_tabs {
   play(() => {
-    Scada { ann, bo, .. } = during_both()
+    Room { ann, bo, .. } = during_both()
     tab = bo.open_tab("/incidents/{storm}")
     tab.click("End incident")
     tab.set_network(:late_request(5s), only: "/_calls/incidents/end")
@@ -135,7 +112,7 @@ test "my ending doesn't acknowledge a step that was already new, or one that's l
 
 test "a press only acknowledges the new steps that its list shows" with scenarios, test_tabs {
   play(() => {
-    Scada { ann, bo, timeout, .. } = during_both()
+    Room { ann, bo, timeout, .. } = during_both()
     tab = bo.open_tab("/incidents/{storm}")
     for incident in [storm, fire] { end_incident(ann, incident) }
     wait(15s)
@@ -174,7 +151,7 @@ fn press_each_confirm_all(tab: BrowserTab) {
     }
 
     tab.click(css("[aria-label{list}] button", text: label))
-    tab.click("Yes, confirm them")
+    tab.click(yes)
   }
 }
 
@@ -185,7 +162,8 @@ test "Confirm all only confirms steps that have stayed as they were when the scr
 ) with scenarios, test_tabs {
   set_time_limit(5m)
   play(() => {
-    Scada { ann, bo, deadband, horn, refresh, timeout } = after_storm()
+    room = after_storm()
+    Room { ann, bo, deadband, horn, refresh, timeout, .. } = room
     (other, ids) = (signed_in("admin"), [deadband, horn, refresh, timeout])
     _ = open_incident(ann, "Repairs")
     log_change(ann, fire, horn, "Off")
@@ -205,6 +183,7 @@ test "Confirm all only confirms steps that have stayed as they were when the scr
     if is_hidden { tab.show() }
     wait(15s)
     press_each_confirm_all(tab)
-    expect restored_by_bo(ann) == if read.size >= 2 { read.map(it => it.name) } else { [] }
+    as_read = read.map(it => "Bo: {it.name}, {it.actual}, {it.proper}, Storm")
+    expect room.restored_by_bo() == if read.size >= 2 { as_read } else { [] }
   })
 }

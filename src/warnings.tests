@@ -1,43 +1,16 @@
 // The warning that takes the place of a step that has been overtaken or edited.
 import test_tabs { BrowserTab, css }
-import server/scenarios { TestClient, wait }
+import server/scenarios { wait }
 import ./account { signed_in }
 import ./busy_night
 import ./catalog { add_to, edit_details, set_normal_to, standing_of }
 import ./changes { log_change }
 import ./holds { hand, release_from }
-import ./incidents { end_incident, open_incident }
+import ./incidents { end_incident }
 import ./main { play }
-import ./people { engineer }
 import ./restoring { put_back }
+import ./room { Room, accept, after_storm, fire, new_room, storm, ticked, yes }
 import ./overview
-
-pub const storm = 1
-pub const fire = 2
-
-// Two engineers, and the ids of four settings.
-pub data Scada {
-  ann: TestClient,
-  bo: TestClient,
-  deadband: Text,
-  horn: Text,
-  refresh: Text,
-  timeout: Text,
-}
-
-// Storm and Fire are open, and have changed nothing.
-pub fn new_scada() -> Scada {
-  ann = engineer("Ann")
-  for title in ["Storm", "Fire"] { _ = open_incident(ann, title) }
-  Scada {
-    ann,
-    bo: engineer("Bo"),
-    deadband: add_to("SCADA", "Deadband", "1", unit: "%"),
-    horn: add_to("SCADA", "Horn", "On"),
-    refresh: add_to("SCADA", "Refresh", "10", unit: "s", instructions: "Console 1"),
-    timeout: add_to("SCADA", "Timeout", "30", unit: "s"),
-  }
-}
 
 fn shows_one(tab: BrowserTab, selector: Str, parts: [Str]) -> Bool {
   tab.texts(css(selector)).count(text => parts.all(part => text.contains(part))) == 1
@@ -46,7 +19,7 @@ fn shows_one(tab: BrowserTab, selector: Str, parts: [Str]) -> Bool {
 test "two settings with the same name can be told apart, in their warnings and in each list"
     with scenarios, test_tabs {
   play(() => {
-    Scada { ann, bo, refresh, .. } = new_scada()
+    Room { ann, bo, refresh, .. } = new_room()
     in_ems = add_to("EMS", "Refresh", "10", unit: "s", instructions: "Console 7")
     for id in [refresh, in_ems] { log_change(ann, storm, id, "5") }
     end_incident(ann, storm)
@@ -109,21 +82,10 @@ test "on every screen, each row that names a setting shows its system" with scen
 
 // ## A warning stays until it's read
 
-// Storm has ended, and left everything but the horn changed.
-pub fn after_storm() -> Scada {
-  scada = new_scada()
-  for (id, value) in [(scada.deadband, "2"), (scada.refresh, "5"), (scada.timeout, "60")] {
-    log_change(scada.ann, storm, id, value)
-  }
-
-  end_incident(scada.ann, storm)
-  scada
-}
-
 test "a colleague's confirmation ticks an unchanged step, but doesn't replace a warning"
     with scenarios, test_tabs {
   play(() => {
-    Scada { ann, bo, deadband, refresh, timeout, .. } = after_storm()
+    Room { ann, bo, deadband, refresh, timeout, .. } = after_storm()
     (tab, is_hidden) = (bo.open_tab("/"), each(false, true))
     if is_hidden { tab.hide() }
     edit_details(refresh, details => {
@@ -139,7 +101,7 @@ test "a colleague's confirmation ticks an unchanged step, but doesn't replace a 
     if is_hidden { tab.show() }
     wait(15s)
 
-    expect tab.texts(css(".done .step-title > a")) == ["Deadband"]
+    expect ticked(tab) == ["Deadband"]
     expect shows_one(tab, ".overtaken", ["now listed as Refresh, in EMS", "Console 9"])
     tab.click("Got it, for Refresh")
     wait(1h)
@@ -154,14 +116,13 @@ test "a colleague's confirmation ticks an unchanged step, but doesn't replace a 
 test "my own confirmation doesn't hide an edit that was made before it was saved"
     with scenarios, test_tabs {
   play(() => {
-    Scada { bo, refresh, .. } = after_storm()
+    Room { bo, refresh, .. } = after_storm()
     tab = bo.open_tab("/")
     tab.set_network(each(:late_request(5s), :offline))
     if each(false, true) {
       tab.click("Confirm that Refresh is set to 10 s")
     } else {
-      tab.click("Confirm all 3 in SCADA")
-      tab.click("Yes, confirm them")
+      accept(tab, 3)
     }
 
     edit_details(refresh, details => { details.instructions = "Console 9" })
@@ -177,7 +138,7 @@ test "my own confirmation doesn't hide an edit that was made before it was saved
 test "a warning doesn't turn back into its step while its setting is being fetched"
     with scenarios, test_tabs {
   play(() => {
-    Scada { ann, bo, refresh, .. } = after_storm()
+    Room { ann, bo, refresh, .. } = after_storm()
     tab = bo.open_tab("/")
     edit_details(refresh, details => { details.name = "Zoom" })
     wait(15s)
@@ -190,7 +151,7 @@ test "a warning doesn't turn back into its step while its setting is being fetch
 test "an edit that's put back while Confirm all is asking still stops it"
     with scenarios, test_tabs {
   play(() => {
-    Scada { bo, refresh, .. } = after_storm()
+    Room { bo, refresh, .. } = after_storm()
     tab = bo.open_tab("/")
     tab.click("Confirm all 3 in SCADA")
     for place in ["Console 9", "Console 1"] {
@@ -198,7 +159,7 @@ test "an edit that's put back while Confirm all is asking still stops it"
     }
 
     wait(15s)
-    tab.click("Yes, confirm them")
+    tab.click(yes)
     expect tab.has_text(css("dialog"), "That wasn't confirmed. Refresh has been edited")
     expect bo.send(Server.overview.get()).due.size == 3
   })
