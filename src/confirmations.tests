@@ -7,7 +7,7 @@ import ./changes { log_change }
 import ./incidents { end_incident, open_incident, reopen_incident }
 import ./main { play }
 import ./people { engineer, invited }
-import ./restoring { Lag, Step, leftover_refresh, post_after, step_for }
+import ./restoring { Lag, Step, confirm_refresh, leftover_refresh, post_after, step_for }
 import ./standing { Standing }
 import ./overview
 
@@ -123,7 +123,6 @@ test "a withdrawal is saved, and isn't refused as a repeat, if the server crashe
 
 // ## Through the page
 
-const confirm_refresh = "Confirm that Refresh is set to 10 s"
 const withdraw_refresh = "Withdraw the confirmation that Refresh is set to 10 s"
 
 test "a leftover that was confirmed by mistake is listed again, with its incident and its age"

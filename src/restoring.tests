@@ -24,6 +24,9 @@ pub fn leftover_refresh(client: TestClient) -> Text {
   refresh
 }
 
+// The button of that leftover's step.
+pub const confirm_refresh = "Confirm that Refresh is set to 10 s"
+
 test "a restoration is confirmed by an engineer, and not by a viewer" with scenarios {
   play(() => {
     (ann, (vi, _)) = (engineer("ann"), invited("vi", :viewer))

@@ -1,20 +1,135 @@
 // The warning that takes the place of a step that has been overtaken or edited.
 import test_tabs { BrowserTab, css }
-import server/scenarios { wait }
+import server/scenarios { becomes_true, wait }
 import ./account { signed_in }
 import ./busy_night
 import ./catalog { add_to, edit_details, set_normal_to, standing_of }
 import ./changes { log_change }
 import ./holds { hand, release_from }
-import ./incidents { end_incident }
+import ./incidents { end_incident, open_incident, reopen_incident }
 import ./main { play }
-import ./restoring { put_back }
+import ./people { engineer }
+import ./restoring { confirm_refresh, leftover_refresh, put_back }
 import ./room { Room, accept, after_storm, fire, new_room, storm, ticked, yes }
 import ./overview
 
 fn shows_one(tab: BrowserTab, selector: Str, parts: [Str]) -> Bool {
   tab.texts(css(selector)).count(text => parts.all(part => text.contains(part))) == 1
 }
+
+test "someone who comes back from the console is warned that their step was overtaken"
+    with scenarios, test_tabs {
+  play(() => {
+    (ann, bo) = (engineer("ann"), engineer("bo"))
+    refresh = leftover_refresh(ann)
+    tab = ann.open_tab(each("/", "/settings/{refresh}"))
+    log_change(bo, open_incident(bo, "Flood"), refresh, "1")
+    wait(20m)
+    expect tab.is_visible(
+      "It should now be 1 s for Flood, and not 10 s. If you've already changed it, set it to 1 s."
+    )
+    expect not tab.is_visible(confirm_refresh)
+    tab.click("Got it, for Refresh")
+    expect tab.count(css(".steps li")) == 0
+  })
+}
+
+test "a new value to restore can't be confirmed until it has been read" with scenarios, test_tabs {
+  play(() => {
+    ann = engineer("ann")
+    refresh = leftover_refresh(ann)
+    tab = ann.open_tab("/")
+    set_normal_to(refresh, "15")
+    wait(20m)
+    expect tab.texts(css(".steps button")) == ["Got it"]
+    tab.click("Got it, for Refresh")
+    tab.click("Confirm that Refresh is set to 15 s")
+    expect standing_of(ann, refresh).actual == "15 s"
+  })
+}
+
+test "a step has to be read again if a supervisor corrects where its setting is"
+    with scenarios, test_tabs {
+  play(() => {
+    ann = engineer("ann")
+    refresh = leftover_refresh(ann)
+    tab = ann.open_tab("/")
+    edit_details(refresh, details => { details.system = "EMS" })
+    wait(20m)
+    expect tab.texts(css(".steps button")) == ["Got it"]
+    expect tab.has_text(css(".steps"), "It's now listed as Refresh, in EMS.")
+    tab.click("Got it, for Refresh")
+    tab.click(confirm_refresh)
+    expect standing_of(ann, refresh).status is :normal
+  })
+}
+
+test "a step whose value has changed and changed back has to be read again"
+    with scenarios, test_tabs {
+  play(() => {
+    (ann, bo) = (engineer("ann"), engineer("bo"))
+    refresh = leftover_refresh(ann)
+    tab = ann.open_tab("/")
+    reopen_incident(bo, 1)
+    end_incident(bo, 1)
+    wait(20m)
+    expect tab.has_text(css(".steps"), "It should still be 10 s, but check that it really is")
+    expect tab.texts(css(".steps button")) == ["Got it"]
+    tab.click("Got it, for Refresh")
+    tab.click(confirm_refresh)
+    expect standing_of(ann, refresh).status is :normal
+  })
+}
+
+// ## A step that someone else has ticked
+
+test "a step that someone else does is ticked off, but is still watched" with scenarios, test_tabs {
+  play(() => {
+    (ann, bo) = (engineer("ann"), engineer("bo"))
+    refresh = leftover_refresh(ann)
+    tab = ann.open_tab("/")
+    put_back(bo, refresh)
+    expect becomes_true(15s, () => tab.is_visible("Set to 10 s"))
+
+    log_change(bo, open_incident(bo, "Flood"), refresh, "1")
+    expect becomes_true(15s, () => tab.has_text(css(".steps"), "It should now be 1 s for Flood"))
+  })
+}
+
+test "a step that someone else did is no longer ticked off once it has a new value to go to"
+    with scenarios, test_tabs {
+  play(() => {
+    (ann, bo) = (engineer("ann"), engineer("bo"))
+    refresh = leftover_refresh(ann)
+    tab = ann.open_tab("/")
+    put_back(bo, refresh)
+    set_normal_to(refresh, "15")
+    expect becomes_true(15s, () => tab.has_text(css(".steps"), "It should now be 15 s"))
+    expect tab.count(css(".done")) == 0
+  })
+}
+
+test "a step that a mistaken change ticked off comes back when that's withdrawn"
+    with scenarios, test_tabs {
+  play(() => {
+    (ann, bo) = (engineer("ann"), engineer("bo"))
+    (refresh, flood) = (leftover_refresh(ann), open_incident(bo, "Flood"))
+    tab = ann.open_tab("/")
+    log_change(bo, flood, refresh, "10")
+    expect becomes_true(15s, () => tab.is_visible("Set to 10 s"))
+
+    bo.send(Server.changes.withdraw(refresh, 2))
+    if each(true, false) { end_incident(bo, flood) }
+    wait(15s)
+    tab.click("Got it, for Refresh")
+    expect tab.is_visible("Its last change was withdrawn, so check what it's really at")
+    expect tab.texts(css(".steps .value")) == ["10 s"]
+    tab.click(confirm_refresh)
+    expect standing_of(ann, refresh).status is :normal
+  })
+}
+
+// ## Which setting is meant
 
 test "two settings with the same name can be told apart, in their warnings and in each list"
     with scenarios, test_tabs {
