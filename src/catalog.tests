@@ -80,6 +80,30 @@ test "a system can't have the same setting twice, however it's spelled" with sce
   })
 }
 
+test "a retired setting's name is still taken" with scenarios {
+  play(() => {
+    edit_details(add_setting("Refresh", "10"), details => { details.is_retired = true })
+    expect add_setting("refresh", "10") fails e
+      and e.message == "SCADA already has a setting called “Refresh”."
+  })
+}
+
+test "a setting's name can have 100 letters, however many bytes they take"
+    with scenarios, test_tabs {
+  play(() => {
+    (admin, count) = (signed_in("admin"), each(100, 101))
+    tab = admin.open_tab("/settings")
+    tab.click("Add a setting")
+    tab.type("Name", "é".repeat(count))
+    tab.type(css("input[name=system]"), "SCADA")
+    tab.type("Normal value", "On")
+    tab.click("Add")
+    expect tab.is_visible("Enter a name of up to 100 characters.") == (count == 101)
+    expect admin.send(Server.catalog.list()).map(it => it.name)
+      == if count == 100 { ["é".repeat(100)] } else { [] }
+  })
+}
+
 test "only a supervisor is offered, or allowed, a change to the settings"
     with scenarios, test_tabs {
   play(() => {

@@ -107,6 +107,26 @@ test "a change is withdrawn once, by its author or a supervisor, while its incid
   })
 }
 
+test "a value can have 200 characters, counting its unit" with scenarios {
+  play(() => {
+    (ann, refresh) = (engineer("ann"), add_setting("Refresh", "10"))
+    (storm, ones) = (open_incident(ann, "Storm"), "1".repeat(198))
+    log_change(ann, storm, refresh, ones)
+    expect log_change(ann, storm, refresh, "{ones}1") fails e
+      and e.message == "Enter a value of up to 200 characters."
+    expect standing_of(ann, refresh).actual == "{ones} s"
+  })
+}
+
+test "a unit that begins with a comma takes none of a number" with scenarios {
+  play(() => {
+    (ann, step_size) = (engineer("ann"), add_setting("Step size", "2", unit: ",5 s"))
+    (typed, saved) = each(("1,5 s", "1,5 s"), ("01", "1 ,5 s"))
+    log_change(ann, open_incident(ann, "Storm"), step_size, typed)
+    expect standing_of(ann, step_size).actual == saved
+  })
+}
+
 // ## Through the page
 
 test "an engineer logs a change, and is told whose it will override" with scenarios, test_tabs {

@@ -1,12 +1,13 @@
 import test_tabs { css }
 import server/scenarios { anonymous, wait }
 import ./busy_night
-import ./catalog { add_setting, edit_details, set_normal_to }
+import ./catalog { add_setting, add_to, edit_details, set_normal_to }
 import ./changes { log_change }
 import ./incidents { edit_incident, end_incident, open_incident, reopen_incident }
 import ./main { play }
 import ./people { engineer }
 import ./restoring { leftover_refresh, put_back }
+import ./room { Room, fire, new_room, storm }
 
 fn in_brief(line: Line) -> Text {
   parts = [line.setting?.name, line.from, line.to, line.incident?.title]
@@ -40,8 +41,7 @@ test "the log has who did each thing, newest first" with scenarios {
 test "each restoration is logged under the incident whose value it clears away, if any"
     with scenarios {
   play(() => {
-    (ann, refresh) = (engineer("ann"), add_setting("Refresh", "10"))
-    (storm, fire) = (open_incident(ann, "Storm"), open_incident(ann, "Fire"))
+    Room { ann, refresh, .. } = new_room()
     log_change(ann, storm, refresh, "5")
     log_change(ann, fire, refresh, "2")
     for incident in [fire, storm] {
@@ -53,9 +53,9 @@ test "each restoration is logged under the incident whose value it clears away, 
     put_back(ann, refresh)
     restored = ann.send(Server.history.search(Query { filter: "kind:restored" })).rows
     expect restored.reversed().map(line => in_brief(line)) == [
-      "ann restored: Refresh, 2 s, 5 s, Fire",
-      "ann restored: Refresh, 5 s, 10 s, Storm",
-      "ann restored: Refresh, 10 s, 15 s",
+      "Ann restored: Refresh, 2 s, 5 s, Fire",
+      "Ann restored: Refresh, 5 s, 10 s, Storm",
+      "Ann restored: Refresh, 10 s, 15 s",
     ]
   })
 }
@@ -85,6 +85,37 @@ test "a setting and an incident each show their own history" with scenarios, tes
     tab.visit("/settings")
     tab.click("Display refresh")
     expect tab.texts(css(".history .value")) == ["10 s", "2 s", "4 s", "10 s", "4 s"]
+  })
+}
+
+test "a history has the latest 20 entries, and the log and the list of changes have them all"
+    with scenarios, test_tabs {
+  play(() => {
+    Room { ann, refresh, .. } = new_room()
+    for value in 1..=25 { log_change(ann, storm, refresh, "{value}") }
+    tab = ann.open_tab("/settings/{refresh}")
+    shown = tab.texts(css(".history .transition"))
+    expect shown == List.filled_by(20, i => "{24 - i} s to {25 - i} s")
+    tab.click("Search the log")
+    expect tab.is_visible("1–25 of 26")
+
+    tab.visit("/incidents/{storm}")
+    expect tab.count(css(".history li")) == 20 and tab.count(css(".changes li")) == 25
+  })
+}
+
+test "a search tells two settings with the same name apart by their systems" with scenarios {
+  play(() => {
+    (Room { ann, refresh, .. }, in_ems) = (new_room(), add_to("EMS", "Refresh", "10", unit: "s"))
+    log_change(ann, storm, refresh, "5")
+    log_change(ann, storm, in_ems, "60")
+    found = ["ems", "refresh scada ann"].map(search => {
+      ann.send(Server.history.search(Query { search })).rows.map(line => in_brief(line))
+    })
+
+    expect found[0]
+      == ["Ann changed: Refresh, 10 s, 60 s, Storm", "Supervisor setting_added: Refresh, 10 s"]
+    expect found[1] == ["Ann changed: Refresh, 10 s, 5 s, Storm"]
   })
 }
 

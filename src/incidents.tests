@@ -2,6 +2,7 @@ import test_tabs { css }
 import server/scenarios { TestClient }
 import ./main { play }
 import ./people { engineer, invited }
+import ./room { fire, new_room }
 
 pub fn open_incident(client: TestClient, title: Str) -> Int {
   client.send(Server.incidents.open(Details { title }))
@@ -73,6 +74,19 @@ test "an incident isn't renamed with the title of another that's open" with scen
 
     recasing = Edit.of(Details { title: "Ice storm" }, Details { title: "Ice Storm" })
     expect ann.send(Server.incidents.update(storm, recasing)).title == "Ice Storm"
+  })
+}
+
+test "nor is one that has ended, though its notes can still be edited" with scenarios {
+  play(() => {
+    ann = new_room().ann
+    end_incident(ann, fire)
+    expect edit_incident(ann, fire, details => { details.title = "storm" }) fails e
+      and e.message == "“Storm” is already open, as #1."
+
+    edit_incident(ann, fire, details => { details.notes = "It's out." })
+    expect ann.send(Server.incidents.one(fire)).details
+      == Details { title: "Fire", notes: "It's out." }
   })
 }
 

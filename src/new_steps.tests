@@ -7,9 +7,11 @@ import ./changes { log_change }
 import ./checklist { Event, cause, directions }
 import ./incidents { end_incident, open_incident }
 import ./main { play }
+import ./people { invited }
 import ./restoring { put_back }
 import ./room {
-  Room, accept, after_storm, during_both, fire, marked_new, offered, scada_by_bo, storm, yes,
+  Room, accept, after_storm, during_both, fire, marked_new, offered, scada_by_bo, storm, ticked,
+  yes,
 }
 import ./overview
 
@@ -135,6 +137,46 @@ test "steps are new even if there were no settings when the screen was loaded"
     tab.show()
     wait(15s)
     expect marked_new(tab).size == 3 and offered(tab).is_empty()
+  })
+}
+
+test "steps that I've acknowledged are confirmed together, and a viewer has none to acknowledge"
+    with scenarios, test_tabs {
+  play(() => {
+    room = during_both()
+    (tab, viewing) = (room.bo.open_tab("/"), invited("Vi", :viewer).0.open_tab("/"))
+    for incident in [storm, fire] {
+      end_incident(room.ann, incident)
+      wait(15s)
+      expect viewing.count(css(".steps .badge, main button")) == 0
+    }
+
+    put_back(room.ann, room.refresh)
+    wait(15s)
+    expect ticked(tab) == ["Refresh"]
+    expect viewing.texts(css(".steps .step-title > a")) == ["Timeout", "Deadband", "Horn"]
+    expect viewing.count(css(".steps .badge, main button")) == 0
+
+    tab.click("Acknowledge 3 new steps")
+    accept(tab, 3)
+    expect room.restored_by_bo()
+      == ["Bo: Timeout, 60 s, 30 s, Storm", "Bo: Deadband, 2%, 1%, Fire", "Bo: Horn, Off, On, Fire"]
+  })
+}
+
+test "the steps that my own reopening lists are new" with scenarios, test_tabs {
+  play(() => {
+    room = after_storm()
+    accept(room.ann.open_tab("/"), 3)
+    tab = room.bo.open_tab("/incidents/{storm}")
+    tab.click("Reopen")
+    tab.click("Reopen it")
+    expect marked_new(tab) == ["Deadband", "Refresh", "Timeout"] and offered(tab).is_empty()
+
+    tab.click("Acknowledge 3 new steps")
+    accept(tab, 3)
+    expect [room.deadband, room.refresh, room.timeout].map(id => standing_of(room.bo, id).actual)
+      == ["2%", "5 s", "60 s"]
   })
 }
 

@@ -6,11 +6,11 @@ import ./busy_night
 import ./catalog { add_to, edit_details, set_normal_to, standing_of }
 import ./changes { log_change }
 import ./holds { hand, release_from }
-import ./incidents { end_incident, open_incident, reopen_incident }
+import ./incidents { edit_incident, end_incident, open_incident, reopen_incident }
 import ./main { play }
 import ./people { engineer }
 import ./restoring { confirm_refresh, leftover_refresh, put_back }
-import ./room { Room, accept, after_storm, fire, new_room, storm, ticked, yes }
+import ./room { Room, accept, after_storm, fire, new_room, offered, storm, ticked, yes }
 import ./overview
 
 fn shows_one(tab: BrowserTab, selector: Str, parts: [Str]) -> Bool {
@@ -78,6 +78,24 @@ test "a step whose value has changed and changed back has to be read again"
     tab.click("Got it, for Refresh")
     tab.click(confirm_refresh)
     expect standing_of(ann, refresh).status is :normal
+  })
+}
+
+test "retiring a setting or renaming its incident isn't warned of, but recasing its name is"
+    with scenarios, test_tabs {
+  play(() => {
+    Room { ann, bo, deadband, refresh, .. } = after_storm()
+    tab = bo.open_tab("/")
+    edit_details(deadband, details => { details.is_retired = true })
+    edit_incident(ann, storm, details => { details.title = "Ice storm" })
+    wait(15s)
+    expect tab.count(css(".overtaken")) == 0 and offered(tab) == ["Confirm all 3 in SCADA"]
+
+    edit_details(refresh, details => { details.name = "REFRESH" })
+    wait(15s)
+    expect tab.count(css(".overtaken")) == 1 and offered(tab) == ["Confirm all 2 in SCADA"]
+    tab.click("Got it, for REFRESH")
+    expect offered(tab) == ["Confirm all 3 in SCADA"]
   })
 }
 
