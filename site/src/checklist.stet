@@ -11,20 +11,10 @@ import ../../src/restoring { Step }
 import ../../src/catalog
 import ../../src/confirmations { Confirmed }
 import ../../src/standing { Standing }
+import ./checklist_items { Ending, Item, Items, Row }
 import ./confirmation_parts { WithdrawButton }
 import ./parts { FormButtons, FormDialog, Value }
 import ./steps { Instruction, StepTitle, WithdrawnConfirmation }
-
-data Item {
-  key number: Int,
-  shown: Standing,
-  is_confirmed: Bool = false,
-  is_new: Bool = false,
-  came_with: Moment? = none,  // The time of the ending that listed it, if one did.
-}
-
-// The end of the incident whose screen this is, and whether it was done on this screen.
-pub data Ending { at: Moment, is_own: Bool }
 
 // The steps in one system that are waiting to be confirmed.
 data Batch { system: Text, items: List<Item> = [] }
@@ -37,11 +27,10 @@ pub view Checklist(
   empty: Str = "",
   ending: Ending? = none,
 ) {
-  var items = List.filled_by(due.size, i => Item { number: i, shown: due[i] })
-  var count = due.size
-  live unlisted = due.filter(setting => not @items.any(item => covers(item, setting)))
+  var items = Items(due, ending)
+  live unlisted = due.filter(setting => not @items.covers(setting))
   live latest = Server.confirmations.latest()
-  live is_empty = if may_work { @items.is_empty() } else { due.is_empty() }
+  live is_empty = if may_work { @items.all.is_empty() } else { due.is_empty() }
 
   // Once a setting has left the list, this has it as it last was, until its row has fetched it.
   var last_known = Map<Text, Standing>()
@@ -51,43 +40,20 @@ pub view Checklist(
     @listed.get(item.shown.id) else @last_known.get(item.shown.id) else item.shown
   }
 
-  // An overtaken step isn't waiting until its warning has been read.
-  fn is_waiting(item: Item) -> Bool {
-    now = now_of(item)
-    not is_ticked(item, now) and not is_overtaken(item, now)
-  }
-
-  live batches = batches_of(@items, item => is_waiting(item) and not item.is_new)
-  live marked_new = @items.filter(item => item.is_new and is_waiting(item)).map(item => item.number)
+  live rows = @items.all.map(item => Row { item, now: now_of(item) })
+  live batches = batches_of(@rows)
+  live marked_new = @rows.filter(row => row.phase() is :new).map(row => row.item.number)
 
   // This stays as it was when its button was pressed, even if that goes.
   var asked: Batch? = none
 
-  var ended_at = ending?.at  // As of the last update, to tell which one brings an ending.
-
-  // New steps go at the end, so that no button moves from under the pointer.
-  task list_new_steps {
+  task list_late_steps {
     restart on @unlisted, ending
 
-    just_ended = if ending?.at == @ended_at { none } else { ending?.at }
-    @ended_at = ending?.at
-    for setting in copy @unlisted {
-      came_with = if was_left_by(setting, just_ended) { just_ended } else { none }
-      @items.push(Item { number: @count, shown: setting, is_new: true, came_with })
-      @count += 1
-    }
+    @items.add_late(copy @unlisted, ending)
 
     // An ending's steps can arrive before the reply that says whose it was.
-    if ending is some(it) and it.is_own {
-      acknowledge(@items.filter(item => item.came_with == it.at).map(item => item.number))
-    }
-  }
-
-  fn acknowledge(numbers: [Int]) {
-    seen = Set.of(numbers)
-    for edit item in @items {
-      if seen.has(item.number) { item.is_new = false }
-    }
+    if ending is some(it) and it.is_own { @items.acknowledge_ending(it.at) }
   }
 
   task remember_listed {
@@ -96,20 +62,15 @@ pub view Checklist(
     for id, setting in @listed { @last_known[id] = setting }
   }
 
-  // The server accepts a step that has only been edited, but a tick would hide its warning.
   fn tick(steps: [Step]) {
     editions = Map.of(@latest else [], it => (it.setting_id, it.edition))
-    confirmed = Set.of(steps)
-    for edit item in @items {
-      if not confirmed.has(item.shown.step) { continue }
-      edition = editions.get(item.shown.id) else now_of(item).edition
-      if edition == item.shown.edition { item.is_confirmed = true }
-    }
+    @items.tick(steps, item => editions.get(item.shown.id) else now_of(item).edition)
   }
 
   fn confirm_all(batch: Batch) {
     // The server refuses a step that's overtaken in any other way, and says why.
-    if batch.items.first_where(item => is_only_edited(item, now_of(item))) is some(edited) {
+    if batch.items.first_where(item => is_only_edited(Row { item, now: now_of(item) }))
+        is some(edited) {
       fail calls.invalid(
         "That wasn't confirmed. {edited.shown.name} has been edited since this screen was loaded."
       )
@@ -119,11 +80,6 @@ pub view Checklist(
     await Server.restoring.confirm_all(batch.system, steps)
     tick(steps)
     @asked = none
-  }
-
-  fn catch_up(number: Int, now: Standing) {
-    position = @items.find_where(item => item.number == number) else return
-    if now.status is :due { @items[position].shown = now } else { _ = @items.remove(position) }
   }
 
   if not @is_empty or not empty.is_empty() {
@@ -139,14 +95,14 @@ pub view Checklist(
       }
       <ul class="steps" tabindex="-1">
         if may_work {
-          for item in @items {
-            <Row
-              item={item}
-              now={now_of(item)}
+          for row in @rows key row.item.number {
+            item = row.item
+            <StepRow
+              row={row}
               is_listed={@listed.has(item.shown.id)}
               latest={(@latest else []).first_where(it => it.setting_id == item.shown.id)}
               on.confirm={tick([item.shown.step])}
-              on.catch_up={catch_up(item.number, value)}
+              on.catch_up={@items.catch_up(item.number, value)}
               on.fetch={@last_known[item.shown.id] = value}
             />
           }
@@ -156,7 +112,7 @@ pub view Checklist(
       </ul>
       // These are below the steps, so that no step moves when one comes or goes.
       if may_work and not @marked_new.is_empty() {
-        <NewSteps numbers={@marked_new} on.acknowledge={acknowledge(value)}/>
+        <NewSteps numbers={@marked_new} on.acknowledge={@items.acknowledge(value)}/>
       }
       if may_work and not @batches.is_empty() {
         <div class="row">
@@ -195,25 +151,16 @@ view NewSteps(numbers: List<Int>, on.acknowledge: List<Int>) {
   </div>
 }
 
-// If a screen has fallen behind, later leftovers reach it together with an ending's.
-fn was_left_by(setting: Standing, time: Moment?) -> Bool {
-  time is some(at) and setting.cause is some(:leftover(leftover)) and leftover.since <= at
-}
-
-// Gives one for each system that has two or more steps to count, spelled as in its first step.
-fn batches_of(items: [Item], is_counted: fn(Item) -> Bool) -> List<Batch> {
+// Gives one for each system that has two or more steps waiting, spelled as in its first step.
+fn batches_of(rows: [Row]) -> List<Batch> {
   var by_system = Map<Text, Batch>()
-  for item in items {
+  for row in rows {
+    item = row.item
     edit batch = by_system.get_or_insert(item.shown.system_key, Batch { system: item.shown.system })
-    if is_counted(item) { batch.items.push(item) }
+    if row.phase() is :waiting { batch.items.push(item) }
   }
 
   by_system.values().filter(batch => batch.items.size >= 2)
-}
-
-// A setting that this person has confirmed gets a new item if it has to be put back again.
-fn covers(item: Item, setting: Standing) -> Bool {
-  item.shown.id == setting.id and (not item.is_confirmed or item.shown.step == setting.step)
 }
 
 // Whether a supervisor has edited what tells an engineer which setting to go to.
@@ -221,83 +168,73 @@ fn has_moved(shown: Standing, now: Standing) -> Bool {
   now.name != shown.name or now.system != shown.system or now.instructions != shown.instructions
 }
 
-// If it was someone else who did it, this person may still be on their way to do it too. So the
-// step goes on being watched, and they're warned if it changes again.
-fn is_ticked(item: Item, now: Standing) -> Bool {
-  item.is_confirmed or (now.status is not :due and not is_overtaken(item, now))
-}
+fn is_only_edited(row: Row) -> Bool { row.is_overtaken() and row.now.step == row.item.shown.step }
 
-// The server counts this, so it stays true whatever happens next, and a hidden tab misses nothing.
-fn is_overtaken(item: Item, now: Standing) -> Bool { now.edition != item.shown.edition }
-
-fn is_only_edited(item: Item, now: Standing) -> Bool {
-  is_overtaken(item, now) and now.step == item.shown.step
-}
-
-view Row(
-  item: Item,
-  now: Standing,
+view StepRow(
+  row: Row,
   is_listed: Bool,
   latest: Confirmed?,
   on.confirm,
   on.catch_up: Standing,
   on.fetch: Standing,
 ) {
+  // The tick mustn't come back once the setting has a newer confirmation, or none.
+  var is_withdrawn = false
+  live shown = row.item.shown
+  live is_own_tick = row.item.mark is :confirmed
+  live phase = row.phase(is_withdrawn: @is_withdrawn)
+
   // The confirmation behind the tick. One that this person made may no longer be the latest.
-  live confirmed = if not item.is_confirmed or latest?.revision == item.shown.step.revision {
+  live confirmed = if not @is_own_tick or latest?.revision == @shown.step.revision {
     latest
   } else {
     none
   }
 
-  // The tick mustn't come back once the setting has a newer confirmation, or none.
-  var is_withdrawn = false
-
   task notice_withdrawal {
-    run while item.is_confirmed and @confirmed?.is_withdrawn == true
+    run while @is_own_tick and @confirmed?.is_withdrawn == true
 
     @is_withdrawn = true
   }
 
-  if @is_withdrawn {
-    // This keeps its place, so that no button moves. The setting is listed afresh at the end.
-    <li class="withdrawn" tabindex="-1">
-      <StepTitle setting={item.shown}/>
-      <p class="muted">"Confirmation of " <Value of={item.shown.proper}/> " withdrawn"</p>
-    </li>
-  } else if is_ticked(item, now) {
-    <li class="done" tabindex="-1">
-      <StepTitle setting={item.shown}/>
-      <p class="success"><Icon name={icons.check}/>" Set to " <Value of={item.shown.proper}/></p>
-      <WithdrawButton
-        confirmed={@confirmed}
-        aria-label="Withdraw the confirmation that {item.shown.name} is set to {item.shown.proper}"
-      >
-        "Withdraw"
-      </WithdrawButton>
-    </li>
-  } else if is_overtaken(item, now) {
-    <li class="overtaken" tabindex="-1">
-      <Overtaken shown={item.shown} now={now}/>
-      // This isn't where Confirm will appear, so a double click can't confirm the new step unread.
-      <button aria-label="Got it, for {now.name}" on.click={on.catch_up(now)}>"Got it"</button>
-    </li>
-  } else {
-    <li class.new={item.is_new} tabindex="-1">
-      <Instruction setting={now} is_new={item.is_new}/>
+  match @phase {
+    :waiting | :new => <li class.new={@phase is :new} tabindex="-1">
+      <Instruction setting={row.now} is_new={@phase is :new}/>
       <button
-        aria-label="Confirm that {now.name} is set to {item.shown.proper}"
+        aria-label="Confirm that {row.now.name} is set to {@shown.proper}"
         on.click={
-          await Server.restoring.confirm(item.shown.step)
+          await Server.restoring.confirm(@shown.step)
           await on.confirm()
         }
       >
         <Icon name={icons.check}/>"Confirm"
       </button>
     </li>
+    :ticked => <li class="done" tabindex="-1">
+      <StepTitle setting={@shown}/>
+      <p class="success"><Icon name={icons.check}/>" Set to " <Value of={@shown.proper}/></p>
+      <WithdrawButton
+        confirmed={@confirmed}
+        aria-label="Withdraw the confirmation that {@shown.name} is set to {@shown.proper}"
+      >
+        "Withdraw"
+      </WithdrawButton>
+    </li>
+    :overtaken => <li class="overtaken" tabindex="-1">
+      <Overtaken shown={@shown} now={row.now}/>
+      // This isn't where Confirm will appear, so a double click can't confirm the new step unread.
+      <button aria-label="Got it, for {row.now.name}" on.click={on.catch_up(row.now)}>
+        "Got it"
+      </button>
+    </li>
+    // This keeps its place, so that no button moves. The setting is listed afresh at the end.
+    :withdrawn => <li class="withdrawn" tabindex="-1">
+      <StepTitle setting={@shown}/>
+      <p class="muted">"Confirmation of " <Value of={@shown.proper}/> " withdrawn"</p>
+    </li>
   }
-  if not is_listed and not item.is_confirmed {
-    <Watch id={item.shown.id} on.change={on.fetch(value)}/>
+  if not is_listed and not @is_own_tick {
+    <Watch id={@shown.id} on.change={on.fetch(value)}/>
   }
 }
 

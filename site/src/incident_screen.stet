@@ -6,7 +6,8 @@ import ../../src/account
 import ../../src/incidents { IncidentPage }
 import ./change_form { LogChangeButton }
 import ./change_lists { IncidentChanges }
-import ./checklist { Checklist, Ending }
+import ./checklist { Checklist }
+import ./checklist_items { Ending }
 import ./hold_list { HoldList }
 import ./incident_forms { IncidentEditor }
 import ./incidents_screen { IncidentBadge }
