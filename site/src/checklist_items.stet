@@ -59,6 +59,11 @@ pub fn Items.covers(self, setting: Standing) -> Bool {
   })
 }
 
+// Gives the ids of the settings whose steps could still become warnings.
+pub fn Items.unconfirmed_settings(self) -> List<Text> {
+  @all.filter(item => item.mark is not :confirmed).map(item => item.shown.id)
+}
+
 // These go at the end, so that no button moves from under the pointer.
 pub fn Items.add_late(edit self, settings: [Standing], ending: Ending?) {
   just_ended = if ending?.at == @ended_at { none } else { ending?.at }
