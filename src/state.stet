@@ -4,6 +4,7 @@ import calls
 import server/members
 import server/saved_state
 import server/store
+import ../share/directions { Directions }
 import ../share/entry_kinds { Kind }
 import ./consistency
 import ./revisions
@@ -46,8 +47,9 @@ pub data Setting {
   edition: Int = 1,
 }
 
-// What tells an engineer which setting to go to.
-pub fn Setting.directions(self) -> (Text, Text, Text) { (@name, @system, @instructions) }
+pub fn Setting.directions(self) -> Directions {
+  Directions { name: @name, system: @system, instructions: @instructions }
+}
 
 // Someone's word that they had put a setting back.
 pub data Confirmation {

@@ -1,5 +1,6 @@
 // One step of a checklist, drawn as its phase calls for.
 import icons { Icon }
+import ../../share/directions { Directions }
 import ../../src/confirmations { Confirmed }
 import ../../src/restoring
 import ../../src/standing { Standing }
@@ -70,7 +71,7 @@ pub view StepRow(row: Row, latest: Confirmed?, on.confirm, on.catch_up: Standing
 view Overtaken(shown: Standing, now: Standing) {
   <div role="alert">
     <strong>"{shown.name} in {shown.system} has changed since this screen was loaded."</strong>
-    if has_moved(shown, now) {
+    if directions_to(now) != directions_to(shown) {
       <p>
         "It's now listed as {now.name}, in {now.system}. Check that you went to the right place."
       </p>
@@ -94,7 +95,6 @@ view Overtaken(shown: Standing, now: Standing) {
   </div>
 }
 
-// Whether a supervisor has edited what tells an engineer which setting to go to.
-fn has_moved(shown: Standing, now: Standing) -> Bool {
-  now.name != shown.name or now.system != shown.system or now.instructions != shown.instructions
+fn directions_to(setting: Standing) -> Directions {
+  Directions { name: setting.name, system: setting.system, instructions: setting.instructions }
 }
