@@ -3,6 +3,7 @@
 import server/saved_state { Tx }
 import ../share/entry_kinds { Kind }
 import ./catalog
+import ./new_entries
 import ./proper
 import ./roles { Role }
 import ./state { Change, Confirmation, Entry, Release, Setting, Stamp, State }
@@ -88,7 +89,7 @@ pub fn doubts_are_only_settled_by_people(before: State, after: State) -> Bool {
     }
 
     if is_taken_back(was, setting) { return true }
-    has_new_entry_for(before, after, id, entry => {
+    new_entries.any_about(before, after, :setting(id), entry => {
       entry.kind is :changed | :restored and entry.to == setting.actual
     })
   })
@@ -96,7 +97,7 @@ pub fn doubts_are_only_settled_by_people(before: State, after: State) -> Bool {
 
 // Nobody has been to the real setting, so no more is known about it than before, and no less.
 pub fn letting_go_tells_nothing_new(before: State, after: State) -> Bool {
-  entry = new_entry(before, after) else return true
+  entry = new_entries.last(before, after) else return true
   if entry.kind is not :released | :release_undone | :handed_over { return true }
 
   id = entry.setting_id else return true
@@ -111,7 +112,7 @@ pub fn confirmations_follow_the_log(before: State, after: State, tx: Tx) -> Bool
   after.settings.all_changes(before.settings, (id, was, now) => {
     setting = now else return true
     earlier = was else return setting.confirmation is none
-    if is_logged(before, after, :restored, id) {
+    if new_entries.any_about(before, after, :setting(id), entry => entry.kind is :restored) {
       return setting.revision > earlier.revision
         and setting.confirmation == Confirmation {
           revision: earlier.revision,
@@ -120,7 +121,7 @@ pub fn confirmations_follow_the_log(before: State, after: State, tx: Tx) -> Bool
         }
     }
 
-    entry = new_entry(before, after)
+    entry = new_entries.last(before, after)
     match if entry?.setting_id == id { entry?.kind } else { none } {
       some(:confirmation_withdrawn) => is_taken_back(earlier, setting)
         and (earlier.confirmation?.made.by == tx.user_id or is_supervisor(tx))
@@ -285,7 +286,7 @@ pub fn new_values_are_logged(before: State, after: State) -> Bool {
     setting = now else return true
     if was?.normal == setting.normal and was?.actual == setting.actual { return true }
 
-    has_new_entry_for(before, after, id, entry => match (entry.kind, was) {
+    new_entries.any_about(before, after, :setting(id), entry => match (entry.kind, was) {
       (:setting_added, none) => entry.to == setting.normal and entry.to == setting.actual
       (:new_normal, some(earlier)) => entry.from == earlier.normal
         and entry.to == setting.normal
@@ -311,14 +312,16 @@ pub fn incidents_are_logged(before: State, after: State) -> Bool {
       :ended
     }
 
-    new_entry(before, after) is some(entry) and entry.kind == kind and entry.incident_id == id
+    new_entries.last(before, after) is some(entry)
+      and entry.kind == kind
+      and entry.incident_id == id
   })
 }
 
 pub fn changes_are_logged(before: State, after: State) -> Bool {
   after.changes.all_changes(before.changes, (key, was, now) => {
     change = now else return true
-    entry = new_entry(before, after) else return false
+    entry = new_entries.last(before, after) else return false
     entry.setting_id == key.0 and match was {
       some(earlier) => tells_of_mark(entry, earlier, change)
         and (entry.kind is not :withdrawn or entry.from == change.value)
@@ -340,59 +343,33 @@ fn tells_of_mark(entry: Entry, was: Change, now: Change) -> Bool {
 pub fn edits_are_logged(before: State, after: State) -> Bool {
   has_titles = after.incidents.all_changes(before.incidents, (id, was, now) => {
     (some(earlier), some(incident)) = (was, now) else return true
-    earlier.title == incident.title or has_new_entry(before, after, entry => {
-      entry.kind is :retitled and entry.incident_id == id
-    })
+    earlier.title == incident.title
+      or new_entries.any_about(before, after, :incident(id), entry => {
+        entry.kind is :retitled and entry.incident_id == id
+      })
   })
 
   has_titles and after.settings.all_changes(before.settings, (id, was, now) => {
     (some(earlier), some(setting)) = (was, now) else return true
     retirement: Kind = if setting.is_retired { :retired } else { :brought_back }
-    (earlier.name == setting.name or is_logged(before, after, :renamed, id))
-      and (earlier.system == setting.system or is_logged(before, after, :moved, id))
-      and (earlier.is_retired == setting.is_retired or is_logged(before, after, retirement, id))
+    edits: [(Bool, Kind); 3] = [
+      (earlier.name != setting.name, :renamed),
+      (earlier.system != setting.system, :moved),
+      (earlier.is_retired != setting.is_retired, retirement),
+    ]
+    edits.all(((is_made, kind)) => {
+      not is_made or new_entries.any_about(before, after, :setting(id), entry => entry.kind == kind)
+    })
   })
 }
 
 pub fn new_names_are_logged(before: State, after: State) -> Bool {
   after.names.all_changes(before.names, (_, was, now) => {
     (some(earlier), some(name)) = (was, now) else return true
-    new_entry(before, after) is some(entry)
+    new_entries.last(before, after) is some(entry)
       and entry.kind is :person_renamed
       and tells_of_edit(entry, earlier, name)
   })
-}
-
-fn is_logged(before: State, after: State, kind: Kind, setting_id: Str) -> Bool {
-  has_new_entry_for(before, after, setting_id, entry => entry.kind == kind)
-}
-
-// One save can confirm many settings, so this goes by the index, and not over all of its entries.
-fn has_new_entry_for(before: State, after: State, id: Str, is_wanted: fn(Entry) -> Bool) -> Bool {
-  claim result == any number: Int {
-    number > before.log.size()
-      and before.log.row(number) is none
-      and after.log.row(number) is some(entry)
-      and entry.setting_id == id
-      and is_wanted(entry)
-  }
-
-  numbers = after.log.all_with_key(it => it.setting, id).after(before.log.size()).keys()
-  prove every number: Int {
-    numbers.has(number) == (number > before.log.size() and after.log.row(number)?.setting_id == id)
-  }
-
-  numbers.any(number => {
-    not before.log.has(number) and after.log.get(number) is some(entry) and is_wanted(entry)
-  })
-}
-
-// One edit can add several entries. `entries_are_true` checks their wording.
-fn has_new_entry(before: State, after: State, is_wanted: fn(Entry) -> Bool) -> Bool {
-  not after.log.all_changes(
-    before.log,
-    (_, _, now) => not (now is some(entry) and is_wanted(entry)),
-  )
 }
 
 // The other way round: the log never says that something was done when it wasn't.
@@ -481,10 +458,4 @@ fn is_under_incident_of(db: State, entry: Entry, id: Str, setting: Setting) -> B
 
 fn tells_of_edit(entry: Entry, was: Str, now: Str) -> Bool {
   was != now and entry.from == was and entry.to == now
-}
-
-// Gives the last entry in the log, if this change added it.
-fn new_entry(before: State, after: State) -> Entry? {
-  number = after.log.size()
-  if before.log.has(number) { none } else { after.log.get(number) }
 }
