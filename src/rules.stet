@@ -1,5 +1,5 @@
-// The rules that every change to the saved data has to follow. `State.rules` applies them, to the
-// State as it was `before` the change and as it would be `after`.
+// The rules that every change to the saved data has to follow. `State.rules` applies them in this
+// order, to the State as it was `before` the change and as it would be `after`.
 import server/saved_state { Tx }
 import ../share/entry_kinds { Kind }
 import ./catalog
@@ -93,84 +93,6 @@ pub fn doubts_are_only_settled_by_people(before: State, after: State) -> Bool {
       entry.kind is :changed | :restored and entry.to == setting.actual
     })
   })
-}
-
-// Nobody has been to the real setting, so no more is known about it than before, and no less.
-pub fn letting_go_tells_nothing_new(before: State, after: State) -> Bool {
-  entry = new_entries.last(before, after) else return true
-  if entry.kind is not :released | :release_undone | :handed_over { return true }
-
-  id = entry.setting_id else return true
-  (some(was), some(now)) = (before.settings.get(id), after.settings.get(id)) else return true
-  now.actual == was.actual
-    and proper.is_in_doubt(after, id, now) == proper.is_in_doubt(before, id, was)
-}
-
-// Any confirmation can be withdrawn, until the setting is set again. Nothing but that gets rid of
-// one that has been withdrawn either, so its setting stays listed until then.
-pub fn confirmations_follow_the_log(before: State, after: State, tx: Tx) -> Bool {
-  after.settings.all_changes(before.settings, (id, was, now) => {
-    setting = now else return true
-    earlier = was else return setting.confirmation is none
-    if new_entries.any_about(before, after, :setting(id), entry => entry.kind is :restored) {
-      return setting.revision > earlier.revision
-        and setting.confirmation == Confirmation {
-          revision: earlier.revision,
-          made: Stamp { at: tx.now, by: tx.user_id },
-          stood_for: earlier.stands_for,
-        }
-    }
-
-    entry = new_entries.last(before, after)
-    match if entry?.setting_id == id { entry?.kind } else { none } {
-      some(:confirmation_withdrawn) => is_taken_back(earlier, setting)
-        and (earlier.confirmation?.made.by == tx.user_id or is_supervisor(tx))
-      some(:changed) => setting.confirmation is none
-      else => setting.confirmation == earlier.confirmation
-    }
-  })
-}
-
-pub fn revisions_follow_values(before: State, after: State) -> Bool {
-  before.settings.all().keys().all(id => {
-    (some(was), some(now)) = (before.settings.get(id), after.settings.get(id)) else return true
-    is_same = now.actual == was.actual
-      and proper.of(after, id, now).value == proper.of(before, id, was).value
-    now.revision > was.revision or (is_same and now.revision == was.revision)
-  })
-}
-
-// A screen warns of a step just if its setting has a new edition. So that's never missed, however
-// much has happened since, and never comes of the step merely being done.
-pub fn editions_follow_steps(before: State, after: State) -> Bool {
-  before.settings.all().keys().all(id => {
-    (some(was), some(now)) = (before.settings.get(id), after.settings.get(id)) else return true
-    told = proper.of(before, id, was).value
-    is_same = (now.name, now.system, now.instructions) == (was.name, was.system, was.instructions)
-      and proper.of(after, id, now).value == told
-      and (proper.is_at(after, id, now, told) or not proper.is_at(before, id, was, told))
-    if is_same { now.edition == was.edition } else { now.edition > was.edition }
-  })
-}
-
-// Ending or reopening an incident is refused unless the person has seen its latest revision.
-pub fn revisions_follow_incidents(before: State, after: State) -> Bool {
-  follow_status = after.incidents.all_changes(before.incidents, (_, was, now) => {
-    (some(earlier), some(incident)) = (was, now) else return true
-    incident.revision > earlier.revision
-      or (incident.revision == earlier.revision and incident.ended == earlier.ended)
-  })
-
-  follow_status and after.changes.all_changes(before.changes, (_, was, now) => {
-    has_moved_on(before, after, was) and has_moved_on(before, after, now)
-  })
-}
-
-// Whether the revision of the change's incident has gone up.
-fn has_moved_on(before: State, after: State, change: Change?) -> Bool {
-  id = change?.incident_id else return true
-  earlier = before.incidents.get(id) else return true
-  after.incidents.get(id) is some(incident) and incident.revision > earlier.revision
 }
 
 // ## The record
@@ -270,6 +192,50 @@ pub fn nothing_is_dropped(before: State, after: State) -> Bool {
     and after.settings.all_changes(before.settings, (_, was, now) => {
       now is some(setting) and setting.change_count >= (was?.change_count else 0)
     })
+}
+
+// ## The counts that put a screen out of date
+
+pub fn revisions_follow_values(before: State, after: State) -> Bool {
+  before.settings.all().keys().all(id => {
+    (some(was), some(now)) = (before.settings.get(id), after.settings.get(id)) else return true
+    is_same = now.actual == was.actual
+      and proper.of(after, id, now).value == proper.of(before, id, was).value
+    now.revision > was.revision or (is_same and now.revision == was.revision)
+  })
+}
+
+// A screen warns of a step just if its setting has a new edition. So that's never missed, however
+// much has happened since, and never comes of the step merely being done.
+pub fn editions_follow_steps(before: State, after: State) -> Bool {
+  before.settings.all().keys().all(id => {
+    (some(was), some(now)) = (before.settings.get(id), after.settings.get(id)) else return true
+    told = proper.of(before, id, was).value
+    is_same = (now.name, now.system, now.instructions) == (was.name, was.system, was.instructions)
+      and proper.of(after, id, now).value == told
+      and (proper.is_at(after, id, now, told) or not proper.is_at(before, id, was, told))
+    if is_same { now.edition == was.edition } else { now.edition > was.edition }
+  })
+}
+
+// Ending or reopening an incident is refused unless the person has seen its latest revision.
+pub fn revisions_follow_incidents(before: State, after: State) -> Bool {
+  follow_status = after.incidents.all_changes(before.incidents, (_, was, now) => {
+    (some(earlier), some(incident)) = (was, now) else return true
+    incident.revision > earlier.revision
+      or (incident.revision == earlier.revision and incident.ended == earlier.ended)
+  })
+
+  follow_status and after.changes.all_changes(before.changes, (_, was, now) => {
+    has_moved_on(before, after, was) and has_moved_on(before, after, now)
+  })
+}
+
+// Whether the revision of the change's incident has gone up.
+fn has_moved_on(before: State, after: State, change: Change?) -> Bool {
+  id = change?.incident_id else return true
+  earlier = before.incidents.get(id) else return true
+  after.incidents.get(id) is some(incident) and incident.revision > earlier.revision
 }
 
 // ## The log
@@ -458,4 +424,42 @@ fn is_under_incident_of(db: State, entry: Entry, id: Str, setting: Setting) -> B
 
 fn tells_of_edit(entry: Entry, was: Str, now: Str) -> Bool {
   was != now and entry.from == was and entry.to == now
+}
+
+// ## What goes with an entry
+
+// Any confirmation can be withdrawn, until the setting is set again. Nothing but that gets rid of
+// one that has been withdrawn either, so its setting stays listed until then.
+pub fn confirmations_follow_the_log(before: State, after: State, tx: Tx) -> Bool {
+  after.settings.all_changes(before.settings, (id, was, now) => {
+    setting = now else return true
+    earlier = was else return setting.confirmation is none
+    if new_entries.any_about(before, after, :setting(id), entry => entry.kind is :restored) {
+      return setting.revision > earlier.revision
+        and setting.confirmation == Confirmation {
+          revision: earlier.revision,
+          made: Stamp { at: tx.now, by: tx.user_id },
+          stood_for: earlier.stands_for,
+        }
+    }
+
+    entry = new_entries.last(before, after)
+    match if entry?.setting_id == id { entry?.kind } else { none } {
+      some(:confirmation_withdrawn) => is_taken_back(earlier, setting)
+        and (earlier.confirmation?.made.by == tx.user_id or is_supervisor(tx))
+      some(:changed) => setting.confirmation is none
+      else => setting.confirmation == earlier.confirmation
+    }
+  })
+}
+
+// Nobody has been to the real setting, so no more is known about it than before, and no less.
+pub fn letting_go_tells_nothing_new(before: State, after: State) -> Bool {
+  entry = new_entries.last(before, after) else return true
+  if entry.kind is not :released | :release_undone | :handed_over { return true }
+
+  id = entry.setting_id else return true
+  (some(was), some(now)) = (before.settings.get(id), after.settings.get(id)) else return true
+  now.actual == was.actual
+    and proper.is_in_doubt(after, id, now) == proper.is_in_doubt(before, id, was)
 }

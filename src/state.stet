@@ -189,159 +189,173 @@ pub State is saved_state.Stored {
   }
 
   // This runs after every change, whichever mutation made it. If a rule is broken, nothing is
-  // saved. `proved require` also has `stet prove` show that no mutation could break it.
+  // saved. `proved require` also has `stet prove` show that no mutation could break it. The rules
+  // have the same names, order and headings as in rules.stet.
   fn rules(before: State, after: State, edit tx: saved_state.Tx) {
     // A new table won't compile until it's listed here, as a reminder to give it a rule.
     State { names: _, settings: _, incidents: _, changes: _, log: _ } = after
+
+    // ## Who may do what
 
     tx.guard_rule(
       "only a supervisor names someone else",
       rules.only_supervisors_name_others(before, after, tx),
     )
 
-    kept_names = tx.keeps_rule(
+    only_supervisors_rename = tx.keeps_rule(
       "only a supervisor changes a name",
       rules.only_supervisors_rename(before, after, tx),
     )
-    proved require kept_names
+    proved require only_supervisors_rename
 
-    kept_normals = tx.keeps_rule(
+    only_supervisors_set_normals = tx.keeps_rule(
       "only a supervisor sets normal values",
       rules.only_supervisors_set_normals(before, after, tx),
     )
-    proved require kept_normals
+    proved require only_supervisors_set_normals
 
-    kept_viewers =
+    viewers_change_nothing =
       tx.keeps_rule("a viewer changes nothing", rules.viewers_change_nothing(before, after, tx))
-    proved require kept_viewers
+    proved require viewers_change_nothing
 
-    kept_proper = tx.keeps_rule(
+    // ## Values
+
+    only_proper_values_are_set = tx.keeps_rule(
       "a setting is only ever set to its proper value",
       rules.only_proper_values_are_set(before, after),
     )
-    proved require kept_proper
+    proved require only_proper_values_are_set
 
-    kept_units = tx.keeps_rule("a unit never changes", rules.units_never_change(before, after))
-    proved require kept_units
+    units_never_change =
+      tx.keeps_rule("a unit never changes", rules.units_never_change(before, after))
+    proved require units_never_change
 
-    kept_reasons = tx.keeps_rule(
+    leftovers_keep_their_incidents = tx.keeps_rule(
       "a leftover stays with the incident that last needed it",
       rules.leftovers_keep_their_incidents(before, after),
     )
-    proved require kept_reasons
+    proved require leftovers_keep_their_incidents
 
-    kept_doubts = tx.keeps_rule(
+    doubts_are_only_settled_by_people = tx.keeps_rule(
       "a withdrawn value is in doubt until someone sets the setting",
       rules.doubts_are_only_settled_by_people(before, after),
     )
-    proved require kept_doubts
+    proved require doubts_are_only_settled_by_people
 
-    kept_revisions = tx.keeps_rule(
+    // ## The record
+
+    new_changes_are_honest = tx.keeps_rule(
+      "a new change is the newest, for an open incident, in its author's name",
+      rules.new_changes_are_honest(before, after, tx),
+    )
+    proved require new_changes_are_honest
+
+    changes_are_only_marked = tx.keeps_rule(
+      "a change is never rewritten, and only its author or a supervisor withdraws it",
+      rules.changes_are_only_marked(before, after, tx),
+    )
+    proved require changes_are_only_marked
+
+    ended_incidents_keep_their_changes = tx.keeps_rule(
+      "nothing is done to a change once its incident has ended",
+      rules.ended_incidents_keep_their_changes(before, after),
+    )
+    proved require ended_incidents_keep_their_changes
+
+    incidents_are_signed = tx.keeps_rule(
+      "an incident is opened and ended now, in the name of whoever acts",
+      rules.incidents_are_signed(before, after, tx),
+    )
+    proved require incidents_are_signed
+
+    open_incidents_have_their_own_titles = tx.keeps_rule(
+      "no incident takes the title of another that's open",
+      rules.open_incidents_have_their_own_titles(before, after),
+    )
+    proved require open_incidents_have_their_own_titles
+
+    settings_have_their_own_names = tx.keeps_rule(
+      "no setting takes the name of another in its system",
+      rules.settings_have_their_own_names(before, after),
+    )
+    proved require settings_have_their_own_names
+
+    nothing_is_dropped = tx.keeps_rule(
+      "no setting, incident or change is dropped",
+      rules.nothing_is_dropped(before, after),
+    )
+    proved require nothing_is_dropped
+
+    // ## The counts that put a screen out of date
+
+    revisions_follow_values = tx.keeps_rule(
       "a new value puts every earlier screen out of date",
       rules.revisions_follow_values(before, after),
     )
-    proved require kept_revisions
+    proved require revisions_follow_values
 
     // This isn't checked as well, since it would go over every setting's history once more.
     proved require rules.editions_follow_steps(before, after)
 
-    kept_logging = tx.keeps_rule(
-      "a new change is the newest, for an open incident, in its author's name",
-      rules.new_changes_are_honest(before, after, tx),
-    )
-    proved require kept_logging
-
-    kept_changes = tx.keeps_rule(
-      "a change is never rewritten, and only its author or a supervisor withdraws it",
-      rules.changes_are_only_marked(before, after, tx),
-    )
-    proved require kept_changes
-
-    kept_ended = tx.keeps_rule(
-      "nothing is done to a change once its incident has ended",
-      rules.ended_incidents_keep_their_changes(before, after),
-    )
-    proved require kept_ended
-
-    kept_stamps = tx.keeps_rule(
-      "an incident is opened and ended now, in the name of whoever acts",
-      rules.incidents_are_signed(before, after, tx),
-    )
-    proved require kept_stamps
-
-    kept_titles = tx.keeps_rule(
-      "no incident takes the title of another that's open",
-      rules.open_incidents_have_their_own_titles(before, after),
-    )
-    proved require kept_titles
-
-    kept_setting_names = tx.keeps_rule(
-      "no setting takes the name of another in its system",
-      rules.settings_have_their_own_names(before, after),
-    )
-    proved require kept_setting_names
-
-    kept_rows = tx.keeps_rule(
-      "no setting, incident or change is dropped",
-      rules.nothing_is_dropped(before, after),
-    )
-    proved require kept_rows
-
-    kept_log = tx.keeps_rule(
-      "the log only grows, in the name of whoever acts",
-      rules.log_only_grows(before, after, tx),
-    )
-    proved require kept_log
-
-    kept_entries =
-      tx.keeps_rule("every new value is in the log", rules.new_values_are_logged(before, after))
-    proved require kept_entries
-
-    kept_incident_entries = tx.keeps_rule(
-      "opening, ending or reopening an incident is in the log",
-      rules.incidents_are_logged(before, after),
-    )
-    proved require kept_incident_entries
-
-    kept_change_entries = tx.keeps_rule(
-      "all that is done to a change is in the log",
-      rules.changes_are_logged(before, after),
-    )
-    proved require kept_change_entries
-
-    kept_edits = tx.keeps_rule(
-      "renaming, moving, retiring or bringing back is in the log",
-      rules.edits_are_logged(before, after),
-    )
-    proved require kept_edits
-
-    kept_name_entries =
-      tx.keeps_rule("renaming a person is in the log", rules.new_names_are_logged(before, after))
-    proved require kept_name_entries
-
-    kept_incident_revisions = tx.keeps_rule(
+    revisions_follow_incidents = tx.keeps_rule(
       "work on an incident puts every earlier screen of it out of date",
       rules.revisions_follow_incidents(before, after),
     )
-    proved require kept_incident_revisions
+    proved require revisions_follow_incidents
 
-    kept_truth = tx.keeps_rule(
+    // ## The log
+
+    log_only_grows = tx.keeps_rule(
+      "the log only grows, in the name of whoever acts",
+      rules.log_only_grows(before, after, tx),
+    )
+    proved require log_only_grows
+
+    new_values_are_logged =
+      tx.keeps_rule("every new value is in the log", rules.new_values_are_logged(before, after))
+    proved require new_values_are_logged
+
+    incidents_are_logged = tx.keeps_rule(
+      "opening, ending or reopening an incident is in the log",
+      rules.incidents_are_logged(before, after),
+    )
+    proved require incidents_are_logged
+
+    changes_are_logged = tx.keeps_rule(
+      "all that is done to a change is in the log",
+      rules.changes_are_logged(before, after),
+    )
+    proved require changes_are_logged
+
+    edits_are_logged = tx.keeps_rule(
+      "renaming, moving, retiring or bringing back is in the log",
+      rules.edits_are_logged(before, after),
+    )
+    proved require edits_are_logged
+
+    new_names_are_logged =
+      tx.keeps_rule("renaming a person is in the log", rules.new_names_are_logged(before, after))
+    proved require new_names_are_logged
+
+    entries_are_true = tx.keeps_rule(
       "every entry is of something that was done",
       rules.entries_are_true(before, after),
     )
-    proved require kept_truth
+    proved require entries_are_true
 
-    kept_confirmations = tx.keeps_rule(
+    // ## What goes with an entry
+
+    confirmations_follow_the_log = tx.keeps_rule(
       "a confirmation stands until it's withdrawn, or the setting is set again",
       rules.confirmations_follow_the_log(before, after, tx),
     )
-    proved require kept_confirmations
+    proved require confirmations_follow_the_log
 
-    kept_knowledge = tx.keeps_rule(
+    letting_go_tells_nothing_new = tx.keeps_rule(
       "a release or a handover leaves the recorded value, and any doubt, alone",
       rules.letting_go_tells_nothing_new(before, after),
     )
-    proved require kept_knowledge
+    proved require letting_go_tells_nothing_new
   }
 
   // A new release starts by running this with an empty `before`. Changes are proved to keep it
