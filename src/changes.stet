@@ -3,9 +3,10 @@ import calls
 import server/backend { Tx, User }
 import ./access
 import ./proper { Proper }
+import ./revisions
 import ./roles { Role }
 import ./standing { IncidentName, Standing }
-import ./state { Change, Entry, Incident, Note, Setting, State, Value }
+import ./state { Change, Entry, Note, Setting, State, Value }
 import ./values { read_value }
 
 // What a change can be logged against.
@@ -82,16 +83,14 @@ export mutation log(
 
   db.changes.insert((setting_id, number), change)
   changed = Setting {
-    ..setting,
-    actual,
+    ..revisions.set_to(setting, actual),
     stands_for: number,
     change_count: number,
-    revision: setting.revision + 1,
     confirmation: none,
   }
 
   db.settings.put(setting_id, changed)
-  db.incidents.put(incident_id, Incident { ..incident, revision: incident.revision + 1 })
+  revisions.note_work_on(edit db, incident_id)
   db.record(Entry {
     stamp: state.stamp(tx),
     kind: :changed,
@@ -141,7 +140,7 @@ export mutation withdraw(edit db: State, edit tx: Tx, setting_id: Text, number: 
   }
 
   db.changes.put((setting_id, number), Change { ..change, withdrawn: state.stamp(tx) })
-  db.incidents.put(change.incident_id, Incident { ..incident, revision: incident.revision + 1 })
+  revisions.note_work_on(edit db, change.incident_id)
   db.record(Entry {
     stamp: state.stamp(tx),
     kind: :withdrawn,

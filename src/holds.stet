@@ -5,8 +5,9 @@ import server/backend { Tx }
 import ./access
 import ./plan
 import ./proper
+import ./revisions
 import ./roles { Role }
-import ./state { Change, Entry, Incident, Note, Release, State }
+import ./state { Change, Entry, Note, Release, State }
 
 // The numbers of an incident's changes to a setting that count.
 pub data Holding { incident_id: Int, setting_id: Text, numbers: Set<Int> }
@@ -57,7 +58,7 @@ export mutation release(edit db: State, edit tx: Tx, seen: Seen<Holding>, reason
   made = Release { revision: db.incident(incident_id).revision, made: stamp }
   from = db.changes.get((setting_id, newest_of(numbers)))?.value
   edit_changes(edit db, setting_id, numbers, change => Change { ..change, release: made })
-  note_work_on(edit db, incident_id)
+  revisions.note_work_on(edit db, incident_id)
   db.record(Entry { stamp, kind: :released, setting_id, incident_id, from, note: reason })
 }
 
@@ -118,7 +119,7 @@ export mutation undo_release(
     release: change.release.map(it => Release { ..it, undone: stamp }),
   })
 
-  note_work_on(edit db, incident_id)
+  revisions.note_work_on(edit db, incident_id)
   db.record(Entry { stamp, kind: :release_undone, setting_id, incident_id, to, note: reason })
 }
 
@@ -179,8 +180,8 @@ export mutation hand_over(
     handed_from: change.handed_from + [incident_id],
   })
 
-  note_work_on(edit db, incident_id)
-  note_work_on(edit db, receiver_id)
+  revisions.note_work_on(edit db, incident_id)
+  revisions.note_work_on(edit db, receiver_id)
   db.record(Entry {
     stamp: state.stamp(tx),
     kind: :handed_over,
@@ -263,12 +264,6 @@ fn edit_changes(edit db: State, setting_id: Str, numbers: Set<Int>, edited: fn(C
     change = original.get((setting_id, number)) else panic("changes are never removed")
     db.changes.put((setting_id, number), edited(change))
   }
-}
-
-// This puts an End that's already on someone's screen out of date.
-fn note_work_on(edit db: State, incident_id: Int) {
-  incident = db.incident(incident_id)
-  db.incidents.put(incident_id, Incident { ..incident, revision: incident.revision + 1 })
 }
 
 // ## What the claims mean

@@ -10,6 +10,7 @@ import ./history { Line }
 import ./hold_rows { Holds }
 import ./plan { Plan }
 import ./proper
+import ./revisions { Version }
 import ./roles { Role }
 import ./standing { IncidentName, Standing }
 import ./state { Entry, Incident, Name, Note, State }
@@ -17,9 +18,6 @@ import ./titles
 import ./values
 
 pub data Details { title: Name, notes: Note = "" }
-
-// What someone was looking at when they chose to end or reopen an incident.
-pub data Version { id: Int, revision: Int }
 
 pub data Summary {
   key id: Int,
@@ -114,6 +112,11 @@ export mutation end(edit db: State, edit tx: Tx, seen: Seen<Version>) {
   claim if succeeds { db.incidents.row(seen.value.id)?.ended?.at == tx.now }
   claim touches_only(old db, db, seen.value.id)
 
+  // The page's `IncidentButtons` relies on this, to tell its own ending from anyone else's.
+  claim if succeeds {
+    db.incidents.row(seen.value.id)?.revision == seen.value.revision + 1
+  }
+
   // The preview comes true.
   claim if succeeds {
     every id: Text {
@@ -141,7 +144,8 @@ export mutation end(edit db: State, edit tx: Tx, seen: Seen<Version>) {
   }
 
   seen.check_unchanged(Version { id, revision: saved.revision }, message: changed_meanwhile)
-  db.incidents.put(id, Incident { ..saved, ended: state.stamp(tx), revision: saved.revision + 1 })
+  db.incidents.put(id, Incident { ..saved, ended: state.stamp(tx) })
+  revisions.note_work_on(edit db, id)
   db.record(Entry { stamp: state.stamp(tx), kind: :ended, incident_id: id })
 }
 
@@ -164,7 +168,8 @@ export mutation reopen(edit db: State, edit tx: Tx, seen: Seen<Version>) {
     fail calls.invalid("{already_open(other)} Rename one of them, and try again.")
   }
 
-  db.incidents.put(id, Incident { ..saved, ended: none, revision: saved.revision + 1 })
+  db.incidents.put(id, Incident { ..saved, ended: none })
+  revisions.note_work_on(edit db, id)
   db.record(Entry { stamp: state.stamp(tx), kind: :reopened, incident_id: id })
 }
 

@@ -8,10 +8,11 @@ import ./account { signed_in }
 import ./catalog { add_setting, standing_of }
 import ./changes { log_change }
 import ./holds { Holding, seen_hold }
-import ./incidents { Version, end_incident, open_incident, seen_now }
+import ./incidents { end_incident, open_incident, seen_now }
 import ./main { play }
 import ./people { invited }
 import ./restoring { Step, step_for }
+import ./revisions { Version }
 
 // Each race begins with the flood open and needing 5. The storm has ended, and left the setting
 // at 2. Repairs is open, and has changed nothing.

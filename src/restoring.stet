@@ -4,6 +4,7 @@ import fields
 import server/backend { Tx }
 import ./access
 import ./proper
+import ./revisions
 import ./roles { Role }
 import ./spelling
 import ./state { Confirmation, Entry, Setting, Stamp, State }
@@ -77,10 +78,8 @@ fn record_confirmation(edit db: State, stamp: Stamp, shown: Step) {
   setting = db.setting(id)
   wanted = proper.of(db, id, setting)
   db.settings.put(id, Setting {
-    ..setting,
-    actual: wanted.value,
+    ..revisions.set_to(setting, wanted.value),
     stands_for: wanted.change,
-    revision: setting.revision + 1,
     confirmation: Confirmation {
       revision: shown.revision,
       made: stamp,

@@ -1,11 +1,35 @@
-// A screen is out of date if a setting's revision has gone up since it was loaded. Comparing values
-// wouldn't do, since one can change and then change back while someone is at the console. Its
-// edition does the same for warnings, which a confirmation mustn't cause, and an edit must.
+// The counts that put a screen out of date. Comparing values wouldn't do, since one can change and
+// then change back while someone is at the console. The counts are only raised in this file.
+//
+// A setting's *revision* goes up whenever its recorded or its proper value changes. A step carries
+// the one that it was shown with, and can't be confirmed with any but the latest.
+//
+// A setting's *edition* goes up whenever its proper value or its directions change, or it becomes
+// due. The page warns of a step that was shown with an older one. It's a second count because an
+// edit must cause a warning, though it stops no confirmation, and a confirmation mustn't cause one.
+//
+// An incident's *revision* goes up whenever it ends or reopens, or anything is done to its changes.
+// Its screen sends that back in a `Version`, and can't end or reopen it with any but the latest.
 import ./proper
-import ./state { Setting, State }
+import ./state { Incident, Setting, State, Value }
 
-// This is part of every change to the saved data, so no mutation has to remember it.
-pub fn follow_proper_values(before: State, edit after: State) {
+// What someone was looking at when they chose to end or reopen an incident.
+pub data Version { id: Int, revision: Int }
+
+// This puts an End or a Reopen that's already on someone's screen out of date.
+pub fn note_work_on(edit db: State, incident_id: Int) {
+  incident = db.incident(incident_id)
+  db.incidents.put(incident_id, Incident { ..incident, revision: incident.revision + 1 })
+}
+
+// Gives the setting once someone has said that they've set it to `actual`.
+pub fn set_to(setting: Setting, actual: Value) -> Setting {
+  Setting { ..setting, actual, revision: setting.revision + 1 }
+}
+
+// Brings each setting's revision, its edition and the change that it stands for into line with the
+// rest of a save. This is part of every save, so no mutation has to remember it.
+pub fn follow_settings(before: State, edit after: State) {
   claim identical(after, State { ..old after, settings: after.settings })
   claim every id: Text { is_followed(before, old after, id, after.settings.row(id)) }
 

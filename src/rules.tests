@@ -223,7 +223,7 @@ test "so does a new proper value" {
   var after = sample_state()
   after.incidents.put(flood, Incident { title: "Flood", opened: by_ann })
   expect not revisions_follow_values(sample_state(), after)
-  revisions.follow_proper_values(sample_state(), edit after)
+  revisions.follow_settings(sample_state(), edit after)
   expect revisions_follow_values(sample_state(), after)
 }
 
@@ -237,7 +237,7 @@ test "a step that's edited or overtaken gets a new edition, and one that's only 
   }
 
   expect not editions_follow_steps(before, after)
-  revisions.follow_proper_values(before, edit after)
+  revisions.follow_settings(before, edit after)
   expect editions_follow_steps(before, after)
 
   var done = confirmed_state()

@@ -41,9 +41,8 @@ pub data Setting {
   // doubt.
   stands_for: Int? = none,
   change_count: Size = 0,
-  revision: Int = 1,  // This goes up whenever its actual or its proper value changes.
+  revision: Int = 1,                   // revisions.stet explains this and the edition.
   confirmation: Confirmation? = none,  // Its latest, unless a change has been logged since.
-  // This goes up whenever its step is overtaken or edited, but not when that's done.
   edition: Int = 1,
 }
 
@@ -71,13 +70,12 @@ pub SettingIndexes is store.Indexes<Text, Setting> {
 // Two rows for the same real setting would hide their overlaps from each other.
 pub fn Setting.name_key(self) -> (Text, Text) { (spelling.key(@system), spelling.key(@name)) }
 
-// `revision` goes up whenever it ends or reopens, and whenever anything is done to its changes.
 pub data Incident {
   title: Name,
   notes: Note = "",
   opened: Stamp,
   ended: Stamp? = none,
-  revision: Int = 1,
+  revision: Int = 1,  // revisions.stet explains this.
 }
 
 // A temporary change. Its key is its setting's id and a number, which counts that setting's changes
@@ -185,7 +183,7 @@ pub State is saved_state.Stored {
   staff_role = Role.supervisor.rank()
 
   fn add_to_change(before: State, edit after: State, edit _tx: saved_state.Tx) {
-    revisions.follow_proper_values(before, edit after)
+    revisions.follow_settings(before, edit after)
   }
 
   // This runs after every change, whichever mutation made it. If a rule is broken, nothing is

@@ -71,6 +71,7 @@ view IncidentScreen(id: Int) at "/incidents/{id}" in Shell {
   </div>
 }
 
+// `on.end` gives the revision that ending the incident here gave it.
 view IncidentButtons(page: IncidentPage, on.end: Int) {
   live decision = calls.deciding_on(page.version)
   var is_editing = false
@@ -83,6 +84,8 @@ view IncidentButtons(page: IncidentPage, on.end: Int) {
     if await dialog.confirm("End {page.summary.title}?", detail: detail, accept: "End it") {
       seen = @decision.seen
       await Server.incidents.end(seen)
+
+      // An ending raises the revision by just one, which `incidents.end` claims.
       await on.end(seen.value.revision + 1)
     }
   }
