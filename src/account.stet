@@ -5,9 +5,9 @@ import server/backend { Password, Session, User }
 import ../share/joining { anyone_may_join }
 import ./access
 import ./account_mail
+import ./names
 import ./roles { Role }
 import ./state { database, Stamp, State }
-import ./values
 
 pub type UserName = state.Name
 
@@ -48,10 +48,10 @@ export mutation join(
   safe to repeat
 
   if not anyone_may_join { fail calls.forbidden("You need an invitation to join.") }
-  values.check_is_visible(name, field: "name")
+  person = names.read_person(name, field: "name")
   account_mail.check_can_send()
   backend.sign_up_with_code(edit session, email, password, code, database, (draft, user) => {
-    draft.state.names.insert(user.id, name)
+    draft.state.names.insert(user.id, person.text)
   })
 }
 

@@ -6,6 +6,7 @@ import ./change_rows { ChangeRow }
 import ./confirmations { Confirmed }
 import ./history { Line }
 import ./hold_rows { Holds }
+import ./names
 import ./standing { Standing }
 import ./state { Entry, Label, Name, Note, Setting, Stamp, State }
 import ./values { read_value }
@@ -68,7 +69,7 @@ export mutation add(
       and db.settings.differs_only_at(old db.settings, result)
   }
 
-  Details { name, system, unit, instructions, is_retired } = tidy(details)
+  Details { name, system, unit, instructions, is_retired } = read_details(details)
   value = read_value(normal, unit, field: "normal")
   setting = Setting { name, system, unit, instructions, is_retired, normal: value, actual: value }
   id = tx.new_id()
@@ -86,7 +87,8 @@ export mutation update(
   change: Edit<Details>,
 ) -> Details {
   saved = db.setting(id)
-  Details { name, system, unit, instructions, is_retired } = tidy(change.over(details_of(saved)))
+  Details { name, system, unit, instructions, is_retired } =
+    read_details(change.over(details_of(saved)))
   if unit != saved.unit {
     fail calls.invalid(
       "A setting's unit can't be changed. Rename and retire this setting, and add another.",
@@ -159,32 +161,16 @@ fn details_of(setting: Setting) -> Details {
   Details { name, system, unit, instructions, is_retired }
 }
 
-fn tidy(details: Details) -> Details {
+fn read_details(details: Details) -> Details {
   Details {
     ..details,
-    name: values.read_name(details.name, field: "name"),
-    system: values.read_name(details.system, field: "system"),
+    name: names.read(details.name, field: "name"),
+    system: names.read(details.system, field: "system"),
     unit: Label.of(Text(unicode.trim(details.unit))) else details.unit,
   }
 }
 
 fn check_name_is_free(db: State, id: Str, setting: Setting) {
-  other = db.setting(namesake(db, id, setting) else return)
+  other = db.setting(names.setting_namesake(db, id, setting) else return)
   fail calls.invalid("{other.system} already has a setting called “{other.name}”.", field: "name")
-}
-
-// Gives the id of a setting that has this one's name and system, other than `id`.
-pub fn namesake(db: State, id: Str, setting: Setting) -> Text? {
-  claim match result {
-    some(found) => is_namesake(db, id, setting, found)
-    none => every other_id: Text { not is_namesake(db, id, setting, other_id) }
-  }
-
-  db.settings.all_with_key(it => it.name, setting.name_key()).keys().first_where(it => it != id)
-}
-
-spec fn is_namesake(db: State, id: Str, setting: Setting, other_id: Str) -> Bool {
-  other_id != id
-    and db.settings.row(other_id) is some(other)
-    and other.name_key() == setting.name_key()
 }

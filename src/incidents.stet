@@ -8,14 +8,13 @@ import ./change_rows { ChangeRow }
 import ./consistency
 import ./history { Line }
 import ./hold_rows { Holds }
+import ./names
 import ./plan { Plan }
 import ./proper
 import ./revisions { Version }
 import ./roles { Role }
-import ./standing { IncidentName, Standing }
+import ./standing { Standing }
 import ./state { Entry, Incident, Name, Note, State }
-import ./titles
-import ./values
 
 pub data Details { title: Name, notes: Note = "" }
 
@@ -154,7 +153,7 @@ export mutation reopen(edit db: State, edit tx: Tx, seen: Seen<Version>) {
     == (may_decide(old db, old tx.role, seen.value)
       and old db.incidents.row(seen.value.id) is some(was)
       and was.ended is not none
-      and titles.is_unused(old db, seen.value.id, was.title))
+      and names.is_title_unused(old db, seen.value.id, was.title))
   claim if succeeds { db.is_open(seen.value.id) }
   claim touches_only(old db, db, seen.value.id)
 
@@ -164,8 +163,8 @@ export mutation reopen(edit db: State, edit tx: Tx, seen: Seen<Version>) {
   if saved.ended is none { fail calls.invalid("This incident is already open.") }
 
   seen.check_unchanged(Version { id, revision: saved.revision }, message: changed_meanwhile)
-  if titles.namesake(db, id, saved.title) is some(other) {
-    fail calls.invalid("{already_open(other)} Rename one of them, and try again.")
+  if names.incident_namesake(db, id, saved.title) is some(other) {
+    fail calls.invalid("{already_open(db, other)} Rename one of them, and try again.")
   }
 
   db.incidents.put(id, Incident { ..saved, ended: none })
@@ -212,14 +211,16 @@ fn summarize(db: State, id: Int, incident: Incident, settings: [Standing]) -> Su
 fn free_title(db: State, id: Int, typed: Str) -> Name {
   claim succeeds == is_free(db, id, typed)
 
-  title = values.read_name(typed, field: "title")
-  other = titles.namesake(db, id, title) else return title
-  fail calls.invalid(already_open(other), field: "title")
+  title = names.read(typed, field: "title")
+  other = names.incident_namesake(db, id, title) else return title
+  fail calls.invalid(already_open(db, other), field: "title")
 }
 
-fn already_open(other: IncidentName) -> Text { "“{other.title}” is already open, as #{other.id}." }
+fn already_open(db: State, id: Int) -> Text {
+  "“{db.incident(id).title}” is already open, as #{id}."
+}
 
 // Whether it's a valid title, and no open incident but `id` has it.
 spec fn is_free(db: State, id: Int, typed: Str) -> Bool {
-  values.read_name(typed, field: "title") returns title and titles.is_unused(db, id, title)
+  names.read(typed, field: "title") returns title and names.is_title_unused(db, id, title)
 }

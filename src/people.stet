@@ -11,10 +11,10 @@ import server/password_reset
 import ./account
 import ./account { UserName }
 import ./account_mail
+import ./names { PersonName }
 import ./roles
 import ./roles { Role }
 import ./state { database, Entry, Stamp, State }
-import ./values
 
 // If the role went to whoever joined first, a stranger could take over a new server. If no
 // supervisor can sign in, a new ADMIN_EMAIL adds another, who can then disable the old ones.
@@ -56,12 +56,12 @@ export query list(staff: Staff) -> List<Person> {
 // Checking the mail settings needs a port, which a transaction can't use. So this returns `After`,
 // and Invitation's `save` is the transaction.
 export mutation invite(_: Staff, name: UserName, email: Text, role: Role) -> After<Invitation, ()> {
-  values.check_is_visible(name, field: "name")
+  invitation = Invitation { name: names.read_person(name, field: "name"), email, role }
   account_mail.check_can_send()
-  After(Invitation { name, email, role })
+  After(invitation)
 }
 
-data Invitation { name: UserName, email: Text, role: Role }
+data Invitation { name: PersonName, email: Text, role: Role }
 
 Invitation is backend.Change {
   fn save(self, staff: Staff, edit db: State, edit tx: Tx) {
@@ -86,18 +86,17 @@ export mutation rename(
   change: Edit<UserName>,
 ) -> UserName {
   name = change.over(db.names.get(id) else fail calls.not_found("There's no such person."))
-  values.check_is_visible(name)
-  set_name(edit db, state.stamp(tx), id, name)
+  set_name(edit db, state.stamp(tx), id, names.read_person(name))
   name
 }
 
 // Naming someone new isn't logged. Renaming them is, even if it's done by inviting them again.
-fn set_name(edit db: State, stamp: Stamp, id: Str, name: UserName) {
-  if db.names.get(id) is some(was) and was != name {
-    db.record(Entry { stamp, kind: :person_renamed, from: was, to: name })
+fn set_name(edit db: State, stamp: Stamp, id: Str, name: PersonName) {
+  if db.names.get(id) is some(was) and was != name.text {
+    db.record(Entry { stamp, kind: :person_renamed, from: was, to: name.text })
   }
 
-  db.names.put(id, name)
+  db.names.put(id, name.text)
 }
 
 export mutation set_role(staff: Staff, edit _db: State, edit tx: Tx, id: Text, role: Role) {

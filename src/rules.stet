@@ -2,12 +2,11 @@
 // order, to the State as it was `before` the change and as it would be `after`.
 import server/saved_state { Tx }
 import ../share/entry_kinds { Kind }
-import ./catalog
+import ./names
 import ./new_entries
 import ./proper
 import ./roles { Role }
 import ./state { Change, Confirmation, Entry, Release, Setting, Stamp, State }
-import ./titles
 
 // ## Who may do what
 
@@ -173,7 +172,7 @@ pub fn open_incidents_have_their_own_titles(before: State, after: State) -> Bool
     incident = now else return true
     incident.ended is not none
       or (before.is_open(id) and was?.title == incident.title)
-      or titles.namesake(after, id, incident.title) is none
+      or names.incident_namesake(after, id, incident.title) is none
   })
 }
 
@@ -182,7 +181,7 @@ pub fn settings_have_their_own_names(before: State, after: State) -> Bool {
   after.settings.all_changes(before.settings, (id, was, now) => {
     setting = now else return true
     (was?.name == setting.name and was?.system == setting.system)
-      or catalog.namesake(after, id, setting) is none
+      or names.setting_namesake(after, id, setting) is none
   })
 }
 

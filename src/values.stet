@@ -1,19 +1,10 @@
-// Tidies what people type. Values are compared as text, so a number is always saved in one way.
-// Otherwise "5", "5.0" and "5s" would be three values, and someone would be sent to change one into
-// another.
+// Reads the values that people type. They're compared as text, so a number is always saved in one
+// way. Otherwise "5", "5.0" and "5s" would be three values, and someone would be sent to change one
+// into another.
 import calls
 import unicode
 import ./spelling
-import ./state { Name, Value }
-
-pub fn read_name(typed: Str, field: Str) -> Name {
-  check_is_visible(typed, field: field)
-  Name.of(Text(unicode.trim(typed))) else fail calls.invalid("Enter a name.", field: field)
-}
-
-pub fn check_is_visible(name: Str, field: Str? = none) {
-  if not spelling.has_something_visible(name) { fail calls.invalid("Enter a name.", field: field) }
-}
+import ./state { Value }
 
 // Reads what was typed in `field`, for a setting that's measured in `unit`, which may be "".
 pub fn read_value(typed: Str, unit: Str, field: Str? = none) -> Value {
