@@ -1,5 +1,6 @@
 import test_tabs { css, open_tab }
 import server/scenarios { TestClient, anonymous }
+import ../share/incident_names { IncidentName }
 import ./account { joined, signed_in }
 import ./main { play }
 import ./people { invited }
@@ -24,6 +25,9 @@ pub fn add_to(system: Str, name: Str, normal: Str, unit: Str = "", instructions:
 pub fn standing_of(client: TestClient, id: Str) -> Standing {
   client.send(Server.catalog.one(id)).standing
 }
+
+// Gives the incident whose leftover the setting is, if it's one.
+pub fn left_by(setting: Standing) -> IncidentName? { setting.cause?.as_leftover()?.incident }
 
 pub fn set_normal_to(id: Str, normal: Str) {
   admin = signed_in("admin")

@@ -1,9 +1,10 @@
 // Logged changes as the page lists them, each with what has become of it.
 import server/backend { User }
+import ../share/incident_names { IncidentName }
 import ./access
 import ./account { Signature }
 import ./proper
-import ./standing { IncidentName }
+import ./standing
 import ./state { Change, State }
 
 // A change is `overridden` by a newer one from another incident, and counts again if that ends

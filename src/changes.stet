@@ -1,11 +1,12 @@
 // Logging the temporary changes that engineers make.
 import calls
 import server/backend { Tx, User }
+import ../share/incident_names { IncidentName }
 import ./access
 import ./proper { Proper }
 import ./revisions
 import ./roles { Role }
-import ./standing { IncidentName, Standing }
+import ./standing { Standing }
 import ./state { Change, Entry, Note, Setting, State, Value }
 import ./values { read_value }
 

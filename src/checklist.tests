@@ -12,7 +12,7 @@ import ./incidents { end_incident, open_incident, reopen_incident }
 import ./main { play }
 import ./people { engineer }
 import ./restoring { put_back }
-import ./standing { Leftover, Standing }
+import ./standing { Standing }
 
 pub type IncidentId = Int where 1 <= it <= 3
 pub type Level = low | usual | high
@@ -145,10 +145,6 @@ test "a step never changes or vanishes unannounced" (screen: Screen, events: [Ev
   })
 }
 
-fn left_by(setting: Standing) -> Leftover? {
-  if setting.cause is some(:leftover(leftover)) { leftover } else { none }
-}
-
 test "whatever a step was for, confirming it by mistake loses nothing" (
   screen: Screen,
   events: [Event; 6],
@@ -170,7 +166,8 @@ test "whatever a step was for, confirming it by mistake loses nothing" (
       tab.click("Withdraw the confirmation {statement}")
       tab.click("Withdraw it")
       now = standing_of(ann, id)
-      expect now.status is :due and now.proper == was.proper and left_by(now) == left_by(was)
+      expect now.status is :due and now.proper == was.proper
+      expect now.cause?.as_leftover() == was.cause?.as_leftover()
       expect tab.is_visible("Confirm {statement}") and tab.count(css(".done")) == 0
     }
   })

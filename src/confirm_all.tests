@@ -4,7 +4,7 @@ import test_tabs { css }
 import extra/data_table { Query }
 import server/scenarios { kill, start, wait }
 import ./account { signed_in }
-import ./catalog { Details, add_setting, add_to, edit_details, set_normal_to, standing_of }
+import ./catalog { Details, add_setting, add_to, edit_details, left_by, set_normal_to, standing_of }
 import ./changes { log_change }
 import ./confirmations { withdraw_confirmation }
 import ./history
@@ -170,10 +170,8 @@ test "wherever the server is killed, all hundred are confirmed with one entry ea
 
 // ## Through the page
 
-fn Room.left_by(self, incident: Int) -> List<Text> {
-  @bo.send(Server.overview.get()).due
-    .filter(it => it.cause is some(:leftover(left)) and left.incident.id == incident)
-    .map(it => it.name)
+fn Room.leftovers_of(self, incident: Int) -> List<Text> {
+  @bo.send(Server.overview.get()).due.filter(it => left_by(it)?.id == incident).map(it => it.name)
 }
 
 test "one press, once it's accepted, confirms a system's steps" with scenarios, test_tabs {
@@ -197,7 +195,7 @@ test "one press, once it's accepted, confirms a system's steps" with scenarios, 
       start([])
     }
 
-    expect room.restored() == scada_by_bo and room.left_by(storm) == ["Horn"]
+    expect room.restored() == scada_by_bo and room.leftovers_of(storm) == ["Horn"]
     expect room.bo.send(Server.history.search(Query {})).total == log.total + 3
     lines = room.restored_lines()
     expect lines.all(line => line.signed == lines[0].signed)
@@ -215,7 +213,7 @@ test "a ticked step is left alone, and each of the rest can be withdrawn by itse
 
     tab.click("Withdraw the confirmation that Refresh is set to 10 s")
     tab.click("Withdraw it")
-    expect room.left_by(storm) == ["Horn", "Refresh"] and room.due() == ["Horn", "Refresh"]
+    expect room.leftovers_of(storm) == ["Horn", "Refresh"] and room.due() == ["Horn", "Refresh"]
     expect standing_of(room.bo, room.refresh).has_withdrawn_confirmation
     expect tab.is_visible("Confirmation of 10 s withdrawn")
     expect ticked(tab) == ["Deadband", "Timeout"] and offered(tab).is_empty()
@@ -270,7 +268,7 @@ test "each list has buttons for its own steps alone" with scenarios, test_tabs {
 
     accept(tab, 2)
     expect room.restored() == scada_by_bo[1..]
-    expect room.left_by(fire) == ["Filter", "Horn", "Deadband"]
+    expect room.leftovers_of(fire) == ["Filter", "Horn", "Deadband"]
   })
 }
 

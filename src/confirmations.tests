@@ -2,7 +2,7 @@ import tasks
 import test_tabs { css }
 import server/scenarios { TestClient, kill, start, wait }
 import ./account { signed_in }
-import ./catalog { add_setting, set_normal_to, standing_of }
+import ./catalog { add_setting, left_by, set_normal_to, standing_of }
 import ./changes { log_change }
 import ./incidents { end_incident, open_incident, reopen_incident }
 import ./main { play }
@@ -20,10 +20,6 @@ pub fn confirmed_step(client: TestClient, setting_id: Str) -> Step {
 
 pub fn withdraw_confirmation(client: TestClient, step: Step) {
   client.send(Server.confirmations.withdraw(step.setting_id, step.revision))
-}
-
-fn left_by(setting: Standing) -> Text? {
-  if setting.cause is some(:leftover(leftover)) { leftover.incident.title } else { none }
 }
 
 test "a confirmation is withdrawn once, by whoever made it or a supervisor" with scenarios {
@@ -57,7 +53,7 @@ test "a confirmation can't be withdrawn once its setting is changed or confirmed
     expect withdraw_confirmation(ann, first) fails e
       and e.message == "A confirmation can't be withdrawn once Refresh has been confirmed again."
     withdraw_confirmation(ann, second)
-    expect left_by(standing_of(ann, refresh)) == "Fire"
+    expect left_by(standing_of(ann, refresh))?.title == "Fire"
   })
 }
 
@@ -76,7 +72,7 @@ test "a withdrawn confirmation leaves the older leftover listed, whatever its pr
     for normal in ["10", "2", "5"] {
       set_normal_to(refresh, normal)
       [listed] = ann.send(Server.overview.get()).due else never
-      expect listed.proper == "{normal} s" and left_by(listed) == "Fire"
+      expect listed.proper == "{normal} s" and left_by(listed)?.title == "Fire"
     }
   })
 }
@@ -117,7 +113,7 @@ test "a withdrawal is saved, and isn't refused as a repeat, if the server crashe
     same_call = ann.with_header("idempotency-key", "k1")
     _ = simulate(() => same_call.post_call(withdrawing))
     same_call.send(withdrawing)
-    expect left_by(standing_of(ann, step.setting_id)) == "Storm"
+    expect left_by(standing_of(ann, step.setting_id))?.title == "Storm"
   })
 }
 

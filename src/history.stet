@@ -4,8 +4,9 @@ import text_search
 import extra/data_table { Query, ServerPage }
 import server/backend { User }
 import ../share/entry_kinds { Kind }
+import ../share/incident_names { IncidentName }
 import ./account { Signature }
-import ./standing { IncidentName }
+import ./standing
 import ./state { Entry, State }
 
 pub data SettingName { id: Text, name: Text, system: Text }

@@ -1,8 +1,9 @@
 // What the page offers to release, hand over or undo.
+import ../share/incident_names { IncidentName }
 import ./account { Signature }
 import ./holds { Holding }
 import ./plan
-import ./standing { IncidentName, Standing }
+import ./standing { Standing }
 import ./state { Setting, State }
 
 // `values` are those of the changes that count, oldest first.

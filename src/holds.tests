@@ -1,5 +1,6 @@
 import tasks
 import server/scenarios { TestClient, wait }
+import ../share/causes { Cause }
 import ./catalog { add_setting, edit_details, standing_of }
 import ./changes { log_change }
 import ./incidents { end_incident, open_incident, reopen_incident, seen_now }
@@ -7,7 +8,6 @@ import ./main { play }
 import ./people { downloaded, engineer, invited }
 import ./restoring { Lag, post_after, put_back, step_for }
 import ./room { fire, storm }
-import ./standing { Standing }
 import ./overview
 
 pub const repairs = 3
@@ -72,7 +72,7 @@ pub fn in_words(client: TestClient, setting_id: Str) -> Text {
   }
 }
 
-fn cause_name(cause: standing.Cause) -> Str {
+fn cause_name(cause: Cause) -> Str {
   match cause {
     :withdrawn => "in doubt"
     :release_undone => "undone"

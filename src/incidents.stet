@@ -192,9 +192,8 @@ pub fn summaries(db: State, settings: [Standing]) -> List<Summary> {
 }
 
 fn summarize(db: State, id: Int, incident: Incident, settings: [Standing]) -> Summary {
-  left_at = settings.filter_map(it => {
-    if it.cause is some(:leftover(left)) and left.incident.id == id { left.since } else { none }
-  })
+  leftovers = settings.filter_map(it => it.cause?.as_leftover())
+  left_at = leftovers.filter(it => it.incident.id == id).map(it => it.since)
 
   Summary {
     id,

@@ -2,7 +2,7 @@
 import test_tabs { BrowserTab, css }
 import server/scenarios { wait }
 import ./account { signed_in }
-import ./catalog { set_normal_to, standing_of }
+import ./catalog { left_by, set_normal_to, standing_of }
 import ./changes { log_change }
 import ./checklist { Event, cause, directions }
 import ./incidents { end_incident, open_incident }
@@ -31,7 +31,7 @@ test "Confirm all leaves out a step that was listed while I was away" with scena
 
     accept(tab, 2)
     expect room.restored_by_bo() == scada_by_bo[1..]
-    expect standing_of(ann, horn).cause is some(:leftover(left)) and left.incident.id == fire
+    expect left_by(standing_of(ann, horn))?.id == fire
     tab.click("Confirm that Horn is set to On")
     expect standing_of(ann, horn).status is :normal
     expect marked_new(tab).is_empty() and not tab.screen().contains("Acknowledge")

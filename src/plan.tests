@@ -6,7 +6,7 @@ import ./incidents { end_incident, open_incident, reopen_incident }
 import ./main { play }
 import ./people { engineer }
 import ./restoring { leftover_refresh, put_back }
-import ./catalog { add_setting, set_normal_to, standing_of }
+import ./catalog { add_setting, left_by, set_normal_to, standing_of }
 
 // Sets up every kind of overlap for an incident called Ice, which is still open, and returns its
 // id.
@@ -135,7 +135,7 @@ test "a value that two incidents shared is left over from the one that ended las
     (storm, flood) = (open_incident(ann, "Storm"), open_incident(ann, "Flood"))
     for incident in [storm, flood] { log_change(ann, incident, refresh, "2") }
     for incident in [flood, storm] { end_incident(ann, incident) }
-    expect standing_of(ann, refresh).cause is some(:leftover(it)) and it.incident.id == storm
+    expect left_by(standing_of(ann, refresh))?.id == storm
   })
 }
 
@@ -146,7 +146,7 @@ test "a leftover stays its incident's until it's put back, and no longer" with s
     log_change(ann, storm, refresh, "2")
     log_change(ann, flood, refresh, "5")
     for incident in [flood, storm] { end_incident(ann, incident) }
-    expect standing_of(ann, refresh).cause is some(:leftover(it)) and it.incident.id == flood
+    expect left_by(standing_of(ann, refresh))?.id == flood
 
     // The supervisor decides that the flood's value was better all along, and then thinks again.
     set_normal_to(refresh, "5")
@@ -165,7 +165,7 @@ test "a value that was restored for an incident is left over from when that one 
     wait(1h)
     end_incident(ann, 2)
     ice = ann.send(Server.incidents.one(2)).summary
-    expect standing_of(ann, refresh).cause is some(:leftover(it))
+    expect standing_of(ann, refresh).cause?.as_leftover() is some(it)
       and it.incident.id == 2
       and it.since == ice.ended?.at
   })
@@ -181,8 +181,7 @@ test "a withdrawn value that nobody puts back is left over once its incident end
 
     for incident in [storm, flood] { end_incident(ann, incident) }
     expect ann.send(Server.incidents.one(flood)).plan.leftovers is [only]
-      and only.cause is some(:leftover(it))
-      and it.incident.id == storm
+      and left_by(only)?.id == storm
   })
 }
 

@@ -1,5 +1,7 @@
 // Where a setting stands, as the page shows it.
 import fields
+import ../share/causes { Cause, Leftover }
+import ../share/incident_names { IncidentName }
 import ./proper { Proper }
 import ./restoring { Step }
 import ./spelling
@@ -8,20 +10,6 @@ import ./state { Change, Setting, State, Value }
 // A setting is `held` while it's at the value that an open incident needs, and `due` while it isn't
 // known to be at its proper value.
 pub type Status = due | held | normal
-
-pub data IncidentName { id: Int, title: Text }
-
-pub IncidentName is fields.Fields
-
-// A value that its incident let go of at `since`, by releasing it or else by ending.
-pub data Leftover { incident: IncidentName, since: Moment, is_released: Bool }
-
-pub Leftover is fields.Fields
-
-// Why a setting is due. What's `withdrawn` is a change or a confirmation.
-pub type Cause = leftover(Leftover) | withdrawn | reopened | release_undone | new_normal
-
-pub Cause is fields.Fields
 
 pub data Standing {
   key id: Text,
@@ -64,7 +52,7 @@ pub fn due(db: State) -> List<Standing> {
 }
 
 fn urgency(setting: Standing) -> Int {
-  if setting.cause is some(:leftover(leftover)) { leftover.since.ms() } else { Int.max_value() }
+  setting.cause?.as_leftover()?.since.ms() else Int.max_value()
 }
 
 pub fn of(db: State, id: Str, setting: Setting) -> Standing {

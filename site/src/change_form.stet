@@ -3,8 +3,9 @@ import icons { Icon }
 import text_search
 import widgets/combobox { Option, SearchableSelect }
 import widgets/toasts
+import ../../share/incident_names { IncidentName }
 import ../../src/changes { Choices }
-import ../../src/standing { IncidentName, Standing }
+import ../../src/standing { Standing }
 import ./layout { Field }
 import ./parts { FormButtons, FormDialog, Value }
 

@@ -77,7 +77,7 @@ pub fn Items.add_late(edit self, settings: [Standing], ending: Ending?) {
 
 // If a screen has fallen behind, later leftovers reach it together with an ending's.
 fn was_left_by(setting: Standing, time: Moment?) -> Bool {
-  time is some(at) and setting.cause is some(:leftover(leftover)) and leftover.since <= at
+  time is some(at) and setting.cause?.as_leftover()?.since is some(since) and since <= at
 }
 
 // Acknowledges the steps that this ending listed.

@@ -73,8 +73,7 @@ view GettingStarted(may_supervise: Bool) {
 }
 
 view Figures(overview: Overview, open_count: Int) {
-  live leftovers =
-    overview.due.filter_map(it => if it.cause is some(:leftover(left)) { left } else { none })
+  live leftovers = overview.due.filter_map(it => it.cause?.as_leftover())
   live held_count = overview.needed.count(it => it.status is :held)
 
   <dl class="stats">

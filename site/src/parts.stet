@@ -2,7 +2,8 @@
 import icons { Icon }
 import locale
 import widgets/dialog
-import ../../src/standing { IncidentName, Status }
+import ../../share/incident_names { IncidentName }
+import ../../src/standing { Status }
 
 // A setting's value, which looks the same wherever it appears.
 pub view Value(of: Str, ...code) {<code class="value" title={of} ...>{of}</code>}

@@ -1,6 +1,7 @@
 // Says what a setting should be put back to, and why.
 import widgets/relative_time { RelativeTime }
-import ../../src/standing { Cause, Standing }
+import ../../share/causes { Cause }
+import ../../src/standing { Standing }
 import ./parts { IncidentLink, Transition, Value }
 
 pub view StepTitle(setting: Standing, children: view()) {
