@@ -93,7 +93,7 @@ view ChangeForm(choices: Choices, incident_id: Int?, setting_id: Text?, on.close
       required
       autocomplete="off"
     />
-    <Field label="Why" name="reason" placeholder="Optional" autocomplete="off"/>
+    <ReasonField/>
     <FormButtons submit="Log it" on.cancel={on.close()}/>
   </form>
 }
@@ -123,6 +123,10 @@ pub view IncidentField(
       <small class="hint">{empty}</small>
     }
   </div>
+}
+
+pub view ReasonField() {
+  <Field label="Why" name="reason" placeholder="Optional" autocomplete="off"/>
 }
 
 // Tells the engineer if they're about to override someone.

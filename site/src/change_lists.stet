@@ -20,7 +20,7 @@ pub view IncidentChanges(changes: List<ChangeRow>) {
         </div>
         <Transition from={change.replaced} to={change.value}/>
         <FateBadge fate={change.fate}/>
-        if change.may_withdraw { <WithdrawButton change={change}/> }
+        if change.may_withdraw { <WithdrawChangeButton change={change}/> }
       </li>
     }
   </ul>
@@ -38,7 +38,7 @@ view Handovers(change: ChangeRow) {
   }
 }
 
-view WithdrawButton(change: ChangeRow) {
+view WithdrawChangeButton(change: ChangeRow) {
   live what = "{change.setting_name} to {change.value}"
 
   action withdraw() {

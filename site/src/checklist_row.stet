@@ -5,7 +5,7 @@ import ../../src/confirmations { Confirmed }
 import ../../src/restoring
 import ../../src/standing { Standing }
 import ./checklist_items { Row }
-import ./confirmation_parts { WithdrawButton }
+import ./confirmation_parts { WithdrawConfirmationButton }
 import ./parts { Value }
 import ./steps { Instruction, StepTitle, WithdrawnConfirmation }
 
@@ -46,12 +46,12 @@ pub view StepRow(row: Row, latest: Confirmed?, on.confirm, on.catch_up: Standing
     :ticked => <li class="done" tabindex="-1">
       <StepTitle setting={@shown}/>
       <p class="success"><Icon name={icons.check}/>" Set to " <Value of={@shown.proper}/></p>
-      <WithdrawButton
+      <WithdrawConfirmationButton
         confirmed={@confirmed}
         aria-label="Withdraw the confirmation that {@shown.name} is set to {@shown.proper}"
       >
         "Withdraw"
-      </WithdrawButton>
+      </WithdrawConfirmationButton>
     </li>
     :overtaken => <li class="overtaken" tabindex="-1">
       <Overtaken shown={@shown} now={row.now}/>

@@ -15,7 +15,9 @@ pub view LatestConfirmation(confirmed: Confirmed?) {
           </div>
           if it.is_withdrawn { <span class="badge">"Withdrawn"</span> }
         }
-        <WithdrawButton confirmed={confirmed}>"Withdraw confirmation"</WithdrawButton>
+        <WithdrawConfirmationButton confirmed={confirmed}>
+          "Withdraw confirmation"
+        </WithdrawConfirmationButton>
       </li>
     </ul>
   </section>
@@ -23,7 +25,7 @@ pub view LatestConfirmation(confirmed: Confirmed?) {
 
 // This is hidden rather than not drawn, so that someone who is overtaken while they're being asked
 // gets the server's reason.
-pub view WithdrawButton(confirmed: Confirmed?, children: view(), ...button) {
+pub view WithdrawConfirmationButton(confirmed: Confirmed?, children: view(), ...button) {
   <button
     class="small"
     hidden={confirmed?.may_withdraw != true}

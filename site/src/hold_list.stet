@@ -5,8 +5,7 @@ import ../../src/changes
 import ../../src/holds
 import ../../src/hold_rows { Hold, Holds, Released }
 import ../../src/standing { Standing }
-import ./change_form { IncidentField }
-import ./layout { Field }
+import ./change_form { IncidentField, ReasonField }
 import ./parts { FormButtons, FormDialog, Value, When }
 
 type Question = release(Hold) | hand_over(Hold) | undo(Released)
@@ -173,8 +172,4 @@ view ShownChanges(hold: Hold) {
     if i > 0 { ", then " }
     <Value of={value}/>
   }
-}
-
-view ReasonField() {
-  <Field label="Why" name="reason" placeholder="Optional" autocomplete="off"/>
 }
