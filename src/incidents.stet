@@ -2,6 +2,7 @@
 import calls { Edit, Seen }
 import fields
 import server/backend { Now, Tx, User }
+import ../share/causes { Leftover }
 import ./access
 import ./account { Signature }
 import ./change_rows { ChangeRow }
@@ -60,7 +61,7 @@ export query one(user: User, db: State, now: Now, id: Int) -> IncidentPage {
   incident = db.incident(id)
   own_plan = plan.of(db, id)
   IncidentPage {
-    summary: summarize(db, id, incident, own_plan.restore),
+    summary: summarize(db, id, incident, leftovers_among(own_plan.restore)),
     details: Details { title: incident.title, notes: incident.notes },
     version: Version { id, revision: incident.revision },
     changes: change_rows.of_incident(db, user, id),
@@ -187,12 +188,15 @@ const changed_meanwhile =
 
 // Gives the newest first. `settings` is where all of those stand.
 pub fn summaries(db: State, settings: [Standing]) -> List<Summary> {
-  leftovers = settings.filter(setting => setting.is_leftover())
+  leftovers = leftovers_among(settings)
   db.incidents.all().reversed().map(row => summarize(db, row.key(), row.value(), leftovers))
 }
 
-fn summarize(db: State, id: Int, incident: Incident, settings: [Standing]) -> Summary {
-  leftovers = settings.filter_map(it => it.cause?.as_leftover())
+fn leftovers_among(settings: [Standing]) -> List<Leftover> {
+  settings.filter_map(setting => setting.cause?.as_leftover())
+}
+
+fn summarize(db: State, id: Int, incident: Incident, leftovers: [Leftover]) -> Summary {
   left_at = leftovers.filter(it => it.incident.id == id).map(it => it.since)
 
   Summary {
