@@ -21,6 +21,40 @@ pub fn play_on(files: [(Str, [u8])], scene: fn()) {
   scenarios.run(main, settings: settings, files: files, scene)
 }
 
+test "the example in README.md goes as it says" with scenarios, test_tabs {
+  play(() => {
+    tab = signed_in("admin").open_tab("/")
+    tab.click("Settings")
+    tab.click("Add a setting")
+    tab.type("Name", "Refresh")
+    tab.type(css("input[name=system]"), "SCADA")
+    tab.type("Normal value", "10")
+    tab.type("Unit", "s")
+    tab.click("Add")
+    for (title, value) in [("Storm", "5"), ("Fire", "2")] {
+      tab.click("Overview")
+      tab.click("Open an incident")
+      tab.type("Title", title)
+      tab.click("Open it")
+      tab.click("Log a change")
+      tab.type("Setting", "Refresh (SCADA)")
+      tab.type("What you set it to", value)
+      tab.click("Log it")
+    }
+
+    for (from, to) in [("2 s", "5 s"), ("5 s", "10 s")] {
+      tab.click("End incident")
+      tab.click("End it")
+      expect tab.texts(css("[aria-label='To restore'] .value")) == [from, to]
+      tab.click("Confirm that Refresh is set to {to}")
+      tab.click("Overview")
+      if to == "5 s" { tab.click(css(".incident-card a", text: "Storm")) }
+    }
+
+    expect tab.is_visible("Every setting is at its proper value.")
+  })
+}
+
 test "after a bad night and a restart, doing what the page says leaves everything normal"
     with scenarios, test_tabs {
   play(() => {
